@@ -1,0 +1,38 @@
+# Notes
+
+## Open questions about the spec
+- **What is "poorly rated"?** We chose one to five stars, and a score under 3.0. A comparison group is poor by the same line. One rating is enough to make a pot "rated".
+- **What about a pot with the same glaze in the same firing?** It isn't "another glaze" or "another firing", so it's in neither group.
+- **Do a group's two pots have to differ from each other?** The spec only asks for two rated pots, so two from a single other firing, or with a single other glaze, are enough. The page says when that's all there is.
+- **Who is a member?** Anyone can sign up, but waits for a kiln leader to let them in. Otherwise a potter could rate their own pots from a second account. They still can if a leader lets that account in.
+
+## Rules that must always hold
+Who may see and do what:
+- Visitors, and newcomers who haven't been let in, see nothing of the club's and change nothing.
+- A member sees every firing, glaze, pot, score and explanation. They add glazes and pots in their own name, and rate other people's pots.
+- Only a kiln leader records, corrects or removes a firing, and lets newcomers in. A kiln leader is a member too.
+- Only an admin gives roles. An admin is a kiln leader too.
+- Only whoever added a pot or a glaze, or a kiln leader, can change or remove it. It never passes into someone else's name.
+
+Ratings:
+- Nobody rates their own pot, whatever their role.
+- A member has at most one rating of a pot. Only they can change it or take it back, unless the pot itself is removed.
+- Nobody is shown who gave a rating but the member who gave it.
+
+Explanations:
+- Only a poorly rated pot is explained.
+- A pot is compared with the other glazes in its firing, and with its glaze in other firings. It's in neither group itself.
+- There's no explanation unless each group has at least two rated pots.
+- The firing is blamed just when the other glazes in it did poorly, and the glaze just when it did poorly in other firings. That can be both, or neither.
+
+Keeping the evidence honest:
+- Every pot has a firing and a glaze, and neither can be removed while it has pots.
+- Once a pot has been rated, only a kiln leader can remove it. Its ratings go with it.
+- Once a pot wears a glaze, only a kiln leader can correct its recipe. A recipe that was left empty can still be filled in.
+- A firing isn't recorded before its day has come.
+
+## Other rules that a user would notice
+- A pot's score is the average of its stars. A group's is the average of its pots' scores, so a much-rated pot counts no more than another. Both are rounded to one decimal, halves up, and are judged as they're shown.
+- An explanation is worked out from today's ratings, so it can change as more come in.
+- A firing's day has come once it has begun anywhere on Earth, since the server doesn't know the club's time zone.
+- No two glazes have the same name, even in different capitals.
