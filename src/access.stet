@@ -1,7 +1,21 @@
 // Who may see and do what. Queries and mutations get their rows from these functions, and don't
 // test the caller themselves.
+import calls
 import server/backend { User }
+import ./roles { Actor }
 import ./rows { Firing }
 import ./state { State }
 
-pub fn firings(db: State, _user: User) -> Map<Text, Firing> { db.firings.all().to_map() }
+// A caller who has been let in. Only this module can make one, so a query can't skip the test.
+pub check Member { pub readonly actor: Actor }
+
+pub fn member(user: User) -> Member { admit(Actor { id: user.id, rank: user.role }) }
+
+fn admit(take actor: Actor) -> Member {
+  if not actor.is_member() { fail calls.forbidden("A kiln leader hasn't let you in yet.") }
+  Member { actor }
+}
+
+// ## Firings
+
+pub fn firings(db: State, _: Member) -> Map<Text, Firing> { db.firings.all().to_map() }

@@ -11,10 +11,18 @@ pub type UserName = rows.UserName
 
 pub fn name_of(db: State, user_id: Str) -> Text { db.names.get(user_id) else "" }
 
-export query my_name(user: User, db: State) -> Text { name_of(db, user.id) }
+pub data Me { id: Text, name: Text, is_member: Bool, is_leader: Bool, is_admin: Bool }
 
-export query is_staff(user: User) -> Bool { user.role >= Role.staff.rank() }
-export query is_admin(user: User) -> Bool { user.role >= Role.admin.rank() }
+// This is all that a newcomer may see.
+export query me(user: User, db: State) -> Me {
+  Me {
+    id: user.id,
+    name: name_of(db, user.id),
+    is_member: user.role >= Role.member.rank(),
+    is_leader: user.role >= Role.leader.rank(),
+    is_admin: user.role >= Role.admin.rank(),
+  }
+}
 
 // The page calls this twice: the first call mails a code, and the second brings it. Without that, a
 // stranger could take someone's address, and be given their records by staff who go by it. The

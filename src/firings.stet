@@ -17,7 +17,7 @@ pub ListedFiring is fields.Fields
 
 // Gives the latest first. Of two on one day, that's the one that was recorded last.
 export query list(user: User, db: State) -> List<ListedFiring> {
-  listed = access.firings(db, user).map((id, firing) => ListedFiring {
+  listed = access.firings(db, access.member(user)).map((id, firing) => ListedFiring {
     id,
     name: firing.details.name,
     date: firing.details.date,

@@ -1,7 +1,8 @@
 import test_tabs { css }
 import server/scenarios
-import ./account { joined, signed_in }
+import ./account { signed_in }
 import ./main { play }
+import ./people { new_member }
 
 pub fn firing_on(date: Str, name: rows.Name = "First load") -> FiringDetails {
   FiringDetails { name, date: time.Date.parse(date) else panic("that isn't a date") }
@@ -16,7 +17,7 @@ test "the log lists the latest firing first, whenever it was recorded" with scen
       _ = admin.send(Server.firings.record(firing_on(date, name)))
     }
 
-    tab = joined("ann").open_tab("/")
+    tab = new_member("ann").open_tab("/")
     expect tab.texts(css("tbody tr > :first-child")) == ["Dusk", "Morning", "Frost"]
   })
 }
@@ -24,7 +25,7 @@ test "the log lists the latest firing first, whenever it was recorded" with scen
 test "a member can't record a firing" with scenarios {
   play(() => {
     recording = Server.firings.record(firing_on("2027-02-20"))
-    expect joined("ann").send(recording) fails e and e.kind is :forbidden
+    expect new_member("ann").send(recording) fails e and e.kind is :forbidden
   })
 }
 

@@ -1,25 +1,28 @@
 // Each account has one role, which is saved as its rank (`user.role`). An export that takes `Staff`
-// in place of `User` refuses anyone whose rank is below the staff's.
+// in place of `User` refuses anyone below a kiln leader.
 import calls
 
-pub type Role = member | staff | admin
+// Everyone who signs up is a newcomer until a kiln leader lets them in.
+pub type Role = newcomer | member | leader | admin
 
-// The gap is for roles that you add later, since a saved rank can't change its meaning.
+// A saved rank can't change its meaning, so the gap leaves room for later roles.
 pub table Role.rank(self) -> Int {
-  :member => 0
-  :staff  => 1
-  :admin  => 5
+  :newcomer => 0
+  :member   => 1
+  :leader   => 2
+  :admin    => 5
 }
 
 pub fn with_rank(rank: Int) -> Role {
-  Role.all.filter(role => role.rank() <= rank).max_by(role => role.rank()) else :member
+  Role.all.filter(role => role.rank() <= rank).max_by(role => role.rank()) else :newcomer
 }
 
-pub fn check_at_least(rank: Int, least: Role) {
-  if rank < least.rank() { fail calls.forbidden("You aren't allowed to do that.") }
+pub fn check_is_admin(rank: Int) {
+  if rank < Role.admin.rank() { fail calls.forbidden("Only an admin can give roles.") }
 }
 
 // Whoever is asking, or making a change.
 pub data Actor { id: Text, rank: Int }
 
-pub fn Actor.is_leader(self) -> Bool { @rank >= Role.staff.rank() }
+pub fn Actor.is_member(self) -> Bool { @rank >= Role.member.rank() }
+pub fn Actor.is_leader(self) -> Bool { @rank >= Role.leader.rank() }

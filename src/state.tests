@@ -4,7 +4,7 @@ import ./firings { firing_on }
 
 const ann = Actor { id: "ann", rank: Role.member.rank() }
 const bo = Actor { id: "bo", rank: Role.member.rank() }
-const leader = Actor { id: "kim", rank: Role.staff.rank() }
+const leader = Actor { id: "kim", rank: Role.leader.rank() }
 
 fn sample_state() -> State {
   var db = State {}

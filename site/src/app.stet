@@ -8,6 +8,7 @@ import ./firings_screen
 import ./people_screen
 import ./reset_screens
 import ./sign_in { SignInForm }
+import ../../src/account
 
 // The page's settings, which an ordinary app leaves as they are.
 const config = site.Config {}
@@ -19,7 +20,23 @@ view ErrorPage(error: CallError) at else in Layout {
   if error.kind is :signed_out and not Server.session_ended {
     <SignInForm/>
   } else {
-    <h1>{error.message}</h1>
-    <a href="/">"Back to the club"</a>
+    <Refusal error={error}/>
   }
+}
+
+view Refusal(error: CallError) {
+  live me = Server.account.me()
+
+  // A newcomer's screen opens by itself once they're let in.
+  task live { await Server.follow_changes() }
+
+  <div class="card stack refusal">
+    <h1>{error.message}</h1>
+    if @me is some(me) and not me.is_member {
+      <p>"Thanks for joining, {me.name}. Tell a kiln leader that you've signed up."</p>
+      <button on.click={Server.sign_out("/")}>"Sign out"</button>
+    } else {
+      <a href="/">"Back to the club"</a>
+    }
+  </div>
 }
