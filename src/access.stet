@@ -1,7 +1,7 @@
 // Who may see and do what. Queries and mutations get their rows from these functions, and don't
 // test the caller themselves.
 import calls
-import server/backend { User }
+import server/backend { Tx, User }
 import ./roles { Actor }
 import ./rows { Firing }
 import ./state { State }
@@ -11,6 +11,9 @@ pub check Member { pub readonly actor: Actor }
 
 pub fn member(user: User) -> Member { admit(Actor { id: user.id, rank: user.role }) }
 
+// A mutation goes by its Tx, since that's whom `State.rules` holds it to.
+pub fn author(tx: Tx) -> Member { admit(Actor { id: tx.user_id, rank: tx.role }) }
+
 fn admit(take actor: Actor) -> Member {
   if not actor.is_member() { fail calls.forbidden("A kiln leader hasn't let you in yet.") }
   Member { actor }
@@ -19,3 +22,13 @@ fn admit(take actor: Actor) -> Member {
 // ## Firings
 
 pub fn firings(db: State, _: Member) -> Map<Text, Firing> { db.firings.all().to_map() }
+
+pub fn firing(db: State, _: Member, id: Str) -> Firing {
+  db.firings.get(id) else fail calls.not_found("That firing isn't in the log any more.")
+}
+
+pub fn check_keeps_log(member: Member) {
+  if not member.actor.is_leader() {
+    fail calls.forbidden("Only a kiln leader can change the log of firings.")
+  }
+}

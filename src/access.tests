@@ -33,7 +33,8 @@ const only_for_admins = """
   /_calls/people/set_disabled /_calls/people/let_in
   """
 
-const only_for_leaders = "/_calls/people/* /_calls/firings/* except /_calls/firings/list"
+const only_for_leaders =
+  "/_calls/people/* /_calls/firings/* except /_calls/firings/list /_calls/firings/one"
 
 const only_for_members =
   "/_calls/* except /_calls/account/* /_calls/reset/* /_calls/session /_calls/sign_out"

@@ -1,8 +1,8 @@
 // The kiln log, which the kiln leaders keep and every member reads.
-import calls
+import calls { Edit, Seen }
 import fields
 import time
-import server/backend { Staff, Tx, User }
+import server/backend { Tx, User }
 import ./access
 import ./account
 import ./club_rules
@@ -28,11 +28,41 @@ export query list(user: User, db: State) -> List<ListedFiring> {
   listed.sorted_by(firing => firing.date).reversed()
 }
 
-export mutation record(_: Staff, edit db: State, edit tx: Tx, details: FiringDetails) -> Text {
+pub data FiringPage { details: FiringDetails, leader: Text }
+
+export query one(user: User, db: State, id: Text) -> FiringPage {
+  firing = access.firing(db, access.member(user), id)
+  FiringPage { details: firing.details, leader: account.name_of(db, firing.leader_id) }
+}
+
+export mutation record(edit db: State, edit tx: Tx, details: FiringDetails) -> Text {
+  access.check_keeps_log(access.author(tx))
   check_date(details.date, tx.now)
   id = tx.new_id()
   db.firings.insert(id, Firing { leader_id: tx.user_id, details })
   id
+}
+
+export mutation correct(
+  edit db: State,
+  edit tx: Tx,
+  id: Text,
+  change: Edit<FiringDetails>,
+) -> FiringDetails {
+  author = access.author(tx)
+  access.check_keeps_log(author)
+  var firing = access.firing(db, author, id)
+  firing.details = change.over(firing.details)
+  check_date(firing.details.date, tx.now)
+  db.firings.put(id, firing)
+  firing.details
+}
+
+export mutation remove(edit db: State, edit tx: Tx, id: Text, seen: Seen<FiringDetails>) {
+  author = access.author(tx)
+  access.check_keeps_log(author)
+  seen.check_unchanged(access.firing(db, author, id).details)
+  db.firings.remove(id)
 }
 
 fn check_date(date: time.Date, now: Moment) {

@@ -2,7 +2,7 @@ import test_tabs { css }
 import server/scenarios
 import ./account { signed_in }
 import ./main { play }
-import ./people { new_member }
+import ./people { invited, new_member }
 
 pub fn firing_on(date: Str, name: rows.Name = "First load") -> FiringDetails {
   FiringDetails { name, date: time.Date.parse(date) else panic("that isn't a date") }
@@ -22,10 +22,48 @@ test "the log lists the latest firing first, whenever it was recorded" with scen
   })
 }
 
-test "a member can't record a firing" with scenarios {
+test "a kiln leader records a firing, corrects it and removes it" with scenarios, test_tabs {
   play(() => {
-    recording = Server.firings.record(firing_on("2027-02-20"))
-    expect new_member("ann").send(recording) fails e and e.kind is :forbidden
+    tab = invited("Kim", :leader).0.open_tab("/")
+    tab.click("Record a firing")
+    tab.type("Name", "Windy load")
+    tab.type("Peak temperature (°C)", "9800")
+    tab.type("Weather", "Gusty")
+    tab.click("Record the firing")
+    expect tab.is_visible("Enter a temperature from 500 to 1,400 °C.")
+    tab.type("Peak temperature (°C)", "980")
+    tab.click("Record the firing")
+    expect tab.is_visible("Fired on Monday, March 1, 2027")
+    expect tab.texts(css(".facts dd")) == ["Kim", "980 °C", "Gusty"]
+
+    tab.click("Edit")
+    tab.type("Date", "2027-04-01")
+    tab.click("Save")
+    expect tab.is_visible("That day hasn't come yet. Record a firing once it's done.")
+    tab.type("Date", "2027-02-27")
+    tab.click("Save")
+    expect tab.is_visible("Fired on Saturday, February 27, 2027")
+
+    tab.click("Remove")
+    tab.click("Remove it")
+    expect tab.is_visible("No firings have been recorded yet.")
+  })
+}
+
+test "a member isn't offered changes to the log, and is refused them" with scenarios, test_tabs {
+  play(() => {
+    (ann, details) = (new_member("Ann"), firing_on("2027-02-20"))
+    id = signed_in("admin").send(Server.firings.record(details))
+    tab = ann.open_tab("/")
+    expect not tab.is_visible("Record a firing")
+    tab.click("First load")
+    expect not tab.is_visible("Edit") and not tab.is_visible("Remove")
+
+    refusal = "Only a kiln leader can change the log of firings."
+    change = Edit.of(details, firing_on("2027-02-21"))
+    expect ann.send(Server.firings.record(details)) fails e and e.message == refusal
+    expect ann.send(Server.firings.correct(id, change)) fails e and e.message == refusal
+    expect ann.send(Server.firings.remove(id, Seen.of(details))) fails e and e.message == refusal
   })
 }
 

@@ -1,19 +1,15 @@
 // A user's own account.
 import ../../src/account
-import ./layout { Field, Layout }
+import ./layout { Field, Shell }
 
-view AccountScreen() at "/account" in Layout {
+view AccountScreen() at "/account" in Shell {
   live me = await Server.account.me()
   var is_changed = false
 
   <title>"Your account"</title>
-  <nav class="row">
-    <a href="/">"Back"</a>
-    if @me.is_leader { <a href="/people">"People"</a> }
-  </nav>
-  <h1>"Your account"</h1>
+  <hgroup><h1>"Your account"</h1><p>"You're signed in as {@me.name}."</p></hgroup>
   <form
-    class="card"
+    class="card editor"
     on.submit={
       @is_changed = false
       await Server.account.change_password(form)

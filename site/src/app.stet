@@ -2,9 +2,10 @@
 // import that file here.
 import calls { CallError }
 import site
-import ./layout { Layout }
+import ./layout { app_name, Layout }
 import ./account_screen
-import ./firings_screen
+import ./firing_forms
+import ./firing_screens
 import ./people_screen
 import ./reset_screens
 import ./sign_in { SignInForm }
@@ -18,10 +19,22 @@ const config = site.Config {}
 view ErrorPage(error: CallError) at else in Layout {
   // If a session has just ended, the layout is already offering a sign-in.
   if error.kind is :signed_out and not Server.session_ended {
-    <SignInForm/>
+    <Welcome/>
   } else {
     <Refusal error={error}/>
   }
+}
+
+view Welcome() {
+  <main class="welcome">
+    <div class="stack">
+      <h1>{app_name}</h1>
+      <p class="pitch">
+        "Raku never does the same thing twice. Rate each other's pots, and when one disappoints, see whether it was the recipe or the day."
+      </p>
+    </div>
+    <SignInForm/>
+  </main>
 }
 
 view Refusal(error: CallError) {

@@ -6,7 +6,7 @@ import widgets/menus
 import ../../src/account
 import ../../src/people { Person }
 import ../../src/roles { Role }
-import ./layout { Field, Layout }
+import ./layout { Field, Shell }
 
 const roles_to_give: List<Role> = [:member, :leader, :admin]
 
@@ -17,7 +17,7 @@ table title_of(role: Role) -> Str {
   :admin    => "admin"
 }
 
-view PeopleScreen() at "/people" in Layout {
+view PeopleScreen() at "/people" in Shell {
   live everyone = await Server.people.list()
   live me = await Server.account.me()
   live waiting_first = @everyone.sorted_by(it => (it.is_disabled, it.role != :newcomer))

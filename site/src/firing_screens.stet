@@ -1,0 +1,77 @@
+// The kiln log, and one firing from it.
+import calls
+import locale
+import router
+import extra/data_table { DataTable }
+import ../../src/account
+import ../../src/firings { FiringDetails }
+import ./layout { Shell }
+import ./parts { confirm_removal, Fact, Notes }
+
+view FiringsScreen() at "/" in Shell {
+  live log = await Server.firings.list()
+  live me = await Server.account.me()
+  live columns = [
+    data_table.column("name", "Firing"),
+    data_table.column("date", "Date"),
+    data_table.column("leader", "Kiln leader"),
+    data_table.column("weather", "Weather"),
+  ]
+  live table = data_table.table(@log, firing => firing.id, @columns)
+
+  <title>"Firings"</title>
+  <header>
+    <hgroup>
+      <h1>"Firings"</h1><p>"The kiln log, with each load that the club has fired."</p>
+    </hgroup>
+    if @me.is_leader {
+      <a class="button primary" href="/firings/new">"Record a firing"</a>
+    }
+  </header>
+  <DataTable table={@table} label="Firings" empty="No firings have been recorded yet.">
+    view cell(firing, field) {
+      match field {
+        "name" => <a class="row-link" href="/firings/{firing.id}">{firing.name}</a>
+        else => "{@table.cell_text(firing, field)}"
+      }
+    }
+  </DataTable>
+}
+
+view FiringScreen(id: Text) at "/firings/{id}" in Shell {
+  live firing = await Server.firings.one(id)
+  live me = await Server.account.me()
+  live details = @firing.details
+
+  <title>{@details.name}</title>
+  <header>
+    <hgroup><h1>{@details.name}</h1><p>"Fired on {locale.date(@details.date, :full)}"</p></hgroup>
+    if @me.is_leader {
+      <a class="button ghost" href="/firings/{id}/edit">"Edit"</a>
+      <RemoveButton id={id} details={@details}/>
+    }
+  </header>
+  <dl class="facts">
+    <Fact label="Kiln leader" value={@firing.leader}/>
+    if @details.peak is some(peak) { <Fact label="Peak" value="{peak} °C"/> }
+    <Fact label="Weather" value={@details.weather}/>
+    <Fact label="Reduction" value={@details.reduction}/>
+  </dl>
+  <Notes text={@details.notes}/>
+}
+
+view RemoveButton(id: Text, details: FiringDetails) {
+  live decision = calls.deciding_on(details)
+
+  <button
+    class="ghost"
+    on.click={
+      if await confirm_removal(details.name) {
+        await Server.firings.remove(id, @decision.seen)
+        router.replace("/")
+      }
+    }
+  >
+    "Remove"
+  </button>
+}
