@@ -3,7 +3,7 @@
 import calls
 import server/backend { Tx, User }
 import ./roles { Actor }
-import ./rows { Firing }
+import ./rows { Firing, Glaze }
 import ./state { State }
 
 // A caller who has been let in. Only this module can make one, so a query can't skip the test.
@@ -19,6 +19,11 @@ fn admit(take actor: Actor) -> Member {
   Member { actor }
 }
 
+// Whether they may change a pot or a glaze that `owner_id` added.
+pub fn Member.may_change(self, owner_id: Str) -> Bool {
+  @actor.id == owner_id or @actor.is_leader()
+}
+
 // ## Firings
 
 pub fn firings(db: State, _: Member) -> Map<Text, Firing> { db.firings.all().to_map() }
@@ -31,4 +36,21 @@ pub fn check_keeps_log(member: Member) {
   if not member.actor.is_leader() {
     fail calls.forbidden("Only a kiln leader can change the log of firings.")
   }
+}
+
+// ## Glazes
+
+pub fn glazes(db: State, _: Member) -> Map<Text, Glaze> { db.glazes.all().to_map() }
+
+pub fn glaze(db: State, _: Member, id: Str) -> Glaze {
+  db.glazes.get(id) else fail calls.not_found("That glaze isn't in the book any more.")
+}
+
+pub fn glaze_to_change(db: State, member: Member, id: Str) -> Glaze {
+  saved = glaze(db, member, id)
+  if not member.may_change(saved.author_id) {
+    fail calls.forbidden("Only whoever added this glaze, or a kiln leader, can change it.")
+  }
+
+  saved
 }

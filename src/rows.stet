@@ -1,6 +1,8 @@
 // The rows that the server saves. A row's `details` are the part that a form may set, and a form
 // shows the message that follows each `where`.
 import time
+import unicode
+import server/store
 
 pub type UserName = Text
   where not it.is_blank() and it.char_count() <= 100, "Enter a name of up to 100 characters."
@@ -25,3 +27,34 @@ pub data FiringDetails {
 }
 
 pub data Firing { leader_id: Text, details: FiringDetails }
+
+// ## Glazes
+
+// How a glaze is drawn, on a pot that has no photo.
+pub type Swatch = white | turquoise | copper | rainbow | cobalt | green | amber | red | smoke
+
+pub type Parts = Decimal(2) where 0 < it <= 10_000, "Enter an amount above 0, up to 10,000."
+
+// `id` lets a form tell the lines apart while they're added and removed.
+pub data Ingredient { key id: Int, material: Name, parts: Parts }
+
+pub type Recipe = List<Ingredient>
+  where it.size <= 30 and it.all(a => it.count(b => b.id == a.id) == 1),
+    "A recipe can have up to 30 separate lines."
+
+pub data GlazeDetails {
+  name: Name,
+  swatch: Swatch = :white,
+  recipe: Recipe = [],
+  notes: Notes = "",
+}
+
+pub data Glaze { author_id: Text, details: GlazeDetails }
+
+pub data GlazeIndexes { name: store.Index<Text> }
+
+pub GlazeIndexes is store.Indexes<Text, Glaze> {
+  fn add_keys(edit self, _id: Text, glaze: Glaze) {
+    @name.add_unique(unicode.name_key(glaze.details.name))
+  }
+}

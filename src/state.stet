@@ -5,12 +5,13 @@ import server/saved_state
 import server/store
 import ./roles { Actor, Role }
 import ./club_rules
-import ./rows { Firing, UserName }
+import ./rows { Firing, Glaze, GlazeIndexes, UserName }
 
 pub type State {
   // By user id. Show these to others, and not email addresses.
   pub names: store.Table<Text, UserName> = store.Table(),
-  pub firings: store.Table<Text, Firing> = store.Table(),  // by id
+  pub firings: store.Table<Text, Firing> = store.Table(),                              // by id
+  pub glazes: store.Table<Text, Glaze, store.InMemory, GlazeIndexes> = store.Table(),  // by id
 }
 
 pub State is store.Tables
@@ -37,7 +38,7 @@ pub State is saved_state.Stored {
   // nothing is saved. Each `proved require` has `stet prove` show that no mutation breaks its rule.
   fn rules(before: State, after: State, edit tx: saved_state.Tx) {
     // A new table won't compile until it's listed here, which is the time to give it a rule.
-    State { names: _, firings: _ } = after
+    State { names: _, firings: _, glazes: _ } = after
     actor = Actor { id: tx.user_id, rank: tx.role }
 
     kept_names = tx.keeps_rule(
@@ -57,5 +58,11 @@ pub State is saved_state.Stored {
       club_rules.firings_have_happened(before, after, tx.now),
     )
     proved require kept_dates
+
+    kept_glazes = tx.keeps_rule(
+      "a glaze stays in its author's name, and only they or a kiln leader can change it",
+      club_rules.glazes_are_own(before, after, actor),
+    )
+    proved require kept_glazes
   }
 }

@@ -4,15 +4,21 @@ import ./firings { firing_on }
 
 const ann = Actor { id: "ann", rank: Role.member.rank() }
 const bo = Actor { id: "bo", rank: Role.member.rank() }
+const newcomer = Actor { id: "nia", rank: Role.newcomer.rank() }
 const leader = Actor { id: "kim", rank: Role.leader.rank() }
 
 fn sample_state() -> State {
   var db = State {}
   db.firings.insert("spring", firing("1970-01-01"))
+  db.glazes.insert("copper", glaze("ann", "Copper"))
   db
 }
 
 fn firing(date: Str) -> Firing { Firing { leader_id: "kim", details: firing_on(date) } }
+
+fn glaze(author_id: Str, name: rows.Name) -> Glaze {
+  Glaze { author_id, details: rows.GlazeDetails { name } }
+}
 
 // Returns whether the rules let `actor` make this edit to the sample, on January 1, 1970.
 fn is_allowed(actor: Actor, make_edit: fn(edit State)) -> Bool {
@@ -36,4 +42,15 @@ test "only a kiln leader records, corrects or removes a firing" {
 
 test "a firing isn't recorded before its day has come" {
   expect not is_allowed(leader, db => db.firings.put(each("spring", "new"), firing("1970-01-02")))
+}
+
+test "a glaze stays in its author's name, and only they or a kiln leader can change it" {
+  expect is_allowed(bo, db => db.glazes.put("new", glaze("bo", "New")))
+  expect not is_allowed(each(bo, leader), db => db.glazes.put("new", glaze("ann", "New")))
+  expect not is_allowed(newcomer, db => db.glazes.put("new", glaze("nia", "New")))
+
+  expect is_allowed(each(ann, leader), db => db.glazes.put("copper", glaze("ann", "Penny")))
+  expect not is_allowed(bo, db => db.glazes.put("copper", glaze("ann", "Penny")))
+  expect not is_allowed(bo, db => db.glazes.remove("copper"))
+  expect not is_allowed(leader, db => db.glazes.put("copper", glaze("kim", "Copper")))
 }

@@ -1,0 +1,37 @@
+import server/scenarios
+import ./account { signed_in }
+import ./main { play }
+import ./people { new_member }
+
+const copper = GlazeDetails { name: "Copper" }
+
+test "no two glazes have the same name, however it's typed" with scenarios {
+  play(() => {
+    (ann, taken) = (new_member("Ann"), "The club already has a glaze of that name.")
+    (amber, shouted) = (GlazeDetails { name: "amber" }, GlazeDetails { name: " COPPER " })
+    _ = ann.send(Server.glazes.add(copper))
+    id = ann.send(Server.glazes.add(amber))
+    expect ann.send(Server.glazes.add(shouted)) fails e and e.message == taken
+    expect ann.send(Server.glazes.correct(id, Edit.of(amber, shouted))) fails e
+      and e.message == taken
+    expect ann.send(Server.glazes.list()).map(glaze => glaze.name) == ["amber", "Copper"]
+  })
+}
+
+test "a glaze can be changed by its author or a kiln leader, and nobody else" with scenarios {
+  play(() => {
+    (ann, bo, admin) = (new_member("Ann"), new_member("Bo"), signed_in("admin"))
+    id = ann.send(Server.glazes.add(copper))
+    noted = GlazeDetails { ..copper, notes: "Two coats." }
+    expect not bo.send(Server.glazes.one(id)).may_edit
+    expect bo.send(Server.glazes.correct(id, Edit.of(copper, noted))) fails e
+      and e.kind is :forbidden
+    expect bo.send(Server.glazes.remove(id, Seen.of(copper))) fails e and e.kind is :forbidden
+
+    _ = ann.send(Server.glazes.correct(id, Edit.of(copper, noted)))
+    expect admin.send(Server.glazes.remove(id, Seen.of(copper))) fails e
+      and e.code == "changed_elsewhere"
+    admin.send(Server.glazes.remove(id, Seen.of(noted)))
+    expect ann.send(Server.glazes.one(id)) fails e and e.kind is :not_found
+  })
+}
