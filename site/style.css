@@ -6,6 +6,7 @@
 :root {
   --font-heading: "Iowan Old Style", "Palatino Linotype", Palatino, Georgia, "Liberation Serif", serif;
   --radius: 10px;
+  --shelf: light-dark(#ece2d3, #4a413a);
   --paper: light-dark(#f7f1e8, #26201c);
 }
 
@@ -23,10 +24,17 @@ h1, h2, h3, p, dd { overflow-wrap: anywhere }
 .facts dd { margin: 0; font-weight: 500 }
 .notes { max-width: 44rem; padding-inline-start: .9rem; border-inline-start: 3px solid var(--border); white-space: pre-line }
 
+.picture { display: block; flex: none; width: 2.5rem; aspect-ratio: 1; overflow: hidden; border-radius: var(--radius); background: var(--shelf) }
+.picture.medium { width: 4.5rem }
+.picture > * { display: block; width: 100%; height: 100%; object-fit: cover }
+.with-picture { display: flex; align-items: center; gap: .75rem }
+
 .refusal { max-width: 30rem; margin: 15vh auto 0 }
 .refusal h1 { font-size: 1.5rem }
 
 .welcome { display: grid; grid-template-columns: repeat(auto-fit, minmax(min(20rem, 100%), 1fr)); align-items: center; gap: 2rem 4rem; min-height: 100dvh; padding: 2rem max(1.25rem, 50% - 30rem); background: var(--paper) }
+.parade { display: grid; grid-template-columns: repeat(4, 1fr) }
+.parade > svg { width: 100%; height: auto }
 .welcome h1 { font-size: 2.75rem }
 .welcome .pitch { font-size: 1.1rem; color: var(--muted-foreground) }
 

@@ -1,7 +1,9 @@
+import test_tabs { css }
 import server/scenarios
 import ./account { signed_in }
 import ./main { play }
 import ./people { new_member }
+import ./rows { Ingredient }
 
 const copper = GlazeDetails { name: "Copper" }
 
@@ -33,5 +35,26 @@ test "a glaze can be changed by its author or a kiln leader, and nobody else" wi
       and e.code == "changed_elsewhere"
     admin.send(Server.glazes.remove(id, Seen.of(noted)))
     expect ann.send(Server.glazes.one(id)) fails e and e.kind is :not_found
+  })
+}
+
+pub const copper_recipe: rows.Recipe = [
+  Ingredient { id: 1, material: "Gerstley borate", parts: 80 },
+  Ingredient { id: 2, material: "Bone ash", parts: 20 },
+  Ingredient { id: 3, material: "Copper carbonate", parts: 2.5 },
+]
+
+// ## Through the page
+
+test "a recipe is weighed out for the batch that's asked for" with scenarios, test_tabs {
+  play(() => {
+    ann = new_member("Ann")
+    _ = ann.send(Server.glazes.add(GlazeDetails { ..copper, recipe: copper_recipe }))
+    tab = ann.open_tab("/glazes")
+    tab.click("Copper")
+    expect tab.texts(css(".recipe tbody tr > :nth-child(2)")) == ["80", "20", "2.5"]
+    expect tab.texts(css(".recipe tbody tr > :nth-child(3)")) == ["780.5", "195.1", "24.4"]
+    tab.type("Dry batch (grams)", "205")
+    expect tab.texts(css(".recipe tbody tr > :nth-child(3)")) == ["160.0", "40.0", "5.0"]
   })
 }

@@ -58,3 +58,7 @@ pub GlazeIndexes is store.Indexes<Text, Glaze> {
     @name.add_unique(unicode.name_key(glaze.details.name))
   }
 }
+
+// ## Pots
+
+pub type Shape = bowl | cup | vase | bottle | jar | dish

@@ -2,10 +2,12 @@
 // import that file here.
 import calls { CallError }
 import site
+import ./drawing { PotDrawing }
 import ./layout { app_name, Layout }
 import ./account_screen
 import ./firing_forms
 import ./firing_screens
+import ./glaze_screens
 import ./people_screen
 import ./reset_screens
 import ./sign_in { SignInForm }
@@ -28,6 +30,12 @@ view ErrorPage(error: CallError) at else in Layout {
 view Welcome() {
   <main class="welcome">
     <div class="stack">
+      <div class="parade">
+        <PotDrawing shape={:bottle} swatch={:copper}/>
+        <PotDrawing shape={:bowl} swatch={:white}/>
+        <PotDrawing shape={:vase} swatch={:turquoise}/>
+        <PotDrawing shape={:jar} swatch={:rainbow}/>
+      </div>
       <h1>{app_name}</h1>
       <p class="pitch">
         "Raku never does the same thing twice. Rate each other's pots, and when one disappoints, see whether it was the recipe or the day."

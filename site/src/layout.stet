@@ -7,6 +7,7 @@ import widgets/menus
 import widgets/toasts
 import widgets/tooltips
 import ../../src/account { Me }
+import ./drawing { Paints }
 import ./sign_in { SignInAgain }
 
 pub const app_name = "The Glaze or the Firing"
@@ -18,6 +19,7 @@ pub view Layout(children: view()) {
 
   // An invisible screen keeps its typing and its scroll position.
   <div class.signed-out={Server.session_ended}>children()</div>
+  <Paints/>
   <dialog.ConfirmDialog/>
   <toasts.ToastList/>
   <tooltips.Tooltips/>
@@ -40,9 +42,8 @@ pub view Shell(children: view()) in Layout {
     <header>
       <a class="brand" href="/"><Icon name={icons.flame}/>{app_name}</a>
       <nav>
-        <a href="/" aria-current={if is_at("") { "page" }}>
-          <Icon name={icons.flame}/>"Firings"
-        </a>
+        <NavLink section=""><Icon name={icons.flame}/>"Firings"</NavLink>
+        <NavLink section="glazes"><Icon name={icons.paintbrush}/>"Glazes"</NavLink>
       </nav>
       <div class="row"><AccountMenu me={@me}/></div>
     </header>
@@ -50,7 +51,13 @@ pub view Shell(children: view()) in Layout {
   </div>
 }
 
-fn is_at(section: Str) -> Bool { (router.segments().first() else "") == section }
+view NavLink(section: Str, children: view()) {
+  live is_current = (router.segments().first() else "") == section
+
+  <a href="/{section}" aria-current={if @is_current { "page" }}>
+    children()
+  </a>
+}
 
 view AccountMenu(me: Me) {
   <menus.Menu class="ghost" aria-label="Your menu">
