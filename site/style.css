@@ -29,6 +29,16 @@ h1, h2, h3, p, dd { overflow-wrap: anywhere }
 .picture > * { display: block; width: 100%; height: 100%; object-fit: cover }
 .with-picture { display: flex; align-items: center; gap: .75rem }
 
+.choices { display: grid; grid-template-columns: repeat(auto-fill, minmax(4.1rem, 1fr)); gap: .4rem; width: 100% }
+.choices label { position: relative; display: flex; flex-direction: column; align-items: center; gap: 0; padding: .25rem; border: 2px solid transparent; border-radius: var(--radius); background: var(--shelf); font-size: .75rem; text-transform: capitalize }
+.choices svg { width: 100%; height: auto }
+.choices input { position: absolute; inset: 0; width: 100%; height: 100%; margin: 0; opacity: 0; cursor: pointer }
+.choices label:has(:checked) { border-color: var(--primary) }
+.choices label:has(:focus-visible) { outline: 2px solid var(--ring); outline-offset: 2px }
+.ingredients { display: grid; justify-items: start; gap: .5rem }
+.ingredient { display: grid; grid-template-columns: 1fr 6rem auto; align-items: start; gap: .5rem; width: 100% }
+.ingredient input { width: 100% }
+
 .refusal { max-width: 30rem; margin: 15vh auto 0 }
 .refusal h1 { font-size: 1.5rem }
 

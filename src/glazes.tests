@@ -58,3 +58,41 @@ test "a recipe is weighed out for the batch that's asked for" with scenarios, te
     expect tab.texts(css(".recipe tbody tr > :nth-child(3)")) == ["160.0", "40.0", "5.0"]
   })
 }
+
+test "a member adds a glaze, varies it, and removes the variation" with scenarios, test_tabs {
+  play(() => {
+    tab = new_member("Ann").open_tab("/glazes")
+    tab.click("Add a glaze")
+    tab.type("Name", "Sea")
+    tab.click("turquoise")
+    for i, material in ["Frit 3110", "Kaolin"] {
+      tab.click("Add a material")
+      tab.type("Material {i + 1}", material)
+      tab.type("Parts {i + 1}", "{i * 15}")
+    }
+
+    tab.click("Add the glaze")
+    expect tab.is_visible("Enter an amount above 0, up to 10,000.")
+    tab.type("Parts 1", "85")
+    tab.click("Add the glaze")
+    expect tab.texts(css(".recipe tbody tr > :first-child")) == ["Frit 3110", "Kaolin"]
+
+    tab.click("Make a variation")
+    expect tab.is_checked("turquoise") and tab.value("Material 2") == "Kaolin"
+    tab.click("Remove material 1")
+    tab.type("Name", "sea")
+    tab.click("Add the glaze")
+    expect tab.is_visible("The club already has a glaze of that name.")
+    tab.type("Name", "Shallows")
+    tab.click("Add the glaze")
+    expect tab.texts(css(".recipe tbody tr > :first-child")) == ["Kaolin"]
+
+    tab.click("Edit")
+    tab.type("Notes", "Too dry.")
+    tab.click("Save")
+    expect tab.is_visible("Too dry.")
+    tab.click("Remove")
+    tab.click("Remove it")
+    expect tab.texts(css("tbody tr > :first-child")) == ["Sea"]
+  })
+}

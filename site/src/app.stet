@@ -7,6 +7,7 @@ import ./layout { app_name, Layout }
 import ./account_screen
 import ./firing_forms
 import ./firing_screens
+import ./glaze_forms
 import ./glaze_screens
 import ./people_screen
 import ./reset_screens

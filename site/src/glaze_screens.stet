@@ -1,9 +1,11 @@
 // The book of glazes, and one glaze from it.
+import calls
+import router
 import extra/data_table { DataTable }
-import ../../src/glazes
+import ../../src/glazes { GlazeDetails }
 import ./drawing { PotDrawing }
 import ./layout { Shell }
-import ./parts { Notes }
+import ./parts { confirm_removal, Notes }
 import ./recipe { RecipeCard }
 
 view GlazesScreen() at "/glazes" in Shell {
@@ -14,6 +16,7 @@ view GlazesScreen() at "/glazes" in Shell {
   <title>"Glazes"</title>
   <header>
     <hgroup><h1>"Glazes"</h1><p>"The club's recipes. Anyone may use any of them."</p></hgroup>
+    <a class="button primary" href="/glazes/new">"Add a glaze"</a>
   </header>
   <DataTable table={@table} label="Glazes" empty="No glazes have been added yet.">
     view cell(glaze, field) {
@@ -36,7 +39,28 @@ view GlazeScreen(id: Text) at "/glazes/{id}" in Shell {
   <header>
     <span class="picture medium"><PotDrawing shape={:jar} swatch={@details.swatch}/></span>
     <hgroup><h1>{@details.name}</h1><p>"A glaze added by {@glaze.author}"</p></hgroup>
+    if @glaze.may_edit {
+      <a class="button ghost" href="/glazes/{id}/edit">"Edit"</a>
+      <RemoveButton id={id} details={@details}/>
+    }
+    <a class="button" href="/glazes/{id}/vary">"Make a variation"</a>
   </header>
   <Notes text={@details.notes}/>
   <RecipeCard recipe={@details.recipe}/>
+}
+
+view RemoveButton(id: Text, details: GlazeDetails) {
+  live decision = calls.deciding_on(details)
+
+  <button
+    class="ghost"
+    on.click={
+      if await confirm_removal(details.name) {
+        await Server.glazes.remove(id, @decision.seen)
+        router.replace("/glazes")
+      }
+    }
+  >
+    "Remove"
+  </button>
 }

@@ -1,0 +1,127 @@
+// Where a member adds a glaze, varies one, or corrects their own.
+import editing { Draft }
+import icons { Icon }
+import router
+import ../../src/glazes { GlazeDetails }
+import ../../src/rows { Swatch }
+import ./drawing { PotDrawing }
+import ./layout { Field, Shell }
+
+view NewGlaze() at "/glazes/new" in Shell {
+  <title>"Add a glaze"</title>
+  <h1>"Add a glaze"</h1>
+  <NewGlazeForm original={none}/>
+}
+
+view VaryGlaze(id: Text) at "/glazes/{id}/vary" in Shell {
+  live glaze = await Server.glazes.one(id)
+
+  <title>"Make a variation"</title>
+  <hgroup>
+    <h1>"A variation on {@glaze.details.name}"</h1>
+    <p>"It's saved as a glaze of its own, so that each recipe is judged by its own pots."</p>
+  </hgroup>
+  <NewGlazeForm original={@glaze.details}/>
+}
+
+view NewGlazeForm(original: GlazeDetails?) {
+  var draft = Draft<GlazeDetails>.blank().preset((edit new) => {
+    if original is some(details) {
+      new.swatch.set(details.swatch)
+      new.recipe.set(details.recipe)
+    }
+  })
+
+  <form
+    class="card editor"
+    edits={edit @draft}
+    key={1}
+    on.submit={
+      id = await Server.glazes.add(form)
+      router.replace("/glazes/{id}")
+    }
+  >
+    <GlazeFields glaze={edit @draft}/>
+    <footer>
+      <button type="button" on.click={router.push("/glazes")}>"Cancel"</button>
+      <button class="primary">"Add the glaze"</button>
+    </footer>
+  </form>
+}
+
+view EditGlaze(id: Text) at "/glazes/{id}/edit" in Shell {
+  live glaze = await Server.glazes.one(id)
+  var draft = Draft.of(@glaze.details)
+
+  <title>"Edit a glaze"</title>
+  <h1>"Edit a glaze"</h1>
+  <form
+    class="card editor"
+    edits={edit @draft}
+    key={id}
+    on.submit={
+      await Server.glazes.correct(id, form)
+      router.return_to("/glazes/{id}")
+    }
+  >
+    <GlazeFields glaze={edit @draft}/>
+    <footer>
+      <button type="button" on.click={router.return_to("/glazes/{id}")}>"Cancel"</button>
+      <button class="primary">"Save"</button>
+    </footer>
+  </form>
+}
+
+view GlazeFields(edit glaze: Draft<GlazeDetails>) {
+  <Field label="Name" placeholder="Copper Penny" value={edit @glaze.name} required/>
+  <fieldset>
+    <legend>"What it should look like"</legend>
+    <div class="choices">
+      for swatch in Swatch.all key swatch {
+        <label>
+          <input type="radio" value={swatch.name} checked={edit @glaze.swatch}/>
+          <PotDrawing shape={:jar} swatch={swatch}/>
+          {swatch.name}
+        </label>
+      }
+    </div>
+  </fieldset>
+  <RecipeFields glaze={edit @glaze}/>
+  <div><label>"Notes" <textarea value={edit @glaze.notes}></textarea></label></div>
+}
+
+view RecipeFields(edit glaze: Draft<GlazeDetails>) {
+  <fieldset class="ingredients">
+    <legend>"Recipe, in parts by weight"</legend>
+    for i, _line in @glaze.recipe {
+      <div class="ingredient">
+        <div>
+          <input
+            aria-label="Material {i + 1}"
+            placeholder="Material"
+            value={edit @glaze.recipe[i].material}
+          />
+        </div>
+        <div>
+          <input
+            aria-label="Parts {i + 1}"
+            placeholder="Parts"
+            inputmode="decimal"
+            value={edit @glaze.recipe[i].parts}
+          />
+        </div>
+        <button
+          type="button"
+          class="ghost icon"
+          aria-label="Remove material {i + 1}"
+          on.click={_ = @glaze.recipe.remove(i)}
+        >
+          <Icon name={icons.x}/>
+        </button>
+      </div>
+    }
+    <button type="button" on.click={@glaze.recipe.add().id.set(Random.below(1 << 50))}>
+      <Icon name={icons.plus}/>"Add a material"
+    </button>
+  </fieldset>
+}
