@@ -3,7 +3,7 @@
 import calls
 import server/backend { Tx, User }
 import ./roles { Actor }
-import ./rows { Firing, Glaze }
+import ./rows { Firing, Glaze, Pot }
 import ./state { State }
 
 // A caller who has been let in. Only this module can make one, so a query can't skip the test.
@@ -50,6 +50,28 @@ pub fn glaze_to_change(db: State, member: Member, id: Str) -> Glaze {
   saved = glaze(db, member, id)
   if not member.may_change(saved.author_id) {
     fail calls.forbidden("Only whoever added this glaze, or a kiln leader, can change it.")
+  }
+
+  saved
+}
+
+// If a recipe changed under its pots, "the same glaze" would no longer be the same.
+pub fn may_change_recipe(db: State, member: Member, id: Str, saved: Glaze) -> Bool {
+  member.actor.is_leader() or saved.details.recipe.is_empty() or not db.glaze_has_pots(id)
+}
+
+// ## Pots
+
+pub fn pots(db: State, _: Member) -> Map<Text, Pot> { db.pots.all().to_map() }
+
+pub fn pot(db: State, _: Member, id: Str) -> Pot {
+  db.pots.get(id) else fail calls.not_found("That pot isn't on the shelf any more.")
+}
+
+pub fn pot_to_change(db: State, member: Member, id: Str) -> Pot {
+  saved = pot(db, member, id)
+  if not member.may_change(saved.potter_id) {
+    fail calls.forbidden("Only this pot's potter, or a kiln leader, can change it.")
   }
 
   saved

@@ -35,3 +35,34 @@ pub fn glazes_are_own(before: State, after: State, actor: Actor) -> Bool {
     respects_owner(old_glaze?.author_id, new_glaze?.author_id, actor)
   })
 }
+
+pub fn fired_recipes_stay(before: State, after: State, actor: Actor) -> Bool {
+  after.glazes.all_changes(before.glazes, (id, old_glaze, new_glaze) => {
+    (some(was), some(now)) = (old_glaze, new_glaze) else return true
+    is_settled = after.glaze_has_pots(id) and not was.details.recipe.is_empty()
+    now.details.recipe == was.details.recipe or not is_settled or actor.is_leader()
+  })
+}
+
+// ## Pots
+
+pub fn pots_are_own(before: State, after: State, actor: Actor) -> Bool {
+  after.pots.all_changes(before.pots, (_, old_pot, new_pot) => {
+    respects_owner(old_pot?.potter_id, new_pot?.potter_id, actor)
+  })
+}
+
+// A reference can be broken from either end, so this and the next each test both.
+pub fn pots_have_firings(before: State, after: State) -> Bool {
+  after.pots.all_new_values(before.pots, it => it.details.firing_id, id => after.firings.has(id))
+    and after.firings.all_changes(before.firings, (id, _, firing) => {
+      firing is not none or not after.firing_has_pots(id)
+    })
+}
+
+pub fn pots_have_glazes(before: State, after: State) -> Bool {
+  after.pots.all_new_values(before.pots, it => it.details.glaze_id, id => after.glazes.has(id))
+    and after.glazes.all_changes(before.glazes, (id, _, glaze) => {
+      glaze is not none or not after.glaze_has_pots(id)
+    })
+}

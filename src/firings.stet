@@ -62,6 +62,10 @@ export mutation remove(edit db: State, edit tx: Tx, id: Text, seen: Seen<FiringD
   author = access.author(tx)
   access.check_keeps_log(author)
   seen.check_unchanged(access.firing(db, author, id).details)
+  if db.firing_has_pots(id) {
+    fail calls.invalid("This firing has pots, so it stays in the log.")
+  }
+
   db.firings.remove(id)
 }
 

@@ -25,7 +25,7 @@ export query list(user: User, db: State) -> List<ListedGlaze> {
   listed.sorted_by(glaze => unicode.name_key(glaze.name))
 }
 
-pub data GlazePage { details: GlazeDetails, author: Text, may_edit: Bool }
+pub data GlazePage { details: GlazeDetails, author: Text, may_edit: Bool, is_recipe_fixed: Bool }
 
 export query one(user: User, db: State, id: Text) -> GlazePage {
   member = access.member(user)
@@ -34,6 +34,7 @@ export query one(user: User, db: State, id: Text) -> GlazePage {
     details: glaze.details,
     author: account.name_of(db, glaze.author_id),
     may_edit: member.may_change(glaze.author_id),
+    is_recipe_fixed: not access.may_change_recipe(db, member, id, glaze),
   }
 }
 
@@ -51,15 +52,25 @@ export mutation correct(
   id: Text,
   change: Edit<GlazeDetails>,
 ) -> GlazeDetails {
-  var glaze = access.glaze_to_change(db, access.author(tx), id)
-  glaze.details = change.over(glaze.details)
-  check_name_is_free(db, id, glaze.details.name)
-  db.glazes.put(id, glaze)
-  glaze.details
+  author = access.author(tx)
+  saved = access.glaze_to_change(db, author, id)
+  details = change.over(saved.details)
+  check_name_is_free(db, id, details.name)
+  if details.recipe != saved.details.recipe
+      and not access.may_change_recipe(db, author, id, saved) {
+    fail calls.forbidden("Pots already wear this recipe. Make a variation of it instead.")
+  }
+
+  db.glazes.put(id, Glaze { ..saved, details })
+  details
 }
 
 export mutation remove(edit db: State, edit tx: Tx, id: Text, seen: Seen<GlazeDetails>) {
   seen.check_unchanged(access.glaze_to_change(db, access.author(tx), id).details)
+  if db.glaze_has_pots(id) {
+    fail calls.invalid("Pots wear this glaze, so it stays in the book.")
+  }
+
   db.glazes.remove(id)
 }
 

@@ -62,3 +62,23 @@ pub GlazeIndexes is store.Indexes<Text, Glaze> {
 // ## Pots
 
 pub type Shape = bowl | cup | vase | bottle | jar | dish
+
+pub data PotDetails {
+  name: Name,
+  shape: Shape = :bowl,
+  firing_id: Text,
+  glaze_id: Text,
+  clay: Phrase = "",
+  notes: Notes = "",
+}
+
+pub data Pot { potter_id: Text, details: PotDetails }
+
+pub data PotIndexes { firing: store.Index<Text>, glaze: store.Index<Text> }
+
+pub PotIndexes is store.Indexes<Text, Pot> {
+  fn add_keys(edit self, _id: Text, pot: Pot) {
+    @firing.add(pot.details.firing_id)
+    @glaze.add(pot.details.glaze_id)
+  }
+}

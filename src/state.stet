@@ -5,16 +5,20 @@ import server/saved_state
 import server/store
 import ./roles { Actor, Role }
 import ./club_rules
-import ./rows { Firing, Glaze, GlazeIndexes, UserName }
+import ./rows { Firing, Glaze, GlazeIndexes, Pot, PotIndexes, UserName }
 
 pub type State {
   // By user id. Show these to others, and not email addresses.
   pub names: store.Table<Text, UserName> = store.Table(),
   pub firings: store.Table<Text, Firing> = store.Table(),                              // by id
   pub glazes: store.Table<Text, Glaze, store.InMemory, GlazeIndexes> = store.Table(),  // by id
+  pub pots: store.Table<Text, Pot, store.InMemory, PotIndexes> = store.Table(),        // by id
 }
 
 pub State is store.Tables
+
+pub fn State.firing_has_pots(self, id: Str) -> Bool { @pots.count_by(it => it.firing, id) > 0 }
+pub fn State.glaze_has_pots(self, id: Str) -> Bool { @pots.count_by(it => it.glaze, id) > 0 }
 
 pub const database = saved_state.Database<State>.new()
 
@@ -38,7 +42,7 @@ pub State is saved_state.Stored {
   // nothing is saved. Each `proved require` has `stet prove` show that no mutation breaks its rule.
   fn rules(before: State, after: State, edit tx: saved_state.Tx) {
     // A new table won't compile until it's listed here, which is the time to give it a rule.
-    State { names: _, firings: _, glazes: _ } = after
+    State { names: _, firings: _, glazes: _, pots: _ } = after
     actor = Actor { id: tx.user_id, rank: tx.role }
 
     kept_names = tx.keeps_rule(
@@ -64,5 +68,26 @@ pub State is saved_state.Stored {
       club_rules.glazes_are_own(before, after, actor),
     )
     proved require kept_glazes
+
+    kept_recipes = tx.keeps_rule(
+      "once a pot wears a glaze, only a kiln leader can correct its recipe",
+      club_rules.fired_recipes_stay(before, after, actor),
+    )
+    proved require kept_recipes
+
+    kept_pots = tx.keeps_rule(
+      "a pot stays in its potter's name, and only they or a kiln leader can change it",
+      club_rules.pots_are_own(before, after, actor),
+    )
+    proved require kept_pots
+  }
+
+  // These are proved too, and a release also tests them on the rows that it starts with.
+  fn invariants(before: State, after: State, edit checks: saved_state.Checks) {
+    kept_sources = checks.keeps_rule(
+      "every pot has a firing and a glaze",
+      club_rules.pots_have_firings(before, after) and club_rules.pots_have_glazes(before, after),
+    )
+    proved require kept_sources
   }
 }

@@ -7,17 +7,25 @@ const bo = Actor { id: "bo", rank: Role.member.rank() }
 const newcomer = Actor { id: "nia", rank: Role.newcomer.rank() }
 const leader = Actor { id: "kim", rank: Role.leader.rank() }
 
+// Ann's bowl wears her copper glaze, and was in the spring firing. The other two have no pots.
 fn sample_state() -> State {
   var db = State {}
-  db.firings.insert("spring", firing("1970-01-01"))
+  for id in ["spring", "empty"] { db.firings.insert(id, firing("1970-01-01")) }
   db.glazes.insert("copper", glaze("ann", "Copper"))
+  db.glazes.insert("unused", glaze("ann", "Unused"))
+  db.pots.insert("bowl", pot("ann"))
   db
 }
 
 fn firing(date: Str) -> Firing { Firing { leader_id: "kim", details: firing_on(date) } }
 
-fn glaze(author_id: Str, name: rows.Name) -> Glaze {
-  Glaze { author_id, details: rows.GlazeDetails { name } }
+fn glaze(author_id: Str, name: rows.Name, material: rows.Name = "Frit") -> Glaze {
+  recipe: rows.Recipe = [rows.Ingredient { id: 1, material, parts: 100 }]
+  Glaze { author_id, details: rows.GlazeDetails { name, recipe } }
+}
+
+fn pot(potter_id: Str, firing_id: Str = "spring", glaze_id: Str = "copper") -> Pot {
+  Pot { potter_id, details: rows.PotDetails { name: "Pot", firing_id, glaze_id } }
 }
 
 // Returns whether the rules let `actor` make this edit to the sample, on January 1, 1970.
@@ -37,7 +45,7 @@ test "only a kiln leader can set someone else's name" {
 test "only a kiln leader records, corrects or removes a firing" {
   (actor, id) = (each(ann, leader), each("spring", "new"))
   expect is_allowed(actor, db => db.firings.put(id, firing("1969-12-31"))) == (actor == leader)
-  expect is_allowed(actor, db => db.firings.remove("spring")) == (actor == leader)
+  expect is_allowed(actor, db => db.firings.remove("empty")) == (actor == leader)
 }
 
 test "a firing isn't recorded before its day has come" {
@@ -51,6 +59,30 @@ test "a glaze stays in its author's name, and only they or a kiln leader can cha
 
   expect is_allowed(each(ann, leader), db => db.glazes.put("copper", glaze("ann", "Penny")))
   expect not is_allowed(bo, db => db.glazes.put("copper", glaze("ann", "Penny")))
-  expect not is_allowed(bo, db => db.glazes.remove("copper"))
+  expect not is_allowed(bo, db => db.glazes.remove("unused"))
   expect not is_allowed(leader, db => db.glazes.put("copper", glaze("kim", "Copper")))
+}
+
+test "once a pot wears a glaze, only a kiln leader can correct its recipe" {
+  expect is_allowed(ann, db => db.glazes.put("unused", glaze("ann", "Unused", "Borax")))
+  expect not is_allowed(ann, db => db.glazes.put("copper", glaze("ann", "Copper", "Borax")))
+  expect is_allowed(leader, db => db.glazes.put("copper", glaze("ann", "Copper", "Borax")))
+}
+
+test "a pot stays in its potter's name, and only they or a kiln leader can change it" {
+  expect is_allowed(bo, db => db.pots.put("new", pot("bo")))
+  expect not is_allowed(each(bo, leader), db => db.pots.put("new", pot("ann")))
+  expect not is_allowed(newcomer, db => db.pots.put("new", pot("nia")))
+
+  expect is_allowed(each(ann, leader), db => db.pots.put("bowl", pot("ann", "empty")))
+  expect not is_allowed(bo, db => db.pots.put("bowl", pot("ann", "empty")))
+  expect not is_allowed(leader, db => db.pots.put("bowl", pot("kim")))
+}
+
+test "every pot has a firing and a glaze" {
+  expect not is_allowed(ann, db => db.pots.put(each("bowl", "new"), pot("ann", firing_id: "none")))
+  expect not is_allowed(ann, db => db.pots.put(each("bowl", "new"), pot("ann", glaze_id: "none")))
+  expect not is_allowed(leader, db => db.firings.remove("spring"))
+  expect not is_allowed(leader, db => db.glazes.remove("copper"))
+  expect is_allowed(leader, db => db.glazes.remove("unused"))
 }

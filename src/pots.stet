@@ -1,0 +1,45 @@
+// Adding a pot, correcting it and removing it.
+import calls { Edit, Seen }
+import server/backend { Tx }
+import ./access
+import ./rows { Pot }
+import ./state { State }
+
+pub type PotDetails = rows.PotDetails
+
+export mutation add(edit db: State, edit tx: Tx, details: PotDetails) -> Text {
+  potter = access.author(tx)
+  check_sources(db, details)
+  id = tx.new_id()
+  db.pots.insert(id, Pot { potter_id: potter.actor.id, details })
+  id
+}
+
+export mutation correct(
+  edit db: State,
+  edit tx: Tx,
+  id: Text,
+  change: Edit<PotDetails>,
+) -> PotDetails {
+  var pot = access.pot_to_change(db, access.author(tx), id)
+  pot.details = change.over(pot.details)
+  check_sources(db, pot.details)
+  db.pots.put(id, pot)
+  pot.details
+}
+
+export mutation remove(edit db: State, edit tx: Tx, id: Text, seen: Seen<PotDetails>) {
+  seen.check_unchanged(access.pot_to_change(db, access.author(tx), id).details)
+  db.pots.remove(id)
+}
+
+// Either may have been removed while the form was open.
+fn check_sources(db: State, details: PotDetails) {
+  if not db.firings.has(details.firing_id) {
+    fail calls.invalid("Choose a firing from the log.", field: "firing_id")
+  }
+
+  if not db.glazes.has(details.glaze_id) {
+    fail calls.invalid("Choose a glaze from the book.", field: "glaze_id")
+  }
+}

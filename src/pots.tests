@@ -1,0 +1,50 @@
+import server/scenarios
+import ./firings
+import ./glazes { GlazeDetails }
+import ./helpers { Club }
+import ./main { play }
+
+test "a pot can be changed by its potter or a kiln leader, and nobody else" with scenarios {
+  play(() => {
+    Club { kim, ann, bo, bowl_id, bowl } = Club()
+    renamed = PotDetails { ..bowl, name: "Chawan" }
+    renaming = Server.pots.correct(bowl_id, Edit.of(bowl, renamed))
+    expect bo.send(renaming) fails e and e.kind is :forbidden
+    expect bo.send(Server.pots.remove(bowl_id, Seen.of(bowl))) fails e and e.kind is :forbidden
+    expect kim.send(renaming) == renamed
+    expect ann.send(Server.pots.remove(bowl_id, Seen.of(bowl))) fails e
+      and e.code == "changed_elsewhere"
+    ann.send(Server.pots.remove(bowl_id, Seen.of(renamed)))
+  })
+}
+
+test "a firing and a glaze stay while they have pots, and take none once they're gone"
+    with scenarios {
+  play(() => {
+    Club { kim, ann, bowl_id, bowl, .. } = Club()
+    firing = Seen.of(kim.send(Server.firings.one(bowl.firing_id)).details)
+    glaze = Seen.of(kim.send(Server.glazes.one(bowl.glaze_id)).details)
+    expect kim.send(Server.firings.remove(bowl.firing_id, firing)) fails e
+      and e.message == "This firing has pots, so it stays in the log."
+    expect kim.send(Server.glazes.remove(bowl.glaze_id, glaze)) fails e
+      and e.message == "Pots wear this glaze, so it stays in the book."
+
+    ann.send(Server.pots.remove(bowl_id, Seen.of(bowl)))
+    kim.send(Server.glazes.remove(bowl.glaze_id, glaze))
+    expect ann.send(Server.pots.add(bowl)) fails e and e.message == "Choose a glaze from the book."
+    kim.send(Server.firings.remove(bowl.firing_id, firing))
+    expect ann.send(Server.pots.add(bowl)) fails e and e.message == "Choose a firing from the log."
+  })
+}
+
+test "a recipe that pots wear is only for a leader to correct, unless it's empty" with scenarios {
+  play(() => {
+    Club { kim, ann, bowl, .. } = Club()
+    full = ann.send(Server.glazes.one(bowl.glaze_id)).details
+    empty = GlazeDetails { ..full, recipe: [] }
+    emptying = Server.glazes.correct(bowl.glaze_id, Edit.of(full, empty))
+    expect ann.send(emptying) fails e and e.message.starts_with("Pots already wear this recipe.")
+    _ = kim.send(emptying)
+    _ = ann.send(Server.glazes.correct(bowl.glaze_id, Edit.of(empty, full)))
+  })
+}
