@@ -2,8 +2,9 @@
 // test the caller themselves.
 import calls
 import server/backend { Tx, User }
+import server/private_rows
 import ./roles { Actor }
-import ./rows { Firing, Glaze, Pot }
+import ./rows { Firing, Glaze, Pot, Rating }
 import ./state { State }
 
 // A caller who has been let in. Only this module can make one, so a query can't skip the test.
@@ -75,4 +76,42 @@ pub fn pot_to_change(db: State, member: Member, id: Str) -> Pot {
   }
 
   saved
+}
+
+// A rated pot is evidence about other people's, so its potter can't quietly withdraw a failure.
+pub fn may_remove_pot(db: State, member: Member, id: Str, saved: Pot) -> Bool {
+  member.actor.is_leader() or (member.made(saved) and not db.is_rated(id))
+}
+
+pub fn Member.made(self, saved: Pot) -> Bool { saved.potter_id == @actor.id }
+
+// ## Ratings
+// Members rate their friends' work, and are only frank if nobody is told who gave what.
+
+pub fn check_may_rate(db: State, member: Member, pot_id: Str) {
+  // The rules would hold if every rating were refused, so this claims exactly when one is allowed.
+  claim succeeds == (db.pots.row(pot_id) is some(saved) and saved.potter_id != member.actor.id)
+
+  if member.made(pot(db, member, pot_id)) { fail calls.forbidden("You can't rate your own pot.") }
+}
+
+pub fn own_rating(db: State, member: Member, pot_id: Str) -> Rating? {
+  claim if result is not none {
+    db.ratings.row((pot_id, member.actor.id))?.owner == member.actor.id
+  }
+
+  stored = try db.ratings.get((pot_id, member.actor.id))
+  copy (try stored.read(private_rows.read_as(member.actor.id)))
+}
+
+// A pot's ratings without their raters. They're sorted, since they're saved in the raters' order.
+pub fn unsigned_ratings(db: State, _: Member, pot_id: Str) -> List<Rating> {
+  claim every i in 1..result.size { result[i - 1].stars <= result[i].stars }
+
+  var ratings = List<Rating>()
+  for stored in db.ratings.all().under(pot_id).values() {
+    if stored.read(private_rows.read_as(stored.owner)) is some(rating) { ratings.push(rating) }
+  }
+
+  ratings.sorted_by(rating => rating.stars)
 }

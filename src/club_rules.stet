@@ -66,3 +66,28 @@ pub fn pots_have_glazes(before: State, after: State) -> Bool {
       glaze is not none or not after.glaze_has_pots(id)
     })
 }
+
+// ## Ratings
+
+// A pot can't go without its ratings, so this also keeps a potter from removing a rated one.
+pub fn ratings_are_own(before: State, after: State, actor: Actor) -> Bool {
+  after.ratings.all_changes(before.ratings, (key, _, rating) => {
+    (pot_id, rater_id) = key
+    goes_with_pot = rating is none and actor.is_leader() and not after.pots.has(pot_id)
+    goes_with_pot or (actor.is_member() and rater_id == actor.id)
+  })
+}
+
+// A pot can't be handed to one of its raters either, since `pots_are_own` fixes its potter.
+pub fn ratings_are_of_others_pots(before: State, after: State) -> Bool {
+  are_of_others = after.ratings.all_changes(before.ratings, (key, _, rating) => {
+    (pot_id, rater_id) = key
+    rating is none or (after.pots.get(pot_id) is some(pot) and pot.potter_id != rater_id)
+  })
+
+  are_of_others
+    and after.pots.all_changes(
+      before.pots,
+      (id, _, pot) => pot is not none or not after.is_rated(id),
+    )
+}

@@ -29,7 +29,14 @@ export mutation correct(
 }
 
 export mutation remove(edit db: State, edit tx: Tx, id: Text, seen: Seen<PotDetails>) {
-  seen.check_unchanged(access.pot_to_change(db, access.author(tx), id).details)
+  author = access.author(tx)
+  pot = access.pot_to_change(db, author, id)
+  seen.check_unchanged(pot.details)
+  if not access.may_remove_pot(db, author, id, pot) {
+    fail calls.forbidden("This pot has been rated, so only a kiln leader can remove it.")
+  }
+
+  if db.is_rated(id) { _ = db.ratings.remove_range(:under(id)) }
   db.pots.remove(id)
 }
 

@@ -7,6 +7,7 @@ import ./firings
 import ./glazes
 import ./people
 import ./pots
+import ./ratings
 import ./reset
 import ./state { database }
 
@@ -24,6 +25,7 @@ pub fn add(edit router: backend.Router) {
   glazes.add_routes(edit router)
   people.add_routes(edit router)
   pots.add_routes(edit router)
+  ratings.add_routes(edit router)
   reset.add_routes(edit router)
   backend.add_sign_out(edit router, database)
   router.background(() => account_mail.send_codes(database))

@@ -3,6 +3,7 @@
 import time
 import unicode
 import server/store
+import ../share/scores { Stars }
 
 pub type UserName = Text
   where not it.is_blank() and it.char_count() <= 100, "Enter a name of up to 100 characters."
@@ -82,3 +83,7 @@ pub PotIndexes is store.Indexes<Text, Pot> {
     @glaze.add(pot.details.glaze_id)
   }
 }
+
+// ## Ratings
+
+pub data Rating { stars: Stars }

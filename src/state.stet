@@ -1,24 +1,31 @@
 // What the server saves, and the rules that it follows. Rows are held in memory, and each change is
 // synced to a log on disk before the reply is sent.
 import server/members
+import server/private_rows { Private }
 import server/saved_state
 import server/store
-import ./roles { Actor, Role }
 import ./club_rules
-import ./rows { Firing, Glaze, GlazeIndexes, Pot, PotIndexes, UserName }
+import ./roles { Actor, Role }
+import ./rows { Firing, Glaze, GlazeIndexes, Pot, PotIndexes, Rating, UserName }
 
 pub type State {
   // By user id. Show these to others, and not email addresses.
   pub names: store.Table<Text, UserName> = store.Table(),
-  pub firings: store.Table<Text, Firing> = store.Table(),                              // by id
-  pub glazes: store.Table<Text, Glaze, store.InMemory, GlazeIndexes> = store.Table(),  // by id
-  pub pots: store.Table<Text, Pot, store.InMemory, PotIndexes> = store.Table(),        // by id
+
+  // These three are by id, which is the order that they were added in.
+  pub firings: store.Table<Text, Firing> = store.Table(),
+  pub glazes: store.Table<Text, Glaze, store.InMemory, GlazeIndexes> = store.Table(),
+  pub pots: store.Table<Text, Pot, store.InMemory, PotIndexes> = store.Table(),
+
+  // By the pot's id and then the rater's. Only access.stet can look inside one.
+  pub ratings: store.Table<(Text, Text), Private<Rating>> = store.Table(),
 }
 
 pub State is store.Tables
 
 pub fn State.firing_has_pots(self, id: Str) -> Bool { @pots.count_by(it => it.firing, id) > 0 }
 pub fn State.glaze_has_pots(self, id: Str) -> Bool { @pots.count_by(it => it.glaze, id) > 0 }
+pub fn State.is_rated(self, pot_id: Str) -> Bool { @ratings.count_under(pot_id) > 0 }
 
 pub const database = saved_state.Database<State>.new()
 
@@ -42,7 +49,7 @@ pub State is saved_state.Stored {
   // nothing is saved. Each `proved require` has `stet prove` show that no mutation breaks its rule.
   fn rules(before: State, after: State, edit tx: saved_state.Tx) {
     // A new table won't compile until it's listed here, which is the time to give it a rule.
-    State { names: _, firings: _, glazes: _, pots: _ } = after
+    State { names: _, firings: _, glazes: _, pots: _, ratings: _ } = after
     actor = Actor { id: tx.user_id, rank: tx.role }
 
     kept_names = tx.keeps_rule(
@@ -80,6 +87,12 @@ pub State is saved_state.Stored {
       club_rules.pots_are_own(before, after, actor),
     )
     proved require kept_pots
+
+    kept_ratings = tx.keeps_rule(
+      "only its rater can change a rating, unless a kiln leader removes the pot",
+      club_rules.ratings_are_own(before, after, actor),
+    )
+    proved require kept_ratings
   }
 
   // These are proved too, and a release also tests them on the rows that it starts with.
@@ -89,5 +102,11 @@ pub State is saved_state.Stored {
       club_rules.pots_have_firings(before, after) and club_rules.pots_have_glazes(before, after),
     )
     proved require kept_sources
+
+    kept_fair = checks.keeps_rule(
+      "every rating is of someone else's pot",
+      club_rules.ratings_are_of_others_pots(before, after),
+    )
+    proved require kept_fair
   }
 }

@@ -1,5 +1,6 @@
 // These tests break each rule on purpose. The mutations never do, so nothing else would notice if a
 // rule were weakened or removed.
+import ../share/scores
 import ./firings { firing_on }
 
 const ann = Actor { id: "ann", rank: Role.member.rank() }
@@ -7,14 +8,20 @@ const bo = Actor { id: "bo", rank: Role.member.rank() }
 const newcomer = Actor { id: "nia", rank: Role.newcomer.rank() }
 const leader = Actor { id: "kim", rank: Role.leader.rank() }
 
-// Ann's bowl wears her copper glaze, and was in the spring firing. The other two have no pots.
+// Ann's bowl wears her copper glaze, was in the spring firing, and has been rated by Bo. The other
+// glaze and the other firing have no pots.
 fn sample_state() -> State {
   var db = State {}
   for id in ["spring", "empty"] { db.firings.insert(id, firing("1970-01-01")) }
   db.glazes.insert("copper", glaze("ann", "Copper"))
   db.glazes.insert("unused", glaze("ann", "Unused"))
   db.pots.insert("bowl", pot("ann"))
+  rate(edit db, "bowl", "bo", 2)
   db
+}
+
+fn rate(edit db: State, pot_id: Str, rater_id: Str, stars: scores.Stars) {
+  db.ratings.put((pot_id, rater_id), Private(rater_id, Rating { stars }))
 }
 
 fn firing(date: Str) -> Firing { Firing { leader_id: "kim", details: firing_on(date) } }
@@ -85,4 +92,29 @@ test "every pot has a firing and a glaze" {
   expect not is_allowed(leader, db => db.firings.remove("spring"))
   expect not is_allowed(leader, db => db.glazes.remove("copper"))
   expect is_allowed(leader, db => db.glazes.remove("unused"))
+}
+
+test "only its rater can change a rating, unless a kiln leader removes the pot" {
+  actor = each(ann, bo, leader, newcomer)
+  expect is_allowed(actor, db => rate(edit db, "bowl", "bo", 5)) == (actor == bo)
+  expect is_allowed(actor, db => db.ratings.remove(("bowl", "bo"))) == (actor == bo)
+  expect not is_allowed(newcomer, db => rate(edit db, "bowl", "nia", 5))
+}
+
+test "a rated pot can be removed by a kiln leader, and not by its potter" {
+  actor = each(ann, leader)
+  is_removed = is_allowed(actor, db => {
+    db.pots.remove("bowl")
+    db.ratings.remove(("bowl", "bo"))
+  })
+
+  expect is_removed == (actor == leader)
+}
+
+test "every rating is of someone else's pot" {
+  expect is_allowed(leader, db => rate(edit db, "bowl", "kim", 5))
+  expect not is_allowed(ann, db => rate(edit db, "bowl", "ann", 5))
+  expect not is_allowed(bo, db => rate(edit db, "none", "bo", 5))
+  expect not is_allowed(leader, db => db.pots.remove("bowl"))
+  expect not is_allowed(each(ann, bo, leader), db => db.pots.put("bowl", pot("bo")))
 }
