@@ -4,6 +4,7 @@ import server/http
 import ./account
 import ./account_mail
 import ./firings
+import ./gallery
 import ./glazes
 import ./people
 import ./pots
@@ -22,6 +23,7 @@ pub fn config() -> http.Config {
 pub fn add(edit router: backend.Router) {
   account.add_routes(edit router)
   firings.add_routes(edit router)
+  gallery.add_routes(edit router)
   glazes.add_routes(edit router)
   people.add_routes(edit router)
   pots.add_routes(edit router)

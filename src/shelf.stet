@@ -1,0 +1,89 @@
+// The club's pots as the screens show them, with their scores and verdicts. These are worked out
+// from the ratings at each read, so they can't go stale.
+import fields
+import time
+import ../share/scores { Score, Stars }
+import ./access { Member }
+import ./account
+import ./diagnosis { RatedPot, Verdict }
+import ./rows { Pot, PotDetails, Shape, Swatch }
+import ./state { State }
+
+// A pot has no score or verdict until it's rated.
+pub data PotCard {
+  key id: Text,
+  name: Text,
+  shape: Shape,
+  potter: Text,
+  is_mine: Bool,
+  firing_id: Text,
+  firing: Text,
+  date: time.Date,
+  glaze_id: Text,
+  glaze: Text,
+  swatch: Swatch,
+  score: Score?,
+  verdict: Verdict?,
+}
+
+pub PotCard is fields.Fields
+
+// What one member sees of the pots, for the length of one query.
+pub type Shelf {
+  db: read State,
+  member: read Member,
+  pots: Map<Text, Pot>,
+  rated: List<RatedPot> = [],
+  scores: Map<Text, Score> = Map(),  // by the pot's id
+}
+
+pub fn Shelf.new(db: State, member: Member) -> Shelf {
+  var shelf = Shelf { db, member, pots: access.pots(db, member) }
+  for id, pot in shelf.pots {
+    stars = access.unsigned_ratings(db, member, id).map(rating => rating.stars)
+    score = scores.score_of(stars) else continue
+    shelf.scores[id] = score
+    shelf.rated.push(rated_pot(id, pot.details, score))
+  }
+
+  shelf
+}
+
+fn rated_pot(id: Str, details: PotDetails, score: Score) -> RatedPot {
+  RatedPot { id, firing_id: details.firing_id, glaze_id: details.glaze_id, score }
+}
+
+pub fn Shelf.diagnose(self, id: Str, pot: Pot) -> diagnosis.Diagnosis? {
+  diagnosis.diagnose(rated_pot(id, pot.details, try @scores.get(id)), @rated)
+}
+
+pub fn Shelf.card(self, id: Str, pot: Pot) -> PotCard {
+  PotDetails { name, shape, firing_id, glaze_id, .. } = pot.details
+  firing = access.firing(@db, @member, firing_id).details
+  glaze = access.glaze(@db, @member, glaze_id).details
+  PotCard {
+    id,
+    name,
+    shape,
+    potter: account.name_of(@db, pot.potter_id),
+    is_mine: @member.made(pot),
+    firing_id,
+    firing: firing.name,
+    date: firing.date,
+    glaze_id,
+    glaze: glaze.name,
+    swatch: glaze.swatch,
+    score: @scores.get(id),
+    verdict: @diagnose(id, pot)?.verdict,
+  }
+}
+
+// Gives the most recently fired first.
+pub fn Shelf.cards(self, is_wanted: fn(Text, Pot) -> Bool) -> List<PotCard> {
+  var cards = List<PotCard>()
+  for id, pot in @pots {
+    if is_wanted(id, pot) { cards.push(@card(id, pot)) }
+  }
+
+  cards.sorted_by(card => (card.date, card.firing_id[..])).reversed()
+}
