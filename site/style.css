@@ -6,6 +6,13 @@
 :root {
   --font-heading: "Iowan Old Style", "Palatino Linotype", Palatino, Georgia, "Liberation Serif", serif;
   --radius: 10px;
+
+  /* The glaze is always blue and the firing orange. Scores are green, or rose if they're poor. */
+  --glaze: light-dark(#27549b, #9dbdf5);
+  --firing: light-dark(#a3430f, #f7ab77);
+  --both: light-dark(#7b3382, #e0a8e6);
+  --good: light-dark(#23603f, #9bd9b4);
+  --poor: light-dark(#9c2237, #f7a8b4);
   --shelf: light-dark(#ece2d3, #4a413a);
   --paper: light-dark(#f7f1e8, #26201c);
 }
@@ -38,6 +45,24 @@ h1, h2, h3, p, dd { overflow-wrap: anywhere }
 .ingredients { display: grid; justify-items: start; gap: .5rem }
 .ingredient { display: grid; grid-template-columns: 1fr 6rem auto; align-items: start; gap: .5rem; width: 100% }
 .ingredient input { width: 100% }
+
+.score { --tone: var(--good); padding: .15em .5em; border-radius: .4em; background: color-mix(in srgb, var(--tone) 14%, var(--card)); color: var(--tone); font-weight: 700; font-variant-numeric: tabular-nums; white-space: nowrap }
+.score.poor { --tone: var(--poor) }
+.score.unrated { --tone: var(--muted-foreground); padding-inline: 0; background: none; font-weight: 400 }
+
+.verdict-glaze { --tone: var(--glaze) }
+.verdict-firing { --tone: var(--firing) }
+.verdict-both { --tone: var(--both) }
+.verdict-neither { --tone: var(--foreground) }
+.verdict-too_few { --tone: var(--muted-foreground) }
+.badge.verdict { background: color-mix(in srgb, var(--tone) 11%, var(--card)); color: var(--tone) }
+
+.pot-summary { display: grid; grid-template-columns: 17rem 1fr; align-items: start; gap: 1.25rem 2rem }
+.pot-summary .picture { width: 100% }
+@media (width < 44rem) {
+  .pot-summary { grid-template-columns: 1fr }
+  .pot-summary .picture { aspect-ratio: 3 / 2 }
+}
 
 .refusal { max-width: 30rem; margin: 15vh auto 0 }
 .refusal h1 { font-size: 1.5rem }

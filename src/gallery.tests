@@ -1,4 +1,5 @@
 import calls { Edit }
+import test_tabs { css }
 import server/scenarios
 import ./main { play }
 import ./pots
@@ -58,5 +59,22 @@ test "a pot that was filed under the wrong firing takes its ratings to the right
     // Gale's other glazes now score 2.0, 2.5, 3.0 and 5.0.
     bowl = page_of(club, "Rust bowl")
     expect bowl.evidence?.same_firing.score == 31 and bowl.card.verdict == :glaze
+  })
+}
+
+// ## Through the page
+
+test "the table of pots can be searched, and leads to each pot" with scenarios, test_tabs {
+  play(() => {
+    tab = Season().bo.open_tab("/pots")
+    tab.type("Search", "gale")
+    scenarios.wait(1s)
+    expect tab.texts(css("tbody .score")) == ["Not rated", "1.0", "3.0", "2.5", "2.0"]
+    expect tab.texts(css("tbody .verdict")) == ["Both", "The firing", "The firing"]
+    tab.click("Rust bowl")
+    expect tab.is_visible("Made by Ann")
+    expect tab.texts(css(".facts dd")) == ["Rust", "Gale", "Feb 6, 2027"]
+    tab.back()
+    expect tab.count(css("tbody .score")) == 5
   })
 }

@@ -10,6 +10,8 @@ import ./firing_screens
 import ./glaze_forms
 import ./glaze_screens
 import ./people_screen
+import ./pot_screen
+import ./pots_screen
 import ./reset_screens
 import ./sign_in { SignInForm }
 import ../../src/account

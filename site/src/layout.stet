@@ -43,6 +43,7 @@ pub view Shell(children: view()) in Layout {
       <a class="brand" href="/"><Icon name={icons.flame}/>{app_name}</a>
       <nav>
         <NavLink section=""><Icon name={icons.flame}/>"Firings"</NavLink>
+        <NavLink section="pots"><Icon name={icons.amphora}/>"Pots"</NavLink>
         <NavLink section="glazes"><Icon name={icons.paintbrush}/>"Glazes"</NavLink>
       </nav>
       <div class="row"><AccountMenu me={@me}/></div>

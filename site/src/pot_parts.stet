@@ -1,0 +1,37 @@
+// How a pot, its score and its verdict look, wherever they're shown.
+import icons { Icon }
+import ../../share/scores { is_poor, Score, score_text }
+import ../../src/diagnosis { Verdict }
+import ../../src/shelf { PotCard }
+import ./drawing { PotDrawing }
+
+pub table verdict_label(verdict: Verdict) -> Str {
+  :fine    => "Came out well"
+  :too_few => "Too soon to say"
+  :glaze   => "The glaze"
+  :firing  => "The firing"
+  :both    => "Both"
+  :neither => "Neither"
+}
+
+pub view VerdictBadge(verdict: Verdict?) {
+  if verdict is some(found) and found != :fine {
+    <span class="badge verdict verdict-{found.name}">
+      if found is :glaze | :both { <Icon name={icons.paintbrush}/> }
+      if found is :firing | :both { <Icon name={icons.flame}/> }
+      {verdict_label(found)}
+    </span>
+  }
+}
+
+pub view ScoreBadge(score: Score?) {
+  if score is some(tenths) {
+    <span class="score" class.poor={is_poor(tenths)}>{score_text(tenths)}</span>
+  } else {
+    <span class="score unrated">"Not rated"</span>
+  }
+}
+
+pub view PotPicture(pot: PotCard) {
+  <span class="picture"><PotDrawing shape={pot.shape} swatch={pot.swatch}/></span>
+}
