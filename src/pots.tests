@@ -1,3 +1,4 @@
+import test_tabs { css }
 import server/scenarios
 import ./firings
 import ./glazes { GlazeDetails }
@@ -46,5 +47,52 @@ test "a recipe that pots wear is only for a leader to correct, unless it's empty
     expect ann.send(emptying) fails e and e.message.starts_with("Pots already wear this recipe.")
     _ = kim.send(emptying)
     _ = ann.send(Server.glazes.correct(bowl.glaze_id, Edit.of(empty, full)))
+  })
+}
+
+// ## Through the page
+
+test "a potter adds a pot, corrects it and removes it" with scenarios, test_tabs {
+  play(() => {
+    tab = Club().bo.open_tab("/pots")
+    tab.click("Add a pot")
+    expect tab.value("Firing") == "First load (Feb 20, 2027)"
+    tab.type("Name", "Moon jar")
+    tab.type("Glaze", "cop")
+    tab.click("Copper")
+    tab.click("jar")
+    tab.click("Add the pot")
+    expect tab.is_visible("Made by Bo")
+
+    tab.click("Edit")
+    expect tab.value("Glaze") == "Copper" and tab.is_checked("jar")
+    tab.type("Clay", "Porcelain")
+    tab.click("Save")
+    expect tab.texts(css(".facts dd")) == ["Copper", "First load", "Feb 20, 2027", "Porcelain"]
+
+    tab.click("Remove")
+    tab.click("Remove it")
+    expect tab.texts(css("tbody .row-link")) == ["Bowl"]
+    tab.click("Bowl")
+    expect not tab.is_visible("Edit") and not tab.is_visible("Remove")
+  })
+}
+
+test "a recipe is fixed under an open form, and the rest can still be saved"
+    with scenarios, test_tabs {
+  play(() => {
+    Club { ann, bo, bowl_id, bowl, .. } = Club()
+    ann.send(Server.pots.remove(bowl_id, Seen.of(bowl)))
+    tab = ann.open_tab("/glazes/{bowl.glaze_id}/edit")
+    tab.type("Parts 1", "70")
+    tab.type("Notes", "Brush it on thick.")
+    _ = bo.send(Server.pots.add(bowl))
+    expect scenarios.becomes_true(
+      15s,
+      () => tab.has_text(css("form"), "Pots already wear this recipe."),
+    )
+    tab.click("Save")
+    saved = ann.send(Server.glazes.one(bowl.glaze_id)).details
+    expect saved.notes == "Brush it on thick." and saved.recipe == glazes.copper_recipe
   })
 }

@@ -10,6 +10,7 @@ import ./firing_screens
 import ./glaze_forms
 import ./glaze_screens
 import ./people_screen
+import ./pot_forms
 import ./pot_screen
 import ./pots_screen
 import ./reset_screens

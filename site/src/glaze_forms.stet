@@ -53,6 +53,14 @@ view EditGlaze(id: Text) at "/glazes/{id}/edit" in Shell {
   live glaze = await Server.glazes.one(id)
   var draft = Draft.of(@glaze.details)
 
+  // Someone's new pot can fix the recipe while this is open. What was typed in it can't be saved
+  // then, and mustn't stop the rest.
+  task restore_recipe {
+    restart on @glaze.is_recipe_fixed
+
+    if @glaze.is_recipe_fixed { @draft.recipe.set(@glaze.details.recipe) }
+  }
+
   <title>"Edit a glaze"</title>
   <h1>"Edit a glaze"</h1>
   <form
@@ -64,7 +72,7 @@ view EditGlaze(id: Text) at "/glazes/{id}/edit" in Shell {
       router.return_to("/glazes/{id}")
     }
   >
-    <GlazeFields glaze={edit @draft}/>
+    <GlazeFields glaze={edit @draft} is_recipe_fixed={@glaze.is_recipe_fixed}/>
     <footer>
       <button type="button" on.click={router.return_to("/glazes/{id}")}>"Cancel"</button>
       <button class="primary">"Save"</button>
@@ -72,7 +80,7 @@ view EditGlaze(id: Text) at "/glazes/{id}/edit" in Shell {
   </form>
 }
 
-view GlazeFields(edit glaze: Draft<GlazeDetails>) {
+view GlazeFields(edit glaze: Draft<GlazeDetails>, is_recipe_fixed: Bool = false) {
   <Field label="Name" placeholder="Copper Penny" value={edit @glaze.name} required/>
   <fieldset>
     <legend>"What it should look like"</legend>
@@ -86,7 +94,13 @@ view GlazeFields(edit glaze: Draft<GlazeDetails>) {
       }
     </div>
   </fieldset>
-  <RecipeFields glaze={edit @glaze}/>
+  if is_recipe_fixed {
+    <p class="alert">
+      "Pots already wear this recipe. To change it, make a variation, or ask a kiln leader to correct a slip."
+    </p>
+  } else {
+    <RecipeFields glaze={edit @glaze}/>
+  }
   <div><label>"Notes" <textarea value={edit @glaze.notes}></textarea></label></div>
 }
 

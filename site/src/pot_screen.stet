@@ -1,8 +1,11 @@
 // One pot: what it is, what members think of it, and why it disappointed if it did.
+import calls
 import locale
+import router
 import ../../src/gallery
+import ../../src/pots { PotDetails }
 import ./layout { Shell }
-import ./parts { Fact, Notes }
+import ./parts { confirm_removal, Fact, Notes }
 import ./pot_parts { PotPicture }
 
 view PotScreen(id: Text) at "/pots/{id}" in Shell {
@@ -12,6 +15,8 @@ view PotScreen(id: Text) at "/pots/{id}" in Shell {
   <title>{@pot.name}</title>
   <header>
     <hgroup><h1>{@pot.name}</h1><p>"Made by {@pot.potter}"</p></hgroup>
+    if @found.may_edit { <a class="button ghost" href="/pots/{id}/edit">"Edit"</a> }
+    if @found.may_remove { <RemoveButton id={id} details={@found.details}/> }
   </header>
   <div class="pot-summary">
     <PotPicture pot={@pot}/>
@@ -25,4 +30,20 @@ view PotScreen(id: Text) at "/pots/{id}" in Shell {
       <Notes text={@found.details.notes}/>
     </div>
   </div>
+}
+
+view RemoveButton(id: Text, details: PotDetails) {
+  live decision = calls.deciding_on(details)
+
+  <button
+    class="ghost"
+    on.click={
+      if await confirm_removal(details.name, "Any ratings go with it. This can't be undone.") {
+        await Server.pots.remove(id, @decision.seen)
+        router.replace("/pots")
+      }
+    }
+  >
+    "Remove"
+  </button>
 }

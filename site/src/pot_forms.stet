@@ -1,0 +1,118 @@
+// Where a potter adds a pot, or corrects one.
+import editing { Draft }
+import locale
+import router
+import text_search
+import widgets/combobox { Option }
+import ../../src/firings { ListedFiring }
+import ../../src/gallery
+import ../../src/glazes { ListedGlaze }
+import ../../src/pots { PotDetails }
+import ../../src/rows { Shape }
+import ./drawing { PotDrawing }
+import ./layout { Field, Shell }
+
+// The form starts at the latest firing, unless the address names another.
+view NewPot(firing: Text? = none) at "/pots/new" in Shell {
+  live log = await Server.firings.list()
+  live book = await Server.glazes.list()
+  var draft = Draft<PotDetails>.blank().preset((edit new) => {
+    if @log.first() is some(latest) { new.firing_id.set(firing else latest.id) }
+  })
+
+  <title>"Add a pot"</title>
+  <h1>"Add a pot"</h1>
+  if @log.is_empty() {
+    <p class="alert warning editor">
+      "A kiln leader has to record the firing before you can add a pot."
+    </p>
+  }
+  <form
+    class="card editor"
+    edits={edit @draft}
+    key={1}
+    on.submit={
+      id = await Server.pots.add(form)
+      router.replace("/pots/{id}")
+    }
+  >
+    <PotFields pot={edit @draft} log={@log} book={@book}/>
+    <footer>
+      <button type="button" on.click={router.push("/pots")}>"Cancel"</button>
+      <button class="primary">"Add the pot"</button>
+    </footer>
+  </form>
+}
+
+view EditPot(id: Text) at "/pots/{id}/edit" in Shell {
+  live found = await Server.gallery.one_pot(id)
+  live log = await Server.firings.list()
+  live book = await Server.glazes.list()
+  var draft = Draft.of(@found.details)
+
+  <title>"Edit a pot"</title>
+  <h1>"Edit a pot"</h1>
+  <form
+    class="card editor"
+    edits={edit @draft}
+    key={id}
+    on.submit={
+      await Server.pots.correct(id, form)
+      router.return_to("/pots/{id}")
+    }
+  >
+    <PotFields pot={edit @draft} log={@log} book={@book}/>
+    <footer>
+      <button type="button" on.click={router.return_to("/pots/{id}")}>"Cancel"</button>
+      <button class="primary">"Save"</button>
+    </footer>
+  </form>
+}
+
+view PotFields(edit pot: Draft<PotDetails>, log: List<ListedFiring>, book: List<ListedGlaze>) {
+  live firing_options =
+    log.map(it => Option { value: it.id, label: "{it.name} ({locale.date(it.date)})" })
+  live glaze_options = book.map(it => Option { value: it.id, label: it.name })
+  live swatch = book.first_where(it => @pot.glaze_id.value() == it.id)?.swatch else :white
+
+  <Field label="Name" placeholder="Pinched tea bowl" value={edit @pot.name} required/>
+  <div class="fields">
+    <Picker label="Firing" options={@firing_options} id={edit @pot.firing_id}/>
+    <div>
+      <Picker label="Glaze" options={@glaze_options} id={edit @pot.glaze_id}/>
+      <small>"Not in the list? " <a href="/glazes/new">"Add the glaze first"</a></small>
+    </div>
+  </div>
+  <fieldset>
+    <legend>"Shape"</legend>
+    <div class="choices">
+      for shape in Shape.all key shape {
+        <label>
+          <input type="radio" value={shape.name} checked={edit @pot.shape}/>
+          <PotDrawing shape={shape} swatch={@swatch}/>
+          {shape.name}
+        </label>
+      }
+    </div>
+  </fieldset>
+  <Field label="Clay" placeholder="Grogged white stoneware" value={edit @pot.clay}/>
+  <div><label>"Notes" <textarea value={edit @pot.notes}></textarea></label></div>
+}
+
+view Picker(label: Str, options: List<Option>, edit id: Draft<Text>) {
+  var search = ""
+
+  <div>
+    <label>
+      {label}
+      <combobox.SelectField
+        value={edit @id}
+        options={options.filter(it => text_search.contains(it.label, @search))}
+        saved={options.first_where(it => @id.value() == it.value)}
+        placeholder="Type to search"
+        required
+        on.search={@search = value}
+      />
+    </label>
+  </div>
+}
