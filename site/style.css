@@ -57,6 +57,14 @@ h1, h2, h3, p, dd { overflow-wrap: anywhere }
 .verdict-too_few { --tone: var(--muted-foreground) }
 .badge.verdict { background: color-mix(in srgb, var(--tone) 11%, var(--card)); color: var(--tone) }
 
+.to-rate { margin-inline-start: .4em; padding: .05em .45em; border-radius: 1em; background: var(--primary); color: var(--primary-foreground); font-size: .8em; font-weight: 700 }
+
+.tiles { --tile: 9.5rem; display: grid; grid-template-columns: repeat(auto-fill, minmax(var(--tile), 1fr)); gap: 1rem; padding: 0; list-style: none }
+.tiles.roomy { --tile: 15rem }
+.tile { position: relative; display: flex; flex-direction: column; margin: 0; padding: 0; overflow: hidden }
+.tile .picture { width: 100%; aspect-ratio: 5 / 4; border-radius: 0 }
+.tile .caption { display: flex; flex: 1; flex-direction: column; gap: .15rem; padding: .75rem; overflow-wrap: anywhere }
+
 .pot-summary { display: grid; grid-template-columns: 17rem 1fr; align-items: start; gap: 1.25rem 2rem }
 .pot-summary .picture { width: 100% }
 @media (width < 44rem) {

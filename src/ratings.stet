@@ -1,9 +1,11 @@
 // What members think of each other's surfaces.
+import time
 import server/backend { Tx, User }
 import server/private_rows { Private }
 import ../share/scores { Stars }
 import ./access
 import ./rows { Rating }
+import ./shelf { PotCard, Shelf }
 import ./state { State }
 
 // `stars` has everyone's, from the fewest to the most.
@@ -15,6 +17,39 @@ export query of_pot(user: User, db: State, id: Text) -> Opinions {
     stars: access.unsigned_ratings(db, member, id).map(rating => rating.stars),
     mine: access.own_rating(db, member, id)?.stars,
   }
+}
+
+pub data FiringToRate { key id: Text, name: Text, date: time.Date, pots_left: Int }
+
+// The firings that have pots for this member to rate, with the latest first.
+export query to_do(user: User, db: State) -> List<FiringToRate> {
+  member = access.member(user)
+  var counts = Map<Text, Int>()
+  for id, pot in access.pots(db, member) {
+    if not member.made(pot) and access.own_rating(db, member, id) is none {
+      counts.get_or_insert(pot.details.firing_id, 0) += 1
+    }
+  }
+
+  waiting = counts.map((id, pots_left) => {
+    firing = access.firing(db, member, id).details
+    FiringToRate { id, name: firing.name, date: firing.date, pots_left }
+  })
+
+  waiting.sorted_by(firing => (firing.date, firing.id[..])).reversed()
+}
+
+pub data Entry { pot: PotCard, mine: Stars? }
+pub data Sheet { firing: Text, entries: List<Entry> }
+
+// Everyone else's pots in one firing. A new one comes last, so that it doesn't move the others.
+export query sheet(user: User, db: State, id: Text) -> Sheet {
+  member = access.member(user)
+  firing = access.firing(db, member, id).details.name
+  cards = Shelf(db, member).cards((_, pot) => pot.details.firing_id == id and not member.made(pot))
+  entries =
+    cards.reversed().map(pot => Entry { pot, mine: access.own_rating(db, member, pot.id)?.stars })
+  Sheet { firing, entries }
 }
 
 // A second rating of the same pot takes the place of the first.

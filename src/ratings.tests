@@ -1,8 +1,10 @@
 import calls { Seen }
+import test_tabs { css }
 import server/scenarios
 import ./helpers { Club }
 import ./main { play }
 import ./pots
+import ./season { Season }
 
 test "nobody can rate their own pot, not even a kiln leader" with scenarios {
   play(() => {
@@ -43,5 +45,43 @@ test "only a kiln leader can remove a rated pot, and just its ratings go with it
     expect bo.send(Server.ratings.of_pot(other_id)).stars == [1]
     expect bo.send(Server.ratings.rate(bowl_id, 1)) fails e
       and e.message == "That pot isn't on the shelf any more."
+  })
+}
+
+// ## Through the page
+
+test "a pot's score and its spread of stars follow each rating" with scenarios, test_tabs {
+  play(() => {
+    Club { kim, ann, bo, bowl_id, .. } = Club()
+    kim.send(Server.ratings.rate(bowl_id, 5))
+    (rater, potter) = (bo.open_tab("/pots/{bowl_id}"), ann.open_tab("/pots/{bowl_id}"))
+    expect not potter.is_visible("Give Bowl 5 stars") and not potter.is_visible("Remove")
+
+    rater.click("Give Bowl 2 stars")
+    expect rater.texts(css(".overall > *")) == ["3.5", "2 ratings"]
+    expect rater.texts(css(".spread .number")) == ["1", "0", "0", "1", "0"]
+    expect rater.count(css(".lit")) == 2
+    expect scenarios.becomes_true(15s, () => potter.is_visible("3.5"))
+
+    rater.click("Take back your rating of Bowl")
+    expect rater.texts(css(".overall > *")) == ["5.0", "1 rating"] and rater.count(css(".lit")) == 0
+  })
+}
+
+test "a member works through the pots that they haven't rated" with scenarios, test_tabs {
+  play(() => {
+    club = Season()
+    expect club.ann.open_tab("/rate").is_visible("There's nothing left for you to rate.")
+    expect club.ann.send(Server.ratings.sheet(club.id("Gale"))).entries.is_empty()
+
+    tab = club.bo.open_tab("/rate")
+    expect tab.texts(css(".list a")) == ["Rate 2 pots", "Rate 1 pot", "Rate 2 pots"]
+    expect tab.texts(css(".to-rate")) == ["5"]
+    tab.click("Rate 1 pot")
+    expect tab.is_visible("Rate Gale") and tab.is_visible("4 of 5 rated")
+    tab.click("Give Amber bottle 4 stars")
+    expect tab.is_visible("5 of 5 rated") and tab.texts(css(".to-rate")) == ["4"]
+    expect tab.texts(css(".star-picker strong"))
+      == ["Disappointing", "Decent", "Decent", "Failed", "Lovely"]
   })
 }

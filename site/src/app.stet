@@ -13,6 +13,7 @@ import ./people_screen
 import ./pot_forms
 import ./pot_screen
 import ./pots_screen
+import ./rate_screens
 import ./reset_screens
 import ./sign_in { SignInForm }
 import ../../src/account

@@ -7,6 +7,7 @@ import widgets/menus
 import widgets/toasts
 import widgets/tooltips
 import ../../src/account { Me }
+import ../../src/ratings
 import ./drawing { Paints }
 import ./sign_in { SignInAgain }
 
@@ -43,6 +44,12 @@ pub view Shell(children: view()) in Layout {
       <a class="brand" href="/"><Icon name={icons.flame}/>{app_name}</a>
       <nav>
         <NavLink section=""><Icon name={icons.flame}/>"Firings"</NavLink>
+        <NavLink section="rate">
+          <Icon name={icons.star}/>
+          <span>
+            "Rate" if @me.is_member { <CountToRate/> }
+          </span>
+        </NavLink>
         <NavLink section="pots"><Icon name={icons.amphora}/>"Pots"</NavLink>
         <NavLink section="glazes"><Icon name={icons.paintbrush}/>"Glazes"</NavLink>
       </nav>
@@ -58,6 +65,13 @@ view NavLink(section: Str, children: view()) {
   <a href="/{section}" aria-current={if @is_current { "page" }}>
     children()
   </a>
+}
+
+view CountToRate() {
+  live waiting = Server.ratings.to_do()
+  live count = @waiting?.sum(firing => firing.pots_left) else 0
+
+  if @count > 0 { <span class="to-rate">{@count}</span> }
 }
 
 view AccountMenu(me: Me) {

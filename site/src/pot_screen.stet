@@ -4,12 +4,15 @@ import locale
 import router
 import ../../src/gallery
 import ../../src/pots { PotDetails }
+import ../../src/ratings
 import ./layout { Shell }
 import ./parts { confirm_removal, Fact, Notes }
 import ./pot_parts { PotPicture }
+import ./stars { RatingsCard }
 
 view PotScreen(id: Text) at "/pots/{id}" in Shell {
   live found = await Server.gallery.one_pot(id)
+  live opinions = await Server.ratings.of_pot(id)
   live pot = @found.card
 
   <title>{@pot.name}</title>
@@ -28,6 +31,7 @@ view PotScreen(id: Text) at "/pots/{id}" in Shell {
         <Fact label="Clay" value={@found.details.clay}/>
       </dl>
       <Notes text={@found.details.notes}/>
+      <RatingsCard pot={@pot} opinions={@opinions}/>
     </div>
   </div>
 }
