@@ -64,6 +64,10 @@ h1, h2, h3, p, dd { overflow-wrap: anywhere }
 .tile { position: relative; display: flex; flex-direction: column; margin: 0; padding: 0; overflow: hidden }
 .tile .picture { width: 100%; aspect-ratio: 5 / 4; border-radius: 0 }
 .tile .caption { display: flex; flex: 1; flex-direction: column; gap: .15rem; padding: .75rem; overflow-wrap: anywhere }
+.tile a { color: inherit; font-weight: 600; text-decoration: none }
+.tile a::after { content: ""; position: absolute; inset: 0 }
+.tile:has(a:hover) { border-color: var(--primary) }
+.tile .caption > .row { gap: .35rem; margin-top: auto; padding-top: .4rem }
 
 .pot-summary { display: grid; grid-template-columns: 17rem 1fr; align-items: start; gap: 1.25rem 2rem }
 .pot-summary .picture { width: 100% }

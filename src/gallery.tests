@@ -78,3 +78,71 @@ test "the table of pots can be searched, and leads to each pot" with scenarios, 
     expect tab.count(css("tbody .score")) == 5
   })
 }
+
+// Each has a pot, its headline's end, and the scores of its firing's group and its glaze's.
+const explained: List<(Text, Text, List<Text>)> = [
+  ("Rust cup", "the glaze", ["4.5", "1.8"]),
+  ("Copper vase", "the firing", ["2.2", "4.3"]),
+  ("Rust bowl", "both the glaze and the firing", ["2.5", "2.0"]),
+  ("Sea bowl", "neither the glaze nor the firing", ["3.3", "4.0"]),
+]
+
+test "each kind of explanation is told with its two figures" with scenarios, test_tabs {
+  play(() => {
+    club = Season()
+    tab = club.ann.open_tab("/")
+    for (name, cause, figures) in explained {
+      tab.visit("/pots/{club.id(name)}")
+      expect tab.texts(css(".finding h2")) == ["It points to {cause}"]
+      expect tab.texts(css(".figures strong")) == figures
+      expect tab.texts(css(".group > .row .score")) == figures
+    }
+  })
+}
+
+test "an explanation lists both groups, and puts its dot in the right quadrant"
+    with scenarios, test_tabs {
+  play(() => {
+    club = Season()
+    tab = club.ann.open_tab("/pots/{club.id("Rust cup")}")
+    expect tab.texts(css(".same-firing .tile a")) == ["Sea vase", "White bowl", "Copper bottle"]
+    expect tab.texts(css(".same-glaze .tile a")) == ["Rust bottle", "Rust bowl"]
+    expect tab.texts(css(".same-glaze .tile .score")) == ["2.5", "1.0"]
+    expect tab.has_text(css(".finding"), "Look at the recipe") and tab.count(css(".caution")) == 0
+
+    // 4.5 across and 1.8 up is in the bottom right of a square of 220.
+    (dot, quadrant) = (css(".finding circle"), css(".chosen rect"))
+    expect tab.attribute(dot, "cx") == "185" and tab.attribute(dot, "cy") == "170"
+    expect tab.attribute(quadrant, "x") == "107.5" and tab.attribute(quadrant, "y") == "112.5"
+    expect tab.texts(css(".chosen text")) == ["The glaze"]
+  })
+}
+
+test "a good pot has no explanation, and a lone one says what it's waiting for"
+    with scenarios, test_tabs {
+  play(() => {
+    club = Season()
+    tab = club.ann.open_tab("/pots/{club.id("Amber cup")}")
+    expect tab.is_visible("It's too soon to say why")
+      and tab.count(css(".finding svg, .figures")) == 0
+    expect tab.texts(css(".same-glaze .empty")) == ["Needs 2 more rated pots"]
+    expect tab.count(css(".same-firing .empty")) == 0
+    for name in ["Sea dish", "Amber dish"] {
+      tab.visit("/pots/{club.id(name)}")
+      expect tab.is_visible("Made by Ann") and tab.count(css(".finding")) == 0
+    }
+  })
+}
+
+test "a group that comes from a single other firing counts, with a caution"
+    with scenarios, test_tabs {
+  play(() => {
+    club = Season()
+    twin_id = club.ann.send(Server.pots.add(page_of(club, "Amber bottle").details))
+    for id in [twin_id, club.id("Amber bottle")] { club.bo.send(Server.ratings.rate(id, 2)) }
+    tab = club.ann.open_tab("/pots/{club.id("Amber cup")}")
+    expect tab.is_visible("It points to the glaze")
+    expect tab.texts(css(".caution"))
+      == ["These all share one other firing, so their score may say more about that."]
+  })
+}

@@ -35,3 +35,33 @@ pub view ScoreBadge(score: Score?) {
 pub view PotPicture(pot: PotCard) {
   <span class="picture"><PotDrawing shape={pot.shape} swatch={pot.swatch}/></span>
 }
+
+// A glaze can have years of pots, so only the `first` few show until more are asked for.
+pub view PotTiles(pots: List<PotCard>, first: Size = 24, shows_verdicts: Bool = true) {
+  var shows_all = false
+
+  if not pots.is_empty() {
+    <ul class="tiles">
+      for i, pot in pots if @shows_all or i < first {
+        <PotTile pot={pot} shows_verdict={shows_verdicts}/>
+      }
+    </ul>
+  }
+  if pots.size > first and not @shows_all {
+    <p><button on.click={@shows_all = true}>"Show all {pots.size}"</button></p>
+  }
+}
+
+view PotTile(pot: PotCard, shows_verdict: Bool) {
+  <li class="card tile">
+    <PotPicture pot={pot}/>
+    <div class="caption">
+      <a href="/pots/{pot.id}">{pot.name}</a>
+      <small class="muted">"{pot.glaze} · {pot.firing}"</small>
+      <p class="row">
+        <ScoreBadge score={pot.score}/>
+        if shows_verdict { <VerdictBadge verdict={pot.verdict}/> }
+      </p>
+    </div>
+  </li>
+}

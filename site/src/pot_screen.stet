@@ -5,6 +5,7 @@ import router
 import ../../src/gallery
 import ../../src/pots { PotDetails }
 import ../../src/ratings
+import ./explanation { Explanation }
 import ./layout { Shell }
 import ./parts { confirm_removal, Fact, Notes }
 import ./pot_parts { PotPicture }
@@ -34,6 +35,9 @@ view PotScreen(id: Text) at "/pots/{id}" in Shell {
       <RatingsCard pot={@pot} opinions={@opinions}/>
     </div>
   </div>
+  if @found.evidence is some(evidence) and @pot.verdict is some(verdict) {
+    <Explanation pot={@pot} verdict={verdict} evidence={evidence}/>
+  }
 }
 
 view RemoveButton(id: Text, details: PotDetails) {
