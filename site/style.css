@@ -18,13 +18,15 @@
 }
 
 h1 { font-size: 2rem; line-height: 1.15 }
-h2 { font-size: 1.35rem }
+h2 { font-size: 1.4rem }
+h2, h3 { font-family: var(--font-heading) }
 h1, h2, h3, p, dd { overflow-wrap: anywhere }
 .brand { font-family: var(--font-heading); font-size: 1.15rem }
 .shell > header { background: var(--paper) }
 .columns { align-items: start }
 .editor { max-width: 44rem }
 .fields { display: grid; grid-template-columns: repeat(auto-fit, minmax(min(12rem, 100%), 1fr)); gap: 1rem }
+.fields input { width: 100% }
 
 .facts { display: flex; flex-wrap: wrap; gap: .75rem 2.5rem; margin-block: 0 }
 .facts dt { font-size: .8rem; font-weight: 400; color: var(--muted-foreground) }

@@ -3,36 +3,55 @@ import calls { Edit, Seen }
 import fields
 import time
 import server/backend { Tx, User }
+import ../share/scores { Score }
 import ./access
 import ./account
 import ./club_rules
 import ./rows { Firing }
+import ./shelf { PotCard, Shelf }
 import ./state { State }
 
 pub type FiringDetails = rows.FiringDetails
 
-pub data ListedFiring { key id: Text, name: Text, date: time.Date, leader: Text, weather: Text }
+pub data ListedFiring {
+  key id: Text,
+  name: Text,
+  date: time.Date,
+  leader: Text,
+  weather: Text,
+  pot_count: Int,
+  score: Score?,
+}
 
 pub ListedFiring is fields.Fields
 
 // Gives the latest first. Of two on one day, that's the one that was recorded last.
 export query list(user: User, db: State) -> List<ListedFiring> {
-  listed = access.firings(db, access.member(user)).map((id, firing) => ListedFiring {
+  member = access.member(user)
+  tallies = Shelf(db, member).tallies(pot => pot.firing_id)
+  listed = access.firings(db, member).map((id, firing) => ListedFiring {
     id,
     name: firing.details.name,
     date: firing.details.date,
     leader: account.name_of(db, firing.leader_id),
     weather: firing.details.weather,
+    pot_count: tallies.get(id)?.pot_count else 0,
+    score: tallies.get(id)?.score(),
   })
 
   listed.sorted_by(firing => firing.date).reversed()
 }
 
-pub data FiringPage { details: FiringDetails, leader: Text }
+pub data FiringPage { details: FiringDetails, leader: Text, pots: List<PotCard> }
 
 export query one(user: User, db: State, id: Text) -> FiringPage {
-  firing = access.firing(db, access.member(user), id)
-  FiringPage { details: firing.details, leader: account.name_of(db, firing.leader_id) }
+  member = access.member(user)
+  firing = access.firing(db, member, id)
+  FiringPage {
+    details: firing.details,
+    leader: account.name_of(db, firing.leader_id),
+    pots: Shelf(db, member).cards((_, pot) => pot.details.firing_id == id),
+  }
 }
 
 export mutation record(edit db: State, edit tx: Tx, details: FiringDetails) -> Text {

@@ -3,6 +3,7 @@ import server/scenarios
 import ./account { signed_in }
 import ./main { play }
 import ./people { invited, new_member }
+import ./season { Season }
 
 pub fn firing_on(date: Str, name: rows.Name = "First load") -> FiringDetails {
   FiringDetails { name, date: time.Date.parse(date) else panic("that isn't a date") }
@@ -74,5 +75,19 @@ test "a firing can't be recorded until its day has begun somewhere" with scenari
     expect admin.send(recording) fails e and e.message.starts_with("That day hasn't come yet.")
     scenarios.wait(1h)
     _ = admin.send(recording)
+  })
+}
+
+test "a firing shows its own pots, and averages the rated ones" with scenarios, test_tabs {
+  play(() => {
+    tab = Season().kim.open_tab("/")
+    expect tab.texts(css("tbody tr > :nth-child(5)")) == ["5", "5", "5"]
+    expect tab.texts(css("tbody .score")) == ["3.0", "2.1", "3.8"]
+    tab.click("Gale")
+    expect tab.texts(css(".tile a"))
+      == ["Amber bottle", "Rust bowl", "Sea dish", "White jar", "Copper vase"]
+    expect tab.texts(css(".average .score")) == ["2.1"] and not tab.is_visible("Remove")
+    tab.click("Add a pot")
+    expect tab.value("Firing") == "Gale (Feb 6, 2027)"
   })
 }

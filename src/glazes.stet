@@ -3,29 +3,48 @@ import calls { Edit, Seen }
 import fields
 import unicode
 import server/backend { Tx, User }
+import ../share/scores { Score }
 import ./access
 import ./account
 import ./rows { Glaze, Swatch }
+import ./shelf { PotCard, Shelf }
 import ./state { State }
 
 pub type GlazeDetails = rows.GlazeDetails
 
-pub data ListedGlaze { key id: Text, name: Text, swatch: Swatch, author: Text }
+pub data ListedGlaze {
+  key id: Text,
+  name: Text,
+  swatch: Swatch,
+  author: Text,
+  pot_count: Int,
+  score: Score?,
+}
 
 pub ListedGlaze is fields.Fields
 
 export query list(user: User, db: State) -> List<ListedGlaze> {
-  listed = access.glazes(db, access.member(user)).map((id, glaze) => ListedGlaze {
+  member = access.member(user)
+  tallies = Shelf(db, member).tallies(pot => pot.glaze_id)
+  listed = access.glazes(db, member).map((id, glaze) => ListedGlaze {
     id,
     name: glaze.details.name,
     swatch: glaze.details.swatch,
     author: account.name_of(db, glaze.author_id),
+    pot_count: tallies.get(id)?.pot_count else 0,
+    score: tallies.get(id)?.score(),
   })
 
   listed.sorted_by(glaze => unicode.name_key(glaze.name))
 }
 
-pub data GlazePage { details: GlazeDetails, author: Text, may_edit: Bool, is_recipe_fixed: Bool }
+pub data GlazePage {
+  details: GlazeDetails,
+  author: Text,
+  pots: List<PotCard>,
+  may_edit: Bool,
+  is_recipe_fixed: Bool,
+}
 
 export query one(user: User, db: State, id: Text) -> GlazePage {
   member = access.member(user)
@@ -33,6 +52,7 @@ export query one(user: User, db: State, id: Text) -> GlazePage {
   GlazePage {
     details: glaze.details,
     author: account.name_of(db, glaze.author_id),
+    pots: Shelf(db, member).cards((_, pot) => pot.details.glaze_id == id),
     may_edit: member.may_change(glaze.author_id),
     is_recipe_fixed: not access.may_change_recipe(db, member, id, glaze),
   }

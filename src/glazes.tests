@@ -4,6 +4,7 @@ import ./account { signed_in }
 import ./main { play }
 import ./people { new_member }
 import ./rows { Ingredient }
+import ./season { Season }
 
 const copper = GlazeDetails { name: "Copper" }
 
@@ -94,5 +95,18 @@ test "a member adds a glaze, varies it, and removes the variation" with scenario
     tab.click("Remove")
     tab.click("Remove it")
     expect tab.texts(css("tbody tr > :first-child")) == ["Sea"]
+  })
+}
+
+test "a glaze shows its own pots, and averages the rated ones" with scenarios, test_tabs {
+  play(() => {
+    tab = Season().ann.open_tab("/glazes")
+    expect tab.texts(css("tbody .row-link")) == ["Amber", "Copper", "Rust", "Sea", "White"]
+    expect tab.texts(css("tbody tr > :nth-child(3)")) == ["3", "3", "3", "3", "3"]
+    expect tab.texts(css("tbody .score")) == ["2.0", "3.5", "1.7", "3.3", "3.7"]
+    tab.click("Rust")
+    expect tab.texts(css(".tile a")) == ["Rust bottle", "Rust bowl", "Rust cup"]
+    expect tab.texts(css(".tile .verdict")) == ["The glaze", "Both", "The glaze"]
+    expect tab.texts(css(".average .score")) == ["1.7"] and not tab.is_visible("Remove")
   })
 }

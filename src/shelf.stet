@@ -87,3 +87,19 @@ pub fn Shelf.cards(self, is_wanted: fn(Text, Pot) -> Bool) -> List<PotCard> {
 
   cards.sorted_by(card => (card.date, card.firing_id[..])).reversed()
 }
+
+// The pots of one firing or one glaze. `scores` has those of the rated ones.
+pub data Tally { pot_count: Int = 0, scores: List<Score> = [] }
+
+pub fn Tally.score(self) -> Score? { scores.average(@scores) }
+
+pub fn Shelf.tallies(self, key_of: fn(PotDetails) -> Text) -> Map<Text, Tally> {
+  var tallies = Map<Text, Tally>()
+  for id, pot in @pots {
+    edit tally = tallies.get_or_insert(key_of(pot.details), Tally {})
+    tally.pot_count += 1
+    if @scores.get(id) is some(score) { tally.scores.push(score) }
+  }
+
+  tallies
+}

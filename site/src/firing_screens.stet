@@ -7,6 +7,7 @@ import ../../src/account
 import ../../src/firings { FiringDetails }
 import ./layout { Shell }
 import ./parts { confirm_removal, Fact, Notes }
+import ./pot_parts { PotsWithAverage, ScoreBadge }
 
 view FiringsScreen() at "/" in Shell {
   live log = await Server.firings.list()
@@ -15,7 +16,9 @@ view FiringsScreen() at "/" in Shell {
     data_table.column("name", "Firing"),
     data_table.column("date", "Date"),
     data_table.column("leader", "Kiln leader"),
-    data_table.column("weather", "Weather"),
+    data_table.column("weather", "Weather", cell_class: "wrap"),
+    data_table.column("pot_count", "Pots"),
+    data_table.column("score", "Average", searchable: false),
   ]
   live table = data_table.table(@log, firing => firing.id, @columns)
 
@@ -32,6 +35,8 @@ view FiringsScreen() at "/" in Shell {
     view cell(firing, field) {
       match field {
         "name" => <a class="row-link" href="/firings/{firing.id}">{firing.name}</a>
+        "date" => "{locale.date(firing.date)}"
+        "score" => <ScoreBadge score={firing.score}/>
         else => "{@table.cell_text(firing, field)}"
       }
     }
@@ -48,8 +53,12 @@ view FiringScreen(id: Text) at "/firings/{id}" in Shell {
     <hgroup><h1>{@details.name}</h1><p>"Fired on {locale.date(@details.date, :full)}"</p></hgroup>
     if @me.is_leader {
       <a class="button ghost" href="/firings/{id}/edit">"Edit"</a>
-      <RemoveButton id={id} details={@details}/>
+      if @firing.pots.is_empty() { <RemoveButton id={id} details={@details}/> }
     }
+    if @firing.pots.any(pot => not pot.is_mine) {
+      <a class="button" href="/rate/{id}">"Rate these pots"</a>
+    }
+    <a class="button primary" href="/pots/new?firing={id}">"Add a pot"</a>
   </header>
   <dl class="facts">
     <Fact label="Kiln leader" value={@firing.leader}/>
@@ -58,6 +67,9 @@ view FiringScreen(id: Text) at "/firings/{id}" in Shell {
     <Fact label="Reduction" value={@details.reduction}/>
   </dl>
   <Notes text={@details.notes}/>
+  <section>
+    <PotsWithAverage pots={@firing.pots} empty="Nobody has added a pot from this firing yet."/>
+  </section>
 }
 
 view RemoveButton(id: Text, details: FiringDetails) {

@@ -6,11 +6,17 @@ import ../../src/glazes { GlazeDetails }
 import ./drawing { PotDrawing }
 import ./layout { Shell }
 import ./parts { confirm_removal, Notes }
+import ./pot_parts { PotsWithAverage, ScoreBadge }
 import ./recipe { RecipeCard }
 
 view GlazesScreen() at "/glazes" in Shell {
   live book = await Server.glazes.list()
-  live columns = [data_table.column("name", "Glaze"), data_table.column("author", "Added by")]
+  live columns = [
+    data_table.column("name", "Glaze"),
+    data_table.column("author", "Added by"),
+    data_table.column("pot_count", "Pots"),
+    data_table.column("score", "Average", searchable: false),
+  ]
   live table = data_table.table(@book, glaze => glaze.id, @columns)
 
   <title>"Glazes"</title>
@@ -25,6 +31,7 @@ view GlazesScreen() at "/glazes" in Shell {
           <span class="picture"><PotDrawing shape={:jar} swatch={glaze.swatch}/></span>
           {glaze.name}
         </a>
+        "score" => <ScoreBadge score={glaze.score}/>
         else => "{@table.cell_text(glaze, field)}"
       }
     }
@@ -41,12 +48,15 @@ view GlazeScreen(id: Text) at "/glazes/{id}" in Shell {
     <hgroup><h1>{@details.name}</h1><p>"A glaze added by {@glaze.author}"</p></hgroup>
     if @glaze.may_edit {
       <a class="button ghost" href="/glazes/{id}/edit">"Edit"</a>
-      <RemoveButton id={id} details={@details}/>
+      if @glaze.pots.is_empty() { <RemoveButton id={id} details={@details}/> }
     }
     <a class="button" href="/glazes/{id}/vary">"Make a variation"</a>
   </header>
   <Notes text={@details.notes}/>
-  <RecipeCard recipe={@details.recipe}/>
+  <div class="columns">
+    <RecipeCard recipe={@details.recipe}/>
+    <PotsWithAverage pots={@glaze.pots} empty="No pot wears this glaze yet."/>
+  </div>
 }
 
 view RemoveButton(id: Text, details: GlazeDetails) {

@@ -65,3 +65,17 @@ view PotTile(pot: PotCard, shows_verdict: Bool) {
     </div>
   </li>
 }
+
+// All the pots of a firing or a glaze, under their average.
+pub view PotsWithAverage(pots: List<PotCard>, empty: Str) {
+  <div class="stack wide">
+    <div class="row">
+      <h2>{pots.size.with_noun("pot", "pots")}</h2>
+      if scores.average(pots.filter_map(pot => pot.score)) is some(score) {
+        <span class="muted average end">"Average " <ScoreBadge score={score}/></span>
+      }
+    </div>
+    if pots.is_empty() { <p class="empty">{empty}</p> }
+    <PotTiles pots={pots}/>
+  </div>
+}
