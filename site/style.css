@@ -71,6 +71,11 @@ h1, h2, h3, p, dd { overflow-wrap: anywhere }
 .tile:has(a:hover) { border-color: var(--primary) }
 .tile .caption > .row { gap: .35rem; margin-top: auto; padding-top: .4rem }
 
+.disappointments, .mine { margin-top: 1rem }
+.first-steps { align-items: stretch; padding: 0; list-style: none }
+.first-steps li { margin: 0 }
+.first-steps svg { width: 2rem; height: 2rem; color: var(--primary-text) }
+
 .pot-summary { display: grid; grid-template-columns: 17rem 1fr; align-items: start; gap: 1.25rem 2rem }
 .pot-summary .picture { width: 100% }
 @media (width < 44rem) {

@@ -18,14 +18,14 @@ test "the log lists the latest firing first, whenever it was recorded" with scen
       _ = admin.send(Server.firings.record(firing_on(date, name)))
     }
 
-    tab = new_member("ann").open_tab("/")
+    tab = new_member("ann").open_tab("/firings")
     expect tab.texts(css("tbody tr > :first-child")) == ["Dusk", "Morning", "Frost"]
   })
 }
 
 test "a kiln leader records a firing, corrects it and removes it" with scenarios, test_tabs {
   play(() => {
-    tab = invited("Kim", :leader).0.open_tab("/")
+    tab = invited("Kim", :leader).0.open_tab("/firings")
     tab.click("Record a firing")
     tab.type("Name", "Windy load")
     tab.type("Peak temperature (°C)", "9800")
@@ -55,7 +55,7 @@ test "a member isn't offered changes to the log, and is refused them" with scena
   play(() => {
     (ann, details) = (new_member("Ann"), firing_on("2027-02-20"))
     id = signed_in("admin").send(Server.firings.record(details))
-    tab = ann.open_tab("/")
+    tab = ann.open_tab("/firings")
     expect not tab.is_visible("Record a firing")
     tab.click("First load")
     expect not tab.is_visible("Edit") and not tab.is_visible("Remove")
@@ -80,7 +80,7 @@ test "a firing can't be recorded until its day has begun somewhere" with scenari
 
 test "a firing shows its own pots, and averages the rated ones" with scenarios, test_tabs {
   play(() => {
-    tab = Season().kim.open_tab("/")
+    tab = Season().kim.open_tab("/firings")
     expect tab.texts(css("tbody tr > :nth-child(5)")) == ["5", "5", "5"]
     expect tab.texts(css("tbody .score")) == ["3.0", "2.1", "3.8"]
     tab.click("Gale")

@@ -6,6 +6,7 @@ import ./account_mail
 import ./firings
 import ./gallery
 import ./glazes
+import ./overview
 import ./people
 import ./pots
 import ./ratings
@@ -25,6 +26,7 @@ pub fn add(edit router: backend.Router) {
   firings.add_routes(edit router)
   gallery.add_routes(edit router)
   glazes.add_routes(edit router)
+  overview.add_routes(edit router)
   people.add_routes(edit router)
   pots.add_routes(edit router)
   ratings.add_routes(edit router)

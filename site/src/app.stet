@@ -9,6 +9,7 @@ import ./firing_forms
 import ./firing_screens
 import ./glaze_forms
 import ./glaze_screens
+import ./overview_screen
 import ./people_screen
 import ./pot_forms
 import ./pot_screen

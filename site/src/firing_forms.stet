@@ -26,7 +26,7 @@ view NewFiring() at "/firings/new" in Shell {
   >
     <FiringFields firing={edit @draft}/>
     <footer>
-      <button type="button" on.click={router.push("/")}>"Cancel"</button>
+      <button type="button" on.click={router.push("/firings")}>"Cancel"</button>
       <button class="primary">"Record the firing"</button>
     </footer>
   </form>

@@ -9,7 +9,7 @@ import ./layout { Shell }
 import ./parts { confirm_removal, Fact, Notes }
 import ./pot_parts { PotsWithAverage, ScoreBadge }
 
-view FiringsScreen() at "/" in Shell {
+view FiringsScreen() at "/firings" in Shell {
   live log = await Server.firings.list()
   live me = await Server.account.me()
   live columns = [
@@ -80,7 +80,7 @@ view RemoveButton(id: Text, details: FiringDetails) {
     on.click={
       if await confirm_removal(details.name) {
         await Server.firings.remove(id, @decision.seen)
-        router.replace("/")
+        router.replace("/firings")
       }
     }
   >

@@ -43,7 +43,7 @@ pub view Shell(children: view()) in Layout {
     <header>
       <a class="brand" href="/"><Icon name={icons.flame}/>{app_name}</a>
       <nav>
-        <NavLink section=""><Icon name={icons.flame}/>"Firings"</NavLink>
+        <NavLink section=""><Icon name={icons.layout_grid}/>"Overview"</NavLink>
         <NavLink section="rate">
           <Icon name={icons.star}/>
           <span>
@@ -52,6 +52,7 @@ pub view Shell(children: view()) in Layout {
         </NavLink>
         <NavLink section="pots"><Icon name={icons.amphora}/>"Pots"</NavLink>
         <NavLink section="glazes"><Icon name={icons.paintbrush}/>"Glazes"</NavLink>
+        <NavLink section="firings"><Icon name={icons.flame}/>"Firings"</NavLink>
       </nav>
       <div class="row"><AccountMenu me={@me}/></div>
     </header>

@@ -1,0 +1,29 @@
+// What the first screen shows.
+import time
+import server/backend { User }
+import ./access
+import ./shelf { PotCard, Shelf }
+import ./state { State }
+
+const firings_per_page = 6
+
+pub data GridFiring { key id: Text, name: Text, date: time.Date }
+
+// A run of firings in the order that they happened, and their pots.
+pub data Grid { firings: List<GridFiring>, pots: List<PotCard>, has_earlier: Bool }
+
+// Page 0 has the latest firings. Those that have no pots are left out.
+export query grid(user: User, db: State, page: u16) -> Grid {
+  member = access.member(user)
+  latest_first = access.firings(db, member)
+    .map((id, firing) => GridFiring { id, name: firing.details.name, date: firing.details.date })
+    .filter(firing => db.firing_has_pots(firing.id))
+    .sorted_by(firing => firing.date)
+    .reversed()
+
+  start = min(Int(page) * firings_per_page, latest_first.size)
+  end = min(start + firings_per_page, latest_first.size)
+  firings = latest_first[start..end].reversed()
+  pots = Shelf(db, member).cards((_, pot) => firings.any(it => it.id == pot.details.firing_id))
+  Grid { firings, pots, has_earlier: end < latest_first.size }
+}
