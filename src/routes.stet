@@ -1,6 +1,7 @@
 // The server's routes.
 import server/backend
 import server/http
+import server/verbs { Verbs }
 import ./account
 import ./account_mail
 import ./firings
@@ -8,6 +9,7 @@ import ./gallery
 import ./glazes
 import ./overview
 import ./people
+import ./photos
 import ./pots
 import ./ratings
 import ./reset
@@ -28,9 +30,11 @@ pub fn add(edit router: backend.Router) {
   glazes.add_routes(edit router)
   overview.add_routes(edit router)
   people.add_routes(edit router)
+  photos.add_routes(edit router)
   pots.add_routes(edit router)
   ratings.add_routes(edit router)
   reset.add_routes(edit router)
+  router.stream("GET /photos/:id", photos.send)
   backend.add_sign_out(edit router, database)
   router.background(() => account_mail.send_codes(database))
   router.background(() => account_mail.send_links(database))

@@ -2,6 +2,7 @@
 // shows the message that follows each `where`.
 import time
 import unicode
+import server/backend_uploads { SavedFile }
 import server/store
 import ../share/scores { Stars }
 
@@ -73,7 +74,10 @@ pub data PotDetails {
   notes: Notes = "",
 }
 
-pub data Pot { potter_id: Text, details: PotDetails }
+pub data Pot { potter_id: Text, details: PotDetails, photo: SavedFile? = none }
+
+// This changes whenever the photo does, so that a browser knows to fetch it again.
+pub fn Pot.photo_version(self) -> Text? { @photo?.file.sha256 }
 
 pub data PotIndexes { firing: store.Index<Text>, glaze: store.Index<Text> }
 

@@ -14,6 +14,7 @@ pub data PotCard {
   key id: Text,
   name: Text,
   shape: Shape,
+  photo_version: Text?,
   potter: Text,
   is_mine: Bool,
   firing_id: Text,
@@ -65,6 +66,7 @@ pub fn Shelf.card(self, id: Str, pot: Pot) -> PotCard {
     id,
     name,
     shape,
+    photo_version: pot.photo_version(),
     potter: account.name_of(@db, pot.potter_id),
     is_mine: @member.made(pot),
     firing_id,

@@ -32,8 +32,15 @@ pub view ScoreBadge(score: Score?) {
   }
 }
 
-pub view PotPicture(pot: PotCard) {
-  <span class="picture"><PotDrawing shape={pot.shape} swatch={pot.swatch}/></span>
+pub view PotPicture(pot: PotCard) { <span class="picture"><PotImage pot={pot}/></span> }
+
+// The pot's name is always beside this, so the image needs no words of its own.
+pub view PotImage(pot: PotCard) {
+  if pot.photo_version is some(version) {
+    <img src="/photos/{pot.id}?v={version}" alt="" loading="lazy"/>
+  } else {
+    <PotDrawing shape={pot.shape} swatch={pot.swatch}/>
+  }
 }
 
 // A glaze can have years of pots, so only the `first` few show until more are asked for.

@@ -8,7 +8,7 @@ import ../../src/ratings
 import ./explanation { Explanation }
 import ./layout { Shell }
 import ./parts { confirm_removal, Fact, Notes }
-import ./pot_parts { PotPicture }
+import ./photo { PhotoButtons, PictureToJudge }
 import ./stars { RatingsCard }
 
 view PotScreen(id: Text) at "/pots/{id}" in Shell {
@@ -23,7 +23,10 @@ view PotScreen(id: Text) at "/pots/{id}" in Shell {
     if @found.may_remove { <RemoveButton id={id} details={@found.details}/> }
   </header>
   <div class="pot-summary">
-    <PotPicture pot={@pot}/>
+    <div class="stack">
+      <PictureToJudge pot={@pot}/>
+      if @found.may_edit { <PhotoButtons pot={@pot}/> }
+    </div>
     <div class="stack">
       <dl class="facts">
         <div><dt>"Glaze"</dt><dd><a href="/glazes/{@pot.glaze_id}">{@pot.glaze}</a></dd></div>

@@ -2,7 +2,7 @@
 import locale
 import ../../src/ratings
 import ./layout { Shell }
-import ./pot_parts { PotPicture }
+import ./photo { PictureToJudge }
 import ./stars { StarPicker }
 
 view FiringsToRate() at "/rate" in Shell {
@@ -36,7 +36,7 @@ view RatingSheet(id: Text) at "/rate/{id}" in Shell {
     <hgroup>
       <h1>"Rate {@sheet.firing}"</h1>
       <p>
-        "Judge the surface, and not the form. Names and scores are left off, so they don't sway you."
+        "Judge the surface, and not the form. Potters and scores are left off, so they don't sway you."
       </p>
     </hgroup>
     <span class="muted" role="status">"{@done} of {@sheet.entries.size} rated"</span>
@@ -50,7 +50,7 @@ view RatingSheet(id: Text) at "/rate/{id}" in Shell {
   <ul class="tiles roomy">
     for entry in @sheet.entries key entry.pot.id {
       <li class="card tile">
-        <PotPicture pot={entry.pot}/>
+        <PictureToJudge pot={entry.pot}/>
         <div class="caption">
           <strong>{entry.pot.name}</strong>
           <small class="muted">{entry.pot.glaze}</small>

@@ -1,0 +1,60 @@
+import codec
+import test_tabs { css }
+import server/scenarios { anonymous }
+import ./account { joined }
+import ./gallery
+import ./helpers { Club }
+import ./main { play }
+
+const one_pixel =
+  "iVBORw0KGgoAAAANSUhEUgAAAAEAAAABCAIAAACQd1PeAAAADElEQVR4nGM4mKADAAMzAU6VcwhaAAAAAElFTkSuQmCC"
+
+fn png() -> List<u8> { codec.from_base64(one_pixel) else panic("that's base64") }
+
+pub fn upload(bytes: List<u8> = png()) -> Photo {
+  Photo { client_file_name: "pot.png", client_content_type: "image/png", bytes }
+}
+
+test "a photo is for its potter to change, and for members to see" with scenarios {
+  play(() => {
+    Club { ann, bo, bowl_id, .. } = Club()
+    expect bo.send(Server.photos.attach(bowl_id, upload())) fails e and e.kind is :forbidden
+    expect ann.send(Server.photos.attach(bowl_id, upload(concat(["<script>"])))) fails e
+      and e.message == "That file isn't a picture."
+    ann.send(Server.photos.attach(bowl_id, upload()))
+
+    callers = [copy bo, joined("Nia"), anonymous()]
+    expect callers.map(it => it.get("/photos/{bowl_id}").status()) == [200, 403, 401]
+
+    version = bo.send(Server.gallery.one_pot(bowl_id)).card.photo_version else panic("it has one")
+    expect bo.send(Server.photos.remove(bowl_id, calls.Seen.of(version))) fails e
+      and e.kind is :forbidden
+    expect ann.send(Server.photos.remove(bowl_id, calls.Seen.of("an older one"))) fails e
+      and e.code == "changed_elsewhere"
+  })
+}
+
+test "a potter adds a photo, which is redrawn, and then removes it" with scenarios, test_tabs {
+  play(() => {
+    Club { ann, bowl_id, .. } = Club()
+    tab = ann.open_tab("/pots/{bowl_id}")
+    tab.add_file("notes.png", "image/png", "not a picture")
+    tab.add_file("bowl.png", "image/png", png())
+    tab.type(css("input[type=file]"), "notes.png")
+    expect scenarios.becomes_true(
+      10s,
+      () => tab.has_text(css("main"), "can't be read as a picture"),
+    )
+
+    tab.type(css("input[type=file]"), "bowl.png")
+    expect scenarios.becomes_true(10s, () => tab.is_visible("Look closely at Bowl"))
+    expect ann.get("/photos/{bowl_id}?v=1").header("content-type") == "image/jpeg"
+    tab.click("Look closely at Bowl")
+    expect tab.count(css("dialog img")) == 1
+    tab.click("Close")
+
+    tab.click("Remove photo")
+    tab.click("Remove it")
+    expect tab.is_visible("No photo yet") and ann.get("/photos/{bowl_id}").status() == 404
+  })
+}
