@@ -1,9 +1,16 @@
+import calls { Edit, Seen }
 import server/access_test { Customer }
-import server/scenarios { anonymous }
+import server/scenarios { TestClient, anonymous }
 import server/two_worlds
 import ./account { joined, signed_in }
 import ./main { play }
 import ./people { invited, new_member }
+import ./firings { firing_on }
+import ./glazes { copper_recipe, GlazeDetails }
+import ./helpers { Club }
+import ./photos { upload }
+import ./pots { PotDetails }
+import ./ratings
 
 // Members share the club's records, so this is about roles. It finds each export by itself, and
 // fails if a newcomer, a member or a kiln leader can use one that's above them.
@@ -27,6 +34,27 @@ test "only kiln leaders can tell what a member's email address is" with scenario
   })
 }
 
+test "no reply tells the potter or the admin which rater gave which stars" with scenarios {
+  set_time_limit(5m)
+  two_worlds.run(play, worlds => {
+    Club { kim, ann, bo, bowl_id, .. } = Club()
+    _ = worlds.secretly_either(
+      owner: bo,
+      outsiders: [copy ann, signed_in("admin")],
+      () => {
+        kim.send(Server.ratings.rate(bowl_id, 4))
+        bo.post_call(Server.ratings.rate(bowl_id, 1))
+      },
+      () => {
+        kim.send(Server.ratings.rate(bowl_id, 1))
+        bo.post_call(Server.ratings.rate(bowl_id, 4))
+      },
+    )
+
+    ann.send(Server.photos.attach(bowl_id, upload()))
+  })
+}
+
 // What a lower role may use follows `except`, so that a route that's added later is refused too.
 const only_for_admins = """
   /_calls/people/* except /_calls/people/list /_calls/people/invite /_calls/people/withdraw
@@ -37,7 +65,7 @@ const only_for_leaders =
   "/_calls/people/* /_calls/firings/* except /_calls/firings/list /_calls/firings/one"
 
 const only_for_members =
-  "/_calls/* except /_calls/account/* /_calls/reset/* /_calls/session /_calls/sign_out"
+  "/photos/* /_calls/* except /_calls/account/* /_calls/reset/* /_calls/session /_calls/sign_out"
 
 // This is called for each of two users, on one server. If the test can't make an export work, it
 // prints a line to add here, and a release waits for that.
@@ -48,6 +76,7 @@ fn set_up_users(name: Str) -> Customer {
   admin.send(Server.people.set_disabled(leaver_id, true))
   signed_out = new_member("old-{name}")
   expect signed_out.post("/_calls/sign_out", "").status() == 204
+  use_the_club(leader, potter, name)
   Customer {
     people: [potter],
     staff: [admin, copy leader],
@@ -59,4 +88,20 @@ fn set_up_users(name: Str) -> Customer {
       (leader, only_for_admins),
     ],
   }
+}
+
+// Sends the requests that the test can't make up by itself.
+fn use_the_club(leader: TestClient, potter: TestClient, name: Str) {
+  firing_id = leader.send(Server.firings.record(firing_on("2027-02-20", "{name}'s load")))
+  first = GlazeDetails { name: "{name}'s glaze", recipe: copper_recipe }
+  glaze_id = potter.send(Server.glazes.add(first))
+  _ = potter.send(Server.glazes.correct(glaze_id, Edit.of(first, GlazeDetails {
+    ..first,
+    notes: name,
+  })))
+
+  pot_id = potter.send(Server.pots.add(PotDetails { name: "{name}'s pot", firing_id, glaze_id }))
+  potter.send(Server.photos.attach(pot_id, upload()))
+  leader.send(Server.ratings.rate(pot_id, 2))
+  _ = potter.send(Server.ratings.sheet(firing_id))
 }
