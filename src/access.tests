@@ -31,6 +31,8 @@ test "only kiln leaders can tell what a member's email address is" with scenario
       () => admin.post_call(Server.people.invite("Ann", "ann@example.com", :member)),
       () => admin.post_call(Server.people.invite("Ann", "amy@example.com", :member)),
     )
+
+    expect bo.send(Server.photos.attach("no-pot", upload())) fails e and e.kind is :not_found
   })
 }
 
@@ -104,4 +106,10 @@ fn use_the_club(leader: TestClient, potter: TestClient, name: Str) {
   potter.send(Server.photos.attach(pot_id, upload()))
   leader.send(Server.ratings.rate(pot_id, 2))
   _ = potter.send(Server.ratings.sheet(firing_id))
+
+  // These have no pots, so they can be removed.
+  (firing, glaze) =
+    (firing_on("2027-02-21", "{name}'s spare"), GlazeDetails { name: "{name}'s spare" })
+  leader.send(Server.firings.remove(leader.send(Server.firings.record(firing)), Seen.of(firing)))
+  potter.send(Server.glazes.remove(potter.send(Server.glazes.add(glaze)), Seen.of(glaze)))
 }
