@@ -35,4 +35,4 @@ Keeping the evidence honest:
 - A pot's score is the average of its stars. A group's is the average of its pots' scores, so a much-rated pot counts no more than another. Both are rounded to one decimal, halves up, and are judged as they're shown.
 - An explanation is worked out from today's ratings, so it can change as more come in.
 - A firing's day has come once it has begun anywhere on Earth, since the server doesn't know the club's time zone.
-- No two glazes have the same name, even in different capitals.
+- No two glazes have the same name, even in different capitals. Nor do two firings on one day.

@@ -2,6 +2,7 @@
 import calls { Edit, Seen }
 import fields
 import time
+import unicode
 import server/backend { Tx, User }
 import ../share/scores { Score }
 import ./access
@@ -58,6 +59,7 @@ export mutation record(edit db: State, edit tx: Tx, details: FiringDetails) -> T
   access.check_keeps_log(access.author(tx))
   check_date(details.date, tx.now)
   id = tx.new_id()
+  check_is_not_logged(db, id, details)
   db.firings.insert(id, Firing { leader_id: tx.user_id, details })
   id
 }
@@ -73,6 +75,7 @@ export mutation correct(
   var firing = access.firing(db, author, id)
   firing.details = change.over(firing.details)
   check_date(firing.details.date, tx.now)
+  check_is_not_logged(db, id, firing.details)
   db.firings.put(id, firing)
   firing.details
 }
@@ -91,5 +94,14 @@ export mutation remove(edit db: State, edit tx: Tx, id: Text, seen: Seen<FiringD
 fn check_date(date: time.Date, now: Moment) {
   if not club_rules.has_begun(date, now) {
     fail calls.invalid("That day hasn't come yet. Record a firing once it's done.", field: "date")
+  }
+}
+
+// A load that two leaders both recorded would have its pots split, and pass for two firings.
+fn check_is_not_logged(db: State, id: Str, details: FiringDetails) {
+  key = (details.date, unicode.name_key(details.name))
+  (holder_id, _) = db.firings.find(it => it.day_and_name, key) else return
+  if holder_id != id {
+    fail calls.invalid("That day already has a firing of that name.", field: "name")
   }
 }

@@ -91,3 +91,16 @@ test "a firing shows its own pots, and averages the rated ones" with scenarios, 
     expect tab.value("Firing") == "Gale (Feb 6, 2027)"
   })
 }
+
+test "a name can come round again, but not twice in one day" with scenarios {
+  play(() => {
+    (admin, taken) = (signed_in("admin"), "That day already has a firing of that name.")
+    (saturday, sunday) = (firing_on("2027-02-20"), firing_on("2027-02-21"))
+    _ = admin.send(Server.firings.record(saturday))
+    id = admin.send(Server.firings.record(sunday))
+    expect admin.send(Server.firings.record(firing_on("2027-02-20", "FIRST LOAD"))) fails e
+      and e.message == taken
+    expect admin.send(Server.firings.correct(id, Edit.of(sunday, saturday))) fails e
+      and e.message == taken
+  })
+}

@@ -30,6 +30,14 @@ pub data FiringDetails {
 
 pub data Firing { leader_id: Text, details: FiringDetails }
 
+pub data FiringIndexes { day_and_name: store.Index<(time.Date, Text)> }
+
+pub FiringIndexes is store.Indexes<Text, Firing> {
+  fn add_keys(edit self, _id: Text, firing: Firing) {
+    @day_and_name.add_unique((firing.details.date, unicode.name_key(firing.details.name)))
+  }
+}
+
 // ## Glazes
 
 // How a glaze is drawn, on a pot that has no photo.

@@ -6,14 +6,14 @@ import server/saved_state
 import server/store
 import ./club_rules
 import ./roles { Actor, Role }
-import ./rows { Firing, Glaze, GlazeIndexes, Pot, PotIndexes, Rating, UserName }
+import ./rows { Firing, FiringIndexes, Glaze, GlazeIndexes, Pot, PotIndexes, Rating, UserName }
 
 pub type State {
   // By user id. Show these to others, and not email addresses.
   pub names: store.Table<Text, UserName> = store.Table(),
 
   // These three are by id, which is the order that they were added in.
-  pub firings: store.Table<Text, Firing> = store.Table(),
+  pub firings: store.Table<Text, Firing, store.InMemory, FiringIndexes> = store.Table(),
   pub glazes: store.Table<Text, Glaze, store.InMemory, GlazeIndexes> = store.Table(),
   pub pots: store.Table<Text, Pot, store.InMemory, PotIndexes> = store.Table(),
 

@@ -12,7 +12,8 @@ const leader = Actor { id: "kim", rank: Role.leader.rank() }
 // glaze and the other firing have no pots.
 fn sample_state() -> State {
   var db = State {}
-  for id in ["spring", "empty"] { db.firings.insert(id, firing("1970-01-01")) }
+  db.firings.insert("spring", firing("1969-04-05"))
+  db.firings.insert("empty", firing("1969-10-04"))
   db.glazes.insert("copper", glaze("ann", "Copper"))
   db.glazes.insert("unused", glaze("ann", "Unused"))
   db.pots.insert("bowl", pot("ann"))
