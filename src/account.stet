@@ -1,6 +1,6 @@
 // Joining, signing in, and a user's own account.
-import calls
-import server/backend { Password, Session, User }
+import calls { Edit }
+import server/backend { Password, Session, Tx, User }
 import ../share/joining { anyone_may_join }
 import ./account_mail
 import ./roles { Role }
@@ -11,17 +11,22 @@ pub type UserName = rows.UserName
 
 pub fn name_of(db: State, user_id: Str) -> Text { db.names.get(user_id) else "" }
 
-pub data Me { id: Text, name: Text, is_member: Bool, is_leader: Bool, is_admin: Bool }
+pub data Me { name: Text, is_member: Bool, is_leader: Bool, is_admin: Bool }
 
 // This is all that a newcomer may see.
 export query me(user: User, db: State) -> Me {
   Me {
-    id: user.id,
     name: name_of(db, user.id),
     is_member: user.role >= Role.member.rank(),
     is_leader: user.role >= Role.leader.rank(),
     is_admin: user.role >= Role.admin.rank(),
   }
+}
+
+export mutation rename(edit db: State, edit tx: Tx, change: Edit<UserName>) -> UserName {
+  name = change.over(db.names.get(tx.user_id) else panic("every account has a name"))
+  db.names.put(tx.user_id, name)
+  name
 }
 
 // The page calls this twice: the first call mails a code, and the second brings it. Without that, a

@@ -82,3 +82,14 @@ test "nobody joins without the code that was mailed to their address" with scena
     expect anonymous().send(Server.account.sign_in("bo@example.com", "a-password")) fails _
   })
 }
+
+test "the first admin puts their own name in place of Admin" with scenarios, test_tabs {
+  play(() => {
+    admin = signed_in("admin")
+    tab = admin.open_tab("/account")
+    tab.type("The name on your pots", "Marit")
+    tab.click("Change name")
+    expect tab.is_visible("Your name has been changed.")
+    expect admin.send(Server.account.me()).name == "Marit"
+  })
+}
