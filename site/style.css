@@ -28,13 +28,15 @@ h1, h2, h3, p, dd { overflow-wrap: anywhere }
 .fields { display: grid; grid-template-columns: repeat(auto-fit, minmax(min(12rem, 100%), 1fr)); gap: 1rem }
 .fields input { width: 100% }
 
-.facts { display: flex; flex-wrap: wrap; gap: .75rem 2.5rem; margin-block: 0 }
+.facts { display: flex; flex-wrap: wrap; gap: .75rem 2.5rem }
 .facts dt { font-size: .8rem; font-weight: 400; color: var(--muted-foreground) }
 .facts dd { margin: 0; font-weight: 500 }
+main > .alert { max-width: none }
 .notes { max-width: 44rem; padding-inline-start: .9rem; border-inline-start: 3px solid var(--border); white-space: pre-line }
 
-.picture { display: block; flex: none; width: 2.5rem; aspect-ratio: 1; overflow: hidden; border-radius: var(--radius); background: var(--shelf) }
-.picture.medium { width: 4.5rem }
+:where(.picture:not(.wide-only)) { display: block }
+.picture { flex: none; width: 2.5rem; aspect-ratio: 1; overflow: hidden; border-radius: var(--radius); background: var(--shelf) }
+.picture.medium { width: 4.5rem; margin-inline-end: .5rem }
 .picture > * { display: block; width: 100%; height: 100%; object-fit: cover }
 .with-picture { display: flex; align-items: center; gap: .75rem }
 
@@ -71,15 +73,21 @@ h1, h2, h3, p, dd { overflow-wrap: anywhere }
 .tile:has(a:hover) { border-color: var(--primary) }
 .tile .caption > .row { gap: .35rem; margin-top: auto; padding-top: .4rem }
 
-.disappointments, .mine { margin-top: 1rem }
+main > .shelf { margin-top: 2.25rem }
+.empty { max-width: none; border: 1px dashed var(--border); border-radius: var(--radius) }
+.people > li { align-items: center; gap: .75rem }
 .first-steps { align-items: stretch; padding: 0; list-style: none }
 .first-steps li { margin: 0 }
 .first-steps svg { width: 2rem; height: 2rem; color: var(--primary-text) }
 
 .pot-summary { display: grid; grid-template-columns: 17rem 1fr; align-items: start; gap: 1.25rem 2rem }
 .pot-summary .picture { width: 100% }
+.pot-summary .picture img, .roomy .picture img { object-fit: contain }
+.glaze-body { display: grid; grid-template-columns: 23rem 1fr; align-items: start; gap: 2rem; margin-top: 1.75rem }
+.glaze-body > * { min-width: 0 }
 @media (width < 44rem) {
-  .pot-summary { grid-template-columns: 1fr }
+  .pot-summary, .glaze-body { grid-template-columns: 1fr }
+  h1 { font-size: 1.7rem }
   .pot-summary .picture { aspect-ratio: 3 / 2 }
 }
 

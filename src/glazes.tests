@@ -57,6 +57,12 @@ test "a recipe is weighed out for the batch that's asked for" with scenarios, te
     expect tab.texts(css(".recipe tbody tr > :nth-child(3)")) == ["780.5", "195.1", "24.4"]
     tab.type("Dry batch (grams)", "205")
     expect tab.texts(css(".recipe tbody tr > :nth-child(3)")) == ["160.0", "40.0", "5.0"]
+
+    // The grams are in the last column, which mustn't be cut off on a phone.
+    tab.resize(375, 800)
+    (grams, card) =
+      (tab.bounding_box(css(".recipe th:last-child")), tab.bounding_box(css(".recipe")))
+    expect grams.x + grams.width <= card.x + card.width
   })
 }
 

@@ -9,7 +9,7 @@ const firings_per_page = 6
 
 pub data GridFiring { key id: Text, name: Text, date: time.Date }
 
-// A run of firings in the order that they happened, and their pots.
+// A run of firings, with the latest first, and their pots.
 pub data Grid { firings: List<GridFiring>, pots: List<PotCard>, has_earlier: Bool }
 
 // Page 0 has the latest firings. Those that have no pots are left out.
@@ -23,7 +23,7 @@ export query grid(user: User, db: State, page: u16) -> Grid {
 
   start = min(Int(page) * firings_per_page, latest_first.size)
   end = min(start + firings_per_page, latest_first.size)
-  firings = latest_first[start..end].reversed()
+  firings = latest_first[start..end]
   pots = Shelf(db, member).cards((_, pot) => firings.any(it => it.id == pot.details.firing_id))
   Grid { firings, pots, has_earlier: end < latest_first.size }
 }

@@ -19,17 +19,17 @@ test "a new club is shown how to begin, and its leader who is waiting" with scen
 test "the grid has each score under its firing and beside its glaze" with scenarios, test_tabs {
   play(() => {
     tab = Season().bo.open_tab("/")
-    expect tab.texts(css("thead a")) == ["Frost", "Gale", "Thaw"]
+    expect tab.texts(css("thead a")) == ["Thaw", "Gale", "Frost"]
     expect tab.texts(css("tbody tr > *")).chunks(4).map(row => row.join(" ")) == [
-      "Amber ? ? 2.0",
-      "Copper 4.5 2.0 4.0",
-      "Rust 1.5 1.0 2.5",
-      "Sea 5.0 3.0 2.0",
-      "White 4.0 2.5 4.5",
+      "Amber 2.0 ? ?",
+      "Copper 4.0 2.0 4.5",
+      "Rust 2.5 1.0 1.5",
+      "Sea 2.0 3.0 5.0",
+      "White 4.5 2.5 4.0",
     ]
 
     tab.hover("Rust cup, 1.5")
-    expect tab.texts(css(".chips a:not(.faded)")) == ["?", "4.5", "1.5", "1.0", "2.5", "5.0", "4.0"]
+    expect tab.texts(css(".chips a:not(.faded)")) == ["?", "4.5", "2.5", "1.0", "1.5", "5.0", "4.0"]
     tab.click("Rust cup, 1.5")
     expect tab.is_visible("It points to the glaze")
   })
@@ -59,10 +59,10 @@ test "the grid goes back six firings at a time, and skips an empty one" with sce
     }
 
     tab = ann.open_tab("/")
-    expect tab.texts(css("thead a")) == ["Day 2", "Day 3", "Day 5", "Day 6", "Day 7", "First load"]
-    tab.click("← Earlier firings")
-    expect tab.texts(css("thead a")) == ["Day 1"] and not tab.is_visible("← Earlier firings")
-    tab.click("Later firings →")
+    expect tab.texts(css("thead a")) == ["First load", "Day 7", "Day 6", "Day 5", "Day 3", "Day 2"]
+    tab.click("Earlier firings →")
+    expect tab.texts(css("thead a")) == ["Day 1"] and not tab.is_visible("Earlier firings →")
+    tab.click("← Later firings")
     expect tab.count(css("thead a")) == 6
     expect ann.send(Server.overview.grid(65_535)).firings.is_empty()
   })

@@ -72,7 +72,7 @@ pub view PotDrawing(shape: Shape, swatch: Swatch) {
       width={2 * @outline.foot}
       height="6"
       rx="1.5"
-      fill="#3a332f"
+      fill="#211c19"
     />
     <path d={@outline.path} fill="url(#glaze-{Int(swatch)})" stroke="#0003" stroke-width="0.5"/>
     if paint_of(swatch).crackles { <path d={@outline.path} fill="url(#crackle)"/> }

@@ -4,8 +4,9 @@ import ../../share/scores { score_text, smallest_group }
 import ../../src/diagnosis { Verdict }
 import ../../src/gallery { Evidence, Group }
 import ../../src/shelf { PotCard }
-import ./pot_parts { PotTiles, ScoreBadge }
+import ./pot_parts { ScoreBadge }
 import ./quadrants { Quadrants }
+import ./tiles { InCommon, PotTiles }
 
 table headline(verdict: Verdict) -> Str {
   :glaze   => "It points to the glaze"
@@ -25,7 +26,7 @@ table advice(verdict: Verdict) -> Str {
 }
 
 pub view Explanation(pot: PotCard, verdict: Verdict, evidence: Evidence) {
-  <div class="card finding verdict-{verdict.name}">
+  <div id="why" class="card finding verdict-{verdict.name}">
     <div class="stack">
       <h2>{headline(verdict)}</h2>
       if verdict is :too_few {
@@ -51,18 +52,10 @@ pub view Explanation(pot: PotCard, verdict: Verdict, evidence: Evidence) {
     }
   </div>
   <div class="columns groups">
-    <GroupPanel
-      class="same-firing"
-      group={evidence.same_firing}
-      caution={caution(evidence.same_firing.pots.map(it => it.glaze_id), "glaze")}
-    >
+    <GroupPanel group={evidence.same_firing} shared={:firing}>
       <Icon name={icons.flame}/>"Other glazes in this firing"
     </GroupPanel>
-    <GroupPanel
-      class="same-glaze"
-      group={evidence.same_glaze}
-      caution={caution(evidence.same_glaze.pots.map(it => it.firing_id), "firing")}
-    >
+    <GroupPanel group={evidence.same_glaze} shared={:glaze}>
       <Icon name={icons.paintbrush}/>"This glaze in other firings"
     </GroupPanel>
   </div>
@@ -71,24 +64,26 @@ pub view Explanation(pot: PotCard, verdict: Verdict, evidence: Evidence) {
 fn figure(group: Group) -> Text { group.score.map(score => score_text(score)) else "" }
 
 // A group can be big enough and still tell less than it seems to.
-fn caution(ids: [Text], kind: Str) -> Text? {
-  if ids.size < smallest_group or Set.of(ids).size > 1 { return none }
-  "These all share one other {kind}, so their score may say more about that."
+fn caution(pots: [PotCard], shared: InCommon) -> Text? {
+  others = Set.of(pots.map(pot => if shared is :firing { pot.glaze_id } else { pot.firing_id }))
+  if pots.size < smallest_group or others.size > 1 { return none }
+  other = if shared is :firing { "glaze" } else { "firing" }
+  "These all share one other {other}, so their score may say more about that."
 }
 
-view GroupPanel(group: Group, caution: Text?, children: view(), ...div) {
+view GroupPanel(group: Group, shared: InCommon, children: view()) {
   live missing = smallest_group - Int(group.pots.size)
 
-  <div class="stack group" ...>
+  <div class="stack group same-{shared.name}">
     <div class="row">
       <h3>children()</h3>
       <span class="muted end">{group.pots.size.with_noun("rated pot", "rated pots")}</span>
       if @missing <= 0 { <ScoreBadge score={group.score}/> }
     </div>
-    <PotTiles pots={group.pots} first={6} shows_verdicts={false}/>
+    <PotTiles pots={group.pots} shared={shared} first={6} shows_verdicts={false}/>
     if @missing > 0 {
       <p class="empty">"Needs {@missing.with_noun("more rated pot", "more rated pots")}"</p>
     }
-    if caution is some(text) { <small class="muted caution">{text}</small> }
+    if caution(group.pots, shared) is some(text) { <small class="muted caution">{text}</small> }
   </div>
 }

@@ -7,7 +7,8 @@ import ../../src/account
 import ../../src/firings { FiringDetails }
 import ./layout { Shell }
 import ./parts { confirm_removal, Fact, Notes }
-import ./pot_parts { PotsWithAverage, ScoreBadge }
+import ./pot_parts { ScoreBadge }
+import ./tiles { PotsWithAverage }
 
 view FiringsScreen() at "/firings" in Shell {
   live log = await Server.firings.list()
@@ -67,9 +68,11 @@ view FiringScreen(id: Text) at "/firings/{id}" in Shell {
     <Fact label="Reduction" value={@details.reduction}/>
   </dl>
   <Notes text={@details.notes}/>
-  <section>
-    <PotsWithAverage pots={@firing.pots} empty="Nobody has added a pot from this firing yet."/>
-  </section>
+  <PotsWithAverage
+    pots={@firing.pots}
+    shared={:firing}
+    empty="Nobody has added a pot from this firing yet."
+  />
 }
 
 view RemoveButton(id: Text, details: FiringDetails) {

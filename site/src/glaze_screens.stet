@@ -6,8 +6,9 @@ import ../../src/glazes { GlazeDetails }
 import ./drawing { PotDrawing }
 import ./layout { Shell }
 import ./parts { confirm_removal, Notes }
-import ./pot_parts { PotsWithAverage, ScoreBadge }
+import ./pot_parts { ScoreBadge }
 import ./recipe { RecipeCard }
+import ./tiles { PotsWithAverage }
 
 view GlazesScreen() at "/glazes" in Shell {
   live book = await Server.glazes.list()
@@ -44,7 +45,9 @@ view GlazeScreen(id: Text) at "/glazes/{id}" in Shell {
 
   <title>{@details.name}</title>
   <header>
-    <span class="picture medium"><PotDrawing shape={:jar} swatch={@details.swatch}/></span>
+    <span class="picture medium wide-only">
+      <PotDrawing shape={:jar} swatch={@details.swatch}/>
+    </span>
     <hgroup><h1>{@details.name}</h1><p>"A glaze added by {@glaze.author}"</p></hgroup>
     if @glaze.may_edit {
       <a class="button ghost" href="/glazes/{id}/edit">"Edit"</a>
@@ -53,9 +56,9 @@ view GlazeScreen(id: Text) at "/glazes/{id}" in Shell {
     <a class="button" href="/glazes/{id}/vary">"Make a variation"</a>
   </header>
   <Notes text={@details.notes}/>
-  <div class="columns">
+  <div class="glaze-body">
     <RecipeCard recipe={@details.recipe}/>
-    <PotsWithAverage pots={@glaze.pots} empty="No pot wears this glaze yet."/>
+    <PotsWithAverage pots={@glaze.pots} shared={:glaze} empty="No pot wears this glaze yet."/>
   </div>
 }
 

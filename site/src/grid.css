@@ -1,7 +1,8 @@
 a { color: var(--foreground); font-weight: 600; text-decoration: none }
 a:hover { text-decoration: underline }
 th a, .with-picture { white-space: normal }
-th small { display: block; font-weight: 400 }
+th { width: 13%; min-width: 5.5rem; padding-bottom: .5rem; vertical-align: bottom }
+th small { display: block; font-size: .72rem; font-weight: 400 }
 
 .chips { display: flex; flex-wrap: wrap; gap: .3rem; min-width: 4rem; max-width: 10rem; padding-block: .2rem }
 .chips a { display: flex; transition: opacity .15s }

@@ -6,7 +6,7 @@ import ../../src/overview
 import ../../src/people
 import ./grid { ScoreGrid }
 import ./layout { Shell }
-import ./pot_parts { PotTiles }
+import ./tiles { PotTiles }
 
 view Overview(page: u16 = 0) at "/" in Shell {
   live recent = await Server.overview.grid(page)
@@ -18,7 +18,11 @@ view Overview(page: u16 = 0) at "/" in Shell {
     <hgroup>
       <h1>"Was it the glaze, or the firing?"</h1>
       <p>
-        "Each number is a pot's score out of five. Red along a row points to the glaze, and red down a column to the firing."
+        if @recent.pots.is_empty() {
+          "Once there are some rated pots, this is where you'll find out."
+        } else {
+          "Each number is a pot's score out of five. Red along a row points to the glaze, and red down a column to the firing."
+        }
       </p>
     </hgroup>
     <a class="button primary" href="/pots/new">"Add a pot"</a>
@@ -31,7 +35,7 @@ view Overview(page: u16 = 0) at "/" in Shell {
       <ScoreGrid grid={@recent} key={page}/>
       <Paging page={page} has_earlier={@recent.has_earlier}/>
     </div>
-    <div class="stack disappointments">
+    <div class="stack shelf disappointments">
       <h2>"Disappointments in these firings"</h2>
       if @poor.is_empty() {
         <p class="empty">"None of these pots has scored under 3.0."</p>
@@ -40,7 +44,7 @@ view Overview(page: u16 = 0) at "/" in Shell {
     </div>
   }
   if not @mine.is_empty() {
-    <div class="stack mine">
+    <div class="stack shelf mine">
       <h2>"Your pots in these firings"</h2><PotTiles pots={@mine} first={6}/>
     </div>
   }
@@ -49,9 +53,9 @@ view Overview(page: u16 = 0) at "/" in Shell {
 view Paging(page: Int, has_earlier: Bool) {
   if has_earlier or page > 0 {
     <nav class="row" aria-label="More firings">
-      if has_earlier { <a href="/?page={page + 1}">"← Earlier firings"</a> }
-      if page > 0 {
-        <a class="end" href="/?page={page - 1}">"Later firings →"</a>
+      if page > 0 { <a href="/?page={page - 1}">"← Later firings"</a> }
+      if has_earlier {
+        <a class="end" href="/?page={page + 1}">"Earlier firings →"</a>
       }
     </nav>
   }

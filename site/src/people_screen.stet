@@ -28,7 +28,7 @@ view PeopleScreen() at "/people" in Shell {
     <p>"Only let in people you know. With a second account, a potter could rate their own pots."</p>
   </hgroup>
   <div class="columns">
-    <ul class="list wide">
+    <ul class="list wide people">
       for person in @waiting_first { <PersonRow person={person} is_admin={@me.is_admin}/> }
     </ul>
     <InvitationForm is_admin={@me.is_admin}/>

@@ -9,6 +9,7 @@ import ./explanation { Explanation }
 import ./layout { Shell }
 import ./parts { confirm_removal, Fact, Notes }
 import ./photo { PhotoButtons, PictureToJudge }
+import ./pot_parts { VerdictBadge }
 import ./stars { RatingsCard }
 
 view PotScreen(id: Text) at "/pots/{id}" in Shell {
@@ -18,7 +19,13 @@ view PotScreen(id: Text) at "/pots/{id}" in Shell {
 
   <title>{@pot.name}</title>
   <header>
-    <hgroup><h1>{@pot.name}</h1><p>"Made by {@pot.potter}"</p></hgroup>
+    <hgroup>
+      <h1>{@pot.name}</h1>
+      <p class="row">
+        <span>"Made by {@pot.potter}"</span>
+        if @found.evidence is not none { <a href="#why"><VerdictBadge verdict={@pot.verdict}/></a> }
+      </p>
+    </hgroup>
     if @found.may_edit { <a class="button ghost" href="/pots/{id}/edit">"Edit"</a> }
     if @found.may_remove { <RemoveButton id={id} details={@found.details}/> }
   </header>

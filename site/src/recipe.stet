@@ -26,8 +26,8 @@ pub view RecipeCard(recipe: List<Ingredient>) {
   var batch: BatchGrams = 1_000
   live columns = [
     data_table.column("material", "Material", sortable: false, cell_class: "wrap"),
-    data_table.column("parts", "Parts", sortable: false, numeric: true),
-    data_table.column("grams", "Grams", sortable: false),
+    data_table.column("parts", "Parts", sortable: false, width: 72, numeric: true),
+    data_table.column("grams", "Grams", sortable: false, width: 92),
   ]
   live table =
     data_table.table(weigh_out(recipe, @batch), line => "{line.id}", @columns, is_paged: false)
