@@ -36,3 +36,4 @@ Keeping the evidence honest:
 - An explanation is worked out from today's ratings, so it can change as more come in.
 - A firing's day has come once it has begun anywhere on Earth, since the server doesn't know the club's time zone.
 - No two glazes have the same name, even in different capitals. Nor do two firings on one day.
+- Members are asked to rate the pots of the last 90 days. An older pot can still be rated, from its own screen or its firing's.

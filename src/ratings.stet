@@ -1,6 +1,6 @@
 // What members think of each other's surfaces.
 import time
-import server/backend { Tx, User }
+import server/backend { Now, Tx, User }
 import server/private_rows { Private }
 import ../share/scores { Stars }
 import ./access
@@ -21,8 +21,11 @@ export query of_pot(user: User, db: State, id: Text) -> Opinions {
 
 pub data FiringToRate { key id: Text, name: Text, date: time.Date, pots_left: Int }
 
-// The firings that have pots for this member to rate, with the latest first.
-export query to_do(user: User, db: State) -> List<FiringToRate> {
+// Pots go home with their potters, and a new member shouldn't be asked for years of ratings.
+const days_to_ask = 90
+
+// The recent firings that have pots for this member to rate, with the latest first.
+export query to_do(user: User, db: State, now: Now) -> List<FiringToRate> {
   member = access.member(user)
   var counts = Map<Text, Int>()
   for id, pot in access.pots(db, member) {
@@ -36,7 +39,9 @@ export query to_do(user: User, db: State) -> List<FiringToRate> {
     FiringToRate { id, name: firing.name, date: firing.date, pots_left }
   })
 
-  waiting.sorted_by(firing => (firing.date, firing.id[..])).reversed()
+  first_day = time.date(now).day_number() - days_to_ask
+  recent = waiting.filter(firing => firing.date.day_number() >= first_day)
+  recent.sorted_by(firing => (firing.date, firing.id[..])).reversed()
 }
 
 pub data Entry { pot: PotCard, mine: Stars? }

@@ -5,6 +5,7 @@ import ./helpers { Club }
 import ./main { play }
 import ./pots
 import ./season { Season }
+import ./account { signed_in }
 
 test "nobody can rate their own pot, not even a kiln leader" with scenarios {
   play(() => {
@@ -45,6 +46,22 @@ test "only a kiln leader can remove a rated pot, and just its ratings go with it
     expect bo.send(Server.ratings.of_pot(other_id)).stars == [1]
     expect bo.send(Server.ratings.rate(bowl_id, 1)) fails e
       and e.message == "That pot isn't on the shelf any more."
+  })
+}
+
+// The bowl was fired on February 20, nine days before a scene starts.
+test "a rating is asked for until 90 days after the firing, and can still be given later"
+    with scenarios {
+  play(() => {
+    bowl_id = Club().bowl_id
+    scenarios.kill()
+    scenarios.wait(24h * 81)
+    scenarios.start([])
+    bo = signed_in("Bo")
+    expect bo.send(Server.ratings.to_do()).size == 1
+    scenarios.wait(24h)
+    expect bo.send(Server.ratings.to_do()).is_empty()
+    bo.send(Server.ratings.rate(bowl_id, 3))
   })
 }
 
