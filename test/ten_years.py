@@ -1,0 +1,168 @@
+#!/usr/bin/env python3
+"""Gives the built server ten years of a club's pots, and compares every score and verdict with
+ones that are worked out here, straight from the spec. It prints how long the largest reads take."""
+import http.client
+import json
+import math
+import os
+import random
+import re
+import subprocess
+import time
+from concurrent.futures import ThreadPoolExecutor
+from datetime import date, timedelta
+from fractions import Fraction
+from pathlib import Path
+
+FIRINGS, GLAZES, POTS = 300, 30, 3000
+PASSWORD = "a-password"
+LOG = Path("server.log")
+
+
+class Client:
+    def __init__(self):
+        self.cookie = ""
+
+    def post(self, export, content_type, body):
+        connection = http.client.HTTPConnection("127.0.0.1", os.environ["PORT"], timeout=60)
+        headers = {"content-type": content_type, "cookie": self.cookie}
+        connection.request("POST", f"/_calls/{export}", body, headers)
+        reply = connection.getresponse()
+        text = reply.read()
+        connection.close()
+        assert reply.status == 200, (export, reply.status, text)
+        if cookies := reply.headers.get_all("set-cookie"):
+            self.cookie = "; ".join(cookie.split(";")[0] for cookie in cookies)
+        return json.loads(text)
+
+    def call(self, export, **arguments):
+        return self.post(export, "application/json", json.dumps(arguments))
+
+
+def wait_for_log(pattern, count=1):
+    for _ in range(600):
+        found = re.findall(pattern, LOG.read_text())
+        if len(found) >= count:
+            return found[count - 1]
+        time.sleep(0.1)
+    raise TimeoutError(f"The server never logged {pattern}")
+
+
+def signed_in(email):
+    client = Client()
+    client.call("account/sign_in", email=email, password=PASSWORD)
+    return client
+
+
+def invited(admin, number):
+    email = f"member{number}@example.com"
+    admin.call("people/invite", name=f"Member {number}", email=email, role="member")
+    code = wait_for_log(r"/reset#([\w.-]+)", number)
+    Client().call("reset/set_password", code=code, password=PASSWORD)
+    return signed_in(email)
+
+
+def add_firing(admin, number):
+    day = date(2016, 1, 2) + timedelta(days=12 * number)
+    return admin.call("firings/record", details={"name": "Load", "date": day.isoformat()})
+
+
+def add_pot(pot):
+    potter, *raters = pot["people"]
+    details = {"name": "Pot", "firing_id": pot["firing"], "glaze_id": pot["glaze"]}
+    pot["id"] = potter.call("pots/add", details=details)
+    for rater, stars in zip(raters, pot["stars"]):
+        rater.call("ratings/rate", pot_id=pot["id"], stars=stars)
+
+
+def fill(admin):
+    dice = random.Random(1)
+    people = [admin] + [invited(admin, number) for number in (1, 2, 3)]
+    with ThreadPoolExecutor(16) as pool:
+        firings = list(pool.map(lambda number: add_firing(admin, number), range(FIRINGS)))
+        glazes = [admin.call("glazes/add", details={"name": f"Glaze {n}"}) for n in range(GLAZES)]
+
+        # Most pots wear one of a few favorite glazes, and some glazes are hardly used.
+        popularity = [1 / (n + 1) ** 2 for n in range(GLAZES)]
+        pots = [
+            {
+                "firing": dice.choice(firings),
+                "glaze": dice.choices(glazes, popularity)[0],
+                "people": dice.sample(people, len(people)),
+                "stars": [dice.randint(1, 5) for _ in range(dice.randint(0, 3))],
+            }
+            for _ in range(POTS)
+        ]
+        list(pool.map(add_pot, pots))
+    return pots
+
+
+def mean(numbers):
+    return math.floor(Fraction(sum(numbers), len(numbers)) + Fraction(1, 2))
+
+
+def expected_verdict(pot, rated):
+    if pot["score"] >= 30:
+        return "fine"
+    firing, glaze = pot["firing"], pot["glaze"]
+    groups = (
+        [it["score"] for it in rated if it["firing"] == firing and it["glaze"] != glaze],
+        [it["score"] for it in rated if it["glaze"] == glaze and it["firing"] != firing],
+    )
+    if any(len(group) < 2 for group in groups):
+        return "too_few"
+    blamed = [name for name, group in zip(("firing", "glaze"), groups) if mean(group) < 30]
+    return "both" if len(blamed) == 2 else blamed[0] if blamed else "neither"
+
+
+def timed(client, export, **arguments):
+    start = time.monotonic()
+    result = client.call(export, **arguments)
+    print(f"{export}: {1000 * (time.monotonic() - start):.0f} ms")
+    return result
+
+
+def check_verdicts(admin, pots):
+    rated = [pot | {"score": mean([10 * n for n in pot["stars"]])} for pot in pots if pot["stars"]]
+    expected = {pot["id"]: (None, None) for pot in pots}
+    expected |= {pot["id"]: (pot["score"], expected_verdict(pot, rated)) for pot in rated}
+    assert len({verdict for _, verdict in expected.values()}) == 7, "Some verdict never comes up"
+
+    cards = timed(admin, "gallery/all_pots")
+    assert {card["id"]: (card.get("score"), card.get("verdict")) for card in cards} == expected
+
+    poor = next(it for it in cards if it.get("verdict") == "firing" and it["glaze"] == "Glaze 0")
+    timed(admin, "gallery/one_pot", id=poor["id"])
+    timed(admin, "glazes/one", id=poor["glaze_id"])
+    timed(admin, "overview/grid", page=0)
+    timed(admin, "ratings/to_do")
+
+
+def check_largest_photo(admin, pot_id):
+    photo = b"\xff\xd8\xff\xe0".ljust(3_000_000, b"\0")
+    arguments = json.dumps({"pot_id": pot_id, "photo": 1})
+    head = (
+        f'--cut\r\ncontent-disposition: form-data; name="arguments"\r\n\r\n{arguments}\r\n'
+        '--cut\r\ncontent-disposition: form-data; name="photo"; filename="pot.jpg"\r\n\r\n'
+    )
+    body = head.encode() + photo + b"\r\n--cut--\r\n"
+    admin.post("photos/attach", "multipart/form-data; boundary=cut", body)
+
+
+def main():
+    settings = {"ADMIN_EMAIL": "admin@example.com", "ADMIN_PASSWORD": PASSWORD, "SMTP": "log"}
+    with LOG.open("w") as log:
+        program = [os.environ["PROGRAM"]]
+        server = subprocess.Popen(program, env=os.environ | settings, stdout=log, stderr=log)
+    try:
+        wait_for_log(r"ready \d+")
+        admin = signed_in("admin@example.com")
+        pots = fill(admin)
+        check_verdicts(admin, pots)
+        check_largest_photo(admin, pots[0]["id"])
+    finally:
+        server.terminate()
+        server.wait()
+
+
+main()
