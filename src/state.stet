@@ -94,6 +94,11 @@ pub State is saved_state.Stored {
       club_rules.ratings_are_own(before, after, actor),
     )
     proved require kept_ratings
+
+    // The rules each look at a few changed rows. This shows that together they leave no way round.
+    if not tx.skips_proof {
+      proved require if before.has_only_fair_ratings() { after.has_only_fair_ratings() }
+    }
   }
 
   // These are proved too, and a release also tests them on the rows that it starts with.
@@ -111,3 +116,11 @@ pub State is saved_state.Stored {
     proved require kept_fair
   }
 }
+
+spec fn State.has_only_fair_ratings(self) -> Bool {
+  every key: (Text, Text) {
+    if @ratings.row(key) is not none { @pots.row(key.0) is some(pot) and pot.potter_id != key.1 }
+  }
+}
+
+pub proof fn new_club_is_fair() { claim State {}.has_only_fair_ratings() }
