@@ -28,6 +28,7 @@ pub fn play(scene: fn()) {
 test "the server starts with no settings, and shows a visitor nothing" with scenarios, test_tabs {
   scenarios.run(main, () => {
     expect open_tab("/pots").is_visible("Sign in")
+    expect scenarios.server_log().any(line => line.contains("Set ADMIN_EMAIL and ADMIN_PASSWORD"))
     expect anonymous().send(Server.gallery.all_pots()) fails e and e.kind is :signed_out
   })
 }

@@ -5,6 +5,7 @@
 // Nothing here sets a password or an address, since whoever can do that can sign in as anyone, and
 // read what's private to them. People choose their own passwords, by a link that's mailed to them.
 import calls
+import logging
 import server/backend { After, Staff, Tx }
 import server/members
 import server/password_reset
@@ -25,6 +26,10 @@ pub fn add_first_admin() {
     Role.admin.rank(),
     (draft, admin) => { draft.state.names.insert(admin.id, "Admin") },
   )
+
+  if not database.members().list().items.any(member => member.role >= Role.admin.rank()) {
+    logging.warn("the club has no admin to let people in. Set ADMIN_EMAIL and ADMIN_PASSWORD")
+  }
 }
 
 pub data Person {
