@@ -108,6 +108,10 @@ test "an explanation lists both groups, and puts its dot in the right quadrant"
     expect tab.texts(css(".same-firing .tile a")) == ["Sea vase", "White bowl", "Copper bottle"]
     expect tab.texts(css(".same-glaze .tile a")) == ["Rust bottle", "Rust bowl"]
     expect tab.texts(css(".same-glaze .tile .score")) == ["2.5", "1.0"]
+    expect tab.texts(css(".same-firing .tile small")) == ["Sea", "White", "Copper"]
+    expect tab.texts(css(".same-glaze .tile small"))
+      == ["Thaw · Feb 20, 2027", "Gale · Feb 6, 2027"]
+    expect tab.texts(css(".group > .row .muted")) == ["3 rated pots", "2 rated pots"]
     expect tab.has_text(css(".finding"), "Look at the recipe") and tab.count(css(".caution")) == 0
 
     // 4.5 across and 1.8 up is in the bottom right of a square of 220.
@@ -144,5 +148,14 @@ test "a group that comes from a single other firing counts, with a caution"
     expect tab.is_visible("It points to the glaze")
     expect tab.texts(css(".caution"))
       == ["These all share one other firing, so their score may say more about that."]
+  })
+}
+
+test "the table can be narrowed to one verdict" with scenarios, test_tabs {
+  play(() => {
+    tab = Season().bo.open_tab("/pots")
+    tab.click(css("button:not(th button)", text: "Verdict"))
+    tab.click(css("label span", text: "The glaze"))
+    expect tab.texts(css("tbody .row-link")) == ["Rust bottle", "Rust cup"]
   })
 }

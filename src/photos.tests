@@ -48,7 +48,8 @@ test "a potter adds a photo, which is redrawn, and then removes it" with scenari
 
     tab.type(css("input[type=file]"), "bowl.png")
     expect scenarios.becomes_true(10s, () => tab.is_visible("Look closely at Bowl"))
-    expect ann.get("/photos/{bowl_id}?v=1").header("content-type") == "image/jpeg"
+    address = tab.attribute(css(".picture img"), "src") else panic("an image has a source")
+    expect ann.get(address).header("content-type") == "image/jpeg"
     tab.click("Look closely at Bowl")
     expect tab.count(css("dialog img")) == 1
     tab.click("Close")

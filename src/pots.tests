@@ -4,6 +4,7 @@ import ./firings
 import ./glazes { GlazeDetails }
 import ./helpers { Club }
 import ./main { play }
+import ./season { Season }
 
 test "a pot can be changed by its potter or a kiln leader, and nobody else" with scenarios {
   play(() => {
@@ -94,5 +95,18 @@ test "a recipe is fixed under an open form, and the rest can still be saved"
     tab.click("Save")
     saved = ann.send(Server.glazes.one(bowl.glaze_id)).details
     expect saved.notes == "Brush it on thick." and saved.recipe == glazes.copper_recipe
+  })
+}
+
+test "a potter picks an earlier firing, and a glaze from the whole list" with scenarios, test_tabs {
+  play(() => {
+    tab = Season().bo.open_tab("/pots/new")
+    tab.type("Name", "Late entry")
+    tab.click("Firing")
+    tab.click("Frost (Jan 9, 2027)")
+    tab.click("Glaze")
+    tab.click("Sea")
+    tab.click("Add the pot")
+    expect tab.texts(css(".facts dd")) == ["Sea", "Frost", "Jan 9, 2027"]
   })
 }

@@ -78,6 +78,8 @@ test "a pot's score and its spread of stars follow each rating" with scenarios, 
     expect rater.texts(css(".overall > *")) == ["3.5", "2 ratings"]
     expect rater.texts(css(".spread .number")) == ["1", "0", "0", "1", "0"]
     expect rater.count(css(".lit")) == 2
+    expect rater.attribute(css(".spread li:first-child .bar span"), "style")?.contains("width: 50%")
+      == true
     expect scenarios.becomes_true(15s, () => potter.is_visible("3.5"))
 
     rater.click("Take back your rating of Bowl")
