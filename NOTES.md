@@ -11,7 +11,7 @@ Who may see and do what:
 - Visitors, and newcomers who haven't been let in, see nothing of the club's and change nothing.
 - A member sees every firing, glaze, pot, score and explanation. They add glazes and pots in their own name, and rate other people's pots.
 - Only a kiln leader records, corrects or removes a firing, and lets newcomers in. A kiln leader is a member too.
-- Only an admin gives roles. An admin is a kiln leader too.
+- Only an admin makes someone a kiln leader or an admin. An admin is a kiln leader too.
 - Only whoever added a pot or a glaze, or a kiln leader, can change or remove it. It never passes into someone else's name.
 
 Ratings:
@@ -33,7 +33,7 @@ Keeping the evidence honest:
 
 ## Other rules that a user would notice
 - A pot's score is the average of its stars. A group's is the average of its pots' scores, so a much-rated pot counts no more than another. Both are rounded to one decimal, halves up, and are judged as they're shown.
-- An explanation is worked out from today's ratings, so it can change as more come in.
+- An explanation is worked out from today's ratings, so it can change as more come in. If a pot's glaze or firing is corrected, its ratings move with it.
 - A firing's day has come once it has begun anywhere on Earth, since the server doesn't know the club's time zone.
 - No two glazes have the same name, even in different capitals. Nor do two firings on one day.
 - Members are asked to rate the pots of the last 90 days. An older pot can still be rated, from its own screen or its firing's.
