@@ -159,3 +159,31 @@ test "the table can be narrowed to one verdict" with scenarios, test_tabs {
     expect tab.texts(css("tbody .row-link")) == ["Rust bottle", "Rust cup"]
   })
 }
+
+test "a group that wears a single other glaze counts, with a caution" with scenarios, test_tabs {
+  play(() => {
+    club = Season()
+    twin_id = club.ann.send(Server.pots.add(page_of(club, "Sea vase").details))
+    for rater in [copy club.kim, copy club.bo] {
+      rater.send(Server.ratings.rate(twin_id, 4))
+      for name in ["Copper bottle", "White bowl"] {
+        rater.send(Server.ratings.take_back(club.id(name)))
+      }
+    }
+
+    tab = club.ann.open_tab("/pots/{club.id("Rust cup")}")
+    expect tab.is_visible("It points to the glaze")
+    expect tab.texts(css(".caution"))
+      == ["These all share one other glaze, so their score may say more about that."]
+  })
+}
+
+test "a pot with no photo is drawn in its own shape and its glaze's color"
+    with scenarios, test_tabs {
+  play(() => {
+    club = Season()
+    tab = club.bo.open_tab("/pots/{club.id("Rust bottle")}")
+    (mouth, dark_red) = (css(".no-photo ellipse:last-child"), "#681a1c")
+    expect tab.attribute(mouth, "rx") == "6" and tab.attribute(mouth, "fill") == dark_red
+  })
+}

@@ -28,6 +28,8 @@ test "the grid has each score under its firing and beside its glaze" with scenar
       "White 4.5 2.5 4.0",
     ]
 
+    expect tab.texts(css(".chips .poor")) == ["2.0", "2.0", "2.5", "1.0", "1.5", "2.0", "2.5"]
+
     tab.hover("Rust cup, 1.5")
     expect tab.texts(css(".chips a:not(.faded)")) == ["?", "4.5", "2.5", "1.0", "1.5", "5.0", "4.0"]
     tab.click("Rust cup, 1.5")
