@@ -3,7 +3,7 @@ import calls { Edit }
 import server/backend { Password, Session, Tx, User }
 import ../share/joining { anyone_may_join }
 import ./account_mail
-import ./roles { Role }
+import ./roles { Actor, Role }
 import ./rows
 import ./state { database, State }
 
@@ -15,10 +15,11 @@ pub data Me { name: Text, is_member: Bool, is_leader: Bool, is_admin: Bool }
 
 // This is all that a newcomer may see.
 export query me(user: User, db: State) -> Me {
+  actor = Actor { id: user.id, rank: user.role }
   Me {
     name: name_of(db, user.id),
-    is_member: user.role >= Role.member.rank(),
-    is_leader: user.role >= Role.leader.rank(),
+    is_member: actor.is_member(),
+    is_leader: actor.is_leader(),
     is_admin: user.role >= Role.admin.rank(),
   }
 }

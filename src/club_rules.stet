@@ -26,7 +26,12 @@ pub fn firings_have_happened(before: State, after: State, now: Moment) -> Bool {
 }
 
 // The server doesn't know the club's time zone, so this goes by the earliest, which is UTC+14.
-pub fn has_begun(day: time.Date, now: Moment) -> Bool { day.start_of_day() <= now + 14h }
+pub fn has_begun(day: time.Date, now: Moment) -> Bool {
+  // The rule and the code both ask this, so the claim works it out again, in hours since 1970.
+  claim result == (24 * day.day_number() - 14 <= now.ms().floor_div(3_600_000))
+
+  day.start_of_day() <= now + 14h
+}
 
 // ## Glazes
 

@@ -14,15 +14,41 @@ pub table Role.rank(self) -> Int {
 }
 
 pub fn with_rank(rank: Int) -> Role {
+  claim every role: Role {
+    if rank == role.rank() { result == role }
+  }
+
   Role.all.filter(role => role.rank() <= rank).max_by(role => role.rank()) else :newcomer
 }
 
 pub fn check_is_admin(rank: Int) {
+  claim succeeds == (rank >= 5)
+
   if rank < Role.admin.rank() { fail calls.forbidden("Only an admin can give roles.") }
 }
 
 // Whoever is asking, or making a change.
 pub data Actor { id: Text, rank: Int }
 
-pub fn Actor.is_member(self) -> Bool { @rank >= Role.member.rank() }
-pub fn Actor.is_leader(self) -> Bool { @rank >= Role.leader.rank() }
+// The rules and the code both ask these two, so their claims spell out the saved ranks.
+pub fn Actor.is_member(self) -> Bool {
+  claim result == (@rank >= 1)
+
+  @rank >= Role.member.rank()
+}
+
+pub fn Actor.is_leader(self) -> Bool {
+  claim result == (@rank >= 2)
+
+  @rank >= Role.leader.rank()
+}
+
+pub proof fn each_role_has_its_rights(actor: Actor, role: Role) {
+  require actor.rank == role.rank()
+
+  claim actor.is_member() == (role is :member | :leader | :admin)
+  claim actor.is_leader() == (role is :leader | :admin)
+
+  // Signing up gives an account the rank 0.
+  claim (actor.rank == 0) == (role is :newcomer)
+}

@@ -23,9 +23,28 @@ pub type State {
 
 pub State is store.Tables
 
-pub fn State.firing_has_pots(self, id: Str) -> Bool { @pots.count_by(it => it.firing, id) > 0 }
-pub fn State.glaze_has_pots(self, id: Str) -> Bool { @pots.count_by(it => it.glaze, id) > 0 }
-pub fn State.is_rated(self, pot_id: Str) -> Bool { @ratings.count_under(pot_id) > 0 }
+// The rules and the code both ask these three, so each claims what it means in terms of the rows.
+pub fn State.firing_has_pots(self, id: Str) -> Bool {
+  claim result == any pot_id: Text {
+    @pots.row(pot_id) is some(pot) and pot.details.firing_id == id
+  }
+
+  @pots.count_by(it => it.firing, id) > 0
+}
+
+pub fn State.glaze_has_pots(self, id: Str) -> Bool {
+  claim result == any pot_id: Text {
+    @pots.row(pot_id) is some(pot) and pot.details.glaze_id == id
+  }
+
+  @pots.count_by(it => it.glaze, id) > 0
+}
+
+pub fn State.is_rated(self, pot_id: Str) -> Bool {
+  claim result == any key: (Text, Text) { key.0 == pot_id and @ratings.row(key) is not none }
+
+  @ratings.count_under(pot_id) > 0
+}
 
 pub const database = saved_state.Database<State>.new()
 
@@ -98,6 +117,7 @@ pub State is saved_state.Stored {
     // The rules each look at a few changed rows. This shows that together they leave no way round.
     if not tx.skips_proof {
       proved require if before.has_only_fair_ratings() { after.has_only_fair_ratings() }
+      proved require if before.has_no_stray_pots() { after.has_no_stray_pots() }
     }
   }
 
@@ -123,4 +143,14 @@ spec fn State.has_only_fair_ratings(self) -> Bool {
   }
 }
 
+spec fn State.has_no_stray_pots(self) -> Bool {
+  every id: Text {
+    if @pots.row(id) is some(pot) {
+      @firings.row(pot.details.firing_id) is not none
+        and @glazes.row(pot.details.glaze_id) is not none
+    }
+  }
+}
+
 pub proof fn new_club_is_fair() { claim State {}.has_only_fair_ratings() }
+pub proof fn new_club_has_no_stray_pots() { claim State {}.has_no_stray_pots() }
