@@ -4,6 +4,7 @@
 - **What is "poorly rated"?** We chose one to five stars, and a score under 3.0. A comparison group is poor by the same line. One rating is enough to make a pot "rated".
 - **What about a pot with the same glaze in the same firing?** It isn't "another glaze" or "another firing", so it's in neither group.
 - **Do a group's two pots have to differ from each other?** The spec only asks for two rated pots, so two from a single other firing, or with a single other glaze, are enough. The page says when that's all there is.
+- **May a potter correct the glaze of a pot that's been rated?** We chose no: they ask a kiln leader. They once could, and so could move the pot away, rewrite its recipe and move it back. Fixing that recipe for good wouldn't be enough, since they could move the pot to a new glaze and give that the old one's name. They can still correct a rated pot's firing, which also moves evidence. Should that need a leader too?
 - **Who is a member?** Anyone can sign up, but waits for a kiln leader to let them in. Otherwise a potter could rate their own pots from a second account. They still can if a leader lets that account in.
 
 ## Rules that must always hold
@@ -29,11 +30,13 @@ Keeping the evidence honest:
 - Every pot has a firing and a glaze, and neither can be removed while it has pots.
 - Once a pot has been rated, only a kiln leader can remove it. Its ratings go with it.
 - Once a pot wears a glaze, only a kiln leader can correct its recipe. A recipe that was left empty can still be filled in.
+- Once a pot has been rated, only a kiln leader can change its glaze. So while it stays rated, its written recipe only changes by a kiln leader's hand.
 - A firing isn't recorded before its day has come.
 
 ## Other rules that a user would notice
 - A pot's score is the average of its stars. A group's is the average of its pots' scores, so a much-rated pot counts no more than another. Both are rounded to one decimal, halves up, and are judged as they're shown.
 - An explanation is worked out from today's ratings, so it can change as more come in. If a pot's glaze or firing is corrected, its ratings move with it.
+- A recipe is its author's to change again once no pot wears it. A pot whose ratings have all been taken back counts as never rated.
 - A firing's day has come once it has begun anywhere on Earth, since the server doesn't know the club's time zone.
 - No two glazes have the same name, even in different capitals. Nor do two firings on one day.
 - Members are asked to rate the pots of the last 90 days. An older pot can still be rated, from its own screen or its firing's.

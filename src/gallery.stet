@@ -24,6 +24,7 @@ pub data PotPage {
   evidence: Evidence?,
   may_edit: Bool,
   may_remove: Bool,
+  is_glaze_fixed: Bool,
 }
 
 export query one_pot(user: User, db: State, id: Text) -> PotPage {
@@ -35,6 +36,7 @@ export query one_pot(user: User, db: State, id: Text) -> PotPage {
     evidence: evidence_about(pots, id, pot),
     may_edit: member.may_change(pot.potter_id),
     may_remove: access.may_remove_pot(db, member, id, pot),
+    is_glaze_fixed: not access.may_change_glaze(db, member, id),
   }
 }
 

@@ -1,6 +1,6 @@
 // Scenes run the real main on a simulated network, disk and clock. These ones are about what
 // happens between people, and when things go wrong.
-import calls { Seen }
+import calls { Edit, Seen }
 import tasks
 import test_tabs { css, open_tab }
 import server/scenarios
@@ -71,6 +71,28 @@ test "if a potter removes a pot just as it's rated, only one of them succeeds" w
       expect worked[0] != worked[1]
       expect bo.send(Server.gallery.all_pots()).size == left
       expect bo.send(Server.ratings.of_pot(bowl_id)).stars.size == left
+    })
+  })
+}
+
+test "if a potter changes a pot's glaze just as it's rated, it keeps the one that was rated"
+    with scenarios {
+  play(() => {
+    Club { ann, bo, bowl_id, bowl, .. } = Club()
+    moved = pots.in_new_glaze(ann, bowl)
+    (away, back) = (Edit.of(bowl, moved), Edit.of(moved, bowl))
+    simulate(only: [], () => {
+      statuses = tasks.map_index(2, i => if i == 0 {
+        ann.post_call(Server.pots.correct(bowl_id, away)).status()
+      } else {
+        bo.post_call(Server.ratings.rate(bowl_id, 1)).status()
+      })
+
+      was_moved = ann.send(Server.gallery.one_pot(bowl_id)).details == moved
+      expect statuses == [if was_moved { 200 } else { 403 }, 200]
+      expect ann.post_call(Server.pots.correct(bowl_id, if was_moved { back } else { away }))
+          .status()
+        == 403
     })
   })
 }

@@ -21,11 +21,16 @@ export mutation correct(
   id: Text,
   change: Edit<PotDetails>,
 ) -> PotDetails {
-  var pot = access.pot_to_change(db, access.author(tx), id)
-  pot.details = change.over(pot.details)
-  check_sources(db, pot.details)
-  db.pots.put(id, pot)
-  pot.details
+  author = access.author(tx)
+  saved = access.pot_to_change(db, author, id)
+  details = change.over(saved.details)
+  check_sources(db, details)
+  if details.glaze_id != saved.details.glaze_id and not access.may_change_glaze(db, author, id) {
+    fail calls.forbidden("This pot has been rated, so only a kiln leader can change its glaze.")
+  }
+
+  db.pots.put(id, Pot { ..saved, details })
+  details
 }
 
 export mutation remove(edit db: State, edit tx: Tx, id: Text, seen: Seen<PotDetails>) {

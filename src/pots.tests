@@ -1,10 +1,13 @@
 import test_tabs { css }
 import server/scenarios
+import server/scenarios { TestClient }
 import ./firings
+import ./gallery
 import ./glazes { GlazeDetails }
 import ./helpers { Club }
 import ./main { play }
 import ./season { Season }
+import ./ratings
 
 test "a pot can be changed by its potter or a kiln leader, and nobody else" with scenarios {
   play(() => {
@@ -51,6 +54,46 @@ test "a recipe that pots wear is only for a leader to correct, unless it's empty
   })
 }
 
+// Ann could once move her pot off its glaze, rewrite the recipe, and move the pot back.
+test "a potter can't get a new recipe under a rated pot by moving it away and back" with scenarios {
+  play(() => {
+    Club { ann, bo, bowl_id, bowl, .. } = Club()
+    bo.send(Server.ratings.rate(bowl_id, 2))
+    copper = ann.send(Server.glazes.one(bowl.glaze_id)).details
+    rewritten = GlazeDetails {
+      ..copper,
+      recipe: [rows.Ingredient { id: 1, material: "Frit", parts: 100 }],
+    }
+
+    moved = in_new_glaze(ann, bowl)
+
+    expect ann.send(Server.pots.correct(bowl_id, Edit.of(bowl, moved))) fails e
+      and e.message == "This pot has been rated, so only a kiln leader can change its glaze."
+    expect ann.send(Server.glazes.correct(bowl.glaze_id, Edit.of(copper, rewritten))) fails e
+      and e.message.starts_with("Pots already wear this recipe.")
+    expect ann.send(Server.gallery.one_pot(bowl_id)).details == bowl
+    expect ann.send(Server.glazes.one(bowl.glaze_id)).details == copper
+  })
+}
+
+test "a potter corrects a pot's glaze until it's rated, and a kiln leader after that"
+    with scenarios {
+  play(() => {
+    Club { kim, ann, bo, bowl_id, bowl } = Club()
+    moved = in_new_glaze(ann, bowl)
+    expect ann.send(Server.pots.correct(bowl_id, Edit.of(bowl, moved))) == moved
+    bo.send(Server.ratings.rate(bowl_id, 2))
+    expect not kim.send(Server.gallery.one_pot(bowl_id)).is_glaze_fixed
+    expect kim.send(Server.pots.correct(bowl_id, Edit.of(moved, bowl))) == bowl
+    expect ann.send(Server.ratings.of_pot(bowl_id)).stars == [2]
+  })
+}
+
+// Adds a glaze called White, and returns the pot's details with that in place of its own.
+pub fn in_new_glaze(potter: TestClient, pot: PotDetails) -> PotDetails {
+  PotDetails { ..pot, glaze_id: potter.send(Server.glazes.add(GlazeDetails { name: "White" })) }
+}
+
 // ## Through the page
 
 test "a potter adds a pot, corrects it and removes it" with scenarios, test_tabs {
@@ -95,6 +138,25 @@ test "a recipe is fixed under an open form, and the rest can still be saved"
     tab.click("Save")
     saved = ann.send(Server.glazes.one(bowl.glaze_id)).details
     expect saved.notes == "Brush it on thick." and saved.recipe == glazes.copper_recipe
+  })
+}
+
+test "a pot's glaze is fixed under an open form, and the rest can still be saved"
+    with scenarios, test_tabs {
+  play(() => {
+    Club { ann, bo, bowl_id, bowl, .. } = Club()
+    _ = in_new_glaze(ann, bowl)
+    tab = ann.open_tab("/pots/{bowl_id}/edit")
+    tab.type("Glaze", "whi")
+    tab.click("White")
+    tab.type("Clay", "Porcelain")
+    bo.send(Server.ratings.rate(bowl_id, 2))
+    expect scenarios.becomes_true(
+      15s,
+      () => tab.has_text(css("form"), "This pot has been rated as Copper."),
+    )
+    tab.click("Save")
+    expect tab.texts(css(".facts dd")) == ["Copper", "First load", "Feb 20, 2027", "Porcelain"]
   })
 }
 

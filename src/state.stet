@@ -6,7 +6,9 @@ import server/saved_state
 import server/store
 import ./club_rules
 import ./roles { Actor, Role }
-import ./rows { Firing, FiringIndexes, Glaze, GlazeIndexes, Pot, PotIndexes, Rating, UserName }
+import ./rows {
+  Firing, FiringIndexes, Glaze, GlazeIndexes, Ingredient, Pot, PotIndexes, Rating, UserName,
+}
 
 pub type State {
   // By user id. Show these to others, and not email addresses.
@@ -108,6 +110,12 @@ pub State is saved_state.Stored {
     )
     proved require kept_pots
 
+    kept_rated_glazes = tx.keeps_rule(
+      "once a pot has been rated, only a kiln leader can change its glaze",
+      club_rules.rated_pots_keep_glazes(before, after, actor),
+    )
+    proved require kept_rated_glazes
+
     kept_ratings = tx.keeps_rule(
       "only its rater can change a rating, unless a kiln leader removes the pot",
       club_rules.ratings_are_own(before, after, actor),
@@ -118,6 +126,7 @@ pub State is saved_state.Stored {
     if not tx.skips_proof {
       proved require if before.has_only_fair_ratings() { after.has_only_fair_ratings() }
       proved require if before.has_no_stray_pots() { after.has_no_stray_pots() }
+      proved require actor.is_leader() or keeps_rated_recipes(before, after)
     }
   }
 
@@ -154,3 +163,43 @@ spec fn State.has_no_stray_pots(self) -> Bool {
 
 pub proof fn new_club_is_fair() { claim State {}.has_only_fair_ratings() }
 pub proof fn new_club_has_no_stray_pots() { claim State {}.has_no_stray_pots() }
+
+spec fn State.has_rating_of(self, pot_id: Str) -> Bool {
+  any key: (Text, Text) { key.0 == pot_id and @ratings.row(key) is not none }
+}
+
+spec fn State.has_recipe(self, pot_id: Str, recipe: [Ingredient]) -> Bool {
+  @pots.row(pot_id) is some(pot)
+    and @glazes.row(pot.details.glaze_id) is some(glaze)
+    and glaze.details.recipe == recipe
+}
+
+// A recipe that was left empty can still be filled in.
+spec fn keeps_rated_recipes(before: State, after: State) -> Bool {
+  every key: (Text, Text) {
+    if before.ratings.row(key) is not none
+        and before.pots.row(key.0) is some(pot)
+        and before.glazes.row(pot.details.glaze_id) is some(glaze) {
+      glaze.details.recipe.is_empty() or after.has_recipe(key.0, glaze.details.recipe)
+    }
+  }
+}
+
+// However many changes members make, a pot keeps its recipe for as long as it stays rated.
+// `State.rules` proves the first `require` of each change that isn't a kiln leader's.
+pub proof fn no_series_of_changes_swaps_a_recipe(
+  history: [State],
+  pot_id: Text,
+  recipe: [Ingredient],
+  last: Int,
+) {
+  require every i in 1..history.size { keeps_rated_recipes(history[i - 1], history[i]) }
+  require every db in history { db.has_rating_of(pot_id) }
+  require 0 <= last < history.size, not recipe.is_empty(), history[0].has_recipe(pot_id, recipe)
+
+  claim history[last].has_recipe(pot_id, recipe)
+
+  if last > 0 {
+    no_series_of_changes_swaps_a_recipe(history, pot_id, recipe, last - 1)
+  }
+}

@@ -87,6 +87,12 @@ test "a pot stays in its potter's name, and only they or a kiln leader can chang
   expect not is_allowed(leader, db => db.pots.put("bowl", pot("kim")))
 }
 
+test "once a pot has been rated, only a kiln leader can change its glaze" {
+  actor = each(ann, leader)
+  expect is_allowed(actor, db => db.pots.put("bowl", pot("ann", glaze_id: "unused")))
+    == (actor == leader)
+}
+
 test "every pot has a firing and a glaze" {
   expect not is_allowed(ann, db => db.pots.put(each("bowl", "new"), pot("ann", firing_id: "none")))
   expect not is_allowed(ann, db => db.pots.put(each("bowl", "new"), pot("ann", glaze_id: "none")))

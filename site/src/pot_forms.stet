@@ -49,6 +49,15 @@ view EditPot(id: Text) at "/pots/{id}/edit" in Shell {
   live log = await Server.firings.list()
   live book = await Server.glazes.list()
   var draft = Draft.of(@found.details)
+  live fixed_glaze = if @found.is_glaze_fixed { some(@found.card.glaze) } else { none }
+
+  // Someone's rating can fix the glaze while this is open. Another that was picked can't be saved
+  // then, and mustn't stop the rest.
+  task restore_glaze {
+    restart on @found.is_glaze_fixed
+
+    if @found.is_glaze_fixed { @draft.glaze_id.set(@found.details.glaze_id) }
+  }
 
   <title>"Edit a pot"</title>
   <h1>"Edit a pot"</h1>
@@ -61,7 +70,7 @@ view EditPot(id: Text) at "/pots/{id}/edit" in Shell {
       router.return_to("/pots/{id}")
     }
   >
-    <PotFields pot={edit @draft} log={@log} book={@book}/>
+    <PotFields pot={edit @draft} log={@log} book={@book} fixed_glaze={@fixed_glaze}/>
     <footer>
       <button type="button" on.click={router.return_to("/pots/{id}")}>"Cancel"</button>
       <button class="primary">"Save"</button>
@@ -69,7 +78,12 @@ view EditPot(id: Text) at "/pots/{id}/edit" in Shell {
   </form>
 }
 
-view PotFields(edit pot: Draft<PotDetails>, log: List<ListedFiring>, book: List<ListedGlaze>) {
+view PotFields(
+  edit pot: Draft<PotDetails>,
+  log: List<ListedFiring>,
+  book: List<ListedGlaze>,
+  fixed_glaze: Text? = none,
+) {
   live firing_options =
     log.map(it => Option { value: it.id, label: "{it.name} ({locale.date(it.date)})" })
   live glaze_options = book.map(it => Option { value: it.id, label: it.name })
@@ -78,11 +92,18 @@ view PotFields(edit pot: Draft<PotDetails>, log: List<ListedFiring>, book: List<
   <Field label="Name" placeholder="Pinched tea bowl" value={edit @pot.name} required/>
   <div class="fields">
     <Picker label="Firing" options={@firing_options} id={edit @pot.firing_id}/>
-    <div>
-      <Picker label="Glaze" options={@glaze_options} id={edit @pot.glaze_id}/>
-      <small>"Not in the list? " <a href="/glazes/new">"Add the glaze first"</a></small>
-    </div>
+    if fixed_glaze is none {
+      <div>
+        <Picker label="Glaze" options={@glaze_options} id={edit @pot.glaze_id}/>
+        <small>"Not in the list? " <a href="/glazes/new">"Add the glaze first"</a></small>
+      </div>
+    }
   </div>
+  if fixed_glaze is some(glaze) {
+    <p class="alert">
+      "This pot has been rated as {glaze}. If that's the wrong glaze, ask a kiln leader to correct it."
+    </p>
+  }
   <fieldset>
     <legend>"Shape"</legend>
     <div class="choices">
