@@ -29,7 +29,14 @@ pub fn average(scores: [Score]) -> Score? {
   (2 * total + count) / (2 * count)
 }
 
-pub fn score_of(ratings: [Stars]) -> Score? { average(ratings.map(stars => Score(stars * 10))) }
+pub fn score_of(ratings: [Stars]) -> Score? {
+  claim (result is none) == ratings.is_empty()
+  claim if result is some(nearest) {
+    (2 * nearest - 1) * ratings.size <= 20 * ratings.sum() < (2 * nearest + 1) * ratings.size
+  }
+
+  average(ratings.map(stars => Score(stars * 10)))
+}
 
 expect score_of([]) is none
 expect score_of([2, 3, 3]) == 27

@@ -2,7 +2,9 @@
 // test the caller themselves.
 import calls
 import server/backend { Tx, User }
-import server/private_rows
+import server/private_rows { Private }
+import ../share/scores { Stars }
+import ./plain
 import ./roles { Actor }
 import ./rows { Firing, Glaze, Pot, Rating }
 import ./state { State }
@@ -63,7 +65,7 @@ pub fn may_change_recipe(db: State, member: Member, id: Str, saved: Glaze) -> Bo
 
 // ## Pots
 
-pub fn pots(db: State, _: Member) -> Map<Text, Pot> { db.pots.all().to_map() }
+pub fn pots(db: State, _: Member) -> List<(Text, Pot)> { db.pots.all().to_list() }
 
 pub fn pot(db: State, _: Member, id: Str) -> Pot {
   db.pots.get(id) else fail calls.not_found("That pot isn't on the shelf any more.")
@@ -109,14 +111,34 @@ pub fn own_rating(db: State, member: Member, pot_id: Str) -> Rating? {
   copy (try stored.read(private_rows.read_as(member.actor.id)))
 }
 
-// A pot's ratings without their raters. They're sorted, since they're saved in the raters' order.
-pub fn unsigned_ratings(db: State, _: Member, pot_id: Str) -> List<Rating> {
-  claim every i in 1..result.size { result[i - 1].stars <= result[i].stars }
+// A pot's stars without their raters. They're sorted, since they're saved in the raters' order.
+pub fn unsigned_stars(db: State, _: Member, pot_id: Str) -> List<Stars> {
+  claim is_permutation(result, plain.stars(db, pot_id))
+  claim every i in 1..result.size { result[i - 1] <= result[i] }
 
-  var ratings = List<Rating>()
-  for stored in db.ratings.all().under(pot_id).values() {
-    if stored.read(private_rows.read_as(stored.owner)) is some(rating) { ratings.push(rating) }
-  }
+  stored_ratings(db, pot_id).map(((_, stored)) => stars_in(stored)).sorted()
+}
 
-  ratings.sorted_by(rating => rating.stars)
+fn stars_in(stored: Private<Rating>) -> Stars {
+  claim result == plain.stars_in(stored)
+
+  stored.read(private_rows.read_as(stored.owner))?.stars else panic("a row opens for its owner")
+}
+
+fn stored_ratings(db: State, pot_id: Str) -> List<((Text, Text), Private<Rating>)> {
+  claim identical(result, db.ratings.entries().filter(((key, _)) => key.0 == pot_id))
+
+  found = db.ratings.all().under(pot_id).to_list()
+
+  // The walk and the filter have the same rows, and both are in the order of their keys.
+  spec wanted = db.ratings.entries().filter(((key, _)) => key.0 == pot_id)
+  prove every row in found { row.0.0 == pot_id }
+  prove every row in found { db.ratings.entries().has(row) }
+  prove every row in found { wanted.has(row) }
+  prove every row in wanted { found.has(row) }
+  prove found.strictly_sorted((a, b) => a.0 < b.0)
+  prove db.ratings.entries().strictly_sorted((a, b) => a.0 < b.0)
+  prove wanted.strictly_sorted((a, b) => a.0 < b.0)
+  proof same_members_sorted(found, wanted, (a, b) => a.0 < b.0)
+  found
 }

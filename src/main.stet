@@ -18,7 +18,7 @@ import ./routes
 import ./state { database }
 
 // A saved rating is only ever opened for its own rater, or to be counted without their name.
-claim never uses private_rows.read_as except [access.own_rating, access.unsigned_ratings]
+claim never uses private_rows.read_as except [access.own_rating, access.unsigned_stars]
 
 fn main() {
   system.private_file_modes()  // so that this machine's other users can't read what it saves

@@ -14,7 +14,7 @@ pub data Opinions { stars: List<Stars>, mine: Stars? }
 export query of_pot(user: User, db: State, id: Text) -> Opinions {
   member = access.member(user)
   Opinions {
-    stars: access.unsigned_ratings(db, member, id).map(rating => rating.stars),
+    stars: access.unsigned_stars(db, member, id),
     mine: access.own_rating(db, member, id)?.stars,
   }
 }
@@ -28,7 +28,7 @@ const days_to_ask = 90
 export query to_do(user: User, db: State, now: Now) -> List<FiringToRate> {
   member = access.member(user)
   var counts = Map<Text, Int>()
-  for id, pot in access.pots(db, member) {
+  for (id, pot) in access.pots(db, member) {
     if not member.made(pot) and access.own_rating(db, member, id) is none {
       counts.get_or_insert(pot.details.firing_id, 0) += 1
     }

@@ -6,6 +6,7 @@ import ../share/scores { Score, Stars }
 import ./access { Member }
 import ./account
 import ./diagnosis { RatedPot, Verdict }
+import ./plain
 import ./rows { Pot, PotDetails, Shape, Swatch }
 import ./state { State }
 
@@ -33,21 +34,27 @@ pub PotCard is fields.Fields
 pub type Shelf {
   db: read State,
   member: read Member,
-  pots: Map<Text, Pot>,
-  rated: List<RatedPot> = [],
-  scores: Map<Text, Score> = Map(),  // by the pot's id
+  pots: List<(Text, Pot)>,
+  rated: List<RatedPot>,
+  scores: Map<Text, Score>,  // by the pot's id
 }
+  // The comparison is given every rated pot that's saved, and nothing else.
+  claim identical(@pots, @db.pots.entries())
+  claim identical(@rated, plain.rated_pots(@db))
+  claim every (id, _) in @pots { @scores.get(id) == plain.score(@db, id) }
 
 pub fn Shelf.new(db: State, member: Member) -> Shelf {
-  var shelf = Shelf { db, member, pots: access.pots(db, member) }
-  for id, pot in shelf.pots {
-    stars = access.unsigned_ratings(db, member, id).map(rating => rating.stars)
-    score = scores.score_of(stars) else continue
-    shelf.scores[id] = score
-    shelf.rated.push(rated_pot(id, pot.details, score))
-  }
+  pots = access.pots(db, member)
+  rated =
+    pots.filter_map(((id, pot)) => some(rated_pot(id, pot.details, try score_of(db, member, id))))
+  proof plain.each_rated_pot_is_listed_once(db)
+  Shelf { db, member, pots, rated, scores: Map.of(rated, it => (it.id, it.score)) }
+}
 
-  shelf
+fn score_of(db: State, member: Member, id: Str) -> Score? {
+  claim result == plain.score(db, id)
+
+  scores.score_of(access.unsigned_stars(db, member, id))
 }
 
 fn rated_pot(id: Str, details: PotDetails, score: Score) -> RatedPot {
@@ -83,7 +90,7 @@ pub fn Shelf.card(self, id: Str, pot: Pot) -> PotCard {
 // Gives the most recently fired first.
 pub fn Shelf.cards(self, is_wanted: fn(Text, Pot) -> Bool) -> List<PotCard> {
   var cards = List<PotCard>()
-  for id, pot in @pots {
+  for (id, pot) in @pots {
     if is_wanted(id, pot) { cards.push(@card(id, pot)) }
   }
 
@@ -97,7 +104,7 @@ pub fn Tally.score(self) -> Score? { scores.average(@scores) }
 
 pub fn Shelf.tallies(self, key_of: fn(PotDetails) -> Text) -> Map<Text, Tally> {
   var tallies = Map<Text, Tally>()
-  for id, pot in @pots {
+  for (id, pot) in @pots {
     edit tally = tallies.get_or_insert(key_of(pot.details), Tally {})
     tally.pot_count += 1
     if @scores.get(id) is some(score) { tally.scores.push(score) }
