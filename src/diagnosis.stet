@@ -76,6 +76,6 @@ fn did_poorly(group: [RatedPot]) -> Bool { group_score(group) is some(score) and
 spec fn is_explanation(verdict: Verdict) -> Bool { verdict is :glaze | :firing | :both | :neither }
 
 // An average that's under 2.95 is shown as 2.9 or less.
-spec fn averages_under_three(group: [RatedPot]) -> Bool {
+pub spec fn averages_under_three(group: [RatedPot]) -> Bool {
   10 * group.sum(it => it.score) < 295 * group.size
 }

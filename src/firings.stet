@@ -46,6 +46,10 @@ export query list(user: User, db: State) -> List<ListedFiring> {
 pub data FiringPage { details: FiringDetails, leader: Text, pots: List<PotCard> }
 
 export query one(user: User, db: State, id: Text) -> FiringPage {
+  claim if succeeds {
+    every card in result.pots { card.is_true_to(db) }
+  }
+
   member = access.member(user)
   firing = access.firing(db, member, id)
   FiringPage {

@@ -3,11 +3,16 @@ import server/backend { User }
 import ../share/scores { Score }
 import ./access
 import ./diagnosis { RatedPot }
+import ./plain
 import ./rows { PotDetails }
 import ./shelf { PotCard, Shelf }
 import ./state { State }
 
 export query all_pots(user: User, db: State) -> List<PotCard> {
+  claim if succeeds {
+    every card in result { card.is_true_to(db) }
+  }
+
   member = access.member(user)
   Shelf(db, member).cards((_, _) => true)
 }
@@ -15,7 +20,19 @@ export query all_pots(user: User, db: State) -> List<PotCard> {
 // The pots that a poor one is compared with, on one side.
 pub data Group { pots: List<PotCard>, score: Score? }
 
+// It has one true card for each of these pots, and their average.
+spec fn Group.shows(self, db: State, compared: [RatedPot]) -> Bool {
+  is_permutation(@pots.map(it => it.id), compared.map(it => it.id))
+    and @score == plain.group_score(compared)
+    and every card in @pots { card.is_true_to(db) }
+}
+
 pub data Evidence { same_firing: Group, same_glaze: Group }
+
+spec fn Evidence.is_about(self, db: State, pot: PotDetails) -> Bool {
+  @same_firing.shows(db, plain.same_firing(db, pot))
+    and @same_glaze.shows(db, plain.same_glaze(db, pot))
+}
 
 // Only a poorly rated pot has `evidence`.
 pub data PotPage {
@@ -28,6 +45,18 @@ pub data PotPage {
 }
 
 export query one_pot(user: User, db: State, id: Text) -> PotPage {
+  claim if succeeds {
+    result.card.id == id
+      and result.card.is_true_to(db)
+      and db.pots.row(id)?.details == result.details
+  }
+
+  claim if succeeds {
+    (result.evidence is not none) == (result.card.score is some(score) and score < 30)
+  }
+
+  claim if succeeds and result.evidence is some(evidence) { evidence.is_about(db, result.details) }
+
   member = access.member(user)
   (pot, pots) = (access.pot(db, member, id), Shelf(db, member))
   PotPage {
@@ -41,6 +70,14 @@ export query one_pot(user: User, db: State, id: Text) -> PotPage {
 }
 
 fn evidence_about(pots: Shelf, id: Str, pot: rows.Pot) -> Evidence? {
+  proved require pots.db.pots.row(id) is not none
+
+  claim if succeeds {
+    (result is not none) == (plain.score(pots.db, id) is some(score) and score < 30)
+  }
+
+  claim if succeeds and result is some(evidence) { evidence.is_about(pots.db, pot.details) }
+
   found = try pots.diagnose(id, pot)
   if found.verdict is :fine { return none }
   Evidence {
@@ -50,6 +87,7 @@ fn evidence_about(pots: Shelf, id: Str, pot: rows.Pot) -> Evidence? {
 }
 
 fn group(pots: Shelf, compared: [RatedPot]) -> Group {
-  ids = Set.of(compared.map(pot => pot.id))
-  Group { pots: pots.cards((id, _) => ids.has(id)), score: diagnosis.group_score(compared) }
+  claim if succeeds { result.shows(pots.db, compared) }
+
+  Group { pots: pots.cards_of(compared), score: diagnosis.group_score(compared) }
 }

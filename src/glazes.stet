@@ -47,6 +47,10 @@ pub data GlazePage {
 }
 
 export query one(user: User, db: State, id: Text) -> GlazePage {
+  claim if succeeds {
+    every card in result.pots { card.is_true_to(db) }
+  }
+
   member = access.member(user)
   glaze = access.glaze(db, member, id)
   GlazePage {

@@ -14,6 +14,10 @@ pub data Grid { firings: List<GridFiring>, pots: List<PotCard>, has_earlier: Boo
 
 // Page 0 has the latest firings. Those that have no pots are left out.
 export query grid(user: User, db: State, page: u16) -> Grid {
+  claim if succeeds {
+    every card in result.pots { card.is_true_to(db) }
+  }
+
   member = access.member(user)
   latest_first = access.firings(db, member)
     .map((id, firing) => GridFiring { id, name: firing.details.name, date: firing.details.date })

@@ -2,9 +2,11 @@
 // runs, and it mustn't call the code that it judges, or one slip would change both.
 import server/private_rows { Private }
 import ../share/scores { Score, Stars }
-import ./diagnosis { RatedPot }
-import ./rows { Pot, Rating }
+import ./diagnosis { averages_under_three, RatedPot, Verdict }
+import ./rows { Pot, PotDetails, Rating }
 import ./state { State }
+
+// ## Scores
 
 // A row always opens for its owner, so the 1 is never used.
 pub spec fn stars_in(stored: Private<Rating>) -> Stars {
@@ -43,8 +45,7 @@ pub spec fn rated_pots(db: State) -> [RatedPot] {
 }
 
 pub proof fn a_pot_has_a_score_just_when_it_has_a_rating(db: State, id: Text) {
-  claim (score(db, id) is not none)
-    == any key: (Text, Text) { key.0 == id and db.ratings.row(key) is not none }
+  claim (score(db, id) is not none) == db.has_rating_of(id)
 }
 
 pub proof fn each_rated_pot_is_listed_once(db: State) {
@@ -79,4 +80,55 @@ proof fn rated_pots_stay_in_order(db: State, pots: [(Text, Pot)]) {
   claim rated.strictly_sorted((a, b) => a.id < b.id)
 
   if pots.size > 0 { rated_pots_stay_in_order(db, pots[..pots.size - 1]) }
+}
+
+// ## Verdicts
+
+pub spec fn same_firing(db: State, pot: PotDetails) -> [RatedPot] {
+  rated_pots(db).filter(it => it.firing_id == pot.firing_id and it.glaze_id != pot.glaze_id)
+}
+
+pub spec fn same_glaze(db: State, pot: PotDetails) -> [RatedPot] {
+  rated_pots(db).filter(it => it.glaze_id == pot.glaze_id and it.firing_id != pot.firing_id)
+}
+
+pub spec fn group_score(group: [RatedPot]) -> Score? { mean(group.sum(it => it.score), group.size) }
+
+pub spec fn verdict(db: State, id: Str, pot: PotDetails) -> Verdict? {
+  opaque
+
+  if (try score(db, id)) >= 30 { return Verdict.fine }
+  (firing, glaze) = (same_firing(db, pot), same_glaze(db, pot))
+  if firing.size < 2 or glaze.size < 2 { return Verdict.too_few }
+  match (averages_under_three(firing), averages_under_three(glaze)) {
+    (true, true) => Verdict.both
+    (true, false) => Verdict.firing
+    (false, true) => Verdict.glaze
+    (false, false) => Verdict.neither
+  }
+}
+
+spec fn is_other_rated_pot(db: State, other_id: Str, id: Str) -> Bool {
+  other_id != id and db.pots.row(other_id) is not none and db.has_rating_of(other_id)
+}
+
+spec fn has_two_other_rated_pots(db: State, group: [RatedPot], id: Str) -> Bool {
+  group.size >= 2
+    and group.all_distinct(it => it.id)
+    and every it in group { is_other_rated_pot(db, it.id, id) }
+}
+
+// No pot is explained on its own evidence, on an unrated pot's, or on one pot's counted twice.
+pub proof fn an_explanation_rests_on_other_pots(db: State, id: Text, pot: PotDetails) {
+  require db.pots.row(id)?.details == pot
+  require verdict(db, id, pot) is some(:glaze | :firing | :both | :neither)
+
+  claim has_two_other_rated_pots(db, same_firing(db, pot), id)
+  claim has_two_other_rated_pots(db, same_glaze(db, pot), id)
+
+  unfold verdict(db, id, pot)
+  each_rated_pot_is_listed_once(db)
+  prove every it in rated_pots(db) { db.has_rating_of(it.id) } by {
+    a_pot_has_a_score_just_when_it_has_a_rating(db, it.id)
+  }
 }

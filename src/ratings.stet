@@ -49,6 +49,10 @@ pub data Sheet { firing: Text, entries: List<Entry> }
 
 // Everyone else's pots in one firing. A new one comes last, so that it doesn't move the others.
 export query sheet(user: User, db: State, id: Text) -> Sheet {
+  claim if succeeds {
+    every entry in result.entries { entry.pot.is_true_to(db) }
+  }
+
   member = access.member(user)
   firing = access.firing(db, member, id).details.name
   cards = Shelf(db, member).cards((_, pot) => pot.details.firing_id == id and not member.made(pot))

@@ -30,9 +30,21 @@ pub data PotCard {
 
 pub PotCard is fields.Fields
 
+// The card is of a saved pot, and has that pot's own firing, glaze, score and verdict.
+pub spec fn PotCard.is_true_to(self, db: State) -> Bool {
+  db.pots.row(@id) is some(pot)
+    and @name == pot.details.name
+    and @firing_id == pot.details.firing_id
+    and @glaze_id == pot.details.glaze_id
+    and db.firings.row(@firing_id)?.details.name == @firing
+    and db.glazes.row(@glaze_id)?.details.name == @glaze
+    and @score == plain.score(db, @id)
+    and @verdict == plain.verdict(db, @id, pot.details)
+}
+
 // What one member sees of the pots, for the length of one query.
 pub type Shelf {
-  db: read State,
+  pub readonly db: read State,
   member: read Member,
   pots: List<(Text, Pot)>,
   rated: List<RatedPot>,
@@ -62,10 +74,22 @@ fn rated_pot(id: Str, details: PotDetails, score: Score) -> RatedPot {
 }
 
 pub fn Shelf.diagnose(self, id: Str, pot: Pot) -> diagnosis.Diagnosis? {
+  proved require @db.pots.row(id) is not none
+
+  claim result?.verdict == plain.verdict(@db, id, pot.details)
+  claim if result is some(found) and found.verdict is not :fine {
+    found.same_firing == plain.same_firing(@db, pot.details)
+      and found.same_glaze == plain.same_glaze(@db, pot.details)
+  }
+
   diagnosis.diagnose(rated_pot(id, pot.details, try @scores.get(id)), @rated)
 }
 
 pub fn Shelf.card(self, id: Str, pot: Pot) -> PotCard {
+  proved require identical(@db.pots.row(id), some(pot))
+
+  claim if succeeds { result.id == id and result.is_true_to(@db) }
+
   PotDetails { name, shape, firing_id, glaze_id, .. } = pot.details
   firing = access.firing(@db, @member, firing_id).details
   glaze = access.glaze(@db, @member, glaze_id).details
@@ -89,10 +113,27 @@ pub fn Shelf.card(self, id: Str, pot: Pot) -> PotCard {
 
 // Gives the most recently fired first.
 pub fn Shelf.cards(self, is_wanted: fn(Text, Pot) -> Bool) -> List<PotCard> {
-  var cards = List<PotCard>()
-  for (id, pot) in @pots {
-    if is_wanted(id, pot) { cards.push(@card(id, pot)) }
+  claim if succeeds {
+    every card in result { card.is_true_to(@db) }
   }
+
+  latest_first(@pots.filter(((id, pot)) => is_wanted(id, pot)).map(((id, pot)) => @card(id, pot)))
+}
+
+pub fn Shelf.cards_of(self, group: [RatedPot]) -> List<PotCard> {
+  claim if succeeds {
+    every card in result { card.is_true_to(@db) }
+  }
+
+  claim if succeeds {
+    is_permutation(result.map(it => it.id), group.map(it => it.id))
+  }
+
+  latest_first(group.map(it => @card(it.id, access.pot(@db, @member, it.id))))
+}
+
+fn latest_first(cards: [PotCard]) -> List<PotCard> {
+  claim is_permutation(result, cards)
 
   cards.sorted_by(card => (card.date, card.firing_id[..])).reversed()
 }

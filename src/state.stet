@@ -152,7 +152,7 @@ spec fn State.has_only_fair_ratings(self) -> Bool {
   }
 }
 
-spec fn State.has_no_stray_pots(self) -> Bool {
+pub spec fn State.has_no_stray_pots(self) -> Bool {
   every id: Text {
     if @pots.row(id) is some(pot) {
       @firings.row(pot.details.firing_id) is not none
@@ -164,7 +164,7 @@ spec fn State.has_no_stray_pots(self) -> Bool {
 pub proof fn new_club_is_fair() { claim State {}.has_only_fair_ratings() }
 pub proof fn new_club_has_no_stray_pots() { claim State {}.has_no_stray_pots() }
 
-spec fn State.has_rating_of(self, pot_id: Str) -> Bool {
+pub spec fn State.has_rating_of(self, pot_id: Str) -> Bool {
   any key: (Text, Text) { key.0 == pot_id and @ratings.row(key) is not none }
 }
 
