@@ -8,6 +8,7 @@ import ../share/scores { Score }
 import ./access
 import ./account
 import ./club_rules
+import ./plain
 import ./rows { Firing }
 import ./shelf { PotCard, Shelf }
 import ./state { State }
@@ -26,8 +27,17 @@ pub data ListedFiring {
 
 pub ListedFiring is fields.Fields
 
+spec fn ListedFiring.is_true_to(self, db: State) -> Bool {
+  pots = db.pots.entries().filter(((_, pot)) => pot.details.firing_id == @id)
+  @pot_count == pots.size and @score == plain.average(plain.scores_of(db, pots))
+}
+
 // Gives the latest first. Of two on one day, that's the one that was recorded last.
 export query list(user: User, db: State) -> List<ListedFiring> {
+  claim if succeeds {
+    every line in result { line.is_true_to(db) }
+  }
+
   member = access.member(user)
   tallies = Shelf(db, member).tallies(pot => pot.firing_id)
   listed = access.firings(db, member).map((id, firing) => ListedFiring {
@@ -40,6 +50,7 @@ export query list(user: User, db: State) -> List<ListedFiring> {
     score: tallies.get(id)?.score(),
   })
 
+  prove every line in listed { line.is_true_to(db) }
   listed.sorted_by(firing => firing.date).reversed()
 }
 
@@ -47,7 +58,7 @@ pub data FiringPage { details: FiringDetails, leader: Text, pots: List<PotCard> 
 
 export query one(user: User, db: State, id: Text) -> FiringPage {
   claim if succeeds {
-    every card in result.pots { card.is_true_to(db) }
+    shelf.are_cards_of(result.pots, db, pot => pot.details.firing_id == id)
   }
 
   member = access.member(user)
@@ -55,7 +66,7 @@ export query one(user: User, db: State, id: Text) -> FiringPage {
   FiringPage {
     details: firing.details,
     leader: account.name_of(db, firing.leader_id),
-    pots: Shelf(db, member).cards((_, pot) => pot.details.firing_id == id),
+    pots: Shelf(db, member).cards(pot => pot.details.firing_id == id),
   }
 }
 

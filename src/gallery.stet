@@ -9,12 +9,11 @@ import ./shelf { PotCard, Shelf }
 import ./state { State }
 
 export query all_pots(user: User, db: State) -> List<PotCard> {
-  claim if succeeds {
-    every card in result { card.is_true_to(db) }
-  }
+  claim if user.role >= 1 and db.has_no_stray_pots() { succeeds }
+  claim if succeeds { shelf.are_cards_of(result, db, _ => true) }
 
   member = access.member(user)
-  Shelf(db, member).cards((_, _) => true)
+  Shelf(db, member).cards(_ => true)
 }
 
 // The pots that a poor one is compared with, on one side.
@@ -45,6 +44,7 @@ pub data PotPage {
 }
 
 export query one_pot(user: User, db: State, id: Text) -> PotPage {
+  claim if user.role >= 1 and db.has_no_stray_pots() and db.pots.row(id) is not none { succeeds }
   claim if succeeds {
     result.card.id == id
       and result.card.is_true_to(db)
@@ -72,12 +72,14 @@ export query one_pot(user: User, db: State, id: Text) -> PotPage {
 fn evidence_about(pots: Shelf, id: Str, pot: rows.Pot) -> Evidence? {
   proved require pots.db.pots.row(id) is not none
 
+  claim if pots.db.has_no_stray_pots() { succeeds }
   claim if succeeds {
     (result is not none) == (plain.score(pots.db, id) is some(score) and score < 30)
   }
 
   claim if succeeds and result is some(evidence) { evidence.is_about(pots.db, pot.details) }
 
+  proof plain.each_rated_pot_is_listed_once(pots.db)
   found = try pots.diagnose(id, pot)
   if found.verdict is :fine { return none }
   Evidence {
@@ -87,6 +89,9 @@ fn evidence_about(pots: Shelf, id: Str, pot: rows.Pot) -> Evidence? {
 }
 
 fn group(pots: Shelf, compared: [RatedPot]) -> Group {
+  proved require every it in compared { pots.db.pots.row(it.id) is not none }
+
+  claim if pots.db.has_no_stray_pots() { succeeds }
   claim if succeeds { result.shows(pots.db, compared) }
 
   Group { pots: pots.cards_of(compared), score: diagnosis.group_score(compared) }

@@ -6,6 +6,7 @@ import server/backend { Tx, User }
 import ../share/scores { Score }
 import ./access
 import ./account
+import ./plain
 import ./rows { Glaze, Swatch }
 import ./shelf { PotCard, Shelf }
 import ./state { State }
@@ -23,7 +24,16 @@ pub data ListedGlaze {
 
 pub ListedGlaze is fields.Fields
 
+spec fn ListedGlaze.is_true_to(self, db: State) -> Bool {
+  pots = db.pots.entries().filter(((_, pot)) => pot.details.glaze_id == @id)
+  @pot_count == pots.size and @score == plain.average(plain.scores_of(db, pots))
+}
+
 export query list(user: User, db: State) -> List<ListedGlaze> {
+  claim if succeeds {
+    every line in result { line.is_true_to(db) }
+  }
+
   member = access.member(user)
   tallies = Shelf(db, member).tallies(pot => pot.glaze_id)
   listed = access.glazes(db, member).map((id, glaze) => ListedGlaze {
@@ -35,6 +45,7 @@ export query list(user: User, db: State) -> List<ListedGlaze> {
     score: tallies.get(id)?.score(),
   })
 
+  prove every line in listed { line.is_true_to(db) }
   listed.sorted_by(glaze => unicode.name_key(glaze.name))
 }
 
@@ -48,7 +59,7 @@ pub data GlazePage {
 
 export query one(user: User, db: State, id: Text) -> GlazePage {
   claim if succeeds {
-    every card in result.pots { card.is_true_to(db) }
+    shelf.are_cards_of(result.pots, db, pot => pot.details.glaze_id == id)
   }
 
   member = access.member(user)
@@ -56,7 +67,7 @@ export query one(user: User, db: State, id: Text) -> GlazePage {
   GlazePage {
     details: glaze.details,
     author: account.name_of(db, glaze.author_id),
-    pots: Shelf(db, member).cards((_, pot) => pot.details.glaze_id == id),
+    pots: Shelf(db, member).cards(pot => pot.details.glaze_id == id),
     may_edit: member.may_change(glaze.author_id),
     is_recipe_fixed: not access.may_change_recipe(db, member, id, glaze),
   }

@@ -15,7 +15,11 @@ pub data Grid { firings: List<GridFiring>, pots: List<PotCard>, has_earlier: Boo
 // Page 0 has the latest firings. Those that have no pots are left out.
 export query grid(user: User, db: State, page: u16) -> Grid {
   claim if succeeds {
-    every card in result.pots { card.is_true_to(db) }
+    shelf.are_cards_of(
+      result.pots,
+      db,
+      pot => result.firings.any(it => it.id == pot.details.firing_id),
+    )
   }
 
   member = access.member(user)
@@ -28,6 +32,6 @@ export query grid(user: User, db: State, page: u16) -> Grid {
   start = min(Int(page) * firings_per_page, latest_first.size)
   end = min(start + firings_per_page, latest_first.size)
   firings = latest_first[start..end]
-  pots = Shelf(db, member).cards((_, pot) => firings.any(it => it.id == pot.details.firing_id))
+  pots = Shelf(db, member).cards(pot => firings.any(it => it.id == pot.details.firing_id))
   Grid { firings, pots, has_earlier: end < latest_first.size }
 }

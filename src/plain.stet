@@ -29,6 +29,12 @@ pub spec fn score(db: State, pot_id: Str) -> Score? {
   mean(10 * stars(db, pot_id).sum(), stars(db, pot_id).size)
 }
 
+pub spec fn scores_of(db: State, pots: [(Text, Pot)]) -> [Score] {
+  pots.filter_map(((id, _)) => score(db, id))
+}
+
+pub spec fn average(scores: [Score]) -> Score? { mean(scores.sum(), scores.size) }
+
 pub spec fn rated_pot(db: State, id: Text, pot: Pot) -> RatedPot? {
   RatedPot {
     id,

@@ -55,7 +55,7 @@ export query sheet(user: User, db: State, id: Text) -> Sheet {
 
   member = access.member(user)
   firing = access.firing(db, member, id).details.name
-  cards = Shelf(db, member).cards((_, pot) => pot.details.firing_id == id and not member.made(pot))
+  cards = Shelf(db, member).cards(pot => pot.details.firing_id == id and not member.made(pot))
   entries =
     cards.reversed().map(pot => Entry { pot, mine: access.own_rating(db, member, pot.id)?.stars })
   Sheet { firing, entries }

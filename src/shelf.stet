@@ -42,6 +42,13 @@ pub spec fn PotCard.is_true_to(self, db: State) -> Bool {
     and @verdict == plain.verdict(db, @id, pot.details)
 }
 
+// There's one true card for each saved pot that's wanted, and no other.
+pub spec fn are_cards_of(cards: [PotCard], db: State, is_wanted: fn(Pot) -> Bool) -> Bool {
+  wanted = db.pots.entries().filter(((_, pot)) => is_wanted(pot))
+  is_permutation(cards.map(card => card.id), wanted.map(((id, _)) => id))
+    and every card in cards { card.is_true_to(db) }
+}
+
 // What one member sees of the pots, for the length of one query.
 pub type Shelf {
   pub readonly db: read State,
@@ -88,6 +95,7 @@ pub fn Shelf.diagnose(self, id: Str, pot: Pot) -> diagnosis.Diagnosis? {
 pub fn Shelf.card(self, id: Str, pot: Pot) -> PotCard {
   proved require identical(@db.pots.row(id), some(pot))
 
+  claim if @db.has_no_stray_pots() { succeeds }
   claim if succeeds { result.id == id and result.is_true_to(@db) }
 
   PotDetails { name, shape, firing_id, glaze_id, .. } = pot.details
@@ -112,15 +120,20 @@ pub fn Shelf.card(self, id: Str, pot: Pot) -> PotCard {
 }
 
 // Gives the most recently fired first.
-pub fn Shelf.cards(self, is_wanted: fn(Text, Pot) -> Bool) -> List<PotCard> {
-  claim if succeeds {
-    every card in result { card.is_true_to(@db) }
-  }
+pub fn Shelf.cards(self, is_wanted: fn(Pot) -> Bool) -> List<PotCard> {
+  claim if @db.has_no_stray_pots() { succeeds }
+  claim if succeeds { are_cards_of(result, @db, is_wanted) }
 
-  latest_first(@pots.filter(((id, pot)) => is_wanted(id, pot)).map(((id, pot)) => @card(id, pot)))
+  wanted = @pots.filter(((_, pot)) => is_wanted(pot))
+  cards = wanted.map(((id, pot)) => @card(id, pot))
+  prove cards.map(card => card.id) == wanted.map(((id, _)) => id)
+  latest_first(cards)
 }
 
 pub fn Shelf.cards_of(self, group: [RatedPot]) -> List<PotCard> {
+  proved require every it in group { @db.pots.row(it.id) is not none }
+
+  claim if @db.has_no_stray_pots() { succeeds }
   claim if succeeds {
     every card in result { card.is_true_to(@db) }
   }
@@ -129,11 +142,14 @@ pub fn Shelf.cards_of(self, group: [RatedPot]) -> List<PotCard> {
     is_permutation(result.map(it => it.id), group.map(it => it.id))
   }
 
-  latest_first(group.map(it => @card(it.id, access.pot(@db, @member, it.id))))
+  cards = group.map(it => @card(it.id, access.pot(@db, @member, it.id)))
+  prove cards.map(card => card.id) == group.map(it => it.id)
+  latest_first(cards)
 }
 
 fn latest_first(cards: [PotCard]) -> List<PotCard> {
   claim is_permutation(result, cards)
+  claim is_permutation(result.map(card => card.id), cards.map(card => card.id))
 
   cards.sorted_by(card => (card.date, card.firing_id[..])).reversed()
 }
@@ -141,9 +157,22 @@ fn latest_first(cards: [PotCard]) -> List<PotCard> {
 // The pots of one firing or one glaze. `scores` has those of the rated ones.
 pub data Tally { pot_count: Int = 0, scores: List<Score> = [] }
 
-pub fn Tally.score(self) -> Score? { scores.average(@scores) }
+pub fn Tally.score(self) -> Score? {
+  claim result == plain.average(@scores)
+
+  scores.average(@scores)
+}
 
 pub fn Shelf.tallies(self, key_of: fn(PotDetails) -> Text) -> Map<Text, Tally> {
+  claim every key: Text {
+    pots = @pots.filter(((_, pot)) => key_of(pot.details) == key)
+    if result.get(key) is some(tally) {
+      tally.pot_count == pots.size and tally.scores == plain.scores_of(@db, pots)
+    } else {
+      pots.is_empty()
+    }
+  }
+
   var tallies = Map<Text, Tally>()
   for (id, pot) in @pots {
     edit tally = tallies.get_or_insert(key_of(pot.details), Tally {})
