@@ -37,7 +37,16 @@ export mutation remove(edit db: State, edit tx: Tx, pot_id: Text, seen: calls.Se
 
 pub fn send(caller: http.SignedIn<Text>, edit out: http.Stream, request: Request, id: Str) {
   folder = database.upload_folder()
-  backend_uploads.send(request, caller, database.state(), folder, edit out, (db, user) => {
-    access.pot(db, access.member(user), id).photo else fail calls.not_found()
-  })
+  backend_uploads.send(
+    request,
+    caller,
+    database.state(),
+    folder,
+    edit out,
+    (db, user) => of_pot(user, db, id),
+  )
+}
+
+pub fn of_pot(user: User, db: State, id: Str) -> SavedFile {
+  access.pot(db, access.member(user), id).photo else fail calls.not_found()
 }
