@@ -57,6 +57,21 @@ test "no reply tells the potter or the admin which rater gave which stars" with 
   })
 }
 
+test "nor does any reply tell them which member has rated a pot at all" with scenarios {
+  set_time_limit(5m)
+  two_worlds.run(play, worlds => {
+    Club { kim, ann, bo, bowl_id, .. } = Club()
+    _ = worlds.secretly_either(
+      owner: bo,
+      outsiders: [copy ann, signed_in("admin")],
+      () => bo.post_call(Server.ratings.rate(bowl_id, 1)),
+      () => kim.post_call(Server.ratings.rate(bowl_id, 1)),
+    )
+
+    ann.send(Server.photos.attach(bowl_id, upload()))
+  })
+}
+
 // What a lower role may use follows `except`, so that a route that's added later is refused too.
 const only_for_admins = """
   /_calls/people/* except /_calls/people/list /_calls/people/invite /_calls/people/withdraw

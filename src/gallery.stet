@@ -13,7 +13,7 @@ export query all_pots(user: User, db: State) -> List<PotCard> {
   claim if succeeds { shelf.are_cards_of(result, db, _ => true) }
 
   member = access.member(user)
-  Shelf(db, member).cards(_ => true)
+  Shelf(db, member).all_cards()
 }
 
 // The pots that a poor one is compared with, on one side.

@@ -46,6 +46,12 @@ export query list(user: User, db: State) -> List<ListedGlaze> {
   })
 
   prove every line in listed { line.is_true_to(db) }
+  by_name(listed)
+}
+
+fn by_name(listed: [ListedGlaze]) -> List<ListedGlaze> {
+  claim is_permutation(result, listed)
+
   listed.sorted_by(glaze => unicode.name_key(glaze.name))
 }
 

@@ -2,7 +2,8 @@
 import time
 import server/backend { User }
 import ./access
-import ./shelf { PotCard, Shelf }
+import ./rows { Firing }
+import ./shelf { PotCard, Shelf, Tally }
 import ./state { State }
 
 const firings_per_page = 6
@@ -23,15 +24,26 @@ export query grid(user: User, db: State, page: u16) -> Grid {
   }
 
   member = access.member(user)
-  latest_first = access.firings(db, member)
+  all = Shelf(db, member)
+  (firings, has_earlier) =
+    page_of(access.firings(db, member), all.tallies(pot => pot.firing_id), page)
+  pots = all.cards(pot => firings.any(it => it.id == pot.details.firing_id))
+  Grid { firings, pots, has_earlier }
+}
+
+// Also returns whether there are earlier firings.
+fn page_of(
+  log: Map<Text, Firing>,
+  tallies: Map<Text, Tally>,
+  page: u16,
+) -> (List<GridFiring>, Bool) {
+  latest_first = log
     .map((id, firing) => GridFiring { id, name: firing.details.name, date: firing.details.date })
-    .filter(firing => db.firing_has_pots(firing.id))
+    .filter(firing => tallies.has(firing.id))
     .sorted_by(firing => firing.date)
     .reversed()
 
   start = min(Int(page) * firings_per_page, latest_first.size)
   end = min(start + firings_per_page, latest_first.size)
-  firings = latest_first[start..end]
-  pots = Shelf(db, member).cards(pot => firings.any(it => it.id == pot.details.firing_id))
-  Grid { firings, pots, has_earlier: end < latest_first.size }
+  (latest_first[start..end], end < latest_first.size)
 }

@@ -27,14 +27,12 @@ const days_to_ask = 90
 // The recent firings that have pots for this member to rate, with the latest first.
 export query to_do(user: User, db: State, now: Now) -> List<FiringToRate> {
   member = access.member(user)
-  var counts = Map<Text, Int>()
-  for (id, pot) in access.pots(db, member) {
-    if not member.made(pot) and access.own_rating(db, member, id) is none {
-      counts.get_or_insert(pot.details.firing_id, 0) += 1
-    }
-  }
+  firing_ids = access.pots(db, member).map(((id, pot)) => {
+    is_waiting = not member.made(pot) and access.own_rating(db, member, id) is none
+    if is_waiting { some(pot.details.firing_id) } else { none }
+  })
 
-  waiting = counts.map((id, pots_left) => {
+  waiting = count_each(firing_ids).map((id, pots_left) => {
     firing = access.firing(db, member, id).details
     FiringToRate { id, name: firing.name, date: firing.date, pots_left }
   })
@@ -42,6 +40,16 @@ export query to_do(user: User, db: State, now: Now) -> List<FiringToRate> {
   first_day = time.date(now).day_number() - days_to_ask
   recent = waiting.filter(firing => firing.date.day_number() >= first_day)
   recent.sorted_by(firing => (firing.date, firing.id[..])).reversed()
+}
+
+// Counts how often each id comes, and skips the nones.
+fn count_each(ids: [Text?]) -> Map<Text, Int> {
+  var counts = Map<Text, Int>()
+  for entry in ids {
+    if entry is some(id) { counts.get_or_insert(id, 0) += 1 }
+  }
+
+  counts
 }
 
 pub data Entry { pot: PotCard, mine: Stars? }

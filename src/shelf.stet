@@ -32,6 +32,8 @@ pub PotCard is fields.Fields
 
 // The card is of a saved pot, and has that pot's own firing, glaze, score and verdict.
 pub spec fn PotCard.is_true_to(self, db: State) -> Bool {
+  opaque
+
   db.pots.row(@id) is some(pot)
     and @name == pot.details.name
     and @firing_id == pot.details.firing_id
@@ -44,6 +46,8 @@ pub spec fn PotCard.is_true_to(self, db: State) -> Bool {
 
 // There's one true card for each saved pot that's wanted, and no other.
 pub spec fn are_cards_of(cards: [PotCard], db: State, is_wanted: fn(Pot) -> Bool) -> Bool {
+  opaque
+
   wanted = db.pots.entries().filter(((_, pot)) => is_wanted(pot))
   is_permutation(cards.map(card => card.id), wanted.map(((id, _)) => id))
     and every card in cards { card.is_true_to(db) }
@@ -124,7 +128,28 @@ pub fn Shelf.cards(self, is_wanted: fn(Pot) -> Bool) -> List<PotCard> {
   claim if @db.has_no_stray_pots() { succeeds }
   claim if succeeds { are_cards_of(result, @db, is_wanted) }
 
-  wanted = @pots.filter(((_, pot)) => is_wanted(pot))
+  @cards_for(@pots.filter(((_, pot)) => is_wanted(pot)))
+}
+
+pub fn Shelf.all_cards(self) -> List<PotCard> {
+  claim if @db.has_no_stray_pots() { succeeds }
+  claim if succeeds { are_cards_of(result, @db, _ => true) }
+
+  @cards_for(@pots)
+}
+
+fn Shelf.cards_for(self, wanted: [(Text, Pot)]) -> List<PotCard> {
+  proved require every (id, pot) in wanted { identical(@db.pots.row(id), some(pot)) }
+
+  claim if @db.has_no_stray_pots() { succeeds }
+  claim if succeeds {
+    every card in result { card.is_true_to(@db) }
+  }
+
+  claim if succeeds {
+    is_permutation(result.map(card => card.id), wanted.map(((id, _)) => id))
+  }
+
   cards = wanted.map(((id, pot)) => @card(id, pot))
   prove cards.map(card => card.id) == wanted.map(((id, _)) => id)
   latest_first(cards)
