@@ -10,6 +10,7 @@ import server/compression
 import server/config
 import server/earlier_pages
 import server/http
+import server/members
 import server/private_rows
 import server/saved_state
 import ./access
@@ -20,6 +21,9 @@ import ./state { database }
 
 // A saved rating is only ever opened for its own rater, or to be counted without their name.
 claim never uses private_rows.read_as except [access.own_rating, access.unsigned_stars]
+
+// So every change of role has to meet that function's condition.
+claim never uses members.set_role except [people.give_role]
 
 fn main() {
   system.private_file_modes()  // so that this machine's other users can't read what it saves

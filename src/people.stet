@@ -69,7 +69,7 @@ Invitation is backend.Change {
   fn save(self, staff: Staff, edit db: State, edit tx: Tx) {
     if @role is not :member { roles.check_is_admin(staff.role) }
     member = password_reset.invite(edit tx, @email, members.as_staff(staff), database)
-    members.set_role(edit tx, member.id, @role.rank(), members.as_staff(staff), database)
+    give_role(staff, edit tx, member.id, @role)
     db.names.put(member.id, @name)
   }
 }
@@ -83,13 +83,18 @@ export mutation withdraw(staff: Staff, edit db: State, edit tx: Tx, id: Text) {
 // Someone else may have let them in already, and then they keep whatever role they have.
 export mutation let_in(staff: Staff, edit _db: State, edit tx: Tx, id: Text) {
   rank = tx.members.get(id)?.role else fail calls.not_found("That account no longer exists.")
-  if roles.with_rank(rank) is :newcomer {
-    members.set_role(edit tx, id, Role.member.rank(), members.as_staff(staff), database)
-  }
+  if roles.with_rank(rank) is :newcomer { give_role(staff, edit tx, id, :member) }
 }
 
 export mutation set_role(staff: Staff, edit _db: State, edit tx: Tx, id: Text, role: Role) {
   roles.check_is_admin(staff.role)
+  give_role(staff, edit tx, id, role)
+}
+
+pub fn give_role(staff: Staff, edit tx: Tx, id: Str, role: Role) {
+  // Only an admin, whose rank is 5, makes someone anything but a member.
+  proved require role is :member or staff.role >= 5
+
   members.set_role(edit tx, id, role.rank(), members.as_staff(staff), database)
 }
 

@@ -4,6 +4,7 @@ import server/backend { Now, Tx, User }
 import server/private_rows { Private }
 import ../share/scores { Stars }
 import ./access
+import ./plain
 import ./rows { Rating }
 import ./shelf { PotCard, Shelf }
 import ./state { State }
@@ -12,6 +13,9 @@ import ./state { State }
 pub data Opinions { stars: List<Stars>, mine: Stars? }
 
 export query of_pot(user: User, db: State, id: Text) -> Opinions {
+  claim succeeds == (user.role >= 1)
+  claim if succeeds { is_permutation(result.stars, plain.stars(db, id)) }
+
   member = access.member(user)
   Opinions {
     stars: access.unsigned_stars(db, member, id),
@@ -71,11 +75,28 @@ export query sheet(user: User, db: State, id: Text) -> Sheet {
 
 // A second rating of the same pot takes the place of the first.
 export mutation rate(edit db: State, edit tx: Tx, pot_id: Text, stars: Stars) {
+  spec key = (pot_id, old tx.user_id)
+
+  // The rules would hold if every rating were refused, or saved with the wrong stars.
+  claim succeeds
+    == (old tx.role >= 1 and (old db).pots.row(pot_id) is some(pot) and pot.potter_id != key.1)
+  claim if succeeds {
+    db.ratings.row(key) is some(saved) and saved.owner == key.1 and plain.stars_in(saved) == stars
+  }
+
+  claim db.ratings.differs_only_at(old db.ratings, key)
+
   rater = access.author(tx)
   access.check_may_rate(db, rater, pot_id)
   db.ratings.put((pot_id, rater.actor.id), Private(rater.actor.id, Rating { stars }))
 }
 
 export mutation take_back(edit db: State, edit tx: Tx, pot_id: Text) {
+  spec key = (pot_id, old tx.user_id)
+
+  claim succeeds == (old tx.role >= 1)
+  claim if succeeds { db.ratings.row(key) is none }
+  claim db.ratings.differs_only_at(old db.ratings, key)
+
   db.ratings.remove((pot_id, access.author(tx).actor.id))
 }
