@@ -101,14 +101,18 @@ def mean(numbers):
     return math.floor(Fraction(sum(numbers), len(numbers)) + Fraction(1, 2))
 
 
+def expected_groups(pot, rated):
+    firing, glaze = pot["firing"], pot["glaze"]
+    return (
+        [it for it in rated if it["firing"] == firing and it["glaze"] != glaze],
+        [it for it in rated if it["glaze"] == glaze and it["firing"] != firing],
+    )
+
+
 def expected_verdict(pot, rated):
     if pot["score"] >= 30:
         return "fine"
-    firing, glaze = pot["firing"], pot["glaze"]
-    groups = (
-        [it["score"] for it in rated if it["firing"] == firing and it["glaze"] != glaze],
-        [it["score"] for it in rated if it["glaze"] == glaze and it["firing"] != firing],
-    )
+    groups = [[it["score"] for it in group] for group in expected_groups(pot, rated)]
     if any(len(group) < 2 for group in groups):
         return "too_few"
     blamed = [name for name, group in zip(("firing", "glaze"), groups) if mean(group) < 30]
@@ -122,6 +126,15 @@ def timed(client, export, **arguments):
     return result
 
 
+def check_groups(admin, pot, rated):
+    evidence = admin.call("gallery/one_pot", id=pot["id"])["evidence"]
+    for side, group in zip(("same_firing", "same_glaze"), expected_groups(pot, rated)):
+        shown = sorted((card["id"], card["score"]) for card in evidence[side]["pots"])
+        assert shown == sorted((it["id"], it["score"]) for it in group)
+        average = mean([it["score"] for it in group]) if group else None
+        assert evidence[side].get("score") == average
+
+
 def check_verdicts(admin, pots):
     rated = [pot | {"score": mean([10 * n for n in pot["stars"]])} for pot in pots if pot["stars"]]
     expected = {pot["id"]: (None, None) for pot in pots}
@@ -130,6 +143,10 @@ def check_verdicts(admin, pots):
 
     cards = timed(admin, "gallery/all_pots")
     assert {card["id"]: (card.get("score"), card.get("verdict")) for card in cards} == expected
+
+    for verdict in ("too_few", "glaze", "firing", "both", "neither"):
+        for pot in [it for it in rated if expected[it["id"]][1] == verdict][:4]:
+            check_groups(admin, pot, rated)
 
     poor = next(it for it in cards if it.get("verdict") == "firing" and it["glaze"] == "Glaze 0")
     timed(admin, "gallery/one_pot", id=poor["id"])
