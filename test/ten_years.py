@@ -57,7 +57,9 @@ def signed_in(email):
 def invited(admin, number):
     email = f"member{number}@example.com"
     admin.call("people/invite", name=f"Member {number}", email=email, role="member")
-    code = wait_for_log(r"/reset#([\w.-]+)", number)
+
+    # Without the closing quote, this could take half a code from a line that's still being written.
+    code = wait_for_log(r'/reset#([\w.-]+)"', number)
     Client().call("reset/set_password", code=code, password=PASSWORD)
     return signed_in(email)
 
