@@ -76,13 +76,11 @@ proof fn same_scores(db: State, other: State, viewer_id: Text) {
     unfold plain.score(other, id)
   }
 
+  // In each club, a pot is rated just when it has a score.
   prove every id: Text { db.is_rated(id) == other.is_rated(id) } by {
     plain.a_pot_has_a_score_just_when_it_has_a_rating(db, id)
     plain.a_pot_has_a_score_just_when_it_has_a_rating(other, id)
   }
-
-  unfold plain.rated_pots(db)
-  unfold plain.rated_pots(other)
 }
 
 // ## Reads

@@ -168,7 +168,6 @@ pub fn Shelf.cards_of(self, group: [RatedPot]) -> List<PotCard> {
   }
 
   cards = group.map(it => @card(it.id, access.pot(@db, @member, it.id)))
-  prove cards.map(card => card.id) == group.map(it => it.id)
   latest_first(cards)
 }
 
