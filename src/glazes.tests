@@ -21,6 +21,15 @@ test "no two glazes have the same name, however it's typed" with scenarios {
   })
 }
 
+test "a phone's apostrophe, or a second space, doesn't make a new glaze" with scenarios {
+  play(() => {
+    (ann, again) = (new_member("Ann"), each("Rick’s Turquoise", "Rick's  Turquoise"))
+    _ = ann.send(Server.glazes.add(GlazeDetails { name: "Rick's Turquoise" }))
+    expect ann.send(Server.glazes.add(GlazeDetails { name: again })) fails e
+      and e.message == "The club already has a glaze of that name."
+  })
+}
+
 test "a glaze can be changed by its author or a kiln leader, and nobody else" with scenarios {
   play(() => {
     (ann, bo, admin) = (new_member("Ann"), new_member("Bo"), signed_in("admin"))
