@@ -1,0 +1,75 @@
+// A glaze or a firing that was entered twice would have its pots split between the two.
+import calls { Edit }
+import unicode
+import server/scenarios
+import ./account { signed_in }
+import ./firings { firing_on }
+import ./glazes { GlazeDetails }
+import ./main { play }
+import ./rows
+
+// A reader can tell each of these from the others.
+table Meant | text: Str {
+  plain     | "Rick's \"old\" rose"
+  accented  | "Rick's \"old\" rosé"
+  joined    | "Rick's \"old\"rose"
+  unquoted  | "Ricks old rose"
+}
+
+table Space  | text: Str {
+  single     | " "
+  double     | "  "
+  no_break   | "\u{a0}"
+  tab        | "\t"
+  wide       | "\u{3000}"
+  zero_width | " \u{200b} "
+}
+
+// What a keyboard or a paste can do to a name without changing how it reads.
+data Typing {
+  space: Space,
+  is_padded: Bool,
+  is_upper: Bool,
+  curls_quotes: Bool,
+  splits_accents: Bool,
+  has_soft_hyphen: Bool,
+}
+
+fn typed(meant: Meant, how: Typing) -> rows.Name {
+  var name = if how.is_padded { " {meant.text} " } else { Text(meant.text) }
+  if how.curls_quotes { name = name.replace("'", "’").replace("\"old\"", "“old”") }
+  if how.splits_accents { name = unicode.nfd(name) }
+  if how.has_soft_hyphen { name = name.replace("ro", "ro\u{ad}") }
+  if how.is_upper { name = unicode.upper(name) }
+  name.replace(" ", how.space.text)
+}
+
+test "a name is refused just when it reads the same as another, wherever it's entered" (
+  first: Typing,
+  second: Typing,
+) with scenarios {
+  play(() => {
+    admin = signed_in("admin")
+    (day, taken) = ("2027-02-20", typed(:accented, first))
+    _ = admin.send(Server.glazes.add(GlazeDetails { name: taken }))
+    _ = admin.send(Server.firings.record(firing_on(day, taken)))
+    var glaze = GlazeDetails { name: "Spare" }, firing = firing_on(day, "Spare")
+    glaze_id = admin.send(Server.glazes.add(glaze))
+    firing_id = admin.send(Server.firings.record(firing))
+    for meant in Meant.all {
+      name = typed(meant, second)
+      (new_glaze, new_firing) = (GlazeDetails { name }, firing_on(day, name))
+      statuses = [
+        admin.post_call(Server.glazes.correct(glaze_id, Edit.of(glaze, new_glaze))).status(),
+        admin.post_call(Server.firings.correct(firing_id, Edit.of(firing, new_firing))).status(),
+      ]
+      expect statuses == if meant is :accented { [400, 400] } else { [200, 200] }
+      if meant is not :accented { (glaze, firing) = (new_glaze, new_firing) }
+
+      // By now a glaze and a firing have this name, either way.
+      again = typed(meant, first)
+      expect admin.post_call(Server.glazes.add(GlazeDetails { name: again })).status() == 400
+      expect admin.post_call(Server.firings.record(firing_on(day, again))).status() == 400
+    }
+  })
+}
