@@ -38,5 +38,5 @@ Keeping the evidence honest:
 - An explanation is worked out from today's ratings, so it can change as more come in. If a pot's glaze or firing is corrected, its ratings move with it.
 - A recipe is its author's to change again once no pot wears it. A pot whose ratings have all been taken back counts as never rated.
 - A firing's day has come once it has begun anywhere on Earth, since the server doesn't know the club's time zone.
-- No two glazes have the same name, even in different capitals. Nor do two firings on one day.
+- A glaze can't be given another's name, nor a firing that of another on its day. Capitals, extra spaces, curled quotes and invisible characters don't make a name different.
 - Members are asked to rate the pots of the last 90 days. An older pot can still be rated, from its own screen or its firing's.

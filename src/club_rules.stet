@@ -1,6 +1,7 @@
 // The tests behind `State.rules`. Each says whether one change, from `before` to `after`, keeps to
 // a rule.
 import time
+import ./names
 import ./roles { Actor }
 import ./state { State }
 
@@ -33,7 +34,25 @@ pub fn has_begun(day: time.Date, now: Moment) -> Bool {
   day.start_of_day() <= now + 14h
 }
 
+// This and `glaze_names_are_free` test only new names. A unique index would test the saved ones
+// too, and keep the server from starting if two of those read the same.
+pub fn firing_names_are_free(before: State, after: State) -> Bool {
+  after.firings.all_new_values(
+    before.firings,
+    it => it.details.day_and_name(),
+    key => { after.firings.count_by(it => it.day_and_name, key) <= 1 },
+  )
+}
+
 // ## Glazes
+
+pub fn glaze_names_are_free(before: State, after: State) -> Bool {
+  after.glazes.all_new_values(
+    before.glazes,
+    it => names.key(it.details.name),
+    key => { after.glazes.count_by(it => it.name, key) <= 1 },
+  )
+}
 
 pub fn glazes_are_own(before: State, after: State, actor: Actor) -> Bool {
   after.glazes.all_changes(before.glazes, (_, old_glaze, new_glaze) => {

@@ -2,7 +2,6 @@
 import calls { Edit, Seen }
 import fields
 import time
-import unicode
 import server/backend { Tx, User }
 import ../share/scores { Score }
 import ./access
@@ -73,8 +72,8 @@ export query one(user: User, db: State, id: Text) -> FiringPage {
 export mutation record(edit db: State, edit tx: Tx, details: FiringDetails) -> Text {
   access.check_keeps_log(access.author(tx))
   check_date(details.date, tx.now)
+  check_is_not_logged(db, details)
   id = tx.new_id()
-  check_is_not_logged(db, id, details)
   db.firings.insert(id, Firing { leader_id: tx.user_id, details })
   id
 }
@@ -87,12 +86,12 @@ export mutation correct(
 ) -> FiringDetails {
   author = access.author(tx)
   access.check_keeps_log(author)
-  var firing = access.firing(db, author, id)
-  firing.details = change.over(firing.details)
-  check_date(firing.details.date, tx.now)
-  check_is_not_logged(db, id, firing.details)
-  db.firings.put(id, firing)
-  firing.details
+  saved = access.firing(db, author, id)
+  details = change.over(saved.details)
+  check_date(details.date, tx.now)
+  if details.day_and_name() != saved.details.day_and_name() { check_is_not_logged(db, details) }
+  db.firings.put(id, Firing { ..saved, details })
+  details
 }
 
 export mutation remove(edit db: State, edit tx: Tx, id: Text, seen: Seen<FiringDetails>) {
@@ -113,10 +112,8 @@ fn check_date(date: time.Date, now: Moment) {
 }
 
 // A load that two leaders both recorded would have its pots split, and pass for two firings.
-fn check_is_not_logged(db: State, id: Str, details: FiringDetails) {
-  key = (details.date, unicode.name_key(details.name))
-  (holder_id, _) = db.firings.find(it => it.day_and_name, key) else return
-  if holder_id != id {
+fn check_is_not_logged(db: State, details: FiringDetails) {
+  if db.firings.count_by(it => it.day_and_name, details.day_and_name()) > 0 {
     fail calls.invalid("That day already has a firing of that name.", field: "name")
   }
 }

@@ -6,6 +6,7 @@ import server/backend { Tx, User }
 import ../share/scores { Score }
 import ./access
 import ./account
+import ./names
 import ./plain
 import ./rows { Glaze, Swatch }
 import ./shelf { PotCard, Shelf }
@@ -81,8 +82,8 @@ export query one(user: User, db: State, id: Text) -> GlazePage {
 
 export mutation add(edit db: State, edit tx: Tx, details: GlazeDetails) -> Text {
   author = access.author(tx)
+  check_name_is_free(db, details.name)
   id = tx.new_id()
-  check_name_is_free(db, id, details.name)
   db.glazes.insert(id, Glaze { author_id: author.actor.id, details })
   id
 }
@@ -96,7 +97,10 @@ export mutation correct(
   author = access.author(tx)
   saved = access.glaze_to_change(db, author, id)
   details = change.over(saved.details)
-  check_name_is_free(db, id, details.name)
+  if names.key(details.name) != names.key(saved.details.name) {
+    check_name_is_free(db, details.name)
+  }
+
   if details.recipe != saved.details.recipe
       and not access.may_change_recipe(db, author, id, saved) {
     fail calls.forbidden("Pots already wear this recipe. Make a variation of it instead.")
@@ -116,9 +120,8 @@ export mutation remove(edit db: State, edit tx: Tx, id: Text, seen: Seen<GlazeDe
 }
 
 // A glaze that was entered twice would have its pots split between the two, and never compared.
-fn check_name_is_free(db: State, id: Str, name: Str) {
-  (holder_id, _) = db.glazes.find(it => it.name, unicode.name_key(name)) else return
-  if holder_id != id {
+fn check_name_is_free(db: State, name: Str) {
+  if db.glazes.count_by(it => it.name, names.key(name)) > 0 {
     fail calls.invalid("The club already has a glaze of that name.", field: "name")
   }
 }

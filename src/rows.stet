@@ -1,10 +1,10 @@
 // The rows that the server saves. A row's `details` are the part that a form may set, and a form
 // shows the message that follows each `where`.
 import time
-import unicode
 import server/backend_uploads { SavedFile }
 import server/store
 import ../share/scores { Stars }
+import ./names
 
 pub type UserName = Text
   where not it.is_blank() and it.char_count() <= 100, "Enter a name of up to 100 characters."
@@ -28,13 +28,15 @@ pub data FiringDetails {
   notes: Notes = "",
 }
 
+pub fn FiringDetails.day_and_name(self) -> (time.Date, Text) { (@date, names.key(@name)) }
+
 pub data Firing { leader_id: Text, details: FiringDetails }
 
 pub data FiringIndexes { day_and_name: store.Index<(time.Date, Text)> }
 
 pub FiringIndexes is store.Indexes<Text, Firing> {
   fn add_keys(edit self, _id: Text, firing: Firing) {
-    @day_and_name.add_unique((firing.details.date, unicode.name_key(firing.details.name)))
+    @day_and_name.add(firing.details.day_and_name())
   }
 }
 
@@ -64,9 +66,7 @@ pub data Glaze { author_id: Text, details: GlazeDetails }
 pub data GlazeIndexes { name: store.Index<Text> }
 
 pub GlazeIndexes is store.Indexes<Text, Glaze> {
-  fn add_keys(edit self, _id: Text, glaze: Glaze) {
-    @name.add_unique(unicode.name_key(glaze.details.name))
-  }
+  fn add_keys(edit self, _id: Text, glaze: Glaze) { @name.add(names.key(glaze.details.name)) }
 }
 
 // ## Pots

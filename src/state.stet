@@ -92,6 +92,18 @@ pub State is saved_state.Stored {
     )
     proved require kept_dates
 
+    kept_firing_names = tx.keeps_rule(
+      "a firing isn't given the day and the name of another",
+      club_rules.firing_names_are_free(before, after),
+    )
+    proved require kept_firing_names
+
+    kept_glaze_names = tx.keeps_rule(
+      "a glaze isn't given the name of another",
+      club_rules.glaze_names_are_free(before, after),
+    )
+    proved require kept_glaze_names
+
     kept_glazes = tx.keeps_rule(
       "a glaze stays in its author's name, and only they or a kiln leader can change it",
       club_rules.glazes_are_own(before, after, actor),

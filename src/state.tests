@@ -60,6 +60,11 @@ test "a firing isn't recorded before its day has come" {
   expect not is_allowed(leader, db => db.firings.put(each("spring", "new"), firing("1970-01-02")))
 }
 
+test "a glaze isn't given the name of another, nor a firing the day and the name of another" {
+  expect not is_allowed(ann, db => db.glazes.put(each("unused", "new"), glaze("ann", "copper")))
+  expect not is_allowed(leader, db => db.firings.put(each("empty", "new"), firing("1969-04-05")))
+}
+
 test "a glaze stays in its author's name, and only they or a kiln leader can change it" {
   expect is_allowed(bo, db => db.glazes.put("new", glaze("bo", "New")))
   expect not is_allowed(each(bo, leader), db => db.glazes.put("new", glaze("ann", "New")))

@@ -1,0 +1,17 @@
+// Telling whether two names that people typed are the same one.
+import unicode
+
+// Two names have the same key if they read the same. They may differ in capitals, in the spaces
+// around their words, in invisible characters, and in whether a phone has curled their quotes.
+pub fn key(name: Str) -> Text {
+  var plain = ""
+  for c in name.chars {
+    match c {
+      '‘' | '’' => plain.add("'")
+      '“' | '”' => plain.add("\"")
+      else => if not unicode.is_default_ignorable(c) { plain.push_char(c) }
+    }
+  }
+
+  unicode.name_key(unicode.words(plain).join(" "))
+}
