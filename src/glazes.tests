@@ -75,6 +75,17 @@ test "a recipe is weighed out for the batch that's asked for" with scenarios, te
   })
 }
 
+test "a batch of 250.5 grams isn't shown the weights for 1,000" with scenarios, test_tabs {
+  play(() => {
+    ann = new_member("Ann")
+    id = ann.send(Server.glazes.add(GlazeDetails { ..copper, recipe: copper_recipe }))
+    tab = ann.open_tab("/glazes/{id}")
+    tab.type("Dry batch (grams)", "250.5")
+    expect tab.texts(css(".recipe tbody tr > :nth-child(3)")) == ["", "", ""]
+    expect tab.is_visible("Enter a whole number of grams, from 1 to 100,000.")
+  })
+}
+
 test "a member adds a glaze, varies it, and removes the variation" with scenarios, test_tabs {
   play(() => {
     tab = new_member("Ann").open_tab("/glazes")
