@@ -86,6 +86,36 @@ test "a batch of 250.5 grams isn't shown the weights for 1,000" with scenarios, 
   })
 }
 
+type Entry = grams(u32) | halves(u8) | kilos(u8) | negative(u8) | cleared
+
+test "whatever has been typed, any weights that are shown add up to the batch in the field" (
+  entries: List<Entry>,
+) with scenarios, test_tabs {
+  play(() => {
+    ann = new_member("Ann")
+    id = ann.send(Server.glazes.add(GlazeDetails { ..copper, recipe: copper_recipe }))
+    tab = ann.open_tab("/glazes/{id}")
+    for entry in entries {
+      tab.type("Dry batch (grams)", match entry {
+        :grams(n) => "{n}"
+        :halves(n) => "{n}.5"
+        :kilos(n) => "{n} kg"
+        :negative(n) => "-{n}"
+        :cleared => ""
+      })
+
+      shown = tab.texts(css(".recipe tbody tr > :nth-child(3)"))
+      weights = shown.filter_map(it => it.replace(",", "").to_float())
+      if entry is :grams(batch) and 1 <= batch <= 100_000 {
+        // Each of the three is rounded to a tenth.
+        expect weights.size == 3 and (weights.sum() - F64(batch)).abs() <= 0.15
+      } else {
+        expect weights.is_empty()
+      }
+    }
+  })
+}
+
 test "a member adds a glaze, varies it, and removes the variation" with scenarios, test_tabs {
   play(() => {
     tab = new_member("Ann").open_tab("/glazes")
