@@ -1,4 +1,5 @@
-import test_tabs { css }
+import random
+import test_tabs { BrowserTab, css }
 import server/scenarios
 import ./account { signed_in }
 import ./main { play }
@@ -86,34 +87,35 @@ test "a batch of 250.5 grams isn't shown the weights for 1,000" with scenarios, 
   })
 }
 
-type Entry = grams(u32) | halves(u8) | kilos(u8) | negative(u8) | cleared
-
-test "whatever has been typed, any weights that are shown add up to the batch in the field" (
-  entries: List<Entry>,
-) with scenarios, test_tabs {
+// The table needs Chromium, which is slow to start, so this draws all of its entries in one run.
+test "whatever has been typed, any weights that are shown add up to the batch in the field"
+    with scenarios, test_tabs {
+  set_time_limit(2m)
   play(() => {
     ann = new_member("Ann")
     id = ann.send(Server.glazes.add(GlazeDetails { ..copper, recipe: copper_recipe }))
     tab = ann.open_tab("/glazes/{id}")
-    for entry in entries {
-      tab.type("Dry batch (grams)", match entry {
-        :grams(n) => "{n}"
-        :halves(n) => "{n}.5"
-        :kilos(n) => "{n} kg"
-        :negative(n) => "-{n}"
-        :cleared => ""
-      })
+    var dice = random.new(1)
+    for batch in [0, 1, 100_000, 100_001] + List.filled_by(4, _ => dice.below(100_000) + 1) {
+      for entry in ["{batch}.5", "{batch} kg", "-{batch}", ""] {
+        tab.type("Dry batch (grams)", "{batch}")
+        if 1 <= batch <= 100_000 {
+          // Each of the three is rounded to a tenth.
+          expect weights(tab).size == 3 and (weights(tab).sum() - F64(batch)).abs() <= 0.15
+        } else {
+          expect weights(tab).is_empty()
+        }
 
-      shown = tab.texts(css(".recipe tbody tr > :nth-child(3)"))
-      weights = shown.filter_map(it => it.replace(",", "").to_float())
-      if entry is :grams(batch) and 1 <= batch <= 100_000 {
-        // Each of the three is rounded to a tenth.
-        expect weights.size == 3 and (weights.sum() - F64(batch)).abs() <= 0.15
-      } else {
-        expect weights.is_empty()
+        tab.type("Dry batch (grams)", entry)
+        expect weights(tab).is_empty()
       }
     }
   })
+}
+
+fn weights(tab: BrowserTab) -> List<F64> {
+  tab.texts(css(".recipe tbody tr > :nth-child(3)"))
+    .filter_map(it => it.replace(",", "").to_float())
 }
 
 test "a member adds a glaze, varies it, and removes the variation" with scenarios, test_tabs {
