@@ -1,5 +1,5 @@
 import codec
-import test_tabs { css }
+import test_tabs { BrowserTab, css }
 import server/scenarios { anonymous }
 import ./account { joined }
 import ./gallery
@@ -9,7 +9,11 @@ import ./main { play }
 const one_pixel =
   "iVBORw0KGgoAAAANSUhEUgAAAAEAAAABCAIAAACQd1PeAAAADElEQVR4nGM4mKADAAMzAU6VcwhaAAAAAElFTkSuQmCC"
 
-fn png() -> List<u8> { codec.from_base64(one_pixel) else panic("that's base64") }
+const blue_square = "iVBORw0KGgoAAAANSUhEUgAAAAgAAAAICAIAAABLbSncAAAAEElEQVR4nGNgYPiPAw0pCQCpcD/BFMrqcwAAAABJRU5ErkJggg=="
+
+fn png(encoded: Str = one_pixel) -> List<u8> {
+  codec.from_base64(encoded) else panic("that's base64")
+}
 
 pub fn upload(bytes: List<u8> = png()) -> Photo {
   Photo { client_file_name: "pot.png", client_content_type: "image/png", bytes }
@@ -57,5 +61,38 @@ test "a potter adds a photo, which is redrawn, and then removes it" with scenari
     tab.click("Remove photo")
     tab.click("Remove it")
     expect tab.is_visible("No photo yet") and ann.get("/photos/{bowl_id}").status() == 404
+  })
+}
+
+// Chooses a file as soon as the page lets them.
+fn choose(tab: BrowserTab, name: Str) {
+  expect scenarios.becomes_true(1m, () => tab.is_enabled(css("button", text: "New photo")))
+  tab.type(css("input[type=file]"), name)
+}
+
+// Ann gives her bowl the right photo, slips, and at once chooses the right one again.
+fn keeps_the_last_choice(slip: fn(BrowserTab)) -> Bool {
+  Club { ann, bowl_id, .. } = Club()
+  tab = ann.open_tab("/pots/{bowl_id}")
+  tab.add_file("wrong.png", "image/png", png())
+  tab.add_file("right.png", "image/png", png(blue_square))
+  tab.type(css("input[type=file]"), "right.png")
+  expect scenarios.becomes_true(10s, () => tab.is_visible("Look closely at Bowl"))
+  right = ann.send(Server.gallery.one_pot(bowl_id)).card.photo_version
+
+  slip(tab)
+  choose(tab, "right.png")
+  scenarios.wait(1m)
+  ann.send(Server.gallery.one_pot(bowl_id)).card.photo_version == right
+}
+
+test "a slow upload doesn't replace the photo that was chosen after it" with scenarios, test_tabs {
+  play(() => {
+    expect keeps_the_last_choice(tab => {
+      tab.set_network(:late_request(5s))
+      choose(tab, "wrong.png")
+      scenarios.wait(200ms)
+      tab.set_network(:ok)
+    })
   })
 }
