@@ -96,3 +96,34 @@ test "a slow upload doesn't replace the photo that was chosen after it" with sce
     })
   })
 }
+
+test "a pot keeps the last photo that was chosen, whatever the network does"
+    with scenarios, test_tabs {
+  set_time_limit(2m)
+  play(() => {
+    expect keeps_the_last_choice(tab => {
+      tab.set_network(
+        each(:lost_request(1), :lost_reply(1), :repeat(5s), :late_request(45s), :offline)
+      )
+      choose(tab, "wrong.png")
+      scenarios.wait(200ms)
+      tab.set_network(:ok)
+      if each(false, true) {
+        tab.click("Pots")
+        tab.click("Bowl")
+      }
+    })
+  })
+}
+
+test "a photo that's canceled too late doesn't replace the next one" with scenarios, test_tabs {
+  play(() => {
+    expect keeps_the_last_choice(tab => {
+      tab.set_network(:late_request(5s))
+      choose(tab, "wrong.png")
+      scenarios.wait(200ms)
+      tab.set_network(:ok)
+      tab.click(css(".uploads button"))
+    })
+  })
+}
