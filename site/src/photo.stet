@@ -41,9 +41,11 @@ pub view PictureToJudge(pot: PotCard) {
 
 pub view PhotoButtons(pot: PotCard) {
   <div class="row">
+    // Uploads can overtake each other, and a pot keeps whichever photo arrives last.
     <uploads.FileButton
       accept="image/*"
       multiple={false}
+      disabled={uploads.is_sending(pot.id)}
       on.files={for file in value { attach(file, pot.id) }}
     >
       <Icon name={icons.camera}/>
