@@ -172,3 +172,21 @@ test "a potter picks an earlier firing, and a glaze from the whole list" with sc
     expect tab.texts(css(".facts dd")) == ["Sea", "Frost", "Jan 9, 2027"]
   })
 }
+
+test "a potter adds the glaze first, and comes back to the pot as they left it"
+    with scenarios, test_tabs {
+  play(() => {
+    tab = Season().bo.open_tab("/pots/new")
+    tab.type("Name", "Moon jar")
+    tab.click("Firing")
+    tab.click("Frost (Jan 9, 2027)")
+    tab.click("Add the glaze first")
+    tab.type("Name", "Tenmoku")
+    tab.click("Add the glaze")
+    tab.back()
+    expect tab.value("Name") == "Moon jar" and tab.value("Firing") == "Frost (Jan 9, 2027)"
+    tab.type("Glaze", "Tenmoku")
+    tab.click("Add the pot")
+    expect tab.texts(css(".facts dd")) == ["Tenmoku", "Frost", "Jan 9, 2027"]
+  })
+}
