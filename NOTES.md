@@ -39,4 +39,6 @@ Keeping the evidence honest:
 - A recipe is its author's to change again once no pot wears it. A pot whose ratings have all been taken back counts as never rated.
 - A firing's day has come once it has begun anywhere on Earth, since the server doesn't know the club's time zone.
 - A glaze can't be given another's name, nor a firing that of another on its day. Capitals, extra spaces, curled quotes and invisible characters don't make a name different.
+- An unsaved pot, glaze or firing stays on the device, for that account, until it's saved, canceled or discarded. That's so even after signing out.
+- A pot takes one photo at a time, and each replaces the last.
 - Members are asked to rate the pots of the last 90 days. An older pot can still be rated, from its own screen or its firing's.

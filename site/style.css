@@ -99,6 +99,8 @@ main > .alert { max-width: none }
   width: 100%;
 }
 .ingredient input { width: 100% }
+.draft button + button { margin-inline-start: .5rem }
+main > .draft { max-width: 30rem; margin: 1.5rem auto 0 }
 
 /* Scores and verdicts */
 .score {

@@ -1,4 +1,5 @@
 // What someone has put in a form is theirs until they save it or cancel.
+import calls { Seen }
 import test_tabs { BrowserTab, css }
 import server/scenarios
 import ./firings { firing_on }
@@ -108,5 +109,20 @@ test "a form for adding starts afresh once it's been saved" with scenarios, test
     expect tab.texts(css("h1")) == ["Second try"]
     tab.visit(address)
     expect entries(tab) == fresh
+  })
+}
+
+test "what was typed about a pot can still be read once the pot has gone"
+    with scenarios, test_tabs {
+  play(() => {
+    Club { kim, ann, bowl_id, bowl, .. } = Club()
+    tab = ann.open_tab("/pots/{bowl_id}/edit")
+    tab.type("Notes", "Pulled too late.")
+    kim.send(Server.pots.remove(bowl_id, Seen.of(bowl)))
+    expect scenarios.becomes_true(
+      15s,
+      () => tab.is_visible("That pot isn't on the shelf any more."),
+    )
+    expect tab.has_text(css("body"), "Pulled too late.")
   })
 }

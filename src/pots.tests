@@ -131,6 +131,7 @@ test "a recipe is fixed under an open form, and the rest can still be saved"
     tab.type("Parts 1", "70")
     tab.type("Notes", "Brush it on thick.")
     _ = bo.send(Server.pots.add(bowl))
+    if each(false, true) { tab.reload() }
     expect scenarios.becomes_true(
       15s,
       () => tab.has_text(css("form"), "Pots already wear this recipe."),
@@ -151,6 +152,7 @@ test "a pot's glaze is fixed under an open form, and the rest can still be saved
     tab.click("White")
     tab.type("Clay", "Porcelain")
     bo.send(Server.ratings.rate(bowl_id, 2))
+    if each(false, true) { tab.reload() }
     expect scenarios.becomes_true(
       15s,
       () => tab.has_text(css("form"), "This pot has been rated as Copper."),

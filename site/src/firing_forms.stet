@@ -1,4 +1,5 @@
 // Where a kiln leader records a firing, or corrects one.
+import drafts
 import editing { Draft }
 import locale
 import router
@@ -25,8 +26,17 @@ view NewFiring() at "/firings/new" in Shell {
     }
   >
     <FiringFields firing={edit @draft}/>
+    <drafts.Autosave name="firing"/>
     <footer>
-      <button type="button" on.click={router.push("/firings")}>"Cancel"</button>
+      <button
+        type="button"
+        on.click={
+          form.reset()
+          router.push("/firings")
+        }
+      >
+        "Cancel"
+      </button>
       <button class="primary">"Record the firing"</button>
     </footer>
   </form>
@@ -48,8 +58,17 @@ view EditFiring(id: Text) at "/firings/{id}/edit" in Shell {
     }
   >
     <FiringFields firing={edit @draft}/>
+    <drafts.Autosave name="firing"/>
     <footer>
-      <button type="button" on.click={router.return_to("/firings/{id}")}>"Cancel"</button>
+      <button
+        type="button"
+        on.click={
+          form.reset()
+          router.return_to("/firings/{id}")
+        }
+      >
+        "Cancel"
+      </button>
       <button class="primary">"Save"</button>
     </footer>
   </form>

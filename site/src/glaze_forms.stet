@@ -1,4 +1,5 @@
 // Where a member adds a glaze, varies one, or corrects their own.
+import drafts
 import editing { Draft }
 import icons { Icon }
 import router
@@ -42,8 +43,17 @@ view NewGlazeForm(original: GlazeDetails?) {
     }
   >
     <GlazeFields glaze={edit @draft}/>
+    <drafts.Autosave name="glaze"/>
     <footer>
-      <button type="button" on.click={router.push("/glazes")}>"Cancel"</button>
+      <button
+        type="button"
+        on.click={
+          form.reset()
+          router.push("/glazes")
+        }
+      >
+        "Cancel"
+      </button>
       <button class="primary">"Add the glaze"</button>
     </footer>
   </form>
@@ -53,10 +63,10 @@ view EditGlaze(id: Text) at "/glazes/{id}/edit" in Shell {
   live glaze = await Server.glazes.one(id)
   var draft = Draft.of(@glaze.details)
 
-  // Someone's new pot can fix the recipe while this is open. What was typed in it can't be saved
-  // then, and mustn't stop the rest.
+  // Someone's new pot can fix the recipe while this is open, or before its draft comes back. What
+  // was typed in it can't be saved then, and mustn't stop the rest.
   task restore_recipe {
-    restart on @glaze.is_recipe_fixed
+    restart on (@glaze.is_recipe_fixed, @draft.recipe.value())
 
     if @glaze.is_recipe_fixed { @draft.recipe.set(@glaze.details.recipe) }
   }
@@ -73,8 +83,17 @@ view EditGlaze(id: Text) at "/glazes/{id}/edit" in Shell {
     }
   >
     <GlazeFields glaze={edit @draft} is_recipe_fixed={@glaze.is_recipe_fixed}/>
+    <drafts.Autosave name="glaze"/>
     <footer>
-      <button type="button" on.click={router.return_to("/glazes/{id}")}>"Cancel"</button>
+      <button
+        type="button"
+        on.click={
+          form.reset()
+          router.return_to("/glazes/{id}")
+        }
+      >
+        "Cancel"
+      </button>
       <button class="primary">"Save"</button>
     </footer>
   </form>

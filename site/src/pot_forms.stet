@@ -1,4 +1,5 @@
 // Where a potter adds a pot, or corrects one.
+import drafts
 import editing { Draft }
 import locale
 import router
@@ -37,8 +38,17 @@ view NewPot(firing: Text? = none) at "/pots/new" in Shell {
     }
   >
     <PotFields pot={edit @draft} log={@log} book={@book}/>
+    <drafts.Autosave name="pot"/>
     <footer>
-      <button type="button" on.click={router.push("/pots")}>"Cancel"</button>
+      <button
+        type="button"
+        on.click={
+          form.reset()
+          router.push("/pots")
+        }
+      >
+        "Cancel"
+      </button>
       <button class="primary">"Add the pot"</button>
     </footer>
   </form>
@@ -51,10 +61,10 @@ view EditPot(id: Text) at "/pots/{id}/edit" in Shell {
   var draft = Draft.of(@found.details)
   live fixed_glaze = if @found.is_glaze_fixed { some(@found.card.glaze) } else { none }
 
-  // Someone's rating can fix the glaze while this is open. Another that was picked can't be saved
-  // then, and mustn't stop the rest.
+  // Someone's rating can fix the glaze while this is open, or before its draft comes back. Another
+  // that was picked can't be saved then, and mustn't stop the rest.
   task restore_glaze {
-    restart on @found.is_glaze_fixed
+    restart on (@found.is_glaze_fixed, @draft.glaze_id.value())
 
     if @found.is_glaze_fixed { @draft.glaze_id.set(@found.details.glaze_id) }
   }
@@ -71,8 +81,17 @@ view EditPot(id: Text) at "/pots/{id}/edit" in Shell {
     }
   >
     <PotFields pot={edit @draft} log={@log} book={@book} fixed_glaze={@fixed_glaze}/>
+    <drafts.Autosave name="pot"/>
     <footer>
-      <button type="button" on.click={router.return_to("/pots/{id}")}>"Cancel"</button>
+      <button
+        type="button"
+        on.click={
+          form.reset()
+          router.return_to("/pots/{id}")
+        }
+      >
+        "Cancel"
+      </button>
       <button class="primary">"Save"</button>
     </footer>
   </form>

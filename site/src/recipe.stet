@@ -17,8 +17,10 @@ fn weigh_out(recipe: [Ingredient], batch: BatchGrams?) -> List<Weighing> {
     id: line.id,
     material: line.material,
     parts: "{F64(line.parts.units) / 100.0}",
-    grams: batch.map(grams => Tenths.from_ratio(grams * line.parts.units, total, :half_up)
-      else panic("every line has some parts")),
+    grams: batch.map(
+      grams => Tenths.from_ratio(grams * line.parts.units, total, :half_up)
+        else panic("every line has some parts")
+    ),
   })
 }
 
