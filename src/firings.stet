@@ -37,6 +37,13 @@ export query list(user: User, db: State) -> List<ListedFiring> {
     every line in result { line.is_true_to(db) }
   }
 
+  claim succeeds == (user.role >= 1)
+  claim if succeeds {
+    every (id, _) in db.firings.entries() {
+      any line in result { line.id == id }
+    }
+  }
+
   member = access.member(user)
   tallies = Shelf(db, member).tallies(pot => pot.firing_id)
   listed = access.firings(db, member).map((id, firing) => ListedFiring {
@@ -50,6 +57,10 @@ export query list(user: User, db: State) -> List<ListedFiring> {
   })
 
   prove every line in listed { line.is_true_to(db) }
+  prove every (id, _) in db.firings.entries() {
+    any line in listed { line.id == id }
+  }
+
   listed.sorted_by(firing => firing.date).reversed()
 }
 

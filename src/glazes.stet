@@ -35,6 +35,13 @@ export query list(user: User, db: State) -> List<ListedGlaze> {
     every line in result { line.is_true_to(db) }
   }
 
+  claim succeeds == (user.role >= 1)
+  claim if succeeds {
+    every (id, _) in db.glazes.entries() {
+      any line in result { line.id == id }
+    }
+  }
+
   member = access.member(user)
   tallies = Shelf(db, member).tallies(pot => pot.glaze_id)
   listed = access.glazes(db, member).map((id, glaze) => ListedGlaze {
@@ -47,6 +54,10 @@ export query list(user: User, db: State) -> List<ListedGlaze> {
   })
 
   prove every line in listed { line.is_true_to(db) }
+  prove every (id, _) in db.glazes.entries() {
+    any line in listed { line.id == id }
+  }
+
   by_name(listed)
 }
 

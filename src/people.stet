@@ -95,6 +95,9 @@ pub fn give_role(staff: Staff, edit tx: Tx, id: Str, role: Role) {
   // Only an admin, whose rank is 5, makes someone anything but a member.
   proved require role is :member or staff.role >= 5
 
+  // The store would let a kiln leader give their own rank, so this is about the one that's saved.
+  claim before members.set_role(_, _, rank, _, _) { rank == 1 or staff.role >= 5 }
+
   members.set_role(edit tx, id, role.rank(), members.as_staff(staff), database)
 }
 
