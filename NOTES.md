@@ -1,11 +1,20 @@
 # Notes
 
 ## Open questions about the spec
+These four let someone do harm today, so please decide them before a release:
+- **Should moving a rated pot to another firing need a kiln leader?** Its potter can do that alone, and it changes other pots' explanations. In src/season.tests, moving the Rust bowl from Gale to Frost takes away the Rust cup's. A potter can't remove a failure, but can hide it this way. The cost of a lock is that an honest slip needs a leader too.
+- **Should a glaze's name, and a rated pot's photo, be fixed too?** An author can rename a glaze that has scored badly, and add a new one under its old name with a clean record. They can fill in an empty recipe after its pots are rated, and a potter can replace the photo that a pot was rated by. The alternative is to ask a kiln leader for each.
+- **Should a disabled account's ratings still count?** They do, which suits a member who has left. But if a potter's second account is found out, its stars can only go by removing each pot. A kiln leader can also invite a second account of their own. Only an account is kept from rating its own pots, and not a person.
+- **Should a pot's stars be hidden until it has several?** Everyone sees how many gave each number. So if all who can rate a pot have done so and agree, or there's only one besides you, you know what they gave.
+
+The rest:
 - **What is "poorly rated"?** We chose one to five stars, and a score under 3.0. A comparison group is poor by the same line. One rating is enough to make a pot "rated".
 - **What about a pot with the same glaze in the same firing?** It isn't "another glaze" or "another firing", so it's in neither group.
 - **Do a group's two pots have to differ from each other?** The spec only asks for two rated pots, so two from a single other firing, or with a single other glaze, are enough. The page says when that's all there is.
-- **May a potter correct the glaze of a pot that's been rated?** We chose no: they ask a kiln leader. They once could, and so could move the pot away, rewrite its recipe and move it back. Fixing that recipe for good wouldn't be enough, since they could move the pot to a new glaze and give that the old one's name. They can still correct a rated pot's firing, which also moves evidence. Should that need a leader too?
+- **May a potter correct the glaze of a pot that's been rated?** We chose no: they ask a kiln leader. They once could, and so could move the pot away, rewrite its recipe and move it back. Fixing that recipe for good wouldn't be enough, since they could move the pot to a new glaze and give that the old one's name.
 - **Who is a member?** Anyone can sign up, but waits for a kiln leader to let them in. Otherwise a potter could rate their own pots from a second account. They still can if a leader lets that account in.
+- **Is there an earliest day for a firing?** We set none. So a year that's typed as 27 is saved as the year 27, and nobody is asked to rate that firing's pots until it's corrected.
+- **Is there a limit to what one member may add?** We set none, and a photo can be 3 MB. Listing the pots slows with the square of the poor ones that share a glaze: half a second for 3,000, and five seconds for 10,000.
 
 ## Rules that must always hold
 Who may see and do what:
@@ -32,13 +41,14 @@ Keeping the evidence honest:
 - Once a pot wears a glaze, only a kiln leader can correct its recipe. A recipe that was left empty can still be filled in.
 - Once a pot has been rated, only a kiln leader can change its glaze. So while it stays rated, its written recipe only changes by a kiln leader's hand.
 - A firing isn't recorded before its day has come.
+- A glaze can't be given another's name, nor a firing that of another on its day.
 
 ## Other rules that a user would notice
 - A pot's score is the average of its stars. A group's is the average of its pots' scores, so a much-rated pot counts no more than another. Both are rounded to one decimal, halves up, and are judged as they're shown.
 - An explanation is worked out from today's ratings, so it can change as more come in. If a pot's glaze or firing is corrected, its ratings move with it.
 - A recipe is its author's to change again once no pot wears it. A pot whose ratings have all been taken back counts as never rated.
 - A firing's day has come once it has begun anywhere on Earth, since the server doesn't know the club's time zone.
-- A glaze can't be given another's name, nor a firing that of another on its day. Capitals, extra spaces, curled quotes and invisible characters don't make a name different.
+- Capitals, extra spaces, curled quotes and invisible characters don't make a name different.
 - An unsaved pot, glaze or firing stays on the device, for that account, until it's saved, canceled or discarded. That's so even after signing out.
 - A pot takes one photo at a time, and each replaces the last.
 - Members are asked to rate the pots of the last 90 days. An older pot can still be rated, from its own screen or its firing's.
