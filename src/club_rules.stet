@@ -40,7 +40,7 @@ pub fn firing_names_are_free(before: State, after: State) -> Bool {
   after.firings.all_new_values(
     before.firings,
     it => it.details.day_and_name(),
-    key => { after.firings.count_by(it => it.day_and_name, key) <= 1 },
+    key => after.firings.count_by(it => it.day_and_name, key) <= 1,
   )
 }
 
@@ -50,7 +50,7 @@ pub fn glaze_names_are_free(before: State, after: State) -> Bool {
   after.glazes.all_new_values(
     before.glazes,
     it => names.key(it.details.name),
-    key => { after.glazes.count_by(it => it.name, key) <= 1 },
+    key => after.glazes.count_by(it => it.name, key) <= 1,
   )
 }
 
