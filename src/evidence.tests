@@ -1,12 +1,10 @@
 // A rated pot is evidence about other people's, so it stays as it was rated.
 import calls { Edit }
-import test_tabs { BrowserTab, css }
 import server/scenarios
 import server/scenarios { becomes_true, TestClient }
 import ./gallery
 import ./main { play }
 import ./pots { PotDetails }
-import ./ratings
 import ./season { Season }
 
 // ## Its firing

@@ -139,6 +139,7 @@ pub State is saved_state.Stored {
       proved require if before.has_only_fair_ratings() { after.has_only_fair_ratings() }
       proved require if before.has_no_stray_pots() { after.has_no_stray_pots() }
       proved require actor.is_leader() or keeps_rated_recipes(before, after)
+      proved require actor.is_leader() or keeps_rated_evidence(before, after)
     }
   }
 
@@ -213,5 +214,34 @@ pub proof fn no_series_of_changes_swaps_a_recipe(
 
   if last > 0 {
     no_series_of_changes_swaps_a_recipe(history, pot_id, recipe, last - 1)
+  }
+}
+
+// The pot is in both, and the second says of it what the first did.
+spec fn has_same_evidence(first: State, second: State, pot_id: Str) -> Bool {
+  first.pots.row(pot_id) is some(was)
+    and second.pots.row(pot_id) is some(now)
+    and now.details.firing_id == was.details.firing_id
+    and now.details.glaze_id == was.details.glaze_id
+}
+
+spec fn keeps_rated_evidence(before: State, after: State) -> Bool {
+  every id: Text {
+    if before.has_rating_of(id) and before.pots.row(id) is not none {
+      has_same_evidence(before, after, id)
+    }
+  }
+}
+
+// The same for the rest of what a pot was rated as.
+pub proof fn no_series_of_changes_alters_evidence(history: [State], pot_id: Text, last: Int) {
+  require every i in 1..history.size { keeps_rated_evidence(history[i - 1], history[i]) }
+  require every db in history { db.has_rating_of(pot_id) }
+  require 0 <= last < history.size, history[0].pots.row(pot_id) is not none
+
+  claim has_same_evidence(history[0], history[last], pot_id)
+
+  if last > 0 {
+    no_series_of_changes_alters_evidence(history, pot_id, last - 1)
   }
 }
