@@ -85,8 +85,9 @@ pub fn may_remove_pot(db: State, member: Member, id: Str, saved: Pot) -> Bool {
   member.actor.is_leader() or (member.made(saved) and not db.is_rated(id))
 }
 
-// Otherwise a potter could move a rated pot off its glaze, rewrite the recipe, and move it back.
-pub fn may_change_glaze(db: State, member: Member, pot_id: Str) -> Bool {
+// Whether they may change its firing or its glaze. Otherwise a potter could hide a failure in
+// another firing, or move it off its glaze, rewrite the recipe, and move it back.
+pub fn may_change_evidence(db: State, member: Member, pot_id: Str) -> Bool {
   member.actor.is_leader() or not db.is_rated(pot_id)
 }
 

@@ -1,10 +1,12 @@
 // A rated pot is evidence about other people's, so it stays as it was rated.
 import calls { Edit }
+import test_tabs { BrowserTab, css }
 import server/scenarios
 import server/scenarios { becomes_true, TestClient }
 import ./gallery
 import ./main { play }
 import ./pots { PotDetails }
+import ./ratings
 import ./season { Season }
 
 // ## Its firing
@@ -46,5 +48,65 @@ test "a kiln leader moves a rated pot, and its ratings go with it" with scenario
     bowl = look_at(club, "Rust bowl").card
     expect bowl.firing == "Frost" and bowl.score == 10 and bowl.verdict is some(:too_few)
     expect look_at(club, "Rust cup").card.verdict is some(:too_few)
+  })
+}
+
+// Ann opens the Amber dish's form, picks Thaw and types a note.
+fn begin_moving_dish(club: Season) -> BrowserTab {
+  tab = club.ann.open_tab("/pots/{club.id("Amber dish")}/edit")
+  tab.type("Firing", "Thaw")
+  tab.click("Thaw (Feb 20, 2027)")
+  tab.type("Notes", "Pulled early.")
+  tab
+}
+
+const fixed_in_frost = "This pot has been rated as Amber. That glaze and its firing, Frost (Jan 9, 2027), are now fixed. If either is wrong, ask a kiln leader to correct it."
+
+test "a pot's firing is fixed under an open form, until the rating is taken back"
+    with scenarios, test_tabs {
+  set_time_limit(2m)
+  play(() => {
+    club = Season()
+    (tab, dish) = (begin_moving_dish(club), club.id("Amber dish"))
+    is_away = each(false, true)
+    if is_away { tab.click("Pots") }
+    club.bo.send(Server.ratings.rate(dish, 4))
+    if is_away { tab.visit("/pots/{dish}/edit") }
+    expect becomes_true(15s, () => tab.is_visible(fixed_in_frost))
+    scenarios.wait(1s)
+    tab.click("Save")
+    expect tab.texts(css(".facts dd")) == ["Amber", "Frost", "Jan 9, 2027"]
+    expect tab.texts(css(".notes")) == ["Pulled early."]
+
+    tab.click("Edit")
+    club.bo.send(Server.ratings.take_back(dish))
+    expect becomes_true(15s, () => not tab.is_visible(fixed_in_frost))
+    scenarios.wait(1s)
+    tab.type("Firing", "Thaw")
+    tab.click("Thaw (Feb 20, 2027)")
+    tab.click("Save")
+    expect tab.texts(css(".facts dd")) == ["Amber", "Thaw", "Feb 20, 2027"]
+  })
+}
+
+test "a move that a rating overtakes is refused, and the rest can then be saved"
+    with scenarios, test_tabs {
+  play(() => {
+    club = Season()
+    tab = begin_moving_dish(club)
+    tab.set_network(:late_request(2s))
+    tab.click("Save")
+    club.bo.send(Server.ratings.rate(club.id("Amber dish"), 4))
+    expect becomes_true(
+      15s,
+      () => tab.has_text(css("form"), "only a kiln leader can change its firing"),
+    )
+    expect look_at(club, "Amber dish").details.notes == ""
+
+    tab.set_network(:ok)
+    scenarios.wait(1s)
+    tab.click("Save")
+    expect tab.texts(css(".facts dd")) == ["Amber", "Frost", "Jan 9, 2027"]
+    expect tab.texts(css(".notes")) == ["Pulled early."]
   })
 }

@@ -40,7 +40,7 @@ pub data PotPage {
   evidence: Evidence?,
   may_edit: Bool,
   may_remove: Bool,
-  is_glaze_fixed: Bool,
+  is_evidence_fixed: Bool,  // its firing and its glaze
 }
 
 export query one_pot(user: User, db: State, id: Text) -> PotPage {
@@ -65,7 +65,7 @@ export query one_pot(user: User, db: State, id: Text) -> PotPage {
     evidence: evidence_about(pots, id, pot),
     may_edit: member.may_change(pot.potter_id),
     may_remove: access.may_remove_pot(db, member, id, pot),
-    is_glaze_fixed: not access.may_change_glaze(db, member, id),
+    is_evidence_fixed: not access.may_change_evidence(db, member, id),
   }
 }
 

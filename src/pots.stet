@@ -25,8 +25,14 @@ export mutation correct(
   saved = access.pot_to_change(db, author, id)
   details = change.over(saved.details)
   check_sources(db, details)
-  if details.glaze_id != saved.details.glaze_id and not access.may_change_glaze(db, author, id) {
-    fail calls.forbidden("This pot has been rated, so only a kiln leader can change its glaze.")
+  if not access.may_change_evidence(db, author, id) {
+    if details.glaze_id != saved.details.glaze_id {
+      fail calls.forbidden("This pot has been rated, so only a kiln leader can change its glaze.")
+    }
+
+    if details.firing_id != saved.details.firing_id {
+      fail calls.forbidden("This pot has been rated, so only a kiln leader can change its firing.")
+    }
   }
 
   db.pots.put(id, Pot { ..saved, details })

@@ -83,7 +83,7 @@ test "a potter corrects a pot's glaze until it's rated, and a kiln leader after 
     moved = in_new_glaze(ann, bowl)
     expect ann.send(Server.pots.correct(bowl_id, Edit.of(bowl, moved))) == moved
     bo.send(Server.ratings.rate(bowl_id, 2))
-    expect not kim.send(Server.gallery.one_pot(bowl_id)).is_glaze_fixed
+    expect not kim.send(Server.gallery.one_pot(bowl_id)).is_evidence_fixed
     expect kim.send(Server.pots.correct(bowl_id, Edit.of(moved, bowl))) == bowl
     expect ann.send(Server.ratings.of_pot(bowl_id)).stars == [2]
   })

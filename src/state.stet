@@ -128,6 +128,12 @@ pub State is saved_state.Stored {
     )
     proved require kept_rated_glazes
 
+    kept_rated_firings = tx.keeps_rule(
+      "while a pot is rated, only a kiln leader can change its firing",
+      club_rules.rated_pots_keep_firings(before, after, actor),
+    )
+    proved require kept_rated_firings
+
     kept_ratings = tx.keeps_rule(
       "only its rater can change a rating, unless a kiln leader removes the pot",
       club_rules.ratings_are_own(before, after, actor),

@@ -8,8 +8,8 @@ const bo = Actor { id: "bo", rank: Role.member.rank() }
 const newcomer = Actor { id: "nia", rank: Role.newcomer.rank() }
 const leader = Actor { id: "kim", rank: Role.leader.rank() }
 
-// Ann's bowl wears her copper glaze, was in the spring firing, and has been rated by Bo. The other
-// glaze and the other firing have no pots.
+// Ann's bowl wears her copper glaze, was in the spring firing, and has been rated by Bo. Her cup is
+// the same, but unrated. The other glaze and the other firing have no pots.
 fn sample_state() -> State {
   var db = State {}
   db.firings.insert("spring", firing("1969-04-05"))
@@ -17,6 +17,7 @@ fn sample_state() -> State {
   db.glazes.insert("copper", glaze("ann", "Copper"))
   db.glazes.insert("unused", glaze("ann", "Unused"))
   db.pots.insert("bowl", pot("ann"))
+  db.pots.insert("cup", pot("ann"))
   rate(edit db, "bowl", "bo", 2)
   db
 }
@@ -87,8 +88,8 @@ test "a pot stays in its potter's name, and only they or a kiln leader can chang
   expect not is_allowed(each(bo, leader), db => db.pots.put("new", pot("ann")))
   expect not is_allowed(newcomer, db => db.pots.put("new", pot("nia")))
 
-  expect is_allowed(each(ann, leader), db => db.pots.put("bowl", pot("ann", "empty")))
-  expect not is_allowed(bo, db => db.pots.put("bowl", pot("ann", "empty")))
+  expect is_allowed(each(ann, leader), db => db.pots.put("cup", pot("ann", "empty")))
+  expect not is_allowed(bo, db => db.pots.put("cup", pot("ann", "empty")))
   expect not is_allowed(leader, db => db.pots.put("bowl", pot("kim")))
 }
 
@@ -96,6 +97,11 @@ test "once a pot has been rated, only a kiln leader can change its glaze" {
   actor = each(ann, leader)
   expect is_allowed(actor, db => db.pots.put("bowl", pot("ann", glaze_id: "unused")))
     == (actor == leader)
+}
+
+test "while a pot is rated, only a kiln leader can change its firing" {
+  actor = each(ann, leader)
+  expect is_allowed(actor, db => db.pots.put("bowl", pot("ann", "empty"))) == (actor == leader)
 }
 
 test "every pot has a firing and a glaze" {

@@ -10,6 +10,7 @@ import ../../src/gallery
 import ../../src/glazes { ListedGlaze }
 import ../../src/pots { PotDetails }
 import ../../src/rows { Shape }
+import ../../src/shelf { PotCard }
 import ./drawing { PotDrawing }
 import ./layout { Field, Shell }
 
@@ -59,14 +60,17 @@ view EditPot(id: Text) at "/pots/{id}/edit" in Shell {
   live log = await Server.firings.list()
   live book = await Server.glazes.list()
   var draft = Draft.of(@found.details)
-  live fixed_glaze = if @found.is_glaze_fixed { some(@found.card.glaze) } else { none }
+  live fixed = if @found.is_evidence_fixed { some(@found.card) } else { none }
 
-  // Someone's rating can fix the glaze while this is open, or before its draft comes back. Another
-  // that was picked can't be saved then, and mustn't stop the rest.
-  task restore_glaze {
-    restart on (@found.is_glaze_fixed, @draft.glaze_id.value())
+  // Someone's rating can fix the firing and the glaze while this is open, or before its draft comes
+  // back. Others that were picked can't be saved then, and mustn't stop the rest.
+  task restore_sources {
+    restart on (@found.is_evidence_fixed, @draft.firing_id, @draft.glaze_id)
 
-    if @found.is_glaze_fixed { @draft.glaze_id.set(@found.details.glaze_id) }
+    if @found.is_evidence_fixed {
+      @draft.firing_id.set(@found.details.firing_id)
+      @draft.glaze_id.set(@found.details.glaze_id)
+    }
   }
 
   <title>"Edit a pot"</title>
@@ -80,7 +84,7 @@ view EditPot(id: Text) at "/pots/{id}/edit" in Shell {
       router.return_to("/pots/{id}")
     }
   >
-    <PotFields pot={edit @draft} log={@log} book={@book} fixed_glaze={@fixed_glaze}/>
+    <PotFields pot={edit @draft} log={@log} book={@book} fixed={@fixed}/>
     <drafts.Autosave name="pot"/>
     <footer>
       <button
@@ -101,7 +105,7 @@ view PotFields(
   edit pot: Draft<PotDetails>,
   log: List<ListedFiring>,
   book: List<ListedGlaze>,
-  fixed_glaze: Text? = none,
+  fixed: PotCard? = none,
 ) {
   live firing_options =
     log.map(it => Option { value: it.id, label: "{it.name} ({locale.date(it.date)})" })
@@ -109,19 +113,18 @@ view PotFields(
   live swatch = book.first_where(it => @pot.glaze_id.value() == it.id)?.swatch else :white
 
   <Field label="Name" placeholder="Pinched tea bowl" value={edit @pot.name} required/>
-  <div class="fields">
-    <Picker label="Firing" options={@firing_options} id={edit @pot.firing_id}/>
-    if fixed_glaze is none {
+  if fixed is some(rated) {
+    <p class="alert">
+      "This pot has been rated as {rated.glaze}. That glaze and its firing, {rated.firing} ({locale.date(rated.date)}), are now fixed. If either is wrong, ask a kiln leader to correct it."
+    </p>
+  } else {
+    <div class="fields">
+      <Picker label="Firing" options={@firing_options} id={edit @pot.firing_id}/>
       <div>
         <Picker label="Glaze" options={@glaze_options} id={edit @pot.glaze_id}/>
         <small>"Not in the list? " <a href="/glazes/new">"Add the glaze first"</a></small>
       </div>
-    }
-  </div>
-  if fixed_glaze is some(glaze) {
-    <p class="alert">
-      "This pot has been rated as {glaze}. If that's the wrong glaze, ask a kiln leader to correct it."
-    </p>
+    </div>
   }
   <fieldset>
     <legend>"Shape"</legend>
