@@ -4,9 +4,11 @@ import test_tabs { BrowserTab, css }
 import server/scenarios
 import server/scenarios { becomes_true, TestClient }
 import ./gallery
+import ./glazes { GlazeDetails }
 import ./main { play }
 import ./pots { PotDetails }
 import ./ratings
+import ./rows
 import ./season { Season }
 
 // ## Its firing
@@ -108,5 +110,41 @@ test "a move that a rating overtakes is refused, and the rest can then be saved"
     tab.click("Save")
     expect tab.texts(css(".facts dd")) == ["Amber", "Frost", "Jan 9, 2027"]
     expect tab.texts(css(".notes")) == ["Pulled early."]
+  })
+}
+
+// ## Its glaze's name
+
+fn rename(club: Season, who: TestClient, glaze: Str, name: rows.Name) {
+  saved = who.send(Server.glazes.one(club.id(glaze))).details
+  _ = who.send(
+    Server.glazes.correct(club.id(glaze), Edit.of(saved, GlazeDetails { ..saved, name }))
+  )
+}
+
+const name_refusal = "A rated pot wears this glaze, so only a kiln leader can rename it."
+
+test "an author can't give a bad glaze a clean record" with scenarios {
+  play(() => {
+    club = Season()
+    expect rename(club, club.ann, "Rust", "Old test") fails e and e.message == name_refusal
+    expect club.ann.send(Server.glazes.add(GlazeDetails { name: "Rust" })) fails e
+      and e.message == "The club already has a glaze of that name."
+
+    rename(club, club.ann, "Rust", "RUST")
+    expect look_at(club, "Rust cup").card.glaze == "RUST"
+    rename(club, club.kim, "Rust", "Old test")
+    expect look_at(club, "Rust cup").card.glaze == "Old test"
+  })
+}
+
+test "a glaze is its author's to rename once its last rating is taken back" with scenarios {
+  play(() => {
+    club = Season()
+    expect rename(club, club.ann, "Amber", "Honey") fails e and e.message == name_refusal
+    club.kim.send(Server.ratings.take_back(club.id("Amber cup")))
+    rename(club, club.ann, "Amber", "Honey")
+    pots = club.bo.send(Server.glazes.one(club.id("Amber"))).pots
+    expect pots.map(pot => pot.glaze) == ["Honey", "Honey", "Honey"]
   })
 }
