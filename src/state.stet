@@ -5,6 +5,7 @@ import server/private_rows { Private }
 import server/saved_state
 import server/store
 import ./club_rules
+import ./names
 import ./roles { Actor, Role }
 import ./rows {
   Firing, FiringIndexes, Glaze, GlazeIndexes, Ingredient, Pot, PotIndexes, Rating, UserName,
@@ -223,31 +224,53 @@ pub proof fn no_series_of_changes_swaps_a_recipe(
   }
 }
 
-// The pot is in both, and the second says of it what the first did.
-spec fn has_same_evidence(first: State, second: State, pot_id: Str) -> Bool {
-  first.pots.row(pot_id) is some(was)
-    and second.pots.row(pot_id) is some(now)
-    and now.details.firing_id == was.details.firing_id
-    and now.details.glaze_id == was.details.glaze_id
+// What members know a pot by.
+data Evidence { firing_id: Text, glaze_id: Text, glaze_name: Text }
+
+spec fn State.evidence(self, pot_id: Str) -> Evidence? {
+  pot = try @pots.row(pot_id)
+  glaze = try @glazes.row(pot.details.glaze_id)
+  Evidence {
+    firing_id: pot.details.firing_id,
+    glaze_id: pot.details.glaze_id,
+    glaze_name: glaze.details.name,
+  }
+}
+
+// A respelling that reads the same is no change.
+spec fn Evidence.is_kept_by(self, later: Evidence) -> Bool {
+  later.firing_id == @firing_id
+    and later.glaze_id == @glaze_id
+    and (later.glaze_name == @glaze_name or names.key(later.glaze_name) == names.key(@glaze_name))
 }
 
 spec fn keeps_rated_evidence(before: State, after: State) -> Bool {
-  every id: Text {
-    if before.has_rating_of(id) and before.pots.row(id) is not none {
-      has_same_evidence(before, after, id)
+  every key: (Text, Text) {
+    if before.ratings.row(key) is not none and before.evidence(key.0) is some(was) {
+      after.evidence(key.0) is some(now) and was.is_kept_by(now)
     }
   }
 }
 
 // The same for the rest of what a pot was rated as.
-pub proof fn no_series_of_changes_alters_evidence(history: [State], pot_id: Text, last: Int) {
+pub proof fn no_series_of_changes_alters_evidence(
+  history: [State],
+  pot_id: Text,
+  first: Evidence,
+  last: Int,
+) {
   require every i in 1..history.size { keeps_rated_evidence(history[i - 1], history[i]) }
   require every db in history { db.has_rating_of(pot_id) }
-  require 0 <= last < history.size, history[0].pots.row(pot_id) is not none
+  require 0 <= last < history.size, history[0].evidence(pot_id) == first
 
-  claim has_same_evidence(history[0], history[last], pot_id)
+  // The index of names has worked out each of these keys, but a proof can't tell that.
+  require every db in history {
+    if db.evidence(pot_id) is some(it) { names.key(it.glaze_name) returns _ }
+  }
+
+  claim history[last].evidence(pot_id) is some(now) and first.is_kept_by(now)
 
   if last > 0 {
-    no_series_of_changes_alters_evidence(history, pot_id, last - 1)
+    no_series_of_changes_alters_evidence(history, pot_id, first, last - 1)
   }
 }
