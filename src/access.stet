@@ -63,6 +63,11 @@ pub fn may_change_recipe(db: State, member: Member, id: Str, saved: Glaze) -> Bo
   member.actor.is_leader() or saved.details.recipe.is_empty() or not db.glaze_has_pots(id)
 }
 
+// Otherwise an author could set a bad glaze aside, and start afresh under its name.
+pub fn may_rename_glaze(db: State, member: Member, id: Str) -> Bool {
+  member.actor.is_leader() or not db.glaze_has_rated_pots(id)
+}
+
 // ## Pots
 
 pub fn pots(db: State, _: Member) -> List<(Text, Pot)> { db.pots.all().to_list() }

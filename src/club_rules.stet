@@ -1,7 +1,7 @@
 // The tests behind `State.rules`. Each says whether one change, from `before` to `after`, keeps to
 // a rule.
 import time
-import ./names
+import ../share/names
 import ./roles { Actor }
 import ./state { State }
 
@@ -65,6 +65,15 @@ pub fn fired_recipes_stay(before: State, after: State, actor: Actor) -> Bool {
     (some(was), some(now)) = (old_glaze, new_glaze) else return true
     is_settled = after.glaze_has_pots(id) and not was.details.recipe.is_empty()
     now.details.recipe == was.details.recipe or not is_settled or actor.is_leader()
+  })
+}
+
+pub fn rated_glazes_keep_names(before: State, after: State, actor: Actor) -> Bool {
+  after.glazes.all_changes(before.glazes, (id, old_glaze, new_glaze) => {
+    (some(was), some(now)) = (old_glaze, new_glaze) else return true
+    names.key(now.details.name) == names.key(was.details.name)
+      or not after.glaze_has_rated_pots(id)
+      or actor.is_leader()
   })
 }
 

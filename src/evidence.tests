@@ -148,3 +148,52 @@ test "a glaze is its author's to rename once its last rating is taken back" with
     expect pots.map(pot => pot.glaze) == ["Honey", "Honey", "Honey"]
   })
 }
+
+const fixed_name = "A rated pot wears this glaze, so its name is fixed, apart from capitals and spacing. If it's wrong, ask a kiln leader to correct it."
+
+test "an author is told that a name is fixed, and can still respell it and change the rest"
+    with scenarios, test_tabs {
+  play(() => {
+    club = Season()
+    address = "/glazes/{club.id("Rust")}/edit"
+    expect not club.kim.open_tab(address).is_visible(fixed_name)
+    tab = club.ann.open_tab(address)
+    expect tab.is_visible(fixed_name)
+    tab.type("Name", "Old test")
+    tab.click("amber")
+    tab.type("Notes", "Too runny.")
+    tab.click("Save")
+    expect tab.is_visible(name_refusal)
+    expect club.bo.send(Server.glazes.one(club.id("Rust"))).details
+      == GlazeDetails { name: "Rust", swatch: :red }
+
+    tab.type("Name", "RUST")
+    if each(false, true) { tab.reload() }
+    tab.click("Save")
+    expect club.bo.send(Server.glazes.one(club.id("Rust"))).details
+      == GlazeDetails { name: "RUST", swatch: :amber, notes: "Too runny." }
+  })
+}
+
+test "a glaze's name is fixed under an open form, and the rest can still be saved"
+    with scenarios, test_tabs {
+  set_time_limit(2m)
+  play(() => {
+    club = Season()
+    (amber, cup) = (club.id("Amber"), club.id("Amber cup"))
+    club.kim.send(Server.ratings.take_back(cup))
+    tab = club.ann.open_tab("/glazes/{amber}/edit")
+    (typed, kept) = each(("Honey", "Amber"), ("", "Amber"), ("AMBER", "AMBER"))
+    tab.type("Name", typed)
+    tab.type("Notes", "Two coats.")
+    is_away = each(false, true)
+    if is_away { tab.click("Pots") }
+    club.kim.send(Server.ratings.rate(cup, 2))
+    if is_away { tab.visit("/glazes/{amber}/edit") }
+    expect becomes_true(15s, () => tab.is_visible(fixed_name))
+    scenarios.wait(1s)
+    tab.click("Save")
+    saved = club.bo.send(Server.glazes.one(amber)).details
+    expect saved.name == kept and saved.notes == "Two coats."
+  })
+}

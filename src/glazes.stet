@@ -3,10 +3,10 @@ import calls { Edit, Seen }
 import fields
 import unicode
 import server/backend { Tx, User }
+import ../share/names
 import ../share/scores { Score }
 import ./access
 import ./account
-import ./names
 import ./plain
 import ./rows { Glaze, Swatch }
 import ./shelf { PotCard, Shelf }
@@ -72,6 +72,7 @@ pub data GlazePage {
   author: Text,
   pots: List<PotCard>,
   may_edit: Bool,
+  is_name_fixed: Bool,
   is_recipe_fixed: Bool,
 }
 
@@ -87,6 +88,7 @@ export query one(user: User, db: State, id: Text) -> GlazePage {
     author: account.name_of(db, glaze.author_id),
     pots: Shelf(db, member).cards(pot => pot.details.glaze_id == id),
     may_edit: member.may_change(glaze.author_id),
+    is_name_fixed: not access.may_rename_glaze(db, member, id),
     is_recipe_fixed: not access.may_change_recipe(db, member, id, glaze),
   }
 }
@@ -109,6 +111,10 @@ export mutation correct(
   saved = access.glaze_to_change(db, author, id)
   details = change.over(saved.details)
   if names.key(details.name) != names.key(saved.details.name) {
+    if not access.may_rename_glaze(db, author, id) {
+      fail calls.forbidden("A rated pot wears this glaze, so only a kiln leader can rename it.")
+    }
+
     check_name_is_free(db, details.name)
   }
 

@@ -3,8 +3,8 @@
 import time
 import server/backend_uploads { SavedFile }
 import server/store
+import ../share/names
 import ../share/scores { Stars }
-import ./names
 
 pub type UserName = Text
   where not it.is_blank() and it.char_count() <= 100, "Enter a name of up to 100 characters."

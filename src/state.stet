@@ -4,8 +4,8 @@ import server/members
 import server/private_rows { Private }
 import server/saved_state
 import server/store
+import ../share/names
 import ./club_rules
-import ./names
 import ./roles { Actor, Role }
 import ./rows {
   Firing, FiringIndexes, Glaze, GlazeIndexes, Ingredient, Pot, PotIndexes, Rating, UserName,
@@ -26,7 +26,7 @@ pub type State {
 
 pub State is store.Tables
 
-// The rules and the code both ask these three, so each claims what it means in terms of the rows.
+// The rules and the code both ask these four, so each claims what it means in terms of the rows.
 pub fn State.firing_has_pots(self, id: Str) -> Bool {
   claim result == any pot_id: Text {
     @pots.row(pot_id) is some(pot) and pot.details.firing_id == id
@@ -47,6 +47,14 @@ pub fn State.is_rated(self, pot_id: Str) -> Bool {
   claim result == any key: (Text, Text) { key.0 == pot_id and @ratings.row(key) is not none }
 
   @ratings.count_under(pot_id) > 0
+}
+
+pub fn State.glaze_has_rated_pots(self, id: Str) -> Bool {
+  claim result == any pot_id: Text {
+    @pots.row(pot_id) is some(pot) and pot.details.glaze_id == id and @has_rating_of(pot_id)
+  }
+
+  @pots.all_with_key(it => it.glaze, id).keys().any(pot_id => @is_rated(pot_id))
 }
 
 pub const database = saved_state.Database<State>.new()
@@ -116,6 +124,12 @@ pub State is saved_state.Stored {
       club_rules.fired_recipes_stay(before, after, actor),
     )
     proved require kept_recipes
+
+    kept_rated_names = tx.keeps_rule(
+      "while a rated pot wears a glaze, only a kiln leader can rename it",
+      club_rules.rated_glazes_keep_names(before, after, actor),
+    )
+    proved require kept_rated_names
 
     kept_pots = tx.keeps_rule(
       "a pot stays in its potter's name, and only they or a kiln leader can change it",

@@ -71,8 +71,8 @@ test "a glaze stays in its author's name, and only they or a kiln leader can cha
   expect not is_allowed(each(bo, leader), db => db.glazes.put("new", glaze("ann", "New")))
   expect not is_allowed(newcomer, db => db.glazes.put("new", glaze("nia", "New")))
 
-  expect is_allowed(each(ann, leader), db => db.glazes.put("copper", glaze("ann", "Penny")))
-  expect not is_allowed(bo, db => db.glazes.put("copper", glaze("ann", "Penny")))
+  expect is_allowed(each(ann, leader), db => db.glazes.put("unused", glaze("ann", "Penny")))
+  expect not is_allowed(bo, db => db.glazes.put("unused", glaze("ann", "Penny")))
   expect not is_allowed(bo, db => db.glazes.remove("unused"))
   expect not is_allowed(leader, db => db.glazes.put("copper", glaze("kim", "Copper")))
 }
@@ -81,6 +81,13 @@ test "once a pot wears a glaze, only a kiln leader can correct its recipe" {
   expect is_allowed(ann, db => db.glazes.put("unused", glaze("ann", "Unused", "Borax")))
   expect not is_allowed(ann, db => db.glazes.put("copper", glaze("ann", "Copper", "Borax")))
   expect is_allowed(leader, db => db.glazes.put("copper", glaze("ann", "Copper", "Borax")))
+}
+
+test "while a rated pot wears a glaze, only a kiln leader can rename it" {
+  actor = each(ann, leader)
+  expect is_allowed(actor, db => db.glazes.put("copper", glaze("ann", "Penny")))
+    == (actor == leader)
+  expect is_allowed(actor, db => db.glazes.put("copper", glaze("ann", "COPPER")))
 }
 
 test "a pot stays in its potter's name, and only they or a kiln leader can change it" {

@@ -3,6 +3,7 @@ import drafts
 import editing { Draft }
 import icons { Icon }
 import router
+import ../../share/names
 import ../../src/glazes { GlazeDetails }
 import ../../src/rows { Swatch }
 import ./drawing { PotDrawing }
@@ -42,6 +43,7 @@ view NewGlazeForm(original: GlazeDetails?) {
       router.replace("/glazes/{id}")
     }
   >
+    <Field label="Name" placeholder="Copper Penny" value={edit @draft.name} required/>
     <GlazeFields glaze={edit @draft}/>
     <drafts.Autosave name="glaze"/>
     <footer>
@@ -62,6 +64,20 @@ view NewGlazeForm(original: GlazeDetails?) {
 view EditGlaze(id: Text) at "/glazes/{id}/edit" in Shell {
   live glaze = await Server.glazes.one(id)
   var draft = Draft.of(@glaze.details)
+  var is_respelling = false
+
+  // Someone's rating can fix the name while this is open, or before its draft comes back. A new one
+  // can't be saved then, and mustn't stop the rest. What's typed after that is left alone, since a
+  // respelling doesn't read the same until it's finished.
+  task restore_name {
+    restart on (@glaze.is_name_fixed, @draft.name)
+
+    if not @glaze.is_name_fixed {
+      @is_respelling = false
+    } else if not @is_respelling and names.key(@draft.name.text()) != names.key(@glaze.details.name) {
+      @draft.name.set(@glaze.details.name)
+    }
+  }
 
   // Someone's new pot can fix the recipe while this is open, or before its draft comes back. What
   // was typed in it can't be saved then, and mustn't stop the rest.
@@ -82,6 +98,17 @@ view EditGlaze(id: Text) at "/glazes/{id}/edit" in Shell {
       router.return_to("/glazes/{id}")
     }
   >
+    <Field
+      label="Name"
+      value={edit @draft.name}
+      required
+      on.input={@is_respelling = @glaze.is_name_fixed}
+    />
+    if @glaze.is_name_fixed {
+      <p class="alert">
+        "A rated pot wears this glaze, so its name is fixed, apart from capitals and spacing. If it's wrong, ask a kiln leader to correct it."
+      </p>
+    }
     <GlazeFields glaze={edit @draft} is_recipe_fixed={@glaze.is_recipe_fixed}/>
     <drafts.Autosave name="glaze"/>
     <footer>
@@ -100,7 +127,6 @@ view EditGlaze(id: Text) at "/glazes/{id}/edit" in Shell {
 }
 
 view GlazeFields(edit glaze: Draft<GlazeDetails>, is_recipe_fixed: Bool = false) {
-  <Field label="Name" placeholder="Copper Penny" value={edit @glaze.name} required/>
   <fieldset>
     <legend>"What it should look like"</legend>
     <div class="choices">
