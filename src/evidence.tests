@@ -1,11 +1,12 @@
 // A rated pot is evidence about other people's, so it stays as it was rated.
-import calls { Edit }
+import calls { Edit, Seen }
 import test_tabs { BrowserTab, css }
 import server/scenarios
 import server/scenarios { becomes_true, TestClient }
 import ./gallery
 import ./glazes { GlazeDetails }
 import ./main { play }
+import ./photos { blue_square, png, upload }
 import ./pots { PotDetails }
 import ./ratings
 import ./rows
@@ -195,5 +196,51 @@ test "a glaze's name is fixed under an open form, and the rest can still be save
     tab.click("Save")
     saved = club.bo.send(Server.glazes.one(amber)).details
     expect saved.name == kept and saved.notes == "Two coats."
+  })
+}
+
+// ## Its photo
+
+fn photo_of(club: Season, pot: Str) -> Text? { look_at(club, pot).card.photo_version }
+
+fn remove_photo(club: Season, who: TestClient, pot: Str) {
+  who.send(Server.photos.remove(club.id(pot), Seen.of(photo_of(club, pot) else "")))
+}
+
+const photo_refusal =
+  "This pot has been rated, so only a kiln leader can replace or remove its photo."
+
+test "a potter can't swap the photo that a pot was rated by" with scenarios {
+  play(() => {
+    club = Season()
+    cup = club.id("Rust cup")
+    club.ann.send(Server.photos.attach(cup, upload()))
+    first = photo_of(club, "Rust cup")
+    replacing = Server.photos.attach(cup, upload(png(blue_square)))
+    expect club.ann.send(replacing) fails e and e.message == photo_refusal
+    expect remove_photo(club, club.ann, "Rust cup") fails e and e.message == photo_refusal
+    expect photo_of(club, "Rust cup") == first and club.bo.get("/photos/{cup}").bytes() == png()
+
+    club.kim.send(replacing)
+    expect club.bo.get("/photos/{cup}").bytes() == png(blue_square)
+    remove_photo(club, club.kim, "Rust cup")
+    expect photo_of(club, "Rust cup") is none
+  })
+}
+
+test "a second photo that's on its way when the pot is first rated is refused, with the reason"
+    with scenarios, test_tabs {
+  play(() => {
+    club = Season()
+    dish = club.id("Amber dish")
+    club.ann.send(Server.photos.attach(dish, upload()))
+    tab = club.ann.open_tab("/pots/{dish}")
+    tab.add_file("second.png", "image/png", png(blue_square))
+    tab.set_network(:late_request(5s))
+    tab.type(css("input[type=file]"), "second.png")
+    scenarios.wait(1s)
+    club.bo.send(Server.ratings.rate(dish, 4))
+    expect becomes_true(15s, () => tab.has_text(css(".uploads"), photo_refusal))
+    expect club.bo.get("/photos/{dish}").bytes() == png()
   })
 }

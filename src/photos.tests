@@ -9,9 +9,9 @@ import ./main { play }
 const one_pixel =
   "iVBORw0KGgoAAAANSUhEUgAAAAEAAAABCAIAAACQd1PeAAAADElEQVR4nGM4mKADAAMzAU6VcwhaAAAAAElFTkSuQmCC"
 
-const blue_square = "iVBORw0KGgoAAAANSUhEUgAAAAgAAAAICAIAAABLbSncAAAAEElEQVR4nGNgYPiPAw0pCQCpcD/BFMrqcwAAAABJRU5ErkJggg=="
+pub const blue_square = "iVBORw0KGgoAAAANSUhEUgAAAAgAAAAICAIAAABLbSncAAAAEElEQVR4nGNgYPiPAw0pCQCpcD/BFMrqcwAAAABJRU5ErkJggg=="
 
-fn png(encoded: Str = one_pixel) -> List<u8> {
+pub fn png(encoded: Str = one_pixel) -> List<u8> {
   codec.from_base64(encoded) else panic("that's base64")
 }
 
