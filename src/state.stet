@@ -1,5 +1,6 @@
 // What the server saves, and the rules that it follows. Rows are held in memory, and each change is
 // synced to a log on disk before the reply is sent.
+import server/backend_uploads { SavedFile }
 import server/members
 import server/private_rows { Private }
 import server/saved_state
@@ -239,7 +240,7 @@ pub proof fn no_series_of_changes_swaps_a_recipe(
 }
 
 // What members know a pot by.
-data Evidence { firing_id: Text, glaze_id: Text, glaze_name: Text }
+data Evidence { firing_id: Text, glaze_id: Text, glaze_name: Text, photo: SavedFile? }
 
 spec fn State.evidence(self, pot_id: Str) -> Evidence? {
   pot = try @pots.row(pot_id)
@@ -248,14 +249,16 @@ spec fn State.evidence(self, pot_id: Str) -> Evidence? {
     firing_id: pot.details.firing_id,
     glaze_id: pot.details.glaze_id,
     glaze_name: glaze.details.name,
+    photo: pot.photo,
   }
 }
 
-// A respelling that reads the same is no change.
+// A respelling that reads the same is no change, and a pot that has no photo can be given one.
 spec fn Evidence.is_kept_by(self, later: Evidence) -> Bool {
   later.firing_id == @firing_id
     and later.glaze_id == @glaze_id
     and (later.glaze_name == @glaze_name or names.key(later.glaze_name) == names.key(@glaze_name))
+    and (@photo is none or identical(later.photo, @photo))
 }
 
 spec fn keeps_rated_evidence(before: State, after: State) -> Bool {
