@@ -1,8 +1,7 @@
 # Notes
 
 ## Open questions about the spec
-These three let someone do harm today, so please decide them before a release:
-- **Should a rated pot's photo be fixed too?** A potter can replace the photo that a pot was rated by. The alternative is to ask a kiln leader.
+These two let someone do harm today, so please decide them before a release:
 - **Should a disabled account's ratings still count?** They do, which suits a member who has left. But if a potter's second account is found out, its stars can only go by removing each pot. A kiln leader can also invite a second account of their own. Only an account is kept from rating its own pots, and not a person.
 - **Should a pot's stars be hidden until it has several?** Everyone sees how many gave each number. So if all who can rate a pot have done so and agree, or there's only one besides you, you know what they gave.
 
@@ -39,6 +38,7 @@ Keeping the evidence honest:
 - Once a pot has been rated, only a kiln leader can remove it. Its ratings go with it.
 - Once a pot wears a glaze, only a kiln leader can correct its recipe. A recipe that was left empty can still be filled in.
 - While a pot is rated, only a kiln leader can change its firing or its glaze. So while it stays rated, its written recipe only changes by a kiln leader's hand.
+- While a pot is rated, only a kiln leader can replace or remove its photo. Its potter can still give it one if it has none. What counts is whether it's rated when the photo arrives.
 - While a rated pot wears a glaze, only a kiln leader can rename it. A respelling that reads the same is no change.
 - A firing isn't recorded before its day has come.
 - A glaze can't be given another's name, nor a firing that of another on its day.

@@ -90,10 +90,21 @@ pub fn may_remove_pot(db: State, member: Member, id: Str, saved: Pot) -> Bool {
   member.actor.is_leader() or (member.made(saved) and not db.is_rated(id))
 }
 
-// Whether they may change its firing or its glaze. Otherwise a potter could hide a failure in
-// another firing, or move it off its glaze, rewrite the recipe, and move it back.
+// Whether they may change its firing, its glaze or any photo that it has. Otherwise a potter could
+// hide a failure in another firing, or move it off its glaze, rewrite the recipe, and move it back.
 pub fn may_change_evidence(db: State, member: Member, pot_id: Str) -> Bool {
   member.actor.is_leader() or not db.is_rated(pot_id)
+}
+
+pub fn pot_to_change_photo(db: State, member: Member, id: Str) -> Pot {
+  saved = pot_to_change(db, member, id)
+  if saved.photo is not none and not may_change_evidence(db, member, id) {
+    fail calls.forbidden(
+      "This pot has been rated, so only a kiln leader can replace or remove its photo."
+    )
+  }
+
+  saved
 }
 
 pub fn Member.made(self, saved: Pot) -> Bool { saved.potter_id == @actor.id }

@@ -100,6 +100,13 @@ pub fn rated_pots_keep_firings(before: State, after: State, actor: Actor) -> Boo
   })
 }
 
+pub fn rated_pots_keep_photos(before: State, after: State, actor: Actor) -> Bool {
+  after.pots.all_changes(before.pots, (id, old_pot, new_pot) => {
+    (some(was), some(now)) = (old_pot, new_pot) else return true
+    was.photo is none or now.photo == was.photo or not before.is_rated(id) or actor.is_leader()
+  })
+}
+
 // A reference can be broken from either end, so this and the next each test both.
 pub fn pots_have_firings(before: State, after: State) -> Bool {
   after.pots.all_new_values(before.pots, it => it.details.firing_id, id => after.firings.has(id))

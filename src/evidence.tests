@@ -244,3 +244,52 @@ test "a second photo that's on its way when the pot is first rated is refused, w
     expect club.bo.get("/photos/{dish}").bytes() == png()
   })
 }
+
+const fixed_photo =
+  "This pot has been rated, so its photo is fixed. If it's wrong, ask a kiln leader to correct it."
+
+fn photo_buttons(tab: BrowserTab) -> List<Text> {
+  tab.texts(css("button")).filter(label => label.ends_with("photo"))
+}
+
+test "a rated pot's potter is offered one photo, and no more until the rating is taken back"
+    with scenarios, test_tabs {
+  set_time_limit(2m)
+  play(() => {
+    club = Season()
+    cup = club.id("Amber cup")
+    tab = club.ann.open_tab("/pots/{cup}")
+    expect tab.has_text(css("main"), "once it has a photo, only a kiln leader can correct that.")
+    expect photo_buttons(tab) == ["Add a photo"]
+
+    // The photo is sent again, and mustn't be taken for a second one.
+    tab.set_network(:lost_reply(1))
+    tab.add_file("cup.png", "image/png", png())
+    tab.type(css("input[type=file]"), "cup.png")
+    expect becomes_true(
+      1m,
+      () => tab.is_visible(fixed_photo) and tab.count(css(".uploads li")) == 0,
+    )
+    expect photo_buttons(tab) == [] and not tab.has_text(css("body"), photo_refusal)
+    expect photo_buttons(club.kim.open_tab("/pots/{cup}")) == ["New photo", "Remove photo"]
+
+    club.kim.send(Server.ratings.take_back(cup))
+    expect becomes_true(15s, () => photo_buttons(tab) == ["New photo", "Remove photo"])
+    expect not tab.is_visible(fixed_photo)
+  })
+}
+
+test "the question whether to remove a photo is dropped when the pot is first rated"
+    with scenarios, test_tabs {
+  play(() => {
+    club = Season()
+    dish = club.id("Amber dish")
+    club.ann.send(Server.photos.attach(dish, upload()))
+    tab = club.ann.open_tab("/pots/{dish}")
+    tab.click("Remove photo")
+    expect tab.is_visible("Remove it")
+    club.bo.send(Server.ratings.rate(dish, 4))
+    expect becomes_true(15s, () => tab.is_visible(fixed_photo) and not tab.is_visible("Remove it"))
+    expect photo_of(club, "Amber dish") is not none
+  })
+}

@@ -150,6 +150,12 @@ pub State is saved_state.Stored {
     )
     proved require kept_rated_firings
 
+    kept_rated_photos = tx.keeps_rule(
+      "while a pot is rated, only a kiln leader can replace or remove its photo",
+      club_rules.rated_pots_keep_photos(before, after, actor),
+    )
+    proved require kept_rated_photos
+
     kept_ratings = tx.keeps_rule(
       "only its rater can change a rating, unless a kiln leader removes the pot",
       club_rules.ratings_are_own(before, after, actor),

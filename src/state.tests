@@ -1,5 +1,6 @@
 // These tests break each rule on purpose. The mutations never do, so nothing else would notice if a
 // rule were weakened or removed.
+import server/attachments { fake_file }
 import ../share/scores
 import ./firings { firing_on }
 
@@ -37,9 +38,16 @@ fn pot(potter_id: Str, firing_id: Str = "spring", glaze_id: Str = "copper") -> P
   Pot { potter_id, details: rows.PotDetails { name: "Pot", firing_id, glaze_id } }
 }
 
+fn photo(contents: Str) -> SavedFile {
+  SavedFile { file: fake_file(contents), name: "pot.png", media_type: "image/png" }
+}
+
 // Returns whether the rules let `actor` make this edit to the sample, on January 1, 1970.
 fn is_allowed(actor: Actor, make_edit: fn(edit State)) -> Bool {
-  before = sample_state()
+  is_allowed_in(sample_state(), actor, make_edit)
+}
+
+fn is_allowed_in(before: State, actor: Actor, make_edit: fn(edit State)) -> Bool {
   var after = copy before, tx = saved_state.fake_tx(actor.id, Moment.epoch(), actor.rank)
   make_edit(edit after)
   saved_state.run_rules(before, after, edit tx)
@@ -109,6 +117,15 @@ test "once a pot has been rated, only a kiln leader can change its glaze" {
 test "while a pot is rated, only a kiln leader can change its firing" {
   actor = each(ann, leader)
   expect is_allowed(actor, db => db.pots.put("bowl", pot("ann", "empty"))) == (actor == leader)
+}
+
+test "while a pot is rated, only a kiln leader can replace or remove its photo" {
+  (actor, id, second) = (each(ann, leader), each("bowl", "cup"), each(some(photo("second")), none))
+  var before = sample_state()
+  before.pots.put(id, Pot { ..pot("ann"), photo: photo("first") })
+  expect is_allowed_in(before, actor, db => db.pots.put(id, Pot { ..pot("ann"), photo: second }))
+    == (actor == leader or id == "cup")
+  expect is_allowed(actor, db => db.pots.put(id, Pot { ..pot("ann"), photo: second }))
 }
 
 test "every pot has a firing and a glaze" {

@@ -74,7 +74,8 @@ view EditGlaze(id: Text) at "/glazes/{id}/edit" in Shell {
 
     if not @glaze.is_name_fixed {
       @is_respelling = false
-    } else if not @is_respelling and names.key(@draft.name.text()) != names.key(@glaze.details.name) {
+    } else if not @is_respelling
+        and names.key(@draft.name.text()) != names.key(@glaze.details.name) {
       @draft.name.set(@glaze.details.name)
     }
   }

@@ -39,22 +39,35 @@ pub view PictureToJudge(pot: PotCard) {
   }
 }
 
-pub view PhotoButtons(pot: PotCard) {
-  <div class="row">
-    // Uploads can overtake each other, and a pot keeps whichever photo arrives last.
-    <uploads.FileButton
-      accept="image/*"
-      multiple={false}
-      disabled={uploads.is_sending(pot.id)}
-      on.files={for file in value { attach(file, pot.id) }}
-    >
-      <Icon name={icons.camera}/>
-      if pot.photo_version is none { "Add a photo" } else { "New photo" }
-    </uploads.FileButton>
-    if pot.photo_version is some(version) {
-      <RemoveButton pot_id={pot.id} version={version} key={version}/>
+pub view PhotoButtons(pot: PotCard, is_evidence_fixed: Bool) {
+  if is_evidence_fixed and pot.photo_version is not none {
+    <small class="muted">
+      "This pot has been rated, so its photo is fixed. If it's wrong, ask a kiln leader to correct it."
+    </small>
+  } else {
+    <div class="row">
+      // Uploads can overtake each other, and a pot keeps whichever photo arrives last.
+      <uploads.FileButton
+        accept="image/*"
+        multiple={false}
+        disabled={uploads.is_sending(pot.id)}
+        on.files={for file in value { attach(file, pot.id) }}
+      >
+        <Icon name={icons.camera}/>
+        if pot.photo_version is none { "Add a photo" } else { "New photo" }
+      </uploads.FileButton>
+      if pot.photo_version is some(version) {
+        <RemoveButton pot_id={pot.id} version={version} key={version}/>
+      }
+    </div>
+    if is_evidence_fixed {
+      <small class="muted">
+        "This pot has been rated, so once it has a photo, only a kiln leader can correct that."
+      </small>
     }
-  </div>
+  }
+
+  // This stays when the buttons go, to say why a photo that was on its way has been refused.
   <uploads.UploadList group={pot.id}/>
 }
 

@@ -32,7 +32,9 @@ view PotScreen(id: Text) at "/pots/{id}" in Shell {
   <div class="pot-summary">
     <div class="stack">
       <PictureToJudge pot={@pot}/>
-      if @found.may_edit { <PhotoButtons pot={@pot}/> }
+      if @found.may_edit {
+        <PhotoButtons pot={@pot} is_evidence_fixed={@found.is_evidence_fixed}/>
+      }
     </div>
     <div class="stack">
       <dl class="facts">
