@@ -1,5 +1,7 @@
 // A rated pot is evidence about other people's, so it stays as it was rated.
 import calls { Edit, Seen }
+import random
+import tasks
 import test_tabs { BrowserTab, css }
 import server/scenarios
 import server/scenarios { becomes_true, TestClient }
@@ -291,5 +293,109 @@ test "the question whether to remove a photo is dropped when the pot is first ra
     club.bo.send(Server.ratings.rate(dish, 4))
     expect becomes_true(15s, () => tab.is_visible(fixed_photo) and not tab.is_visible("Remove it"))
     expect photo_of(club, "Amber dish") is not none
+  })
+}
+
+// ## All of it together
+
+type Step = rate | take_back | move | reglaze | rename | respell | add_photo | remove_photo
+
+// What a member sees of the Amber cup, and of the glaze that began as Amber.
+data Shown { firing: Text, glaze_id: Text, amber: Text, photo: List<u8>? }
+
+fn shown(club: Season) -> Shown {
+  (card, photo) = (look_at(club, "Amber cup").card, club.bo.get("/photos/{club.id("Amber cup")}"))
+  Shown {
+    firing: card.firing,
+    glaze_id: card.glaze_id,
+    amber: club.bo.send(Server.glazes.one(club.id("Amber"))).details.name,
+    photo: if photo.status() == 200 { some(photo.bytes()) } else { none },
+  }
+}
+
+// Returns what should then be shown. It's always Kim who rates.
+fn take_step(club: Season, who: TestClient, step: Step, was: Shown) -> Shown {
+  (cup, amber) = (club.id("Amber cup"), club.id("Amber"))
+  var now = copy was
+  match step {
+    :rate => club.kim.send(Server.ratings.rate(cup, 2))
+    :take_back => club.kim.send(Server.ratings.take_back(cup))
+    :move => {
+      now.firing = if was.firing == "Thaw" { "Gale" } else { "Thaw" }
+      move(club, who, "Amber cup", now.firing)
+    }
+    :reglaze => {
+      now.glaze_id = if was.glaze_id == amber { club.id("Sea") } else { amber }
+      correct_pot(who, cup, it => it.glaze_id = copy now.glaze_id)
+    }
+    :rename => {
+      now.amber = if was.amber.lower_ascii() == "amber" { "Honey" } else { "Amber" }
+      rename(club, who, "Amber", now.amber)
+    }
+    :respell => {
+      now.amber = was.amber.upper_ascii()
+      rename(club, who, "Amber", now.amber)
+    }
+    :add_photo => {
+      photo = if was.photo == png() { png(blue_square) } else { png() }
+      who.send(Server.photos.attach(cup, upload(photo)))
+      now.photo = photo
+    }
+    :remove_photo => {
+      remove_photo(club, who, "Amber cup")
+      now.photo = none
+    }
+  }
+
+  now
+}
+
+// The claims would hold if every step were refused, so this says exactly which ones are.
+test "in any series of steps, a potter is refused just those that would alter a rated pot" (
+  seed: u16,
+) with scenarios {
+  set_time_limit(2m)
+  play(() => {
+    club = Season()
+    var dice = random.new(seed), is_rated = true
+    for _ in 0..100 {
+      (step, is_leader) = (Step.all[dice.below(Step.all.size)], dice.below(4) == 0)
+      was = shown(club)
+      alters_it = match step {
+        :rate | :take_back | :respell => false
+        :move | :reglaze => true
+        :rename => was.glaze_id == club.id("Amber")
+        :add_photo | :remove_photo => was.photo is not none
+      }
+
+      who = if is_leader { club.kim } else { club.ann }
+      if is_rated and alters_it and not is_leader {
+        expect take_step(club, who, step, was) fails e and e.kind is :forbidden
+        expect shown(club) == was
+      } else {
+        expect take_step(club, who, step, was) == shown(club)
+      }
+
+      if step is :rate | :take_back { is_rated = step is :rate }
+    }
+  })
+}
+
+test "a change that races with a pot's first rating is saved whole, or refused" with scenarios {
+  set_time_limit(2m)
+  play(() => {
+    club = Season()
+    club.kim.send(Server.ratings.take_back(club.id("Amber cup")))
+    club.ann.send(Server.photos.attach(club.id("Amber cup"), upload()))
+    (step, was) = (each(Step.move, Step.rename, Step.add_photo, Step.remove_photo), shown(club))
+    simulate(only: [], () => {
+      wanted = tasks.map_index(2, i => take_step(club, club.ann, [step, :rate][i], was) catch e {
+        expect i == 0 and e.kind is :forbidden
+        copy was
+      })
+
+      expect shown(club) == wanted[0]
+      expect move(club, club.ann, "Amber cup", "Frost") fails e and e.kind is :forbidden
+    })
   })
 }
