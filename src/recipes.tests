@@ -1,5 +1,6 @@
 // Someone's new pot can fix a recipe while its author is editing it. What they typed is still
 // theirs.
+import random
 import test_tabs { BrowserTab, css }
 import server/scenarios
 import server/scenarios { becomes_true }
@@ -72,5 +73,60 @@ test "a recipe that's fixed as it's edited can be saved as a variation" with sce
     expect tab.texts(css("h1")) == ["High tide"]
     expect tab.texts(css(".recipe tbody tr > :nth-child(2)")) == ["70", "20", "5"]
     expect editing.saved() == tide
+  })
+}
+
+// Adds, removes and retypes lines, and may leave some blank or unfinished.
+fn Editing.scribble(self, seed: Int) {
+  var dice = random.new(seed)
+  (materials, amounts) =
+    (["Frit 3110", " Ball clay ", "", "“Tin” & 50%"], ["12.5", "7.", "", "lots", "0"])
+  for _ in 0..4 {
+    line = dice.below(@lines().size + 1) + 1
+    if line > @lines().size { @tab.click("Add a material") }
+    match dice.below(4) {
+      0 => @tab.click("Remove material {line}")
+      1 => @tab.type("Material {line}", materials[dice.below(materials.size)])
+      else => @tab.type("Parts {line}", amounts[dice.below(amounts.size)])
+    }
+  }
+
+  @tab.click("Add a material")
+}
+
+// What the author does between the pot's being added and taking the offer.
+type Meanwhile = watches | reloads | is_away | closes_the_tab | saves_the_rest
+
+test "however a recipe was edited and then fixed, its variation starts as it was typed"
+    with scenarios, test_tabs {
+  set_time_limit(3m)
+  play(() => {
+    var editing = Editing()
+    (meanwhile, address) = (each(Meanwhile.all), editing.tab.address())
+    editing.scribble(10 * Int(meanwhile) + each(0..2))
+    editing.tab.type("Notes", "Sieve it twice.")
+    typed = editing.lines()
+
+    if meanwhile is :is_away { editing.tab.click("Pots") }
+    if meanwhile is :closes_the_tab { editing.tab.close() }
+    editing.add_pot()
+    if meanwhile is :is_away { editing.tab.visit(address) }
+    if meanwhile is :closes_the_tab { editing.tab = editing.club.ann.open_tab(address) }
+    editing.wait_for_lock()
+    tab = editing.tab
+    if meanwhile is :reloads { tab.reload() }
+    if meanwhile is :saves_the_rest { tab.click("Save") }
+
+    tab.click(offer)
+    expect editing.lines() == typed
+    tab.reload()
+    expect editing.lines() == typed
+
+    if meanwhile is not :saves_the_rest {
+      tab.visit(address)
+      tab.click("Save")
+    }
+
+    expect editing.saved() == GlazeDetails { ..tide, notes: "Sieve it twice." }
   })
 }
