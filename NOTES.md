@@ -50,5 +50,7 @@ Keeping the evidence honest:
 - A firing's day has come once it has begun anywhere on Earth, since the server doesn't know the club's time zone.
 - Capitals, extra spaces, curled quotes and invisible characters don't make a name different.
 - An unsaved pot, glaze or firing stays on the device, for that account, until it's saved, canceled or discarded. That's so even after signing out.
+- If someone's new pot fixes a recipe that's being edited, what was typed is offered as a variation, on the glaze's form and its screen. It stays on the device like a draft, even once the glaze's other details are saved, until the variation is added, it's discarded, or either form is canceled. A glaze keeps only the latest.
+- If a rating fixes a pot's firing or glaze, or a glaze's name, under an open form, that goes back to what's saved.
 - A pot takes one photo at a time, and each replaces the last.
 - Members are asked to rate the pots of the last 90 days. An older pot can still be rated, from its own screen or its firing's.

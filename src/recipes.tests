@@ -1,5 +1,6 @@
 // Someone's new pot can fix a recipe while its author is editing it. What they typed is still
 // theirs.
+import calls { Edit }
 import random
 import test_tabs { BrowserTab, css }
 import server/scenarios
@@ -64,15 +65,105 @@ test "a recipe that's fixed as it's edited can be saved as a variation" with sce
     editing.add_tin()
     editing.add_pot()
     editing.wait_for_lock()
+    expect not tab.has_text(css("body"), "may not have been saved")
     if each(false, true) { tab.reload() }
     tab.click(offer)
-    expect editing.lines() == [("Gerstley borate", "70"), ("Bone ash", "20"), ("Tin oxide", "5")]
+    expect editing.lines() == [("Gerstley borate", "70"), ("Bone ash", "20.00"), ("Tin oxide", "5")]
 
     tab.type("Name", "High tide")
     tab.click("Add the glaze")
     expect tab.texts(css("h1")) == ["High tide"]
     expect tab.texts(css(".recipe tbody tr > :nth-child(2)")) == ["70", "20", "5"]
     expect editing.saved() == tide
+    tab.visit("/glazes/{editing.id}")
+    expect not tab.is_visible(offer)
+  })
+}
+
+test "a recipe whose save is overtaken by the pot is offered too" with scenarios, test_tabs {
+  play(() => {
+    editing = Editing()
+    editing.add_tin()
+    editing.tab.set_network(:late_request(2s))
+    editing.tab.click("Save")
+    editing.add_pot()
+    editing.wait_for_lock()
+    scenarios.wait(5s)
+    editing.tab.click(offer)
+    expect editing.lines().map(line => line.1) == ["70", "20.00", "5"] and editing.saved() == tide
+  })
+}
+
+test "the offer ends when it's discarded, or either form is canceled" with scenarios, test_tabs {
+  set_time_limit(2m)
+  play(() => {
+    editing = Editing()
+    (tab, address) = (editing.tab, editing.tab.address())
+    editing.add_tin()
+    editing.add_pot()
+    editing.wait_for_lock()
+    expect tab.texts(css(".alert li")) == ["Gerstley borate 70", "Bone ash 20.00", "Tin oxide 5"]
+    for label in each(["Discard it"][..], ["Cancel"][..], [offer, "Cancel"][..]) {
+      tab.click(label)
+    }
+
+    tab.visit(address)
+    expect tab.is_visible("Edit a glaze") and not tab.is_visible(offer)
+  })
+}
+
+test "nothing is offered for a recipe that its author hadn't changed" with scenarios, test_tabs {
+  play(() => {
+    editing = Editing()
+    editing.tab.type("Notes", "Sieve it twice.")
+
+    // The form hears of the pot and of any correction together.
+    editing.tab.hide()
+    editing.add_pot()
+    corrected = GlazeDetails { ..tide, recipe: each(tide.recipe, glazes.copper_recipe) }
+    _ = editing.club.kim.send(Server.glazes.correct(editing.id, Edit.of(tide, corrected)))
+    scenarios.wait(5s)
+    editing.tab.show()
+    editing.wait_for_lock()
+    expect not editing.tab.is_visible(offer)
+  })
+}
+
+test "nor for an empty recipe that's been filled in and saved" with scenarios, test_tabs {
+  play(() => {
+    editing = Editing()
+    _ = editing.club.ann.send(Server.glazes.correct(editing.id, Edit.of(tide, GlazeDetails {
+      name: "Tide",
+    })))
+
+    editing.add_pot()
+    tab = editing.tab
+    tab.reload()
+    tab.click("Add a material")
+    tab.type("Material 1", "Frit")
+    tab.type("Parts 1", "100")
+    tab.click("Save")
+    expect tab.texts(css(".recipe tbody tr > :first-child")) == ["Frit"]
+      and not tab.is_visible(offer)
+  })
+}
+
+test "an amount that was typed with a decimal comma keeps its value" with scenarios, test_tabs {
+  play(() => {
+    var editing = Editing()
+    editing.tab.close()
+    editing.tab = test_tabs.open_blank_tab(browser: "Ann")
+    tab = editing.tab
+    tab.set_language("de")
+    tab.visit("/glazes/{editing.id}/edit")
+    tab.type("Parts 1", "72,5")
+    editing.add_pot()
+    editing.wait_for_lock()
+    tab.click(offer)
+    expect tab.value("Parts 1") == "72,5"
+    tab.type("Name", "High tide")
+    tab.click("Add the glaze")
+    expect tab.texts(css(".recipe tbody tr > :nth-child(2)")) == ["72.5", "20"]
   })
 }
 

@@ -8,6 +8,7 @@ import ../../src/glazes { GlazeDetails }
 import ../../src/rows { Swatch }
 import ./drawing { PotDrawing }
 import ./layout { Field, Shell }
+import ./set_aside { TypedLine, VariationOffer }
 
 view NewGlaze() at "/glazes/new" in Shell {
   <title>"Add a glaze"</title>
@@ -18,19 +19,40 @@ view NewGlaze() at "/glazes/new" in Shell {
 view VaryGlaze(id: Text) at "/glazes/{id}/vary" in Shell {
   live glaze = await Server.glazes.one(id)
 
-  <title>"Make a variation"</title>
-  <hgroup>
-    <h1>"A variation on {@glaze.details.name}"</h1>
-    <p>"It's saved as a glaze of its own, so that each recipe is judged by its own pots."</p>
-  </hgroup>
+  <VariationHeading original={@glaze.details.name}/>
   <NewGlazeForm original={@glaze.details}/>
 }
 
-view NewGlazeForm(original: GlazeDetails?) {
+view VaryAsTyped(id: Text) at "/glazes/{id}/vary/typed" in Shell {
+  live glaze = await Server.glazes.one(id)
+
+  <VariationHeading original={@glaze.details.name}/>
+  <NewGlazeForm
+    original={@glaze.details}
+    typed={set_aside.lines_of(id)}
+    on.finish={set_aside.discard(id)}
+  />
+}
+
+view VariationHeading(original: Str) {
+  <title>"Make a variation"</title>
+  <hgroup>
+    <h1>"A variation on {original}"</h1>
+    <p>"It's saved as a glaze of its own, so that each recipe is judged by its own pots."</p>
+  </hgroup>
+}
+
+// `typed` takes the place of the original's recipe. The form is finished once it's saved or
+// canceled.
+view NewGlazeForm(original: GlazeDetails?, typed: List<TypedLine>? = none, on.finish) {
   var draft = Draft<GlazeDetails>.blank().preset((edit new) => {
     if original is some(details) {
       new.swatch.set(details.swatch)
-      new.recipe.set(details.recipe)
+      if typed is some(lines) {
+        set_aside.type_in(edit new.recipe, lines)
+      } else {
+        new.recipe.set(details.recipe)
+      }
     }
   })
 
@@ -40,6 +62,7 @@ view NewGlazeForm(original: GlazeDetails?) {
     key={1}
     on.submit={
       id = await Server.glazes.add(form)
+      await on.finish()
       router.replace("/glazes/{id}")
     }
   >
@@ -51,6 +74,7 @@ view NewGlazeForm(original: GlazeDetails?) {
         type="button"
         on.click={
           form.reset()
+          on.finish()
           router.push("/glazes")
         }
       >
@@ -81,11 +105,15 @@ view EditGlaze(id: Text) at "/glazes/{id}/edit" in Shell {
   }
 
   // Someone's new pot can fix the recipe while this is open, or before its draft comes back. What
-  // was typed in it can't be saved then, and mustn't stop the rest.
+  // was typed in it can't be saved then, and mustn't stop the rest, so it's set aside.
   task restore_recipe {
-    restart on (@glaze.is_recipe_fixed, @draft.recipe.value())
+    restart on (@glaze.is_recipe_fixed, @draft.recipe)
 
-    if @glaze.is_recipe_fixed { @draft.recipe.set(@glaze.details.recipe) }
+    await next_draw()  // Until then, the draft may only be behind someone else's correction.
+    if @glaze.is_recipe_fixed and @draft.recipe.value() != @glaze.details.recipe {
+      set_aside.keep(id, @draft.recipe)
+      @draft.recipe.set(@glaze.details.recipe)
+    }
   }
 
   <title>"Edit a glaze"</title>
@@ -111,12 +139,14 @@ view EditGlaze(id: Text) at "/glazes/{id}/edit" in Shell {
       </p>
     }
     <GlazeFields glaze={edit @draft} is_recipe_fixed={@glaze.is_recipe_fixed}/>
+    <VariationOffer glaze_id={id}/>
     <drafts.Autosave name="glaze"/>
     <footer>
       <button
         type="button"
         on.click={
           form.reset()
+          set_aside.discard(id)
           router.return_to("/glazes/{id}")
         }
       >
@@ -144,9 +174,10 @@ view GlazeFields(edit glaze: Draft<GlazeDetails>, is_recipe_fixed: Bool = false)
     <p class="alert">
       "Pots already wear this recipe. To change it, make a variation, or ask a kiln leader to correct a slip."
     </p>
-  } else {
-    <RecipeFields glaze={edit @glaze}/>
   }
+
+  // If these were removed, the page would warn that what was typed in them may be lost.
+  <div hidden={is_recipe_fixed}><RecipeFields glaze={edit @glaze}/></div>
   <div><label>"Notes" <textarea value={edit @glaze.notes}></textarea></label></div>
 }
 

@@ -8,6 +8,7 @@ import ./layout { Shell }
 import ./parts { confirm_removal, Notes }
 import ./pot_parts { ScoreBadge }
 import ./recipe { RecipeCard }
+import ./set_aside { VariationOffer }
 import ./tiles { PotsWithAverage }
 
 view GlazesScreen() at "/glazes" in Shell {
@@ -55,6 +56,7 @@ view GlazeScreen(id: Text) at "/glazes/{id}" in Shell {
     }
     <a class="button" href="/glazes/{id}/vary">"Make a variation"</a>
   </header>
+  <VariationOffer glaze_id={id}/>
   <Notes text={@details.notes}/>
   <div class="glaze-body">
     <RecipeCard recipe={@details.recipe}/>
