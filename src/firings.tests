@@ -78,6 +78,41 @@ test "a firing can't be recorded until its day has begun somewhere" with scenari
   })
 }
 
+const too_early = "Check the year. A firing can't be earlier than 1950."
+
+test "a firing can't be recorded or corrected to a day before 1950" with scenarios {
+  play(() => {
+    club = Season()
+    (frost, early) =
+      (firing_on("2027-01-09", "Frost"), each("0027-01-02", "0027-01-09", "1949-12-31"))
+    expect club.kim.send(Server.firings.record(firing_on(early))) fails e and e.message == too_early
+    correction = Edit.of(frost, firing_on(early, "Frost"))
+    expect club.kim.send(Server.firings.correct(club.id("Frost"), correction)) fails e
+      and e.message == too_early
+    expect club.bo.send(Server.firings.one(club.id("Frost"))).details == frost
+    expect club.bo.send(Server.firings.list()).size == 3
+  })
+}
+
+test "a day that's too early gets a message at the date" with scenarios, test_tabs {
+  play(() => {
+    club = Season()
+    tab = club.kim.open_tab(each("/firings/new", "/firings/{club.id("Frost")}/edit"))
+    tab.type("Name", "Long ago")
+
+    // Stet's own date field stops the first of these before it's sent.
+    for (day, message) in [("0027-01-02", "Enter the year in full."), ("1949-12-31", too_early)] {
+      tab.type("Date", day)
+      tab.click(css("form .primary"))
+      expect tab.texts(css("div:has(> label > [type=date]) > .field-error")) == [message]
+    }
+
+    tab.type("Date", "1950-01-01")
+    tab.click(css("form .primary"))
+    expect tab.is_visible("Fired on Sunday, January 1, 1950")
+  })
+}
+
 test "a firing shows its own pots, and averages the rated ones" with scenarios, test_tabs {
   play(() => {
     tab = Season().kim.open_tab("/firings")
