@@ -34,6 +34,14 @@ pub fn has_begun(day: time.Date, now: Moment) -> Bool {
   day.start_of_day() <= now + 14h
 }
 
+// This tests any firing that's changed, so a correction has to mend its day. It's not a `where` or
+// an invariant, since a club that has already saved an earlier one has to be able to start.
+pub fn firings_are_since_1950(before: State, after: State) -> Bool {
+  after.firings.all_changes(before.firings, (_, _, firing) => {
+    firing is not some(saved) or saved.details.date.year >= 1950
+  })
+}
+
 // This and `glaze_names_are_free` test only new names. A unique index would test the saved ones
 // too, and keep the server from starting if two of those read the same.
 pub fn firing_names_are_free(before: State, after: State) -> Bool {

@@ -102,6 +102,12 @@ pub State is saved_state.Stored {
     )
     proved require kept_dates
 
+    kept_years = tx.keeps_rule(
+      "a firing isn't recorded or corrected with a day before 1950",
+      club_rules.firings_are_since_1950(before, after),
+    )
+    proved require kept_years
+
     kept_firing_names = tx.keeps_rule(
       "a firing isn't given the day and the name of another",
       club_rules.firing_names_are_free(before, after),

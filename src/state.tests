@@ -69,6 +69,11 @@ test "a firing isn't recorded before its day has come" {
   expect not is_allowed(leader, db => db.firings.put(each("spring", "new"), firing("1970-01-02")))
 }
 
+test "a firing isn't recorded or corrected with a day before 1950" {
+  (id, day) = (each("spring", "new"), each("0027-01-02", "1949-12-31", "1950-01-01"))
+  expect is_allowed(leader, db => db.firings.put(id, firing(day))) == (day == "1950-01-01")
+}
+
 test "a glaze isn't given the name of another, nor a firing the day and the name of another" {
   expect not is_allowed(ann, db => db.glazes.put(each("unused", "new"), glaze("ann", "copper")))
   expect not is_allowed(leader, db => db.firings.put(each("empty", "new"), firing("1969-04-05")))
