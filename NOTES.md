@@ -11,7 +11,6 @@ The rest:
 - **Do a group's two pots have to differ from each other?** The spec only asks for two rated pots, so two from a single other firing, or with a single other glaze, are enough. The page says when that's all there is.
 - **May a potter correct the glaze of a pot that's been rated?** We chose no: they ask a kiln leader. They once could, and so could move the pot away, rewrite its recipe and move it back. Fixing that recipe for good wouldn't be enough, since they could move the pot to a new glaze and give that the old one's name.
 - **Who is a member?** Anyone can sign up, but waits for a kiln leader to let them in. Otherwise a potter could rate their own pots from a second account. They still can if a leader lets that account in.
-- **Is there an earliest day for a firing?** We set none. So a year that's typed as 27 is saved as the year 27, and nobody is asked to rate that firing's pots until it's corrected.
 - **Is there a limit to what one member may add?** We set none, and a photo can be 3 MB. Listing the pots slows with the square of the poor ones that share a glaze: half a second for 3,000, and five seconds for 10,000.
 
 ## Rules that must always hold
@@ -40,7 +39,7 @@ Keeping the evidence honest:
 - While a pot is rated, only a kiln leader can change its firing or its glaze. So while it stays rated, its written recipe only changes by a kiln leader's hand.
 - While a pot is rated, only a kiln leader can replace or remove its photo. Its potter can still give it one if it has none. What counts is whether it's rated when the photo arrives.
 - While a rated pot wears a glaze, only a kiln leader can rename it. A respelling that reads the same is no change.
-- A firing isn't recorded before its day has come.
+- A firing isn't recorded before its day has come, or with a day before 1950-01-01. An earlier one that's already saved still opens with its pots, and any correction of it has to mend its day.
 - A glaze can't be given another's name, nor a firing that of another on its day.
 
 ## Other rules that a user would notice

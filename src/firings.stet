@@ -117,6 +117,10 @@ export mutation remove(edit db: State, edit tx: Tx, id: Text, seen: Seen<FiringD
 }
 
 fn check_date(date: time.Date, now: Moment) {
+  if date.year < 1950 {
+    fail calls.invalid("Check the year. A firing can't be earlier than 1950.", field: "date")
+  }
+
   if not club_rules.has_begun(date, now) {
     fail calls.invalid("That day hasn't come yet. Record a firing once it's done.", field: "date")
   }

@@ -1,8 +1,10 @@
 import test_tabs { css }
+import server/saved_state
 import server/scenarios
 import ./account { signed_in }
 import ./main { play }
 import ./people { invited, new_member }
+import ./pots
 import ./season { Season }
 
 pub fn firing_on(date: Str, name: rows.Name = "First load") -> FiringDetails {
@@ -111,6 +113,33 @@ test "a day that's too early gets a message at the date" with scenarios, test_ta
     tab.click(css("form .primary"))
     expect tab.is_visible("Fired on Sunday, January 1, 1950")
   })
+}
+
+test "an earlier firing that's already saved keeps its pots, and any correction has to mend its day" {
+  early = firing_on("0027-01-02")
+  var db = State {}, tx = saved_state.fake_tx("kim", Moment.epoch(), 2)
+  db.firings.insert("early", Firing { leader_id: "kim", details: early })
+  db.glazes.insert("rust", rows.Glaze {
+    author_id: "kim",
+    details: rows.GlazeDetails { name: "Rust" },
+  })
+
+  before = copy db
+  _ = pots.add(edit db, edit tx, rows.PotDetails {
+    name: "Cup",
+    firing_id: "early",
+    glaze_id: "rust",
+  })
+
+  saved_state.run_rules(before, db, edit tx)
+  expect tx.broken_rule is none
+  expect Shelf(db, access.author(tx)).all_cards().map(card => card.date) == [early.date]
+
+  noted = FiringDetails { ..early, notes: "Windy." }
+  expect correct(edit db, edit tx, "early", Edit.of(early, noted)) fails calls.CallError(e)
+    and e.message == too_early
+  mended = FiringDetails { ..noted, date: firing_on("1969-01-02").date }
+  expect correct(edit db, edit tx, "early", Edit.of(early, mended)) == mended
 }
 
 test "a firing shows its own pots, and averages the rated ones" with scenarios, test_tabs {
