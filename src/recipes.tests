@@ -103,7 +103,7 @@ test "the offer ends when it's discarded, or either form is canceled" with scena
     editing.add_pot()
     editing.wait_for_lock()
     expect tab.texts(css(".alert li")) == ["Gerstley borate 70", "Bone ash 20.00", "Tin oxide 5"]
-    for label in each(["Discard it"][..], ["Cancel"][..], [offer, "Cancel"][..]) {
+    for label in each(["Discard this version"][..], ["Cancel"][..], [offer, "Cancel"][..]) {
       tab.click(label)
     }
 

@@ -53,7 +53,9 @@ pub view VariationOffer(glaze_id: Text) {
       </ul>
       <div class="row">
         <a class="button" href="/glazes/{glaze_id}/vary/typed">"Start a variation from it"</a>
-        <button type="button" class="ghost" on.click={discard(glaze_id)}>"Discard it"</button>
+        <button type="button" class="ghost" on.click={discard(glaze_id)}>
+          "Discard this version"
+        </button>
       </div>
     </div>
   }
