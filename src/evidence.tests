@@ -141,6 +141,13 @@ test "an author can't give a bad glaze a clean record" with scenarios {
   })
 }
 
+test "a name that's been made to run backward isn't a respelling" with scenarios {
+  play(() => {
+    club = Season()
+    expect rename(club, club.ann, "Rust", "\u{202e}Rust") fails e and e.message == name_refusal
+  })
+}
+
 test "a glaze is its author's to rename once its last rating is taken back" with scenarios {
   play(() => {
     club = Season()

@@ -14,6 +14,7 @@ table Meant | text: Str {
   accented  | "Rick's \"old\" rosé"
   joined    | "Rick's \"old\"rose"
   unquoted  | "Ricks old rose"
+  backward  | "Rick's \u{202e}\"old\" rosé"
 }
 
 table Space  | text: Str {
