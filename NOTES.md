@@ -47,7 +47,7 @@ Keeping the evidence honest:
 - An explanation is worked out from today's ratings, so it can change as more come in. If a pot's glaze or firing is corrected, its ratings move with it.
 - A recipe is its author's to change again once no pot wears it. A pot whose ratings have all been taken back counts as never rated.
 - A firing's day has come once it has begun anywhere on Earth, since the server doesn't know the club's time zone.
-- Capitals, extra spaces, curled quotes and invisible characters don't make a name different.
+- Capitals, extra spaces, curled quotes and invisible characters don't make a name different. The one that turns text backward does.
 - An unsaved pot, glaze or firing stays on the device, for that account, until it's saved, canceled or discarded. That's so even after signing out.
 - If someone's new pot fixes a recipe that's being edited, what was typed is offered as a variation, on the glaze's form and its screen. It stays on the device like a draft, even once the glaze's other details are saved, until the variation is added, it's discarded, or either form is canceled. A glaze keeps only the latest.
 - If a rating fixes a pot's firing or glaze, or a glaze's name, under an open form, that goes back to what's saved.

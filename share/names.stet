@@ -9,6 +9,7 @@ pub fn key(name: Str) -> Text {
     match c {
       '‘' | '’' => plain.add("'")
       '“' | '”' => plain.add("\"")
+      '\u{202e}' => plain.push_char(c)  // It's invisible, but has what follows drawn backward.
       else => if not unicode.is_default_ignorable(c) { plain.push_char(c) }
     }
   }
