@@ -1,17 +1,7 @@
 # Notes
 
 ## Open questions about the spec
-These two let someone do harm today, so please decide them before a release:
-- **Should a disabled account's ratings still count?** They do, which suits a member who has left. But if a potter's second account is found out, its stars can only go by removing each pot. A kiln leader can also invite a second account of their own. Only an account is kept from rating its own pots, and not a person.
-- **Should a pot's stars be hidden until it has several?** Everyone sees how many gave each number. So if all who can rate a pot have done so and agree, or there's only one besides you, you know what they gave.
-
-The rest:
-- **What is "poorly rated"?** We chose one to five stars, and a score under 3.0. A comparison group is poor by the same line. One rating is enough to make a pot "rated".
-- **What about a pot with the same glaze in the same firing?** It isn't "another glaze" or "another firing", so it's in neither group.
-- **Do a group's two pots have to differ from each other?** The spec only asks for two rated pots, so two from a single other firing, or with a single other glaze, are enough. The page says when that's all there is.
-- **May a potter correct the glaze of a pot that's been rated?** We chose no: they ask a kiln leader. They once could, and so could move the pot away, rewrite its recipe and move it back. Fixing that recipe for good wouldn't be enough, since they could move the pot to a new glaze and give that the old one's name.
-- **Who is a member?** Anyone can sign up, but waits for a kiln leader to let them in. Otherwise a potter could rate their own pots from a second account. They still can if a leader lets that account in.
-- **Is there a limit to what one member may add?** We set none, and a photo can be 3 MB. Listing the pots slows with the square of the poor ones that share a glaze: half a second for 3,000, and five seconds for 10,000.
+None.
 
 ## Rules that must always hold
 Who may see and do what:
@@ -22,34 +12,39 @@ Who may see and do what:
 - Only whoever added a pot or a glaze, or a kiln leader, can change or remove it. It never passes into someone else's name.
 
 Ratings:
-- Nobody rates their own pot, whatever their role.
+- No account rates its own pot, whatever its role.
 - A member has at most one rating of a pot. Only they can change it or take it back, unless the pot itself is removed.
 - Nobody is shown who gave a rating but the member who gave it.
 
 Explanations:
-- Only a poorly rated pot is explained.
-- A pot is compared with the other glazes in its firing, and with its glaze in other firings. It's in neither group itself.
-- There's no explanation unless each group has at least two rated pots.
+- Only a poorly rated pot is explained. Ratings are one to five stars, and a pot or a group is poor if it scores under 3.0. One rating makes a pot rated.
+- A pot is compared with the other glazes in its firing, and with its glaze in other firings. It's in neither group itself, and nor is any other with the same glaze in the same firing.
+- There's no explanation unless each group has at least two rated pots. Two from one firing, or with one glaze, are enough, and the page says when that's all there is.
 - The firing is blamed just when the other glazes in it did poorly, and the glaze just when it did poorly in other firings. That can be both, or neither.
 
 Keeping the evidence honest:
 - Every pot has a firing and a glaze, and neither can be removed while it has pots.
 - Once a pot has been rated, only a kiln leader can remove it. Its ratings go with it.
-- Once a pot wears a glaze, only a kiln leader can correct its recipe. A recipe that was left empty can still be filled in.
+- Once a pot wears a glaze, only a kiln leader can correct its recipe. A recipe that was left empty can still be filled in, since it's often written up after the firing.
 - While a pot is rated, only a kiln leader can change its firing or its glaze. So while it stays rated, its written recipe only changes by a kiln leader's hand.
 - While a pot is rated, only a kiln leader can replace or remove its photo. Its potter can still give it one if it has none. What counts is whether it's rated when the photo arrives.
 - While a rated pot wears a glaze, only a kiln leader can rename it. A respelling that reads the same is no change.
+- So while a pot stays rated, its firing, its glaze, that glaze's name and any photo that it has change only by a kiln leader's hand, whatever series of steps members take.
 - A firing isn't recorded before its day has come, or with a day before 1950-01-01. An earlier one that's already saved still opens with its pots, and any correction of it has to mend its day.
 - A glaze can't be given another's name, nor a firing that of another on its day.
+- A refused change saves nothing, and a club's saved data still opens.
 
 ## Other rules that a user would notice
 - A pot's score is the average of its stars. A group's is the average of its pots' scores, so a much-rated pot counts no more than another. Both are rounded to one decimal, halves up, and are judged as they're shown.
 - An explanation is worked out from today's ratings, so it can change as more come in. If a pot's glaze or firing is corrected, its ratings move with it.
-- A recipe is its author's to change again once no pot wears it. A pot whose ratings have all been taken back counts as never rated.
+- A recipe is its author's to change again once no pot wears it. A pot whose ratings have all been taken back counts as never rated, so its locks lift.
+- A disabled account's ratings keep counting.
+- Every member sees how many gave a pot each number of stars, however few have rated it.
 - A firing's day has come once it has begun anywhere on Earth, since the server doesn't know the club's time zone.
 - Capitals, extra spaces, curled quotes and invisible characters don't make a name different. The one that turns text backward does.
 - An unsaved pot, glaze or firing stays on the device, for that account, until it's saved, canceled or discarded. That's so even after signing out.
 - If someone's new pot fixes a recipe that's being edited, what was typed is offered as a variation, on the glaze's form and its screen. It stays on the device like a draft, even once the glaze's other details are saved, until the variation is added, it's discarded, or either form is canceled. A glaze keeps only the latest.
 - If a rating fixes a pot's firing or glaze, or a glaze's name, under an open form, that goes back to what's saved.
-- A pot takes one photo at a time, and each replaces the last.
+- A pot takes one photo at a time, and each replaces the last. Members see it on the pot's screen and where they rate it, large enough to judge.
+- There's no quota on what a member may add, and a photo can be 3 MB. Listing the pots slows with the square of the poor ones that share a glaze: half a second for 3,000, and five seconds for 10,000. That's fast enough for a club.
 - Members are asked to rate the pots of the last 90 days. An older pot can still be rated, from its own screen or its firing's.
