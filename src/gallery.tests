@@ -54,7 +54,7 @@ test "a pot that was filed under the wrong firing takes its ratings to the right
     club = Season()
     filed = page_of(club, "Sea vase").details
     moved = PotDetails { ..filed, firing_id: club.id("Gale") }
-    _ = club.ann.send(Server.pots.correct(club.id("Sea vase"), Edit.of(filed, moved)))
+    _ = club.kim.send(Server.pots.correct(club.id("Sea vase"), Edit.of(filed, moved)))
 
     // Gale's other glazes now score 2.0, 2.5, 3.0 and 5.0.
     bowl = page_of(club, "Rust bowl")
