@@ -18,25 +18,34 @@ Ratings:
 
 Explanations:
 - Only a poorly rated pot is explained. Ratings are one to five stars, and a pot or a group is poor if it scores under 3.0. One rating makes a pot rated.
-- A pot is compared with the other glazes in its firing, and with its glaze in other firings. It's in neither group itself, and nor is any other with the same glaze in the same firing.
-- There's no explanation unless each group has at least two rated pots. Two from one firing, or with one glaze, are enough, and the page says when that's all there is.
-- The firing is blamed just when the other glazes in it did poorly, and the glaze just when it did poorly in other firings. That can be both, or neither.
+- A pot is compared with groups of rated pots: *the firing,* those in its firing that share no glaze with it; *together,* those in other firings that wear exactly its glazes; and *alone,* for each of its glazes, those in other firings that wear only that. For a pot with one glaze, the last two are one group.
+- The pot being explained is in no group, and no pot is in two of its groups.
+- A group counts only if it has at least two rated pots, and no explanation rests on one that doesn't. Two from one firing, or that share a glaze, are enough, and the page says when that's all there is.
+- The firing's group has to count, and the firing is blamed just when it's poor. If the together group counts, the glazing is blamed just when it's poor. Otherwise every alone group has to count, and the glazing is blamed just when one of them is poor. That can be both, or neither. Anything less is too soon to say.
+- A glaze is named as a cause just when the glazing is blamed, and at least two pots that wore it alone, in other firings, scored poorly as a group. If there's no such glaze, the explanation points to the glazes together.
+- While every pot wears one glaze, every score and explanation is what it was before a pot could wear several.
 
 Keeping the evidence honest:
-- Every pot has a firing and a glaze, and neither can be removed while it has pots.
+- Every pot has a firing, and one to three different glazes from the book, whose order means nothing. Neither a firing nor a glaze can be removed while it has pots.
+- Each rule about a glaze that a pot wears holds whether it's worn alone or with others.
 - Once a pot has been rated, only a kiln leader can remove it. Its ratings go with it.
 - Once a pot wears a glaze, only a kiln leader can correct its recipe. A recipe that was left empty can still be filled in, since it's often written up after the firing.
-- While a pot is rated, only a kiln leader can change its firing or its glaze. So while it stays rated, its written recipe only changes by a kiln leader's hand.
+- While a pot is rated, only a kiln leader can change its firing, or add, drop or swap a glaze. So while it stays rated, its written recipes only change by a kiln leader's hand.
 - While a pot is rated, only a kiln leader can replace or remove its photo. Its potter can still give it one if it has none. What counts is whether it's rated when the photo arrives.
 - While a rated pot wears a glaze, only a kiln leader can rename it. A respelling that reads the same is no change.
-- So while a pot stays rated, its firing, its glaze, that glaze's name and any photo that it has change only by a kiln leader's hand, whatever series of steps members take.
+- So while a pot stays rated, its firing, its glazes, their names and any photo that it has change only by a kiln leader's hand, whatever series of steps members take.
 - A firing isn't recorded before its day has come, or with a day before 1950-01-01. An earlier one that's already saved still opens with its pots, and any correction of it has to mend its day.
 - A glaze can't be given another's name, nor a firing that of another on its day.
 - A refused change saves nothing, and a club's saved data still opens.
 
 ## Other rules that a user would notice
 - A pot's score is the average of its stars. A group's is the average of its pots' scores, so a much-rated pot counts no more than another. Both are rounded to one decimal, halves up, and are judged as they're shown.
-- An explanation is worked out from today's ratings, so it can change as more come in. If a pot's glaze or firing is corrected, its ratings move with it.
+- An explanation is worked out from today's ratings, so it can change as more come in. If a pot's glazes or firing are corrected, its ratings move with it.
+- Members rate the whole pot. Its glazes are listed by name, as in "Rust + White", and its drawing shows each.
+- A pot's screen shows every group's pots, scores the groups that count, and says which decided.
+- When it's too soon to say, each short group says how many more rated pots it needs, and links to its unrated pots. If those aren't enough for a together or an alone group, it says what to fire in another load, and how many.
+- A glaze's count has every pot that wears it, and so does a search or a filter by it. Its average has only those that wear it alone, and its screen lists the two kinds apart. A firing's figures, and every list, have each pot once.
+- The overview's grid has a row for each combination of glazes. Pointing at a pot fades all but those that belong in its groups, rated or not.
 - A recipe is its author's to change again once no pot wears it. A pot whose ratings have all been taken back counts as never rated, so its locks lift.
 - A disabled account's ratings keep counting.
 - Every member sees how many gave a pot each number of stars, however few have rated it.
@@ -44,7 +53,7 @@ Keeping the evidence honest:
 - Capitals, extra spaces, curled quotes and invisible characters don't make a name different. The one that turns text backward does.
 - An unsaved pot, glaze or firing stays on the device, for that account, until it's saved, canceled or discarded. That's so even after signing out.
 - If someone's new pot fixes a recipe that's being edited, what was typed is offered as a variation, on the glaze's form and its screen. It stays on the device like a draft, even once the glaze's other details are saved, until the variation is added, it's discarded, or either form is canceled. A glaze keeps only the latest.
-- If a rating fixes a pot's firing or glaze, or a glaze's name, under an open form, that goes back to what's saved.
+- If a rating fixes a pot's firing or glazes, or a glaze's name, under an open form, that goes back to what's saved.
 - A pot takes one photo at a time, and each replaces the last. Members see it on the pot's screen and where they rate it, large enough to judge.
 - There's no quota on what a member may add, and a photo can be 3 MB. Listing the pots slows with the square of the poor ones that share a glaze: half a second for 3,000, and five seconds for 10,000. That's fast enough for a club.
 - Members are asked to rate the pots of the last 90 days. An older pot can still be rated, from its own screen or its firing's.
