@@ -1,65 +1,84 @@
-// Works out whether a poorly rated pot was let down by its glaze or by its firing.
+// Works out whether a poorly rated pot was let down by its glazes or by its firing. Here `rated` is
+// every rated pot in the club, which includes the one that's being explained.
+import ../share/groups { GroupKind, Making }
 import ../share/scores { is_poor, Score, smallest_group }
+import ./plain
 
-pub data RatedPot { id: Text, firing_id: Text, glaze_id: Text, score: Score }
+pub data RatedPot { id: Text, making: Making, score: Score }
 
 // The last four are explanations. `too_few` is for a poor pot that can't be given one yet.
 pub type Verdict = fine | too_few | glaze | firing | both | neither
 
-// `same_firing` has the other glazes in the pot's firing, and `same_glaze` has its glaze in other
-// firings. A pot that's fine isn't compared with anything.
-pub data Diagnosis {
-  verdict: Verdict,
-  same_firing: List<RatedPot> = [],
-  same_glaze: List<RatedPot> = [],
+pub fn members(kind: GroupKind, pot: Making, rated: [RatedPot]) -> List<RatedPot> {
+  // Each group has all the pots that belong in it, and no others.
+  claim result == plain.group(kind, pot, rated)
+
+  rated.filter(it => kind.takes(pot, it.making))
 }
 
-// `rated` is every rated pot in the club, which includes `pot` itself.
-pub fn diagnose(pot: RatedPot, rated: [RatedPot]) -> Diagnosis {
+pub fn group_score(group: [RatedPot]) -> Score? { scores.average(group.map(it => it.score)) }
+
+// A group's score, if it counts. A list asks this for every poor pot, so it copies only the scores.
+fn counted_score(kind: GroupKind, pot: Making, rated: [RatedPot]) -> Score? {
+  claim (result is not none) == plain.counts(plain.group(kind, pot, rated))
+  claim (result is some(score) and score < 30) == plain.did_poorly(plain.group(kind, pot, rated))
+
+  found = rated.filter_map(it => if kind.takes(pot, it.making) { some(it.score) } else { none })
+  if found.size < smallest_group { none } else { scores.average(found) }
+}
+
+// Which groups the glazing is judged by.
+pub type Basis = together | alone
+
+data Glazing { basis: Basis, did_poorly: Bool }
+
+// It's none if it's too soon to say.
+fn judge_glazing(pot: Making, rated: [RatedPot]) -> Glazing? {
+  claim result?.basis == plain.basis(pot, rated)
+  claim if result is some(found) { found.did_poorly == plain.glazing_did_poorly(pot, rated) }
+
+  if counted_score(:together, pot, rated) is some(score) {
+    return Glazing { basis: :together, did_poorly: is_poor(score) }
+  }
+
+  alone = pot.glaze_ids.map(id => counted_score(:alone(id), pot, rated))
+  if alone.any(it => it is none) { return none }
+  Glazing { basis: :alone, did_poorly: alone.any(it => it is some(score) and is_poor(score)) }
+}
+
+pub fn basis(pot: Making, rated: [RatedPot]) -> Basis? {
+  claim result == plain.basis(pot, rated)
+
+  judge_glazing(pot, rated)?.basis
+}
+
+pub fn diagnose(pot: Making, score: Score, rated: [RatedPot]) -> Verdict {
+  claim result == plain.verdict_among(pot, score, rated)
+
   // Just the pots that score under 3.0 are looked into.
-  claim (result.verdict is :fine) == (pot.score >= 30)
+  claim (result is :fine) == (score >= 30)
 
-  // Each group has all the pots that belong in it, and no others.
-  claim if pot.score < 30 {
-    result.same_firing
-        == rated.filter(it => it.firing_id == pot.firing_id and it.glaze_id != pot.glaze_id)
-      and result.same_glaze
-        == rated.filter(it => it.glaze_id == pot.glaze_id and it.firing_id != pot.firing_id)
+  // Nobody's glazing, and no leader's firing, is blamed on the strength of this pot alone.
+  claim if result is :glaze | :both {
+    any other in rated {
+      other.score < 30
+        and other.making.firing_id != pot.firing_id
+        and every id in other.making.glaze_ids { pot.glaze_ids.has(id) }
+    }
   }
 
-  // A pot is never evidence about itself, and no pot counts on both sides.
-  claim not result.same_firing.has(pot) and not result.same_glaze.has(pot)
-  claim every other in result.same_firing { not result.same_glaze.has(other) }
-
-  // A poor pot is explained exactly when each group has two pots.
-  claim is_explanation(result.verdict)
-    == (pot.score < 30 and result.same_firing.size >= 2 and result.same_glaze.size >= 2)
-
-  // The explanation blames whichever groups did poorly.
-  claim if is_explanation(result.verdict) {
-    (result.verdict is :firing | :both) == averages_under_three(result.same_firing)
-      and (result.verdict is :glaze | :both) == averages_under_three(result.same_glaze)
+  claim if result is :firing | :both {
+    any other in rated {
+      other.score < 30
+        and other.making.firing_id == pot.firing_id
+        and every id in other.making.glaze_ids { not pot.glaze_ids.has(id) }
+    }
   }
 
-  // Nobody's recipe, and no leader's firing, is blamed on the strength of this pot alone.
-  claim if result.verdict is :glaze | :both {
-    any other in result.same_glaze { other.score < 30 }
-  }
-
-  claim if result.verdict is :firing | :both {
-    any other in result.same_firing { other.score < 30 }
-  }
-
-  if not is_poor(pot.score) { return Diagnosis { verdict: :fine } }
-  same_firing = rated.filter(it => it.firing_id == pot.firing_id and it.glaze_id != pot.glaze_id)
-  same_glaze = rated.filter(it => it.glaze_id == pot.glaze_id and it.firing_id != pot.firing_id)
-  verdict = if min(same_firing.size, same_glaze.size) < smallest_group {
-    Verdict.too_few
-  } else {
-    blame(did_poorly(same_firing), did_poorly(same_glaze))
-  }
-
-  Diagnosis { verdict, same_firing, same_glaze }
+  if not is_poor(score) { return :fine }
+  firing = counted_score(:firing, pot, rated) else return :too_few
+  glazing = judge_glazing(pot, rated) else return :too_few
+  blame(is_poor(firing), glazing.did_poorly)
 }
 
 table blame(firing_did_poorly: Bool, glaze_did_poorly: Bool) -> Verdict {
@@ -69,13 +88,12 @@ table blame(firing_did_poorly: Bool, glaze_did_poorly: Bool) -> Verdict {
   false | false => :neither
 }
 
-pub fn group_score(group: [RatedPot]) -> Score? { scores.average(group.map(it => it.score)) }
+// The ids of the glazes that are named as a cause. There may be none though the glazing is blamed.
+pub fn culprits(pot: Making, verdict: Verdict, rated: [RatedPot]) -> List<Text> {
+  claim every id: Text { result.has(id) == plain.is_culprit(id, pot, verdict, rated) }
 
-fn did_poorly(group: [RatedPot]) -> Bool { group_score(group) is some(score) and is_poor(score) }
-
-spec fn is_explanation(verdict: Verdict) -> Bool { verdict is :glaze | :firing | :both | :neither }
-
-// An average that's under 2.95 is shown as 2.9 or less.
-pub spec fn averages_under_three(group: [RatedPot]) -> Bool {
-  10 * group.sum(it => it.score) < 295 * group.size
+  if verdict is not (:glaze | :both) { return [] }
+  pot.glaze_ids.filter(
+    id => counted_score(:alone(id), pot, rated) is some(score) and is_poor(score)
+  )
 }

@@ -1,5 +1,7 @@
-fn pot(firing_id: Str, glaze_id: Str, score: Score) -> RatedPot {
-  RatedPot { id: "{firing_id}-{glaze_id}-{score}", firing_id, glaze_id, score }
+// `glazes` has their ids, with spaces between.
+fn pot(firing_id: Str, glazes: Str, score: Score) -> RatedPot {
+  making = Making { firing_id, glaze_ids: glazes.split(' ').list().map(id => Text(id)) }
+  RatedPot { id: "{firing_id}-{glazes}-{score}", making, score }
 }
 
 // The verdict on a copper pot from Saturday, given its score and those of the two groups.
@@ -14,7 +16,7 @@ fn verdict(
   rated.extend(same_firing.map(score => pot("saturday", "white", score)))
   rated.extend(same_glaze.map(score => pot("sunday", "copper", score)))
   rated.extend(more)
-  diagnose(subject, rated).verdict
+  diagnose(subject.making, own, rated)
 }
 
 test "each of the four explanations" {
@@ -51,4 +53,55 @@ test "the order of the pots makes no difference" (
   kin: List<Score>,
 ) {
   expect verdict(own, mates, kin) == verdict(own, mates.sorted(), kin.reversed())
+}
+
+// ## Several glazes
+
+// The verdict on a poor pot of copper and rust from a good firing, and then the glazes it names.
+fn explain(together: [Score], copper: [Score], rust: [Score], more: [RatedPot] = []) -> Text {
+  subject = pot("saturday", "copper rust", 10)
+  var rated: List<RatedPot> = [
+    subject,
+    pot("saturday", "sea", 30),
+    pot("saturday", "sea white", 30),
+  ]
+  rated.extend(together.map(score => pot("sunday", "rust copper", score)))
+  rated.extend(copper.map(score => pot("sunday", "copper", score)))
+  rated.extend(rust.map(score => pot("sunday", "rust", score)))
+  rated.extend(more)
+  found = diagnose(subject.making, 10, rated)
+  "{found.name}: {culprits(subject.making, found, rated).join(" ")}".trim()
+}
+
+test "a together group that counts decides, whatever the glazes do alone" {
+  expect explain([29, 30], [10, 10], [10, 10]) == "neither:"
+  expect explain([29, 30], [], []) == "neither:"
+  expect explain([29, 29], [50, 50], [50, 50]) == "glaze:"
+  expect explain([29, 29], [], []) == "glaze:"
+}
+
+test "otherwise every alone group has to count, and one poor one is enough" {
+  together: List<Score> = each([], [10], [50])
+  expect explain(together, [30, 30], [30, 30]) == "neither:"
+  expect explain(together, [50, 50], [29, 29]) == "glaze: rust"
+  expect explain(together, [10, 10], [29, 29]) == "glaze: copper rust"
+  expect explain(together, [10, 10], [10]) == "too_few:"
+}
+
+test "a glaze is only named by an alone group that counts" {
+  expect explain([10, 10], [10], [10, 10]) == "glaze: rust"
+  expect explain([10, 10], [10], [10]) == "glaze:"
+}
+
+test "a pot that shares some of the glazes, and isn't one of them alone elsewhere, isn't counted" {
+  bystander = each(
+    pot("saturday", "copper", 10),
+    pot("saturday", "rust copper", 10),
+    pot("saturday", "sea rust", 10),
+    pot("sunday", "copper sea", 10),
+    pot("sunday", "copper rust sea", 10),
+  )
+
+  expect explain([30], [30, 30], [30, 30], [bystander]) == "neither:"
+  expect explain([30], [30], [30, 30], [bystander]) == "too_few:"
 }

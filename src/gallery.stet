@@ -1,8 +1,9 @@
 // Looking at the pots, and at why one of them disappointed.
 import server/backend { User }
+import ../share/groups { GroupKind, Making }
 import ../share/scores { Score }
 import ./access
-import ./diagnosis { RatedPot }
+import ./diagnosis { Basis }
 import ./plain
 import ./rows { PotDetails }
 import ./shelf { PotCard, Shelf }
@@ -16,21 +17,42 @@ export query all_pots(user: User, db: State) -> List<PotCard> {
   Shelf(db, member).all_cards()
 }
 
-// The pots that a poor one is compared with, on one side.
+// One group of the pots that a poor one is compared with.
 pub data Group { pots: List<PotCard>, score: Score? }
 
-// It has one true card for each of these pots, and their average.
-spec fn Group.shows(self, db: State, compared: [RatedPot]) -> Bool {
+// It has one true card for each pot that belongs in it, and their average.
+spec fn Group.shows(self, db: State, kind: GroupKind, pot: Making) -> Bool {
+  compared = plain.group(kind, pot, plain.rated_pots(db))
   is_permutation(@pots.map(it => it.id), compared.map(it => it.id))
     and @score == plain.group_score(compared)
     and every card in @pots { card.is_true_to(db) }
 }
 
-pub data Evidence { same_firing: Group, same_glaze: Group }
+pub data AloneGroup { key glaze_id: Text, group: Group }
 
-spec fn Evidence.is_about(self, db: State, pot: PotDetails) -> Bool {
-  @same_firing.shows(db, plain.same_firing(db, pot))
-    and @same_glaze.shows(db, plain.same_glaze(db, pot))
+pub data Evidence {
+  same_firing: Group,
+  together: Group,
+  alone: List<AloneGroup>,  // empty for a pot with one glaze, whose alone group is `together`
+  basis: Basis?,            // none until there's enough to judge the glazing by
+  culprit_ids: List<Text>,
+}
+
+spec fn Evidence.is_about(self, db: State, id: Str, details: PotDetails) -> Bool {
+  (pot, rated) = (plain.making(details), plain.rated_pots(db))
+  @same_firing.shows(db, :firing, pot)
+    and @together.shows(db, :together, pot)
+    and (if pot.glaze_ids.size == 1 {
+      @alone.is_empty()
+    } else {
+      @alone.map(it => it.glaze_id) == pot.glaze_ids
+    })
+    and every it in @alone { it.group.shows(db, :alone(it.glaze_id), pot) }
+    and @basis == plain.basis(pot, rated)
+    and plain.verdict(db, id, details) is some(verdict)
+    and every glaze_id: Text {
+      @culprit_ids.has(glaze_id) == plain.is_culprit(glaze_id, pot, verdict, rated)
+    }
 }
 
 // Only a poorly rated pot has `evidence`.
@@ -55,7 +77,9 @@ export query one_pot(user: User, db: State, id: Text) -> PotPage {
     (result.evidence is not none) == (result.card.score is some(score) and score < 30)
   }
 
-  claim if succeeds and result.evidence is some(evidence) { evidence.is_about(db, result.details) }
+  claim if succeeds and result.evidence is some(evidence) {
+    evidence.is_about(db, id, result.details)
+  }
 
   member = access.member(user)
   (pot, pots) = (access.pot(db, member, id), Shelf(db, member))
@@ -77,22 +101,30 @@ fn evidence_about(pots: Shelf, id: Str, pot: rows.Pot) -> Evidence? {
     (result is not none) == (plain.score(pots.db, id) is some(score) and score < 30)
   }
 
-  claim if succeeds and result is some(evidence) { evidence.is_about(pots.db, pot.details) }
+  claim if succeeds and result is some(evidence) { evidence.is_about(pots.db, id, pot.details) }
 
-  proof plain.each_rated_pot_is_listed_once(pots.db)
-  found = try pots.diagnose(id, pot)
-  if found.verdict is :fine { return none }
+  verdict = try pots.verdict(id, pot)
+  if verdict is :fine { return none }
+  making = pot.details.making()
   Evidence {
-    same_firing: group(pots, found.same_firing),
-    same_glaze: group(pots, found.same_glaze),
+    same_firing: group(pots, :firing, making),
+    together: group(pots, :together, making),
+    alone: alone_groups(pots, making),
+    basis: diagnosis.basis(making, pots.rated),
+    culprit_ids: diagnosis.culprits(making, verdict, pots.rated),
   }
 }
 
-fn group(pots: Shelf, compared: [RatedPot]) -> Group {
-  proved require every it in compared { pots.db.pots.row(it.id) is not none }
+fn alone_groups(pots: Shelf, pot: Making) -> List<AloneGroup> {
+  if pot.glaze_ids.size == 1 { return [] }
+  pot.glaze_ids.map(glaze_id => AloneGroup { glaze_id, group: group(pots, :alone(glaze_id), pot) })
+}
 
+fn group(pots: Shelf, kind: GroupKind, pot: Making) -> Group {
   claim if pots.db.has_no_stray_pots() { succeeds }
-  claim if succeeds { result.shows(pots.db, compared) }
+  claim if succeeds { result.shows(pots.db, kind, pot) }
 
+  proof plain.each_rated_pot_is_listed_once(pots.db)
+  compared = diagnosis.members(kind, pot, pots.rated)
   Group { pots: pots.cards_of(compared), score: diagnosis.group_score(compared) }
 }

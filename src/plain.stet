@@ -1,8 +1,9 @@
 // What the saved rows say about each pot, for claims to compare the replies with. None of this
 // runs, and it mustn't call the code that it judges, or one slip would change both.
 import server/private_rows { Private }
+import ../share/groups { GroupKind, Making }
 import ../share/scores { Score, Stars }
-import ./diagnosis { averages_under_three, RatedPot, Verdict }
+import ./diagnosis { Basis, RatedPot, Verdict }
 import ./rows { Pot, PotDetails, Rating }
 import ./state { State }
 
@@ -35,13 +36,12 @@ pub spec fn scores_of(db: State, pots: [(Text, Pot)]) -> [Score] {
 
 pub spec fn average(scores: [Score]) -> Score? { mean(scores.sum(), scores.size) }
 
+pub spec fn making(pot: PotDetails) -> Making {
+  Making { firing_id: pot.firing_id, glaze_ids: [pot.glaze_id] }
+}
+
 pub spec fn rated_pot(db: State, id: Text, pot: Pot) -> RatedPot? {
-  RatedPot {
-    id,
-    firing_id: pot.details.firing_id,
-    glaze_id: pot.details.glaze_id,
-    score: try score(db, id),
-  }
+  RatedPot { id, making: making(pot.details), score: try score(db, id) }
 }
 
 pub spec fn rated_pots(db: State) -> [RatedPot] {
@@ -64,8 +64,7 @@ pub proof fn each_rated_pot_is_listed_once(db: State) {
 
   claim every it in rated_pots(db) {
     db.pots.row(it.id) is some(pot)
-      and it.firing_id == pot.details.firing_id
-      and it.glaze_id == pot.details.glaze_id
+      and it.making == making(pot.details)
       and score(db, it.id) == it.score
   }
 
@@ -88,25 +87,62 @@ proof fn rated_pots_stay_in_order(db: State, pots: [(Text, Pot)]) {
   if pots.size > 0 { rated_pots_stay_in_order(db, pots[..pots.size - 1]) }
 }
 
+// ## Groups
+
+pub spec fn belongs(kind: GroupKind, pot: Making, other: Making) -> Bool {
+  match kind {
+    :firing => other.firing_id == pot.firing_id
+      and every id in pot.glaze_ids { not other.glaze_ids.has(id) }
+    :together => other.firing_id != pot.firing_id
+      and every id: Text { other.glaze_ids.has(id) == pot.glaze_ids.has(id) }
+    :alone(id) => other.firing_id != pot.firing_id and other.glaze_ids == [id]
+  }
+}
+
+pub spec fn group(kind: GroupKind, pot: Making, rated: [RatedPot]) -> [RatedPot] {
+  rated.filter(it => belongs(kind, pot, it.making))
+}
+
+pub spec fn group_score(pots: [RatedPot]) -> Score? { mean(pots.sum(it => it.score), pots.size) }
+
+pub spec fn counts(pots: [RatedPot]) -> Bool { pots.size >= 2 }
+
+// An average that's under 2.95 is shown as 2.9 or less.
+pub spec fn did_poorly(pots: [RatedPot]) -> Bool {
+  counts(pots) and 10 * pots.sum(it => it.score) < 295 * pots.size
+}
+
+// The groups that a pot has. With one glaze, its alone group is its together group.
+spec fn is_group_of(kind: GroupKind, pot: Making) -> Bool {
+  kind is not :alone(id) or (pot.glaze_ids.size > 1 and pot.glaze_ids.has(id))
+}
+
+// A pot is never evidence about itself, and no pot counts twice.
+pub proof fn groups_are_apart(pot: Making, other: Making, a: GroupKind, b: GroupKind) {
+  claim not belongs(a, pot, pot)
+  claim if is_group_of(a, pot) and is_group_of(b, pot) and a != b {
+    not (belongs(a, pot, other) and belongs(b, pot, other))
+  }
+}
+
 // ## Verdicts
 
-pub spec fn same_firing(db: State, pot: PotDetails) -> [RatedPot] {
-  rated_pots(db).filter(it => it.firing_id == pot.firing_id and it.glaze_id != pot.glaze_id)
+pub spec fn basis(pot: Making, rated: [RatedPot]) -> Basis? {
+  if counts(group(:together, pot, rated)) { return Basis.together }
+  if every id in pot.glaze_ids { counts(group(:alone(id), pot, rated)) } { return Basis.alone }
+  none
 }
 
-pub spec fn same_glaze(db: State, pot: PotDetails) -> [RatedPot] {
-  rated_pots(db).filter(it => it.glaze_id == pot.glaze_id and it.firing_id != pot.firing_id)
+pub spec fn glazing_did_poorly(pot: Making, rated: [RatedPot]) -> Bool {
+  if counts(group(:together, pot, rated)) { return did_poorly(group(:together, pot, rated)) }
+  any id in pot.glaze_ids { did_poorly(group(:alone(id), pot, rated)) }
 }
 
-pub spec fn group_score(group: [RatedPot]) -> Score? { mean(group.sum(it => it.score), group.size) }
-
-pub spec fn verdict(db: State, id: Str, pot: PotDetails) -> Verdict? {
-  opaque
-
-  if (try score(db, id)) >= 30 { return Verdict.fine }
-  (firing, glaze) = (same_firing(db, pot), same_glaze(db, pot))
-  if firing.size < 2 or glaze.size < 2 { return Verdict.too_few }
-  match (averages_under_three(firing), averages_under_three(glaze)) {
+pub spec fn verdict_among(pot: Making, own: Score, rated: [RatedPot]) -> Verdict {
+  if own >= 30 { return Verdict.fine }
+  firing = group(:firing, pot, rated)
+  if not counts(firing) or basis(pot, rated) is none { return Verdict.too_few }
+  match (did_poorly(firing), glazing_did_poorly(pot, rated)) {
     (true, true) => Verdict.both
     (true, false) => Verdict.firing
     (false, true) => Verdict.glaze
@@ -114,14 +150,25 @@ pub spec fn verdict(db: State, id: Str, pot: PotDetails) -> Verdict? {
   }
 }
 
+pub spec fn verdict(db: State, id: Str, pot: PotDetails) -> Verdict? {
+  opaque
+
+  verdict_among(making(pot), try score(db, id), rated_pots(db))
+}
+
+pub spec fn is_culprit(id: Text, pot: Making, found: Verdict, rated: [RatedPot]) -> Bool {
+  found is :glaze | :both and pot.glaze_ids.has(id) and did_poorly(group(:alone(id), pot, rated))
+}
+
 spec fn is_other_rated_pot(db: State, other_id: Str, id: Str) -> Bool {
   other_id != id and db.pots.row(other_id) is not none and db.has_rating_of(other_id)
 }
 
-spec fn has_two_other_rated_pots(db: State, group: [RatedPot], id: Str) -> Bool {
-  group.size >= 2
-    and group.all_distinct(it => it.id)
-    and every it in group { is_other_rated_pot(db, it.id, id) }
+spec fn has_two_other_rated_pots(db: State, kind: GroupKind, id: Str, pot: PotDetails) -> Bool {
+  pots = group(kind, making(pot), rated_pots(db))
+  pots.size >= 2
+    and pots.all_distinct(it => it.id)
+    and every it in pots { is_other_rated_pot(db, it.id, id) }
 }
 
 // No pot is explained on its own evidence, on an unrated pot's, or on one pot's counted twice.
@@ -129,8 +176,14 @@ pub proof fn an_explanation_rests_on_other_pots(db: State, id: Text, pot: PotDet
   require db.pots.row(id)?.details == pot
   require verdict(db, id, pot) is some(:glaze | :firing | :both | :neither)
 
-  claim has_two_other_rated_pots(db, same_firing(db, pot), id)
-  claim has_two_other_rated_pots(db, same_glaze(db, pot), id)
+  claim has_two_other_rated_pots(db, :firing, id, pot)
+  claim match basis(making(pot), rated_pots(db)) {
+    some(:together) => has_two_other_rated_pots(db, :together, id, pot)
+    some(:alone) => every glaze_id in making(pot).glaze_ids {
+      has_two_other_rated_pots(db, :alone(glaze_id), id, pot)
+    }
+    none => false
+  }
 
   unfold verdict(db, id, pot)
   each_rated_pot_is_listed_once(db)

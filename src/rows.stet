@@ -3,6 +3,7 @@
 import time
 import server/backend_uploads { SavedFile }
 import server/store
+import ../share/groups { Making }
 import ../share/names
 import ../share/scores { Stars }
 
@@ -80,6 +81,10 @@ pub data PotDetails {
   glaze_id: Text,
   clay: Phrase = "",
   notes: Notes = "",
+}
+
+pub fn PotDetails.making(self) -> Making {
+  Making { firing_id: @firing_id, glaze_ids: [@glaze_id] }
 }
 
 pub data Pot { potter_id: Text, details: PotDetails, photo: SavedFile? = none }

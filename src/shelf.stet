@@ -58,7 +58,7 @@ pub type Shelf {
   pub readonly db: read State,
   member: read Member,
   pots: List<(Text, Pot)>,
-  rated: List<RatedPot>,
+  pub readonly rated: List<RatedPot>,
   scores: Map<Text, Score>,  // by the pot's id
 }
   // The comparison is given every rated pot that's saved, and nothing else.
@@ -81,19 +81,16 @@ fn score_of(db: State, member: Member, id: Str) -> Score? {
 }
 
 fn rated_pot(id: Str, details: PotDetails, score: Score) -> RatedPot {
-  RatedPot { id, firing_id: details.firing_id, glaze_id: details.glaze_id, score }
+  RatedPot { id, making: details.making(), score }
 }
 
-pub fn Shelf.diagnose(self, id: Str, pot: Pot) -> diagnosis.Diagnosis? {
+pub fn Shelf.verdict(self, id: Str, pot: Pot) -> Verdict? {
   proved require @db.pots.row(id) is not none
 
-  claim result?.verdict == plain.verdict(@db, id, pot.details)
-  claim if result is some(found) and found.verdict is not :fine {
-    found.same_firing == plain.same_firing(@db, pot.details)
-      and found.same_glaze == plain.same_glaze(@db, pot.details)
-  }
+  claim result == plain.verdict(@db, id, pot.details)
 
-  diagnosis.diagnose(rated_pot(id, pot.details, try @scores.get(id)), @rated)
+  score = try @scores.get(id)
+  diagnosis.diagnose(pot.details.making(), score, @rated)
 }
 
 pub fn Shelf.card(self, id: Str, pot: Pot) -> PotCard {
@@ -119,7 +116,7 @@ pub fn Shelf.card(self, id: Str, pot: Pot) -> PotCard {
     glaze: glaze.name,
     swatch: glaze.swatch,
     score: @scores.get(id),
-    verdict: @diagnose(id, pot)?.verdict,
+    verdict: @verdict(id, pot),
   }
 }
 

@@ -80,7 +80,7 @@ def timed(client, export, **arguments):
 
 def check_groups(admin, pot, rated):
     evidence = admin.call("gallery/one_pot", id=pot["id"])["evidence"]
-    for side, group in zip(("same_firing", "same_glaze"), expected_groups(pot, rated)):
+    for side, group in zip(("same_firing", "together"), expected_groups(pot, rated)):
         shown = sorted((card["id"], card["score"]) for card in evidence[side]["pots"])
         assert shown == sorted((it["id"], it["score"]) for it in group)
         average = mean([it["score"] for it in group]) if group else None

@@ -37,7 +37,7 @@ pub view Explanation(pot: PotCard, verdict: Verdict, evidence: Evidence) {
         <p class="figures">
           "Other glazes in this firing scored " <strong>{figure(evidence.same_firing)}</strong>
           ". In other firings, {pot.glaze} scored "
-          <strong>{figure(evidence.same_glaze)}</strong> "."
+          <strong>{figure(evidence.together)}</strong> "."
         </p>
         <p>{advice(verdict)}</p>
         <small class="muted">
@@ -47,7 +47,7 @@ pub view Explanation(pot: PotCard, verdict: Verdict, evidence: Evidence) {
     </div>
     if verdict != :too_few
         and evidence.same_firing.score is some(across)
-        and evidence.same_glaze.score is some(up) {
+        and evidence.together.score is some(up) {
       <Quadrants verdict={verdict} firing_score={across} glaze_score={up}/>
     }
   </div>
@@ -55,7 +55,7 @@ pub view Explanation(pot: PotCard, verdict: Verdict, evidence: Evidence) {
     <GroupPanel group={evidence.same_firing} shared={:firing}>
       <Icon name={icons.flame}/>"Other glazes in this firing"
     </GroupPanel>
-    <GroupPanel group={evidence.same_glaze} shared={:glaze}>
+    <GroupPanel group={evidence.together} shared={:glaze}>
       <Icon name={icons.paintbrush}/>"This glaze in other firings"
     </GroupPanel>
   </div>
