@@ -90,7 +90,7 @@ pub fn may_remove_pot(db: State, member: Member, id: Str, saved: Pot) -> Bool {
   member.actor.is_leader() or (member.made(saved) and not db.is_rated(id))
 }
 
-// Whether they may change its firing, its glaze or any photo that it has. Otherwise a potter could
+// Whether they may change its firing, its glazes or any photo that it has. Otherwise a potter could
 // hide a failure in another firing, or move it off its glaze, rewrite the recipe, and move it back.
 pub fn may_change_evidence(db: State, member: Member, pot_id: Str) -> Bool {
   member.actor.is_leader() or not db.is_rated(pot_id)

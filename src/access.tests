@@ -117,7 +117,12 @@ fn use_the_club(leader: TestClient, potter: TestClient, name: Str) {
     notes: name,
   })))
 
-  pot_id = potter.send(Server.pots.add(PotDetails { name: "{name}'s pot", firing_id, glaze_id }))
+  pot_id = potter.send(Server.pots.add(PotDetails {
+    name: "{name}'s pot",
+    firing_id,
+    glaze_ids: [glaze_id],
+  }))
+
   potter.send(Server.photos.attach(pot_id, upload()))
   leader.send(Server.ratings.rate(pot_id, 2))
   _ = potter.send(Server.ratings.sheet(firing_id))

@@ -1,6 +1,7 @@
 // The tests behind `State.rules`. Each says whether one change, from `before` to `after`, keeps to
 // a rule.
 import time
+import ../share/groups { are_same_glazes }
 import ../share/names
 import ./roles { Actor }
 import ./state { State }
@@ -97,7 +98,9 @@ pub fn pots_are_own(before: State, after: State, actor: Actor) -> Bool {
 pub fn rated_pots_keep_glazes(before: State, after: State, actor: Actor) -> Bool {
   after.pots.all_changes(before.pots, (id, old_pot, new_pot) => {
     (some(was), some(now)) = (old_pot, new_pot) else return true
-    now.details.glaze_id == was.details.glaze_id or not before.is_rated(id) or actor.is_leader()
+    are_same_glazes(now.details.glaze_ids, was.details.glaze_ids)
+      or not before.is_rated(id)
+      or actor.is_leader()
   })
 }
 
@@ -124,7 +127,11 @@ pub fn pots_have_firings(before: State, after: State) -> Bool {
 }
 
 pub fn pots_have_glazes(before: State, after: State) -> Bool {
-  after.pots.all_new_values(before.pots, it => it.details.glaze_id, id => after.glazes.has(id))
+  after.pots.all_new_values(
+    before.pots,
+    it => it.details.glaze_ids,
+    ids => ids.all(id => after.glazes.has(id)),
+  )
     and after.glazes.all_changes(before.glazes, (id, _, glaze) => {
       glaze is not none or not after.glaze_has_pots(id)
     })

@@ -135,9 +135,9 @@ test "an author can't give a bad glaze a clean record" with scenarios {
       and e.message == "The club already has a glaze of that name."
 
     rename(club, club.ann, "Rust", "RUST")
-    expect look_at(club, "Rust cup").card.glaze == "RUST"
+    expect look_at(club, "Rust cup").card.glazes.map(it => it.name) == ["RUST"]
     rename(club, club.kim, "Rust", "Old test")
-    expect look_at(club, "Rust cup").card.glaze == "Old test"
+    expect look_at(club, "Rust cup").card.glazes.map(it => it.name) == ["Old test"]
   })
 }
 
@@ -155,7 +155,7 @@ test "a glaze is its author's to rename once its last rating is taken back" with
     club.kim.send(Server.ratings.take_back(club.id("Amber cup")))
     rename(club, club.ann, "Amber", "Honey")
     pots = club.bo.send(Server.glazes.one(club.id("Amber"))).pots
-    expect pots.map(pot => pot.glaze) == ["Honey", "Honey", "Honey"]
+    expect pots.flat_map(pot => pot.glazes.map(it => it.name)) == ["Honey", "Honey", "Honey"]
   })
 }
 
@@ -205,6 +205,61 @@ test "a glaze's name is fixed under an open form, and the rest can still be save
     tab.click("Save")
     saved = club.bo.send(Server.glazes.one(amber)).details
     expect saved.name == kept and saved.notes == "Two coats."
+  })
+}
+
+// ## Each of its glazes
+
+fn recipe_of(material: rows.Name) -> rows.Recipe {
+  [rows.Ingredient { id: 1, material, parts: 100 }]
+}
+
+fn rewrite(who: TestClient, glaze_id: Str, material: rows.Name) {
+  saved = who.send(Server.glazes.one(glaze_id)).details
+  details = GlazeDetails { ..saved, recipe: recipe_of(material) }
+  _ = who.send(Server.glazes.correct(glaze_id, Edit.of(saved, details)))
+}
+
+test "a pot's second glaze is locked like its first, until a kiln leader drops it" with scenarios {
+  play(() => {
+    var club = Season()
+    tide = club.bo.send(Server.glazes.add(GlazeDetails { name: "Tide", recipe: recipe_of("Frit") }))
+    club.ids["Tide"] = copy tide
+    club.add_pot("Frost", ["White", "Tide"], :jar, [])
+    (jar, white) = (club.id("White Tide jar"), club.id("White"))
+    expect rewrite(club.bo, tide, "Borax") fails e
+      and e.message.starts_with("Pots already wear this recipe.")
+    seen = Seen.of(club.bo.send(Server.glazes.one(tide)).details)
+    expect club.bo.send(Server.glazes.remove(tide, seen)) fails e
+      and e.message == "Pots wear this glaze, so it stays in the book."
+
+    club.kim.send(Server.ratings.rate(jar, 2))
+    expect rename(club, club.bo, "Tide", "Ebb") fails e and e.message == name_refusal
+    line = club.bo.send(Server.glazes.list()).first_where(it => it.id == tide)
+    expect line?.pot_count == 1 and line?.score is none
+
+    others: List<List<Text>> = [[white], [white, tide, club.id("Sea")], [white, club.id("Sea")]]
+    for ids in others {
+      expect correct_pot(club.ann, jar, it => it.glaze_ids = copy ids) fails e
+        and e.message == "This pot has been rated, so only a kiln leader can change its glazes."
+    }
+
+    for notes in ["Tide on top.", "White on top."] {
+      correct_pot(club.ann, jar, it => {
+        it.glaze_ids = it.glaze_ids.reversed()
+        it.notes = notes
+      })
+
+      saved = look_at(club, "White Tide jar")
+      expect saved.details.notes == notes
+        and saved.card.glazes.map(it => it.name) == ["Tide", "White"]
+    }
+
+    correct_pot(club.kim, jar, it => it.glaze_ids = [white])
+    expect look_at(club, "White Tide jar").card.score == 20
+    rewrite(club.bo, tide, "Borax")
+    rename(club, club.bo, "Tide", "Ebb")
+    club.bo.send(Server.glazes.remove(tide, Seen.of(club.bo.send(Server.glazes.one(tide)).details)))
   })
 }
 
@@ -314,7 +369,7 @@ fn shown(club: Season) -> Shown {
   (card, photo) = (look_at(club, "Amber cup").card, club.bo.get("/photos/{club.id("Amber cup")}"))
   Shown {
     firing: card.firing,
-    glaze_id: card.glaze_id,
+    glaze_id: card.glazes[0].id,
     amber: club.bo.send(Server.glazes.one(club.id("Amber"))).details.name,
     photo: if photo.status() == 200 { some(photo.bytes()) } else { none },
   }
@@ -333,7 +388,7 @@ fn take_step(club: Season, who: TestClient, step: Step, was: Shown) -> Shown {
     }
     :reglaze => {
       now.glaze_id = if was.glaze_id == amber { club.id("Sea") } else { amber }
-      correct_pot(who, cup, it => it.glaze_id = copy now.glaze_id)
+      correct_pot(who, cup, it => it.glaze_ids = [now.glaze_id])
     }
     :rename => {
       now.amber = if was.amber.lower_ascii() == "amber" { "Honey" } else { "Amber" }

@@ -45,7 +45,7 @@ export query list(user: User, db: State) -> List<ListedFiring> {
   }
 
   member = access.member(user)
-  tallies = Shelf(db, member).tallies(pot => pot.firing_id)
+  tallies = Shelf(db, member).tallies(pot => some(pot.firing_id))
   listed = access.firings(db, member).map((id, firing) => ListedFiring {
     id,
     name: firing.details.name,

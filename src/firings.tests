@@ -128,7 +128,7 @@ test "an earlier firing that's already saved keeps its pots, and any correction 
   _ = pots.add(edit db, edit tx, rows.PotDetails {
     name: "Cup",
     firing_id: "early",
-    glaze_id: "rust",
+    glaze_ids: ["rust"],
   })
 
   saved_state.run_rules(before, db, edit tx)

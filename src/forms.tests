@@ -19,8 +19,8 @@ fn open(form: Form) -> BrowserTab {
     :new_pot => "/pots/new"
     :edit_pot => "/pots/{bowl_id}/edit"
     :new_glaze => "/glazes/new"
-    :vary_glaze => "/glazes/{bowl.glaze_id}/vary"
-    :edit_glaze => "/glazes/{bowl.glaze_id}/edit"
+    :vary_glaze => "/glazes/{bowl.glaze_ids[0]}/vary"
+    :edit_glaze => "/glazes/{bowl.glaze_ids[0]}/edit"
     :new_firing => "/firings/new"
     :edit_firing => "/firings/{bowl.firing_id}/edit"
   })
@@ -34,7 +34,7 @@ fn fill_in(tab: BrowserTab, form: Form) {
     :new_pot | :edit_pot => {
       tab.type("Firing", "Frost")
       tab.click("Frost (Jan 9, 2027)")
-      tab.type("Glaze", "Whi")
+      tab.type(pots.glazes_field, "Whi")
       tab.click("White")
       tab.click("jar")
     }
@@ -55,12 +55,13 @@ fn fill_in(tab: BrowserTab, form: Form) {
   }
 }
 
-// Each field with its value, and each picture that's chosen.
+// Each field with its value, and each picture that's chosen. A screen reader is told of a pick as
+// it's made, which is no part of the form.
 fn entries(tab: BrowserTab) -> List<Text> {
   tab.screen()
     .lines()
     .filter(line => line.contains("<") or line.contains(", on]"))
-    .map(it => Text(it))
+    .map(it => it.replace(" Added: White", ""))
 }
 
 test "each form is as it was left, however it was interrupted" with scenarios, test_tabs {

@@ -62,7 +62,7 @@ pub data PotPage {
   evidence: Evidence?,
   may_edit: Bool,
   may_remove: Bool,
-  is_evidence_fixed: Bool,  // its firing, its glaze and any photo that it has
+  is_evidence_fixed: Bool,  // its firing, its glazes and any photo that it has
 }
 
 export query one_pot(user: User, db: State, id: Text) -> PotPage {

@@ -160,6 +160,38 @@ test "the table can be narrowed to one verdict" with scenarios, test_tabs {
   })
 }
 
+test "the table finds every pot that wears a glaze, and has each pot once"
+    with scenarios, test_tabs {
+  play(() => {
+    var club = Season()
+    club.add_pot("Frost", ["White", "Rust"], :jar, [2])
+    (tab, names) = (club.bo.open_tab("/pots?sort=glaze"), css("tbody .row-link"))
+    expect tab.count(names) == 16
+    expect tab.texts(css("tbody tr > :nth-child(3)"))[6..11]
+      == ["Rust", "Rust", "Rust", "Rust + White", "Sea"]
+
+    tab.visit("/pots")
+    tab.click(css("button:not(th button)", text: "Glaze"))
+    tab.click(css("label span", text: "White"))
+    expect tab.texts(names) == ["White vase", "White jar", "White Rust jar", "White bowl"]
+    tab.click(css("label span", text: "Rust"))
+    expect tab.count(names) == 7
+    tab.click(css("label span", text: "White"))
+    expect tab.texts(names) == ["Rust bottle", "Rust bowl", "White Rust jar", "Rust cup"]
+
+    club.add_pot("Gale", ["Sea", "Amber"], :jar, [])
+    plain_name = PotDetails { ..page_of(club, "Sea Amber jar").details, name: "Twin" }
+    _ = club.ann.send(Server.pots.add(plain_name))
+    for search in ["sea", "amber", "Amber + Sea"] {
+      tab.visit("/pots")
+      tab.type("Search", search)
+      scenarios.wait(1s)
+      expect tab.texts(names).has("Twin")
+        and tab.count(names) == (if search.has('+') { 2 } else { 5 })
+    }
+  })
+}
+
 test "a group that wears a single other glaze counts, with a caution" with scenarios, test_tabs {
   play(() => {
     club = Season()

@@ -20,14 +20,15 @@ pub data ListedGlaze {
   swatch: Swatch,
   author: Text,
   pot_count: Int,
-  score: Score?,
+  score: Score?,  // of the pots that wear it alone
 }
 
 pub ListedGlaze is fields.Fields
 
 spec fn ListedGlaze.is_true_to(self, db: State) -> Bool {
-  pots = db.pots.entries().filter(((_, pot)) => pot.details.glaze_id == @id)
-  @pot_count == pots.size and @score == plain.average(plain.scores_of(db, pots))
+  alone = db.pots.entries().filter(((_, pot)) => pot.details.glaze_ids == [@id])
+  @pot_count == db.pots.entries().count(((_, pot)) => pot.details.glaze_ids.has(@id))
+    and @score == plain.average(plain.scores_of(db, alone))
 }
 
 export query list(user: User, db: State) -> List<ListedGlaze> {
@@ -43,14 +44,15 @@ export query list(user: User, db: State) -> List<ListedGlaze> {
   }
 
   member = access.member(user)
-  tallies = Shelf(db, member).tallies(pot => pot.glaze_id)
+  pots = Shelf(db, member)
+  (counts, alone) = (pots.pot_counts_by_glaze(), pots.tallies(pot => pot.only_glaze()))
   listed = access.glazes(db, member).map((id, glaze) => ListedGlaze {
     id,
     name: glaze.details.name,
     swatch: glaze.details.swatch,
     author: account.name_of(db, glaze.author_id),
-    pot_count: tallies.get(id)?.pot_count else 0,
-    score: tallies.get(id)?.score(),
+    pot_count: counts.get(id) else 0,
+    score: alone.get(id)?.score(),
   })
 
   prove every line in listed { line.is_true_to(db) }
@@ -78,7 +80,7 @@ pub data GlazePage {
 
 export query one(user: User, db: State, id: Text) -> GlazePage {
   claim if succeeds {
-    shelf.are_cards_of(result.pots, db, pot => pot.details.glaze_id == id)
+    shelf.are_cards_of(result.pots, db, pot => pot.details.glaze_ids.has(id))
   }
 
   member = access.member(user)
@@ -86,7 +88,7 @@ export query one(user: User, db: State, id: Text) -> GlazePage {
   GlazePage {
     details: glaze.details,
     author: account.name_of(db, glaze.author_id),
-    pots: Shelf(db, member).cards(pot => pot.details.glaze_id == id),
+    pots: Shelf(db, member).cards(pot => pot.details.glaze_ids.has(id)),
     may_edit: member.may_change(glaze.author_id),
     is_name_fixed: not access.may_rename_glaze(db, member, id),
     is_recipe_fixed: not access.may_change_recipe(db, member, id, glaze),

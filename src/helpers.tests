@@ -15,7 +15,9 @@ pub fn Club.new() -> Club {
   bowl = PotDetails {
     name: "Bowl",
     firing_id: kim.send(Server.firings.record(firing_on("2027-02-20"))),
-    glaze_id: ann.send(Server.glazes.add(GlazeDetails { name: "Copper", recipe: copper_recipe })),
+    glaze_ids: [
+      ann.send(Server.glazes.add(GlazeDetails { name: "Copper", recipe: copper_recipe })),
+    ],
   }
 
   bowl_id = ann.send(Server.pots.add(bowl))

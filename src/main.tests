@@ -128,7 +128,7 @@ test "a pot is added once, whatever the network does" with scenarios, test_tabs 
     bo = Club().bo
     tab = bo.open_tab("/pots/new")
     tab.type("Name", "Jar")
-    tab.type("Glaze", "Copper")
+    tab.type(pots.glazes_field, "Copper")
     tab.set_network(each(:lost_request(1), :lost_reply(1), :repeat(5s)))
     tab.click("Add the pot")
     wait(45s)

@@ -26,7 +26,7 @@ export query grid(user: User, db: State, page: u16) -> Grid {
   member = access.member(user)
   all = Shelf(db, member)
   (firings, has_earlier) =
-    page_of(access.firings(db, member), all.tallies(pot => pot.firing_id), page)
+    page_of(access.firings(db, member), all.tallies(pot => some(pot.firing_id)), page)
   pots = all.cards(pot => firings.any(it => it.id == pot.details.firing_id))
   Grid { firings, pots, has_earlier }
 }

@@ -37,7 +37,7 @@ pub spec fn scores_of(db: State, pots: [(Text, Pot)]) -> [Score] {
 pub spec fn average(scores: [Score]) -> Score? { mean(scores.sum(), scores.size) }
 
 pub spec fn making(pot: PotDetails) -> Making {
-  Making { firing_id: pot.firing_id, glaze_ids: [pot.glaze_id] }
+  Making { firing_id: pot.firing_id, glaze_ids: pot.glaze_ids }
 }
 
 pub spec fn rated_pot(db: State, id: Text, pot: Pot) -> RatedPot? {

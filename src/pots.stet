@@ -1,6 +1,7 @@
 // Adding a pot, correcting it and removing it.
 import calls { Edit, Seen }
 import server/backend { Tx }
+import ../share/groups { are_same_glazes }
 import ./access
 import ./rows { Pot }
 import ./state { State }
@@ -26,8 +27,8 @@ export mutation correct(
   details = change.over(saved.details)
   check_sources(db, details)
   if not access.may_change_evidence(db, author, id) {
-    if details.glaze_id != saved.details.glaze_id {
-      fail calls.forbidden("This pot has been rated, so only a kiln leader can change its glaze.")
+    if not are_same_glazes(details.glaze_ids, saved.details.glaze_ids) {
+      fail calls.forbidden("This pot has been rated, so only a kiln leader can change its glazes.")
     }
 
     if details.firing_id != saved.details.firing_id {
@@ -51,13 +52,13 @@ export mutation remove(edit db: State, edit tx: Tx, id: Text, seen: Seen<PotDeta
   db.pots.remove(id)
 }
 
-// Either may have been removed while the form was open.
+// Any of them may have been removed while the form was open.
 fn check_sources(db: State, details: PotDetails) {
   if not db.firings.has(details.firing_id) {
     fail calls.invalid("Choose a firing from the log.", field: "firing_id")
   }
 
-  if not db.glazes.has(details.glaze_id) {
-    fail calls.invalid("Choose a glaze from the book.", field: "glaze_id")
+  if not details.glaze_ids.all(id => db.glazes.has(id)) {
+    fail calls.invalid("Choose each glaze from the book.", field: "glaze_ids")
   }
 }

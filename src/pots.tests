@@ -28,15 +28,16 @@ test "a firing and a glaze stay while they have pots, and take none once they're
   play(() => {
     Club { kim, ann, bowl_id, bowl, .. } = Club()
     firing = Seen.of(kim.send(Server.firings.one(bowl.firing_id)).details)
-    glaze = Seen.of(kim.send(Server.glazes.one(bowl.glaze_id)).details)
+    glaze = Seen.of(kim.send(Server.glazes.one(bowl.glaze_ids[0])).details)
     expect kim.send(Server.firings.remove(bowl.firing_id, firing)) fails e
       and e.message == "This firing has pots, so it stays in the log."
-    expect kim.send(Server.glazes.remove(bowl.glaze_id, glaze)) fails e
+    expect kim.send(Server.glazes.remove(bowl.glaze_ids[0], glaze)) fails e
       and e.message == "Pots wear this glaze, so it stays in the book."
 
     ann.send(Server.pots.remove(bowl_id, Seen.of(bowl)))
-    kim.send(Server.glazes.remove(bowl.glaze_id, glaze))
-    expect ann.send(Server.pots.add(bowl)) fails e and e.message == "Choose a glaze from the book."
+    kim.send(Server.glazes.remove(bowl.glaze_ids[0], glaze))
+    expect ann.send(Server.pots.add(bowl)) fails e
+      and e.message == "Choose each glaze from the book."
     kim.send(Server.firings.remove(bowl.firing_id, firing))
     expect ann.send(Server.pots.add(bowl)) fails e and e.message == "Choose a firing from the log."
   })
@@ -45,12 +46,12 @@ test "a firing and a glaze stay while they have pots, and take none once they're
 test "a recipe that pots wear is only for a leader to correct, unless it's empty" with scenarios {
   play(() => {
     Club { kim, ann, bowl, .. } = Club()
-    full = ann.send(Server.glazes.one(bowl.glaze_id)).details
+    full = ann.send(Server.glazes.one(bowl.glaze_ids[0])).details
     empty = GlazeDetails { ..full, recipe: [] }
-    emptying = Server.glazes.correct(bowl.glaze_id, Edit.of(full, empty))
+    emptying = Server.glazes.correct(bowl.glaze_ids[0], Edit.of(full, empty))
     expect ann.send(emptying) fails e and e.message.starts_with("Pots already wear this recipe.")
     _ = kim.send(emptying)
-    _ = ann.send(Server.glazes.correct(bowl.glaze_id, Edit.of(empty, full)))
+    _ = ann.send(Server.glazes.correct(bowl.glaze_ids[0], Edit.of(empty, full)))
   })
 }
 
@@ -59,7 +60,7 @@ test "a potter can't get a new recipe under a rated pot by moving it away and ba
   play(() => {
     Club { ann, bo, bowl_id, bowl, .. } = Club()
     bo.send(Server.ratings.rate(bowl_id, 2))
-    copper = ann.send(Server.glazes.one(bowl.glaze_id)).details
+    copper = ann.send(Server.glazes.one(bowl.glaze_ids[0])).details
     rewritten = GlazeDetails {
       ..copper,
       recipe: [rows.Ingredient { id: 1, material: "Frit", parts: 100 }],
@@ -68,11 +69,11 @@ test "a potter can't get a new recipe under a rated pot by moving it away and ba
     moved = in_new_glaze(ann, bowl)
 
     expect ann.send(Server.pots.correct(bowl_id, Edit.of(bowl, moved))) fails e
-      and e.message == "This pot has been rated, so only a kiln leader can change its glaze."
-    expect ann.send(Server.glazes.correct(bowl.glaze_id, Edit.of(copper, rewritten))) fails e
+      and e.message == "This pot has been rated, so only a kiln leader can change its glazes."
+    expect ann.send(Server.glazes.correct(bowl.glaze_ids[0], Edit.of(copper, rewritten))) fails e
       and e.message.starts_with("Pots already wear this recipe.")
     expect ann.send(Server.gallery.one_pot(bowl_id)).details == bowl
-    expect ann.send(Server.glazes.one(bowl.glaze_id)).details == copper
+    expect ann.send(Server.glazes.one(bowl.glaze_ids[0])).details == copper
   })
 }
 
@@ -91,10 +92,12 @@ test "a potter corrects a pot's glaze until it's rated, and a kiln leader after 
 
 // Adds a glaze called White, and returns the pot's details with that in place of its own.
 pub fn in_new_glaze(potter: TestClient, pot: PotDetails) -> PotDetails {
-  PotDetails { ..pot, glaze_id: potter.send(Server.glazes.add(GlazeDetails { name: "White" })) }
+  PotDetails { ..pot, glaze_ids: [potter.send(Server.glazes.add(GlazeDetails { name: "White" }))] }
 }
 
 // ## Through the page
+
+pub const glazes_field = "Glazes (up to three)"
 
 test "a potter adds a pot, corrects it and removes it" with scenarios, test_tabs {
   play(() => {
@@ -102,14 +105,14 @@ test "a potter adds a pot, corrects it and removes it" with scenarios, test_tabs
     tab.click("Add a pot")
     expect tab.value("Firing") == "First load (Feb 20, 2027)"
     tab.type("Name", "Moon jar")
-    tab.type("Glaze", "cop")
+    tab.type(glazes_field, "cop")
     tab.click("Copper")
     tab.click("jar")
     tab.click("Add the pot")
     expect tab.is_visible("Made by Bo")
 
     tab.click("Edit")
-    expect tab.value("Glaze") == "Copper" and tab.is_checked("jar")
+    expect tab.is_visible("Remove: Copper") and tab.is_checked("jar")
     tab.type("Clay", "Porcelain")
     tab.click("Save")
     expect tab.texts(css(".facts dd")) == ["Copper", "First load", "Feb 20, 2027", "Porcelain"]
@@ -127,7 +130,7 @@ test "a recipe is fixed under an open form, and the rest can still be saved"
   play(() => {
     Club { ann, bo, bowl_id, bowl, .. } = Club()
     ann.send(Server.pots.remove(bowl_id, Seen.of(bowl)))
-    tab = ann.open_tab("/glazes/{bowl.glaze_id}/edit")
+    tab = ann.open_tab("/glazes/{bowl.glaze_ids[0]}/edit")
     tab.type("Parts 1", "70")
     tab.type("Notes", "Brush it on thick.")
     _ = bo.send(Server.pots.add(bowl))
@@ -137,7 +140,7 @@ test "a recipe is fixed under an open form, and the rest can still be saved"
       () => tab.has_text(css("form"), "Pots already wear this recipe."),
     )
     tab.click("Save")
-    saved = ann.send(Server.glazes.one(bowl.glaze_id)).details
+    saved = ann.send(Server.glazes.one(bowl.glaze_ids[0])).details
     expect saved.notes == "Brush it on thick." and saved.recipe == glazes.copper_recipe
   })
 }
@@ -148,7 +151,7 @@ test "a pot's glaze is fixed under an open form, and the rest can still be saved
     Club { ann, bo, bowl_id, bowl, .. } = Club()
     _ = in_new_glaze(ann, bowl)
     tab = ann.open_tab("/pots/{bowl_id}/edit")
-    tab.type("Glaze", "whi")
+    tab.type(glazes_field, "whi")
     tab.click("White")
     tab.type("Clay", "Porcelain")
     bo.send(Server.ratings.rate(bowl_id, 2))
@@ -168,7 +171,7 @@ test "a potter picks an earlier firing, and a glaze from the whole list" with sc
     tab.type("Name", "Late entry")
     tab.click("Firing")
     tab.click("Frost (Jan 9, 2027)")
-    tab.click("Glaze")
+    tab.click(glazes_field)
     tab.click("Sea")
     tab.click("Add the pot")
     expect tab.texts(css(".facts dd")) == ["Sea", "Frost", "Jan 9, 2027"]
@@ -187,7 +190,7 @@ test "a potter adds the glaze first, and comes back to the pot as they left it"
     tab.click("Add the glaze")
     tab.back()
     expect tab.value("Name") == "Moon jar" and tab.value("Firing") == "Frost (Jan 9, 2027)"
-    tab.type("Glaze", "Tenmoku")
+    tab.type(glazes_field, "Tenmoku")
     tab.click("Add the pot")
     expect tab.texts(css(".facts dd")) == ["Tenmoku", "Frost", "Jan 9, 2027"]
   })

@@ -39,7 +39,7 @@ fn Editing.add_tin(self) {
 }
 
 fn Editing.add_pot(self) {
-  _ = @club.bo.send(Server.pots.add(PotDetails { ..@club.bowl, glaze_id: @id }))
+  _ = @club.bo.send(Server.pots.add(PotDetails { ..@club.bowl, glaze_ids: [@id] }))
 }
 
 fn Editing.wait_for_lock(self) {

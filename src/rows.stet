@@ -3,7 +3,7 @@
 import time
 import server/backend_uploads { SavedFile }
 import server/store
-import ../share/groups { Making }
+import ../share/groups { GlazeIds, Making }
 import ../share/names
 import ../share/scores { Stars }
 
@@ -78,14 +78,44 @@ pub data PotDetails {
   name: Name,
   shape: Shape = :bowl,
   firing_id: Text,
+  glaze_ids: GlazeIds,
+  clay: Phrase = "",
+  notes: Notes = "",
+}
+
+pub PotDetails is store.Row {
+  version = 2
+
+  fn upgrade(take old: PotDetailsV1) -> PotDetails {
+    PotDetails {
+      name: old.name,
+      shape: old.shape,
+      firing_id: old.firing_id,
+      glaze_ids: [old.glaze_id],
+      clay: old.clay,
+      notes: old.notes,
+    }
+  }
+}
+
+// A pot as it was saved while it could wear only one glaze.
+data PotDetailsV1 {
+  name: Name,
+  shape: Shape = :bowl,
+  firing_id: Text,
   glaze_id: Text,
   clay: Phrase = "",
   notes: Notes = "",
 }
 
-pub fn PotDetails.making(self) -> Making {
-  Making { firing_id: @firing_id, glaze_ids: [@glaze_id] }
+pub PotDetailsV1 is store.Row
+
+// Its glaze's id, if it wears just one.
+pub fn PotDetails.only_glaze(self) -> Text? {
+  if @glaze_ids is [only] { some(only) } else { none }
 }
+
+pub fn PotDetails.making(self) -> Making { Making { firing_id: @firing_id, glaze_ids: @glaze_ids } }
 
 pub data Pot { potter_id: Text, details: PotDetails, photo: SavedFile? = none }
 
@@ -97,7 +127,7 @@ pub data PotIndexes { firing: store.Index<Text>, glaze: store.Index<Text> }
 pub PotIndexes is store.Indexes<Text, Pot> {
   fn add_keys(edit self, _id: Text, pot: Pot) {
     @firing.add(pot.details.firing_id)
-    @glaze.add(pot.details.glaze_id)
+    for id in pot.details.glaze_ids { @glaze.add(id) }
   }
 }
 

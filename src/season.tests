@@ -57,13 +57,14 @@ pub fn Season.new() -> Season {
     club.ids[name] = club.ann.send(Server.glazes.add(GlazeDetails { name, swatch }))
   }
 
-  for (firing, glaze, shape, stars) in ware { club.add_pot(firing, glaze, shape, stars) }
+  for (firing, glaze, shape, stars) in ware { club.add_pot(firing, [glaze], shape, stars) }
   club
 }
 
-fn Season.add_pot(edit self, firing: Str, glaze: Str, shape: Shape, stars: [Stars]) {
-  name: Name = "{glaze} {shape.name}"
-  details = PotDetails { name, shape, firing_id: @id(firing), glaze_id: @id(glaze) }
+// Ann adds a pot, whose name is like "Rust White jar".
+pub fn Season.add_pot(edit self, firing: Str, glazes: [Text], shape: Shape, stars: [Stars]) {
+  name: Name = "{glazes.join(" ")} {shape.name}"
+  details = PotDetails { name, shape, firing_id: @id(firing), glaze_ids: glazes.map(it => @id(it)) }
   @ids[name] = @ann.send(Server.pots.add(details))
   raters = [copy @kim, copy @bo]
   for i, given in stars { raters[i].send(Server.ratings.rate(@id(name), given)) }

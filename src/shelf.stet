@@ -2,6 +2,7 @@
 // from the ratings at each read, so they can't go stale.
 import fields
 import time
+import unicode
 import ../share/scores { Score, Stars }
 import ./access { Member }
 import ./account
@@ -9,6 +10,8 @@ import ./diagnosis { RatedPot, Verdict }
 import ./plain
 import ./rows { Pot, PotDetails, Shape, Swatch }
 import ./state { State }
+
+pub data WornGlaze { key id: Text, name: Text, swatch: Swatch }
 
 // A pot has no score or verdict until it's rated.
 pub data PotCard {
@@ -21,25 +24,23 @@ pub data PotCard {
   firing_id: Text,
   firing: Text,
   date: time.Date,
-  glaze_id: Text,
-  glaze: Text,
-  swatch: Swatch,
+  glazes: List<WornGlaze>,  // in the order of their names
   score: Score?,
   verdict: Verdict?,
 }
 
 pub PotCard is fields.Fields
 
-// The card is of a saved pot, and has that pot's own firing, glaze, score and verdict.
+// The card is of a saved pot, and has that pot's own firing, glazes, score and verdict.
 pub spec fn PotCard.is_true_to(self, db: State) -> Bool {
   opaque
 
   db.pots.row(@id) is some(pot)
     and @name == pot.details.name
     and @firing_id == pot.details.firing_id
-    and @glaze_id == pot.details.glaze_id
+    and is_permutation(@glazes.map(it => it.id), pot.details.glaze_ids)
     and db.firings.row(@firing_id)?.details.name == @firing
-    and db.glazes.row(@glaze_id)?.details.name == @glaze
+    and every glaze in @glazes { db.glazes.row(glaze.id)?.details.name == glaze.name }
     and @score == plain.score(db, @id)
     and @verdict == plain.verdict(db, @id, pot.details)
 }
@@ -99,9 +100,8 @@ pub fn Shelf.card(self, id: Str, pot: Pot) -> PotCard {
   claim if @db.has_no_stray_pots() { succeeds }
   claim if succeeds { result.id == id and result.is_true_to(@db) }
 
-  PotDetails { name, shape, firing_id, glaze_id, .. } = pot.details
+  PotDetails { name, shape, firing_id, glaze_ids, .. } = pot.details
   firing = access.firing(@db, @member, firing_id).details
-  glaze = access.glaze(@db, @member, glaze_id).details
   PotCard {
     id,
     name,
@@ -112,12 +112,20 @@ pub fn Shelf.card(self, id: Str, pot: Pot) -> PotCard {
     firing_id,
     firing: firing.name,
     date: firing.date,
-    glaze_id,
-    glaze: glaze.name,
-    swatch: glaze.swatch,
+    glazes: by_name(glaze_ids.map(glaze_id => @worn_glaze(glaze_id))),
     score: @scores.get(id),
     verdict: @verdict(id, pot),
   }
+}
+
+fn Shelf.worn_glaze(self, id: Str) -> WornGlaze {
+  glaze = access.glaze(@db, @member, id).details
+  WornGlaze { id, name: glaze.name, swatch: glaze.swatch }
+}
+
+// An older club may have two names that read the same, so the id settles a tie.
+fn by_name(glazes: [WornGlaze]) -> List<WornGlaze> {
+  glazes.sorted_by(glaze => (unicode.name_key(glaze.name), glaze.id[..]))
 }
 
 // Gives the most recently fired first.
@@ -175,7 +183,7 @@ fn latest_first(cards: [PotCard]) -> List<PotCard> {
   cards.sorted_by(card => (card.date, card.firing_id[..])).reversed()
 }
 
-// The pots of one firing or one glaze. `scores` has those of the rated ones.
+// The pots of one firing, or those that wear one glaze alone. `scores` has those of the rated ones.
 pub data Tally { pot_count: Int = 0, scores: List<Score> = [] }
 
 pub fn Tally.score(self) -> Score? {
@@ -184,7 +192,8 @@ pub fn Tally.score(self) -> Score? {
   scores.average(@scores)
 }
 
-pub fn Shelf.tallies(self, key_of: fn(PotDetails) -> Text) -> Map<Text, Tally> {
+// A pot that has no key is left out.
+pub fn Shelf.tallies(self, key_of: fn(PotDetails) -> Text?) -> Map<Text, Tally> {
   claim every key: Text {
     pots = @pots.filter(((_, pot)) => key_of(pot.details) == key)
     if result.get(key) is some(tally) {
@@ -196,10 +205,25 @@ pub fn Shelf.tallies(self, key_of: fn(PotDetails) -> Text) -> Map<Text, Tally> {
 
   var tallies = Map<Text, Tally>()
   for (id, pot) in @pots {
-    edit tally = tallies.get_or_insert(key_of(pot.details), Tally {})
+    key = key_of(pot.details) else continue
+    edit tally = tallies.get_or_insert(key, Tally {})
     tally.pot_count += 1
     if @scores.get(id) is some(score) { tally.scores.push(score) }
   }
 
   tallies
+}
+
+// How many pots wear each glaze, alone or with others.
+pub fn Shelf.pot_counts_by_glaze(self) -> Map<Text, Int> {
+  claim every id: Text {
+    (result.get(id) else 0) == @pots.count(((_, pot)) => pot.details.glaze_ids.has(id))
+  }
+
+  var counts = Map<Text, Int>()
+  for (_, pot) in @pots {
+    for id in pot.details.glaze_ids { counts.get_or_insert(id, 0) += 1 }
+  }
+
+  counts
 }

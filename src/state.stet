@@ -38,7 +38,7 @@ pub fn State.firing_has_pots(self, id: Str) -> Bool {
 
 pub fn State.glaze_has_pots(self, id: Str) -> Bool {
   claim result == any pot_id: Text {
-    @pots.row(pot_id) is some(pot) and pot.details.glaze_id == id
+    @pots.row(pot_id) is some(pot) and pot.details.glaze_ids.has(id)
   }
 
   @pots.count_by(it => it.glaze, id) > 0
@@ -52,7 +52,7 @@ pub fn State.is_rated(self, pot_id: Str) -> Bool {
 
 pub fn State.glaze_has_rated_pots(self, id: Str) -> Bool {
   claim result == any pot_id: Text {
-    @pots.row(pot_id) is some(pot) and pot.details.glaze_id == id and @has_rating_of(pot_id)
+    @pots.row(pot_id) is some(pot) and pot.details.glaze_ids.has(id) and @has_rating_of(pot_id)
   }
 
   @pots.all_with_key(it => it.glaze, id).keys().any(pot_id => @is_rated(pot_id))
@@ -145,7 +145,7 @@ pub State is saved_state.Stored {
     proved require kept_pots
 
     kept_rated_glazes = tx.keeps_rule(
-      "once a pot has been rated, only a kiln leader can change its glaze",
+      "once a pot has been rated, only a kiln leader can change its glazes",
       club_rules.rated_pots_keep_glazes(before, after, actor),
     )
     proved require kept_rated_glazes
@@ -180,7 +180,7 @@ pub State is saved_state.Stored {
   // These are proved too, and a release also tests them on the rows that it starts with.
   fn invariants(before: State, after: State, edit checks: saved_state.Checks) {
     kept_sources = checks.keeps_rule(
-      "every pot has a firing and a glaze",
+      "every pot has a firing and its glazes",
       club_rules.pots_have_firings(before, after) and club_rules.pots_have_glazes(before, after),
     )
     proved require kept_sources
@@ -203,7 +203,7 @@ pub spec fn State.has_no_stray_pots(self) -> Bool {
   every id: Text {
     if @pots.row(id) is some(pot) {
       @firings.row(pot.details.firing_id) is not none
-        and @glazes.row(pot.details.glaze_id) is not none
+        and every glaze_id in pot.details.glaze_ids { @glazes.row(glaze_id) is not none }
     }
   }
 }
@@ -215,51 +215,59 @@ pub spec fn State.has_rating_of(self, pot_id: Str) -> Bool {
   any key: (Text, Text) { key.0 == pot_id and @ratings.row(key) is not none }
 }
 
-spec fn State.has_recipe(self, pot_id: Str, recipe: [Ingredient]) -> Bool {
+spec fn State.has_recipe(self, pot_id: Str, glaze_id: Text, recipe: [Ingredient]) -> Bool {
   @pots.row(pot_id) is some(pot)
-    and @glazes.row(pot.details.glaze_id) is some(glaze)
+    and pot.details.glaze_ids.has(glaze_id)
+    and @glazes.row(glaze_id) is some(glaze)
     and glaze.details.recipe == recipe
 }
 
 // A recipe that was left empty can still be filled in.
 spec fn keeps_rated_recipes(before: State, after: State) -> Bool {
   every key: (Text, Text) {
-    if before.ratings.row(key) is not none
-        and before.pots.row(key.0) is some(pot)
-        and before.glazes.row(pot.details.glaze_id) is some(glaze) {
-      glaze.details.recipe.is_empty() or after.has_recipe(key.0, glaze.details.recipe)
+    every glaze_id: Text {
+      if before.ratings.row(key) is not none
+          and before.pots.row(key.0) is some(pot)
+          and pot.details.glaze_ids.has(glaze_id)
+          and before.glazes.row(glaze_id) is some(glaze) {
+        glaze.details.recipe.is_empty() or after.has_recipe(key.0, glaze_id, glaze.details.recipe)
+      }
     }
   }
 }
 
-// However many changes members make, a pot keeps its recipe for as long as it stays rated.
+// However many changes members make, a pot keeps each recipe for as long as it stays rated.
 // `State.rules` proves the first `require` of each change that isn't a kiln leader's.
 pub proof fn no_series_of_changes_swaps_a_recipe(
   history: [State],
   pot_id: Text,
+  glaze_id: Text,
   recipe: [Ingredient],
   last: Int,
 ) {
   require every i in 1..history.size { keeps_rated_recipes(history[i - 1], history[i]) }
   require every db in history { db.has_rating_of(pot_id) }
-  require 0 <= last < history.size, not recipe.is_empty(), history[0].has_recipe(pot_id, recipe)
+  require 0 <= last < history.size,
+    not recipe.is_empty(),
+    history[0].has_recipe(pot_id, glaze_id, recipe)
 
-  claim history[last].has_recipe(pot_id, recipe)
+  claim history[last].has_recipe(pot_id, glaze_id, recipe)
 
   if last > 0 {
-    no_series_of_changes_swaps_a_recipe(history, pot_id, recipe, last - 1)
+    no_series_of_changes_swaps_a_recipe(history, pot_id, glaze_id, recipe, last - 1)
   }
 }
 
-// What members know a pot by.
-data Evidence { firing_id: Text, glaze_id: Text, glaze_name: Text, photo: SavedFile? }
+// What members know a pot by, with the name of one of its glazes.
+data Evidence { firing_id: Text, glaze_ids: List<Text>, glaze_name: Text, photo: SavedFile? }
 
-spec fn State.evidence(self, pot_id: Str) -> Evidence? {
+spec fn State.evidence(self, pot_id: Str, glaze_id: Text) -> Evidence? {
   pot = try @pots.row(pot_id)
-  glaze = try @glazes.row(pot.details.glaze_id)
+  if not pot.details.glaze_ids.has(glaze_id) { return none }
+  glaze = try @glazes.row(glaze_id)
   Evidence {
     firing_id: pot.details.firing_id,
-    glaze_id: pot.details.glaze_id,
+    glaze_ids: pot.details.glaze_ids,
     glaze_name: glaze.details.name,
     photo: pot.photo,
   }
@@ -268,15 +276,17 @@ spec fn State.evidence(self, pot_id: Str) -> Evidence? {
 // A respelling that reads the same is no change, and a pot that has no photo can be given one.
 spec fn Evidence.is_kept_by(self, later: Evidence) -> Bool {
   later.firing_id == @firing_id
-    and later.glaze_id == @glaze_id
+    and every id: Text { later.glaze_ids.has(id) == @glaze_ids.has(id) }
     and (later.glaze_name == @glaze_name or names.key(later.glaze_name) == names.key(@glaze_name))
     and (@photo is none or identical(later.photo, @photo))
 }
 
 spec fn keeps_rated_evidence(before: State, after: State) -> Bool {
   every key: (Text, Text) {
-    if before.ratings.row(key) is not none and before.evidence(key.0) is some(was) {
-      after.evidence(key.0) is some(now) and was.is_kept_by(now)
+    every glaze_id: Text {
+      if before.ratings.row(key) is not none and before.evidence(key.0, glaze_id) is some(was) {
+        after.evidence(key.0, glaze_id) is some(now) and was.is_kept_by(now)
+      }
     }
   }
 }
@@ -285,21 +295,22 @@ spec fn keeps_rated_evidence(before: State, after: State) -> Bool {
 pub proof fn no_series_of_changes_alters_evidence(
   history: [State],
   pot_id: Text,
+  glaze_id: Text,
   first: Evidence,
   last: Int,
 ) {
   require every i in 1..history.size { keeps_rated_evidence(history[i - 1], history[i]) }
   require every db in history { db.has_rating_of(pot_id) }
-  require 0 <= last < history.size, history[0].evidence(pot_id) == first
+  require 0 <= last < history.size, history[0].evidence(pot_id, glaze_id) == first
 
   // The index of names has worked out each of these keys, but a proof can't tell that.
   require every db in history {
-    if db.evidence(pot_id) is some(it) { names.key(it.glaze_name) returns _ }
+    if db.evidence(pot_id, glaze_id) is some(it) { names.key(it.glaze_name) returns _ }
   }
 
-  claim history[last].evidence(pot_id) is some(now) and first.is_kept_by(now)
+  claim history[last].evidence(pot_id, glaze_id) is some(now) and first.is_kept_by(now)
 
   if last > 0 {
-    no_series_of_changes_alters_evidence(history, pot_id, first, last - 1)
+    no_series_of_changes_alters_evidence(history, pot_id, glaze_id, first, last - 1)
   }
 }

@@ -1,6 +1,7 @@
 // These tests break each rule on purpose. The mutations never do, so nothing else would notice if a
 // rule were weakened or removed.
 import server/attachments { fake_file }
+import ../share/groups
 import ../share/scores
 import ./firings { firing_on }
 
@@ -34,8 +35,8 @@ fn glaze(author_id: Str, name: rows.Name, material: rows.Name = "Frit") -> Glaze
   Glaze { author_id, details: rows.GlazeDetails { name, recipe } }
 }
 
-fn pot(potter_id: Str, firing_id: Str = "spring", glaze_id: Str = "copper") -> Pot {
-  Pot { potter_id, details: rows.PotDetails { name: "Pot", firing_id, glaze_id } }
+fn pot(potter_id: Str, firing_id: Str = "spring", glaze_ids: groups.GlazeIds = ["copper"]) -> Pot {
+  Pot { potter_id, details: rows.PotDetails { name: "Pot", firing_id, glaze_ids } }
 }
 
 fn photo(contents: Str) -> SavedFile {
@@ -113,9 +114,36 @@ test "a pot stays in its potter's name, and only they or a kiln leader can chang
   expect not is_allowed(leader, db => db.pots.put("bowl", pot("kim")))
 }
 
+// Here the bowl wears a second glaze, which no other pot does.
+fn layered_state() -> State {
+  var db = sample_state()
+  db.glazes.insert("sea", glaze("ann", "Sea"))
+  db.pots.put("bowl", pot("ann", glaze_ids: ["copper", "sea"]))
+  db
+}
+
+test "a pot's second glaze is held like its first" {
+  (before, actor) = (layered_state(), each(ann, leader))
+  changed = each(glaze("ann", "Sea", "Borax"), glaze("ann", "Tide"))
+  expect is_allowed_in(before, actor, db => db.glazes.put("sea", changed)) == (actor == leader)
+  expect not is_allowed_in(before, actor, db => db.glazes.remove("sea"))
+  expect not is_allowed(actor, db => db.pots.put("cup", pot("ann", glaze_ids: ["copper", "none"])))
+}
+
+test "only a kiln leader adds, drops or swaps a rated pot's glaze, and their order is no change" {
+  (before, actor) = (layered_state(), each(ann, leader))
+  ids: groups.GlazeIds =
+    each(["copper", "sea", "unused"], ["copper"], ["sea"], ["copper", "unused"])
+  expect is_allowed_in(before, actor, db => db.pots.put("bowl", pot("ann", glaze_ids: ids)))
+    == (actor == leader)
+  expect is_allowed_in(before, actor, db => db.pots.put("bowl", pot("ann", glaze_ids: [
+    "sea", "copper",
+  ])))
+}
+
 test "once a pot has been rated, only a kiln leader can change its glaze" {
   actor = each(ann, leader)
-  expect is_allowed(actor, db => db.pots.put("bowl", pot("ann", glaze_id: "unused")))
+  expect is_allowed(actor, db => db.pots.put("bowl", pot("ann", glaze_ids: ["unused"])))
     == (actor == leader)
 }
 
@@ -135,7 +163,10 @@ test "while a pot is rated, only a kiln leader can replace or remove its photo" 
 
 test "every pot has a firing and a glaze" {
   expect not is_allowed(ann, db => db.pots.put(each("bowl", "new"), pot("ann", firing_id: "none")))
-  expect not is_allowed(ann, db => db.pots.put(each("bowl", "new"), pot("ann", glaze_id: "none")))
+  expect not is_allowed(
+    ann,
+    db => db.pots.put(each("bowl", "new"), pot("ann", glaze_ids: ["none"])),
+  )
   expect not is_allowed(leader, db => db.firings.remove("spring"))
   expect not is_allowed(leader, db => db.glazes.remove("copper"))
   expect is_allowed(leader, db => db.glazes.remove("unused"))

@@ -27,7 +27,7 @@ def fire_frost(kim, ann, bo):
     for glaze, swatch, shape, stars in FROST:
         name = f"{glaze} {shape}"
         glaze_id = ann.call("glazes/add", details={"name": glaze, "swatch": swatch})
-        details = {"name": name, "shape": shape, "firing_id": ids["Frost"], "glaze_id": glaze_id}
+        details = {"name": name, "shape": shape, "firing_id": ids["Frost"], "glaze_ids": [glaze_id]}
         ids[name] = ann.call("pots/add", details=details)
         for rater, given in zip((kim, bo), stars):
             rater.call("ratings/rate", pot_id=ids[name], stars=given)

@@ -21,7 +21,7 @@ def add_firing(admin, number):
 
 def add_pot(pot):
     potter, *raters = pot["people"]
-    details = {"name": "Pot", "firing_id": pot["firing"], "glaze_id": pot["glaze"]}
+    details = {"name": "Pot", "firing_id": pot["firing"], "glaze_ids": [pot["glaze"]]}
     pot["id"] = potter.call("pots/add", details=details)
     for rater, stars in zip(raters, pot["stars"]):
         rater.call("ratings/rate", pot_id=pot["id"], stars=stars)
@@ -100,9 +100,9 @@ def check_verdicts(admin, pots):
         for pot in [it for it in rated if expected[it["id"]][1] == verdict][:4]:
             check_groups(admin, pot, rated)
 
-    poor = next(it for it in cards if it.get("verdict") == "firing" and it["glaze"] == "Glaze 0")
+    poor = next(it for it in cards if it.get("verdict") == "firing" and it["glazes"][0]["name"] == "Glaze 0")
     timed(admin, "gallery/one_pot", id=poor["id"])
-    timed(admin, "glazes/one", id=poor["glaze_id"])
+    timed(admin, "glazes/one", id=poor["glazes"][0]["id"])
     timed(admin, "overview/grid", page=0)
     timed(admin, "ratings/to_do")
 

@@ -4,7 +4,7 @@ import ../../share/scores { score_text, smallest_group }
 import ../../src/diagnosis { Verdict }
 import ../../src/gallery { Evidence, Group }
 import ../../src/shelf { PotCard }
-import ./pot_parts { ScoreBadge }
+import ./pot_parts { glazes_text, ScoreBadge }
 import ./quadrants { Quadrants }
 import ./tiles { InCommon, PotTiles }
 
@@ -36,7 +36,7 @@ pub view Explanation(pot: PotCard, verdict: Verdict, evidence: Evidence) {
       } else {
         <p class="figures">
           "Other glazes in this firing scored " <strong>{figure(evidence.same_firing)}</strong>
-          ". In other firings, {pot.glaze} scored "
+          ". In other firings, {glazes_text(pot.glazes)} scored "
           <strong>{figure(evidence.together)}</strong> "."
         </p>
         <p>{advice(verdict)}</p>
@@ -65,7 +65,8 @@ fn figure(group: Group) -> Text { group.score.map(score => score_text(score)) el
 
 // A group can be big enough and still tell less than it seems to.
 fn caution(pots: [PotCard], shared: InCommon) -> Text? {
-  others = Set.of(pots.map(pot => if shared is :firing { pot.glaze_id } else { pot.firing_id }))
+  others =
+    Set.of(pots.map(pot => if shared is :firing { glazes_text(pot.glazes) } else { pot.firing_id }))
   if pots.size < smallest_group or others.size > 1 { return none }
   other = if shared is :firing { "glaze" } else { "firing" }
   "These all share one other {other}, so their score may say more about that."

@@ -1,31 +1,39 @@
-// Every pot's score, with a row for each glaze and a column for each firing. A bad recipe then
-// shows up as a poor row, and a bad day as a poor column.
+// Every pot's score, with a row for each combination of glazes and a column for each firing. A bad
+// recipe then shows up as a poor row, and a bad day as a poor column.
 import fields
 import locale
 import extra/data_table
+import ../../share/groups { GroupKind, Making }
 import ../../share/scores { score_text }
 import ../../src/overview { Grid, GridFiring }
-import ../../src/rows { Swatch }
-import ../../src/shelf { PotCard }
+import ../../src/shelf { PotCard, WornGlaze }
 import ./drawing { PotDrawing }
-import ./pot_parts { ScoreBadge }
+import ./pot_parts { GlazeLinks, glazes_text, ScoreBadge }
 
-data GlazeRow { id: Text, name: Text, swatch: Swatch }
+data GlazeRow { id: Text, name: Text, glazes: List<WornGlaze> }
 
 GlazeRow is fields.Fields
 
-fn glazes_of(pots: [PotCard]) -> List<GlazeRow> {
-  Map
-    .of(
-      pots,
-      pot => (pot.glaze_id, GlazeRow { id: pot.glaze_id, name: pot.glaze, swatch: pot.swatch }),
-    )
-    .values()
+// A card's glazes are in order, so pots that wear the same ones get the same row.
+fn row_id(pot: PotCard) -> Text { pot.glazes.map(it => it.id).join(" ") }
+
+fn row_of(pot: PotCard) -> GlazeRow {
+  GlazeRow { id: row_id(pot), name: glazes_text(pot.glazes), glazes: pot.glazes }
 }
 
-// Whether two pots share their glaze or their firing, but not both.
-fn are_compared(a: PotCard, b: PotCard) -> Bool {
-  (a.glaze_id == b.glaze_id) != (a.firing_id == b.firing_id)
+fn glazes_of(pots: [PotCard]) -> List<GlazeRow> {
+  Map.of(pots, pot => (row_id(pot), row_of(pot))).values()
+}
+
+fn making_of(pot: PotCard) -> Making {
+  Making { firing_id: pot.firing_id, glaze_ids: pot.glazes.map(it => it.id) }
+}
+
+// Whether `other` belongs in any of `pot`'s groups.
+fn is_compared_with(pot: Making, other: Making) -> Bool {
+  GroupKind.firing.takes(pot, other)
+    or GroupKind.together.takes(pot, other)
+    or pot.glaze_ids.any(id => GroupKind.alone(id).takes(pot, other))
 }
 
 pub view ScoreGrid(grid: Grid) {
@@ -50,13 +58,15 @@ pub view ScoreGrid(grid: Grid) {
     }
     view cell(glaze, field) {
       if field == "name" {
-        <a class="with-picture" href="/glazes/{glaze.id}">
-          <span class="picture wide-only"><PotDrawing shape={:jar} swatch={glaze.swatch}/></span>
-          {glaze.name}
-        </a>
+        <span class="with-picture">
+          <span class="picture wide-only">
+            <PotDrawing shape={:jar} swatch={glaze.glazes[0].swatch}/>
+          </span>
+          <span><GlazeLinks glazes={glaze.glazes}/></span>
+        </span>
       } else {
         <div class="chips">
-          for pot in grid.pots if pot.glaze_id == glaze.id and pot.firing_id == field {
+          for pot in grid.pots if pot.firing_id == field and row_id(pot) == glaze.id {
             <Chip pot={pot} pointed_at={edit @pointed_at}/>
           }
         </div>
@@ -79,7 +89,11 @@ view Chip(pot: PotCard, edit pointed_at: PotCard?) {
     href="/pots/{pot.id}"
     aria-label="{pot.name}, {pot.score.map(it => score_text(it)) else "not rated"}"
     data-tip="{pot.name}, by {pot.potter}"
-    class.faded={@pointed_at is some(other) and other.id != pot.id and not are_compared(pot, other)}
+    class.faded={
+      @pointed_at is some(other)
+        and other.id != pot.id
+        and not is_compared_with(making_of(other), making_of(pot))
+    }
     on.pointerenter={@pointed_at = pot}
     on.pointerleave={@pointed_at = none}
     on.focus={@pointed_at = pot}

@@ -12,7 +12,9 @@ import ../../src/pots { PotDetails }
 import ../../src/rows { Shape }
 import ../../src/shelf { PotCard }
 import ./drawing { PotDrawing }
+import ./glaze_picker { GlazePicker }
 import ./layout { Field, Shell }
+import ./pot_parts { glazes_text }
 
 // The form starts at the latest firing, unless the address names another.
 view NewPot(firing: Text? = none) at "/pots/new" in Shell {
@@ -62,14 +64,14 @@ view EditPot(id: Text) at "/pots/{id}/edit" in Shell {
   var draft = Draft.of(@found.details)
   live fixed = if @found.is_evidence_fixed { some(@found.card) } else { none }
 
-  // Someone's rating can fix the firing and the glaze while this is open, or before its draft comes
-  // back. Others that were picked can't be saved then, and mustn't stop the rest.
+  // Someone's rating can fix the firing and the glazes while this is open, or before its draft
+  // comes back. Others that were picked can't be saved then, and mustn't stop the rest.
   task restore_sources {
-    restart on (@found.is_evidence_fixed, @draft.firing_id, @draft.glaze_id)
+    restart on (@found.is_evidence_fixed, @draft.firing_id, @draft.glaze_ids)
 
     if @found.is_evidence_fixed {
       @draft.firing_id.set(@found.details.firing_id)
-      @draft.glaze_id.set(@found.details.glaze_id)
+      @draft.glaze_ids.set(@found.details.glaze_ids)
     }
   }
 
@@ -109,19 +111,19 @@ view PotFields(
 ) {
   live firing_options =
     log.map(it => Option { value: it.id, label: "{it.name} ({locale.date(it.date)})" })
-  live glaze_options = book.map(it => Option { value: it.id, label: it.name })
-  live swatch = book.first_where(it => @pot.glaze_id.value() == it.id)?.swatch else :white
+  live swatch = book.first_where(it => @pot.glaze_ids.first()?.value() == it.id)?.swatch else :white
 
   <Field label="Name" placeholder="Pinched tea bowl" value={edit @pot.name} required/>
   if fixed is some(rated) {
+    these = if rated.glazes.size == 1 { "That glaze" } else { "Those glazes" }
     <p class="alert">
-      "This pot has been rated as {rated.glaze}. That glaze and its firing, {rated.firing} ({locale.date(rated.date)}), are now fixed. If either is wrong, ask a kiln leader to correct it."
+      "This pot has been rated as {glazes_text(rated.glazes)}. {these} and its firing, {rated.firing} ({locale.date(rated.date)}), are now fixed. If either is wrong, ask a kiln leader to correct it."
     </p>
   } else {
     <div class="fields">
       <Picker label="Firing" options={@firing_options} id={edit @pot.firing_id}/>
       <div>
-        <Picker label="Glaze" options={@glaze_options} id={edit @pot.glaze_id}/>
+        <GlazePicker book={book} ids={edit @pot.glaze_ids}/>
         <small>"Not in the list? " <a href="/glazes/new">"Add the glaze first"</a></small>
       </div>
     </div>

@@ -2,7 +2,7 @@
 import icons { Icon }
 import ../../share/scores { is_poor, Score, score_text }
 import ../../src/diagnosis { Verdict }
-import ../../src/shelf { PotCard }
+import ../../src/shelf { PotCard, WornGlaze }
 import ./drawing { PotDrawing }
 
 pub table verdict_label(verdict: Verdict) -> Str {
@@ -32,6 +32,16 @@ pub view ScoreBadge(score: Score?) {
   }
 }
 
+pub fn glazes_text(glazes: [WornGlaze]) -> Text { glazes.map(it => it.name).join(" + ") }
+
+// Each name leads to its glaze.
+pub view GlazeLinks(glazes: List<WornGlaze>) {
+  for i, glaze in glazes {
+    if i > 0 { " + " }
+    <a href="/glazes/{glaze.id}">{glaze.name}</a>
+  }
+}
+
 pub view PotPicture(pot: PotCard) { <span class="picture"><PotImage pot={pot}/></span> }
 
 // The pot's name is always beside this, so the image needs no words of its own.
@@ -39,6 +49,6 @@ pub view PotImage(pot: PotCard) {
   if pot.photo_version is some(version) {
     <img src="/photos/{pot.id}?v={version}" alt="" loading="lazy"/>
   } else {
-    <PotDrawing shape={pot.shape} swatch={pot.swatch}/>
+    <PotDrawing shape={pot.shape} swatch={pot.glazes[0].swatch}/>
   }
 }

@@ -9,7 +9,7 @@ import ./explanation { Explanation }
 import ./layout { Shell }
 import ./parts { confirm_removal, Fact, Notes }
 import ./photo { PhotoButtons, PictureToJudge }
-import ./pot_parts { VerdictBadge }
+import ./pot_parts { GlazeLinks, VerdictBadge }
 import ./stars { RatingsCard }
 
 view PotScreen(id: Text) at "/pots/{id}" in Shell {
@@ -38,7 +38,12 @@ view PotScreen(id: Text) at "/pots/{id}" in Shell {
     </div>
     <div class="stack">
       <dl class="facts">
-        <div><dt>"Glaze"</dt><dd><a href="/glazes/{@pot.glaze_id}">{@pot.glaze}</a></dd></div>
+        <div>
+          <dt>
+            {if @pot.glazes.size == 1 { "Glaze" } else { "Glazes" }}
+          </dt>
+          <dd><GlazeLinks glazes={@pot.glazes}/></dd>
+        </div>
         <div><dt>"Firing"</dt><dd><a href="/firings/{@pot.firing_id}">{@pot.firing}</a></dd></div>
         <Fact label="Fired on" value={locale.date(@pot.date)}/>
         <Fact label="Clay" value={@found.details.clay}/>

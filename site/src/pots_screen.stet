@@ -1,10 +1,41 @@
 // Every pot that the club has fired.
+import fields
 import locale
+import time
 import extra/data_table { DataTable, FilterOption, Query }
+import ../../share/scores { Score }
 import ../../src/diagnosis { Verdict }
 import ../../src/gallery
+import ../../src/shelf { PotCard }
 import ./layout { Shell }
-import ./pot_parts { PotPicture, ScoreBadge, verdict_label, VerdictBadge }
+import ./pot_parts { glazes_text, PotPicture, ScoreBadge, verdict_label, VerdictBadge }
+
+// The columns' names are in the address. The filter offers each name in `glaze` by itself.
+data PotRow {
+  card: PotCard,
+  name: Text,
+  potter: Text,
+  glaze: List<Text>,
+  combination: Text,
+  date: time.Date,
+  score: Score?,
+  verdict: Verdict?,
+}
+
+PotRow is fields.Fields
+
+fn row_of(card: PotCard) -> PotRow {
+  PotRow {
+    card,
+    name: card.name,
+    potter: card.potter,
+    glaze: card.glazes.map(it => it.name),
+    combination: glazes_text(card.glazes),
+    date: card.date,
+    score: card.score,
+    verdict: card.verdict,
+  }
+}
 
 // The table's search, filters and order are in the address, so they're still there after Back.
 view PotsScreen(
@@ -15,12 +46,18 @@ view PotsScreen(
   edit page_size: Int = 25,
 ) at "/pots" in Shell {
   live pots = await Server.gallery.all_pots()
+  live rows = @pots.map(row_of)
+
+  // The table sorts a list by its first item alone, which would mix Rust + White in among Rust.
+  live ordered = if @sort.contains("glaze") { @rows.sorted_by(row => row.glaze) } else { @rows }
   live verdicts = Verdict.all.map(it => FilterOption { value: it.name, label: verdict_label(it) })
   live columns = [
     data_table.column("name", "Pot"),
     data_table.column("potter", "Potter", filter: true),
-    data_table.column("glaze", "Glaze", filter: true),
-    data_table.column("date", "Firing", also_shows: ["firing"]),
+    data_table.column("glaze", "Glaze", filter: true, cell_class: "wrap", also_shows: [
+      "combination",
+    ]),
+    data_table.column("date", "Firing", also_shows: ["card.firing"]),
     data_table.column("score", "Score", searchable: false),
     data_table.column("verdict", "Verdict", options: @verdicts),
   ]
@@ -33,8 +70,8 @@ view PotsScreen(
   }
 
   live table = data_table.table(
-    @pots,
-    pot => pot.id,
+    @ordered,
+    row => row.card.id,
     @columns,
     @query,
     on.query: (@search, @filter, @sort, @page, @page_size) = value.parts(),
@@ -46,15 +83,17 @@ view PotsScreen(
     <a class="button primary" href="/pots/new">"Add a pot"</a>
   </header>
   <DataTable table={@table} label="Pots" empty="No pots have been added yet.">
-    view cell(pot, field) {
+    view cell(row, field) {
+      pot = row.card
       match field {
         "name" => <a class="row-link with-picture" href="/pots/{pot.id}">
           <PotPicture pot={pot}/>{pot.name}
         </a>
+        "glaze" => "{row.combination}"
         "date" => <span>"{pot.firing} " <small class="muted">{locale.date(pot.date)}</small></span>
         "score" => <ScoreBadge score={pot.score}/>
         "verdict" => <VerdictBadge verdict={pot.verdict}/>
-        else => "{@table.cell_text(pot, field)}"
+        else => "{@table.cell_text(row, field)}"
       }
     }
   </DataTable>
