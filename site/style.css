@@ -90,6 +90,8 @@ main > .alert { max-width: none }
 }
 .choices label:has(:checked) { border-color: var(--primary) }
 .choices label:has(:focus-visible) { outline: 2px solid var(--ring); outline-offset: 2px }
+.glaze-picker { display: grid; grid-template-columns: minmax(0, 1fr); gap: .375rem }
+.glaze-picker .field-error { flex-basis: 100%; padding: 0 .4rem .2rem }
 .ingredients { display: grid; justify-items: start; gap: .5rem }
 .ingredient {
   display: grid;

@@ -1,4 +1,4 @@
-import test_tabs { css }
+import test_tabs { BrowserTab, css }
 import server/scenarios
 import server/scenarios { TestClient }
 import ./firings
@@ -87,6 +87,19 @@ test "a potter corrects a pot's glaze until it's rated, and a kiln leader after 
     expect not kim.send(Server.gallery.one_pot(bowl_id)).is_evidence_fixed
     expect kim.send(Server.pots.correct(bowl_id, Edit.of(moved, bowl))) == bowl
     expect ann.send(Server.ratings.of_pot(bowl_id)).stars == [2]
+  })
+}
+
+// These don't fit the type, so they have to be sent as text.
+test "the server refuses a pot with no glaze, a fourth or a repeat" with scenarios {
+  play(() => {
+    (club, names) = (Season(), each("", "Copper Sea White Rust", "White White"))
+    ids = names.words().list().map(name => "\"{club.id(name)}\"").join(",")
+    details = "\{\"name\":\"Jar\",\"firing_id\":\"{club.id("Frost")}\",\"glaze_ids\":[{ids}]}"
+    reply = club.ann.post("/_calls/pots/add", "\{\"details\":{details}}")
+    expect reply.status() == 400
+      and reply.body.contains(`"Choose one to three different glazes.","field":"details.glaze_ids"`)
+    expect club.ann.send(Server.gallery.all_pots()).size == 15
   })
 }
 
@@ -193,5 +206,83 @@ test "a potter adds the glaze first, and comes back to the pot as they left it"
     tab.type(glazes_field, "Tenmoku")
     tab.click("Add the pot")
     expect tab.texts(css(".facts dd")) == ["Tenmoku", "Frost", "Jan 9, 2027"]
+  })
+}
+
+fn pick(tab: BrowserTab, glazes: [Text]) {
+  for name in glazes {
+    tab.type(glazes_field, name[..3])
+    tab.click(name)
+  }
+}
+
+test "a potter picks three glazes in any order, and later drops one" with scenarios, test_tabs {
+  play(() => {
+    tab = Season().bo.open_tab("/pots/new")
+    tab.type("Name", "Moon jar")
+    pick(tab, ["White", "Copper"])
+    tab.type(glazes_field, "rust")
+    tab.click("Add the pot")
+    expect tab.texts(css(".facts dd"))[0] == "Copper + Rust + White"
+    tab.click("Edit")
+    tab.click("Remove: Copper")
+    tab.click("Save")
+    expect tab.texts(css(".facts dd"))[0] == "Rust + White"
+    tab.click("White")
+    expect tab.texts(css("h1")) == ["White"]
+  })
+}
+
+// Each has the glazes that are picked, what's then left typed in their field, and the message.
+const refused: List<(List<Text>, Text, Text)> = [
+  ([], "", "Choose one to three different glazes."),
+  (["Copper", "Sea", "White", "Rust"], "", "Choose one to three different glazes."),
+  (["White"], "White", "You've already chosen White."),
+  (["White"], "Ru", "Choose that glaze from the list, or clear what you typed."),
+  (["White", "Tide"], "", "Choose each glaze from the book."),
+]
+
+test "a refusal is shown at the glazes, and what was typed stays" with scenarios, test_tabs {
+  set_time_limit(2m)
+  play(() => {
+    (club, tide) = (Season(), GlazeDetails { name: "Tide" })
+    tide_id = club.ann.send(Server.glazes.add(tide))
+    (picked, typed, message) = each(refused)
+    tab = club.bo.open_tab("/pots/new")
+    tab.type("Name", "Moon jar")
+    tab.type("Notes", "Dipped twice.")
+    pick(tab, picked)
+    if not typed.is_empty() { tab.type(glazes_field, typed) }
+    club.ann.send(Server.glazes.remove(tide_id, Seen.of(tide)))
+    scenarios.wait(5s)
+    tab.click("Add the pot")
+    expect tab.texts(css(".glaze-picker .field-error")) == [message]
+    expect club.bo.send(Server.gallery.all_pots()).size == 15
+    expect tab.value("Name") == "Moon jar" and tab.value("Notes") == "Dipped twice."
+    expect tab.value(glazes_field) == typed and picked.all(name => tab.is_visible("Remove: {name}"))
+    expect tab.has_text(css(".glaze-picker"), "Tide (removed)") == picked.has("Tide")
+
+    for name in picked { tab.click("Remove: {name}") }
+    pick(tab, ["Amber"])
+    tab.click("Add the pot")
+    expect tab.texts(css(".facts dd"))[0] == "Amber"
+  })
+}
+
+test "a rating takes back an added glaze under an open form, and the rest can still be saved"
+    with scenarios, test_tabs {
+  play(() => {
+    var club = Season()
+    club.add_pot("Frost", ["White", "Rust"], :jar, [])
+    tab = club.ann.open_tab("/pots/{club.id("White Rust jar")}/edit")
+    pick(tab, ["Sea"])
+    tab.type("Clay", "Porcelain")
+    club.bo.send(Server.ratings.rate(club.id("White Rust jar"), 2))
+    expect scenarios.becomes_true(
+      15s,
+      () => tab.has_text(css("form"), "This pot has been rated as Rust + White. Those glazes and"),
+    )
+    tab.click("Save")
+    expect tab.texts(css(".facts dd")) == ["Rust + White", "Frost", "Jan 9, 2027", "Porcelain"]
   })
 }

@@ -17,7 +17,7 @@ pub view GlazePicker(book: List<ListedGlaze>, edit ids: Draft<GlazeIds>) {
   live picked_ids = @ids.map(id => Text(id.text()))
   live removed = @picked_ids.filter(id => not book.any(it => it.id == id)).map(id => Option {
     value: id,
-    label: @last_picked.first_where(it => it.value == id)?.label else "A removed glaze",
+    label: @last_picked.first_where(it => it.value == id)?.label else "A glaze",
   })
 
   live chosen = @options.filter(it => @picked_ids.has(it.value)) + @removed
@@ -50,17 +50,24 @@ pub view GlazePicker(book: List<ListedGlaze>, edit ids: Draft<GlazeIds>) {
     @times_cleared += 1
   }
 
-  <label for="glazes">"Glazes (up to three)"</label>
-  <combobox.MultiSelect
-    key={@times_cleared}
-    id="glazes"
-    chosen={@chosen}
-    options={@matches}
-    placeholder="Type to search"
-    form-part={edit @ids}
-    form-problem={@problem}
-    on.search={@search = value}
-    on.change={choose(value)}
-    on.blur={take_typed()}
-  />
+  <div class="glaze-picker">
+    <label for="glazes">"Glazes (up to three)"</label>
+    <combobox.MultiSelect
+      key={@times_cleared}
+      id="glazes"
+      chosen={@chosen}
+      options={@matches}
+      placeholder="Type to search"
+      form-part={edit @ids}
+      form-problem={@problem}
+      on.search={@search = value}
+      on.change={choose(value)}
+      on.blur={take_typed()}
+    >
+      view chip(glaze) {
+        {glaze.label}
+        if @removed.has(glaze) { " (removed)" }
+      }
+    </combobox.MultiSelect>
+  </div>
 }
