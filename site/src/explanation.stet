@@ -1,90 +1,131 @@
-// Why a pot disappointed: the verdict in words, and the two groups of pots that it rests on.
-import icons { Icon }
-import ../../share/scores { score_text, smallest_group }
+// Why a pot disappointed: the verdict in words, and the groups of pots that it rests on.
+import ../../share/scores { Score, score_text, smallest_group }
 import ../../src/diagnosis { Verdict }
 import ../../src/gallery { Evidence, Group }
 import ../../src/shelf { PotCard }
-import ./pot_parts { glazes_text, ScoreBadge }
+import ./group_panels { alone_group, GroupPanels }
+import ./pot_parts { GlazeNames }
 import ./quadrants { Quadrants }
-import ./tiles { InCommon, PotTiles }
 
-table headline(verdict: Verdict) -> Str {
-  :glaze   => "It points to the glaze"
-  :firing  => "It points to the firing"
-  :both    => "It points to both the glaze and the firing"
-  :neither => "It points to neither the glaze nor the firing"
-  :too_few => "It's too soon to say why"
-  :fine    => "There's nothing to explain"
+// What the words about a pot's glazing rest on. `named` is for several glazes, with a culprit.
+type Grounds = one_glaze | named | together | alone
+
+fn grounds_of(pot: PotCard, evidence: Evidence) -> Grounds {
+  if pot.glazes.size == 1 { return :one_glaze }
+  if not evidence.culprit_ids.is_empty() { return :named }
+  if evidence.basis is some(:together) { :together } else { :alone }
 }
 
-table advice(verdict: Verdict) -> Str {
-  :glaze            => "The load went well, and this glaze struggles on other days too. Look at the recipe, and try a variation on a test tile."
-  :firing           => "This glaze does well on other days, and the rest of the load struggled too. Keep the recipe, and see what the kiln log says."
-  :both             => "It was a hard day for a glaze that struggles anyway. Change one thing at a time, starting with the recipe."
-  :neither          => "The load went well, and so does this glaze on other days. Think about how thickly it went on, where the pot stood, and how fast it reached the bin."
-  :too_few or :fine => ""
+table headline(verdict: Verdict, grounds: Grounds) -> Str {
+  :glaze   | :together => "It points to the glazes together"
+  :glaze   | _         => "It points to the glaze"
+  :firing  | _         => "It points to the firing"
+  :both    | :together => "It points to both the glazes together and the firing"
+  :both    | _         => "It points to both the glaze and the firing"
+  :neither | _         => "It points to neither the glaze nor the firing"
+  :too_few | _         => "It's too soon to say why"
+  :fine    | _         => "There's nothing to explain"
+}
+
+table advice(verdict: Verdict, grounds: Grounds) -> Str {
+  :glaze            | :one_glaze => "The load went well, and this glaze struggles on other days too. Look at the recipe, and try a variation on a test tile."
+  :glaze            | :together  => "The load went well, and these glazes struggle together on other days too. No one of them has been shown to do poorly alone. Try them in another order, or with less overlap, on a test tile."
+  :glaze            | _          => "The load went well, and each glaze that's named here struggles on other days, even alone. Look at its recipe, and try a variation on a test tile."
+  :firing           | :one_glaze => "This glaze does well on other days, and the rest of the load struggled too. Keep the recipe, and see what the kiln log says."
+  :firing           | :together  => "These glazes do well together on other days, and the rest of the load struggled too. Keep the combination, and see what the kiln log says."
+  :firing           | _          => "Each of these glazes does well alone on other days, and the rest of the load struggled too. Keep the recipes, and see what the kiln log says."
+  :both             | :one_glaze => "It was a hard day for a glaze that struggles anyway. Change one thing at a time, starting with the recipe."
+  :both             | :together  => "It was a hard day for glazes that struggle together anyway. No one of them has been shown to do poorly alone. Change one thing at a time, starting with how they're combined."
+  :both             | _          => "It was a hard day, and each glaze that's named here struggles anyway, even alone. Change one thing at a time, starting with its recipe."
+  :neither          | :one_glaze => "The load went well, and so does this glaze on other days. Think about how thickly it went on, where the pot stood, and how fast it reached the bin."
+  :neither          | :together  => "The load went well, and so do these glazes together on other days. Think about how thickly they went on, where the pot stood, and how fast it reached the bin."
+  :neither          | _          => "The load went well, and so does each of these glazes alone on other days. Think about how they overlapped, where the pot stood, and how fast it reached the bin."
+  :too_few or :fine | _          => ""
 }
 
 pub view Explanation(pot: PotCard, verdict: Verdict, evidence: Evidence) {
+  live grounds = grounds_of(pot, evidence)
+
   <div id="why" class="card finding verdict-{verdict.name}">
     <div class="stack">
-      <h2>{headline(verdict)}</h2>
+      <h2>{headline(verdict, @grounds)}</h2>
       if verdict is :too_few {
         <p>
           "An explanation needs at least {smallest_group} rated pots in each of the two groups below. This pot doesn't count in either."
         </p>
       } else {
-        <p class="figures">
-          "Other glazes in this firing scored " <strong>{figure(evidence.same_firing)}</strong>
-          ". In other firings, {glazes_text(pot.glazes)} scored "
-          <strong>{figure(evidence.together)}</strong> "."
-        </p>
-        <p>{advice(verdict)}</p>
+        <Culprits pot={pot} ids={evidence.culprit_ids}/>
+        <Figures pot={pot} evidence={evidence}/>
+        <p class="advice">{advice(verdict, @grounds)}</p>
         <small class="muted">
-          "Under 3.0 is poor. This pot is left out of both figures. They're a pointer and not a proof, and can change as more ratings come in."
+          "Under 3.0 is poor. This pot is left out of every figure. They're a pointer and not a proof, and can change as more ratings come in."
         </small>
       }
     </div>
     if verdict != :too_few
         and evidence.same_firing.score is some(across)
-        and evidence.together.score is some(up) {
-      <Quadrants verdict={verdict} firing_score={across} glaze_score={up}/>
+        and deciding_score(evidence) is some(up) {
+      <Quadrants
+        verdict={verdict}
+        firing_score={across}
+        glaze_score={up}
+        glaze_axis={glaze_axis(pot, evidence)}
+      />
     }
   </div>
-  <div class="columns groups">
-    <GroupPanel group={evidence.same_firing} shared={:firing}>
-      <Icon name={icons.flame}/>"Other glazes in this firing"
-    </GroupPanel>
-    <GroupPanel group={evidence.together} shared={:glaze}>
-      <Icon name={icons.paintbrush}/>"This glaze in other firings"
-    </GroupPanel>
-  </div>
+  <GroupPanels pot={pot} verdict={verdict} evidence={evidence}/>
+}
+
+// One poor alone group is enough for blame, so when those decide, it's by the lowest.
+fn deciding_score(evidence: Evidence) -> Score? {
+  match try evidence.basis {
+    :together => evidence.together.score
+    :alone => evidence.alone.filter_map(it => it.group.score).min()
+  }
+}
+
+fn glaze_axis(pot: PotCard, evidence: Evidence) -> Str {
+  if pot.glazes.size == 1 { return "This glaze in other firings" }
+  if evidence.basis is some(:together) {
+    "Together in other firings"
+  } else {
+    "Weakest glaze alone in other firings"
+  }
+}
+
+view Culprits(pot: PotCard, ids: List<Text>) {
+  if not ids.is_empty() {
+    <p class="culprits">
+      if ids.size == 1 { "The glaze to look at: " } else { "The glazes to look at: " }
+      for i, glaze in pot.glazes.filter(it => ids.has(it.id)) {
+        if i > 0 { ", " }
+        <a href="/glazes/{glaze.id}"><bdi>{glaze.name}</bdi></a>
+      }
+    </p>
+  }
+}
+
+view Figures(pot: PotCard, evidence: Evidence) {
+  <p class="figures">
+    "Other glazes in this firing scored " <strong>{figure(evidence.same_firing)}</strong>
+    ". In other firings, "
+    if evidence.basis is some(:together) {
+      <GlazeNames glazes={pot.glazes}/> " scored " <strong>{figure(evidence.together)}</strong>
+      if pot.glazes.size > 1 {
+        " together. That group counts, so it decides about the glazing"
+      }
+    } else {
+      for i, glaze in pot.glazes {
+        group = alone_group(evidence, glaze.id) else continue
+        if i > 0 {
+          if i == pot.glazes.size - 1 { ", and " } else { ", " }
+        }
+        <bdi>{glaze.name}</bdi> " alone scored " <strong>{figure(group)}</strong>
+      }
+      ". Too few have worn them together, so the alone groups decide about the glazing"
+    }
+    "."
+  </p>
 }
 
 fn figure(group: Group) -> Text { group.score.map(score => score_text(score)) else "" }
-
-// A group can be big enough and still tell less than it seems to.
-fn caution(pots: [PotCard], shared: InCommon) -> Text? {
-  others =
-    Set.of(pots.map(pot => if shared is :firing { glazes_text(pot.glazes) } else { pot.firing_id }))
-  if pots.size < smallest_group or others.size > 1 { return none }
-  other = if shared is :firing { "glaze" } else { "firing" }
-  "These all share one other {other}, so their score may say more about that."
-}
-
-view GroupPanel(group: Group, shared: InCommon, children: view()) {
-  live missing = smallest_group - Int(group.pots.size)
-
-  <div class="stack group same-{shared.name}">
-    <div class="row">
-      <h3>children()</h3>
-      <span class="muted end">{group.pots.size.with_noun("rated pot", "rated pots")}</span>
-      if @missing <= 0 { <ScoreBadge score={group.score}/> }
-    </div>
-    <PotTiles pots={group.pots} shared={shared} first={6} shows_verdicts={false}/>
-    if @missing > 0 {
-      <p class="empty">"Needs {@missing.with_noun("more rated pot", "more rated pots")}"</p>
-    }
-    if caution(group.pots, shared) is some(text) { <small class="muted caution">{text}</small> }
-  </div>
-}

@@ -8,7 +8,7 @@ import ../../share/scores { score_text }
 import ../../src/overview { Grid, GridFiring }
 import ../../src/shelf { PotCard, WornGlaze }
 import ./drawing { PotDrawing }
-import ./pot_parts { GlazeLinks, glazes_text, ScoreBadge }
+import ./pot_parts { GlazeNames, glazes_text, ScoreBadge }
 
 data GlazeRow { id: Text, name: Text, glazes: List<WornGlaze> }
 
@@ -62,7 +62,7 @@ pub view ScoreGrid(grid: Grid) {
           <span class="picture wide-only">
             <PotDrawing shape={:jar} swatch={glaze.glazes[0].swatch}/>
           </span>
-          <span><GlazeLinks glazes={glaze.glazes}/></span>
+          <span><GlazeNames glazes={glaze.glazes} are_links={true}/></span>
         </span>
       } else {
         <div class="chips">

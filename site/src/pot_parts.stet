@@ -34,11 +34,15 @@ pub view ScoreBadge(score: Score?) {
 
 pub fn glazes_text(glazes: [WornGlaze]) -> Text { glazes.map(it => it.name).join(" + ") }
 
-// Each name leads to its glaze.
-pub view GlazeLinks(glazes: List<WornGlaze>) {
+// Each name is set apart, so that one which runs right to left doesn't turn the others round.
+pub view GlazeNames(glazes: List<WornGlaze>, are_links: Bool = false) {
   for i, glaze in glazes {
     if i > 0 { " + " }
-    <a href="/glazes/{glaze.id}">{glaze.name}</a>
+    if are_links {
+      <a href="/glazes/{glaze.id}"><bdi>{glaze.name}</bdi></a>
+    } else {
+      <bdi>{glaze.name}</bdi>
+    }
   }
 }
 

@@ -9,7 +9,7 @@ import ./explanation { Explanation }
 import ./layout { Shell }
 import ./parts { confirm_removal, Fact, Notes }
 import ./photo { PhotoButtons, PictureToJudge }
-import ./pot_parts { GlazeLinks, VerdictBadge }
+import ./pot_parts { GlazeNames, VerdictBadge }
 import ./stars { RatingsCard }
 
 view PotScreen(id: Text) at "/pots/{id}" in Shell {
@@ -42,7 +42,7 @@ view PotScreen(id: Text) at "/pots/{id}" in Shell {
           <dt>
             {if @pot.glazes.size == 1 { "Glaze" } else { "Glazes" }}
           </dt>
-          <dd><GlazeLinks glazes={@pot.glazes}/></dd>
+          <dd><GlazeNames glazes={@pot.glazes} are_links={true}/></dd>
         </div>
         <div><dt>"Firing"</dt><dd><a href="/firings/{@pot.firing_id}">{@pot.firing}</a></dd></div>
         <Fact label="Fired on" value={locale.date(@pot.date)}/>

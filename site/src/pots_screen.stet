@@ -8,7 +8,7 @@ import ../../src/diagnosis { Verdict }
 import ../../src/gallery
 import ../../src/shelf { PotCard }
 import ./layout { Shell }
-import ./pot_parts { glazes_text, PotPicture, ScoreBadge, verdict_label, VerdictBadge }
+import ./pot_parts { GlazeNames, glazes_text, PotPicture, ScoreBadge, verdict_label, VerdictBadge }
 
 // The columns' names are in the address. The filter offers each name in `glaze` by itself.
 data PotRow {
@@ -89,7 +89,7 @@ view PotsScreen(
         "name" => <a class="row-link with-picture" href="/pots/{pot.id}">
           <PotPicture pot={pot}/>{pot.name}
         </a>
-        "glaze" => "{row.combination}"
+        "glaze" => <span><GlazeNames glazes={pot.glazes}/></span>
         "date" => <span>"{pot.firing} " <small class="muted">{locale.date(pot.date)}</small></span>
         "score" => <ScoreBadge score={pot.score}/>
         "verdict" => <VerdictBadge verdict={pot.verdict}/>

@@ -1,4 +1,4 @@
-// The four explanations as a square, with a dot where a pot's two groups put it.
+// The four explanations as a square, with a dot where the groups that decided put a pot.
 import ../../share/scores { lowest_good_score, Score, score_text }
 import ../../src/diagnosis { Verdict }
 import ./pot_parts { verdict_label }
@@ -12,14 +12,14 @@ fn position(score: Score) -> F64 { 10.0 + 5.0 * F64(score - 10) }
 const poor_side = position(lowest_good_score) - 2.5
 const good_side = side - poor_side
 
-pub view Quadrants(verdict: Verdict, firing_score: Score, glaze_score: Score) {
+pub view Quadrants(verdict: Verdict, firing_score: Score, glaze_score: Score, glaze_axis: Str) {
   live x = position(firing_score)
   live y = side - position(glaze_score)
 
   <svg
     viewBox="-42 -2 266 264"
     role="img"
-    aria-label="The firing scores {score_text(firing_score)}, and the glaze {score_text(glaze_score)}"
+    aria-label="Other glazes in this firing: {score_text(firing_score)}. {glaze_axis}: {score_text(glaze_score)}"
   >
     <Quadrant own={:firing} verdict={verdict} is_left={true} is_low={false}/>
     <Quadrant own={:neither} verdict={verdict} is_left={false} is_low={false}/>
@@ -30,7 +30,7 @@ pub view Quadrants(verdict: Verdict, firing_score: Score, glaze_score: Score) {
       <text x="-9" y={side + 4.0 - position(stars * 10)}>{stars}</text>
     }
     <text x={side / 2.0} y={side + 34.0}>"Other glazes in this firing"</text>
-    <text x={side / -2.0} y="-26" transform="rotate(-90)">"This glaze in other firings"</text>
+    <text x={side / -2.0} y="-26" transform="rotate(-90)">{glaze_axis}</text>
     <circle cx={@x} cy={@y} r="6"/>
   </svg>
 }

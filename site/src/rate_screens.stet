@@ -3,7 +3,7 @@ import locale
 import ../../src/ratings
 import ./layout { Shell }
 import ./photo { PictureToJudge }
-import ./pot_parts { glazes_text }
+import ./pot_parts { GlazeNames }
 import ./stars { StarPicker }
 
 view FiringsToRate() at "/rate" in Shell {
@@ -54,7 +54,7 @@ view RatingSheet(id: Text) at "/rate/{id}" in Shell {
         <PictureToJudge pot={entry.pot}/>
         <div class="caption">
           <strong>{entry.pot.name}</strong>
-          <small class="muted">{glazes_text(entry.pot.glazes)}</small>
+          <small class="muted"><GlazeNames glazes={entry.pot.glazes}/></small>
           <StarPicker pot={entry.pot} saved={entry.mine}/>
         </div>
       </li>

@@ -2,7 +2,7 @@
 import locale
 import ../../share/scores
 import ../../src/shelf { PotCard }
-import ./pot_parts { glazes_text, PotPicture, ScoreBadge, VerdictBadge }
+import ./pot_parts { GlazeNames, PotPicture, ScoreBadge, VerdictBadge }
 
 // What all the pots have in common, which each tile then needn't repeat.
 pub type InCommon = nothing | firing | glaze
@@ -47,7 +47,9 @@ view PotTile(pot: PotCard, shared: InCommon, shows_verdict: Bool) {
     <PotPicture pot={pot}/>
     <div class="caption">
       <a href="/pots/{pot.id}">{pot.name}</a>
-      if shared != :glaze { <small class="muted">{glazes_text(pot.glazes)}</small> }
+      if shared != :glaze {
+        <small class="muted"><GlazeNames glazes={pot.glazes}/></small>
+      }
       if shared != :firing {
         <small class="muted">"{pot.firing} · {locale.date(pot.date)}"</small>
       }

@@ -1,0 +1,124 @@
+// Pots that wear several glazes, each added to the club in season.tests.
+import test_tabs { BrowserTab, css }
+import server/scenarios
+import ./gallery
+import ./main { play }
+import ./ratings
+import ./season { Season }
+
+fn open_pot(club: Season, name: Str) -> BrowserTab { club.ann.open_tab("/pots/{club.id(name)}") }
+
+// The headline, and then each glaze that's named.
+fn finding(tab: BrowserTab) -> List<Text> { tab.texts(css(".finding h2, .culprits a")) }
+
+// Each group's heading, with its score if it counts, and a star if it decided.
+fn groups(tab: BrowserTab) -> Text {
+  tab.texts(css(".group > .row > :not(.muted)"))
+    .join(" ")
+    .replace(" in other firings", "")
+    .replace(" Decided", "*")
+}
+
+fn add_rust_and_white() -> Season {
+  var club = Season()
+  club.add_pot("Frost", ["White", "Rust"], :jar, [2])
+  club
+}
+
+fn add_copper_and_white() -> Season {
+  var club = Season()
+  club.add_pot("Frost", ["Copper", "White"], :cup, [2])
+  club.add_pot("Gale", ["White", "Copper"], :dish, [1, 2])
+  club.add_pot("Thaw", ["Copper", "White"], :bowl, [2, 3])
+  club
+}
+
+// ## The explanation
+
+test "with nothing together, the alone groups decide, and just the poor one is named"
+    with scenarios, test_tabs {
+  play(() => {
+    tab = open_pot(add_rust_and_white(), "White Rust jar")
+    expect finding(tab) == ["It points to the glaze", "Rust"]
+    expect groups(tab)
+      == "Other glazes in this firing* 4.8 These glazes together Rust alone* 1.8 White alone* 3.5"
+    expect tab.texts(css(".group .tile a"))
+      == ["Sea vase", "Copper bottle", "Rust bottle", "Rust bowl", "White vase", "White jar"]
+    expect tab.texts(css(".group .empty")) == ["Too few rated pots to count"]
+    expect tab.has_text(css(".figures"), "Rust alone scored 1.8, and White alone scored 3.5.")
+    expect tab.has_text(css(".figures"), "the alone groups decide")
+
+    // The dot is 4.8 across, and as far up as Rust's 1.8.
+    dot = css(".finding circle")
+    expect tab.attribute(dot, "cx") == "200" and tab.attribute(dot, "cy") == "170"
+    expect tab.has_text(css(".finding svg"), "Weakest glaze alone")
+  })
+}
+
+test "a pot of two glazes leaves the groups of those that wear one of them as they were"
+    with scenarios {
+  play(() => {
+    var club = Season()
+    id = club.id(each("White jar", "Rust cup"))
+    before = club.bo.send(Server.gallery.one_pot(id))
+    club.add_pot("Frost", ["White", "Rust"], :jar, [2])
+    after = club.bo.send(Server.gallery.one_pot(id))
+    expect after.evidence is not none and after == before
+  })
+}
+
+test "glazes that only do poorly together have no culprit" with scenarios, test_tabs {
+  play(() => {
+    club = add_copper_and_white()
+    tab = open_pot(club, "Copper White cup")
+    expect finding(tab) == ["It points to the glazes together"]
+    expect groups(tab)
+      == "Other glazes in this firing* 3.3 These glazes together* 2.0 Copper alone 3.0 White alone 3.5"
+    expect tab.has_text(css(".figures"), "Copper + White scored 2.0 together. That group counts")
+    expect tab.has_text(css(".advice"), "No one of them has been shown to do poorly alone.")
+    expect tab.attribute(css(".finding circle"), "cy") == "160"
+    expect tab.has_text(css(".finding svg"), "Together in other firings")
+
+    tab.visit("/pots/{club.id("White Copper dish")}")
+    expect finding(tab) == ["It points to both the glazes together and the firing"]
+    expect tab.texts(css(".figures strong")) == ["2.0", "2.3"]
+  })
+}
+
+test "a together group overrules a poor glaze for just as long as it counts and does well"
+    with scenarios, test_tabs {
+  play(() => {
+    var club = add_rust_and_white()
+    club.add_pot("Gale", ["Rust", "White"], :cup, [4])
+    club.add_pot("Thaw", ["Rust", "White"], :dish, [4])
+    tab = open_pot(club, "White Rust jar")
+    expect finding(tab) == ["It points to neither the glaze nor the firing"]
+    expect groups(tab).ends_with("together* 4.0 Rust alone 1.8 White alone 3.5")
+    expect tab.has_text(css(".advice"), "so do these glazes together")
+
+    club.kim.send(Server.ratings.take_back(club.id("Rust White dish")))
+    tab.reload()
+    expect finding(tab) == ["It points to the glaze", "Rust"]
+    expect groups(tab).ends_with("together Rust alone* 1.8 White alone* 3.5")
+    expect tab.count(css(".group .tile a", text: "Rust White cup")) == 1
+
+    club.kim.send(Server.ratings.rate(club.id("Rust White dish"), 1))
+    tab.reload()
+    expect finding(tab) == ["It points to the glaze", "Rust"]
+    expect groups(tab).ends_with("together* 2.5 Rust alone 1.8 White alone 3.5")
+  })
+}
+
+test "each poor glaze is named, and a firing's group that shares glazes has a caution"
+    with scenarios, test_tabs {
+  play(() => {
+    var club = Season()
+    club.add_pot("Frost", ["White", "Sea", "Rust"], :jar, [1])
+    club.add_pot("Frost", ["Copper", "Amber"], :cup, [4])
+    tab = open_pot(club, "White Sea Rust jar")
+    expect finding(tab) == ["It points to the glaze", "Rust", "Sea"]
+    expect tab.texts(css(".same-firing .tile small")) == ["Amber + Copper", "Copper"]
+    expect tab.texts(css(".caution"))
+      == ["These all share one other glaze, so their score may say more about that."]
+  })
+}
