@@ -1,8 +1,10 @@
 // Pots that wear several glazes, each added to the club in season.tests.
+import calls { Seen }
 import test_tabs { BrowserTab, css }
 import server/scenarios
 import ./gallery
 import ./main { play }
+import ./pots
 import ./ratings
 import ./season { Season }
 
@@ -120,5 +122,90 @@ test "each poor glaze is named, and a firing's group that shares glazes has a ca
     expect tab.texts(css(".same-firing .tile small")) == ["Amber + Copper", "Copper"]
     expect tab.texts(css(".caution"))
       == ["These all share one other glaze, so their score may say more about that."]
+  })
+}
+
+// ## What would settle it
+
+// What each short group needs, the unrated pots that it links to, and what it says to fire.
+fn needs(tab: BrowserTab) -> List<Text> { tab.texts(css(".group .empty, .waiting a, .to-fire")) }
+
+test "it's too soon until the together group or every alone group counts"
+    with scenarios, test_tabs {
+  play(() => {
+    var club = Season()
+    club.add_pot("Thaw", ["Amber", "White"], :dish, [2])
+    tab = open_pot(club, "Amber White dish")
+    expect finding(tab) == ["It's too soon to say why"]
+    expect tab.has_text(
+      css(".finding"),
+      "either the together group or all the alone groups will do",
+    )
+    expect needs(tab) == [
+      "Needs 2 more rated pots",
+      "Fire 2 pots of Amber + White in another load.",
+      "Needs 2 more rated pots",
+      "Amber bottle",
+      "Amber dish",
+    ]
+    expect tab.count(css(".group .badge, .spare")) == 0
+
+    tab.click("Amber dish")
+    expect tab.address() == "/pots/{club.id("Amber dish")}"
+    club.bo.send(Server.ratings.rate(club.id("Amber dish"), 4))
+    tab.visit("/pots/{club.id("Amber White dish")}")
+    expect needs(tab)[2..] == ["Needs 1 more rated pot", "Amber bottle"]
+
+    club.bo.send(Server.ratings.rate(club.id("Amber bottle"), 3))
+    tab.reload()
+    expect finding(tab) == ["It points to the firing"]
+    expect groups(tab)
+      == "Other glazes in this firing* 2.8 These glazes together Amber alone* 3.5 White alone* 3.3"
+    expect tab.has_text(css(".advice"), "Each of these glazes does well alone")
+    expect needs(tab) == ["Too few rated pots to count"]
+  })
+}
+
+test "a pot of three glazes waits for its firing's group" with scenarios, test_tabs {
+  play(() => {
+    var club = Season()
+    club.add_pot("Frost", ["Copper", "Sea", "White"], :jar, [1])
+    tab = open_pot(club, "Copper Sea White jar")
+    expect finding(tab) == ["It's too soon to say why"]
+    expect tab.has_text(css(".finding"), "only the firing's group is holding it up")
+    expect tab.texts(css(".same-firing > .tiles a")) == ["Rust cup"]
+    expect needs(tab) == [
+      "Needs 1 more rated pot",
+      "Amber dish",
+      "Needs 2 more rated pots",
+      "Fire 2 pots of Copper + Sea + White in another load.",
+    ]
+    expect tab.count(css(".spare")) == 1
+
+    club.bo.send(Server.ratings.rate(club.id("Amber dish"), 5))
+    tab.reload()
+    expect finding(tab) == ["It points to the glaze", "Sea"]
+    expect groups(tab)
+      == "Other glazes in this firing* 3.3 These glazes together Copper alone* 3.0 Sea alone* 2.5 White alone* 3.5"
+  })
+}
+
+test "a pot of one glaze is told what to rate, and to fire only as many as are still lacking"
+    with scenarios, test_tabs {
+  play(() => {
+    var club = Season()
+
+    // Neither of these belongs in the Amber cup's groups.
+    club.add_pot("Thaw", ["Amber"], :jar, [])
+    club.add_pot("Gale", ["Amber", "Sea"], :jar, [])
+    tab = open_pot(club, "Amber cup")
+    expect needs(tab) == ["Needs 2 more rated pots", "Amber bottle", "Amber dish"]
+    expect tab.count(css(".group")) == 2
+
+    dish = club.ann.send(Server.gallery.one_pot(club.id("Amber dish"))).details
+    club.ann.send(Server.pots.remove(club.id("Amber dish"), Seen.of(dish)))
+    tab.reload()
+    expect needs(tab)
+      == ["Needs 2 more rated pots", "Amber bottle", "Fire 1 pot of Amber alone in another load."]
   })
 }

@@ -1,7 +1,7 @@
 // Looking at the pots, and at why one of them disappointed.
 import server/backend { User }
 import ../share/groups { GroupKind, Making }
-import ../share/scores { Score }
+import ../share/scores { Score, smallest_group }
 import ./access
 import ./diagnosis { Basis }
 import ./plain
@@ -17,8 +17,9 @@ export query all_pots(user: User, db: State) -> List<PotCard> {
   Shelf(db, member).all_cards()
 }
 
-// One group of the pots that a poor one is compared with.
-pub data Group { pots: List<PotCard>, score: Score? }
+// One group of the pots that a poor one is compared with. If it's too short to count, `waiting` has
+// the unrated pots that belong in it.
+pub data Group { pots: List<PotCard>, score: Score?, waiting: List<PotCard> }
 
 // It has one true card for each pot that belongs in it, and their average.
 spec fn Group.shows(self, db: State, kind: GroupKind, pot: Making) -> Bool {
@@ -26,6 +27,11 @@ spec fn Group.shows(self, db: State, kind: GroupKind, pot: Making) -> Bool {
   is_permutation(@pots.map(it => it.id), compared.map(it => it.id))
     and @score == plain.group_score(compared)
     and every card in @pots { card.is_true_to(db) }
+    and (if compared.size < 2 {
+      shelf.are_waiting_for(@waiting, db, kind, pot)
+    } else {
+      @waiting.is_empty()
+    })
 }
 
 pub data AloneGroup { key glaze_id: Text, group: Group }
@@ -126,5 +132,9 @@ fn group(pots: Shelf, kind: GroupKind, pot: Making) -> Group {
 
   proof plain.each_rated_pot_is_listed_once(pots.db)
   compared = diagnosis.members(kind, pot, pots.rated)
-  Group { pots: pots.cards_of(compared), score: diagnosis.group_score(compared) }
+  Group {
+    pots: pots.cards_of(compared),
+    score: diagnosis.group_score(compared),
+    waiting: if compared.size < smallest_group { pots.waiting_for(kind, pot) } else { [] },
+  }
 }

@@ -3,6 +3,7 @@
 import fields
 import time
 import unicode
+import ../share/groups { GroupKind, Making }
 import ../share/scores { Score, Stars }
 import ./access { Member }
 import ./account
@@ -141,6 +142,29 @@ pub fn Shelf.all_cards(self) -> List<PotCard> {
   claim if succeeds { are_cards_of(result, @db, _ => true) }
 
   @cards_for(@pots)
+}
+
+// There's one true card for each unrated pot that belongs in the group, and no other.
+pub spec fn are_waiting_for(cards: [PotCard], db: State, kind: GroupKind, pot: Making) -> Bool {
+  opaque
+
+  wanted = db.pots.entries().filter(((id, other)) => {
+    plain.score(db, id) is none and plain.belongs(kind, pot, plain.making(other.details))
+  })
+
+  is_permutation(cards.map(card => card.id), wanted.map(((id, _)) => id))
+    and every card in cards { card.is_true_to(db) }
+}
+
+pub fn Shelf.waiting_for(self, kind: GroupKind, pot: Making) -> List<PotCard> {
+  claim if @db.has_no_stray_pots() { succeeds }
+  claim if succeeds { are_waiting_for(result, @db, kind, pot) }
+
+  @cards_for(
+    @pots.filter(
+      ((id, other)) => @scores.get(id) is none and kind.takes(pot, other.details.making())
+    )
+  )
 }
 
 fn Shelf.cards_for(self, wanted: [(Text, Pot)]) -> List<PotCard> {

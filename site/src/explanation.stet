@@ -50,9 +50,7 @@ pub view Explanation(pot: PotCard, verdict: Verdict, evidence: Evidence) {
     <div class="stack">
       <h2>{headline(verdict, @grounds)}</h2>
       if verdict is :too_few {
-        <p>
-          "An explanation needs at least {smallest_group} rated pots in each of the two groups below. This pot doesn't count in either."
-        </p>
+        <WhatIsNeeded pot={pot} evidence={evidence}/>
       } else {
         <Culprits pot={pot} ids={evidence.culprit_ids}/>
         <Figures pot={pot} evidence={evidence}/>
@@ -90,6 +88,21 @@ fn glaze_axis(pot: PotCard, evidence: Evidence) -> Str {
     "Together in other firings"
   } else {
     "Weakest glaze alone in other firings"
+  }
+}
+
+view WhatIsNeeded(pot: PotCard, evidence: Evidence) {
+  if pot.glazes.size == 1 {
+    <p>
+      "An explanation needs at least {smallest_group} rated pots in each of the two groups below. This pot doesn't count in either."
+    </p>
+  } else {
+    <p>
+      "A group counts once it has {smallest_group} rated pots, and this pot is in none of them. The firing's group has to count. For the glazes, either the together group or all the alone groups will do."
+    </p>
+    if evidence.basis is not none {
+      <p>"The glazes have enough already, so only the firing's group is holding it up."</p>
+    }
   }
 }
 

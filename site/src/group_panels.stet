@@ -1,51 +1,50 @@
 // The groups that a poor pot is compared with, each with its pots.
 import icons { Icon }
 import ../../share/scores { smallest_group }
-import ../../src/diagnosis { Verdict }
+import ../../src/diagnosis { Basis, Verdict }
 import ../../src/gallery { Evidence, Group }
-import ../../src/shelf { PotCard }
-import ./pot_parts { ScoreBadge }
+import ../../src/shelf { PotCard, WornGlaze }
+import ./pot_parts { GlazeNames, ScoreBadge }
 import ./tiles { InCommon, PotTiles }
 
 pub fn alone_group(evidence: Evidence, glaze_id: Str) -> read Group? {
   evidence.alone.first_where(it => it.glaze_id == glaze_id)?.group
 }
 
+// A group's part in the verdict. The last two are for when it's too soon to say, and one is `spare`
+// if the glazing can already be judged without it.
+type Part = decided | passed_over | wanted | spare
+
+// `is_chosen` is whether the verdict goes by the group, and is none until that's known.
+table part(verdict: Verdict, is_chosen: Bool?) -> Part {
+  :too_few | some(false) => :spare
+  :too_few | _           => :wanted
+  _        | some(true)  => :decided
+  _        | _           => :passed_over
+}
+
 pub view GroupPanels(pot: PotCard, verdict: Verdict, evidence: Evidence) {
-  live is_explained = verdict != :too_few
+  live has_one_glaze = pot.glazes.size == 1
+
+  fn part_of(basis: Basis) -> Part { part(verdict, evidence.basis.map(it => it == basis)) }
 
   <div class="columns groups">
-    <GroupPanel
-      group={evidence.same_firing}
-      shared={:firing}
-      is_explained={@is_explained}
-      decides={true}
-    >
+    <GroupPanel group={evidence.same_firing} worn={[]} part={part(verdict, true)}>
       "Other glazes in this firing"
     </GroupPanel>
-    <GroupPanel
-      group={evidence.together}
-      shared={:glaze}
-      is_explained={@is_explained}
-      decides={evidence.basis is some(:together)}
-    >
-      if pot.glazes.size == 1 {
+    <GroupPanel group={evidence.together} worn={pot.glazes} part={part_of(:together)}>
+      if @has_one_glaze {
         "This glaze in other firings"
       } else {
         "These glazes together in other firings"
       }
     </GroupPanel>
   </div>
-  if not evidence.alone.is_empty() {
+  if not @has_one_glaze {
     <div class="columns groups alone">
       for glaze in pot.glazes {
         group = alone_group(evidence, glaze.id) else continue
-        <GroupPanel
-          group={group}
-          shared={:glaze}
-          is_explained={@is_explained}
-          decides={evidence.basis is some(:alone)}
-        >
+        <GroupPanel group={group} worn={[glaze]} part={part_of(:alone)}>
           <bdi>{glaze.name}</bdi> " alone in other firings"
         </GroupPanel>
       }
@@ -68,31 +67,52 @@ fn caution(pots: [PotCard], shared: InCommon) -> Text? {
   }
 }
 
-view GroupPanel(
-  group: Group,
-  shared: InCommon,
-  is_explained: Bool,
-  decides: Bool,
-  children: view(),
-) {
+// `worn` is the glazes that all of its pots wear, and is empty for the firing's group.
+view GroupPanel(group: Group, worn: List<WornGlaze>, part: Part, children: view()) {
+  live shared: InCommon = if worn.is_empty() { :firing } else { :glaze }
   live missing = smallest_group - Int(group.pots.size)
 
-  <div class="stack group same-{shared.name}" class.decided={is_explained and decides}>
+  <div class="stack group same-{@shared.name}">
     <div class="row">
       <h3>
-        <Icon name={if shared is :firing { icons.flame } else { icons.paintbrush }}/>
+        <Icon name={if @shared is :firing { icons.flame } else { icons.paintbrush }}/>
         <span>children()</span>
       </h3>
-      if is_explained and decides { <span class="badge primary">"Decided"</span> }
+      if part is :decided { <span class="badge primary">"Decided"</span> }
       <span class="muted end">{group.pots.size.with_noun("rated pot", "rated pots")}</span>
       if @missing <= 0 { <ScoreBadge score={group.score}/> }
     </div>
-    <PotTiles pots={group.pots} shared={shared} first={6} shows_verdicts={false}/>
-    if @missing > 0 and is_explained {
+    <PotTiles pots={group.pots} shared={@shared} first={6} shows_verdicts={false}/>
+    if @missing > 0 and part is :passed_over {
       <p class="empty">"Too few rated pots to count"</p>
     } else if @missing > 0 {
       <p class="empty">"Needs {@missing.with_noun("more rated pot", "more rated pots")}"</p>
+      if not group.waiting.is_empty() {
+        <div class="stack waiting">
+          <p>"Waiting to be rated:"</p>
+          <PotTiles pots={group.waiting} shared={@shared} first={6}/>
+        </div>
+      }
+      <WhatToFire count={@missing - group.waiting.size} worn={worn}/>
+      if part is :spare {
+        <small class="muted spare">"The glazes can be judged without this group."</small>
+      }
     }
-    if caution(group.pots, shared) is some(text) { <small class="muted caution">{text}</small> }
+    if caution(group.pots, @shared) is some(text) { <small class="muted caution">{text}</small> }
   </div>
+}
+
+// `count` is how many a group would still lack, once all that are waiting had been rated.
+view WhatToFire(count: Int, worn: List<WornGlaze>) {
+  if count > 0 and worn.is_empty() {
+    <p class="muted">
+      "Too few such pots have been added from this firing. Add any that were left out."
+    </p>
+  } else if count > 0 {
+    <p class="to-fire">
+      "Fire {count.with_noun("pot", "pots")} of " <GlazeNames glazes={worn}/>
+      if worn.size == 1 { " alone" }
+      " in another load."
+    </p>
+  }
 }
