@@ -196,6 +196,7 @@ main > .shelf { margin-top: 2.25rem }
   margin-top: 1.75rem;
 }
 .glaze-body > * { min-width: 0 }
+.glaze-body .combined { margin-top: 1rem }
 @media (width < 44rem) {
   .pot-summary, .glaze-body { grid-template-columns: 1fr }
   h1 { font-size: 1.7rem }

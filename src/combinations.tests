@@ -3,6 +3,7 @@ import calls { Seen }
 import test_tabs { BrowserTab, css }
 import server/scenarios
 import ./gallery
+import ./glazes { GlazeDetails }
 import ./main { play }
 import ./pots
 import ./ratings
@@ -207,5 +208,46 @@ test "a pot of one glaze is told what to rate, and to fire only as many as are s
     tab.reload()
     expect needs(tab)
       == ["Needs 2 more rated pots", "Amber bottle", "Fire 1 pot of Amber alone in another load."]
+  })
+}
+
+// ## The other screens
+
+test "a glaze counts every pot that wears it, and averages those that wear it alone"
+    with scenarios, test_tabs {
+  play(() => {
+    var club = add_rust_and_white()
+    tab = club.bo.open_tab("/glazes")
+    expect tab.texts(css("tbody tr > :nth-child(3)")) == ["3", "3", "4", "3", "4"]
+    expect tab.texts(css("tbody .score")) == ["2.0", "3.5", "1.7", "3.3", "3.7"]
+    expect tab.has_text(css("thead"), "Average alone")
+
+    tab.click("White")
+    expect tab.texts(css(".shelf h2, .shelf h3"))
+      == ["4 pots", "3 with this glaze alone", "1 with other glazes"]
+    expect tab.texts(css(".average")) == ["Average alone 3.7"]
+    expect tab.texts(css(".alone .tile a")) == ["White vase", "White jar", "White bowl"]
+    expect tab.texts(css(".combined .tile :is(a, small)"))
+      == ["White Rust jar", "Rust + White", "Frost · Jan 9, 2027"]
+
+    club.ids["Tide"] = club.bo.send(Server.glazes.add(GlazeDetails { name: "Tide" }))
+    club.add_pot("Gale", ["White", "Tide"], :cup, [4])
+    tab.visit("/glazes/{club.id("Tide")}")
+    expect tab.texts(css(".shelf h2")) == ["1 pot"] and tab.count(css(".average")) == 0
+    expect not tab.is_visible("Remove")
+  })
+}
+
+test "a firing has a pot of two glazes once" with scenarios, test_tabs {
+  play(() => {
+    club = add_rust_and_white()
+    tab = club.bo.open_tab("/firings")
+    expect tab.texts(css("tbody tr > :nth-child(5)")) == ["5", "5", "6"]
+    expect tab.texts(css("tbody .score")) == ["3.0", "2.1", "3.4"]
+    tab.click("Frost")
+    expect tab.count(css(".tile")) == 6 and tab.texts(css(".average .score")) == ["3.4"]
+    tab.click("Rate these pots")
+    expect tab.texts(css(".caption > small:first-of-type"))
+      == ["Copper", "White", "Sea", "Rust", "Amber", "Rust + White"]
   })
 }

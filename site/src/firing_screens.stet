@@ -8,7 +8,7 @@ import ../../src/firings { FiringDetails }
 import ./layout { Shell }
 import ./parts { confirm_removal, Fact, Notes }
 import ./pot_parts { ScoreBadge }
-import ./tiles { PotsWithAverage }
+import ./tiles { Average, PotTiles }
 
 view FiringsScreen() at "/firings" in Shell {
   live log = await Server.firings.list()
@@ -68,11 +68,16 @@ view FiringScreen(id: Text) at "/firings/{id}" in Shell {
     <Fact label="Reduction" value={@details.reduction}/>
   </dl>
   <Notes text={@details.notes}/>
-  <PotsWithAverage
-    pots={@firing.pots}
-    shared={:firing}
-    empty="Nobody has added a pot from this firing yet."
-  />
+  <div class="stack shelf">
+    <div class="row">
+      <h2>{@firing.pots.size.with_noun("pot", "pots")}</h2>
+      <Average label="Average" pots={@firing.pots}/>
+    </div>
+    if @firing.pots.is_empty() {
+      <p class="empty">"Nobody has added a pot from this firing yet."</p>
+    }
+    <PotTiles pots={@firing.pots} shared={:firing}/>
+  </div>
 }
 
 view RemoveButton(id: Text, details: FiringDetails) {

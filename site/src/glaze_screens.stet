@@ -3,13 +3,14 @@ import calls
 import router
 import extra/data_table { DataTable }
 import ../../src/glazes { GlazeDetails }
+import ../../src/shelf { PotCard }
 import ./drawing { PotDrawing }
 import ./layout { Shell }
 import ./parts { confirm_removal, Notes }
 import ./pot_parts { ScoreBadge }
 import ./recipe { RecipeCard }
 import ./set_aside { VariationOffer }
-import ./tiles { PotsWithAverage }
+import ./tiles { Average, PotTiles }
 
 view GlazesScreen() at "/glazes" in Shell {
   live book = await Server.glazes.list()
@@ -17,13 +18,18 @@ view GlazesScreen() at "/glazes" in Shell {
     data_table.column("name", "Glaze"),
     data_table.column("author", "Added by"),
     data_table.column("pot_count", "Pots"),
-    data_table.column("score", "Average", searchable: false),
+    data_table.column("score", "Average alone", searchable: false),
   ]
   live table = data_table.table(@book, glaze => glaze.id, @columns)
 
   <title>"Glazes"</title>
   <header>
-    <hgroup><h1>"Glazes"</h1><p>"The club's recipes. Anyone may use any of them."</p></hgroup>
+    <hgroup>
+      <h1>"Glazes"</h1>
+      <p>
+        "The club's recipes. Anyone may use any of them. An average has only the pots that wear a glaze alone."
+      </p>
+    </hgroup>
     <a class="button primary" href="/glazes/new">"Add a glaze"</a>
   </header>
   <DataTable table={@table} label="Glazes" empty="No glazes have been added yet.">
@@ -60,7 +66,37 @@ view GlazeScreen(id: Text) at "/glazes/{id}" in Shell {
   <Notes text={@details.notes}/>
   <div class="glaze-body">
     <RecipeCard recipe={@details.recipe}/>
-    <PotsWithAverage pots={@glaze.pots} shared={:glaze} empty="No pot wears this glaze yet."/>
+    <GlazePots pots={@glaze.pots}/>
+  </div>
+}
+
+// A pot of several glazes says little about any one of them, so it's left out of the average.
+view GlazePots(pots: List<PotCard>) {
+  live alone = pots.filter(pot => pot.glazes.size == 1)
+  live combined = pots.filter(pot => pot.glazes.size > 1)
+
+  <div class="stack shelf">
+    <h2>{pots.size.with_noun("pot", "pots")}</h2>
+    if pots.is_empty() {
+      <p class="empty">"No pot wears this glaze yet."</p>
+    } else {
+      <div class="stack alone">
+        <div class="row">
+          <h3>"{@alone.size} with this glaze alone"</h3>
+          <Average label="Average alone" pots={@alone}/>
+        </div>
+        <PotTiles pots={@alone} shared={:glaze}/>
+      </div>
+    }
+    if not @combined.is_empty() {
+      <div class="stack combined">
+        <div class="row">
+          <h3>"{@combined.size} with other glazes"</h3>
+          <span class="muted end">"Left out of the average"</span>
+        </div>
+        <PotTiles pots={@combined}/>
+      </div>
+    }
   </div>
 }
 

@@ -7,18 +7,11 @@ import ./pot_parts { GlazeNames, PotPicture, ScoreBadge, VerdictBadge }
 // What all the pots have in common, which each tile then needn't repeat.
 pub type InCommon = nothing | firing | glaze
 
-// All the pots of a firing or a glaze, under their average.
-pub view PotsWithAverage(pots: List<PotCard>, shared: InCommon, empty: Str) {
-  <div class="stack shelf">
-    <div class="row">
-      <h2>{pots.size.with_noun("pot", "pots")}</h2>
-      if scores.average(pots.filter_map(pot => pot.score)) is some(score) {
-        <span class="muted average end">"Average " <ScoreBadge score={score}/></span>
-      }
-    </div>
-    if pots.is_empty() { <p class="empty">{empty}</p> }
-    <PotTiles pots={pots} shared={shared}/>
-  </div>
+// The average of the rated ones, at the end of a heading's row.
+pub view Average(label: Str, pots: List<PotCard>) {
+  if scores.average(pots.filter_map(pot => pot.score)) is some(score) {
+    <span class="muted average end">"{label} " <ScoreBadge score={score}/></span>
+  }
 }
 
 // A glaze can have years of pots, so only the `first` few show until more are asked for.
