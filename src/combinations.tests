@@ -7,6 +7,7 @@ import ./glazes { GlazeDetails }
 import ./main { play }
 import ./pots
 import ./ratings
+import ./rows { Swatch }
 import ./season { Season }
 
 fn open_pot(club: Season, name: Str) -> BrowserTab { club.ann.open_tab("/pots/{club.id(name)}") }
@@ -249,5 +250,19 @@ test "a firing has a pot of two glazes once" with scenarios, test_tabs {
     tab.click("Rate these pots")
     expect tab.texts(css(".caption > small:first-of-type"))
       == ["Copper", "White", "Sea", "Rust", "Amber", "Rust + White"]
+  })
+}
+
+test "a pot's drawing shows each of its glazes" with scenarios, test_tabs {
+  play(() => {
+    var club = Season()
+    club.add_pot("Frost", ["White", "Sea", "Rust"], :jar, [])
+    tab = open_pot(club, "White Sea Rust jar")
+    expect tab.count(css(".no-photo g")) == 3
+    for i, (swatch, start) in [(Swatch.red, 0), (Swatch.turquoise, 33), (Swatch.white, 66)] {
+      band = ".no-photo g:nth-of-type({i + 1})"
+      expect tab.attribute(css("{band} :first-child"), "fill") == "url(#glaze-{Int(swatch)})"
+      expect tab.attribute(css(band), "style") is some(style) and style.contains(" {start}%)")
+    }
   })
 }

@@ -37,10 +37,10 @@ view Welcome() {
   <main class="welcome">
     <div class="stack">
       <div class="parade">
-        <PotDrawing shape={:bottle} swatch={:copper}/>
-        <PotDrawing shape={:bowl} swatch={:white}/>
-        <PotDrawing shape={:vase} swatch={:turquoise}/>
-        <PotDrawing shape={:jar} swatch={:rainbow}/>
+        <PotDrawing shape={:bottle} swatches={[:copper]}/>
+        <PotDrawing shape={:bowl} swatches={[:white]}/>
+        <PotDrawing shape={:vase} swatches={[:turquoise]}/>
+        <PotDrawing shape={:jar} swatches={[:rainbow]}/>
       </div>
       <h1>{app_name}</h1>
       <p class="pitch">

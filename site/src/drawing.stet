@@ -60,7 +60,8 @@ fn outline_of(shape: Shape) -> Outline {
   }
 }
 
-pub view PotDrawing(shape: Shape, swatch: Swatch) {
+// Several glazes go side by side, since none of them comes first.
+pub view PotDrawing(shape: Shape, swatches: List<Swatch>) {
   live outline = outline_of(shape)
   live depth = F64(@outline.mouth) / 6.0
 
@@ -74,15 +75,25 @@ pub view PotDrawing(shape: Shape, swatch: Swatch) {
       rx="1.5"
       fill="#211c19"
     />
-    <path d={@outline.path} fill="url(#glaze-{Int(swatch)})" stroke="#0003" stroke-width="0.5"/>
-    if paint_of(swatch).crackles { <path d={@outline.path} fill="url(#crackle)"/> }
+    for i, swatch in swatches key i {
+      start = 100 * i / swatches.size
+
+      // Each covers the pot from its start onward. The seam tells apart two that look alike.
+      if i > 0 {
+        <path d={@outline.path} fill="#2a2420" style.clip-path="inset(0 0 0 {start - 1}%)"/>
+      }
+      <g style.clip-path="inset(0 0 0 {start}%)">
+        <path d={@outline.path} fill="url(#glaze-{Int(swatch)})" stroke="#0003" stroke-width="0.5"/>
+        if paint_of(swatch).crackles { <path d={@outline.path} fill="url(#crackle)"/> }
+      </g>
+    }
     <path d={@outline.path} fill="url(#sheen)"/>
     <ellipse
       cx="50"
       cy={@outline.rim}
       rx={@outline.mouth}
       ry={@depth}
-      fill={paint_of(swatch).bottom}
+      fill={paint_of(swatches[0]).bottom}
       stroke="#3a332f"
       stroke-width="0.8"
     />

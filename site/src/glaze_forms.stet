@@ -164,7 +164,7 @@ view GlazeFields(edit glaze: Draft<GlazeDetails>, is_recipe_fixed: Bool = false)
       for swatch in Swatch.all key swatch {
         <label>
           <input type="radio" value={swatch.name} checked={edit @glaze.swatch}/>
-          <PotDrawing shape={:jar} swatch={swatch}/>
+          <PotDrawing shape={:jar} swatches={[swatch]}/>
           {swatch.name}
         </label>
       }

@@ -36,7 +36,7 @@ view GlazesScreen() at "/glazes" in Shell {
     view cell(glaze, field) {
       match field {
         "name" => <a class="row-link with-picture" href="/glazes/{glaze.id}">
-          <span class="picture"><PotDrawing shape={:jar} swatch={glaze.swatch}/></span>
+          <span class="picture"><PotDrawing shape={:jar} swatches={[glaze.swatch]}/></span>
           {glaze.name}
         </a>
         "score" => <ScoreBadge score={glaze.score}/>
@@ -53,7 +53,7 @@ view GlazeScreen(id: Text) at "/glazes/{id}" in Shell {
   <title>{@details.name}</title>
   <header>
     <span class="picture medium wide-only">
-      <PotDrawing shape={:jar} swatch={@details.swatch}/>
+      <PotDrawing shape={:jar} swatches={[@details.swatch]}/>
     </span>
     <hgroup><h1>{@details.name}</h1><p>"A glaze added by {@glaze.author}"</p></hgroup>
     if @glaze.may_edit {

@@ -60,7 +60,7 @@ pub view ScoreGrid(grid: Grid) {
       if field == "name" {
         <span class="with-picture">
           <span class="picture wide-only">
-            <PotDrawing shape={:jar} swatch={glaze.glazes[0].swatch}/>
+            <PotDrawing shape={:jar} swatches={glaze.glazes.map(it => it.swatch)}/>
           </span>
           <span><GlazeNames glazes={glaze.glazes} are_links={true}/></span>
         </span>

@@ -9,7 +9,7 @@ import ../../src/firings { ListedFiring }
 import ../../src/gallery
 import ../../src/glazes { ListedGlaze }
 import ../../src/pots { PotDetails }
-import ../../src/rows { Shape }
+import ../../src/rows { Shape, Swatch }
 import ../../src/shelf { PotCard }
 import ./drawing { PotDrawing }
 import ./glaze_picker { GlazePicker }
@@ -111,7 +111,12 @@ view PotFields(
 ) {
   live firing_options =
     log.map(it => Option { value: it.id, label: "{it.name} ({locale.date(it.date)})" })
-  live swatch = book.first_where(it => @pot.glaze_ids.first()?.value() == it.id)?.swatch else :white
+  live picked = book.filter(it => @pot.glaze_ids.any(id => id.value() == it.id))
+  live swatches: List<Swatch> = if @picked.is_empty() {
+    [:white]
+  } else {
+    @picked.map(it => it.swatch)
+  }
 
   <Field label="Name" placeholder="Pinched tea bowl" value={edit @pot.name} required/>
   if fixed is some(rated) {
@@ -134,7 +139,7 @@ view PotFields(
       for shape in Shape.all key shape {
         <label>
           <input type="radio" value={shape.name} checked={edit @pot.shape}/>
-          <PotDrawing shape={shape} swatch={@swatch}/>
+          <PotDrawing shape={shape} swatches={@swatches}/>
           {shape.name}
         </label>
       }

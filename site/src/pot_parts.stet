@@ -53,6 +53,6 @@ pub view PotImage(pot: PotCard) {
   if pot.photo_version is some(version) {
     <img src="/photos/{pot.id}?v={version}" alt="" loading="lazy"/>
   } else {
-    <PotDrawing shape={pot.shape} swatch={pot.glazes[0].swatch}/>
+    <PotDrawing shape={pot.shape} swatches={pot.glazes.map(it => it.swatch)}/>
   }
 }
