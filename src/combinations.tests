@@ -253,6 +253,39 @@ test "a firing has a pot of two glazes once" with scenarios, test_tabs {
   })
 }
 
+test "the grid has a row for a combination, and lights the pots in a pot's groups"
+    with scenarios, test_tabs {
+  play(() => {
+    tab = add_copper_and_white().bo.open_tab("/")
+    expect tab.texts(css("tbody tr > *")).chunks(4).map(row => row.join(" ")) == [
+      "Amber 2.0 ? ?",
+      "Copper 4.0 2.0 4.5",
+      "Copper + White 2.5 1.5 2.0",
+      "Rust 2.5 1.0 1.5",
+      "Sea 2.0 3.0 5.0",
+      "White 4.5 2.5 4.0",
+    ]
+
+    lit = css(".chips a:not(.faded)")
+    tab.hover("Copper White cup, 2.0")
+    expect tab.texts(lit) == ["?", "4.0", "2.0", "2.5", "1.5", "2.0", "1.5", "5.0", "4.5", "2.5"]
+
+    // No pot that wears Copper with another glaze is in this one's groups.
+    tab.hover("Copper bottle, 4.5")
+    expect tab.texts(lit) == ["?", "4.0", "2.0", "4.5", "1.5", "5.0", "4.0"]
+  })
+}
+
+test "on a wide screen, a row's first score is close to its name" with scenarios, test_tabs {
+  play(() => {
+    tab = Season().bo.open_tab("/")
+    tab.resize(1600, 900)
+    name = tab.bounding_box(css("tbody a", text: "Copper"))
+    expect tab.bounding_box("Copper jar, 4.0").x - (name.x + name.width) < 80.0
+    expect tab.bounding_box("Copper bottle, 4.5").x - (name.x + name.width) < 400.0
+  })
+}
+
 test "a pot's drawing shows each of its glazes" with scenarios, test_tabs {
   play(() => {
     var club = Season()

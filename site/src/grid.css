@@ -1,7 +1,12 @@
-a { color: var(--foreground); font-weight: 600; text-decoration: none }
-a:hover { text-decoration: underline }
+a, .with-picture :global(a) { color: var(--foreground); font-weight: 600; text-decoration: none }
+a:hover, .with-picture :global(a):hover { text-decoration: underline }
 th a, .with-picture { white-space: normal }
-th { width: 13%; min-width: 5.5rem; padding-bottom: .5rem; vertical-align: bottom }
+th { width: 9rem; min-width: 5.5rem; padding-bottom: .5rem; vertical-align: bottom }
+
+/* The last column takes any spare room, so that a row's scores are close to its name. */
+th:last-child { width: auto }
+:global(.score-grid thead th:first-child) { width: 0 }
+.with-picture { width: max-content; max-width: min(20rem, 36vw); padding-inline-end: .5rem; overflow-wrap: anywhere }
 th small { display: block; font-size: .72rem; font-weight: 400 }
 
 .chips {
