@@ -196,6 +196,7 @@ main > .shelf { margin-top: 2.25rem }
   margin-top: 1.75rem;
 }
 .glaze-body > * { min-width: 0 }
+.glaze-body h3 { font-size: 1.15rem }
 .glaze-body .combined { margin-top: 1rem }
 @media (width < 44rem) {
   .pot-summary, .glaze-body { grid-template-columns: 1fr }

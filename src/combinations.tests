@@ -7,7 +7,7 @@ import ./glazes { GlazeDetails }
 import ./main { play }
 import ./pots
 import ./ratings
-import ./rows { Swatch }
+import ./rows { Name, PotDetails, Swatch }
 import ./season { Season }
 
 fn open_pot(club: Season, name: Str) -> BrowserTab { club.ann.open_tab("/pots/{club.id(name)}") }
@@ -101,8 +101,7 @@ test "a together group overrules a poor glaze for just as long as it counts and 
     expect tab.has_text(css(".advice"), "so do these glazes together")
 
     club.kim.send(Server.ratings.take_back(club.id("Rust White dish")))
-    tab.reload()
-    expect finding(tab) == ["It points to the glaze", "Rust"]
+    expect scenarios.becomes_true(15s, () => finding(tab) == ["It points to the glaze", "Rust"])
     expect groups(tab).ends_with("together Rust alone* 1.8 White alone* 3.5")
     expect tab.count(css(".group .tile a", text: "Rust White cup")) == 1
 
@@ -297,5 +296,33 @@ test "a pot's drawing shows each of its glazes" with scenarios, test_tabs {
       expect tab.attribute(css("{band} :first-child"), "fill") == "url(#glaze-{Int(swatch)})"
       expect tab.attribute(css(band), "style") is some(style) and style.contains(" {start}%)")
     }
+  })
+}
+
+const long_names: List<Name> = [
+  "Ferguson's Turquoise Alligator Matte With Extra Bone Ash 2b",
+  "Grandmother Higginbotham's Crackled Copper Penny Luster No 7",
+  "Wolframkarbonatschmelzglasurversuchsreihenachtzehnsonderfall",
+]
+
+test "three long names are shown whole on a phone" with scenarios, test_tabs {
+  play(() => {
+    club = Season()
+    glaze_ids = long_names.map(name => club.ann.send(Server.glazes.add(GlazeDetails { name })))
+    details = PotDetails { name: "Jar", firing_id: club.id("Thaw"), glaze_ids }
+    id = club.ann.send(Server.pots.add(details))
+    club.bo.send(Server.ratings.rate(id, 2))
+    tab = club.kim.open_tab("/")
+    tab.resize(375, 800)
+    for path in ["/", "/pots", "/pots/{id}", "/pots/{id}/edit", "/rate/{club.id("Thaw")}"] {
+      tab.visit(path)
+      expect long_names.all(name => tab.has_text(css("main"), name))
+      expect not tab.overflows_horizontally(css("html, td, .caption, .group, .glaze-picker"))
+    }
+
+    // The grid's pinned names leave room for a score beside them.
+    tab.visit("/")
+    score = tab.bounding_box("Jar, 2.0")
+    expect score.x + score.width < 375.0
   })
 }

@@ -30,13 +30,13 @@ table headline(verdict: Verdict, grounds: Grounds) -> Str {
 table advice(verdict: Verdict, grounds: Grounds) -> Str {
   :glaze            | :one_glaze => "The load went well, and this glaze struggles on other days too. Look at the recipe, and try a variation on a test tile."
   :glaze            | :together  => "The load went well, and these glazes struggle together on other days too. No one of them has been shown to do poorly alone. Try them in another order, or with less overlap, on a test tile."
-  :glaze            | _          => "The load went well, and each glaze that's named here struggles on other days, even alone. Look at its recipe, and try a variation on a test tile."
+  :glaze            | _          => "The load went well. A glaze that struggles even alone is the place to start, so look at its recipe, and try a variation on a test tile."
   :firing           | :one_glaze => "This glaze does well on other days, and the rest of the load struggled too. Keep the recipe, and see what the kiln log says."
   :firing           | :together  => "These glazes do well together on other days, and the rest of the load struggled too. Keep the combination, and see what the kiln log says."
   :firing           | _          => "Each of these glazes does well alone on other days, and the rest of the load struggled too. Keep the recipes, and see what the kiln log says."
   :both             | :one_glaze => "It was a hard day for a glaze that struggles anyway. Change one thing at a time, starting with the recipe."
   :both             | :together  => "It was a hard day for glazes that struggle together anyway. No one of them has been shown to do poorly alone. Change one thing at a time, starting with how they're combined."
-  :both             | _          => "It was a hard day, and each glaze that's named here struggles anyway, even alone. Change one thing at a time, starting with its recipe."
+  :both             | _          => "It was a hard day for glazes that don't all do well anyway. Change one thing at a time, starting with a recipe that struggles even alone."
   :neither          | :one_glaze => "The load went well, and so does this glaze on other days. Think about how thickly it went on, where the pot stood, and how fast it reached the bin."
   :neither          | :together  => "The load went well, and so do these glazes together on other days. Think about how thickly they went on, where the pot stood, and how fast it reached the bin."
   :neither          | _          => "The load went well, and so does each of these glazes alone on other days. Think about how they overlapped, where the pot stood, and how fast it reached the bin."
@@ -52,8 +52,8 @@ pub view Explanation(pot: PotCard, verdict: Verdict, evidence: Evidence) {
       if verdict is :too_few {
         <WhatIsNeeded pot={pot} evidence={evidence}/>
       } else {
-        <Culprits pot={pot} ids={evidence.culprit_ids}/>
         <Figures pot={pot} evidence={evidence}/>
+        <Culprits pot={pot} ids={evidence.culprit_ids}/>
         <p class="advice">{advice(verdict, @grounds)}</p>
         <small class="muted">
           "Under 3.0 is poor. This pot is left out of every figure. They're a pointer and not a proof, and can change as more ratings come in."
