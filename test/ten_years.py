@@ -21,10 +21,19 @@ def add_firing(admin, number):
 
 def add_pot(pot):
     potter, *raters = pot["people"]
-    details = {"name": "Pot", "firing_id": pot["firing"], "glaze_ids": [pot["glaze"]]}
+    details = {"name": "Pot", "firing_id": pot["firing"], "glaze_ids": pot["glazes"]}
     pot["id"] = potter.call("pots/add", details=details)
     for rater, stars in zip(raters, pot["stars"]):
         rater.call("ratings/rate", pot_id=pot["id"], stars=stars)
+
+
+def pick_glazes(dice, glazes):
+    # Most pots wear a few favorite glazes, and some glazes are hardly used.
+    popularity = [1 / (n + 1) ** 2 for n in range(GLAZES)]
+    count, picked = dice.choice([1, 1, 1, 2, 3]), []
+    while len(picked) < count:
+        picked = list(dict.fromkeys(picked + dice.choices(glazes, popularity)))
+    return picked
 
 
 def fill(admin):
@@ -33,13 +42,10 @@ def fill(admin):
     with ThreadPoolExecutor(16) as pool:
         firings = list(pool.map(lambda number: add_firing(admin, number), range(FIRINGS)))
         glazes = [admin.call("glazes/add", details={"name": f"Glaze {n}"}) for n in range(GLAZES)]
-
-        # Most pots wear one of a few favorite glazes, and some glazes are hardly used.
-        popularity = [1 / (n + 1) ** 2 for n in range(GLAZES)]
         pots = [
             {
                 "firing": dice.choice(firings),
-                "glaze": dice.choices(glazes, popularity)[0],
+                "glazes": pick_glazes(dice, glazes),
                 "people": dice.sample(people, len(people)),
                 "stars": [dice.randint(1, 5) for _ in range(dice.randint(0, 3))],
             }
@@ -53,22 +59,38 @@ def mean(numbers):
     return math.floor(Fraction(sum(numbers), len(numbers)) + Fraction(1, 2))
 
 
-def expected_groups(pot, rated):
-    firing, glaze = pot["firing"], pot["glaze"]
+def expected_groups(pot, pots):
+    """The firing's group, the together group, and each glaze's alone group."""
+    worn = set(pot["glazes"])
+    elsewhere = [it for it in pots if it["firing"] != pot["firing"]]
     return (
-        [it for it in rated if it["firing"] == firing and it["glaze"] != glaze],
-        [it for it in rated if it["glaze"] == glaze and it["firing"] != firing],
+        [it for it in pots if it["firing"] == pot["firing"] and worn.isdisjoint(it["glazes"])],
+        [it for it in elsewhere if set(it["glazes"]) == worn],
+        {glaze: [it for it in elsewhere if it["glazes"] == [glaze]] for glaze in worn},
     )
 
 
-def expected_verdict(pot, rated):
+def is_poor(group):
+    return len(group) >= 2 and mean([it["score"] for it in group]) < 30
+
+
+def explain(pot, rated):
+    """The verdict, the groups that the glazing is judged by, and the glazes that are named."""
     if pot["score"] >= 30:
-        return "fine"
-    groups = [[it["score"] for it in group] for group in expected_groups(pot, rated)]
-    if any(len(group) < 2 for group in groups):
-        return "too_few"
-    blamed = [name for name, group in zip(("firing", "glaze"), groups) if mean(group) < 30]
-    return "both" if len(blamed) == 2 else blamed[0] if blamed else "neither"
+        return "fine", None, set()
+    firing, together, alone = expected_groups(pot, rated)
+    poor_alone = {glaze for glaze, group in alone.items() if is_poor(group)}
+    if len(together) >= 2:
+        basis, is_blamed = "together", is_poor(together)
+    elif all(len(group) >= 2 for group in alone.values()):
+        basis, is_blamed = "alone", bool(poor_alone)
+    else:
+        return "too_few", None, set()
+    if len(firing) < 2:
+        return "too_few", basis, set()
+    if is_blamed:
+        return "both" if is_poor(firing) else "glaze", basis, poor_alone
+    return "firing" if is_poor(firing) else "neither", basis, set()
 
 
 def timed(client, export, **arguments):
@@ -78,27 +100,51 @@ def timed(client, export, **arguments):
     return result
 
 
-def check_groups(admin, pot, rated):
+def check_group(shown, group, unrated):
+    scores = sorted((card["id"], card["score"]) for card in shown["pots"])
+    assert scores == sorted((it["id"], it["score"]) for it in group)
+    assert shown.get("score") == (mean([it["score"] for it in group]) if group else None)
+    waiting = sorted(it["id"] for it in unrated) if len(group) < 2 else []
+    assert sorted(card["id"] for card in shown["waiting"]) == waiting
+
+
+def check_evidence(admin, pot, rated, unrated):
     evidence = admin.call("gallery/one_pot", id=pot["id"])["evidence"]
-    for side, group in zip(("same_firing", "together"), expected_groups(pot, rated)):
-        shown = sorted((card["id"], card["score"]) for card in evidence[side]["pots"])
-        assert shown == sorted((it["id"], it["score"]) for it in group)
-        average = mean([it["score"] for it in group]) if group else None
-        assert evidence[side].get("score") == average
+    assert (evidence.get("basis"), set(evidence["culprit_ids"])) == explain(pot, rated)[1:]
+    groups, waiting = expected_groups(pot, rated), expected_groups(pot, unrated)
+    check_group(evidence["same_firing"], groups[0], waiting[0])
+    check_group(evidence["together"], groups[1], waiting[1])
+    alone = {it["glaze_id"]: it["group"] for it in evidence["alone"]}
+    assert set(alone) == (set(pot["glazes"]) if len(pot["glazes"]) > 1 else set())
+    for glaze, shown in alone.items():
+        check_group(shown, groups[2][glaze], waiting[2][glaze])
+
+
+def check_book(admin, pots, rated):
+    for line in timed(admin, "glazes/list"):
+        alone = [it["score"] for it in rated if it["glazes"] == [line["id"]]]
+        assert line["pot_count"] == sum(line["id"] in pot["glazes"] for pot in pots)
+        assert line.get("score") == (mean(alone) if alone else None)
 
 
 def check_verdicts(admin, pots):
     rated = [pot | {"score": mean([10 * n for n in pot["stars"]])} for pot in pots if pot["stars"]]
+    explained = [(pot, *explain(pot, rated)) for pot in rated]
     expected = {pot["id"]: (None, None) for pot in pots}
-    expected |= {pot["id"]: (pot["score"], expected_verdict(pot, rated)) for pot in rated}
+    expected |= {pot["id"]: (pot["score"], verdict) for pot, verdict, _, _ in explained}
     assert len({verdict for _, verdict in expected.values()}) == 7, "Some verdict never comes up"
 
     cards = timed(admin, "gallery/all_pots")
     assert {card["id"]: (card.get("score"), card.get("verdict")) for card in cards} == expected
+    check_book(admin, pots, rated)
 
-    for verdict in ("too_few", "glaze", "firing", "both", "neither"):
-        for pot in [it for it in rated if expected[it["id"]][1] == verdict][:4]:
-            check_groups(admin, pot, rated)
+    kinds = {}
+    for pot, verdict, basis, named in explained:
+        if verdict != "fine":
+            kinds.setdefault((len(pot["glazes"]), verdict, basis, len(named)), []).append(pot)
+    assert {(3, "glaze", "alone", 1), (2, "glaze", "together", 0)} <= kinds.keys()
+    for pot in [pot for alike in kinds.values() for pot in alike[:4]]:
+        check_evidence(admin, pot, rated, [it for it in pots if not it["stars"]])
 
     poor = next(it for it in cards if it.get("verdict") == "firing" and it["glazes"][0]["name"] == "Glaze 0")
     timed(admin, "gallery/one_pot", id=poor["id"])
