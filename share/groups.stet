@@ -5,7 +5,7 @@ pub type GlazeIds = List<Text>
     "Choose one to three different glazes."
 
 // The order of a pot's glazes means nothing.
-pub fn are_same_glazes(a: [Text], b: [Text]) -> Bool {
+pub inline fn are_same_glazes(a: [Text], b: [Text]) -> Bool {
   // The rules and the code both ask this, so it claims what it means.
   claim result == every id: Text { a.has(id) == b.has(id) }
 
@@ -18,8 +18,9 @@ pub data Making { firing_id: Text, glaze_ids: GlazeIds }
 // For a pot with one glaze, `together` and that glaze's `alone` are the same group.
 pub type GroupKind = firing | together | alone(glaze_id: Text)
 
-// Whether `other` belongs in this group of `pot`'s, once it's rated.
-pub fn GroupKind.takes(self, pot: Making, other: Making) -> Bool {
+// Whether `other` belongs in this group of `pot`'s, once it's rated. Listing the pots asks this of
+// every pair, and takes twice as long unless it's inline.
+pub inline fn GroupKind.takes(self, pot: Making, other: Making) -> Bool {
   match self {
     :firing =>
       other.firing_id == pot.firing_id and not other.glaze_ids.any(id => pot.glaze_ids.has(id))

@@ -19,7 +19,7 @@ pub fn members(kind: GroupKind, pot: Making, rated: [RatedPot]) -> List<RatedPot
 pub fn group_score(group: [RatedPot]) -> Score? { scores.average(group.map(it => it.score)) }
 
 // A group's score, if it counts. A list asks this for every poor pot, so it copies only the scores.
-fn counted_score(kind: GroupKind, pot: Making, rated: [RatedPot]) -> Score? {
+inline fn counted_score(kind: GroupKind, pot: Making, rated: [RatedPot]) -> Score? {
   claim (result is not none) == plain.counts(plain.group(kind, pot, rated))
   claim (result is some(score) and score < 30) == plain.did_poorly(plain.group(kind, pot, rated))
 
