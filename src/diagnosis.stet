@@ -9,9 +9,19 @@ pub data RatedPot { id: Text, making: Making, score: Score }
 // The last four are explanations. `too_few` is for a poor pot that can't be given one yet.
 pub type Verdict = fine | too_few | glaze | firing | both | neither
 
+pub proof fn a_group_takes_what_belongs(kind: GroupKind, pot: Making, other: Making) {
+  claim kind.takes(pot, other) == plain.belongs(kind, pot, other)
+}
+
 pub fn members(kind: GroupKind, pot: Making, rated: [RatedPot]) -> List<RatedPot> {
   // Each group has all the pots that belong in it, and no others.
   claim result == plain.group(kind, pot, rated)
+
+  prove every it in rated {
+    kind.takes(pot, it.making) == plain.belongs(kind, pot, it.making)
+  } by {
+    a_group_takes_what_belongs(kind, pot, it.making)
+  }
 
   rated.filter(it => kind.takes(pot, it.making))
 }
@@ -23,7 +33,16 @@ inline fn counted_score(kind: GroupKind, pot: Making, rated: [RatedPot]) -> Scor
   claim (result is not none) == plain.counts(plain.group(kind, pot, rated))
   claim (result is some(score) and score < 30) == plain.did_poorly(plain.group(kind, pot, rated))
 
+  prove every it in rated {
+    kind.takes(pot, it.making) == plain.belongs(kind, pot, it.making)
+  } by {
+    a_group_takes_what_belongs(kind, pot, it.making)
+  }
+
   found = rated.filter_map(it => if kind.takes(pot, it.making) { some(it.score) } else { none })
+  prove found == plain.group(kind, pot, rated).map(it => it.score)
+  prove found.size == plain.group(kind, pot, rated).size
+  prove found.sum() == plain.group(kind, pot, rated).sum(it => it.score)
   if found.size < smallest_group { none } else { scores.average(found) }
 }
 
@@ -75,6 +94,7 @@ pub fn diagnose(pot: Making, score: Score, rated: [RatedPot]) -> Verdict {
     }
   }
 
+  proof plain.blame_has_a_witness(pot, rated)
   if not is_poor(score) { return :fine }
   firing = counted_score(:firing, pot, rated) else return :too_few
   glazing = judge_glazing(pot, rated) else return :too_few
@@ -91,6 +111,25 @@ table blame(firing_did_poorly: Bool, glaze_did_poorly: Bool) -> Verdict {
 // The ids of the glazes that are named as a cause. There may be none though the glazing is blamed.
 pub fn culprits(pot: Making, verdict: Verdict, rated: [RatedPot]) -> List<Text> {
   claim every id: Text { result.has(id) == plain.is_culprit(id, pot, verdict, rated) }
+
+  // A glaze is never named for how it did with others, in this firing, or on a single pot.
+  claim every id in result {
+    alone = rated.filter(it => it.making.glaze_ids == [id] and it.making.firing_id != pot.firing_id)
+    alone.size >= 2 and alone.sum(it => it.score) < 30 * alone.size
+  }
+
+  prove every id: Text {
+    identical(
+      plain.group(:alone(id), pot, rated),
+      rated.filter(it => it.making.glaze_ids == [id] and it.making.firing_id != pot.firing_id),
+    )
+  } by {
+    filter_same(
+      rated,
+      it => plain.belongs(:alone(id), pot, it.making),
+      it => it.making.glaze_ids == [id] and it.making.firing_id != pot.firing_id,
+    )
+  }
 
   if verdict is not (:glaze | :both) { return [] }
   pot.glaze_ids.filter(

@@ -90,6 +90,8 @@ proof fn rated_pots_stay_in_order(db: State, pots: [(Text, Pot)]) {
 // ## Groups
 
 pub spec fn belongs(kind: GroupKind, pot: Making, other: Making) -> Bool {
+  opaque
+
   match kind {
     :firing => other.firing_id == pot.firing_id
       and every id in pot.glaze_ids { not other.glaze_ids.has(id) }
@@ -138,6 +140,44 @@ pub spec fn glazing_did_poorly(pot: Making, rated: [RatedPot]) -> Bool {
   any id in pot.glaze_ids { did_poorly(group(:alone(id), pot, rated)) }
 }
 
+proof fn a_poor_group_has_a_poor_pot(kind: GroupKind, pot: Making, rated: [RatedPot]) {
+  claim if did_poorly(group(kind, pot, rated)) {
+    any it in rated { it.score < 30 and belongs(kind, pot, it.making) }
+  }
+
+  prove if did_poorly(group(kind, pot, rated)) {
+    any it in group(kind, pot, rated) { it.score < 30 }
+  }
+}
+
+pub proof fn blame_has_a_witness(pot: Making, rated: [RatedPot]) {
+  claim if glazing_did_poorly(pot, rated) {
+    any other in rated {
+      other.score < 30
+        and other.making.firing_id != pot.firing_id
+        and every id in other.making.glaze_ids { pot.glaze_ids.has(id) }
+    }
+  }
+
+  claim if did_poorly(group(:firing, pot, rated)) {
+    any other in rated {
+      other.score < 30
+        and other.making.firing_id == pot.firing_id
+        and every id in other.making.glaze_ids { not pot.glaze_ids.has(id) }
+    }
+  }
+
+  a_poor_group_has_a_poor_pot(:firing, pot, rated)
+  a_poor_group_has_a_poor_pot(:together, pot, rated)
+  prove every id in pot.glaze_ids {
+    if did_poorly(group(:alone(id), pot, rated)) {
+      any it in rated { it.score < 30 and belongs(:alone(id), pot, it.making) }
+    }
+  } by {
+    a_poor_group_has_a_poor_pot(:alone(id), pot, rated)
+  }
+}
+
 pub spec fn verdict_among(pot: Making, own: Score, rated: [RatedPot]) -> Verdict {
   if own >= 30 { return Verdict.fine }
   firing = group(:firing, pot, rated)
@@ -160,6 +200,45 @@ pub spec fn is_culprit(id: Text, pot: Making, found: Verdict, rated: [RatedPot])
   found is :glaze | :both and pot.glaze_ids.has(id) and did_poorly(group(:alone(id), pot, rated))
 }
 
+// While every pot wears one glaze, the rule is the spec's own: other glazes in the same firing, and
+// the same glaze in other firings.
+pub proof fn one_glaze_is_judged_as_before(pot: Making, own: Score, rated: [RatedPot]) {
+  require own < 30, pot.glaze_ids.size == 1
+  require every it in rated { it.making.glaze_ids.size == 1 }
+
+  spec (firing_id, glaze_id) = (pot.firing_id, pot.glaze_ids[0])
+  spec firing =
+    rated.filter(it => it.making.firing_id == firing_id and it.making.glaze_ids[0] != glaze_id)
+  spec glaze =
+    rated.filter(it => it.making.glaze_ids[0] == glaze_id and it.making.firing_id != firing_id)
+  spec found = verdict_among(pot, own, rated)
+
+  claim group(:firing, pot, rated) == firing and group(:together, pot, rated) == glaze
+  claim (found is :too_few) == (firing.size < 2 or glaze.size < 2)
+  claim if found is not :too_few {
+    (found is :firing | :both) == did_poorly(firing)
+      and (found is :glaze | :both) == did_poorly(glaze)
+  }
+
+  prove every it in rated {
+    belongs(:firing, pot, it.making)
+      == (it.making.firing_id == firing_id and it.making.glaze_ids[0] != glaze_id)
+  }
+
+  prove every it in rated {
+    belongs(:together, pot, it.making)
+      == (it.making.glaze_ids[0] == glaze_id and it.making.firing_id != firing_id)
+  }
+
+  prove every it in rated {
+    belongs(:alone(glaze_id), pot, it.making) == belongs(:together, pot, it.making)
+  }
+
+  prove identical(group(:firing, pot, rated), firing)
+  prove identical(group(:together, pot, rated), glaze)
+  prove identical(group(:alone(glaze_id), pot, rated), glaze)
+}
+
 spec fn is_other_rated_pot(db: State, other_id: Str, id: Str) -> Bool {
   other_id != id and db.pots.row(other_id) is not none and db.has_rating_of(other_id)
 }
@@ -169,6 +248,23 @@ spec fn has_two_other_rated_pots(db: State, kind: GroupKind, id: Str, pot: PotDe
   pots.size >= 2
     and pots.all_distinct(it => it.id)
     and every it in pots { is_other_rated_pot(db, it.id, id) }
+}
+
+proof fn a_group_is_of_other_rated_pots(db: State, kind: GroupKind, id: Text, pot: PotDetails) {
+  require db.pots.row(id)?.details == pot
+
+  claim if counts(group(kind, making(pot), rated_pots(db))) {
+    has_two_other_rated_pots(db, kind, id, pot)
+  }
+
+  each_rated_pot_is_listed_once(db)
+  prove every it in rated_pots(db) { db.has_rating_of(it.id) } by {
+    a_pot_has_a_score_just_when_it_has_a_rating(db, it.id)
+  }
+
+  prove every it in rated_pots(db) {
+    if it.id == id { not belongs(kind, making(pot), it.making) }
+  }
 }
 
 // No pot is explained on its own evidence, on an unrated pot's, or on one pot's counted twice.
@@ -186,8 +282,13 @@ pub proof fn an_explanation_rests_on_other_pots(db: State, id: Text, pot: PotDet
   }
 
   unfold verdict(db, id, pot)
-  each_rated_pot_is_listed_once(db)
-  prove every it in rated_pots(db) { db.has_rating_of(it.id) } by {
-    a_pot_has_a_score_just_when_it_has_a_rating(db, it.id)
+  a_group_is_of_other_rated_pots(db, :firing, id, pot)
+  a_group_is_of_other_rated_pots(db, :together, id, pot)
+  prove every glaze_id in making(pot).glaze_ids {
+    if counts(group(:alone(glaze_id), making(pot), rated_pots(db))) {
+      has_two_other_rated_pots(db, :alone(glaze_id), id, pot)
+    }
+  } by {
+    a_group_is_of_other_rated_pots(db, :alone(glaze_id), id, pot)
   }
 }

@@ -112,6 +112,8 @@ pub PotDetailsV1 is store.Row
 
 // Its glaze's id, if it wears just one.
 pub fn PotDetails.only_glaze(self) -> Text? {
+  claim every id: Text { (result == id) == (@glaze_ids == [id]) }
+
   if @glaze_ids is [only] { some(only) } else { none }
 }
 
@@ -126,6 +128,14 @@ pub data PotIndexes { firing: store.Index<Text>, glaze: store.Index<Text> }
 
 pub PotIndexes is store.Indexes<Text, Pot> {
   fn add_keys(edit self, _id: Text, pot: Pot) {
+    claim every id: Text {
+      @firing.has(id) == ((old @firing).has(id) or id == pot.details.firing_id)
+    }
+
+    claim every id: Text {
+      @glaze.has(id) == ((old @glaze).has(id) or pot.details.glaze_ids.has(id))
+    }
+
     @firing.add(pot.details.firing_id)
     for id in pot.details.glaze_ids { @glaze.add(id) }
   }

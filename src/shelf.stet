@@ -113,19 +113,33 @@ pub fn Shelf.card(self, id: Str, pot: Pot) -> PotCard {
     firing_id,
     firing: firing.name,
     date: firing.date,
-    glazes: by_name(glaze_ids.map(glaze_id => @worn_glaze(glaze_id))),
+    glazes: @worn_glazes(glaze_ids),
     score: @scores.get(id),
     verdict: @verdict(id, pot),
   }
 }
 
-fn Shelf.worn_glaze(self, id: Str) -> WornGlaze {
-  glaze = access.glaze(@db, @member, id).details
-  WornGlaze { id, name: glaze.name, swatch: glaze.swatch }
+fn Shelf.worn_glazes(self, ids: [Text]) -> List<WornGlaze> {
+  claim succeeds == every id in ids { @db.glazes.row(id) is not none }
+  claim if succeeds {
+    is_permutation(result.map(it => it.id), ids)
+      and every glaze in result { @db.glazes.row(glaze.id)?.details.name == glaze.name }
+  }
+
+  glazes = ids.map(id => {
+    glaze = access.glaze(@db, @member, id).details
+    WornGlaze { id, name: glaze.name, swatch: glaze.swatch }
+  })
+
+  prove glazes.map(it => it.id) == ids
+  by_name(glazes)
 }
 
 // An older club may have two names that read the same, so the id settles a tie.
 fn by_name(glazes: [WornGlaze]) -> List<WornGlaze> {
+  claim is_permutation(result, glazes)
+  claim is_permutation(result.map(it => it.id), glazes.map(it => it.id))
+
   glazes.sorted_by(glaze => (unicode.name_key(glaze.name), glaze.id[..]))
 }
 
@@ -159,6 +173,12 @@ pub spec fn are_waiting_for(cards: [PotCard], db: State, kind: GroupKind, pot: M
 pub fn Shelf.waiting_for(self, kind: GroupKind, pot: Making) -> List<PotCard> {
   claim if @db.has_no_stray_pots() { succeeds }
   claim if succeeds { are_waiting_for(result, @db, kind, pot) }
+
+  prove every (_, other) in @pots {
+    kind.takes(pot, other.details.making()) == plain.belongs(kind, pot, plain.making(other.details))
+  } by {
+    diagnosis.a_group_takes_what_belongs(kind, pot, plain.making(other.details))
+  }
 
   @cards_for(
     @pots.filter(
