@@ -43,7 +43,8 @@ Keeping the evidence honest:
 - An explanation is worked out from today's ratings, so it can change as more come in. If a pot's glazes or firing are corrected, its ratings move with it.
 - Members rate the whole pot. Its glazes are listed by name, as in "Rust + White", and its drawing shows each.
 - A pot's screen shows every group's pots, scores the groups that count, and says which decided.
-- When it's too soon to say, each short group says how many more rated pots it needs, and links to its unrated pots. If those aren't enough for a together or an alone group, it says what to fire in another load, and how many.
+- When it's too soon to say, each short group says how many more rated pots it needs, and links to its unrated pots. If those aren't enough for a together or an alone group, it says what to fire in another load, and how many. A group that the glazing can already be judged without says that too.
+- When the alone groups decide, the chart's dot is at the lowest of them.
 - A glaze's count has every pot that wears it, and so does a search or a filter by it. Its average has only those that wear it alone, and its screen lists the two kinds apart. A firing's figures, and every list, have each pot once.
 - The overview's grid has a row for each combination of glazes. Pointing at a pot fades all but those that belong in its groups, rated or not.
 - A recipe is its author's to change again once no pot wears it. A pot whose ratings have all been taken back counts as never rated, so its locks lift.
@@ -53,7 +54,8 @@ Keeping the evidence honest:
 - Capitals, extra spaces, curled quotes and invisible characters don't make a name different. The one that turns text backward does.
 - An unsaved pot, glaze or firing stays on the device, for that account, until it's saved, canceled or discarded. That's so even after signing out.
 - If someone's new pot fixes a recipe that's being edited, what was typed is offered as a variation, on the glaze's form and its screen. It stays on the device like a draft, even once the glaze's other details are saved, until the variation is added, it's discarded, or either form is canceled. A glaze keeps only the latest.
+- A glaze's whole name, typed in a pot's form, counts as picked. Any other text that's left in that field stops the form, as a repeat does.
 - If a rating fixes a pot's firing or glazes, or a glaze's name, under an open form, that goes back to what's saved.
 - A pot takes one photo at a time, and each replaces the last. Members see it on the pot's screen and where they rate it, large enough to judge.
-- There's no quota on what a member may add, and a photo can be 3 MB. Listing the pots slows with the square of the poor ones that share a glaze: half a second for 3,000, and five seconds for 10,000. That's fast enough for a club.
+- There's no quota on what a member may add, and a photo can be 3 MB. Listing the pots slows with the square of the poor ones: about half a second for 10,000, or up to two if they each wear three glazes. That's fast enough for a club.
 - Members are asked to rate the pots of the last 90 days. An older pot can still be rated, from its own screen or its firing's.
