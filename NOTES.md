@@ -57,5 +57,5 @@ Keeping the evidence honest:
 - A glaze's whole name, typed in a pot's form, counts as picked. Any other text that's left in that field stops the form, as a repeat does.
 - If a rating fixes a pot's firing or glazes, or a glaze's name, under an open form, that goes back to what's saved.
 - A pot takes one photo at a time, and each replaces the last. Members see it on the pot's screen and where they rate it, large enough to judge.
-- There's no quota on what a member may add, and a photo can be 3 MB. Listing the pots slows with the square of the poor ones: about half a second for 10,000, or up to two if they each wear three glazes. That's fast enough for a club.
+- There's no quota on what a member may add, and a photo can be 3 MB. Listing the pots slows with the square of the poor ones: about half a second for 10,000, or one second if they each wear three glazes. That's fast enough for a club.
 - Members are asked to rate the pots of the last 90 days. An older pot can still be rated, from its own screen or its firing's.
