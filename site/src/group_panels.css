@@ -4,6 +4,9 @@
 .group > .row { gap: .6rem }
 .group { --gap: .75rem }
 .group h3 :global(svg) { flex: none }
+
+/* In a narrow panel the heading has a line to itself, so that the count and the score stay together. */
+.alone:has(> :nth-child(3)) h3 { flex-basis: 100% }
 @media (width < 44rem) {
   .group h3 { flex-basis: 100% }
 }
