@@ -1,7 +1,7 @@
 # Notes
 
 ## Open questions about the spec
-None.
+- Should a rated pot be able to change its potter? For now it can't, even by a kiln leader's hand. It mustn't go to someone who rated it, and allowing it for everyone else would show who that was. So a rated pot in the wrong name stays there until its ratings are taken back, or a kiln leader removes it and enters it again. Dropping all its ratings as it changes hands would also keep the secret, but only a rater may take one back today.
 
 ## Rules that must always hold
 Who may see and do what:
@@ -9,12 +9,16 @@ Who may see and do what:
 - A member sees every firing, glaze, pot, score and explanation. They add glazes and pots in their own name, and rate other people's pots.
 - Only a kiln leader records, corrects or removes a firing, and lets newcomers in. A kiln leader is a member too.
 - Only an admin makes someone a kiln leader or an admin. An admin is a kiln leader too.
-- Only whoever added a pot or a glaze, or a kiln leader, can change or remove it. It never passes into someone else's name.
+- Only a pot's potter or a glaze's author, or a kiln leader, can change or remove it. A glaze stays in its author's name.
+- Only a kiln leader adds a pot in someone else's name, or changes its potter. It's then that member's in every way, and an earlier potter has no more say than anyone else.
+- A pot has exactly one potter, who was a member when it became theirs: not a newcomer, a disabled account or an invitation that hasn't been accepted. It keeps them if they stop being one, and can still be corrected in other ways.
+- Only kiln leaders are shown other people's email addresses.
 
 Ratings:
 - No account rates its own pot, whatever its role.
 - A member has at most one rating of a pot. Only they can change it or take it back, unless the pot itself is removed.
 - Nobody is shown who gave a rating but the member who gave it.
+- While a pot is rated, nobody changes its potter. The refusal is the same whoever rated it.
 
 Explanations:
 - Only a poorly rated pot is explained. Ratings are one to five stars, and a pot or a group is poor if it scores under 3.0. One rating makes a pot rated.
@@ -36,7 +40,7 @@ Keeping the evidence honest:
 - So while a pot stays rated, its firing, its glazes, their names and any photo that it has change only by a kiln leader's hand, whatever series of steps members take.
 - A firing isn't recorded before its day has come, or with a day before 1950-01-01. An earlier one that's already saved still opens with its pots, and any correction of it has to mend its day.
 - A glaze can't be given another's name, nor a firing that of another on its day.
-- A refused change saves nothing, and a club's saved data still opens.
+- A refused change saves nothing, and a club's saved data still opens, with each pot in the name that it had.
 
 ## Other rules that a user would notice
 - A pot's score is the average of its stars. A group's is the average of its pots' scores, so a much-rated pot counts no more than another. Both are rounded to one decimal, halves up, and are judged as they're shown.
@@ -44,6 +48,7 @@ Keeping the evidence honest:
 - Members rate the whole pot. Its glazes are listed by name, as in "Rust + White", and its drawing shows each.
 - A pot's screen shows every group's pots, scores the groups that count, and says which decided.
 - When it's too soon to say, each short group says how many more rated pots it needs, and links to its unrated pots. If those aren't enough for a together or an alone group, it says what to fire in another load, and how many. A group that the glazing can already be judged without says that too.
+- For a pot of several glazes, the box that says it's too soon also says what to rate, fire or add: first for its firing, and then the two ways to judge its glazes. The way with fewer pots to fire comes first, or else the one with fewer to rate.
 - When the alone groups decide, the chart's dot is at the lowest of them.
 - A glaze's count has every pot that wears it, and so does a search or a filter by it. Its average has only those that wear it alone, and its screen lists the two kinds apart. A firing's figures, and every list, have each pot once.
 - The overview's grid has a row for each combination of glazes. Pointing at a pot fades all but those that belong in its groups, rated or not.
@@ -55,7 +60,8 @@ Keeping the evidence honest:
 - An unsaved pot, glaze or firing stays on the device, for that account, until it's saved, canceled or discarded. That's so even after signing out.
 - If someone's new pot fixes a recipe that's being edited, what was typed is offered as a variation, on the glaze's form and its screen. It stays on the device like a draft, even once the glaze's other details are saved, until the variation is added, it's discarded, or either form is canceled. A glaze keeps only the latest.
 - A glaze's whole name, typed in a pot's form, counts as picked. Any other text that's left in that field stops the form, as a repeat does.
-- If a rating fixes a pot's firing or glazes, or a glaze's name, under an open form, that goes back to what's saved.
+- Only a kiln leader's pot form has a Potter field. It starts as the leader, or as a saved pot's potter, and can't be left empty. It offers the members by name, and the pot's present potter. A name has its email address beside it if another account's reads the same, or if it has an @ in it.
+- If a rating fixes a pot's potter, firing or glazes, or a glaze's name, under an open form, that goes back to what's saved.
 - A pot takes one photo at a time, and each replaces the last. Members see it on the pot's screen and where they rate it, large enough to judge.
 - There's no quota on what a member may add, and a photo can be 3 MB. Listing the pots slows with the square of the poor ones: about half a second for 10,000, or one second if they each wear three glazes. That's fast enough for a club.
 - Members are asked to rate the pots of the last 90 days. An older pot can still be rated, from its own screen or its firing's.
