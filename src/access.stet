@@ -2,11 +2,12 @@
 // test the caller themselves.
 import calls
 import server/backend { Tx, User }
+import server/members { Members }
 import server/private_rows { Private }
 import ../share/scores { Stars }
 import ./plain
 import ./roles { Actor }
-import ./rows { Firing, Glaze, Pot, Rating }
+import ./rows { Firing, Glaze, Pot, PotEntry, Rating }
 import ./state { State }
 
 // A caller who has been let in. Only this module can make one, so a query can't skip the test.
@@ -22,7 +23,7 @@ fn admit(take actor: Actor) -> Member {
   Member { actor }
 }
 
-// Whether they may change a pot or a glaze that `owner_id` added.
+// Whether they may change a pot or a glaze that's in `owner_id`'s name.
 pub fn Member.may_change(self, owner_id: Str) -> Bool {
   @actor.id == owner_id or @actor.is_leader()
 }
@@ -83,6 +84,34 @@ pub fn pot_to_change(db: State, member: Member, id: Str) -> Pot {
   }
 
   saved
+}
+
+// A saved pot, as this member's form has it.
+pub fn Member.entry_for(self, saved: Pot) -> PotEntry {
+  potter_id = if @actor.is_leader() { some(saved.potter_id) } else { none }
+  PotEntry { details: saved.details, potter_id }
+}
+
+// Whose pot it's to be. `present_id` is whose it is now, which for a new one is the caller's.
+pub fn chosen_potter(accounts: Members, member: Member, present_id: Str, entry: PotEntry) -> Text {
+  if entry.potter_id == present_id { return present_id }
+  if not member.actor.is_leader() {
+    if entry.potter_id is none { return present_id }
+    fail calls.forbidden("Only a kiln leader can put a pot in someone else's name.")
+  }
+
+  if entry.potter_id is some(id)
+      and accounts.get(id) is some(account)
+      and roles.is_active_member(account) {
+    return id
+  }
+
+  fail calls.invalid("Choose one of the club's members.", field: "potter_id")
+}
+
+// A pot can't go to someone who has rated it, and refusing only them would tell who they are.
+pub fn may_change_potter(db: State, member: Member, pot_id: Str) -> Bool {
+  member.actor.is_leader() and not db.is_rated(pot_id)
 }
 
 // A rated pot is evidence about other people's, so its potter can't quietly withdraw a failure.

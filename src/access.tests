@@ -7,10 +7,11 @@ import ./main { play }
 import ./people { invited, new_member }
 import ./firings { firing_on }
 import ./glazes { copper_recipe, GlazeDetails }
-import ./helpers { Club }
+import ./helpers { Club, correction, entry, own_id }
 import ./photos { upload }
 import ./pots { PotDetails }
 import ./ratings
+import ./rows
 
 // Members share the club's records, so this is about roles. It finds each export by itself, and
 // fails if a newcomer, a member or a kiln leader can use one that's above them.
@@ -117,12 +118,17 @@ fn use_the_club(leader: TestClient, potter: TestClient, name: Str) {
     notes: name,
   })))
 
-  pot_id = potter.send(Server.pots.add(PotDetails {
-    name: "{name}'s pot",
-    firing_id,
-    glaze_ids: [glaze_id],
-  }))
+  second_id = potter.send(Server.glazes.add(GlazeDetails { name: "{name}'s second" }))
+  var pot = PotDetails { name: "{name}'s pot", firing_id, glaze_ids: [glaze_id, second_id] }
+  potter_id = own_id(potter)
+  pot_id = leader.send(Server.pots.add(entry(pot, potter_id)))
+  for shape in rows.Shape.all {
+    change = correction(pot, PotDetails { ..pot, shape }, potter_id)
+    pot = leader.send(Server.pots.correct(pot_id, change)).details
+  }
 
+  _ = potter.send(Server.pots.add(entry(pot)))
+  _ = potter.send(Server.pots.correct(pot_id, correction(pot, PotDetails { ..pot, notes: name })))
   potter.send(Server.photos.attach(pot_id, upload()))
   leader.send(Server.ratings.rate(pot_id, 2))
   _ = potter.send(Server.ratings.sheet(firing_id))

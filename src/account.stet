@@ -11,12 +11,13 @@ pub type UserName = rows.UserName
 
 pub fn name_of(db: State, user_id: Str) -> Text { db.names.get(user_id) else "" }
 
-pub data Me { name: Text, is_member: Bool, is_leader: Bool, is_admin: Bool }
+pub data Me { id: Text, name: Text, is_member: Bool, is_leader: Bool, is_admin: Bool }
 
 // This is all that a newcomer may see.
 export query me(user: User, db: State) -> Me {
   actor = Actor { id: user.id, rank: user.role }
   Me {
+    id: user.id,
     name: name_of(db, user.id),
     is_member: actor.is_member(),
     is_leader: actor.is_leader(),

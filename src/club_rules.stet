@@ -1,6 +1,7 @@
 // The tests behind `State.rules`. Each says whether one change, from `before` to `after`, keeps to
 // a rule.
 import time
+import server/members { Members }
 import ../share/groups { are_same_glazes }
 import ../share/names
 import ./roles { Actor }
@@ -90,7 +91,31 @@ pub fn rated_glazes_keep_names(before: State, after: State, actor: Actor) -> Boo
 
 pub fn pots_are_own(before: State, after: State, actor: Actor) -> Bool {
   after.pots.all_changes(before.pots, (_, old_pot, new_pot) => {
-    respects_owner(old_pot?.potter_id, new_pot?.potter_id, actor)
+    actor.is_leader() or respects_owner(old_pot?.potter_id, new_pot?.potter_id, actor)
+  })
+}
+
+// This tests only a pot's new potter, so one who has since left the club keeps their pots.
+pub fn new_potters_are_members(
+  before: State,
+  after: State,
+  actor: Actor,
+  accounts: Members,
+) -> Bool {
+  after.pots.all_new_values(
+    before.pots,
+    it => it.potter_id,
+    id => {
+      if id == actor.id { return actor.is_member() }
+      accounts.get(id) is some(account) and roles.is_active_member(account)
+    },
+  )
+}
+
+pub fn rated_pots_keep_potters(before: State, after: State) -> Bool {
+  after.pots.all_changes(before.pots, (id, old_pot, new_pot) => {
+    (some(was), some(now)) = (old_pot, new_pot) else return true
+    now.potter_id == was.potter_id or not before.is_rated(id)
   })
 }
 
@@ -148,7 +173,7 @@ pub fn ratings_are_own(before: State, after: State, actor: Actor) -> Bool {
   })
 }
 
-// A pot can't be handed to one of its raters either, since `pots_are_own` fixes its potter.
+// A pot can't be handed to one of its raters either, because of `rated_pots_keep_potters`.
 pub fn ratings_are_of_others_pots(before: State, after: State) -> Bool {
   are_of_others = after.ratings.all_changes(before.ratings, (key, _, rating) => {
     (pot_id, rater_id) = key

@@ -4,6 +4,7 @@ import test_tabs { BrowserTab, css }
 import server/scenarios
 import ./gallery
 import ./glazes { GlazeDetails }
+import ./helpers { entry }
 import ./main { play }
 import ./pots
 import ./ratings
@@ -310,7 +311,7 @@ test "three long names are shown whole on a phone" with scenarios, test_tabs {
     club = Season()
     glaze_ids = long_names.map(name => club.ann.send(Server.glazes.add(GlazeDetails { name })))
     details = PotDetails { name: "Jar", firing_id: club.id("Thaw"), glaze_ids }
-    id = club.ann.send(Server.pots.add(details))
+    id = club.ann.send(Server.pots.add(entry(details)))
     club.bo.send(Server.ratings.rate(id, 2))
     tab = club.kim.open_tab("/")
     tab.resize(375, 800)

@@ -7,6 +7,7 @@ import server/scenarios
 import server/scenarios { becomes_true, TestClient }
 import ./gallery
 import ./glazes { GlazeDetails }
+import ./helpers { correction }
 import ./main { play }
 import ./photos { blue_square, png, upload }
 import ./pots { PotDetails }
@@ -17,10 +18,10 @@ import ./season { Season }
 // ## Its firing
 
 fn correct_pot(who: TestClient, id: Str, change: fn(edit PotDetails)) {
-  saved = who.send(Server.gallery.one_pot(id)).details
-  var details = copy saved
+  saved = who.send(Server.gallery.one_pot(id))
+  var details = copy saved.details
   change(edit details)
-  _ = who.send(Server.pots.correct(id, Edit.of(saved, details)))
+  _ = who.send(Server.pots.correct(id, correction(saved.details, details, saved.potter_id)))
 }
 
 fn move(club: Season, who: TestClient, pot: Str, firing: Str) {

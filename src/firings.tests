@@ -125,12 +125,8 @@ test "an earlier firing that's already saved keeps its pots, and any correction 
   })
 
   before = copy db
-  _ = pots.add(edit db, edit tx, rows.PotDetails {
-    name: "Cup",
-    firing_id: "early",
-    glaze_ids: ["rust"],
-  })
-
+  cup = rows.PotDetails { name: "Cup", firing_id: "early", glaze_ids: ["rust"] }
+  _ = pots.add(edit db, edit tx, rows.PotEntry { details: cup, potter_id: "kim" })
   saved_state.run_rules(before, db, edit tx)
   expect tx.broken_rule is none
   expect Shelf(db, access.author(tx)).all_cards().map(card => card.date) == [early.date]

@@ -65,6 +65,7 @@ spec fn Evidence.is_about(self, db: State, id: Str, details: PotDetails) -> Bool
 pub data PotPage {
   card: PotCard,
   details: PotDetails,
+  potter_id: Text?,  // for a kiln leader's form
   evidence: Evidence?,
   may_edit: Bool,
   may_remove: Bool,
@@ -92,6 +93,7 @@ export query one_pot(user: User, db: State, id: Text) -> PotPage {
   PotPage {
     card: pots.card(id, pot),
     details: pot.details,
+    potter_id: member.entry_for(pot).potter_id,
     evidence: evidence_about(pots, id, pot),
     may_edit: member.may_change(pot.potter_id),
     may_remove: access.may_remove_pot(db, member, id, pot),

@@ -1,6 +1,6 @@
-import calls { Edit }
 import test_tabs { css }
 import server/scenarios
+import ./helpers { correction, entry, own_id }
 import ./main { play }
 import ./pots
 import ./ratings
@@ -54,7 +54,9 @@ test "a pot that was filed under the wrong firing takes its ratings to the right
     club = Season()
     filed = page_of(club, "Sea vase").details
     moved = PotDetails { ..filed, firing_id: club.id("Gale") }
-    _ = club.kim.send(Server.pots.correct(club.id("Sea vase"), Edit.of(filed, moved)))
+    _ = club.kim.send(
+      Server.pots.correct(club.id("Sea vase"), correction(filed, moved, own_id(club.ann)))
+    )
 
     // Gale's other glazes now score 2.0, 2.5, 3.0 and 5.0.
     bowl = page_of(club, "Rust bowl")
@@ -142,7 +144,7 @@ test "a group that comes from a single other firing counts, with a caution"
     with scenarios, test_tabs {
   play(() => {
     club = Season()
-    twin_id = club.ann.send(Server.pots.add(page_of(club, "Amber bottle").details))
+    twin_id = club.ann.send(Server.pots.add(entry(page_of(club, "Amber bottle").details)))
     for id in [twin_id, club.id("Amber bottle")] { club.bo.send(Server.ratings.rate(id, 2)) }
     tab = club.ann.open_tab("/pots/{club.id("Amber cup")}")
     expect tab.is_visible("It points to the glaze")
@@ -181,7 +183,7 @@ test "the table finds every pot that wears a glaze, and has each pot once"
 
     club.add_pot("Gale", ["Sea", "Amber"], :jar, [])
     plain_name = PotDetails { ..page_of(club, "Sea Amber jar").details, name: "Twin" }
-    _ = club.ann.send(Server.pots.add(plain_name))
+    _ = club.ann.send(Server.pots.add(entry(plain_name)))
     for search in ["sea", "amber", "Amber + Sea"] {
       tab.visit("/pots")
       tab.type("Search", search)
@@ -195,7 +197,7 @@ test "the table finds every pot that wears a glaze, and has each pot once"
 test "a group that wears a single other glaze counts, with a caution" with scenarios, test_tabs {
   play(() => {
     club = Season()
-    twin_id = club.ann.send(Server.pots.add(page_of(club, "Sea vase").details))
+    twin_id = club.ann.send(Server.pots.add(entry(page_of(club, "Sea vase").details)))
     for rater in [copy club.kim, copy club.bo] {
       rater.send(Server.ratings.rate(twin_id, 4))
       for name in ["Copper bottle", "White bowl"] {

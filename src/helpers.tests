@@ -1,10 +1,12 @@
 // A small club for scenes to start from.
+import calls { Edit }
 import server/scenarios { TestClient }
+import ./account
 import ./firings { firing_on }
 import ./glazes { copper_recipe }
 import ./people { invited, new_member }
 import ./pots
-import ./rows { GlazeDetails, Name, PotDetails }
+import ./rows { GlazeDetails, Name, PotDetails, PotEntry }
 
 // Kim leads the kiln, and Ann and Bo are members. Ann's bowl wears her glaze Copper, and came out
 // of the firing First load.
@@ -20,6 +22,18 @@ pub fn Club.new() -> Club {
     ],
   }
 
-  bowl_id = ann.send(Server.pots.add(bowl))
+  bowl_id = ann.send(Server.pots.add(entry(bowl)))
   Club { kim, ann, bo, bowl_id, bowl }
 }
+
+// What a pot's form sends. A kiln leader's names the potter, and a member's doesn't.
+pub fn entry(details: PotDetails, potter_id: Text? = none) -> PotEntry {
+  PotEntry { details, potter_id }
+}
+
+// An edit of a pot's details, which leaves its potter as it is.
+pub fn correction(was: PotDetails, now: PotDetails, potter_id: Text? = none) -> Edit<PotEntry> {
+  Edit.of(entry(was, potter_id), entry(now, potter_id))
+}
+
+pub fn own_id(client: TestClient) -> Text { client.send(Server.account.me()).id }

@@ -1,13 +1,13 @@
 // Scenes run the real main on a simulated network, disk and clock. These ones are about what
 // happens between people, and when things go wrong.
-import calls { Edit, Seen }
+import calls { Seen }
 import tasks
 import test_tabs { css, open_tab }
 import server/scenarios
 import server/scenarios { anonymous, becomes_true, kill, start, wait }
 import ./account { join_by_form, signed_in }
 import ./gallery
-import ./helpers { Club }
+import ./helpers { Club, correction }
 import ./pots
 import ./ratings
 import ./season { Season }
@@ -80,7 +80,7 @@ test "if a potter changes a pot's glaze just as it's rated, it keeps the one tha
   play(() => {
     Club { ann, bo, bowl_id, bowl, .. } = Club()
     moved = pots.in_new_glaze(ann, bowl)
-    (away, back) = (Edit.of(bowl, moved), Edit.of(moved, bowl))
+    (away, back) = (correction(bowl, moved), correction(moved, bowl))
     simulate(only: [], () => {
       statuses = tasks.map_index(2, i => if i == 0 {
         ann.post_call(Server.pots.correct(bowl_id, away)).status()

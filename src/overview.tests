@@ -2,7 +2,7 @@ import test_tabs { css }
 import server/scenarios
 import ./account { joined, signed_in }
 import ./firings { firing_on }
-import ./helpers { Club }
+import ./helpers { Club, entry }
 import ./main { play }
 import ./pots { PotDetails }
 import ./season { Season }
@@ -56,7 +56,7 @@ test "the grid goes back six firings at a time, and skips an empty one" with sce
     for day in 1..=7 {
       firing_id = kim.send(Server.firings.record(firing_on("2027-01-0{day}", "Day {day}")))
       if day != 4 {
-        _ = ann.send(Server.pots.add(PotDetails { ..bowl, firing_id }))
+        _ = ann.send(Server.pots.add(entry(PotDetails { ..bowl, firing_id })))
       }
     }
 

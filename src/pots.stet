@@ -7,24 +7,27 @@ import ./rows { Pot }
 import ./state { State }
 
 pub type PotDetails = rows.PotDetails
+pub type PotEntry = rows.PotEntry
 
-export mutation add(edit db: State, edit tx: Tx, details: PotDetails) -> Text {
-  potter = access.author(tx)
-  check_sources(db, details)
+export mutation add(edit db: State, edit tx: Tx, entry: PotEntry) -> Text {
+  author = access.author(tx)
+  potter_id = access.chosen_potter(tx.members, author, author.actor.id, entry)
+  check_sources(db, entry.details)
   id = tx.new_id()
-  db.pots.insert(id, Pot { potter_id: potter.actor.id, details })
+  db.pots.insert(id, Pot { potter_id, details: entry.details })
   id
 }
 
-export mutation correct(
-  edit db: State,
-  edit tx: Tx,
-  id: Text,
-  change: Edit<PotDetails>,
-) -> PotDetails {
+export mutation correct(edit db: State, edit tx: Tx, id: Text, change: Edit<PotEntry>) -> PotEntry {
   author = access.author(tx)
   saved = access.pot_to_change(db, author, id)
-  details = change.over(saved.details)
+  entry = change.over(author.entry_for(saved))
+  potter_id = access.chosen_potter(tx.members, author, saved.potter_id, entry)
+  if potter_id != saved.potter_id and not access.may_change_potter(db, author, id) {
+    fail calls.invalid("This pot has been rated, so its potter is fixed.", field: "potter_id")
+  }
+
+  details = entry.details
   check_sources(db, details)
   if not access.may_change_evidence(db, author, id) {
     if not are_same_glazes(details.glaze_ids, saved.details.glaze_ids) {
@@ -36,8 +39,9 @@ export mutation correct(
     }
   }
 
-  db.pots.put(id, Pot { ..saved, details })
-  details
+  pot = Pot { ..saved, potter_id, details }
+  db.pots.put(id, pot)
+  author.entry_for(pot)
 }
 
 export mutation remove(edit db: State, edit tx: Tx, id: Text, seen: Seen<PotDetails>) {
@@ -55,10 +59,10 @@ export mutation remove(edit db: State, edit tx: Tx, id: Text, seen: Seen<PotDeta
 // Any of them may have been removed while the form was open.
 fn check_sources(db: State, details: PotDetails) {
   if not db.firings.has(details.firing_id) {
-    fail calls.invalid("Choose a firing from the log.", field: "firing_id")
+    fail calls.invalid("Choose a firing from the log.", field: "details.firing_id")
   }
 
   if not details.glaze_ids.all(id => db.glazes.has(id)) {
-    fail calls.invalid("Choose each glaze from the book.", field: "glaze_ids")
+    fail calls.invalid("Choose each glaze from the book.", field: "details.glaze_ids")
   }
 }

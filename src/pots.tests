@@ -4,7 +4,7 @@ import server/scenarios { TestClient }
 import ./firings
 import ./gallery
 import ./glazes { GlazeDetails }
-import ./helpers { Club }
+import ./helpers { Club, correction, entry, own_id }
 import ./main { play }
 import ./season { Season }
 import ./ratings
@@ -13,10 +13,11 @@ test "a pot can be changed by its potter or a kiln leader, and nobody else" with
   play(() => {
     Club { kim, ann, bo, bowl_id, bowl } = Club()
     renamed = PotDetails { ..bowl, name: "Chawan" }
-    renaming = Server.pots.correct(bowl_id, Edit.of(bowl, renamed))
+    renaming = Server.pots.correct(bowl_id, correction(bowl, renamed))
     expect bo.send(renaming) fails e and e.kind is :forbidden
     expect bo.send(Server.pots.remove(bowl_id, Seen.of(bowl))) fails e and e.kind is :forbidden
-    expect kim.send(renaming) == renamed
+    expect kim.send(Server.pots.correct(bowl_id, correction(bowl, renamed, own_id(ann)))).details
+      == renamed
     expect ann.send(Server.pots.remove(bowl_id, Seen.of(bowl))) fails e
       and e.code == "changed_elsewhere"
     ann.send(Server.pots.remove(bowl_id, Seen.of(renamed)))
@@ -36,10 +37,11 @@ test "a firing and a glaze stay while they have pots, and take none once they're
 
     ann.send(Server.pots.remove(bowl_id, Seen.of(bowl)))
     kim.send(Server.glazes.remove(bowl.glaze_ids[0], glaze))
-    expect ann.send(Server.pots.add(bowl)) fails e
+    expect ann.send(Server.pots.add(entry(bowl))) fails e
       and e.message == "Choose each glaze from the book."
     kim.send(Server.firings.remove(bowl.firing_id, firing))
-    expect ann.send(Server.pots.add(bowl)) fails e and e.message == "Choose a firing from the log."
+    expect ann.send(Server.pots.add(entry(bowl))) fails e
+      and e.message == "Choose a firing from the log."
   })
 }
 
@@ -68,7 +70,7 @@ test "a potter can't get a new recipe under a rated pot by moving it away and ba
 
     moved = in_new_glaze(ann, bowl)
 
-    expect ann.send(Server.pots.correct(bowl_id, Edit.of(bowl, moved))) fails e
+    expect ann.send(Server.pots.correct(bowl_id, correction(bowl, moved))) fails e
       and e.message == "This pot has been rated, so only a kiln leader can change its glazes."
     expect ann.send(Server.glazes.correct(bowl.glaze_ids[0], Edit.of(copper, rewritten))) fails e
       and e.message.starts_with("Pots already wear this recipe.")
@@ -82,10 +84,11 @@ test "a potter corrects a pot's glaze until it's rated, and a kiln leader after 
   play(() => {
     Club { kim, ann, bo, bowl_id, bowl } = Club()
     moved = in_new_glaze(ann, bowl)
-    expect ann.send(Server.pots.correct(bowl_id, Edit.of(bowl, moved))) == moved
+    expect ann.send(Server.pots.correct(bowl_id, correction(bowl, moved))).details == moved
     bo.send(Server.ratings.rate(bowl_id, 2))
     expect not kim.send(Server.gallery.one_pot(bowl_id)).is_evidence_fixed
-    expect kim.send(Server.pots.correct(bowl_id, Edit.of(moved, bowl))) == bowl
+    expect kim.send(Server.pots.correct(bowl_id, correction(moved, bowl, own_id(ann)))).details
+      == bowl
     expect ann.send(Server.ratings.of_pot(bowl_id)).stars == [2]
   })
 }
@@ -96,9 +99,11 @@ test "the server refuses a pot with no glaze, a fourth or a repeat" with scenari
     (club, names) = (Season(), each("", "Copper Sea White Rust", "White White"))
     ids = names.words().list().map(name => "\"{club.id(name)}\"").join(",")
     details = "\{\"name\":\"Jar\",\"firing_id\":\"{club.id("Frost")}\",\"glaze_ids\":[{ids}]}"
-    reply = club.ann.post("/_calls/pots/add", "\{\"details\":{details}}")
+    reply = club.ann.post("/_calls/pots/add", "\{\"entry\":\{\"details\":{details}}}")
     expect reply.status() == 400
-      and reply.body.contains(`"Choose one to three different glazes.","field":"details.glaze_ids"`)
+      and reply.body.contains(
+        `"Choose one to three different glazes.","field":"entry.details.glaze_ids"`
+      )
     expect club.ann.send(Server.gallery.all_pots()).size == 15
   })
 }
@@ -146,7 +151,7 @@ test "a recipe is fixed under an open form, and the rest can still be saved"
     tab = ann.open_tab("/glazes/{bowl.glaze_ids[0]}/edit")
     tab.type("Parts 1", "70")
     tab.type("Notes", "Brush it on thick.")
-    _ = bo.send(Server.pots.add(bowl))
+    _ = bo.send(Server.pots.add(entry(bowl)))
     if each(false, true) { tab.reload() }
     expect scenarios.becomes_true(
       15s,

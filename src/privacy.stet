@@ -16,7 +16,7 @@ import ./photos
 import ./plain
 import ./pots
 import ./ratings
-import ./rows { FiringDetails, GlazeDetails, PotDetails }
+import ./rows { FiringDetails, GlazeDetails, PotDetails, PotEntry }
 import ./state { State }
 
 // A refusal can give something away too, so it's compared like any reply.
@@ -149,8 +149,8 @@ pub type Write =
   | add_glaze(GlazeDetails)
   | correct_glaze(Text, Edit<GlazeDetails>)
   | remove_glaze(Text, Seen<GlazeDetails>)
-  | add_pot(PotDetails)
-  | correct_pot(Text, Edit<PotDetails>)
+  | add_pot(PotEntry)
+  | correct_pot(Text, Edit<PotEntry>)
   | remove_pot(Text, Seen<PotDetails>)
   | remove_photo(Text, Seen<Text>)
   | rate(Text, Stars)
@@ -174,7 +174,7 @@ pub fn every_write_keeps_secrets(edit twins: Twins, asked: Write) -> ProofOnly<B
       twins.keep_secrets((db, tx) => glazes.correct(edit db, edit tx, id, change))
     :remove_glaze(id, seen) =>
       twins.keep_secrets((db, tx) => glazes.remove(edit db, edit tx, id, seen))
-    :add_pot(details) => twins.keep_secrets((db, tx) => pots.add(edit db, edit tx, details))
+    :add_pot(entry) => twins.keep_secrets((db, tx) => pots.add(edit db, edit tx, entry))
     :correct_pot(id, change) =>
       twins.keep_secrets((db, tx) => pots.correct(edit db, edit tx, id, change))
     :remove_pot(id, seen) => twins.keep_secrets((db, tx) => pots.remove(edit db, edit tx, id, seen))

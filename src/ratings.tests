@@ -1,7 +1,7 @@
 import calls { Seen }
 import test_tabs { css }
 import server/scenarios
-import ./helpers { Club }
+import ./helpers { Club, entry, own_id }
 import ./main { play }
 import ./pots
 import ./season { Season }
@@ -10,7 +10,7 @@ import ./account { signed_in }
 test "nobody can rate their own pot, not even a kiln leader" with scenarios {
   play(() => {
     Club { kim, ann, bowl_id, bowl, .. } = Club()
-    kims_id = kim.send(Server.pots.add(bowl))
+    kims_id = kim.send(Server.pots.add(entry(bowl, own_id(kim))))
     for (potter, id) in [(ann, bowl_id), (kim, kims_id)] {
       expect potter.send(Server.ratings.rate(id, 5)) fails e
         and e.message == "You can't rate your own pot."
@@ -37,7 +37,7 @@ test "a member has one rating of a pot, which they can change or take back" with
 test "only a kiln leader can remove a rated pot, and just its ratings go with it" with scenarios {
   play(() => {
     Club { kim, ann, bo, bowl_id, bowl } = Club()
-    other_id = ann.send(Server.pots.add(bowl))
+    other_id = ann.send(Server.pots.add(entry(bowl)))
     for id in [copy bowl_id, copy other_id] { bo.send(Server.ratings.rate(id, 1)) }
     removal = Server.pots.remove(bowl_id, Seen.of(bowl))
     expect ann.send(removal) fails e and e.message.starts_with("This pot has been rated")

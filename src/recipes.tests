@@ -6,7 +6,7 @@ import test_tabs { BrowserTab, css }
 import server/scenarios
 import server/scenarios { becomes_true }
 import ./glazes { GlazeDetails }
-import ./helpers { Club }
+import ./helpers { Club, entry }
 import ./main { play }
 import ./pots { PotDetails }
 import ./rows { Ingredient }
@@ -39,7 +39,7 @@ fn Editing.add_tin(self) {
 }
 
 fn Editing.add_pot(self) {
-  _ = @club.bo.send(Server.pots.add(PotDetails { ..@club.bowl, glaze_ids: [@id] }))
+  _ = @club.bo.send(Server.pots.add(entry(PotDetails { ..@club.bowl, glaze_ids: [@id] })))
 }
 
 fn Editing.wait_for_lock(self) {

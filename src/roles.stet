@@ -1,6 +1,7 @@
 // Each account has one role, which is saved as its rank (`user.role`). An export that takes `Staff`
 // in place of `User` refuses anyone below a kiln leader.
 import calls
+import server/members
 
 // Everyone who signs up is a newcomer until a kiln leader lets them in.
 pub type Role = newcomer | member | leader | admin
@@ -41,6 +42,13 @@ pub fn Actor.is_leader(self) -> Bool {
   claim result == (@rank >= 2)
 
   @rank >= Role.leader.rank()
+}
+
+// Whether the account is a member's today. The rules and the code both ask this too.
+pub fn is_active_member(account: members.Member) -> Bool {
+  claim result == (account.role >= 1 and not account.disabled and not account.invited)
+
+  account.role >= Role.member.rank() and not (account.disabled or account.invited)
 }
 
 pub proof fn each_role_has_its_rights(actor: Actor, role: Role) {

@@ -124,6 +124,9 @@ pub data Pot { potter_id: Text, details: PotDetails, photo: SavedFile? = none }
 // This changes whenever the photo does, so that a browser knows to fetch it again.
 pub fn Pot.photo_version(self) -> Text? { @photo?.file.sha256 }
 
+// What a pot's form holds, which isn't saved as it is. Only a kiln leader's has a `potter_id`.
+pub data PotEntry { details: PotDetails, potter_id: Text? = none }
+
 pub data PotIndexes { firing: store.Index<Text>, glaze: store.Index<Text> }
 
 pub PotIndexes is store.Indexes<Text, Pot> {

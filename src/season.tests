@@ -10,6 +10,7 @@ import server/scenarios { TestClient }
 import ../share/scores { Stars }
 import ./firings { firing_on }
 import ./glazes
+import ./helpers { entry }
 import ./people { invited, new_member }
 import ./pots
 import ./ratings
@@ -65,7 +66,7 @@ pub fn Season.new() -> Season {
 pub fn Season.add_pot(edit self, firing: Str, glazes: [Text], shape: Shape, stars: [Stars]) {
   name: Name = "{glazes.join(" ")} {shape.name}"
   details = PotDetails { name, shape, firing_id: @id(firing), glaze_ids: glazes.map(it => @id(it)) }
-  @ids[name] = @ann.send(Server.pots.add(details))
+  @ids[name] = @ann.send(Server.pots.add(entry(details)))
   raters = [copy @kim, copy @bo]
   for i, given in stars { raters[i].send(Server.ratings.rate(@id(name), given)) }
 }

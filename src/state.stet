@@ -139,10 +139,22 @@ pub State is saved_state.Stored {
     proved require kept_rated_names
 
     kept_pots = tx.keeps_rule(
-      "a pot stays in its potter's name, and only they or a kiln leader can change it",
+      "only a kiln leader changes someone else's pot, or puts one in their name",
       club_rules.pots_are_own(before, after, actor),
     )
     proved require kept_pots
+
+    kept_potters = tx.keeps_rule(
+      "a pot only becomes a member's",
+      club_rules.new_potters_are_members(before, after, actor, tx.members),
+    )
+    proved require kept_potters
+
+    kept_rated_potters = tx.keeps_rule(
+      "while a pot is rated, nobody changes its potter",
+      club_rules.rated_pots_keep_potters(before, after),
+    )
+    proved require kept_rated_potters
 
     kept_rated_glazes = tx.keeps_rule(
       "once a pot has been rated, only a kiln leader can change its glazes",

@@ -1,5 +1,6 @@
 // These tests break each rule on purpose. The mutations never do, so nothing else would notice if a
 // rule were weakened or removed.
+import system
 import server/attachments { fake_file }
 import ../share/groups
 import ../share/scores
@@ -104,13 +105,54 @@ test "while a rated pot wears a glaze, only a kiln leader can rename it" {
   expect is_allowed(actor, db => db.glazes.put("copper", glaze("ann", "COPPER")))
 }
 
-test "a pot stays in its potter's name, and only they or a kiln leader can change it" {
+test "only a kiln leader changes someone else's pot, or puts one in their name" {
   expect is_allowed(bo, db => db.pots.put("new", pot("bo")))
-  expect not is_allowed(each(bo, leader), db => db.pots.put("new", pot("ann")))
+  expect not is_allowed(bo, db => db.pots.put("new", pot("ann")))
   expect not is_allowed(newcomer, db => db.pots.put("new", pot("nia")))
 
   expect is_allowed(each(ann, leader), db => db.pots.put("cup", pot("ann", "empty")))
   expect not is_allowed(bo, db => db.pots.put("cup", pot("ann", "empty")))
+  expect not is_allowed(bo, db => db.pots.put("cup", pot("bo")))
+  expect is_allowed(leader, db => db.pots.put("cup", pot("kim")))
+}
+
+// Only an open store will hash one.
+fn some_password() -> members.PasswordHash {
+  with Fs, Disk, FileInfo, FileControl = system.FakeDisk.new() {
+    with saved_state.Store = database.open_in("data") {
+      members.hash_password("a-password", database)
+    }
+  }
+}
+
+type Standing = active | invited | disabled
+
+// Returns whether the rules let `actor` put the pot in the name of such an account.
+fn may_give(actor: Actor, pot_id: Str, role: Role, standing: Standing = :active) -> Bool {
+  before = sample_state()
+  var after = copy before, tx = saved_state.fake_tx(actor.id, Moment.epoch(), actor.rank)
+  password = if standing is :invited { members.no_password() } else { some_password() }
+
+  id = members.add_account(edit tx, "cy@example.com", password, database).id
+  members.set_role(edit tx, id, role.rank(), members.allowed_by_app(), database)
+  if standing is :disabled {
+    members.disable(edit tx, id, members.allowed_by_app(), database)
+  }
+
+  after.pots.put(pot_id, pot(id))
+  saved_state.run_rules(before, after, edit tx)
+  tx.broken_rule is none
+}
+
+test "a pot only becomes a member's, and by a kiln leader's hand" {
+  (id, role, standing) = (each("cup", "new"), each(Role.all), each(Standing.all))
+  expect may_give(leader, id, role, standing) == (role != :newcomer and standing is :active)
+  expect not may_give(ann, id, role, standing)
+  expect not is_allowed(leader, db => db.pots.put(id, pot("nobody")))
+}
+
+test "while a pot is rated, nobody changes its potter" {
+  expect not may_give(leader, "bowl", :member)
   expect not is_allowed(leader, db => db.pots.put("bowl", pot("kim")))
 }
 

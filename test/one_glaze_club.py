@@ -54,7 +54,7 @@ def add_combination(member):
     pots = pots_by_name(member)
     glaze_ids = [pots[name]["glazes"][0]["id"] for name in ("White jar", "Rust cup")]
     details = {"name": "New", "firing_id": pots["Rust cup"]["firing_id"], "glaze_ids": glaze_ids}
-    member.call("pots/add", details=details)
+    member.call("pots/add", entry={"details": details})
     return pots_by_name(member)
 
 

@@ -28,7 +28,7 @@ def fire_frost(kim, ann, bo):
         name = f"{glaze} {shape}"
         glaze_id = ann.call("glazes/add", details={"name": glaze, "swatch": swatch})
         details = {"name": name, "shape": shape, "firing_id": ids["Frost"], "glaze_ids": [glaze_id]}
-        ids[name] = ann.call("pots/add", details=details)
+        ids[name] = ann.call("pots/add", entry={"details": details})
         for rater, given in zip((kim, bo), stars):
             rater.call("ratings/rate", pot_id=ids[name], stars=given)
     return ids

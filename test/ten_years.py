@@ -22,7 +22,8 @@ def add_firing(admin, number):
 def add_pot(pot):
     potter, *raters = pot["people"]
     details = {"name": "Pot", "firing_id": pot["firing"], "glaze_ids": pot["glazes"]}
-    pot["id"] = potter.call("pots/add", details=details)
+    entry = {"details": details, "potter_id": potter.call("account/me")["id"]}
+    pot["id"] = potter.call("pots/add", entry=entry)
     for rater, stars in zip(raters, pot["stars"]):
         rater.call("ratings/rate", pot_id=pot["id"], stars=stars)
 

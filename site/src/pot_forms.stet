@@ -5,10 +5,11 @@ import locale
 import router
 import text_search
 import widgets/combobox { Option }
+import ../../src/account
 import ../../src/firings { ListedFiring }
 import ../../src/gallery
 import ../../src/glazes { ListedGlaze }
-import ../../src/pots { PotDetails }
+import ../../src/pots { PotDetails, PotEntry }
 import ../../src/rows { Shape, Swatch }
 import ../../src/shelf { PotCard }
 import ./drawing { PotDrawing }
@@ -20,8 +21,10 @@ import ./pot_parts { glazes_text }
 view NewPot(firing: Text? = none) at "/pots/new" in Shell {
   live log = await Server.firings.list()
   live book = await Server.glazes.list()
-  var draft = Draft<PotDetails>.blank().preset((edit new) => {
-    if @log.first() is some(latest) { new.firing_id.set(firing else latest.id) }
+  live me = await Server.account.me()
+  var draft = Draft<PotEntry>.blank().preset((edit new) => {
+    if @me.is_leader { new.potter_id.set(@me.id) }
+    if @log.first() is some(latest) { new.details.firing_id.set(firing else latest.id) }
   })
 
   <title>"Add a pot"</title>
@@ -40,7 +43,7 @@ view NewPot(firing: Text? = none) at "/pots/new" in Shell {
       router.replace("/pots/{id}")
     }
   >
-    <PotFields pot={edit @draft} log={@log} book={@book}/>
+    <PotFields pot={edit @draft.details} log={@log} book={@book}/>
     <drafts.Autosave name="pot"/>
     <footer>
       <button
@@ -61,17 +64,17 @@ view EditPot(id: Text) at "/pots/{id}/edit" in Shell {
   live found = await Server.gallery.one_pot(id)
   live log = await Server.firings.list()
   live book = await Server.glazes.list()
-  var draft = Draft.of(@found.details)
+  var draft = Draft.of(PotEntry { details: @found.details, potter_id: @found.potter_id })
   live fixed = if @found.is_evidence_fixed { some(@found.card) } else { none }
 
   // Someone's rating can fix the firing and the glazes while this is open, or before its draft
   // comes back. Others that were picked can't be saved then, and mustn't stop the rest.
   task restore_sources {
-    restart on (@found.is_evidence_fixed, @draft.firing_id, @draft.glaze_ids)
+    restart on (@found.is_evidence_fixed, @draft.details.firing_id, @draft.details.glaze_ids)
 
     if @found.is_evidence_fixed {
-      @draft.firing_id.set(@found.details.firing_id)
-      @draft.glaze_ids.set(@found.details.glaze_ids)
+      @draft.details.firing_id.set(@found.details.firing_id)
+      @draft.details.glaze_ids.set(@found.details.glaze_ids)
     }
   }
 
@@ -86,7 +89,7 @@ view EditPot(id: Text) at "/pots/{id}/edit" in Shell {
       router.return_to("/pots/{id}")
     }
   >
-    <PotFields pot={edit @draft} log={@log} book={@book} fixed={@fixed}/>
+    <PotFields pot={edit @draft.details} log={@log} book={@book} fixed={@fixed}/>
     <drafts.Autosave name="pot"/>
     <footer>
       <button
