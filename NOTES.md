@@ -60,8 +60,9 @@ Keeping the evidence honest:
 - An unsaved pot, glaze or firing stays on the device, for that account, until it's saved, canceled or discarded. That's so even after signing out.
 - If someone's new pot fixes a recipe that's being edited, what was typed is offered as a variation, on the glaze's form and its screen. It stays on the device like a draft, even once the glaze's other details are saved, until the variation is added, it's discarded, or either form is canceled. A glaze keeps only the latest.
 - A glaze's whole name, typed in a pot's form, counts as picked. Any other text that's left in that field stops the form, as a repeat does.
-- Only a kiln leader's pot form has a Potter field. It starts as the leader, or as a saved pot's potter, and can't be left empty. It offers the members by name, and the pot's present potter. A name has its email address beside it if another account's reads the same, or if it has an @ in it.
+- Only a kiln leader's pot form has a Potter field. It starts as the leader, or as a saved pot's potter, and can't be left empty. It offers the members by name, and the pot's present potter. A name has its email address beside it if another in the list reads the same.
 - If a rating fixes a pot's potter, firing or glazes, or a glaze's name, under an open form, that goes back to what's saved.
+- If someone else changes a pot's potter after a kiln leader has begun typing in its form, the first Save stops to show that, as for any other field. The next keeps both changes.
 - A pot takes one photo at a time, and each replaces the last. Members see it on the pot's screen and where they rate it, large enough to judge.
 - There's no quota on what a member may add, and a photo can be 3 MB. Listing the pots slows with the square of the poor ones: about half a second for 10,000, or one second if they each wear three glazes. That's fast enough for a club.
 - Members are asked to rate the pots of the last 90 days. An older pot can still be rated, from its own screen or its firing's.

@@ -32,6 +32,7 @@ fn fill_in(tab: BrowserTab, form: Form) {
   tab.type("Notes", "Thicker this time.")
   match form {
     :new_pot | :edit_pot => {
+      tab.type("Potter", "Bo")
       tab.type("Firing", "Frost")
       tab.click("Frost (Jan 9, 2027)")
       tab.type(pots.glazes_field, "Whi")

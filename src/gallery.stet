@@ -69,6 +69,7 @@ pub data PotPage {
   evidence: Evidence?,
   may_edit: Bool,
   may_remove: Bool,
+  may_change_potter: Bool,
   is_evidence_fixed: Bool,  // its firing, its glazes and any photo that it has
 }
 
@@ -97,6 +98,7 @@ export query one_pot(user: User, db: State, id: Text) -> PotPage {
     evidence: evidence_about(pots, id, pot),
     may_edit: member.may_change(pot.potter_id),
     may_remove: access.may_remove_pot(db, member, id, pot),
+    may_change_potter: access.may_change_potter(db, member, id),
     is_evidence_fixed: not access.may_change_evidence(db, member, id),
   }
 }

@@ -1,4 +1,4 @@
-// Where a potter adds a pot, or corrects one.
+// Where a potter or a kiln leader adds a pot, or corrects one.
 import drafts
 import editing { Draft }
 import locale
@@ -16,6 +16,7 @@ import ./drawing { PotDrawing }
 import ./glaze_picker { GlazePicker }
 import ./layout { Field, Shell }
 import ./pot_parts { glazes_text }
+import ./potter_picker { PotterPicker }
 
 // The form starts at the latest firing, unless the address names another.
 view NewPot(firing: Text? = none) at "/pots/new" in Shell {
@@ -26,6 +27,13 @@ view NewPot(firing: Text? = none) at "/pots/new" in Shell {
     if @me.is_leader { new.potter_id.set(@me.id) }
     if @log.first() is some(latest) { new.details.firing_id.set(firing else latest.id) }
   })
+
+  // Otherwise a kiln leader who's demoted would be stuck with a potter that they can't see.
+  task drop_potter {
+    restart on (@me.is_leader, @draft.potter_id)
+
+    if not @me.is_leader { @draft.potter_id.set(none) }
+  }
 
   <title>"Add a pot"</title>
   <h1>"Add a pot"</h1>
@@ -43,7 +51,11 @@ view NewPot(firing: Text? = none) at "/pots/new" in Shell {
       router.replace("/pots/{id}")
     }
   >
-    <PotFields pot={edit @draft.details} log={@log} book={@book}/>
+    <PotFields pot={edit @draft.details} log={@log} book={@book}>
+      if @me.is_leader {
+        <PotterPicker id={edit @draft.potter_id} present_id={@me.id} present_name={@me.name}/>
+      }
+    </PotFields>
     <drafts.Autosave name="pot"/>
     <footer>
       <button
@@ -78,6 +90,13 @@ view EditPot(id: Text) at "/pots/{id}/edit" in Shell {
     }
   }
 
+  // The same for its potter.
+  task restore_potter {
+    restart on (@found.may_change_potter, @draft.potter_id)
+
+    if not @found.may_change_potter { @draft.potter_id.set(@found.potter_id) }
+  }
+
   <title>"Edit a pot"</title>
   <h1>"Edit a pot"</h1>
   <form
@@ -89,7 +108,22 @@ view EditPot(id: Text) at "/pots/{id}/edit" in Shell {
       router.return_to("/pots/{id}")
     }
   >
-    <PotFields pot={edit @draft.details} log={@log} book={@book} fixed={@fixed}/>
+    <PotFields pot={edit @draft.details} log={@log} book={@book} fixed={@fixed}>
+      if @found.may_change_potter and @found.potter_id is some(potter_id) {
+        <PotterPicker
+          id={edit @draft.potter_id}
+          present_id={potter_id}
+          present_name={@found.card.potter}
+        />
+      } else if @found.potter_id is not none {
+        <div>
+          <Field label="Potter" value={@found.card.potter} disabled/>
+          <small class="muted">
+            "This pot has been rated, so its potter is fixed. If that's the wrong name, remove the pot and add it again, or have its ratings taken back."
+          </small>
+        </div>
+      }
+    </PotFields>
     <drafts.Autosave name="pot"/>
     <footer>
       <button
@@ -106,11 +140,13 @@ view EditPot(id: Text) at "/pots/{id}/edit" in Shell {
   </form>
 }
 
+// `children` is any field for its potter.
 view PotFields(
   edit pot: Draft<PotDetails>,
   log: List<ListedFiring>,
   book: List<ListedGlaze>,
   fixed: PotCard? = none,
+  children: view(),
 ) {
   live firing_options =
     log.map(it => Option { value: it.id, label: "{it.name} ({locale.date(it.date)})" })
@@ -122,6 +158,7 @@ view PotFields(
   }
 
   <Field label="Name" placeholder="Pinched tea bowl" value={edit @pot.name} required/>
+  children()
   if fixed is some(rated) {
     these = if rated.glazes.size == 1 { "That glaze" } else { "Those glazes" }
     <p class="alert">
