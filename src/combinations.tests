@@ -2,6 +2,7 @@
 import calls { Seen }
 import test_tabs { BrowserTab, css }
 import server/scenarios
+import ./firings { firing_on }
 import ./gallery
 import ./glazes { GlazeDetails }
 import ./helpers { entry }
@@ -132,6 +133,9 @@ test "each poor glaze is named, and a firing's group that shares glazes has a ca
 // What each short group needs, the unrated pots that it links to, and what it says to fire.
 fn needs(tab: BrowserTab) -> List<Text> { tab.texts(css(".group .empty, .waiting a, .to-fire")) }
 
+// What the box itself says to do.
+fn next_steps(tab: BrowserTab) -> List<Text> { tab.texts(css(".finding .next-step")) }
+
 test "it's too soon until the together group or every alone group counts"
     with scenarios, test_tabs {
   play(() => {
@@ -139,10 +143,10 @@ test "it's too soon until the together group or every alone group counts"
     club.add_pot("Thaw", ["Amber", "White"], :dish, [2])
     tab = open_pot(club, "Amber White dish")
     expect finding(tab) == ["It's too soon to say why"]
-    expect tab.has_text(
-      css(".finding"),
-      "either the together group or all the alone groups will do",
-    )
+    expect next_steps(tab) == [
+      "Rating 2 pots of Amber alone (Amber bottle and Amber dish) would settle it, or else firing 2 pots of Amber + White in another load.",
+    ]
+    expect not tab.has_text(css(".finding"), "group")
     expect needs(tab) == [
       "Needs 2 more rated pots",
       "Fire 2 pots of Amber + White in another load.",
@@ -152,11 +156,13 @@ test "it's too soon until the together group or every alone group counts"
     ]
     expect tab.count(css(".group .badge, .spare")) == 0
 
-    tab.click("Amber dish")
+    tab.click(css(each(".waiting a", ".finding a"), text: "Amber dish"))
     expect tab.address() == "/pots/{club.id("Amber dish")}"
     club.bo.send(Server.ratings.rate(club.id("Amber dish"), 4))
     tab.visit("/pots/{club.id("Amber White dish")}")
     expect needs(tab)[2..] == ["Needs 1 more rated pot", "Amber bottle"]
+    expect next_steps(tab)[0]
+      .starts_with("Rating 1 pot of Amber alone (Amber bottle) would settle it,")
 
     club.bo.send(Server.ratings.rate(club.id("Amber bottle"), 3))
     tab.reload()
@@ -174,7 +180,9 @@ test "a pot of three glazes waits for its firing's group" with scenarios, test_t
     club.add_pot("Frost", ["Copper", "Sea", "White"], :jar, [1])
     tab = open_pot(club, "Copper Sea White jar")
     expect finding(tab) == ["It's too soon to say why"]
-    expect tab.has_text(css(".finding"), "only the firing's group is holding it up")
+    expect next_steps(tab) == [
+      "There's enough to judge the glazes by, but not the firing. Rating 1 pot from this firing with none of these glazes (Amber dish) would settle it.",
+    ]
     expect tab.texts(css(".same-firing > .tiles a")) == ["Rust cup"]
     expect needs(tab) == [
       "Needs 1 more rated pot",
@@ -189,6 +197,47 @@ test "a pot of three glazes waits for its firing's group" with scenarios, test_t
     expect finding(tab) == ["It points to the glaze", "Sea"]
     expect groups(tab)
       == "Other glazes in this firing* 3.3 These glazes together Copper alone* 3.0 Sea alone* 2.5 White alone* 3.5"
+  })
+}
+
+test "the box puts the easier way first, and asks for no more pots than it takes"
+    with scenarios, test_tabs {
+  play(() => {
+    var club = Season()
+    club.ids["Tide"] = club.bo.send(Server.glazes.add(GlazeDetails { name: "Tide" }))
+    club.add_pot("Thaw", ["Amber", "Tide"], :dish, [2])
+    club.add_pot("Gale", ["Tide"], :cup, [])
+    tab = open_pot(club, "Amber Tide dish")
+    alone = "2 pots of Amber alone (Amber bottle and Amber dish), rating 1 pot of Tide alone (Tide cup) and firing 1 pot of Tide alone in another load"
+    expect next_steps(tab)
+      == ["Rating {alone} would settle it, or else firing 2 pots of Amber + Tide in another load."]
+
+    club.add_pot("Frost", ["Amber", "Tide"], :cup, [4])
+    club.add_pot("Frost", ["Amber", "Tide"], :jar, [])
+    club.add_pot("Gale", ["Amber", "Tide"], :vase, [])
+    tab.reload()
+    expect next_steps(tab) == [
+      "Rating 1 pot of Amber + Tide (such as Amber Tide vase) would settle it, or else rating {alone}.",
+    ]
+
+    club.bo.send(Server.ratings.rate(club.id("Amber Tide vase"), 4))
+    tab.reload()
+    expect finding(tab) == ["It points to neither the glaze nor the firing"]
+  })
+}
+
+test "the box says what both the firing and the glazes lack" with scenarios, test_tabs {
+  play(() => {
+    var club = Season()
+    club.ids["Late"] = club.kim.send(Server.firings.record(firing_on("2027-02-27", "Late")))
+    club.ids["Tide"] = club.bo.send(Server.glazes.add(GlazeDetails { name: "Tide" }))
+    club.add_pot("Late", ["Tide", "White"], :jar, [2])
+    club.add_pot("Late", ["Sea"], :cup, [])
+    club.add_pot("Late", ["White"], :cup, [])
+    expect next_steps(open_pot(club, "Tide White jar")) == [
+      "There's too little to judge the firing by, or the glazes. Rating 1 pot from this firing with none of these glazes (Sea cup) and adding 1 pot from this firing with none of these glazes (if any were left out) would do for the firing.",
+      "Firing 2 pots of Tide + White in another load would then settle it, or else firing 2 pots of Tide alone in another load.",
+    ]
   })
 }
 
@@ -318,7 +367,9 @@ test "three long names are shown whole on a phone" with scenarios, test_tabs {
     for path in ["/", "/pots", "/pots/{id}", "/pots/{id}/edit", "/rate/{club.id("Thaw")}"] {
       tab.visit(path)
       expect long_names.all(name => tab.has_text(css("main"), name))
-      expect not tab.overflows_horizontally(css("html, td, .caption, .group, .glaze-picker"))
+      expect not tab.overflows_horizontally(
+        css("html, td, .caption, .finding, .group, .glaze-picker")
+      )
     }
 
     // The grid's pinned names leave room for a score beside them.

@@ -4,6 +4,7 @@ import ../../src/diagnosis { Verdict }
 import ../../src/gallery { Evidence, Group }
 import ../../src/shelf { PotCard }
 import ./group_panels { alone_group, GroupPanels }
+import ./next_steps { NextSteps }
 import ./pot_parts { GlazeNames }
 import ./quadrants { Quadrants }
 
@@ -97,12 +98,7 @@ view WhatIsNeeded(pot: PotCard, evidence: Evidence) {
       "An explanation needs at least {smallest_group} rated pots in each of the two groups below. This pot doesn't count in either."
     </p>
   } else {
-    <p>
-      "A group counts once it has {smallest_group} rated pots, and this pot is in none of them. The firing's group has to count. For the glazes, either the together group or all the alone groups will do."
-    </p>
-    if evidence.basis is not none {
-      <p>"The glazes have enough already, so only the firing's group is holding it up."</p>
-    }
+    <NextSteps pot={pot} evidence={evidence}/>
   }
 }
 
