@@ -94,6 +94,13 @@ pub fn Member.entry_for(self, saved: Pot) -> PotEntry {
 
 // Whose pot it's to be. `present_id` is whose it is now, which for a new one is the caller's.
 pub fn chosen_potter(accounts: Members, member: Member, present_id: Str, entry: PotEntry) -> Text {
+  claim if succeeds { result == (entry.potter_id else present_id) }
+
+  // The rules would hold if every choice were refused.
+  claim if member.actor.rank >= 2 and entry.potter_id is some(id) {
+    succeeds == (id == present_id or (accounts.get(id) is some(it) and roles.is_active_member(it)))
+  }
+
   if entry.potter_id == present_id { return present_id }
   if not member.actor.is_leader() {
     if entry.potter_id is none { return present_id }

@@ -10,6 +10,11 @@ pub type PotDetails = rows.PotDetails
 pub type PotEntry = rows.PotEntry
 
 export mutation add(edit db: State, edit tx: Tx, entry: PotEntry) -> Text {
+  // The rules would hold if it went to some other member than the one who was chosen.
+  claim if succeeds {
+    db.pots.row(result)?.potter_id == (entry.potter_id else old tx.user_id)
+  }
+
   author = access.author(tx)
   potter_id = access.chosen_potter(tx.members, author, author.actor.id, entry)
   check_sources(db, entry.details)
@@ -19,6 +24,11 @@ export mutation add(edit db: State, edit tx: Tx, entry: PotEntry) -> Text {
 }
 
 export mutation correct(edit db: State, edit tx: Tx, id: Text, change: Edit<PotEntry>) -> PotEntry {
+  // Whoever's it becomes, it keeps its photo and its ratings, and no other row changes.
+  claim identical(db.pots.row(id)?.photo, (old db).pots.row(id)?.photo)
+  claim db.pots.differs_only_at(old db.pots, id)
+  claim identical(db, State { ..old db, pots: db.pots })
+
   author = access.author(tx)
   saved = access.pot_to_change(db, author, id)
   entry = change.over(author.entry_for(saved))

@@ -184,6 +184,7 @@ pub State is saved_state.Stored {
     if not tx.skips_proof {
       proved require if before.has_only_fair_ratings() { after.has_only_fair_ratings() }
       proved require if before.has_no_stray_pots() { after.has_no_stray_pots() }
+      proved require actor.is_leader() or keeps_potters(before, after, actor.id)
       proved require actor.is_leader() or keeps_rated_recipes(before, after)
       proved require actor.is_leader() or keeps_rated_evidence(before, after)
     }
@@ -216,6 +217,18 @@ pub spec fn State.has_no_stray_pots(self) -> Bool {
     if @pots.row(id) is some(pot) {
       @firings.row(pot.details.firing_id) is not none
         and every glaze_id in pot.details.glaze_ids { @glazes.row(glaze_id) is not none }
+    }
+  }
+}
+
+// Nobody gains a pot or loses one by this member's change, apart from their adding or removing
+// their own.
+spec fn keeps_potters(before: State, after: State, member_id: Text) -> Bool {
+  every id: Text {
+    match (before.pots.row(id)?.potter_id, after.pots.row(id)?.potter_id) {
+      (some(was), some(now)) => now == was
+      (some(potter_id), none) | (none, some(potter_id)) => potter_id == member_id
+      (none, none) => true
     }
   }
 }
