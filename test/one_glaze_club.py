@@ -35,6 +35,7 @@ def check_pots(member):
     shown = {name: (it["firing"], it.get("score"), it.get("verdict")) for name, it in pots.items()}
     assert shown == EXPECTED, shown
     for name, card in pots.items():
+        assert card["potter"] == "Member 1" and card["is_mine"], card
         assert [glaze["name"] for glaze in card["glazes"]] + [card["shape"]] == name.split()
 
     details = member.call("gallery/one_pot", id=pots["Rust cup"]["id"])["details"]
@@ -58,14 +59,25 @@ def add_combination(member):
     return pots_by_name(member)
 
 
+def give_away(admin):
+    """An older pot that hasn't been rated can change hands."""
+    pot_id = pots_by_name(admin)["Amber dish"]["id"]
+    page = admin.call("gallery/one_pot", id=pot_id)
+    was = {"details": page["details"], "potter_id": page["potter_id"]}
+    now = was | {"potter_id": admin.call("account/me")["id"]}
+    admin.call("pots/correct", id=pot_id, change={"was": was, "now": now})
+    assert pots_by_name(admin)["Amber dish"]["is_mine"]
+
+
 def main():
     with tarfile.open(Path(__file__).with_suffix(".tar.gz")) as saved:
         saved.extractall()
 
-    with serving():
+    with serving() as kim:
         ann = signed_in("member1@example.com")
         check_pots(ann)
         check_links(ann)
+        give_away(kim)
         pots = add_combination(ann)
 
     # Its data now has pots of both kinds.

@@ -19,11 +19,14 @@ def add_firing(admin, number):
     return admin.call("firings/record", details={"name": "Load", "date": day.isoformat()})
 
 
-def add_pot(pot):
+def add_pot(admin, pot):
     potter, *raters = pot["people"]
     details = {"name": "Pot", "firing_id": pot["firing"], "glaze_ids": pot["glazes"]}
-    entry = {"details": details, "potter_id": potter.call("account/me")["id"]}
-    pot["id"] = potter.call("pots/add", entry=entry)
+    pot["potter"] = potter.call("account/me")
+
+    # The kiln leader enters about half of them.
+    adder = admin if len(pot["stars"]) % 2 else potter
+    pot["id"] = adder.call("pots/add", entry={"details": details, "potter_id": pot["potter"]["id"]})
     for rater, stars in zip(raters, pot["stars"]):
         rater.call("ratings/rate", pot_id=pot["id"], stars=stars)
 
@@ -52,7 +55,7 @@ def fill(admin):
             }
             for _ in range(POTS)
         ]
-        list(pool.map(add_pot, pots))
+        list(pool.map(lambda pot: add_pot(admin, pot), pots))
     return pots
 
 
@@ -137,6 +140,8 @@ def check_verdicts(admin, pots):
 
     cards = timed(admin, "gallery/all_pots")
     assert {card["id"]: (card.get("score"), card.get("verdict")) for card in cards} == expected
+    potters = {pot["id"]: pot["potter"]["name"] for pot in pots}
+    assert {card["id"]: card["potter"] for card in cards} == potters
     check_book(admin, pots, rated)
 
     kinds = {}
