@@ -28,5 +28,5 @@ Each of these was seen, and may be what's wanted.
 - **In a small club, a rating's author can be worked out.** With a potter and two raters, each rater sees both ratings and knows their own, so they know the other's.
 
 ### Seen, and not counted
-- In a scene, typing a glaze's whole name and then another field shows "This page has changed, and your text may not have been saved", even after the pot is saved. The built page didn't show it, however the field was left.
+- In a scene, typing a glaze's whole name and then another field shows "This page has changed, and your text may not have been saved", even after the pot is saved. The built page didn't show it after Tab, a click, a change of focus or a switch of tabs.
 - Listing 10,000 poor pots of three glazes each, from 500 firings and 30 glazes, took 4.3 seconds on the review's machine. NOTES.md says about one.
