@@ -1,7 +1,7 @@
 # Notes
 
 ## Open questions about the spec
-- Should a rated pot be able to change its potter? For now it can't, even by a kiln leader's hand. It mustn't go to someone who rated it, and allowing it for everyone else would show who that was. So a rated pot in the wrong name stays there until its ratings are taken back, or a kiln leader removes it and enters it again. Dropping all its ratings as it changes hands would also keep the secret, but only a rater may take one back today.
+None.
 
 ## Rules that must always hold
 Who may see and do what:
