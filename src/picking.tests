@@ -1,5 +1,7 @@
 // A pot wears the glazes that were picked or named in its form, and no others.
+import random
 import test_tabs { BrowserTab, css }
+import unicode
 import server/scenarios
 import ./glazes { GlazeDetails }
 import ./helpers { Club }
@@ -49,5 +51,75 @@ test "Enter adds no other glaze if the one that's named is already chosen"
     tab.type(glazes_field, "Copper")
     tab.press("enter")
     expect chosen(tab) == ["Copper"]
+  })
+}
+
+// Each of these is inside another, or is found by another's name. They're in the book's order.
+const book: List<Name> = [
+  "Bright Copper", "Copper", "Copper Penny", "Rick's old Rose", "Rick's Rose", "Rose", "Rosé",
+]
+
+type Entry = whole_name | respelled_name | part_of_a_name | nothing_to_read
+type Ending = enter | closed_list_and_enter | tab | click | arrows_and_enter
+
+fn one_of<T: Copy>(edit dice: random.Rng, choices: [T]) -> T {
+  copy choices[dice.below(choices.size)]
+}
+
+// Types in the field and ends that in some way. Returns any glaze that this names or picks.
+fn use_field(tab: BrowserTab, edit dice: random.Rng, entry: Entry, ending: Ending) -> Text? {
+  name: Text = one_of(edit dice, book)
+  spellings = [
+    " {unicode.upper(name)}",
+    "{name.replace(" ", "  ")} ",
+    "{name.replace("'", "’")}\u{ad}",
+  ]
+  tab.type(glazes_field, "Co")
+  tab.type(glazes_field, match entry {
+    :whole_name => name
+    :respelled_name => one_of(edit dice, spellings)
+    :part_of_a_name => Text(name[..3])
+    :nothing_to_read => one_of(edit dice, ["", " ", "\u{200e}"])
+  })
+
+  named = if entry is :whole_name | :respelled_name { some(name) } else { none }
+  rows = tab.texts(test_tabs.role(:option)).filter(it => book.has(it))
+  if ending is :click | :arrows_and_enter and not rows.is_empty() {
+    row = one_of(edit dice, rows)
+    if ending is :click {
+      tab.click(css("[role=option]", text: row))
+    } else {
+      move_to(tab, row)
+      tab.press("enter")
+    }
+
+    return row
+  }
+
+  if ending is :closed_list_and_enter { tab.press("escape") }
+  lit = highlighted(tab)
+  tab.press(if ending is :tab { "tab" } else { "enter" })
+  if entry is :part_of_a_name and ending is not :tab { lit.first() } else { named }
+}
+
+test "however the field is used, it adds just the glaze that was named or picked"
+    with scenarios, test_tabs {
+  set_time_limit(2m)
+  play(() => {
+    tab = club_with(book.filter(it => it != "Copper")).bo.open_tab("/pots/new")
+    entry = each(Entry.all)
+    var dice = random.new(Int(entry)), wanted = Set<Text>()
+    for round in 0..4 {
+      for ending in Ending.all {
+        if use_field(tab, edit dice, entry, ending) is some(name) { wanted.add(name) }
+        expect chosen(tab) == book.filter(it => wanted.has(it))
+      }
+
+      // Every other round keeps its glazes, so that the next has repeats.
+      if round % 2 == 1 {
+        for name in chosen(tab) { tab.click("Remove: {name}") }
+        wanted.clear()
+      }
+    }
   })
 }
