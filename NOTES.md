@@ -40,6 +40,7 @@ Keeping the evidence honest:
 - So while a pot stays rated, its firing, its glazes, their names and any photo that it has change only by a kiln leader's hand, whatever series of steps members take.
 - A firing isn't recorded before its day has come, or with a day before 1950-01-01. An earlier one that's already saved still opens with its pots, and any correction of it has to mend its day.
 - A glaze can't be given another's name, nor a firing that of another on its day.
+- A pot's form never adds a glaze that nobody picked or named in it.
 - A refused change saves nothing, and a club's saved data still opens, with each pot in the name that it had.
 
 ## Other rules that a user would notice
@@ -59,7 +60,8 @@ Keeping the evidence honest:
 - Capitals, extra spaces, curled quotes and invisible characters don't make a name different. The one that turns text backward does.
 - An unsaved pot, glaze or firing stays on the device, for that account, until it's saved, canceled or discarded. That's so even after signing out.
 - If someone's new pot fixes a recipe that's being edited, what was typed is offered as a variation, on the glaze's form and its screen. It stays on the device like a draft, even once the glaze's other details are saved, until the variation is added, it's discarded, or either form is canceled. A glaze keeps only the latest.
-- A glaze's whole name, typed in a pot's form, counts as picked. Any other text that's left in that field stops the form, as a repeat does.
+- A glaze's whole name, typed in a pot's form, is picked by Enter or by leaving the field. If it's already chosen, or the field is empty, the list begins with a row that adds nothing. After part of a name, Enter picks the highlighted row. A row that's clicked, or moved to by the arrows, always wins.
+- Any other text that's left in the Glazes field stops the form, as a repeat does.
 - Only a kiln leader's pot form has a Potter field. It starts as the leader, or as a saved pot's potter, and can't be left empty. It offers the members by name, and the pot's present potter. A name has its email address beside it if another in the list reads the same.
 - If a rating fixes a pot's potter, firing or glazes, or a glaze's name, under an open form, that goes back to what's saved.
 - If someone else changes a pot's potter after a kiln leader has begun typing in its form, the first Save stops to show that, as for any other field. The next keeps both changes.

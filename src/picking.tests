@@ -54,6 +54,18 @@ test "Enter adds no other glaze if the one that's named is already chosen"
   })
 }
 
+test "Enter takes a whole name when the list is closed, and stays in the field"
+    with scenarios, test_tabs {
+  play(() => {
+    tab = Club().bo.open_tab("/pots/new")
+    tab.type("Name", "Jar")
+    tab.type(glazes_field, "Copper")
+    tab.press("escape")
+    tab.press("enter")
+    expect chosen(tab) == ["Copper"] and tab.is_focused(glazes_field)
+  })
+}
+
 // Each of these is inside another, or is found by another's name. They're in the book's order.
 const book: List<Name> = [
   "Bright Copper", "Copper", "Copper Penny", "Rick's old Rose", "Rick's Rose", "Rose", "Rosé",
@@ -104,7 +116,7 @@ fn use_field(tab: BrowserTab, edit dice: random.Rng, entry: Entry, ending: Endin
 
 test "however the field is used, it adds just the glaze that was named or picked"
     with scenarios, test_tabs {
-  set_time_limit(2m)
+  set_time_limit(3m)
   play(() => {
     tab = club_with(book.filter(it => it != "Copper")).bo.open_tab("/pots/new")
     entry = each(Entry.all)

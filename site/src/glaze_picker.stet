@@ -6,6 +6,9 @@ import ../../share/groups { GlazeIds }
 import ../../share/names
 import ../../src/glazes { ListedGlaze }
 
+// A row that adds no glaze. A screen reader says "Added: nothing" when it's picked.
+const no_glaze = Option { value: "", label: "nothing" }
+
 pub view GlazePicker(book: List<ListedGlaze>, edit ids: Draft<GlazeIds>) {
   var search = ""
   var times_cleared = 0
@@ -21,14 +24,20 @@ pub view GlazePicker(book: List<ListedGlaze>, edit ids: Draft<GlazeIds>) {
   })
 
   live chosen = @options.filter(it => @picked_ids.has(it.value)) + @removed
-  live matches = @options.filter(it => text_search.contains(it.label, @search))
-  live named = @matches.filter(it => names.key(it.label) == names.key(@search))
+  live is_empty = names.key(@search).is_empty()
+  live named = @options.filter(it => names.key(it.label) == names.key(@search))
   live typed = if @named is [only] { some(only) } else { none }
+  live repeated = @named.first_where(it => @picked_ids.has(it.value))
+
+  // The list always begins with its first row highlighted, so that has to be what Enter should pick.
+  live first_rows = if @is_empty or @repeated is not none { [no_glaze] + @named } else { @named }
+  live rows = @first_rows
+    + @options.filter(it => text_search.contains(it.label, @search) and not @named.has(it))
 
   // Otherwise the pot would be saved without the glaze that they'd begun to type.
   live problem: Text? = if @search.is_blank() {
     none
-  } else if @typed is some(glaze) and @picked_ids.has(glaze.value) {
+  } else if @repeated is some(glaze) {
     some("You've already chosen {glaze.label}.")
   } else {
     some("Choose that glaze from the list, or clear what you typed.")
@@ -41,13 +50,14 @@ pub view GlazePicker(book: List<ListedGlaze>, edit ids: Draft<GlazeIds>) {
     for option in picked.sorted_by(it => it.value[..]) { @ids.add().set(option.value) }
   }
 
-  // A whole name counts without being clicked, as a firing's does.
-  fn take_typed() {
-    glaze = copy (@typed else return)
-    if @picked_ids.has(glaze.value) { return }
+  // A whole name counts without being clicked, as a firing's does. Returns whether there was one.
+  fn take_typed() -> Bool {
+    glaze = copy (@typed else return false)
+    if @repeated is not none { return false }
     choose(@chosen + [glaze])
     @search = ""
     @times_cleared += 1
+    true
   }
 
   <div class="glaze-picker">
@@ -56,14 +66,30 @@ pub view GlazePicker(book: List<ListedGlaze>, edit ids: Draft<GlazeIds>) {
       key={@times_cleared}
       id="glazes"
       chosen={@chosen}
-      options={@matches}
+      options={@rows}
       placeholder="Type to search"
       form-part={edit @ids}
       form-problem={@problem}
       on.search={@search = value}
-      on.change={choose(value)}
-      on.blur={take_typed()}
+      on.change={choose(value.filter(it => it != no_glaze))}
+      on.blur={_ = take_typed()}
+      on.keydown.enter={
+        // An open list has already taken its row, and cleared the field.
+        if take_typed() {
+          event.prevent_default()
+          Window.focus("glazes")
+        }
+      }
     >
+      view row(glaze) {
+        if glaze != no_glaze {
+          {glaze.label}
+        } else if @repeated is some(again) {
+          <span class="muted">"You've already chosen {again.label}"</span>
+        } else {
+          <span class="muted">"Choose a glaze"</span>
+        }
+      }
       view chip(glaze) {
         {glaze.label}
         if @removed.has(glaze) { " (removed)" }
