@@ -1,12 +1,16 @@
-// A glaze or a firing that was entered twice would have its pots split between the two.
+// A glaze or a firing that was entered twice would have its pots split between the two. And nobody
+// can pick or avoid one whose name has nothing to read.
 import calls { Edit }
 import unicode
 import server/scenarios
 import ./account { signed_in }
 import ./firings { firing_on }
 import ./glazes { GlazeDetails }
+import ./helpers { Club, entry }
 import ./main { play }
-import ./rows
+import ./rows { PotDetails }
+import ./pots
+import ./people
 
 // A reader can tell each of these from the others.
 table Meant | text: Str {
@@ -72,5 +76,31 @@ test "a name is refused just when it reads the same as another, wherever it's en
       expect admin.post_call(Server.glazes.add(GlazeDetails { name: again })).status() == 400
       expect admin.post_call(Server.firings.record(firing_on(day, again))).status() == 400
     }
+  })
+}
+
+const unreadable = "Enter a name that can be read."
+
+test "a name with nothing to read is refused, but one that only begins so isn't" with scenarios {
+  play(() => {
+    Club { kim, ann, bowl, .. } = Club()
+    for text in ["\u{200e}", "\u{3164}", "\u{ad}", "\u{200e} \u{200e}"] {
+      expect ann.send(Server.glazes.add(GlazeDetails { name: text })) fails e
+        and e.message == unreadable
+    }
+
+    (name, rust) = ("\u{200e}", GlazeDetails { name: "Rust" })
+    renaming =
+      Server.glazes.correct(ann.send(Server.glazes.add(rust)), Edit.of(rust, GlazeDetails { name }))
+    expect ann.send(renaming) fails e and e.message == unreadable
+    expect kim.send(Server.firings.record(firing_on("2027-02-20", name))) fails e
+      and e.message == unreadable
+    expect ann.send(Server.pots.add(entry(PotDetails { ..bowl, name }))) fails e
+      and e.message == unreadable
+    expect kim.send(Server.people.invite(name, "cy@example.com", :member)) fails e
+      and e.message == unreadable
+
+    _ = ann.send(Server.glazes.add(GlazeDetails { name: "\u{200e}Ash" }))
+    expect ann.send(Server.glazes.list()).size == 3
   })
 }

@@ -93,6 +93,26 @@ class Browser:
         self.run(script + ".scrollIntoView({ block: 'center' })")
         return element
 
+    def texts(self, selector):
+        script = f"[...document.querySelectorAll({json.dumps(selector)})].map(it => it.innerText)"
+        return json.loads(self.run(f"JSON.stringify({script})")["value"])
+
+    def click(self, selector):
+        corners = self.call("DOM.getContentQuads", objectId=self.find(selector))["quads"][0]
+        middle = {"x": sum(corners[::2]) / 4, "y": sum(corners[1::2]) / 4}
+        for kind in ("mousePressed", "mouseReleased"):
+            self.call("Input.dispatchMouseEvent", type=kind, button="left", clickCount=1, **middle)
+
+    def type(self, selector, text):
+        """Replaces what's in a field."""
+        self.click(selector)
+        self.run("document.activeElement.select()")
+        self.call("Input.insertText", text=text)
+
+    def press_tab(self):
+        for kind in ("keyDown", "keyUp"):
+            self.call("Input.dispatchKeyEvent", type=kind, key="Tab", windowsVirtualKeyCode=9)
+
     def pixels(self):
         """The window's rows, each a list of (red, green, blue)."""
         shot = self.call("Page.captureScreenshot", optimizeForSpeed=True)
