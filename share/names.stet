@@ -16,3 +16,6 @@ pub fn key(name: Str) -> Text {
 
   unicode.name_key(unicode.words(plain).join(" "))
 }
+
+// Whether a name reads the same as no name at all.
+pub fn is_unreadable(name: Str) -> Bool { key(name).is_empty() }

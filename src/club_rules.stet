@@ -11,6 +11,15 @@ pub fn names_are_own(before: State, after: State, actor: Actor) -> Bool {
   actor.is_leader() or after.names.all_changes(before.names, (id, _, _) => id == actor.id)
 }
 
+// This tests only new and changed names. It's not a `where`, since a club that has already saved an
+// unreadable one has to be able to start.
+pub fn new_names_can_be_read(before: State, after: State) -> Bool {
+  after.names.all_new_values(before.names, it => it, name => not names.is_unreadable(name))
+    and after.firings.all_new_values(before.firings, it => it.details.name, name => not names.is_unreadable(name))
+    and after.glazes.all_new_values(before.glazes, it => it.details.name, name => not names.is_unreadable(name))
+    and after.pots.all_new_values(before.pots, it => it.details.name, name => not names.is_unreadable(name))
+}
+
 // An owner is none before their row is added, and after it's removed.
 fn respects_owner(old_owner: Text?, new_owner: Text?, actor: Actor) -> Bool {
   owner = old_owner else return actor.is_member() and new_owner == actor.id

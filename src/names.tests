@@ -3,10 +3,11 @@
 import calls { Edit }
 import unicode
 import server/scenarios
+import server/scenarios { anonymous }
 import ./account { signed_in }
 import ./firings { firing_on }
 import ./glazes { GlazeDetails }
-import ./helpers { Club, entry }
+import ./helpers { Club, correction, entry }
 import ./main { play }
 import ./rows { PotDetails }
 import ./pots
@@ -102,5 +103,54 @@ test "a name with nothing to read is refused, but one that only begins so isn't"
 
     _ = ann.send(Server.glazes.add(GlazeDetails { name: "\u{200e}Ash" }))
     expect ann.send(Server.glazes.list()).size == 3
+  })
+}
+
+table Piece   | text: Str   | can_be_read: Bool {
+  space       | " "         | false
+  wide_space  | "\u{3000}"  | false
+  zero_width  | "\u{200b}"  | false
+  mark        | "\u{200f}"  | false
+  soft_hyphen | "\u{ad}"    | false
+  filler      | "\u{ffa0}"  | false
+  selector    | "\u{fe0f}"  | false
+  tag         | "\u{e0041}" | false
+  letter      | "x"         | true
+  backward    | "\u{202e}"  | true
+}
+
+type Pieces = List<Piece> where it.size <= 3
+
+test "wherever a name is given, it's refused just when none of it can be read" (pieces: Pieces)
+    with scenarios {
+  play(() => {
+    Club { kim, ann, bowl_id, bowl, .. } = Club()
+    name = "\u{200e}" + pieces.map(it => Text(it.text)).join("")
+    (glaze, firing) =
+      (ann.send(Server.glazes.one(bowl.glaze_ids[0])).details, firing_on("2027-02-20"))
+    replies = [
+      ann.post_call(Server.glazes.add(GlazeDetails { name })),
+      ann.post_call(Server.glazes.correct(bowl.glaze_ids[0], Edit.of(glaze, GlazeDetails {
+        ..glaze,
+        name: name + name,
+      }))),
+      kim.post_call(Server.firings.record(firing_on("2027-01-09", name))),
+      kim.post_call(
+        Server.firings.correct(bowl.firing_id, Edit.of(firing, firing_on("2027-02-20", name)))
+      ),
+      ann.post_call(Server.pots.add(entry(PotDetails { ..bowl, name }))),
+      ann.post_call(Server.pots.correct(bowl_id, correction(bowl, PotDetails { ..bowl, name }))),
+      kim.post_call(Server.people.invite(name, "cy@example.com", :member)),
+      anonymous().post_call(Server.account.join(name, "di@example.com", "a-password", none)),
+      ann.post_call(Server.account.rename(Edit.of("Ann", name))),
+    ]
+
+    for reply in replies {
+      if pieces.any(it => it.can_be_read) {
+        expect reply.status() == 200
+      } else {
+        expect reply.status() == 400 and reply.body.contains(unreadable)
+      }
+    }
   })
 }

@@ -90,6 +90,12 @@ pub State is saved_state.Stored {
     )
     proved require kept_names
 
+    kept_readable = tx.keeps_rule(
+      "no person, firing, glaze or pot is given a name with nothing to read",
+      club_rules.new_names_can_be_read(before, after),
+    )
+    proved require kept_readable
+
     kept_firings = tx.keeps_rule(
       "only a kiln leader records, corrects or removes a firing",
       club_rules.firings_are_by_leaders(before, after, actor),

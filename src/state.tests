@@ -61,6 +61,29 @@ test "only a kiln leader can set someone else's name" {
   expect not is_allowed(bo, db => db.names.put("ann", "Ann"))
 }
 
+type Named = person | firing | glaze | pot
+
+fn give_name(edit db: State, what: Named, id: Str, name: rows.Name) {
+  match what {
+    :person => db.names.put(id, name)
+    :firing =>
+      db.firings.put(id, Firing { leader_id: "kim", details: firing_on("1969-01-02", name) })
+    :glaze => db.glazes.put(id, glaze("kim", name))
+    :pot => db.pots.put(id, Pot {
+      potter_id: "kim",
+      details: rows.PotDetails { ..pot("kim").details, name },
+    })
+  }
+}
+
+test "no person, firing, glaze or pot is given a name with nothing to read" {
+  (what, id) = (each(Named.all), each("saved", "new"))
+  var before = sample_state()
+  give_name(edit before, what, "saved", "\u{ad}")
+  expect not is_allowed_in(before, leader, db => give_name(edit db, what, id, "\u{200e}"))
+  expect is_allowed_in(before, leader, db => give_name(edit db, what, id, "\u{200e}Ash"))
+}
+
 test "only a kiln leader records, corrects or removes a firing" {
   (actor, id) = (each(ann, leader), each("spring", "new"))
   expect is_allowed(actor, db => db.firings.put(id, firing("1969-12-31"))) == (actor == leader)
