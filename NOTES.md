@@ -40,6 +40,7 @@ Keeping the evidence honest:
 - So while a pot stays rated, its firing, its glazes, their names and any photo that it has change only by a kiln leader's hand, whatever series of steps members take.
 - A firing isn't recorded before its day has come, or with a day before 1950-01-01. An earlier one that's already saved still opens with its pots, and any correction of it has to mend its day.
 - A glaze can't be given another's name, nor a firing that of another on its day.
+- No person, firing, glaze or pot is given a name of only spaces and the invisible characters that don't make a name different. One that's already saved still opens, and can be kept through other corrections.
 - A pot's form never adds a glaze that nobody picked or named in it.
 - A refused change saves nothing, and a club's saved data still opens, with each pot in the name that it had.
 

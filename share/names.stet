@@ -1,4 +1,5 @@
-// Telling whether two names that people typed are the same one.
+// Telling whether two names that people typed are the same one, and whether one can be read at all.
+import calls
 import unicode
 
 // Two names have the same key if they read the same. They may differ in capitals, in the spaces
@@ -19,3 +20,9 @@ pub fn key(name: Str) -> Text {
 
 // Whether a name reads the same as no name at all.
 pub fn is_unreadable(name: Str) -> Bool { key(name).is_empty() }
+
+pub fn check_can_be_read(name: Str, field: Str = "name") {
+  if is_unreadable(name) {
+    fail calls.invalid("Enter a name that can be read.", field: field)
+  }
+}

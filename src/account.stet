@@ -2,6 +2,7 @@
 import calls { Edit }
 import server/backend { Password, Session, Tx, User }
 import ../share/joining { anyone_may_join }
+import ../share/names
 import ./account_mail
 import ./roles { Actor, Role }
 import ./rows
@@ -26,7 +27,9 @@ export query me(user: User, db: State) -> Me {
 }
 
 export mutation rename(edit db: State, edit tx: Tx, change: Edit<UserName>) -> UserName {
-  name = change.over(db.names.get(tx.user_id) else panic("every account has a name"))
+  saved = db.names.get(tx.user_id) else panic("every account has a name")
+  name = change.over(saved)
+  if name != saved { names.check_can_be_read(name, field: "change") }
   db.names.put(tx.user_id, name)
   name
 }
@@ -45,6 +48,7 @@ export mutation join(
   safe to repeat
 
   if not anyone_may_join { fail calls.forbidden("You need an invitation to join.") }
+  names.check_can_be_read(name)
   account_mail.check_can_send()
   backend.sign_up_with_code(edit session, email, password, code, database, (draft, user) => {
     draft.state.names.insert(user.id, name)

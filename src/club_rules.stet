@@ -15,9 +15,21 @@ pub fn names_are_own(before: State, after: State, actor: Actor) -> Bool {
 // unreadable one has to be able to start.
 pub fn new_names_can_be_read(before: State, after: State) -> Bool {
   after.names.all_new_values(before.names, it => it, name => not names.is_unreadable(name))
-    and after.firings.all_new_values(before.firings, it => it.details.name, name => not names.is_unreadable(name))
-    and after.glazes.all_new_values(before.glazes, it => it.details.name, name => not names.is_unreadable(name))
-    and after.pots.all_new_values(before.pots, it => it.details.name, name => not names.is_unreadable(name))
+    and after.firings.all_new_values(
+      before.firings,
+      it => it.details.name,
+      name => not names.is_unreadable(name),
+    )
+    and after.glazes.all_new_values(
+      before.glazes,
+      it => it.details.name,
+      name => not names.is_unreadable(name),
+    )
+    and after.pots.all_new_values(
+      before.pots,
+      it => it.details.name,
+      name => not names.is_unreadable(name),
+    )
 }
 
 // An owner is none before their row is added, and after it's removed.

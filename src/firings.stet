@@ -3,6 +3,7 @@ import calls { Edit, Seen }
 import fields
 import time
 import server/backend { Tx, User }
+import ../share/names
 import ../share/scores { Score }
 import ./access
 import ./account
@@ -82,6 +83,7 @@ export query one(user: User, db: State, id: Text) -> FiringPage {
 
 export mutation record(edit db: State, edit tx: Tx, details: FiringDetails) -> Text {
   access.check_keeps_log(access.author(tx))
+  names.check_can_be_read(details.name)
   check_date(details.date, tx.now)
   check_is_not_logged(db, details)
   id = tx.new_id()
@@ -99,6 +101,7 @@ export mutation correct(
   access.check_keeps_log(author)
   saved = access.firing(db, author, id)
   details = change.over(saved.details)
+  if details.name != saved.details.name { names.check_can_be_read(details.name) }
   check_date(details.date, tx.now)
   if details.day_and_name() != saved.details.day_and_name() { check_is_not_logged(db, details) }
   db.firings.put(id, Firing { ..saved, details })

@@ -97,6 +97,7 @@ export query one(user: User, db: State, id: Text) -> GlazePage {
 
 export mutation add(edit db: State, edit tx: Tx, details: GlazeDetails) -> Text {
   author = access.author(tx)
+  names.check_can_be_read(details.name)
   check_name_is_free(db, details.name)
   id = tx.new_id()
   db.glazes.insert(id, Glaze { author_id: author.actor.id, details })
@@ -112,6 +113,7 @@ export mutation correct(
   author = access.author(tx)
   saved = access.glaze_to_change(db, author, id)
   details = change.over(saved.details)
+  if details.name != saved.details.name { names.check_can_be_read(details.name) }
   if names.key(details.name) != names.key(saved.details.name) {
     if not access.may_rename_glaze(db, author, id) {
       fail calls.forbidden("A rated pot wears this glaze, so only a kiln leader can rename it.")

@@ -1,6 +1,7 @@
 // A glaze or a firing that was entered twice would have its pots split between the two. And nobody
 // can pick or avoid one whose name has nothing to read.
 import calls { Edit }
+import test_tabs { css }
 import unicode
 import server/scenarios
 import server/scenarios { anonymous }
@@ -103,6 +104,18 @@ test "a name with nothing to read is refused, but one that only begins so isn't"
 
     _ = ann.send(Server.glazes.add(GlazeDetails { name: "\u{200e}Ash" }))
     expect ann.send(Server.glazes.list()).size == 3
+  })
+}
+
+test "a form says so at its name" with scenarios, test_tabs {
+  play(() => {
+    Club { kim, bowl_id, bowl, .. } = Club()
+    tab = kim.open_tab(
+      each("/pots/{bowl_id}/edit", "/glazes/new", "/firings/{bowl.firing_id}/edit")
+    )
+    tab.type("Name", "\u{200e}")
+    tab.click(css("form .primary"))
+    expect tab.texts(css(".field-error")) == [unreadable] and tab.is_focused("Name")
   })
 }
 

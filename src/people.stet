@@ -9,6 +9,7 @@ import logging
 import server/backend { After, Staff, Tx }
 import server/members
 import server/password_reset
+import ../share/names
 import ./account
 import ./account { UserName }
 import ./account_mail
@@ -24,7 +25,11 @@ pub fn add_first_admin() {
     "ADMIN_PASSWORD",
     database,
     Role.admin.rank(),
-    (draft, admin) => { draft.state.names.insert(admin.id, "Admin") },
+    (draft, admin) => {
+      // The proof of `State.rules` can't work out a name's key, so it's tested here.
+      if names.is_unreadable("Admin") { panic("Admin can be read") }
+      draft.state.names.insert(admin.id, "Admin")
+    },
   )
 
   if not database.members().list().items.any(member => member.role >= Role.admin.rank()) {
@@ -70,6 +75,7 @@ data Invitation { name: UserName, email: Text, role: Role }
 Invitation is backend.Change {
   fn save(self, staff: Staff, edit db: State, edit tx: Tx) {
     if @role is not :member { roles.check_is_admin(staff.role) }
+    names.check_can_be_read(@name)
     member = password_reset.invite(edit tx, @email, members.as_staff(staff), database)
     give_role(staff, edit tx, member.id, @role)
     db.names.put(member.id, @name)

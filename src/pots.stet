@@ -2,6 +2,7 @@
 import calls { Edit, Seen }
 import server/backend { Tx }
 import ../share/groups { are_same_glazes }
+import ../share/names
 import ./access
 import ./rows { Pot }
 import ./state { State }
@@ -17,6 +18,7 @@ export mutation add(edit db: State, edit tx: Tx, entry: PotEntry) -> Text {
 
   author = access.author(tx)
   potter_id = access.chosen_potter(tx.members, author, author.actor.id, entry)
+  names.check_can_be_read(entry.details.name, field: "details.name")
   check_sources(db, entry.details)
   id = tx.new_id()
   db.pots.insert(id, Pot { potter_id, details: entry.details })
@@ -38,6 +40,10 @@ export mutation correct(edit db: State, edit tx: Tx, id: Text, change: Edit<PotE
   }
 
   details = entry.details
+  if details.name != saved.details.name {
+    names.check_can_be_read(details.name, field: "details.name")
+  }
+
   check_sources(db, details)
   if not access.may_change_evidence(db, author, id) {
     if not are_same_glazes(details.glaze_ids, saved.details.glaze_ids) {

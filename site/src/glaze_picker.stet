@@ -24,18 +24,21 @@ pub view GlazePicker(book: List<ListedGlaze>, edit ids: Draft<GlazeIds>) {
   })
 
   live chosen = @options.filter(it => @picked_ids.has(it.value)) + @removed
-  live is_empty = names.key(@search).is_empty()
-  live named = @options.filter(it => names.key(it.label) == names.key(@search))
+
+  // An older club may have a glaze whose name reads the same as an empty field.
+  live is_empty = names.is_unreadable(@search)
+  live named = @options.filter(it => not @is_empty and names.key(it.label) == names.key(@search))
   live typed = if @named is [only] { some(only) } else { none }
   live repeated = @named.first_where(it => @picked_ids.has(it.value))
 
-  // The list always begins with its first row highlighted, so that has to be what Enter should pick.
+  // The list always begins with its first row highlighted, so that has to be what Enter should
+  // pick.
   live first_rows = if @is_empty or @repeated is not none { [no_glaze] + @named } else { @named }
   live rows = @first_rows
     + @options.filter(it => text_search.contains(it.label, @search) and not @named.has(it))
 
   // Otherwise the pot would be saved without the glaze that they'd begun to type.
-  live problem: Text? = if @search.is_blank() {
+  live problem: Text? = if @is_empty {
     none
   } else if @repeated is some(glaze) {
     some("You've already chosen {glaze.label}.")
