@@ -1,5 +1,5 @@
-// Someone's new pot can fix a recipe while its author is editing it. What they typed is still
-// theirs.
+// Someone's new pot, or their filling it in first, can fix a recipe while its author is editing it.
+// What the author typed is still theirs.
 import calls { Edit }
 import random
 import test_tabs { BrowserTab, css }
@@ -9,7 +9,7 @@ import ./glazes { GlazeDetails }
 import ./helpers { Club, entry }
 import ./main { play }
 import ./pots { PotDetails }
-import ./rows { Ingredient }
+import ./rows { Ingredient, Name, Parts, Recipe }
 
 const tide = GlazeDetails {
   name: "Tide",
@@ -24,9 +24,9 @@ const offer = "Start a variation from it"
 // Ann has added Tide, and has its form open.
 data Editing { club: Club, id: Text, tab: BrowserTab }
 
-fn Editing.new() -> Editing {
+fn Editing.new(recipe: Recipe = tide.recipe) -> Editing {
   club = Club()
-  id = club.ann.send(Server.glazes.add(tide))
+  id = club.ann.send(Server.glazes.add(GlazeDetails { ..tide, recipe }))
   tab = club.ann.open_tab("/glazes/{id}/edit")
   Editing { club, id, tab }
 }
@@ -164,6 +164,65 @@ test "an amount that was typed with a decimal comma keeps its value" with scenar
     tab.type("Name", "High tide")
     tab.click("Add the glaze")
     expect tab.texts(css(".recipe tbody tr > :nth-child(2)")) == ["72.5", "20"]
+  })
+}
+
+// ## With someone else's change
+
+const pot_came = "A pot came to wear this glaze"
+
+fn recipe_of(lines: [(Int, Name, Parts)]) -> Recipe {
+  lines.map(((id, material, parts)) => Ingredient { id, material, parts })
+}
+
+fn Editing.add_line(self, material: Str, parts: Str) {
+  @tab.click("Add a material")
+  line = @lines().size
+  @tab.type("Material {line}", material)
+  @tab.type("Parts {line}", parts)
+}
+
+fn Editing.leader_saves(self, recipe: Recipe) {
+  was = @saved()
+  _ = @club.kim.send(Server.glazes.correct(@id, Edit.of(was, GlazeDetails { ..was, recipe })))
+}
+
+fn Editing.offered(self) -> List<Text> { @tab.texts(css(".alert li")) }
+
+test "if a kiln leader fills in a recipe first, its author is offered only their own lines"
+    with scenarios, test_tabs {
+  play(() => {
+    editing = Editing(recipe: [])
+    (tab, leaders) = (editing.tab, recipe_of([(1, "Frit", 70), (2, "Tin", 30)]))
+    editing.add_pot()
+    tab.reload()
+    editing.add_line("Frit", "80")
+    editing.add_line("Copper", "20")
+    editing.leader_saves(leaders)
+    editing.wait_for_lock()
+    expect editing.offered() == ["Frit 80", "Copper 20"] and not tab.has_text(css("form"), pot_came)
+
+    tab.click(offer)
+    tab.type("Name", "High tide")
+    tab.click("Add the glaze")
+    expect tab.texts(css(".recipe tbody tr > :first-child")) == ["Frit", "Copper"]
+    expect tab.texts(css(".recipe tbody tr > :nth-child(3)")) == ["800.0", "200.0"]
+    expect editing.saved().recipe == leaders
+  })
+}
+
+test "a recipe that was left unsaved is offered whole, without a later correction"
+    with scenarios, test_tabs {
+  play(() => {
+    editing = Editing(recipe: recipe_of([(1, "Frit", 80), (2, "Iron", 20), (3, "Tin", 5)]))
+    editing.tab.type("Parts 2", "33")
+    editing.tab.click("Pots")
+    editing.leader_saves(recipe_of([(1, "Frit", 60), (2, "Iron", 25)]))
+    editing.add_pot()
+    editing.tab.back()
+    editing.wait_for_lock()
+    expect editing.offered() == ["Frit 80.00", "Iron 33", "Tin 5.00"]
+    expect editing.tab.has_text(css("form"), pot_came)
   })
 }
 
