@@ -280,3 +280,68 @@ test "however a recipe was edited and then fixed, its variation starts as it was
     expect editing.saved() == GlazeDetails { ..tide, notes: "Sieve it twice." }
   })
 }
+
+// Drops, changes and adds lines, as someone else might.
+fn reworked(recipe: Recipe, edit dice: random.Rng) -> Recipe {
+  var lines = List<Ingredient>()
+  for line in recipe {
+    match dice.below(3) {
+      0 => lines.push(line)
+      1 => lines.push(Ingredient { ..line, parts: 44 })
+      else => {}
+    }
+  }
+
+  lines + [Ingredient { id: 100 + dice.below(1 << 40), material: "Theirs", parts: 9 }]
+}
+
+type Start = written | empty | worn_and_empty
+
+test "whatever others save, what's offered is the recipe as its form was last changed"
+    with scenarios, test_tabs {
+  set_time_limit(3m)
+  play(() => {
+    (start, meanwhile) =
+      (each(Start.all), each(Meanwhile.watches, Meanwhile.reloads, Meanwhile.closes_the_tab))
+    var editing = Editing(recipe: if start is :written { tide.recipe } else { [] })
+    var dice = random.new(10 * Int(start) + Int(meanwhile))
+    address = editing.tab.address()
+    if start is :worn_and_empty { editing.add_pot() }
+    scenarios.wait(5s)
+
+    // A correction that they've gone on typing beside is part of what their form showed.
+    editing.add_line("Mine", "1")
+    if start is :written {
+      editing.leader_saves(reworked(tide.recipe, edit dice))
+      scenarios.wait(5s)
+    }
+
+    editing.add_line("Also mine", "2")
+    match (Int(start) + Int(meanwhile)) % 3 {
+      0 => editing.tab.click("Add a material")
+      1 => editing.tab.click("Remove material 1")
+      else => editing.tab.type("Parts 1", "7.")
+    }
+
+    typed = editing.lines()
+    if meanwhile is :closes_the_tab { editing.tab.close() }
+    editing.leader_saves(reworked(editing.saved().recipe, edit dice))
+    scenarios.wait(5s)
+    if meanwhile is :reloads { editing.tab.reload() }
+    if start is not :worn_and_empty {
+      // None of this changes the recipe.
+      if meanwhile is not :closes_the_tab {
+        editing.tab.click("Material 1")
+        editing.tab.type("Notes", "Sieve it twice.")
+      }
+
+      editing.add_pot()
+    }
+
+    if meanwhile is :closes_the_tab { editing.tab = editing.club.ann.open_tab(address) }
+    editing.wait_for_lock()
+    expect editing.tab.has_text(css("form"), pot_came) == (start is not :worn_and_empty)
+    editing.tab.click(offer)
+    expect editing.lines() == typed
+  })
+}
