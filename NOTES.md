@@ -42,6 +42,7 @@ Keeping the evidence honest:
 - A glaze can't be given another's name, nor a firing that of another on its day.
 - No person, firing, glaze or pot is given a name of only spaces and the invisible characters that don't make a name different. One that's already saved still opens, and can be kept through other corrections.
 - A pot's form never adds a glaze that nobody picked or named in it.
+- A recipe that's offered to someone as theirs is one that their form showed, line for line.
 - A refused change saves nothing, and a club's saved data still opens, with each pot in the name that it had.
 
 ## Other rules that a user would notice
@@ -60,7 +61,8 @@ Keeping the evidence honest:
 - A firing's day has come once it has begun anywhere on Earth, since the server doesn't know the club's time zone.
 - Capitals, extra spaces, curled quotes and invisible characters don't make a name different. The one that turns text backward does.
 - An unsaved pot, glaze or firing stays on the device, for that account, until it's saved, canceled or discarded. That's so even after signing out.
-- If someone's new pot fixes a recipe that's being edited, what was typed is offered as a variation, on the glaze's form and its screen. It stays on the device like a draft, even once the glaze's other details are saved, until the variation is added, it's discarded, or either form is canceled. A glaze keeps only the latest.
+- If a recipe is fixed while it's being edited, by a new pot or by someone's filling it in first, it's offered as a variation, on the glaze's form and its screen. That's the whole recipe as the form showed it at the person's last change, with nothing that was saved later. The notice blames a new pot only if none wore the glaze then. One that was typed under an earlier release isn't called theirs, and the notice says to check it.
+- An offered recipe stays on the device like a draft, even once the glaze's other details are saved, until the variation is added, it's discarded, or either form is canceled. A glaze keeps only the latest.
 - A glaze's whole name, typed in a pot's form, is picked by Enter or by leaving the field. If it's already chosen, or the field is empty, the list begins with a row that adds nothing. After part of a name, Enter picks the highlighted row. A row that's clicked, or moved to by the arrows, always wins.
 - Any other text that's left in the Glazes field stops the form, as a repeat does.
 - Only a kiln leader's pot form has a Potter field. It starts as the leader, or as a saved pot's potter, and can't be left empty. It offers the members by name, and the pot's present potter. A name has its email address beside it if another in the list reads the same.

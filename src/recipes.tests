@@ -226,6 +226,90 @@ test "a recipe that was left unsaved is offered whole, without a later correctio
   })
 }
 
+test "it's offered whole even if the line that was changed has been removed"
+    with scenarios, test_tabs {
+  play(() => {
+    editing = Editing()
+    editing.tab.type("Parts 2", "33")
+    editing.tab.click("Pots")
+    editing.leader_saves([tide.recipe[0]])
+    editing.add_pot()
+    editing.tab.back()
+    editing.wait_for_lock()
+    expect editing.offered() == ["Gerstley borate 80.00", "Bone ash 33"]
+  })
+}
+
+test "a recipe isn't mixed with one that its author saves in another tab"
+    with scenarios, test_tabs {
+  set_time_limit(2m)
+  play(() => {
+    first = Editing(recipe: [])
+    first.add_pot()
+    second = Editing { ..first, tab: first.club.ann.open_tab(first.tab.address()) }
+    first.add_line("Frit", "80")
+    second.add_line("Tin", "30")
+    second.tab.click("Save")
+    first.wait_for_lock()
+    expect first.offered() == ["Frit 80"]
+  })
+}
+
+type GivingUp = retypes_it | discards_the_draft | uses_theirs
+
+test "nothing is offered for a change that was given up" with scenarios, test_tabs {
+  set_time_limit(2m)
+  play(() => {
+    editing = Editing()
+    tab = editing.tab
+    tab.type("Notes", "Sieve it twice.")
+    tab.type("Parts 2", "33")
+    match each(GivingUp.all) {
+      :retypes_it => tab.type("Parts 2", "20")
+      :discards_the_draft => {
+        tab.reload()
+        tab.click("Discard")
+        tab.type("Notes", "Sieve it once.")
+      }
+      :uses_theirs => {
+        editing.leader_saves(recipe_of([(1, "Gerstley borate", 80), (2, "Bone ash", 25)]))
+        tab.click("Save")
+        tab.click("Use theirs")
+      }
+    }
+
+    editing.leader_saves(glazes.copper_recipe)
+    editing.add_pot()
+    editing.wait_for_lock()
+    expect not tab.is_visible(offer)
+  })
+}
+
+test "what an earlier release kept on the device is still offered, to be checked"
+    with scenarios, test_tabs {
+  set_time_limit(2m)
+  play(() => {
+    editing = Editing()
+    tab = editing.tab
+    tab.type("Parts 2", "33")
+    key = tab.stored_keys(:unsent).first_where(it => it.contains("recipes as last changed"))
+      else panic("not stored")
+    tab.store(:unsent, key, none)
+    if each(false, true) {
+      tab.click("Cancel")
+      lines = `[{"material":"Gerstley borate","parts":"80.00","amount":80},{"material":"Bone ash","parts":"33","amount":33}]`
+      tab.store(:unsent, key.replace("as last changed", "set aside"), "\{\"{editing.id}\":{lines}}")
+    }
+
+    tab.visit("/pots")
+    editing.add_pot()
+    tab.visit("/glazes/{editing.id}/edit")
+    editing.wait_for_lock()
+    expect editing.offered() == ["Gerstley borate 80.00", "Bone ash 33"]
+    expect tab.has_text(css("form"), "some may be someone else's")
+  })
+}
+
 // Adds, removes and retypes lines, and may leave some blank or unfinished.
 fn Editing.scribble(self, seed: Int) {
   var dice = random.new(seed)

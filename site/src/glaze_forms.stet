@@ -89,6 +89,7 @@ view EditGlaze(id: Text) at "/glazes/{id}/edit" in Shell {
   live glaze = await Server.glazes.one(id)
   var draft = Draft.of(@glaze.details)
   var is_respelling = false
+  live last_change = set_aside.last_change(id)
 
   // Someone's rating can fix the name while this is open, or before its draft comes back. A new one
   // can't be saved then, and mustn't stop the rest. What's typed after that is left alone, since a
@@ -104,15 +105,20 @@ view EditGlaze(id: Text) at "/glazes/{id}/edit" in Shell {
     }
   }
 
-  // Someone's new pot can fix the recipe while this is open, or before its draft comes back. What
-  // was typed in it can't be saved then, and mustn't stop the rest, so it's set aside.
+  // Someone's new pot, or their filling it in, can fix the recipe while this is open, or before its
+  // draft comes back. What was typed in it can't be saved then, and mustn't stop the rest, so it's
+  // set aside.
   task restore_recipe {
-    restart on (@glaze.is_recipe_fixed, @draft.recipe)
+    restart on (@glaze.is_recipe_fixed, @draft.recipe, drafts.exists("glaze"))
 
     await next_draw()  // Until then, the draft may only be behind someone else's correction.
-    if @glaze.is_recipe_fixed and @draft.recipe.value() != @glaze.details.recipe {
-      set_aside.keep(id, @draft.recipe)
-      @draft.recipe.set(@glaze.details.recipe)
+    is_unchanged = @draft.recipe.value() == @glaze.details.recipe
+    is_undone = @last_change.was_in_this_tab and not @glaze.is_recipe_fixed
+    if is_unchanged and (is_undone or not drafts.exists("glaze")) {
+      @last_change.forget()
+    } else if @glaze.is_recipe_fixed {
+      @last_change.set_aside(@draft.recipe, @glaze.details.recipe)
+      if not is_unchanged { @draft.recipe.set(@glaze.details.recipe) }
     }
   }
 
@@ -124,6 +130,7 @@ view EditGlaze(id: Text) at "/glazes/{id}/edit" in Shell {
     key={id}
     on.submit={
       await Server.glazes.correct(id, form)
+      @last_change.forget()
       router.return_to("/glazes/{id}")
     }
   >
@@ -138,7 +145,11 @@ view EditGlaze(id: Text) at "/glazes/{id}/edit" in Shell {
         "A rated pot wears this glaze, so its name is fixed, apart from capitals and spacing. If it's wrong, ask a kiln leader to correct it."
       </p>
     }
-    <GlazeFields glaze={edit @draft} is_recipe_fixed={@glaze.is_recipe_fixed}/>
+    <GlazeFields
+      glaze={edit @draft}
+      is_recipe_fixed={@glaze.is_recipe_fixed}
+      on.recipe_change={@last_change.record(@draft.recipe, not @glaze.pots.is_empty())}
+    />
     <VariationOffer glaze_id={id}/>
     <drafts.Autosave name="glaze"/>
     <footer>
@@ -146,6 +157,7 @@ view EditGlaze(id: Text) at "/glazes/{id}/edit" in Shell {
         type="button"
         on.click={
           form.reset()
+          @last_change.forget()
           set_aside.discard(id)
           router.return_to("/glazes/{id}")
         }
@@ -157,7 +169,7 @@ view EditGlaze(id: Text) at "/glazes/{id}/edit" in Shell {
   </form>
 }
 
-view GlazeFields(edit glaze: Draft<GlazeDetails>, is_recipe_fixed: Bool = false) {
+view GlazeFields(edit glaze: Draft<GlazeDetails>, is_recipe_fixed: Bool = false, on.recipe_change) {
   <fieldset>
     <legend>"What it should look like"</legend>
     <div class="choices">
@@ -177,12 +189,15 @@ view GlazeFields(edit glaze: Draft<GlazeDetails>, is_recipe_fixed: Bool = false)
   }
 
   // If these were removed, the page would warn that what was typed in them may be lost.
-  <div hidden={is_recipe_fixed}><RecipeFields glaze={edit @glaze}/></div>
+  <div hidden={is_recipe_fixed}>
+    <RecipeFields glaze={edit @glaze} on.change={on.recipe_change()}/>
+  </div>
   <div><label>"Notes" <textarea value={edit @glaze.notes}></textarea></label></div>
 }
 
-view RecipeFields(edit glaze: Draft<GlazeDetails>) {
-  <fieldset class="ingredients">
+// `on.change` hears only of the person's own changes.
+view RecipeFields(edit glaze: Draft<GlazeDetails>, on.change) {
+  <fieldset class="ingredients" on.input={on.change()}>
     <legend>"Recipe, in parts by weight"</legend>
     for i, _line in @glaze.recipe {
       <div class="ingredient">
@@ -205,13 +220,22 @@ view RecipeFields(edit glaze: Draft<GlazeDetails>) {
           type="button"
           class="ghost icon"
           aria-label="Remove material {i + 1}"
-          on.click={_ = @glaze.recipe.remove(i)}
+          on.click={
+            _ = @glaze.recipe.remove(i)
+            on.change()
+          }
         >
           <Icon name={icons.x}/>
         </button>
       </div>
     }
-    <button type="button" on.click={@glaze.recipe.add().id.set(Random.below(1 << 50))}>
+    <button
+      type="button"
+      on.click={
+        @glaze.recipe.add().id.set(Random.below(1 << 50))
+        on.change()
+      }
+    >
       <Icon name={icons.plus}/>"Add a material"
     </button>
   </fieldset>
