@@ -429,3 +429,29 @@ test "whatever others save, what's offered is the recipe as its form was last ch
     expect editing.lines() == typed
   })
 }
+
+// ## Filling in a worn glaze's recipe
+
+const last_chance = "only a kiln leader can change it"
+
+test "an author is warned before filling in a worn recipe, and Enter doesn't save it"
+    with scenarios, test_tabs {
+  play(() => {
+    editing = Editing(recipe: [])
+    tab = editing.tab
+    expect not tab.has_text(css("form"), last_chance)
+    editing.add_pot()
+    tab.reload()
+    was_warned = tab.has_text(css("form"), last_chance)
+    editing.add_line("Frit", "80")
+    tab.press("enter")
+    expect editing.saved().recipe.is_empty() and editing.lines() == [("Frit", "80")]
+    expect was_warned
+      and not editing.club.kim.open_tab(tab.address()).has_text(css("form"), last_chance)
+
+    editing.add_line("Copper", "20")
+    tab.click("Save")
+    expect editing.saved().recipe.map(it => "{it.material} {it.parts}")
+      == ["Frit 80.00", "Copper 20.00"]
+  })
+}
