@@ -114,6 +114,24 @@ test "a form for adding starts afresh once it's been saved" with scenarios, test
   })
 }
 
+test "Enter in any line of any recipe saves nothing, and loses nothing" with scenarios, test_tabs {
+  set_time_limit(2m)
+  play(() => {
+    form = each(Form.new_glaze, Form.vary_glaze, Form.edit_glaze)
+    tab = open(form)
+    fill_in(tab, form)
+    (address, filled) = (tab.address(), entries(tab))
+    for line in 1..=tab.count(css(".ingredient")) {
+      for field in ["Material", "Parts"] {
+        for key in ["enter", "shift+enter"] {
+          tab.press_in("{field} {line}", key)
+          expect tab.address() == address and entries(tab) == filled
+        }
+      }
+    }
+  })
+}
+
 test "what was typed about a pot can still be read once the pot has gone"
     with scenarios, test_tabs {
   play(() => {

@@ -455,3 +455,24 @@ test "an author is warned before filling in a worn recipe, and Enter doesn't sav
       == ["Frit 80.00", "Copper 20.00"]
   })
 }
+
+test "a form warns just when saving a recipe will fix it for that person"
+    with scenarios, test_tabs {
+  set_time_limit(2m)
+  play(() => {
+    (is_worn, is_leader) = (each(false, true), each(false, true))
+    var editing = Editing(recipe: each(tide.recipe, recipe_of([])))
+    if is_worn { editing.add_pot() }
+    person = copy (if is_leader { editing.club.kim } else { editing.club.ann })
+    editing.tab = person.open_tab(editing.tab.address())
+    was_warned = editing.tab.has_text(css("form"), last_chance)
+
+    could_change = [60, 70].map(parts => {
+      was = editing.saved()
+      now = GlazeDetails { ..was, recipe: [Ingredient { id: parts, material: "Frit", parts: 1 }] }
+      person.post_call(Server.glazes.correct(editing.id, Edit.of(was, now))).status() == 200
+    })
+
+    expect was_warned == (could_change == [true, false])
+  })
+}
