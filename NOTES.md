@@ -61,6 +61,7 @@ Keeping the evidence honest:
 - A firing's day has come once it has begun anywhere on Earth, since the server doesn't know the club's time zone.
 - Capitals, extra spaces, curled quotes and invisible characters don't make a name different. The one that turns text backward does.
 - An unsaved pot, glaze or firing stays on the device, for that account, until it's saved, canceled or discarded. That's so even after signing out.
+- Enter in a recipe's line does nothing. If a pot wears a glaze whose recipe is empty, its form says that only a kiln leader can change the recipe once it's saved. A kiln leader's form doesn't.
 - If a recipe is fixed while it's being edited, by a new pot or by someone's filling it in first, it's offered as a variation, on the glaze's form and its screen. That's the whole recipe as the form showed it at the person's last change, with nothing that was saved later. The notice blames a new pot only if none wore the glaze then. One that was typed under an earlier release isn't called theirs, and the notice says to check it.
 - An offered recipe stays on the device like a draft, even once the glaze's other details are saved, until the variation is added, it's discarded, or either form is canceled. A glaze keeps only the latest.
 - A glaze's whole name, typed in a pot's form, is picked by Enter or by leaving the field. If it's already chosen, or the field is empty, the list begins with a row that adds nothing. After part of a name, Enter picks the highlighted row. A row that's clicked, or moved to by the arrows, always wins.

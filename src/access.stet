@@ -61,7 +61,11 @@ pub fn glaze_to_change(db: State, member: Member, id: Str) -> Glaze {
 
 // If a recipe changed under its pots, "the same glaze" would no longer be the same.
 pub fn may_change_recipe(db: State, member: Member, id: Str, saved: Glaze) -> Bool {
-  member.actor.is_leader() or saved.details.recipe.is_empty() or not db.glaze_has_pots(id)
+  saved.details.recipe.is_empty() or may_change_written_recipe(db, member, id)
+}
+
+pub fn may_change_written_recipe(db: State, member: Member, id: Str) -> Bool {
+  member.actor.is_leader() or not db.glaze_has_pots(id)
 }
 
 // Otherwise an author could set a bad glaze aside, and start afresh under its name.

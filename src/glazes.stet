@@ -76,6 +76,7 @@ pub data GlazePage {
   may_edit: Bool,
   is_name_fixed: Bool,
   is_recipe_fixed: Bool,
+  is_recipe_fixed_once_written: Bool,
 }
 
 export query one(user: User, db: State, id: Text) -> GlazePage {
@@ -92,6 +93,7 @@ export query one(user: User, db: State, id: Text) -> GlazePage {
     may_edit: member.may_change(glaze.author_id),
     is_name_fixed: not access.may_rename_glaze(db, member, id),
     is_recipe_fixed: not access.may_change_recipe(db, member, id, glaze),
+    is_recipe_fixed_once_written: not access.may_change_written_recipe(db, member, id),
   }
 }
 

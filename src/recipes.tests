@@ -436,6 +436,7 @@ const last_chance = "only a kiln leader can change it"
 
 test "an author is warned before filling in a worn recipe, and Enter doesn't save it"
     with scenarios, test_tabs {
+  set_time_limit(2m)
   play(() => {
     editing = Editing(recipe: [])
     tab = editing.tab

@@ -148,6 +148,7 @@ view EditGlaze(id: Text) at "/glazes/{id}/edit" in Shell {
     <GlazeFields
       glaze={edit @draft}
       is_recipe_fixed={@glaze.is_recipe_fixed}
+      is_recipe_fixed_once_written={@glaze.is_recipe_fixed_once_written}
       on.recipe_change={@last_change.record(@draft.recipe, not @glaze.pots.is_empty())}
     />
     <VariationOffer glaze_id={id}/>
@@ -169,7 +170,12 @@ view EditGlaze(id: Text) at "/glazes/{id}/edit" in Shell {
   </form>
 }
 
-view GlazeFields(edit glaze: Draft<GlazeDetails>, is_recipe_fixed: Bool = false, on.recipe_change) {
+view GlazeFields(
+  edit glaze: Draft<GlazeDetails>,
+  is_recipe_fixed: Bool = false,
+  is_recipe_fixed_once_written: Bool = false,
+  on.recipe_change,
+) {
   <fieldset>
     <legend>"What it should look like"</legend>
     <div class="choices">
@@ -186,6 +192,10 @@ view GlazeFields(edit glaze: Draft<GlazeDetails>, is_recipe_fixed: Bool = false,
     <p class="alert">
       "Pots already wear this recipe. To change it, make a variation, or ask a kiln leader to correct a slip."
     </p>
+  } else if is_recipe_fixed_once_written {
+    <p class="alert warning">
+      "A pot wears this glaze, so once its recipe is saved, only a kiln leader can change it. Enter every line before you save."
+    </p>
   }
 
   // If these were removed, the page would warn that what was typed in them may be lost.
@@ -197,7 +207,12 @@ view GlazeFields(edit glaze: Draft<GlazeDetails>, is_recipe_fixed: Bool = false,
 
 // `on.change` hears only of the person's own changes.
 view RecipeFields(edit glaze: Draft<GlazeDetails>, on.change) {
-  <fieldset class="ingredients" on.input={on.change()}>
+  // Someone who presses Enter after a line means to go on, and a save may be their only one.
+  fn hold_enter(key: KeyEvent) {
+    if key.key == "Enter" and key.in_text_field { key.prevent_default() }
+  }
+
+  <fieldset class="ingredients" on.input={on.change()} on.keydown={hold_enter(event)}>
     <legend>"Recipe, in parts by weight"</legend>
     for i, _line in @glaze.recipe {
       <div class="ingredient">
