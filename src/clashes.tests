@@ -1,0 +1,84 @@
+// When two people change one pot, the second is told what's now saved, in words that they know.
+import test_tabs { BrowserTab, css }
+import server/scenarios
+import ./firings { firing_on }
+import ./gallery
+import ./glazes { GlazeDetails }
+import ./helpers { Club }
+import ./main { play }
+import ./pots { glazes_field }
+
+// Ann and Kim both have the form of Ann's unrated bowl open. It's in First load, and wears Copper.
+data Clash { club: Club, potter: BrowserTab, leader: BrowserTab }
+
+fn Clash.new() -> Clash {
+  club = Club()
+  _ = club.kim.send(Server.firings.record(firing_on("2027-02-06", "Gale")))
+  _ = club.ann.send(Server.glazes.add(GlazeDetails { name: "Rust" }))
+  address = "/pots/{club.bowl_id}/edit"
+  potter = club.ann.open_tab(address)
+
+  // These are newer than the potter's form.
+  _ = club.kim.send(Server.firings.record(firing_on("2027-02-27", "Thaw")))
+  _ = club.kim.send(Server.glazes.add(GlazeDetails { name: "White" }))
+  leader = club.kim.open_tab(address)
+  Clash { club, potter, leader }
+}
+
+// The bowl's firing and its glazes.
+fn Clash.saved(self) -> (Text, List<Text>) {
+  card = @club.bo.send(Server.gallery.one_pot(@club.bowl_id)).card
+  (card.firing, card.glazes.map(it => it.name))
+}
+
+fn pick(tab: BrowserTab, field: Str, label: Str) {
+  tab.type(field, label[..3])
+  tab.click(label)
+}
+
+fn shows_an_id(tab: BrowserTab) -> Bool {
+  tab.texts(css("main"))[0].words().any(word => word.bytes.count(c => c.is_digit()) >= 10)
+}
+
+test "a clash over the firing gives its name and day, and the potter chooses"
+    with scenarios, test_tabs {
+  play(() => {
+    clash = Clash()
+    tab = clash.potter
+    pick(tab, "Firing", "Gale (Feb 6, 2027)")
+    pick(clash.leader, "Firing", "Thaw (Feb 27, 2027)")
+    clash.leader.click("Save")
+    tab.click("Save")
+    expect tab.is_visible("This changed to “Thaw (Feb 27, 2027)” while you were editing.")
+    expect tab.is_focused("Firing") and not shows_an_id(tab)
+    tab.click("Save")
+    expect clash.saved().0 == "Thaw"
+
+    (choice, firing) = each(("Use theirs", "Thaw"), ("Keep mine", "Gale"))
+    tab.click(choice)
+    tab.click("Save")
+    expect clash.saved().0 == firing
+  })
+}
+
+test "a clash over glazes names those that are saved, and the potter chooses"
+    with scenarios, test_tabs {
+  play(() => {
+    clash = Clash()
+    tab = clash.potter
+    pick(tab, glazes_field, "Rust")
+    pick(clash.leader, glazes_field, "White")
+    clash.leader.click("Save")
+    expect not tab.has_text(css("form"), "White")
+    tab.click("Save")
+    expect tab.has_text(css(".glaze-picker"), "Copper + White") and not shows_an_id(tab)
+    tab.click("Save")
+    expect clash.saved().1 == ["Copper", "White"]
+
+    (choice, added) = each(("Use theirs", "White"), ("Keep mine", "Rust"))
+    tab.click(choice)
+    expect not tab.has_text(css("form"), "Copper + White")
+    tab.click("Save")
+    expect clash.saved().1 == ["Copper", added]
+  })
+}
