@@ -1,4 +1,5 @@
 // When two people change one pot, the second is told what's now saved, in words that they know.
+import calls { Seen }
 import test_tabs { BrowserTab, css }
 import server/scenarios
 import ./firings { firing_on }
@@ -80,5 +81,56 @@ test "a clash over glazes names those that are saved, and the potter chooses"
     expect not tab.has_text(css("form"), "Copper + White")
     tab.click("Save")
     expect clash.saved().1 == ["Copper", added]
+  })
+}
+
+// When the potter's form learns of the kiln leader's save.
+type Learning = as_it_saves | while_open | on_coming_back
+
+test "whichever fields clash, and whenever that's found, what's saved is named and no id is shown"
+    with scenarios, test_tabs {
+  set_time_limit(2m)
+  play(() => {
+    Clash { potter, leader, .. } = Clash()
+    (learning, changes_all) = (each(Learning.all), each(true, false))
+    potter.type("Name", "Chawan")
+    if changes_all {
+      pick(potter, "Firing", "Gale (Feb 6, 2027)")
+      pick(potter, glazes_field, "Rust")
+      potter.type("Clay", "Stoneware")
+    }
+
+    if learning is :as_it_saves { potter.set_network(:offline) }
+    if learning is :on_coming_back { potter.click("Pots") }
+    leader.type("Name", "Tea bowl")
+    pick(leader, "Firing", "Thaw (Feb 27, 2027)")
+    pick(leader, glazes_field, "White")
+    leader.type("Clay", "Porcelain")
+    leader.click("Save")
+    match learning {
+      :as_it_saves => potter.set_network(:ok)
+      :while_open => scenarios.wait(5s)
+      :on_coming_back => potter.back()
+    }
+
+    potter.click("Save")
+    expect not shows_an_id(potter)
+    for name in ["Tea bowl", "Thaw (Feb 27, 2027)", "White", "Porcelain"] {
+      expect potter.screen().contains(name)
+    }
+  })
+}
+
+test "a draft whose pot has gone lists just the firing that was picked" with scenarios, test_tabs {
+  play(() => {
+    Clash { club, potter, .. } = Clash()
+    pick(potter, "Firing", "Gale (Feb 6, 2027)")
+    club.kim.send(Server.pots.remove(club.bowl_id, Seen.of(club.bowl)))
+    expect scenarios.becomes_true(
+      15s,
+      () => potter.is_visible("That pot isn't on the shelf any more."),
+    )
+    expect potter.texts(css(".draft"))
+      == ["You typed this earlier, and it hasn't been saved. Firing Gale (Feb 6, 2027) Discard"]
   })
 }
