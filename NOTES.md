@@ -69,6 +69,7 @@ Keeping the evidence honest:
 - Only a kiln leader's pot form has a Potter field. It starts as the leader, or as a saved pot's potter, and can't be left empty. It offers the members by name, and the pot's present potter. A name has its email address beside it if another in the list reads the same.
 - If a rating fixes a pot's potter, firing or glazes, or a glaze's name, under an open form, that goes back to what's saved.
 - If someone else changes a pot's potter after a kiln leader has begun typing in its form, the first Save stops to show that, as for any other field. The next keeps both changes.
+- If two people change a pot's firing or its glazes, the second is told which are now saved, by name and for a firing by day. Nothing of theirs is saved until they've chosen whose to keep.
 - A pot takes one photo at a time, and each replaces the last. Members see it on the pot's screen and where they rate it, large enough to judge.
 - There's no quota on what a member may add, and a photo can be 3 MB. Listing the pots slows with the square of the poor ones: about half a second for 10,000, or one second if they each wear three glazes. That's fast enough for a club.
 - Members are asked to rate the pots of the last 90 days. An older pot can still be rated, from its own screen or its firing's.

@@ -51,7 +51,8 @@ test "a clash over the firing gives its name and day, and the potter chooses"
     clash.leader.click("Save")
     tab.click("Save")
     expect tab.is_visible("This changed to “Thaw (Feb 27, 2027)” while you were editing.")
-    expect tab.is_focused("Firing") and not shows_an_id(tab)
+    expect tab.is_focused("Firing") and tab.attribute("Firing", "aria-invalid") == "true"
+    expect not shows_an_id(tab)
     tab.click("Save")
     expect clash.saved().0 == "Thaw"
 

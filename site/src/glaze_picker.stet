@@ -5,11 +5,14 @@ import widgets/combobox { Option }
 import ../../share/groups { GlazeIds }
 import ../../share/names
 import ../../src/glazes { ListedGlaze }
+import ../../src/shelf { WornGlaze }
+import ./parts
+import ./pot_parts { GlazeNames }
 
 // A row that adds no glaze. A screen reader says "Added: nothing" when it's picked.
 const no_glaze = Option { value: "", label: "nothing" }
 
-pub view GlazePicker(book: List<ListedGlaze>, edit ids: Draft<GlazeIds>) {
+pub view GlazePicker(book: List<ListedGlaze>, edit ids: Draft<GlazeIds>, saved: List<WornGlaze>) {
   var search = ""
   var times_cleared = 0
 
@@ -45,6 +48,9 @@ pub view GlazePicker(book: List<ListedGlaze>, edit ids: Draft<GlazeIds>) {
   } else {
     some("Choose that glaze from the list, or clear what you typed.")
   }
+
+  // Stet asks whose glazes to keep with two buttons, but doesn't say what the other person's are.
+  live question = parts.watch_for(".glaze-picker .field-error button")
 
   // They're sorted so that the same glazes, picked in another order, are no change.
   fn choose(picked: List<Option>) {
@@ -98,5 +104,10 @@ pub view GlazePicker(book: List<ListedGlaze>, edit ids: Draft<GlazeIds>) {
         if @removed.has(glaze) { " (removed)" }
       }
     </combobox.MultiSelect>
+    if @question.is_there {
+      <small class="danger" role="alert">
+        "It's now saved with " <GlazeNames glazes={saved}/> "."
+      </small>
+    }
   </div>
 }

@@ -18,3 +18,15 @@ pub fn confirm_removal(name: Str, detail: Str = "This can't be undone.") -> Bool
     is_destructive: true,
   )
 }
+
+// Whether anything on the page matches. A form has no other way to tell what Stet has added to it.
+pub helper watch_for(selector: Str) {
+  pub var is_there = false
+
+  task watch {
+    loop {
+      @is_there = not Window.find(selector, "").is_empty()
+      await Window.wait_for_match(selector)
+    }
+  }
+}

@@ -15,6 +15,7 @@ import ../../src/shelf { PotCard }
 import ./drawing { PotDrawing }
 import ./glaze_picker { GlazePicker }
 import ./layout { Field, Shell }
+import ./parts
 import ./pot_parts { glazes_text }
 import ./potter_picker { PotterPicker }
 
@@ -77,7 +78,6 @@ view EditPot(id: Text) at "/pots/{id}/edit" in Shell {
   live log = await Server.firings.list()
   live book = await Server.glazes.list()
   var draft = Draft.of(PotEntry { details: @found.details, potter_id: @found.potter_id })
-  live fixed = if @found.is_evidence_fixed { some(@found.card) } else { none }
 
   // Someone's rating can fix the firing and the glazes while this is open, or before its draft
   // comes back. Others that were picked can't be saved then, and mustn't stop the rest.
@@ -108,7 +108,13 @@ view EditPot(id: Text) at "/pots/{id}/edit" in Shell {
       router.return_to("/pots/{id}")
     }
   >
-    <PotFields pot={edit @draft.details} log={@log} book={@book} fixed={@fixed}>
+    <PotFields
+      pot={edit @draft.details}
+      log={@log}
+      book={@book}
+      saved={@found.card}
+      is_fixed={@found.is_evidence_fixed}
+    >
       if @found.may_change_potter and @found.potter_id is some(potter_id) {
         <PotterPicker
           id={edit @draft.potter_id}
@@ -145,7 +151,8 @@ view PotFields(
   edit pot: Draft<PotDetails>,
   log: List<ListedFiring>,
   book: List<ListedGlaze>,
-  fixed: PotCard? = none,
+  saved: PotCard? = none,
+  is_fixed: Bool = false,
   children: view(),
 ) {
   live firing_options =
@@ -159,16 +166,20 @@ view PotFields(
 
   <Field label="Name" placeholder="Pinched tea bowl" value={edit @pot.name} required/>
   children()
-  if fixed is some(rated) {
+  if is_fixed and saved is some(rated) {
     these = if rated.glazes.size == 1 { "That glaze" } else { "Those glazes" }
     <p class="alert">
       "This pot has been rated as {glazes_text(rated.glazes)}. {these} and its firing, {rated.firing} ({locale.date(rated.date)}), are now fixed. If either is wrong, ask a kiln leader to correct it."
     </p>
   } else {
     <div class="fields">
-      <Picker label="Firing" options={@firing_options} id={edit @pot.firing_id}/>
+      <FiringPicker
+        options={@firing_options}
+        id={edit @pot.firing_id}
+        is_saved={saved is not none}
+      />
       <div>
-        <GlazePicker book={book} ids={edit @pot.glaze_ids}/>
+        <GlazePicker book={book} ids={edit @pot.glaze_ids} saved={saved?.glazes else []}/>
         <small>"Not in the list? " <a href="/glazes/new">"Add the glaze first"</a></small>
       </div>
     </div>
@@ -189,20 +200,41 @@ view PotFields(
   <div><label>"Notes" <textarea value={edit @pot.notes}></textarea></label></div>
 }
 
-view Picker(label: Str, options: List<Option>, edit id: Draft<Text>) {
+view FiringPicker(options: List<Option>, edit id: Draft<Text>, is_saved: Bool) {
   var search = ""
+  live message = parts.watch_for(".firing-picker .field-error")
 
-  <div>
+  <div class="firing-picker">
     <label>
-      {label}
+      "Firing"
       <combobox.SelectField
+        id="firing"
         value={edit @id}
         options={options.filter(it => text_search.contains(it.label, @search))}
         saved={options.first_where(it => @id.value() == it.value)}
         placeholder="Type to search"
         required
+        aria-invalid={if @message.is_there { "true" }}
         on.search={@search = value}
       />
     </label>
+
+    // Stet quotes someone else's change from a part's last control. A combobox would give the id,
+    // where a select gives the label. This one stays blank, and hands the focus back.
+    if is_saved {
+      <select
+        class="sr-only"
+        aria-hidden="true"
+        aria-label="What's saved"
+        tabindex="-1"
+        form-part={edit @id}
+        on.focus={Window.focus("firing")}
+      >
+        <option value=""></option>
+        for option in options key option.value {
+          <option value={option.value}>{option.label}</option>
+        }
+      </select>
+    }
   </div>
 }
