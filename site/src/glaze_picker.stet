@@ -28,9 +28,12 @@ pub view GlazePicker(book: List<ListedGlaze>, edit ids: Draft<GlazeIds>, saved: 
 
   live chosen = @options.filter(it => @picked_ids.has(it.value)) + @removed
 
+  live by_name = @options.map(it => (names.key(it.label), copy it))
+  live search_key = names.key(@search)
+
   // An older club may have a glaze whose name reads the same as an empty field.
-  live is_empty = names.is_unreadable(@search)
-  live named = @options.filter(it => not @is_empty and names.key(it.label) == names.key(@search))
+  live is_empty = @search_key.is_empty()
+  live named = @by_name.filter(it => not @is_empty and it.0 == @search_key).map(it => copy it.1)
   live typed = if @named is [only] { some(only) } else { none }
   live repeated = @named.first_where(it => @picked_ids.has(it.value))
 
