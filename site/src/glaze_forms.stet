@@ -113,6 +113,8 @@ view EditGlaze(id: Text) at "/glazes/{id}/edit" in Shell {
 
     await next_draw()  // Until then, the draft may only be behind someone else's correction.
     is_unchanged = @draft.recipe.value() == @glaze.details.recipe
+
+    // A change is given up once it's been put back, or its draft has gone.
     is_undone = @last_change.was_in_this_tab and not @glaze.is_recipe_fixed
     if is_unchanged and (is_undone or not drafts.exists("glaze")) {
       @last_change.forget()
@@ -194,7 +196,7 @@ view GlazeFields(
     </p>
   } else if is_recipe_fixed_once_written {
     <p class="alert warning">
-      "A pot wears this glaze, so once its recipe is saved, only a kiln leader can change it. Enter every line before you save."
+      "A pot wears this glaze, so once its recipe is saved, only a kiln leader can change it. Add every line before you save."
     </p>
   }
 

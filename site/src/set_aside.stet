@@ -12,11 +12,11 @@ pub TypedLine is Json
 
 // The glaze's state at the recipe's last change. Earlier releases didn't record that change, and
 // had only the form's draft to go by.
-type Glazing = unworn | worn | unrecorded
+type GlazeState = unworn | worn | unrecorded
 
-Glazing is Json
+GlazeState is Json
 
-data TypedRecipe { lines: List<TypedLine>, glaze_was: Glazing }
+data TypedRecipe { lines: List<TypedLine>, glaze_was: GlazeState }
 
 TypedRecipe is Json
 
@@ -38,7 +38,7 @@ fn read_recipes(text: Str) -> Map<Text, TypedRecipe>? {
   Map.of(older.keys(), id => (id, TypedRecipe { lines: older[id], glaze_was: :unrecorded }))
 }
 
-fn typed_recipe(draft: Draft<Recipe>, glaze_was: Glazing) -> TypedRecipe {
+fn typed_recipe(draft: Draft<Recipe>, glaze_was: GlazeState) -> TypedRecipe {
   lines = draft.map(line => TypedLine {
     material: line.material.text(),
     parts: line.parts.text(),
@@ -69,6 +69,7 @@ pub helper last_change(glaze_id: Text) {
     if @last_changes.value.has(id) { @last_changes.change(it => _ = it.swap_remove(id)) }
   }
 
+  // Offers it as a variation, once, unless it's what has been saved.
   pub fn set_aside(draft: Draft<Recipe>, saved: Recipe) {
     unrecorded = if draft.value() == saved { none } else { some(typed_recipe(draft, :unrecorded)) }
     stored = @last_changes.value.get(glaze_id) else unrecorded
@@ -105,7 +106,7 @@ pub fn type_in(edit recipe: Draft<Recipe>, lines: [TypedLine]) {
   }
 }
 
-table notice(glaze_was: Glazing) -> Str {
+table notice(glaze_was: GlazeState) -> Str {
   :unworn     => "A pot came to wear this glaze before your change to its recipe was saved. Your recipe has been kept as you typed it."
   :worn       => "This glaze's recipe was fixed before your change to it was saved. Your recipe has been kept as you typed it."
   :unrecorded => "This glaze's recipe was fixed before your change to it was saved. Check these lines from your form, since some may be someone else's."
