@@ -2,13 +2,15 @@ import calls { Edit, Seen }
 import server/access_test { Customer }
 import server/scenarios { TestClient, anonymous }
 import server/two_worlds
-import ./account { joined, signed_in }
+import ./helpers {
+  Club, copper_recipe, correction, entry, firing_on, invited, joined, new_member, own_id, signed_in,
+  upload,
+}
 import ./main { play }
-import ./people { invited, new_member }
-import ./firings { firing_on }
-import ./glazes { copper_recipe, GlazeDetails }
-import ./helpers { Club, correction, entry, own_id }
-import ./photos { upload }
+import ./people
+import ./firings
+import ./glazes { GlazeDetails }
+import ./photos
 import ./pots { PotDetails }
 import ./ratings
 import ./rows

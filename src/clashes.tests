@@ -2,12 +2,12 @@
 import calls { Seen }
 import test_tabs { BrowserTab, css }
 import server/scenarios
-import ./firings { firing_on }
+import ./firings
 import ./gallery
 import ./glazes { GlazeDetails }
-import ./helpers { Club }
+import ./helpers { Club, firing_on, glazes_field }
 import ./main { play }
-import ./pots { glazes_field }
+import ./pots
 
 // Ann and Kim both have the form of Ann's unrated bowl open. It's in First load, and wears Copper.
 data Clash { club: Club, potter: BrowserTab, leader: BrowserTab }

@@ -2,10 +2,10 @@
 import calls { Seen }
 import test_tabs { BrowserTab, css }
 import server/scenarios
-import ./firings { firing_on }
+import ./firings
 import ./gallery
 import ./glazes { GlazeDetails }
-import ./helpers { entry }
+import ./helpers { entry, firing_on }
 import ./main { play }
 import ./pots
 import ./ratings

@@ -7,9 +7,9 @@ import server/scenarios
 import server/scenarios { becomes_true, TestClient }
 import ./gallery
 import ./glazes { GlazeDetails }
-import ./helpers { correction }
+import ./helpers { blue_square, correction, png, upload }
 import ./main { play }
-import ./photos { blue_square, png, upload }
+import ./photos
 import ./pots { PotDetails }
 import ./ratings
 import ./rows

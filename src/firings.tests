@@ -1,15 +1,10 @@
 import test_tabs { css }
 import server/saved_state
 import server/scenarios
-import ./account { signed_in }
+import ./helpers { firing_on, invited, new_member, signed_in }
 import ./main { play }
-import ./people { invited, new_member }
 import ./pots
 import ./season { Season }
-
-pub fn firing_on(date: Str, name: rows.Name = "First load") -> FiringDetails {
-  FiringDetails { name, date: time.Date.parse(date) else panic("that isn't a date") }
-}
 
 test "the log lists the latest firing first, whenever it was recorded" with scenarios, test_tabs {
   play(() => {

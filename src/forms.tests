@@ -2,8 +2,8 @@
 import calls { Seen }
 import test_tabs { BrowserTab, css }
 import server/scenarios
-import ./firings { firing_on }
-import ./helpers { Club }
+import ./firings
+import ./helpers { Club, firing_on, glazes_field, in_new_glaze }
 import ./main { play }
 import ./pots
 
@@ -14,7 +14,7 @@ type Form = new_pot | edit_pot | new_glaze | vary_glaze | edit_glaze | new_firin
 fn open(form: Form) -> BrowserTab {
   Club { kim, bowl_id, bowl, .. } = Club()
   _ = kim.send(Server.firings.record(firing_on("2027-01-09", "Frost")))
-  _ = pots.in_new_glaze(kim, bowl)
+  _ = in_new_glaze(kim, bowl)
   kim.open_tab(match form {
     :new_pot => "/pots/new"
     :edit_pot => "/pots/{bowl_id}/edit"
@@ -35,7 +35,7 @@ fn fill_in(tab: BrowserTab, form: Form) {
       tab.type("Potter", "Bo")
       tab.type("Firing", "Frost")
       tab.click("Frost (Jan 9, 2027)")
-      tab.type(pots.glazes_field, "Whi")
+      tab.type(glazes_field, "Whi")
       tab.click("White")
       tab.click("jar")
     }

@@ -1,10 +1,8 @@
 import random
 import test_tabs { BrowserTab, css }
 import server/scenarios
-import ./account { signed_in }
+import ./helpers { copper_recipe, new_member, signed_in }
 import ./main { play }
-import ./people { new_member }
-import ./rows { Ingredient }
 import ./season { Season }
 
 const copper = GlazeDetails { name: "Copper" }
@@ -48,12 +46,6 @@ test "a glaze can be changed by its author or a kiln leader, and nobody else" wi
     expect ann.send(Server.glazes.one(id)) fails e and e.kind is :not_found
   })
 }
-
-pub const copper_recipe: rows.Recipe = [
-  Ingredient { id: 1, material: "Gerstley borate", parts: 80 },
-  Ingredient { id: 2, material: "Bone ash", parts: 20 },
-  Ingredient { id: 3, material: "Copper carbonate", parts: 2.5 },
-]
 
 // ## Through the page
 

@@ -1,12 +1,27 @@
-// A small club for scenes to start from.
+// The helpers that several files of tests share. The only others are `Season`, a larger club in
+// season.tests, and `play`, which is in main.tests since it has to see `main`.
+//
+// `Server.FILE.NAME(…)` makes the call that the page would. A client's `send` sends it and returns
+// the result, or fails as it would on the page. `post_call` returns the whole reply.
 import calls { Edit }
-import server/scenarios { TestClient }
+import codec
+import test_tabs { BrowserTab }
+import time
+import server/scenarios {
+  Checkpoint, Reply, TestClient, anonymous, as_user, becomes_true, checkpoint, last_as_reply,
+}
+import ../share/joining { anyone_may_join }
 import ./account
-import ./firings { firing_on }
-import ./glazes { copper_recipe }
-import ./people { invited, new_member }
+import ./firings
+import ./glazes
+import ./people
+import ./photos { Photo }
 import ./pots
-import ./rows { GlazeDetails, Name, PotDetails, PotEntry }
+import ./reset
+import ./roles { Role }
+import ./rows { FiringDetails, GlazeDetails, Ingredient, Name, PotDetails, PotEntry, Recipe }
+
+// ## A small club to start from
 
 // Kim leads the kiln, and Ann and Bo are members. Ann's bowl wears her glaze Copper, and came out
 // of the firing First load.
@@ -26,6 +41,68 @@ pub fn Club.new() -> Club {
   Club { kim, ann, bo, bowl_id, bowl }
 }
 
+// ## People
+
+pub fn email_of(name: Str) -> Text { "{name.lower_ascii()}@example.com" }
+
+// The settings in `play` add an admin, who is `signed_in("admin")`.
+pub fn signed_in(name: Str) -> TestClient {
+  signing_in = Server.account.sign_in(email_of(name), "a-password")
+  as_user(name).with_login(anonymous().post_call(signing_in))
+}
+
+// Returns the code in the newest mail to them, which starts with that or with a link that ends in
+// it.
+pub fn mailed_code(name: Str, since: Checkpoint) -> Text {
+  to_them: Text = "MAIL {email_of(name)}"
+  expect becomes_true(20s, () => not since.outgoing_calls(to_them).is_empty())
+  line = copy last_as_reply(since.outgoing_calls(to_them)).body.lines()[0]
+  Text(line.cut('#').1 else line)
+}
+
+pub fn post_join(name: Str, code: Text?) -> Reply {
+  anonymous().post_call(Server.account.join(name, email_of(name), "a-password", code))
+}
+
+// A newcomer, who has signed up but hasn't been let in.
+pub fn joined(name: Str) -> TestClient {
+  if not anyone_may_join { return invited(name).0 }
+  since = checkpoint()
+  _ = post_join(name, none)
+  as_user(name).with_login(post_join(name, mailed_code(name, since)))
+}
+
+// Returns someone whom the admin has invited, and their account's id.
+pub fn invited(name: Str, role: Role = :member) -> (TestClient, Text) {
+  (admin, since) = (signed_in("admin"), checkpoint())
+  admin.send(Server.people.invite(name, email_of(name), role))
+  anonymous().send(Server.reset.set_password(mailed_code(name, since), "a-password"))
+  (signed_in(name), id_of(admin, name))
+}
+
+pub fn new_member(name: Str) -> TestClient { invited(name).0 }
+
+pub fn id_of(staff: TestClient, name: Str) -> Text {
+  everyone = staff.send(Server.people.list())
+  copy (everyone.first_where(it => it.email == email_of(name)) else panic("not listed")).id
+}
+
+pub fn own_id(client: TestClient) -> Text { client.send(Server.account.me()).id }
+
+// ## Firings and glazes
+
+pub fn firing_on(date: Str, name: Name = "First load") -> FiringDetails {
+  FiringDetails { name, date: time.Date.parse(date) else panic("that isn't a date") }
+}
+
+pub const copper_recipe: Recipe = [
+  Ingredient { id: 1, material: "Gerstley borate", parts: 80 },
+  Ingredient { id: 2, material: "Bone ash", parts: 20 },
+  Ingredient { id: 3, material: "Copper carbonate", parts: 2.5 },
+]
+
+// ## Pots
+
 // What a pot's form sends. A kiln leader's names the potter, and a member's doesn't.
 pub fn entry(details: PotDetails, potter_id: Text? = none) -> PotEntry {
   PotEntry { details, potter_id }
@@ -36,4 +113,32 @@ pub fn correction(was: PotDetails, now: PotDetails, potter_id: Text? = none) -> 
   Edit.of(entry(was, potter_id), entry(now, potter_id))
 }
 
-pub fn own_id(client: TestClient) -> Text { client.send(Server.account.me()).id }
+// Adds a glaze called White, and returns the pot's details with that in place of its own.
+pub fn in_new_glaze(potter: TestClient, pot: PotDetails) -> PotDetails {
+  PotDetails { ..pot, glaze_ids: [potter.send(Server.glazes.add(GlazeDetails { name: "White" }))] }
+}
+
+// ## Photos
+
+const one_pixel =
+  "iVBORw0KGgoAAAANSUhEUgAAAAEAAAABCAIAAACQd1PeAAAADElEQVR4nGM4mKADAAMzAU6VcwhaAAAAAElFTkSuQmCC"
+
+pub const blue_square = "iVBORw0KGgoAAAANSUhEUgAAAAgAAAAICAIAAABLbSncAAAAEElEQVR4nGNgYPiPAw0pCQCpcD/BFMrqcwAAAABJRU5ErkJggg=="
+
+pub fn png(encoded: Str = one_pixel) -> List<u8> {
+  codec.from_base64(encoded) else panic("that's base64")
+}
+
+pub fn upload(bytes: List<u8> = png()) -> Photo {
+  Photo { client_file_name: "pot.png", client_content_type: "image/png", bytes }
+}
+
+// ## Forms
+
+pub fn sign_in_by_form(tab: BrowserTab, name: Str, password: Str) {
+  tab.type("Email", email_of(name))
+  tab.type("Password", password)
+  tab.click("Sign in")
+}
+
+pub const glazes_field = "Glazes (up to three)"

@@ -5,9 +5,8 @@ import tasks
 import test_tabs { css, open_tab }
 import server/scenarios
 import server/scenarios { anonymous, becomes_true, kill, start, wait }
-import ./account { join_by_form, signed_in }
 import ./gallery
-import ./helpers { Club, correction }
+import ./helpers { Club, correction, glazes_field, in_new_glaze, invited, signed_in }
 import ./pots
 import ./ratings
 import ./season { Season }
@@ -30,16 +29,6 @@ test "the server starts with no settings, and shows a visitor nothing" with scen
     expect open_tab("/pots").is_visible("Sign in")
     expect scenarios.server_log().any(line => line.contains("Set ADMIN_EMAIL and ADMIN_PASSWORD"))
     expect anonymous().send(Server.gallery.all_pots()) fails e and e.kind is :signed_out
-  })
-}
-
-test "someone joins by the form, waits, and signs out" with scenarios, test_tabs {
-  play(() => {
-    tab = open_tab("/")
-    join_by_form(tab, "Nia")
-    expect tab.is_visible("A kiln leader hasn't let you in yet.")
-    tab.click("Sign out")
-    expect tab.is_visible("Sign in")
   })
 }
 
@@ -79,7 +68,7 @@ test "if a potter changes a pot's glaze just as it's rated, it keeps the one tha
     with scenarios {
   play(() => {
     Club { ann, bo, bowl_id, bowl, .. } = Club()
-    moved = pots.in_new_glaze(ann, bowl)
+    moved = in_new_glaze(ann, bowl)
     (away, back) = (correction(bowl, moved), correction(moved, bowl))
     simulate(only: [], () => {
       statuses = tasks.map_index(2, i => if i == 0 {
@@ -128,7 +117,7 @@ test "a pot is added once, whatever the network does" with scenarios, test_tabs 
     bo = Club().bo
     tab = bo.open_tab("/pots/new")
     tab.type("Name", "Jar")
-    tab.type(pots.glazes_field, "Copper")
+    tab.type(glazes_field, "Copper")
     tab.set_network(each(:lost_request(1), :lost_reply(1), :repeat(5s)))
     tab.click("Add the pot")
     wait(45s)
@@ -153,7 +142,7 @@ test "a potter's edit doesn't silently undo a kiln leader's" with scenarios, tes
 test "a kiln leader who is demoted can't save the form that they had open"
     with scenarios, test_tabs {
   play(() => {
-    (kim, kim_id) = people.invited("Kim", :leader)
+    (kim, kim_id) = invited("Kim", :leader)
     tab = kim.open_tab("/firings/new")
     tab.type("Name", "Late load")
     signed_in("admin").send(Server.people.set_role(kim_id, :member))

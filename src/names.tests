@@ -5,10 +5,10 @@ import test_tabs { css }
 import unicode
 import server/scenarios
 import server/scenarios { anonymous }
-import ./account { signed_in }
-import ./firings { firing_on }
+import ./account
+import ./firings
 import ./glazes { GlazeDetails }
-import ./helpers { Club, correction, entry }
+import ./helpers { Club, correction, entry, firing_on, signed_in }
 import ./main { play }
 import ./rows { PotDetails }
 import ./pots

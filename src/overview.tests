@@ -1,8 +1,7 @@
 import test_tabs { css }
 import server/scenarios
-import ./account { joined, signed_in }
-import ./firings { firing_on }
-import ./helpers { Club, entry }
+import ./firings
+import ./helpers { Club, entry, firing_on, joined, signed_in }
 import ./main { play }
 import ./pots { PotDetails }
 import ./season { Season }

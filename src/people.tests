@@ -1,26 +1,11 @@
 import test_tabs { css, open_tab }
 import server/scenarios { TestClient, anonymous, becomes_true, checkpoint }
-import ./account { email_of, joined, mailed_code, signed_in }
+import ./account
+import ./helpers { id_of, invited, joined, mailed_code, new_member, signed_in }
 import ./main { play }
 import ./people
 import ./reset
-import ./roles { Role }
 import ./firings
-
-// Returns someone whom the admin has invited, and their account's id.
-pub fn invited(name: Str, role: Role = :member) -> (TestClient, Text) {
-  (admin, since) = (signed_in("admin"), checkpoint())
-  admin.send(Server.people.invite(name, email_of(name), role))
-  anonymous().send(Server.reset.set_password(mailed_code(name, since), "a-password"))
-  (signed_in(name), id_of(admin, name))
-}
-
-pub fn new_member(name: Str) -> TestClient { invited(name).0 }
-
-pub fn id_of(staff: TestClient, name: Str) -> Text {
-  everyone = staff.send(Server.people.list())
-  copy (everyone.first_where(it => it.email == email_of(name)) else panic("not listed")).id
-}
 
 test "an admin invites someone as a kiln leader, demotes them, and disables them"
     with scenarios, test_tabs {

@@ -1,23 +1,8 @@
-import codec
 import test_tabs { BrowserTab, css }
 import server/scenarios { anonymous }
-import ./account { joined }
 import ./gallery
-import ./helpers { Club }
+import ./helpers { Club, blue_square, joined, png, upload }
 import ./main { play }
-
-const one_pixel =
-  "iVBORw0KGgoAAAANSUhEUgAAAAEAAAABCAIAAACQd1PeAAAADElEQVR4nGM4mKADAAMzAU6VcwhaAAAAAElFTkSuQmCC"
-
-pub const blue_square = "iVBORw0KGgoAAAANSUhEUgAAAAgAAAAICAIAAABLbSncAAAAEElEQVR4nGNgYPiPAw0pCQCpcD/BFMrqcwAAAABJRU5ErkJggg=="
-
-pub fn png(encoded: Str = one_pixel) -> List<u8> {
-  codec.from_base64(encoded) else panic("that's base64")
-}
-
-pub fn upload(bytes: List<u8> = png()) -> Photo {
-  Photo { client_file_name: "pot.png", client_content_type: "image/png", bytes }
-}
 
 test "a photo is for its potter to change, and for members to see" with scenarios {
   play(() => {

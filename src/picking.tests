@@ -4,9 +4,8 @@ import test_tabs { BrowserTab, css }
 import unicode
 import server/scenarios
 import ./glazes { GlazeDetails }
-import ./helpers { Club }
+import ./helpers { Club, glazes_field }
 import ./main { play }
-import ./pots { glazes_field }
 import ./rows { Name }
 
 // The book has Copper, which Ann's bowl wears, and these.

@@ -4,7 +4,7 @@ import server/scenarios { TestClient }
 import ./firings
 import ./gallery
 import ./glazes { GlazeDetails }
-import ./helpers { Club, correction, entry, own_id }
+import ./helpers { Club, copper_recipe, correction, entry, glazes_field, in_new_glaze, own_id }
 import ./main { play }
 import ./season { Season }
 import ./ratings
@@ -108,14 +108,7 @@ test "the server refuses a pot with no glaze, a fourth or a repeat" with scenari
   })
 }
 
-// Adds a glaze called White, and returns the pot's details with that in place of its own.
-pub fn in_new_glaze(potter: TestClient, pot: PotDetails) -> PotDetails {
-  PotDetails { ..pot, glaze_ids: [potter.send(Server.glazes.add(GlazeDetails { name: "White" }))] }
-}
-
 // ## Through the page
-
-pub const glazes_field = "Glazes (up to three)"
 
 test "a potter adds a pot, corrects it and removes it" with scenarios, test_tabs {
   play(() => {
@@ -159,7 +152,7 @@ test "a recipe is fixed under an open form, and the rest can still be saved"
     )
     tab.click("Save")
     saved = ann.send(Server.glazes.one(bowl.glaze_ids[0])).details
-    expect saved.notes == "Brush it on thick." and saved.recipe == glazes.copper_recipe
+    expect saved.notes == "Brush it on thick." and saved.recipe == copper_recipe
   })
 }
 

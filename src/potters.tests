@@ -4,14 +4,17 @@ import tasks
 import test_tabs { BrowserTab, css }
 import server/scenarios
 import server/scenarios { becomes_true, kill, start, TestClient, wait }
-import ./account { joined, signed_in }
+import ./account
 import ./firings
 import ./gallery
-import ./helpers { Club, correction, entry, own_id }
+import ./helpers {
+  Club, correction, entry, glazes_field, id_of, in_new_glaze, invited, joined, own_id, png,
+  signed_in, upload,
+}
 import ./main { play }
-import ./people { id_of, invited }
-import ./photos { png, upload }
-import ./pots { glazes_field, PotDetails }
+import ./people
+import ./photos
+import ./pots { PotDetails }
 import ./ratings
 import ./shelf
 
@@ -181,7 +184,7 @@ test "a pot changes hands and nothing else, and its earlier potter has no more s
     with scenarios, test_tabs {
   play(() => {
     Club { kim, ann, bo, bowl, .. } = Club()
-    glaze_ids = bowl.glaze_ids + pots.in_new_glaze(ann, bowl).glaze_ids
+    glaze_ids = bowl.glaze_ids + in_new_glaze(ann, bowl).glaze_ids
     vase = PotDetails { ..bowl, name: "Vase", glaze_ids, notes: "Dipped twice." }
     id = ann.send(Server.pots.add(entry(vase)))
     ann.send(Server.photos.attach(id, upload()))

@@ -1,11 +1,10 @@
 import calls { Seen }
 import test_tabs { css }
 import server/scenarios
-import ./helpers { Club, entry, own_id }
+import ./helpers { Club, entry, own_id, signed_in }
 import ./main { play }
 import ./pots
 import ./season { Season }
-import ./account { signed_in }
 
 test "nobody can rate their own pot, not even a kiln leader" with scenarios {
   play(() => {

@@ -6,7 +6,7 @@ import test_tabs { BrowserTab, css }
 import server/scenarios
 import server/scenarios { becomes_true }
 import ./glazes { GlazeDetails }
-import ./helpers { Club, entry }
+import ./helpers { Club, copper_recipe, entry }
 import ./main { play }
 import ./pots { PotDetails }
 import ./rows { Ingredient, Name, Parts, Recipe }
@@ -120,7 +120,7 @@ test "nothing is offered for a recipe that its author hadn't changed" with scena
     // The form hears of the pot and of any correction together.
     editing.tab.hide()
     editing.add_pot()
-    corrected = GlazeDetails { ..tide, recipe: each(tide.recipe, glazes.copper_recipe) }
+    corrected = GlazeDetails { ..tide, recipe: each(tide.recipe, copper_recipe) }
     _ = editing.club.kim.send(Server.glazes.correct(editing.id, Edit.of(tide, corrected)))
     scenarios.wait(5s)
     editing.tab.show()
@@ -278,7 +278,7 @@ test "nothing is offered for a change that was given up" with scenarios, test_ta
       }
     }
 
-    editing.leader_saves(glazes.copper_recipe)
+    editing.leader_saves(copper_recipe)
     editing.add_pot()
     editing.wait_for_lock()
     expect not tab.is_visible(offer)

@@ -8,10 +8,9 @@
 //     Amber     -       -     2.0    (- is a pot that nobody has rated)
 import server/scenarios { TestClient }
 import ../share/scores { Stars }
-import ./firings { firing_on }
+import ./firings
 import ./glazes
-import ./helpers { entry }
-import ./people { invited, new_member }
+import ./helpers { entry, firing_on, invited, new_member }
 import ./pots
 import ./ratings
 import ./rows { GlazeDetails, Name, PotDetails, Shape, Swatch }

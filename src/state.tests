@@ -4,7 +4,7 @@ import system
 import server/attachments { fake_file }
 import ../share/groups
 import ../share/scores
-import ./firings { firing_on }
+import ./helpers { firing_on }
 
 const ann = Actor { id: "ann", rank: Role.member.rank() }
 const bo = Actor { id: "bo", rank: Role.member.rank() }
