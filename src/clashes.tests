@@ -3,9 +3,8 @@ import calls { Seen }
 import test_tabs { BrowserTab, css }
 import server/scenarios
 import ./firings
-import ./gallery
 import ./glazes { GlazeDetails }
-import ./helpers { Club, firing_on, glazes_field }
+import ./helpers { Club, firing_on, glazes_field, page_of, pick }
 import ./main { play }
 import ./pots
 
@@ -28,13 +27,8 @@ fn Clash.new() -> Clash {
 
 // The bowl's firing and its glazes.
 fn Clash.saved(self) -> (Text, List<Text>) {
-  card = @club.bo.send(Server.gallery.one_pot(@club.bowl_id)).card
+  card = page_of(@club.bo, @club.bowl_id).card
   (card.firing, card.glazes.map(it => it.name))
-}
-
-fn pick(tab: BrowserTab, field: Str, label: Str) {
-  tab.type(field, label[..3])
-  tab.click(label)
 }
 
 fn shows_an_id(tab: BrowserTab) -> Bool {

@@ -3,9 +3,8 @@ import calls { Seen }
 import test_tabs { BrowserTab, css }
 import server/scenarios
 import ./firings
-import ./gallery
 import ./glazes { GlazeDetails }
-import ./helpers { entry, firing_on }
+import ./helpers { entry, firing_on, page_of }
 import ./main { play }
 import ./pots
 import ./ratings
@@ -66,9 +65,9 @@ test "a pot of two glazes leaves the groups of those that wear one of them as th
   play(() => {
     var club = Season()
     id = club.id(each("White jar", "Rust cup"))
-    before = club.bo.send(Server.gallery.one_pot(id))
+    before = page_of(club.bo, id)
     club.add_pot("Frost", ["White", "Rust"], :jar, [2])
-    after = club.bo.send(Server.gallery.one_pot(id))
+    after = page_of(club.bo, id)
     expect after.evidence is not none and after == before
   })
 }
@@ -253,7 +252,7 @@ test "a pot of one glaze is told what to rate, and to fire only as many as are s
     expect needs(tab) == ["Needs 2 more rated pots", "Amber bottle", "Amber dish"]
     expect tab.count(css(".group")) == 2
 
-    dish = club.ann.send(Server.gallery.one_pot(club.id("Amber dish"))).details
+    dish = page_of(club.ann, club.id("Amber dish")).details
     club.ann.send(Server.pots.remove(club.id("Amber dish"), Seen.of(dish)))
     tab.reload()
     expect needs(tab)

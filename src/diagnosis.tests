@@ -1,5 +1,5 @@
 // `glazes` has their ids, with spaces between.
-fn pot(firing_id: Str, glazes: Str, score: Score) -> RatedPot {
+fn rated_pot(firing_id: Str, glazes: Str, score: Score) -> RatedPot {
   making = Making { firing_id, glaze_ids: glazes.split(' ').list().map(id => Text(id)) }
   RatedPot { id: "{firing_id}-{glazes}-{score}", making, score }
 }
@@ -11,10 +11,10 @@ fn verdict(
   same_glaze: [Score],
   more: [RatedPot] = [],
 ) -> Verdict {
-  subject = pot("saturday", "copper", own)
+  subject = rated_pot("saturday", "copper", own)
   var rated: List<RatedPot> = [subject]
-  rated.extend(same_firing.map(score => pot("saturday", "white", score)))
-  rated.extend(same_glaze.map(score => pot("sunday", "copper", score)))
+  rated.extend(same_firing.map(score => rated_pot("saturday", "white", score)))
+  rated.extend(same_glaze.map(score => rated_pot("sunday", "copper", score)))
   rated.extend(more)
   diagnose(subject.making, own, rated)
 }
@@ -41,7 +41,7 @@ test "the pot doesn't make up the numbers in either group" {
 test "the pot doesn't drag down either group" { expect verdict(10, [30, 30], [30, 30]) is :neither }
 
 test "a pot that shares both the glaze and the firing, or neither, isn't counted" {
-  bystander = each(pot("saturday", "copper", 11), pot("sunday", "white", 10))
+  bystander = each(rated_pot("saturday", "copper", 11), rated_pot("sunday", "white", 10))
   expect verdict(10, [30, 30], [30, 30], [bystander]) is :neither
   expect verdict(10, [30], [30, 30], [bystander]) is :too_few
   expect verdict(10, [30, 30], [30], [bystander]) is :too_few
@@ -59,15 +59,15 @@ test "the order of the pots makes no difference" (
 
 // The verdict on a poor pot of copper and rust from a good firing, and then the glazes it names.
 fn explain(together: [Score], copper: [Score], rust: [Score], more: [RatedPot] = []) -> Text {
-  subject = pot("saturday", "copper rust", 10)
+  subject = rated_pot("saturday", "copper rust", 10)
   var rated: List<RatedPot> = [
     subject,
-    pot("saturday", "sea", 30),
-    pot("saturday", "sea white", 30),
+    rated_pot("saturday", "sea", 30),
+    rated_pot("saturday", "sea white", 30),
   ]
-  rated.extend(together.map(score => pot("sunday", "rust copper", score)))
-  rated.extend(copper.map(score => pot("sunday", "copper", score)))
-  rated.extend(rust.map(score => pot("sunday", "rust", score)))
+  rated.extend(together.map(score => rated_pot("sunday", "rust copper", score)))
+  rated.extend(copper.map(score => rated_pot("sunday", "copper", score)))
+  rated.extend(rust.map(score => rated_pot("sunday", "rust", score)))
   rated.extend(more)
   found = diagnose(subject.making, 10, rated)
   "{found.name}: {culprits(subject.making, found, rated).join(" ")}".trim()
@@ -95,11 +95,11 @@ test "a glaze is only named by an alone group that counts" {
 
 test "a pot that shares some of the glazes, and isn't one of them alone elsewhere, isn't counted" {
   bystander = each(
-    pot("saturday", "copper", 10),
-    pot("saturday", "rust copper", 10),
-    pot("saturday", "sea rust", 10),
-    pot("sunday", "copper sea", 10),
-    pot("sunday", "copper rust sea", 10),
+    rated_pot("saturday", "copper", 10),
+    rated_pot("saturday", "rust copper", 10),
+    rated_pot("saturday", "sea rust", 10),
+    rated_pot("sunday", "copper sea", 10),
+    rated_pot("sunday", "copper rust sea", 10),
   )
 
   expect explain([30], [30, 30], [30, 30], [bystander]) == "neither:"

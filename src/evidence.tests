@@ -5,31 +5,18 @@ import tasks
 import test_tabs { BrowserTab, css }
 import server/scenarios
 import server/scenarios { becomes_true, TestClient }
-import ./gallery
 import ./glazes { GlazeDetails }
-import ./helpers { blue_square, correction, png, upload }
+import ./helpers { blue_square, correct_glaze, correct_pot, page_of, png, recipe_of, upload }
 import ./main { play }
 import ./photos
-import ./pots { PotDetails }
 import ./ratings
 import ./rows
 import ./season { Season }
 
 // ## Its firing
 
-fn correct_pot(who: TestClient, id: Str, change: fn(edit PotDetails)) {
-  saved = who.send(Server.gallery.one_pot(id))
-  var details = copy saved.details
-  change(edit details)
-  _ = who.send(Server.pots.correct(id, correction(saved.details, details, saved.potter_id)))
-}
-
 fn move(club: Season, who: TestClient, pot: Str, firing: Str) {
-  correct_pot(who, club.id(pot), it => it.firing_id = club.id(firing))
-}
-
-fn look_at(club: Season, pot: Str) -> gallery.PotPage {
-  club.bo.send(Server.gallery.one_pot(club.id(pot)))
+  correct_pot(who, club.id(pot), it => it.details.firing_id = club.id(firing))
 }
 
 test "a potter can't hide a rated pot in another firing" with scenarios {
@@ -37,13 +24,13 @@ test "a potter can't hide a rated pot in another firing" with scenarios {
     club = Season()
     expect move(club, club.ann, "Rust bowl", "Frost") fails e
       and e.message == "This pot has been rated, so only a kiln leader can change its firing."
-    expect look_at(club, "Rust bowl").card.firing == "Gale"
-    expect look_at(club, "Rust cup").card.verdict is some(:glaze)
+    expect page_of(club.bo, club.id("Rust bowl")).card.firing == "Gale"
+    expect page_of(club.bo, club.id("Rust cup")).card.verdict is some(:glaze)
 
-    correct_pot(club.ann, club.id("Rust bowl"), it => it.notes = "It crawled.")
-    expect look_at(club, "Rust bowl").details.notes == "It crawled."
+    correct_pot(club.ann, club.id("Rust bowl"), it => it.details.notes = "It crawled.")
+    expect page_of(club.bo, club.id("Rust bowl")).details.notes == "It crawled."
     move(club, club.ann, "Amber dish", "Thaw")
-    expect look_at(club, "Amber dish").card.firing == "Thaw"
+    expect page_of(club.bo, club.id("Amber dish")).card.firing == "Thaw"
   })
 }
 
@@ -51,9 +38,9 @@ test "a kiln leader moves a rated pot, and its ratings go with it" with scenario
   play(() => {
     club = Season()
     move(club, club.kim, "Rust bowl", "Frost")
-    bowl = look_at(club, "Rust bowl").card
+    bowl = page_of(club.bo, club.id("Rust bowl")).card
     expect bowl.firing == "Frost" and bowl.score == 10 and bowl.verdict is some(:too_few)
-    expect look_at(club, "Rust cup").card.verdict is some(:too_few)
+    expect page_of(club.bo, club.id("Rust cup")).card.verdict is some(:too_few)
   })
 }
 
@@ -107,7 +94,7 @@ test "a move that a rating overtakes is refused, and the rest can then be saved"
       15s,
       () => tab.has_text(css("form"), "only a kiln leader can change its firing"),
     )
-    expect look_at(club, "Amber dish").details.notes == ""
+    expect page_of(club.bo, club.id("Amber dish")).details.notes == ""
 
     tab.set_network(:ok)
     scenarios.wait(1s)
@@ -119,11 +106,8 @@ test "a move that a rating overtakes is refused, and the rest can then be saved"
 
 // ## Its glaze's name
 
-fn rename(club: Season, who: TestClient, glaze: Str, name: rows.Name) {
-  saved = who.send(Server.glazes.one(club.id(glaze))).details
-  _ = who.send(
-    Server.glazes.correct(club.id(glaze), Edit.of(saved, GlazeDetails { ..saved, name }))
-  )
+fn rename_glaze(club: Season, who: TestClient, glaze: Str, name: rows.Name) {
+  correct_glaze(who, club.id(glaze), it => it.name = copy name)
 }
 
 const name_refusal = "A rated pot wears this glaze, so only a kiln leader can rename it."
@@ -131,30 +115,31 @@ const name_refusal = "A rated pot wears this glaze, so only a kiln leader can re
 test "an author can't give a bad glaze a clean record" with scenarios {
   play(() => {
     club = Season()
-    expect rename(club, club.ann, "Rust", "Old test") fails e and e.message == name_refusal
+    expect rename_glaze(club, club.ann, "Rust", "Old test") fails e and e.message == name_refusal
     expect club.ann.send(Server.glazes.add(GlazeDetails { name: "Rust" })) fails e
       and e.message == "The club already has a glaze of that name."
 
-    rename(club, club.ann, "Rust", "RUST")
-    expect look_at(club, "Rust cup").card.glazes.map(it => it.name) == ["RUST"]
-    rename(club, club.kim, "Rust", "Old test")
-    expect look_at(club, "Rust cup").card.glazes.map(it => it.name) == ["Old test"]
+    rename_glaze(club, club.ann, "Rust", "RUST")
+    expect page_of(club.bo, club.id("Rust cup")).card.glazes.map(it => it.name) == ["RUST"]
+    rename_glaze(club, club.kim, "Rust", "Old test")
+    expect page_of(club.bo, club.id("Rust cup")).card.glazes.map(it => it.name) == ["Old test"]
   })
 }
 
 test "a name that's been made to run backward isn't a respelling" with scenarios {
   play(() => {
     club = Season()
-    expect rename(club, club.ann, "Rust", "\u{202e}Rust") fails e and e.message == name_refusal
+    expect rename_glaze(club, club.ann, "Rust", "\u{202e}Rust") fails e
+      and e.message == name_refusal
   })
 }
 
 test "a glaze is its author's to rename once its last rating is taken back" with scenarios {
   play(() => {
     club = Season()
-    expect rename(club, club.ann, "Amber", "Honey") fails e and e.message == name_refusal
+    expect rename_glaze(club, club.ann, "Amber", "Honey") fails e and e.message == name_refusal
     club.kim.send(Server.ratings.take_back(club.id("Amber cup")))
-    rename(club, club.ann, "Amber", "Honey")
+    rename_glaze(club, club.ann, "Amber", "Honey")
     pots = club.bo.send(Server.glazes.one(club.id("Amber"))).pots
     expect pots.flat_map(pot => pot.glazes.map(it => it.name)) == ["Honey", "Honey", "Honey"]
   })
@@ -211,20 +196,15 @@ test "a glaze's name is fixed under an open form, and the rest can still be save
 
 // ## Each of its glazes
 
-fn recipe_of(material: rows.Name) -> rows.Recipe {
-  [rows.Ingredient { id: 1, material, parts: 100 }]
-}
-
 fn rewrite(who: TestClient, glaze_id: Str, material: rows.Name) {
-  saved = who.send(Server.glazes.one(glaze_id)).details
-  details = GlazeDetails { ..saved, recipe: recipe_of(material) }
-  _ = who.send(Server.glazes.correct(glaze_id, Edit.of(saved, details)))
+  correct_glaze(who, glaze_id, it => it.recipe = recipe_of([(1, material, 100)]))
 }
 
 test "a pot's second glaze is locked like its first, until a kiln leader drops it" with scenarios {
   play(() => {
     var club = Season()
-    tide = club.bo.send(Server.glazes.add(GlazeDetails { name: "Tide", recipe: recipe_of("Frit") }))
+    recipe = recipe_of([(1, "Frit", 100)])
+    tide = club.bo.send(Server.glazes.add(GlazeDetails { name: "Tide", recipe }))
     club.ids["Tide"] = copy tide
     club.add_pot("Frost", ["White", "Tide"], :jar, [])
     (jar, white) = (club.id("White Tide jar"), club.id("White"))
@@ -235,38 +215,38 @@ test "a pot's second glaze is locked like its first, until a kiln leader drops i
       and e.message == "Pots wear this glaze, so it stays in the book."
 
     club.kim.send(Server.ratings.rate(jar, 2))
-    expect rename(club, club.bo, "Tide", "Ebb") fails e and e.message == name_refusal
+    expect rename_glaze(club, club.bo, "Tide", "Ebb") fails e and e.message == name_refusal
     line = club.bo.send(Server.glazes.list()).first_where(it => it.id == tide)
     expect line?.pot_count == 1 and line?.score is none
 
     others: List<List<Text>> = [[white], [white, tide, club.id("Sea")], [white, club.id("Sea")]]
     for ids in others {
-      expect correct_pot(club.ann, jar, it => it.glaze_ids = copy ids) fails e
+      expect correct_pot(club.ann, jar, it => it.details.glaze_ids = copy ids) fails e
         and e.message == "This pot has been rated, so only a kiln leader can change its glazes."
     }
 
     for notes in ["Tide on top.", "White on top."] {
       correct_pot(club.ann, jar, it => {
-        it.glaze_ids = it.glaze_ids.reversed()
-        it.notes = notes
+        it.details.glaze_ids = it.details.glaze_ids.reversed()
+        it.details.notes = notes
       })
 
-      saved = look_at(club, "White Tide jar")
+      saved = page_of(club.bo, club.id("White Tide jar"))
       expect saved.details.notes == notes
         and saved.card.glazes.map(it => it.name) == ["Tide", "White"]
     }
 
-    correct_pot(club.kim, jar, it => it.glaze_ids = [white])
-    expect look_at(club, "White Tide jar").card.score == 20
+    correct_pot(club.kim, jar, it => it.details.glaze_ids = [white])
+    expect page_of(club.bo, club.id("White Tide jar")).card.score == 20
     rewrite(club.bo, tide, "Borax")
-    rename(club, club.bo, "Tide", "Ebb")
+    rename_glaze(club, club.bo, "Tide", "Ebb")
     club.bo.send(Server.glazes.remove(tide, Seen.of(club.bo.send(Server.glazes.one(tide)).details)))
   })
 }
 
 // ## Its photo
 
-fn photo_of(club: Season, pot: Str) -> Text? { look_at(club, pot).card.photo_version }
+fn photo_of(club: Season, pot: Str) -> Text? { page_of(club.bo, club.id(pot)).card.photo_version }
 
 fn remove_photo(club: Season, who: TestClient, pot: Str) {
   who.send(Server.photos.remove(club.id(pot), Seen.of(photo_of(club, pot) else "")))
@@ -367,7 +347,8 @@ type Step = rate | take_back | move | reglaze | rename | respell | add_photo | r
 data Shown { firing: Text, glaze_id: Text, amber: Text, photo: List<u8>? }
 
 fn shown(club: Season) -> Shown {
-  (card, photo) = (look_at(club, "Amber cup").card, club.bo.get("/photos/{club.id("Amber cup")}"))
+  (card, photo) =
+    (page_of(club.bo, club.id("Amber cup")).card, club.bo.get("/photos/{club.id("Amber cup")}"))
   Shown {
     firing: card.firing,
     glaze_id: card.glazes[0].id,
@@ -389,15 +370,15 @@ fn take_step(club: Season, who: TestClient, step: Step, was: Shown) -> Shown {
     }
     :reglaze => {
       now.glaze_id = if was.glaze_id == amber { club.id("Sea") } else { amber }
-      correct_pot(who, cup, it => it.glaze_ids = [now.glaze_id])
+      correct_pot(who, cup, it => it.details.glaze_ids = [now.glaze_id])
     }
     :rename => {
       now.amber = if was.amber.lower_ascii() == "amber" { "Honey" } else { "Amber" }
-      rename(club, who, "Amber", now.amber)
+      rename_glaze(club, who, "Amber", now.amber)
     }
     :respell => {
       now.amber = was.amber.upper_ascii()
-      rename(club, who, "Amber", now.amber)
+      rename_glaze(club, who, "Amber", now.amber)
     }
     :add_photo => {
       photo = if was.photo == png() { png(blue_square) } else { png() }

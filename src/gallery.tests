@@ -1,14 +1,10 @@
 import test_tabs { css }
 import server/scenarios
-import ./helpers { correction, entry, own_id }
+import ./helpers { correction, entry, own_id, page_of }
 import ./main { play }
 import ./pots
 import ./ratings
 import ./season { Season }
-
-fn page_of(club: Season, name: Str) -> PotPage {
-  club.ann.send(Server.gallery.one_pot(club.id(name)))
-}
 
 test "each of the season's pots gets its verdict, and the latest fired come first" with scenarios {
   play(() => {
@@ -40,11 +36,11 @@ test "an explanation comes with a group's second rated pot, and goes with it" wi
       rater.send(Server.ratings.rate(club.id("Amber dish"), 2))
     }
 
-    expect page_of(club, "Amber cup").card.verdict == :too_few
+    expect page_of(club.ann, club.id("Amber cup")).card.verdict == :too_few
     club.bo.send(Server.ratings.rate(club.id("Amber bottle"), 3))
-    expect page_of(club, "Amber cup").card.verdict == :glaze
+    expect page_of(club.ann, club.id("Amber cup")).card.verdict == :glaze
     club.bo.send(Server.ratings.take_back(club.id("Amber bottle")))
-    expect page_of(club, "Amber cup").card.verdict == :too_few
+    expect page_of(club.ann, club.id("Amber cup")).card.verdict == :too_few
   })
 }
 
@@ -52,14 +48,14 @@ test "a pot that was filed under the wrong firing takes its ratings to the right
     with scenarios {
   play(() => {
     club = Season()
-    filed = page_of(club, "Sea vase").details
+    filed = page_of(club.ann, club.id("Sea vase")).details
     moved = PotDetails { ..filed, firing_id: club.id("Gale") }
     _ = club.kim.send(
       Server.pots.correct(club.id("Sea vase"), correction(filed, moved, own_id(club.ann)))
     )
 
     // Gale's other glazes now score 2.0, 2.5, 3.0 and 5.0.
-    bowl = page_of(club, "Rust bowl")
+    bowl = page_of(club.ann, club.id("Rust bowl"))
     expect bowl.evidence?.same_firing.score == 31 and bowl.card.verdict == :glaze
   })
 }
@@ -144,7 +140,8 @@ test "a group that comes from a single other firing counts, with a caution"
     with scenarios, test_tabs {
   play(() => {
     club = Season()
-    twin_id = club.ann.send(Server.pots.add(entry(page_of(club, "Amber bottle").details)))
+    twin_id =
+      club.ann.send(Server.pots.add(entry(page_of(club.ann, club.id("Amber bottle")).details)))
     for id in [twin_id, club.id("Amber bottle")] { club.bo.send(Server.ratings.rate(id, 2)) }
     tab = club.ann.open_tab("/pots/{club.id("Amber cup")}")
     expect tab.is_visible("It points to the glaze")
@@ -182,7 +179,7 @@ test "the table finds every pot that wears a glaze, and has each pot once"
     expect tab.texts(names) == ["Rust bottle", "Rust bowl", "White Rust jar", "Rust cup"]
 
     club.add_pot("Gale", ["Sea", "Amber"], :jar, [])
-    plain_name = PotDetails { ..page_of(club, "Sea Amber jar").details, name: "Twin" }
+    plain_name = PotDetails { ..page_of(club.ann, club.id("Sea Amber jar")).details, name: "Twin" }
     _ = club.ann.send(Server.pots.add(entry(plain_name)))
     for search in ["sea", "amber", "Amber + Sea"] {
       tab.visit("/pots")
@@ -197,7 +194,7 @@ test "the table finds every pot that wears a glaze, and has each pot once"
 test "a group that wears a single other glaze counts, with a caution" with scenarios, test_tabs {
   play(() => {
     club = Season()
-    twin_id = club.ann.send(Server.pots.add(entry(page_of(club, "Sea vase").details)))
+    twin_id = club.ann.send(Server.pots.add(entry(page_of(club.ann, club.id("Sea vase")).details)))
     for rater in [copy club.kim, copy club.bo] {
       rater.send(Server.ratings.rate(twin_id, 4))
       for name in ["Copper bottle", "White bowl"] {

@@ -13,13 +13,14 @@ import server/scenarios {
 import ../share/joining { anyone_may_join }
 import ./account
 import ./firings
+import ./gallery { PotPage }
 import ./glazes
 import ./people
 import ./photos { Photo }
 import ./pots
 import ./reset
 import ./roles { Role }
-import ./rows { FiringDetails, GlazeDetails, Ingredient, Name, PotDetails, PotEntry, Recipe }
+import ./rows { FiringDetails, GlazeDetails, Ingredient, Name, Parts, PotDetails, PotEntry, Recipe }
 
 // ## A small club to start from
 
@@ -101,7 +102,22 @@ pub const copper_recipe: Recipe = [
   Ingredient { id: 3, material: "Copper carbonate", parts: 2.5 },
 ]
 
+// Each line has its id, its material and its parts.
+pub fn recipe_of(lines: [(Int, Name, Parts)]) -> Recipe {
+  lines.map(((id, material, parts)) => Ingredient { id, material, parts })
+}
+
+// `who` sends the glaze's form back, with this change in it.
+pub fn correct_glaze(who: TestClient, id: Str, change: fn(edit GlazeDetails)) {
+  was = who.send(Server.glazes.one(id)).details
+  var now = copy was
+  change(edit now)
+  _ = who.send(Server.glazes.correct(id, Edit.of(was, now)))
+}
+
 // ## Pots
+
+pub fn page_of(who: TestClient, pot_id: Str) -> PotPage { who.send(Server.gallery.one_pot(pot_id)) }
 
 // What a pot's form sends. A kiln leader's names the potter, and a member's doesn't.
 pub fn entry(details: PotDetails, potter_id: Text? = none) -> PotEntry {
@@ -111,6 +127,15 @@ pub fn entry(details: PotDetails, potter_id: Text? = none) -> PotEntry {
 // An edit of a pot's details, which leaves its potter as it is.
 pub fn correction(was: PotDetails, now: PotDetails, potter_id: Text? = none) -> Edit<PotEntry> {
   Edit.of(entry(was, potter_id), entry(now, potter_id))
+}
+
+// `who` sends the pot's form back, with this change in it.
+pub fn correct_pot(who: TestClient, id: Str, change: fn(edit PotEntry)) {
+  page = page_of(who, id)
+  was = entry(page.details, page.potter_id)
+  var now = copy was
+  change(edit now)
+  _ = who.send(Server.pots.correct(id, Edit.of(was, now)))
 }
 
 // Adds a glaze called White, and returns the pot's details with that in place of its own.
@@ -142,3 +167,13 @@ pub fn sign_in_by_form(tab: BrowserTab, name: Str, password: Str) {
 }
 
 pub const glazes_field = "Glazes (up to three)"
+
+// Types the start of a label in the Firing or the Glazes field, and clicks its row.
+pub fn pick(tab: BrowserTab, field: Str, label: Str) {
+  tab.type(field, label[..3])
+  tab.click(label)
+}
+
+pub fn pick_glazes(tab: BrowserTab, names: [Text]) {
+  for name in names { pick(tab, glazes_field, name) }
+}

@@ -6,7 +6,7 @@ import test_tabs { css, open_tab }
 import server/scenarios
 import server/scenarios { anonymous, becomes_true, kill, start, wait }
 import ./gallery
-import ./helpers { Club, correction, glazes_field, in_new_glaze, invited, signed_in }
+import ./helpers { Club, correction, glazes_field, in_new_glaze, invited, page_of, signed_in }
 import ./pots
 import ./ratings
 import ./season { Season }
@@ -77,7 +77,7 @@ test "if a potter changes a pot's glaze just as it's rated, it keeps the one tha
         bo.post_call(Server.ratings.rate(bowl_id, 1)).status()
       })
 
-      was_moved = ann.send(Server.gallery.one_pot(bowl_id)).details == moved
+      was_moved = page_of(ann, bowl_id).details == moved
       expect statuses == [if was_moved { 200 } else { 403 }, 200]
       expect ann.post_call(Server.pots.correct(bowl_id, if was_moved { back } else { away }))
           .status()
@@ -135,7 +135,7 @@ test "a potter's edit doesn't silently undo a kiln leader's" with scenarios, tes
     leader.click("Save")
     potter.click("Save")
     expect potter.has_text(css("body"), "This changed to “Tea bowl” while you were editing")
-    expect ann.send(Server.gallery.one_pot(bowl_id)).card.name == "Tea bowl"
+    expect page_of(ann, bowl_id).card.name == "Tea bowl"
   })
 }
 

@@ -1,5 +1,5 @@
-import test_tabs { css, open_tab }
-import server/scenarios { TestClient, anonymous, becomes_true, checkpoint }
+import test_tabs { css }
+import server/scenarios { anonymous, becomes_true, checkpoint }
 import ./account
 import ./helpers { id_of, invited, joined, mailed_code, new_member, signed_in }
 import ./main { play }

@@ -1,7 +1,6 @@
 import test_tabs { BrowserTab, css }
 import server/scenarios { anonymous }
-import ./gallery
-import ./helpers { Club, blue_square, joined, png, upload }
+import ./helpers { Club, blue_square, joined, page_of, png, upload }
 import ./main { play }
 
 test "a photo is for its potter to change, and for members to see" with scenarios {
@@ -15,7 +14,7 @@ test "a photo is for its potter to change, and for members to see" with scenario
     callers = [copy bo, joined("Nia"), anonymous()]
     expect callers.map(it => it.get("/photos/{bowl_id}").status()) == [200, 403, 401]
 
-    version = bo.send(Server.gallery.one_pot(bowl_id)).card.photo_version else panic("it has one")
+    version = page_of(bo, bowl_id).card.photo_version else panic("it has one")
     expect bo.send(Server.photos.remove(bowl_id, calls.Seen.of(version))) fails e
       and e.kind is :forbidden
     expect ann.send(Server.photos.remove(bowl_id, calls.Seen.of("an older one"))) fails e
@@ -63,12 +62,12 @@ fn keeps_the_last_choice(slip: fn(BrowserTab)) -> Bool {
   tab.add_file("right.png", "image/png", png(blue_square))
   tab.type(css("input[type=file]"), "right.png")
   expect scenarios.becomes_true(10s, () => tab.is_visible("Look closely at Bowl"))
-  right = ann.send(Server.gallery.one_pot(bowl_id)).card.photo_version
+  right = page_of(ann, bowl_id).card.photo_version
 
   slip(tab)
   choose(tab, "right.png")
   scenarios.wait(1m)
-  ann.send(Server.gallery.one_pot(bowl_id)).card.photo_version == right
+  page_of(ann, bowl_id).card.photo_version == right
 }
 
 test "a slow upload doesn't replace the photo that was chosen after it" with scenarios, test_tabs {

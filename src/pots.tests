@@ -1,10 +1,12 @@
-import test_tabs { BrowserTab, css }
+import test_tabs { css }
 import server/scenarios
-import server/scenarios { TestClient }
+import server/scenarios
 import ./firings
 import ./gallery
 import ./glazes { GlazeDetails }
-import ./helpers { Club, copper_recipe, correction, entry, glazes_field, in_new_glaze, own_id }
+import ./helpers {
+  Club, copper_recipe, correction, entry, glazes_field, in_new_glaze, own_id, page_of, pick_glazes,
+}
 import ./main { play }
 import ./season { Season }
 import ./ratings
@@ -74,7 +76,7 @@ test "a potter can't get a new recipe under a rated pot by moving it away and ba
       and e.message == "This pot has been rated, so only a kiln leader can change its glazes."
     expect ann.send(Server.glazes.correct(bowl.glaze_ids[0], Edit.of(copper, rewritten))) fails e
       and e.message.starts_with("Pots already wear this recipe.")
-    expect ann.send(Server.gallery.one_pot(bowl_id)).details == bowl
+    expect page_of(ann, bowl_id).details == bowl
     expect ann.send(Server.glazes.one(bowl.glaze_ids[0])).details == copper
   })
 }
@@ -86,7 +88,7 @@ test "a potter corrects a pot's glaze until it's rated, and a kiln leader after 
     moved = in_new_glaze(ann, bowl)
     expect ann.send(Server.pots.correct(bowl_id, correction(bowl, moved))).details == moved
     bo.send(Server.ratings.rate(bowl_id, 2))
-    expect not kim.send(Server.gallery.one_pot(bowl_id)).is_evidence_fixed
+    expect not page_of(kim, bowl_id).is_evidence_fixed
     expect kim.send(Server.pots.correct(bowl_id, correction(moved, bowl, own_id(ann)))).details
       == bowl
     expect ann.send(Server.ratings.of_pot(bowl_id)).stars == [2]
@@ -207,18 +209,11 @@ test "a potter adds the glaze first, and comes back to the pot as they left it"
   })
 }
 
-fn pick(tab: BrowserTab, glazes: [Text]) {
-  for name in glazes {
-    tab.type(glazes_field, name[..3])
-    tab.click(name)
-  }
-}
-
 test "a potter picks three glazes in any order, and later drops one" with scenarios, test_tabs {
   play(() => {
     tab = Season().bo.open_tab("/pots/new")
     tab.type("Name", "Moon jar")
-    pick(tab, ["White", "Copper"])
+    pick_glazes(tab, ["White", "Copper"])
     tab.type(glazes_field, "rust")
     tab.click("Add the pot")
     expect tab.texts(css(".facts dd"))[0] == "Copper + Rust + White"
@@ -249,7 +244,7 @@ test "a refusal is shown at the glazes, and what was typed stays" with scenarios
     tab = club.bo.open_tab("/pots/new")
     tab.type("Name", "Moon jar")
     tab.type("Notes", "Dipped twice.")
-    pick(tab, picked)
+    pick_glazes(tab, picked)
     if not typed.is_empty() { tab.type(glazes_field, typed) }
     club.ann.send(Server.glazes.remove(tide_id, Seen.of(tide)))
     scenarios.wait(5s)
@@ -261,7 +256,7 @@ test "a refusal is shown at the glazes, and what was typed stays" with scenarios
     expect tab.has_text(css(".glaze-picker"), "Tide (removed)") == picked.has("Tide")
 
     for name in picked { tab.click("Remove: {name}") }
-    pick(tab, ["Amber"])
+    pick_glazes(tab, ["Amber"])
     tab.click("Add the pot")
     expect tab.texts(css(".facts dd"))[0] == "Amber"
   })
@@ -273,7 +268,7 @@ test "a rating takes back an added glaze under an open form, and the rest can st
     var club = Season()
     club.add_pot("Frost", ["White", "Rust"], :jar, [])
     tab = club.ann.open_tab("/pots/{club.id("White Rust jar")}/edit")
-    pick(tab, ["Sea"])
+    pick_glazes(tab, ["Sea"])
     tab.type("Clay", "Porcelain")
     club.bo.send(Server.ratings.rate(club.id("White Rust jar"), 2))
     expect scenarios.becomes_true(

@@ -8,8 +8,8 @@ import ./account
 import ./firings
 import ./gallery
 import ./helpers {
-  Club, correction, entry, glazes_field, id_of, in_new_glaze, invited, joined, own_id, png,
-  signed_in, upload,
+  Club, correct_pot, correction, entry, glazes_field, id_of, in_new_glaze, invited, joined, own_id,
+  page_of, png, signed_in, upload,
 }
 import ./main { play }
 import ./people
@@ -18,13 +18,8 @@ import ./pots { PotDetails }
 import ./ratings
 import ./shelf
 
-fn page_of(who: TestClient, id: Str) -> gallery.PotPage { who.send(Server.gallery.one_pot(id)) }
-
-// `who` sends the pot's form back, with this potter in it.
 fn give(who: TestClient, id: Str, potter_id: Text?) {
-  page = page_of(who, id)
-  change = Edit.of(entry(page.details, page.potter_id), entry(page.details, potter_id))
-  _ = who.send(Server.pots.correct(id, change))
+  correct_pot(who, id, it => it.potter_id = copy potter_id)
 }
 
 const not_a_member = "Choose one of the club's members."
@@ -324,7 +319,7 @@ test "if two kiln leaders each choose a potter, the second is asked which to kee
   })
 }
 
-fn rename(who: TestClient, name: account.UserName) {
+fn rename_account(who: TestClient, name: account.UserName) {
   _ = who.send(Server.account.rename(Edit.of(who.send(Server.account.me()).name, name)))
 }
 
@@ -332,7 +327,7 @@ test "two members of one name are told apart by their addresses, for kiln leader
     with scenarios, test_tabs {
   play(() => {
     Club { kim, ann, bo, .. } = Club()
-    rename(bo, "Ann")
+    rename_account(bo, "Ann")
     tab = begin_pot(kim, "Jar")
     expect offered(tab) == ["Admin", "Ann (ann@example.com)", "Ann (bo@example.com)", "Kim"]
 
@@ -350,7 +345,7 @@ test "two members of one name are told apart by their addresses, for kiln leader
 test "the longest names fit the field on a phone" with scenarios, test_tabs {
   play(() => {
     Club { kim, ann, bo, bowl_id, .. } = Club()
-    for member in [ann, bo] { rename(member, "W".repeat(100)) }
+    for member in [ann, bo] { rename_account(member, "W".repeat(100)) }
     tab = kim.open_tab("/pots/{bowl_id}/edit")
     tab.resize(375, 800)
     expect shown_potter(tab).ends_with("W (ann@example.com)")

@@ -6,7 +6,7 @@ import test_tabs { BrowserTab, css }
 import server/scenarios
 import server/scenarios { becomes_true }
 import ./glazes { GlazeDetails }
-import ./helpers { Club, copper_recipe, entry }
+import ./helpers { Club, copper_recipe, correct_glaze, entry, recipe_of }
 import ./main { play }
 import ./pots { PotDetails }
 import ./rows { Ingredient, Name, Parts, Recipe }
@@ -171,10 +171,6 @@ test "an amount that was typed with a decimal comma keeps its value" with scenar
 
 const pot_came = "A pot came to wear this glaze"
 
-fn recipe_of(lines: [(Int, Name, Parts)]) -> Recipe {
-  lines.map(((id, material, parts)) => Ingredient { id, material, parts })
-}
-
 fn Editing.add_line(self, material: Str, parts: Str) {
   @tab.click("Add a material")
   line = @lines().size
@@ -183,8 +179,7 @@ fn Editing.add_line(self, material: Str, parts: Str) {
 }
 
 fn Editing.leader_saves(self, recipe: Recipe) {
-  was = @saved()
-  _ = @club.kim.send(Server.glazes.correct(@id, Edit.of(was, GlazeDetails { ..was, recipe })))
+  correct_glaze(@club.kim, @id, it => it.recipe = copy recipe)
 }
 
 fn Editing.offered(self) -> List<Text> { @tab.texts(css(".alert li")) }
