@@ -1,10 +1,10 @@
 // When two people change one pot, the second is told what's now saved, in words that they know.
 import calls { Seen }
 import test_tabs { BrowserTab, css }
-import server/scenarios
+import server/scenarios { wait }
 import ./firings
 import ./glazes { GlazeDetails }
-import ./helpers { Club, firing_on, glazes_field, page_of, pick }
+import ./helpers { Club, firing_on, glazes_field, invited, page_of, pick }
 import ./main { play }
 import ./pots
 
@@ -33,6 +33,59 @@ fn Clash.saved(self) -> (Text, List<Text>) {
 
 fn shows_an_id(tab: BrowserTab) -> Bool {
   tab.texts(css("main"))[0].words().any(word => word.bytes.count(c => c.is_digit()) >= 10)
+}
+
+test "a potter's edit doesn't silently undo a kiln leader's" with scenarios, test_tabs {
+  play(() => {
+    Club { kim, ann, bowl_id, .. } = Club()
+    (leader, potter) = (kim.open_tab("/pots/{bowl_id}/edit"), ann.open_tab("/pots/{bowl_id}/edit"))
+    leader.type("Name", "Tea bowl")
+    potter.type("Name", "Chawan")
+    leader.click("Save")
+    potter.click("Save")
+    expect potter.has_text(css("body"), "This changed to “Tea bowl” while you were editing")
+    expect page_of(ann, bowl_id).card.name == "Tea bowl"
+  })
+}
+
+test "one kiln leader's notes don't undo another's change of potter" with scenarios, test_tabs {
+  play(() => {
+    Club { kim, bowl_id, .. } = Club()
+    address = "/pots/{bowl_id}/edit"
+    (first, second) = (kim.open_tab(address), invited("Lee", :leader).0.open_tab(address))
+    first.type("Potter", "Bo")
+    first.click("Save")
+    has_caught_up = each(true, false)
+    if has_caught_up { wait(1s) }
+    second.type("Notes", "Pulled late.")
+    second.click("Save")
+
+    // As with any field, a change that they haven't seen stops the form once.
+    if not has_caught_up {
+      expect second.has_text(css(".potter-picker"), "This changed to “Bo” while you were editing.")
+      second.click("Save")
+    }
+
+    expect second.is_visible("Made by Bo") and second.is_visible("Pulled late.")
+  })
+}
+
+test "if two kiln leaders each choose a potter, the second is asked which to keep"
+    with scenarios, test_tabs {
+  play(() => {
+    Club { kim, bowl_id, .. } = Club()
+    address = "/pots/{bowl_id}/edit"
+    (first, second) = (kim.open_tab(address), invited("Lee", :leader).0.open_tab(address))
+    first.type("Potter", "Bo")
+    second.type("Potter", "Lee")
+    first.click("Save")
+    second.click("Save")
+    expect second.has_text(css(".potter-picker"), "This changed to “Bo” while you were editing.")
+    expect page_of(kim, bowl_id).card.potter == "Bo"
+    second.click("Keep mine")
+    second.click("Save")
+    expect second.is_visible("Made by Lee")
+  })
 }
 
 test "a clash over the firing gives its name and day, and the potter chooses"
@@ -104,7 +157,7 @@ test "whichever fields clash, and whenever that's found, what's saved is named a
     leader.click("Save")
     match learning {
       :as_it_saves => potter.set_network(:ok)
-      :while_open => scenarios.wait(5s)
+      :while_open => wait(5s)
       :on_coming_back => potter.back()
     }
 

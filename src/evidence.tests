@@ -6,9 +6,13 @@ import test_tabs { BrowserTab, css }
 import server/scenarios
 import server/scenarios { becomes_true, TestClient }
 import ./glazes { GlazeDetails }
-import ./helpers { blue_square, correct_glaze, correct_pot, page_of, png, recipe_of, upload }
+import ./helpers {
+  blue_square, Club, correct_glaze, correct_pot, correction, glazes_field, in_new_glaze, own_id,
+  page_of, pick_glazes, png, recipe_of, upload,
+}
 import ./main { play }
 import ./photos
+import ./pots
 import ./ratings
 import ./rows
 import ./season { Season }
@@ -101,6 +105,60 @@ test "a move that a rating overtakes is refused, and the rest can then be saved"
     tab.click("Save")
     expect tab.texts(css(".facts dd")) == ["Amber", "Frost", "Jan 9, 2027"]
     expect tab.texts(css(".notes")) == ["Pulled early."]
+  })
+}
+
+// ## Its glazes
+
+test "a potter corrects a pot's glaze until it's rated, and a kiln leader after that"
+    with scenarios {
+  play(() => {
+    Club { kim, ann, bo, bowl_id, bowl } = Club()
+    moved = in_new_glaze(ann, bowl)
+    expect ann.send(Server.pots.correct(bowl_id, correction(bowl, moved))).details == moved
+    bo.send(Server.ratings.rate(bowl_id, 2))
+    expect not page_of(kim, bowl_id).is_evidence_fixed
+    expect kim.send(Server.pots.correct(bowl_id, correction(moved, bowl, own_id(ann)))).details
+      == bowl
+    expect ann.send(Server.ratings.of_pot(bowl_id)).stars == [2]
+  })
+}
+
+test "a pot's glaze is fixed under an open form, and the rest can still be saved"
+    with scenarios, test_tabs {
+  play(() => {
+    Club { ann, bo, bowl_id, bowl, .. } = Club()
+    _ = in_new_glaze(ann, bowl)
+    tab = ann.open_tab("/pots/{bowl_id}/edit")
+    tab.type(glazes_field, "whi")
+    tab.click("White")
+    tab.type("Clay", "Porcelain")
+    bo.send(Server.ratings.rate(bowl_id, 2))
+    if each(false, true) { tab.reload() }
+    expect scenarios.becomes_true(
+      15s,
+      () => tab.has_text(css("form"), "This pot has been rated as Copper."),
+    )
+    tab.click("Save")
+    expect tab.texts(css(".facts dd")) == ["Copper", "First load", "Feb 20, 2027", "Porcelain"]
+  })
+}
+
+test "a rating takes back an added glaze under an open form, and the rest can still be saved"
+    with scenarios, test_tabs {
+  play(() => {
+    var club = Season()
+    club.add_pot("Frost", ["White", "Rust"], :jar, [])
+    tab = club.ann.open_tab("/pots/{club.id("White Rust jar")}/edit")
+    pick_glazes(tab, ["Sea"])
+    tab.type("Clay", "Porcelain")
+    club.bo.send(Server.ratings.rate(club.id("White Rust jar"), 2))
+    expect scenarios.becomes_true(
+      15s,
+      () => tab.has_text(css("form"), "This pot has been rated as Rust + White. Those glazes and"),
+    )
+    tab.click("Save")
+    expect tab.texts(css(".facts dd")) == ["Rust + White", "Frost", "Jan 9, 2027", "Porcelain"]
   })
 }
 

@@ -126,19 +126,6 @@ test "a pot is added once, whatever the network does" with scenarios, test_tabs 
   })
 }
 
-test "a potter's edit doesn't silently undo a kiln leader's" with scenarios, test_tabs {
-  play(() => {
-    Club { kim, ann, bowl_id, .. } = Club()
-    (leader, potter) = (kim.open_tab("/pots/{bowl_id}/edit"), ann.open_tab("/pots/{bowl_id}/edit"))
-    leader.type("Name", "Tea bowl")
-    potter.type("Name", "Chawan")
-    leader.click("Save")
-    potter.click("Save")
-    expect potter.has_text(css("body"), "This changed to “Tea bowl” while you were editing")
-    expect page_of(ann, bowl_id).card.name == "Tea bowl"
-  })
-}
-
 test "a kiln leader who is demoted can't save the form that they had open"
     with scenarios, test_tabs {
   play(() => {

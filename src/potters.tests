@@ -279,46 +279,6 @@ test "a pot keeps a potter who has been disabled, until it's given to a member"
   })
 }
 
-test "one kiln leader's notes don't undo another's change of potter" with scenarios, test_tabs {
-  play(() => {
-    Club { kim, bowl_id, .. } = Club()
-    address = "/pots/{bowl_id}/edit"
-    (first, second) = (kim.open_tab(address), invited("Lee", :leader).0.open_tab(address))
-    first.type("Potter", "Bo")
-    first.click("Save")
-    has_caught_up = each(true, false)
-    if has_caught_up { wait(1s) }
-    second.type("Notes", "Pulled late.")
-    second.click("Save")
-
-    // As with any field, a change that they haven't seen stops the form once.
-    if not has_caught_up {
-      expect second.has_text(css(".potter-picker"), "This changed to “Bo” while you were editing.")
-      second.click("Save")
-    }
-
-    expect second.is_visible("Made by Bo") and second.is_visible("Pulled late.")
-  })
-}
-
-test "if two kiln leaders each choose a potter, the second is asked which to keep"
-    with scenarios, test_tabs {
-  play(() => {
-    Club { kim, bowl_id, .. } = Club()
-    address = "/pots/{bowl_id}/edit"
-    (first, second) = (kim.open_tab(address), invited("Lee", :leader).0.open_tab(address))
-    first.type("Potter", "Bo")
-    second.type("Potter", "Lee")
-    first.click("Save")
-    second.click("Save")
-    expect second.has_text(css(".potter-picker"), "This changed to “Bo” while you were editing.")
-    expect page_of(kim, bowl_id).card.potter == "Bo"
-    second.click("Keep mine")
-    second.click("Save")
-    expect second.is_visible("Made by Lee")
-  })
-}
-
 fn rename_account(who: TestClient, name: account.UserName) {
   _ = who.send(Server.account.rename(Edit.of(who.send(Server.account.me()).name, name)))
 }

@@ -1,14 +1,17 @@
-// Someone's new pot, or their filling it in first, can fix a recipe while its author is editing it.
-// What the author typed is still theirs.
-import calls { Edit }
+// A recipe is fixed while a pot wears its glaze. That can happen as its author is editing it, by
+// someone's new pot or their filling it in first, and what the author typed is then kept for them.
+import calls { Edit, Seen }
 import random
 import test_tabs { BrowserTab, css }
 import server/scenarios
 import server/scenarios { becomes_true }
 import ./glazes { GlazeDetails }
-import ./helpers { Club, copper_recipe, correct_glaze, entry, recipe_of }
+import ./helpers {
+  Club, copper_recipe, correct_glaze, correction, entry, in_new_glaze, page_of, recipe_of,
+}
 import ./main { play }
 import ./pots { PotDetails }
+import ./ratings
 import ./rows { Ingredient, Name, Parts, Recipe }
 
 const tide = GlazeDetails {
@@ -56,6 +59,125 @@ fn Editing.lines(self) -> List<(Text, Text)> {
     i => (@tab.value("Material {i + 1}"), @tab.value("Parts {i + 1}")),
   )
 }
+
+fn Editing.add_line(self, material: Str, parts: Str) {
+  @tab.click("Add a material")
+  line = @lines().size
+  @tab.type("Material {line}", material)
+  @tab.type("Parts {line}", parts)
+}
+
+fn Editing.leader_saves(self, recipe: Recipe) {
+  correct_glaze(@club.kim, @id, it => it.recipe = copy recipe)
+}
+
+fn Editing.offered(self) -> List<Text> { @tab.texts(css(".alert li")) }
+
+// ## When a recipe is fixed
+
+test "a recipe that pots wear is only for a leader to correct, unless it's empty" with scenarios {
+  play(() => {
+    Club { kim, ann, bowl, .. } = Club()
+    full = ann.send(Server.glazes.one(bowl.glaze_ids[0])).details
+    empty = GlazeDetails { ..full, recipe: [] }
+    emptying = Server.glazes.correct(bowl.glaze_ids[0], Edit.of(full, empty))
+    expect ann.send(emptying) fails e and e.message.starts_with("Pots already wear this recipe.")
+    _ = kim.send(emptying)
+    _ = ann.send(Server.glazes.correct(bowl.glaze_ids[0], Edit.of(empty, full)))
+  })
+}
+
+// Ann could once move her pot off its glaze, rewrite the recipe, and move the pot back.
+test "a potter can't get a new recipe under a rated pot by moving it away and back" with scenarios {
+  play(() => {
+    Club { ann, bo, bowl_id, bowl, .. } = Club()
+    bo.send(Server.ratings.rate(bowl_id, 2))
+    copper = ann.send(Server.glazes.one(bowl.glaze_ids[0])).details
+    rewritten = GlazeDetails {
+      ..copper,
+      recipe: [Ingredient { id: 1, material: "Frit", parts: 100 }],
+    }
+
+    moved = in_new_glaze(ann, bowl)
+
+    expect ann.send(Server.pots.correct(bowl_id, correction(bowl, moved))) fails e
+      and e.message == "This pot has been rated, so only a kiln leader can change its glazes."
+    expect ann.send(Server.glazes.correct(bowl.glaze_ids[0], Edit.of(copper, rewritten))) fails e
+      and e.message.starts_with("Pots already wear this recipe.")
+    expect page_of(ann, bowl_id).details == bowl
+    expect ann.send(Server.glazes.one(bowl.glaze_ids[0])).details == copper
+  })
+}
+
+test "a recipe is fixed under an open form, and the rest can still be saved"
+    with scenarios, test_tabs {
+  play(() => {
+    Club { ann, bo, bowl_id, bowl, .. } = Club()
+    ann.send(Server.pots.remove(bowl_id, Seen.of(bowl)))
+    tab = ann.open_tab("/glazes/{bowl.glaze_ids[0]}/edit")
+    tab.type("Parts 1", "70")
+    tab.type("Notes", "Brush it on thick.")
+    _ = bo.send(Server.pots.add(entry(bowl)))
+    if each(false, true) { tab.reload() }
+    expect scenarios.becomes_true(
+      15s,
+      () => tab.has_text(css("form"), "Pots already wear this recipe."),
+    )
+    tab.click("Save")
+    saved = ann.send(Server.glazes.one(bowl.glaze_ids[0])).details
+    expect saved.notes == "Brush it on thick." and saved.recipe == copper_recipe
+  })
+}
+
+// ## Filling in a worn glaze's recipe
+
+const last_chance = "only a kiln leader can change it"
+
+test "an author is warned before filling in a worn recipe, and Enter doesn't save it"
+    with scenarios, test_tabs {
+  set_time_limit(2m)
+  play(() => {
+    editing = Editing(recipe: [])
+    tab = editing.tab
+    expect not tab.has_text(css("form"), last_chance)
+    editing.add_pot()
+    tab.reload()
+    was_warned = tab.has_text(css("form"), last_chance)
+    editing.add_line("Frit", "80")
+    tab.press("enter")
+    expect editing.saved().recipe.is_empty() and editing.lines() == [("Frit", "80")]
+    expect was_warned
+      and not editing.club.kim.open_tab(tab.address()).has_text(css("form"), last_chance)
+
+    editing.add_line("Copper", "20")
+    tab.click("Save")
+    expect editing.saved().recipe.map(it => "{it.material} {it.parts}")
+      == ["Frit 80.00", "Copper 20.00"]
+  })
+}
+
+test "a form warns just when saving a recipe will fix it for that person"
+    with scenarios, test_tabs {
+  set_time_limit(2m)
+  play(() => {
+    (is_worn, is_leader) = (each(false, true), each(false, true))
+    var editing = Editing(recipe: each(tide.recipe, recipe_of([])))
+    if is_worn { editing.add_pot() }
+    person = copy (if is_leader { editing.club.kim } else { editing.club.ann })
+    editing.tab = person.open_tab(editing.tab.address())
+    was_warned = editing.tab.has_text(css("form"), last_chance)
+
+    could_change = [60, 70].map(parts => {
+      was = editing.saved()
+      now = GlazeDetails { ..was, recipe: [Ingredient { id: parts, material: "Frit", parts: 1 }] }
+      person.post_call(Server.glazes.correct(editing.id, Edit.of(was, now))).status() == 200
+    })
+
+    expect was_warned == (could_change == [true, false])
+  })
+}
+
+// ## A kept recipe
 
 test "a recipe that's fixed as it's edited can be saved as a variation" with scenarios, test_tabs {
   set_time_limit(2m)
@@ -167,22 +289,9 @@ test "an amount that was typed with a decimal comma keeps its value" with scenar
   })
 }
 
-// ## With someone else's change
+// ## A kept recipe, with someone else's change
 
 const pot_came = "A pot came to wear this glaze"
-
-fn Editing.add_line(self, material: Str, parts: Str) {
-  @tab.click("Add a material")
-  line = @lines().size
-  @tab.type("Material {line}", material)
-  @tab.type("Parts {line}", parts)
-}
-
-fn Editing.leader_saves(self, recipe: Recipe) {
-  correct_glaze(@club.kim, @id, it => it.recipe = copy recipe)
-}
-
-fn Editing.offered(self) -> List<Text> { @tab.texts(css(".alert li")) }
 
 test "if a kiln leader fills in a recipe first, its author is offered only their own lines"
     with scenarios, test_tabs {
@@ -422,53 +531,5 @@ test "whatever others save, what's offered is the recipe as its form was last ch
     expect editing.tab.has_text(css("form"), pot_came) == (start is not :worn_and_empty)
     editing.tab.click(offer)
     expect editing.lines() == typed
-  })
-}
-
-// ## Filling in a worn glaze's recipe
-
-const last_chance = "only a kiln leader can change it"
-
-test "an author is warned before filling in a worn recipe, and Enter doesn't save it"
-    with scenarios, test_tabs {
-  set_time_limit(2m)
-  play(() => {
-    editing = Editing(recipe: [])
-    tab = editing.tab
-    expect not tab.has_text(css("form"), last_chance)
-    editing.add_pot()
-    tab.reload()
-    was_warned = tab.has_text(css("form"), last_chance)
-    editing.add_line("Frit", "80")
-    tab.press("enter")
-    expect editing.saved().recipe.is_empty() and editing.lines() == [("Frit", "80")]
-    expect was_warned
-      and not editing.club.kim.open_tab(tab.address()).has_text(css("form"), last_chance)
-
-    editing.add_line("Copper", "20")
-    tab.click("Save")
-    expect editing.saved().recipe.map(it => "{it.material} {it.parts}")
-      == ["Frit 80.00", "Copper 20.00"]
-  })
-}
-
-test "a form warns just when saving a recipe will fix it for that person"
-    with scenarios, test_tabs {
-  set_time_limit(2m)
-  play(() => {
-    (is_worn, is_leader) = (each(false, true), each(false, true))
-    var editing = Editing(recipe: each(tide.recipe, recipe_of([])))
-    if is_worn { editing.add_pot() }
-    person = copy (if is_leader { editing.club.kim } else { editing.club.ann })
-    editing.tab = person.open_tab(editing.tab.address())
-    was_warned = editing.tab.has_text(css("form"), last_chance)
-
-    could_change = [60, 70].map(parts => {
-      was = editing.saved()
-      now = GlazeDetails { ..was, recipe: [Ingredient { id: parts, material: "Frit", parts: 1 }] }
-      person.post_call(Server.glazes.correct(editing.id, Edit.of(was, now))).status() == 200
-    })
-
-    expect was_warned == (could_change == [true, false])
   })
 }

@@ -1,12 +1,15 @@
-// A pot wears the glazes that were picked or named in its form, and no others.
+// The Glazes field. A pot wears the glazes that were picked or named in its form, and no others.
+import calls { Seen }
 import random
 import test_tabs { BrowserTab, css }
 import unicode
 import server/scenarios
+import ./gallery
 import ./glazes { GlazeDetails }
-import ./helpers { Club, glazes_field }
+import ./helpers { Club, glazes_field, pick_glazes }
 import ./main { play }
 import ./rows { Name }
+import ./season { Season }
 
 // The book has Copper, which Ann's bowl wears, and these.
 fn club_with(names: [Name]) -> Club {
@@ -27,6 +30,76 @@ fn move_to(tab: BrowserTab, name: Text) {
 
   panic("the arrows never reached {name}")
 }
+
+// ## Picking, dropping and being refused
+
+test "a potter picks an earlier firing, and a glaze from the whole list" with scenarios, test_tabs {
+  play(() => {
+    tab = Season().bo.open_tab("/pots/new")
+    tab.type("Name", "Late entry")
+    tab.click("Firing")
+    tab.click("Frost (Jan 9, 2027)")
+    tab.click(glazes_field)
+    tab.click("Sea")
+    tab.click("Add the pot")
+    expect tab.texts(css(".facts dd")) == ["Sea", "Frost", "Jan 9, 2027"]
+  })
+}
+
+test "a potter picks three glazes in any order, and later drops one" with scenarios, test_tabs {
+  play(() => {
+    tab = Season().bo.open_tab("/pots/new")
+    tab.type("Name", "Moon jar")
+    pick_glazes(tab, ["White", "Copper"])
+    tab.type(glazes_field, "rust")
+    tab.click("Add the pot")
+    expect tab.texts(css(".facts dd"))[0] == "Copper + Rust + White"
+    tab.click("Edit")
+    tab.click("Remove: Copper")
+    tab.click("Save")
+    expect tab.texts(css(".facts dd"))[0] == "Rust + White"
+    tab.click("White")
+    expect tab.texts(css("h1")) == ["White"]
+  })
+}
+
+// Each has the glazes that are picked, what's then left typed in their field, and the message.
+const refused: List<(List<Text>, Text, Text)> = [
+  ([], "", "Choose one to three different glazes."),
+  (["Copper", "Sea", "White", "Rust"], "", "Choose one to three different glazes."),
+  (["White"], "White", "You've already chosen White."),
+  (["White"], "Ru", "Choose that glaze from the list, or clear what you typed."),
+  (["White", "Tide"], "", "Choose each glaze from the book."),
+]
+
+test "a refusal is shown at the glazes, and what was typed stays" with scenarios, test_tabs {
+  set_time_limit(2m)
+  play(() => {
+    (club, tide) = (Season(), GlazeDetails { name: "Tide" })
+    tide_id = club.ann.send(Server.glazes.add(tide))
+    (picked, typed, message) = each(refused)
+    tab = club.bo.open_tab("/pots/new")
+    tab.type("Name", "Moon jar")
+    tab.type("Notes", "Dipped twice.")
+    pick_glazes(tab, picked)
+    if not typed.is_empty() { tab.type(glazes_field, typed) }
+    club.ann.send(Server.glazes.remove(tide_id, Seen.of(tide)))
+    scenarios.wait(5s)
+    tab.click("Add the pot")
+    expect tab.texts(css(".glaze-picker .field-error")) == [message]
+    expect club.bo.send(Server.gallery.all_pots()).size == 15
+    expect tab.value("Name") == "Moon jar" and tab.value("Notes") == "Dipped twice."
+    expect tab.value(glazes_field) == typed and picked.all(name => tab.is_visible("Remove: {name}"))
+    expect tab.has_text(css(".glaze-picker"), "Tide (removed)") == picked.has("Tide")
+
+    for name in picked { tab.click("Remove: {name}") }
+    pick_glazes(tab, ["Amber"])
+    tab.click("Add the pot")
+    expect tab.texts(css(".facts dd"))[0] == "Amber"
+  })
+}
+
+// ## What Enter picks
 
 test "Enter picks the glaze that was named, unless another row is clicked or moved to"
     with scenarios, test_tabs {
@@ -64,6 +137,8 @@ test "Enter takes a whole name when the list is closed, and stays in the field"
     expect chosen(tab) == ["Copper"] and tab.is_focused(glazes_field)
   })
 }
+
+// ## Every way of using it
 
 // Each of these is inside another, or is found by another's name. They're in the book's order.
 const book: List<Name> = [
