@@ -201,15 +201,11 @@ test "only a kiln leader adds, drops or swaps a rated pot's glaze, and their ord
     each(["copper", "sea", "unused"], ["copper"], ["sea"], ["copper", "unused"])
   expect is_allowed_in(before, actor, db => db.pots.put("bowl", pot("ann", glaze_ids: ids)))
     == (actor == leader)
+  expect is_allowed(actor, db => db.pots.put("bowl", pot("ann", glaze_ids: ["unused"])))
+    == (actor == leader)
   expect is_allowed_in(before, actor, db => db.pots.put("bowl", pot("ann", glaze_ids: [
     "sea", "copper",
   ])))
-}
-
-test "once a pot has been rated, only a kiln leader can change its glaze" {
-  actor = each(ann, leader)
-  expect is_allowed(actor, db => db.pots.put("bowl", pot("ann", glaze_ids: ["unused"])))
-    == (actor == leader)
 }
 
 test "while a pot is rated, only a kiln leader can change its firing" {
