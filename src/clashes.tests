@@ -1,10 +1,14 @@
-// When two people change one pot, the second is told what's now saved, in words that they know.
+// When two people change one pot or glaze, the second is told what's now saved, in words that they
+// know.
 import calls { Seen }
 import test_tabs { BrowserTab, css }
 import server/scenarios { wait }
 import ./firings
 import ./glazes { GlazeDetails }
-import ./helpers { Club, firing_on, glazes_field, invited, page_of, pick }
+import ./helpers {
+  add_line, Club, correct_glaze, firing_on, glazes_field, invited, page_of, pick, recipe_of,
+  typed_lines,
+}
 import ./main { play }
 import ./pots
 
@@ -180,5 +184,26 @@ test "a draft whose pot has gone lists just the firing that was picked" with sce
     )
     expect potter.texts(css(".draft"))
       == ["You typed this earlier, and it hasn't been saved. Firing Gale (Feb 6, 2027) Discard"]
+  })
+}
+
+test "if two people fill in an unworn recipe, the second is shown both lines before they're saved"
+    with scenarios, test_tabs {
+  play(() => {
+    Club { kim, ann, .. } = Club()
+    id = ann.send(Server.glazes.add(GlazeDetails { name: "Tide" }))
+    (tab, leaders) = (ann.open_tab("/glazes/{id}/edit"), recipe_of([(1, "Frit", 70)]))
+    add_line(tab, "Copper", "20")
+    correct_glaze(kim, id, it => it.recipe = copy leaders)
+    wait(each(0s, 5s))
+    tab.click("Save")
+    expect typed_lines(tab) == [("Frit", "70.00"), ("Copper", "20")]
+    expect not tab.is_visible("Start a variation from it")
+    expect ann.send(Server.glazes.one(id)).details.recipe == leaders
+
+    tab.click("Save")
+    expect ann.send(Server.glazes.one(id)).details.recipe.map(it => "{it.material} {it.parts}")
+      == ["Frit 70.00", "Copper 20.00"]
+    expect tab.address() == "/glazes/{id}" and not tab.is_visible("Start a variation from it")
   })
 }

@@ -4,7 +4,7 @@ import test_tabs { BrowserTab, css }
 import server/scenarios
 import ./firings
 import ./glazes { GlazeDetails }
-import ./helpers { entry, firing_on, page_of }
+import ./helpers { correct_pot, entry, firing_on, page_of }
 import ./main { play }
 import ./pots
 import ./ratings
@@ -124,6 +124,34 @@ test "each poor glaze is named, and a firing's group that shares glazes has a ca
     expect tab.texts(css(".same-firing .tile small")) == ["Amber + Copper", "Copper"]
     expect tab.texts(css(".caution"))
       == ["These all share one other glaze, so their score may say more about that."]
+  })
+}
+
+test "a named glaze can share the blame with the firing, and each narrow group has its caution"
+    with scenarios, test_tabs {
+  play(() => {
+    var club = Season.with_no_pots()
+    club.add_pot("Frost", ["Rust", "White"], :jar, [2])
+    club.add_pot("Frost", ["Copper", "Sea"], :cup, [2])
+    club.add_pot("Frost", ["Copper", "Sea"], :bowl, [3])
+    club.add_pot("Gale", ["Rust"], :cup, [1])
+    club.add_pot("Thaw", ["Rust"], :bowl, [2])
+    club.add_pot("Gale", ["White"], :cup, [4])
+    club.add_pot("Gale", ["White"], :bowl, [4])
+    tab = open_pot(club, "Rust White jar")
+    expect tab.texts(css(".finding h2, .culprits"))
+      == ["It points to both the glaze and the firing", "The glaze to look at: Rust"]
+    expect tab.texts(css(".figures strong")) == ["2.5", "1.5", "4.0"]
+    expect tab.texts(css(".advice"))[0]
+      .starts_with("It was a hard day for glazes that don't all do well anyway.")
+    expect tab.texts(css(".group h3, .caution")) == [
+      "Other glazes in this firing",
+      "These all share the same other glazes, so their score may say more about those.",
+      "These glazes together in other firings",
+      "Rust alone in other firings",
+      "White alone in other firings",
+      "These all share one other firing, so their score may say more about that.",
+    ]
   })
 }
 
@@ -257,6 +285,44 @@ test "a pot of one glaze is told what to rate, and to fire only as many as are s
     tab.reload()
     expect needs(tab)
       == ["Needs 2 more rated pots", "Amber bottle", "Fire 1 pot of Amber alone in another load."]
+  })
+}
+
+test "a short firing's group asks for pots that were left out, and a glaze's for another load"
+    with scenarios, test_tabs {
+  play(() => {
+    var club = Season.with_no_pots()
+    club.add_pot("Thaw", ["Sea"], :bowl, [1])
+    club.add_pot("Thaw", ["Rust"], :cup, [2])
+    club.add_pot("Gale", ["Sea"], :dish, [])
+    tab = open_pot(club, "Sea bowl")
+    expect finding(tab) == ["It's too soon to say why"]
+    expect tab.texts(css(".same-firing > p")) == [
+      "Needs 1 more rated pot",
+      "Too few such pots have been added from this firing. Add any that were left out.",
+    ]
+    expect tab.texts(css(".same-glaze > p"))
+      == ["Needs 2 more rated pots", "Fire 1 pot of Sea alone in another load."]
+    expect tab.texts(css(".waiting a")) == ["Sea dish"]
+    tab.click(css(".same-glaze .waiting a"))
+    expect tab.address() == "/pots/{club.id("Sea dish")}"
+  })
+}
+
+test "an open screen follows a correction of the pot's glazes, with a group for each"
+    with scenarios, test_tabs {
+  play(() => {
+    club = add_rust_and_white()
+    tab = open_pot(club, "White Rust jar")
+    for glazes in ["Copper Sea", "Amber Sea White", "Amber Rust", "Amber", "Rust White", "Sea"] {
+      names = glazes.words().list()
+      ids = names.map(it => club.id(it))
+      correct_pot(club.kim, club.id("White Rust jar"), it => it.details.glaze_ids = copy ids)
+      scenarios.wait(5s)
+      alone = if names.size == 1 { [] } else { names.map(it => "{it} alone in other firings") }
+      expect tab.texts(css(".alone h3")) == alone
+      expect tab.screen() == open_pot(club, "White Rust jar").screen()
+    }
   })
 }
 

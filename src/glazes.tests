@@ -1,6 +1,6 @@
 import random
 import test_tabs { BrowserTab, css }
-import server/scenarios
+import server/scenarios { Reply, TestClient }
 import ./helpers { copper_recipe, new_member, signed_in }
 import ./main { play }
 import ./season { Season }
@@ -44,6 +44,30 @@ test "a glaze can be changed by its author or a kiln leader, and nobody else" wi
       and e.code == "changed_elsewhere"
     admin.send(Server.glazes.remove(id, Seen.of(noted)))
     expect ann.send(Server.glazes.one(id)) fails e and e.kind is :not_found
+  })
+}
+
+// What's too long doesn't fit the type, so these have to be sent as text.
+fn post_glaze(who: TestClient, name_length: Size, line_count: Size) -> Reply {
+  lines = List.filled_by(line_count, i => "\{\"id\":{i},\"material\":\"Frit\",\"parts\":1}")
+  details = "\{\"name\":\"{"\u{e9}".repeat(name_length)}\",\"recipe\":[{lines.join(",")}]}"
+  who.post("/_calls/glazes/add", "\{\"details\":{details}}")
+}
+
+test "a glaze's name can have 60 characters, and its recipe 30 lines" with scenarios {
+  play(() => {
+    ann = new_member("Ann")
+    for (reply, message) in [
+      (post_glaze(ann, 61, 30), "Enter a name of up to 60 characters."),
+      (post_glaze(ann, 60, 31), "A recipe can have up to 30 separate lines."),
+    ] {
+      expect reply.status() == 400 and reply.body.contains(message)
+    }
+
+    expect post_glaze(ann, 60, 30).status() == 200
+    book = ann.send(Server.glazes.list())
+    expect book.map(it => it.name) == ["\u{e9}".repeat(60)]
+    expect ann.send(Server.glazes.one(book[0].id)).details.recipe.size == 30
   })
 }
 

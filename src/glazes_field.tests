@@ -20,6 +20,8 @@ fn club_with(names: [Name]) -> Club {
 
 fn chosen(tab: BrowserTab) -> List<Text> { tab.texts(css(".chip")).map(it => it.replace(" ×", "")) }
 
+fn listed(tab: BrowserTab) -> List<Text> { tab.texts(test_tabs.role(:option)) }
+
 fn highlighted(tab: BrowserTab) -> List<Text> { tab.texts(css("[aria-selected=true]")) }
 
 fn move_to(tab: BrowserTab, name: Text) {
@@ -126,6 +128,25 @@ test "Enter adds no other glaze if the one that's named is already chosen"
   })
 }
 
+test "an empty field and a repeat each begin the list with a row that adds nothing"
+    with scenarios, test_tabs {
+  play(() => {
+    tab = club_with(["Rust", "Sea", "White"]).bo.open_tab("/pots/new")
+    tab.click(glazes_field)
+    expect listed(tab) == ["Choose a glaze", "Copper", "Rust", "Sea", "White"]
+    tab.press("enter")
+    expect chosen(tab).is_empty() and tab.address() == "/pots/new"
+    expect tab.count(css(".field-error")) == 0
+
+    tab.type(glazes_field, "Rust")
+    tab.press("enter")
+    tab.type(glazes_field, "Rust")
+    expect listed(tab) == ["You've already chosen Rust"]
+    tab.press("enter")
+    expect chosen(tab) == ["Rust"]
+  })
+}
+
 test "Enter takes a whole name when the list is closed, and stays in the field"
     with scenarios, test_tabs {
   play(() => {
@@ -169,7 +190,7 @@ fn use_field(tab: BrowserTab, edit dice: random.Rng, entry: Entry, ending: Endin
   })
 
   named = if entry is :whole_name | :respelled_name { some(name) } else { none }
-  rows = tab.texts(test_tabs.role(:option)).filter(it => book.has(it))
+  rows = listed(tab).filter(it => book.has(it))
   if ending is :click | :arrows_and_enter and not rows.is_empty() {
     row = one_of(edit dice, rows)
     if ending is :click {

@@ -5,7 +5,7 @@
 // the result, or fails as it would on the page. `post_call` returns the whole reply.
 import calls { Edit }
 import codec
-import test_tabs { BrowserTab }
+import test_tabs { BrowserTab, css }
 import time
 import server/scenarios {
   Checkpoint, Reply, TestClient, anonymous, as_user, becomes_true, checkpoint, last_as_reply,
@@ -176,4 +176,19 @@ pub fn pick(tab: BrowserTab, field: Str, label: Str) {
 
 pub fn pick_glazes(tab: BrowserTab, names: [Text]) {
   for name in names { pick(tab, glazes_field, name) }
+}
+
+// The material and the parts in each line of a glaze's form.
+pub fn typed_lines(tab: BrowserTab) -> List<(Text, Text)> {
+  List.filled_by(
+    tab.count(css(".ingredient")),
+    i => (tab.value("Material {i + 1}"), tab.value("Parts {i + 1}")),
+  )
+}
+
+pub fn add_line(tab: BrowserTab, material: Str, parts: Str) {
+  tab.click("Add a material")
+  line = typed_lines(tab).size
+  tab.type("Material {line}", material)
+  tab.type("Parts {line}", parts)
 }

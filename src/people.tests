@@ -30,6 +30,27 @@ test "an admin invites someone as a kiln leader, demotes them, and disables them
   })
 }
 
+test "a withdrawn invitation ends its link, and its address can be invited again"
+    with scenarios, test_tabs {
+  play(() => {
+    (kim, _) = invited("Kim", :leader)
+    since = checkpoint()
+    kim.send(Server.people.invite("Ivy", "ivy@example.com", :member))
+    (old_code, tab) = (mailed_code("Ivy", since), kim.open_tab("/people"))
+    tab.click("Change ivy@example.com")
+    tab.click("Withdraw the invitation")
+    expect tab.texts(css(".people small")) == ["admin@example.com", "kim@example.com"]
+    expect anonymous().send(Server.reset.set_password(old_code, "a-password")) fails e
+      and e.message == "This link has been used or has expired."
+
+    again = checkpoint()
+    kim.send(Server.people.invite("Ivy", "ivy@example.com", :member))
+    anonymous().send(Server.reset.set_password(mailed_code("Ivy", again), "a-password"))
+    me = signed_in("Ivy").send(Server.account.me())
+    expect me.name == "Ivy" and me.is_member and not me.is_leader
+  })
+}
+
 test "a kiln leader can't give a role, or change their equals or an admin" with scenarios {
   play(() => {
     ((ann, _), _) = (invited("ann", :leader), invited("bo", :leader))

@@ -1,8 +1,10 @@
 import calls { Seen }
 import test_tabs { css }
-import server/scenarios
-import ./helpers { Club, entry, own_id, signed_in }
+import server/scenarios { anonymous }
+import ./account
+import ./helpers { Club, entry, own_id, page_of, signed_in }
 import ./main { play }
+import ./people
 import ./pots
 import ./season { Season }
 
@@ -45,6 +47,23 @@ test "only a kiln leader can remove a rated pot, and just its ratings go with it
     expect bo.send(Server.ratings.of_pot(other_id)).stars == [1]
     expect bo.send(Server.ratings.rate(bowl_id, 1)) fails e
       and e.message == "That pot isn't on the shelf any more."
+  })
+}
+
+test "a disabled member's rating keeps counting, and is still theirs once they're enabled"
+    with scenarios {
+  play(() => {
+    Club { kim, ann, bo, bowl_id, .. } = Club()
+    bo_id = own_id(bo)
+    bo.send(Server.ratings.rate(bowl_id, 2))
+    kim.send(Server.people.set_disabled(bo_id, true))
+    expect page_of(ann, bowl_id).card.score == 20
+    expect anonymous().send(Server.account.sign_in("bo@example.com", "a-password")) fails e
+      and e.message == "That account has been disabled."
+
+    kim.send(Server.people.set_disabled(bo_id, false))
+    opinions = signed_in("Bo").send(Server.ratings.of_pot(bowl_id))
+    expect opinions.stars == [2] and opinions.mine == 2
   })
 }
 

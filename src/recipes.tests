@@ -7,7 +7,8 @@ import server/scenarios
 import server/scenarios { becomes_true }
 import ./glazes { GlazeDetails }
 import ./helpers {
-  Club, copper_recipe, correct_glaze, correction, entry, in_new_glaze, page_of, recipe_of,
+  add_line, Club, copper_recipe, correct_glaze, correction, entry, in_new_glaze, page_of, recipe_of,
+  typed_lines,
 }
 import ./main { play }
 import ./pots { PotDetails }
@@ -51,21 +52,6 @@ fn Editing.wait_for_lock(self) {
 }
 
 fn Editing.saved(self) -> GlazeDetails { @club.bo.send(Server.glazes.one(@id)).details }
-
-// What's in the recipe's fields.
-fn Editing.lines(self) -> List<(Text, Text)> {
-  List.filled_by(
-    @tab.count(css(".ingredient")),
-    i => (@tab.value("Material {i + 1}"), @tab.value("Parts {i + 1}")),
-  )
-}
-
-fn Editing.add_line(self, material: Str, parts: Str) {
-  @tab.click("Add a material")
-  line = @lines().size
-  @tab.type("Material {line}", material)
-  @tab.type("Parts {line}", parts)
-}
 
 fn Editing.leader_saves(self, recipe: Recipe) {
   correct_glaze(@club.kim, @id, it => it.recipe = copy recipe)
@@ -143,13 +129,13 @@ test "an author is warned before filling in a worn recipe, and Enter doesn't sav
     editing.add_pot()
     tab.reload()
     was_warned = tab.has_text(css("form"), last_chance)
-    editing.add_line("Frit", "80")
+    add_line(editing.tab, "Frit", "80")
     tab.press("enter")
-    expect editing.saved().recipe.is_empty() and editing.lines() == [("Frit", "80")]
+    expect editing.saved().recipe.is_empty() and typed_lines(editing.tab) == [("Frit", "80")]
     expect was_warned
       and not editing.club.kim.open_tab(tab.address()).has_text(css("form"), last_chance)
 
-    editing.add_line("Copper", "20")
+    add_line(editing.tab, "Copper", "20")
     tab.click("Save")
     expect editing.saved().recipe.map(it => "{it.material} {it.parts}")
       == ["Frit 80.00", "Copper 20.00"]
@@ -190,7 +176,8 @@ test "a recipe that's fixed as it's edited can be saved as a variation" with sce
     expect not tab.has_text(css("body"), "may not have been saved")
     if each(false, true) { tab.reload() }
     tab.click(offer)
-    expect editing.lines() == [("Gerstley borate", "70"), ("Bone ash", "20.00"), ("Tin oxide", "5")]
+    expect typed_lines(editing.tab)
+      == [("Gerstley borate", "70"), ("Bone ash", "20.00"), ("Tin oxide", "5")]
 
     tab.type("Name", "High tide")
     tab.click("Add the glaze")
@@ -212,7 +199,32 @@ test "a recipe whose save is overtaken by the pot is offered too" with scenarios
     editing.wait_for_lock()
     scenarios.wait(5s)
     editing.tab.click(offer)
-    expect editing.lines().map(line => line.1) == ["70", "20.00", "5"] and editing.saved() == tide
+    expect typed_lines(editing.tab).map(line => line.1) == ["70", "20.00", "5"]
+      and editing.saved() == tide
+  })
+}
+
+test "a recipe that's fixed a second time is offered in place of the first"
+    with scenarios, test_tabs {
+  set_time_limit(2m)
+  play(() => {
+    recipe = recipe_of([(1, "Frit", 80), (2, "Iron", 20)])
+    editing = Editing(recipe: recipe)
+    (tab, bo) = (editing.tab, editing.club.bo)
+    for iron in ["33", "44"] {
+      tab.type("Parts 2", iron)
+      editing.add_pot()
+      editing.wait_for_lock()
+      tab.click("Save")
+      expect tab.address() == "/glazes/{editing.id}"
+      expect editing.offered() == ["Frit 80.00", "Iron {iron}"]
+      expect editing.saved().recipe == recipe
+
+      pot_id = bo.send(Server.glazes.one(editing.id)).pots[0].id
+      bo.send(Server.pots.remove(pot_id, Seen.of(page_of(bo, pot_id).details)))
+      scenarios.wait(5s)
+      tab.click("Edit")
+    }
   })
 }
 
@@ -300,8 +312,8 @@ test "if a kiln leader fills in a recipe first, its author is offered only their
     (tab, leaders) = (editing.tab, recipe_of([(1, "Frit", 70), (2, "Tin", 30)]))
     editing.add_pot()
     tab.reload()
-    editing.add_line("Frit", "80")
-    editing.add_line("Copper", "20")
+    add_line(editing.tab, "Frit", "80")
+    add_line(editing.tab, "Copper", "20")
     editing.leader_saves(leaders)
     editing.wait_for_lock()
     expect editing.offered() == ["Frit 80", "Copper 20"] and not tab.has_text(css("form"), pot_came)
@@ -351,8 +363,8 @@ test "a recipe isn't mixed with one that its author saves in another tab"
     first = Editing(recipe: [])
     first.add_pot()
     second = Editing { ..first, tab: first.club.ann.open_tab(first.tab.address()) }
-    first.add_line("Frit", "80")
-    second.add_line("Tin", "30")
+    add_line(first.tab, "Frit", "80")
+    add_line(second.tab, "Tin", "30")
     second.tab.click("Save")
     first.wait_for_lock()
     expect first.offered() == ["Frit 80"]
@@ -420,8 +432,8 @@ fn Editing.scribble(self, seed: Int) {
   (materials, amounts) =
     (["Frit 3110", " Ball clay ", "", "“Tin” & 50%"], ["12.5", "7.", "", "lots", "0"])
   for _ in 0..4 {
-    line = dice.below(@lines().size + 1) + 1
-    if line > @lines().size { @tab.click("Add a material") }
+    line = dice.below(typed_lines(@tab).size + 1) + 1
+    if line > typed_lines(@tab).size { @tab.click("Add a material") }
     match dice.below(4) {
       0 => @tab.click("Remove material {line}")
       1 => @tab.type("Material {line}", materials[dice.below(materials.size)])
@@ -443,7 +455,7 @@ test "however a recipe was edited and then fixed, its variation starts as it was
     (meanwhile, address) = (each(Meanwhile.all), editing.tab.address())
     editing.scribble(10 * Int(meanwhile) + each(0..2))
     editing.tab.type("Notes", "Sieve it twice.")
-    typed = editing.lines()
+    typed = typed_lines(editing.tab)
 
     if meanwhile is :is_away { editing.tab.click("Pots") }
     if meanwhile is :closes_the_tab { editing.tab.close() }
@@ -456,9 +468,9 @@ test "however a recipe was edited and then fixed, its variation starts as it was
     if meanwhile is :saves_the_rest { tab.click("Save") }
 
     tab.click(offer)
-    expect editing.lines() == typed
+    expect typed_lines(editing.tab) == typed
     tab.reload()
-    expect editing.lines() == typed
+    expect typed_lines(editing.tab) == typed
 
     if meanwhile is not :saves_the_rest {
       tab.visit(address)
@@ -498,20 +510,20 @@ test "whatever others save, what's offered is the recipe as its form was last ch
     scenarios.wait(5s)
 
     // A correction that they've gone on typing beside is part of what their form showed.
-    editing.add_line("Mine", "1")
+    add_line(editing.tab, "Mine", "1")
     if start is :written {
       editing.leader_saves(reworked(tide.recipe, edit dice))
       scenarios.wait(5s)
     }
 
-    editing.add_line("Also mine", "2")
+    add_line(editing.tab, "Also mine", "2")
     match (Int(start) + Int(meanwhile)) % 3 {
       0 => editing.tab.click("Add a material")
       1 => editing.tab.click("Remove material 1")
       else => editing.tab.type("Parts 1", "7.")
     }
 
-    typed = editing.lines()
+    typed = typed_lines(editing.tab)
     if meanwhile is :closes_the_tab { editing.tab.close() }
     editing.leader_saves(reworked(editing.saved().recipe, edit dice))
     scenarios.wait(5s)
@@ -530,6 +542,6 @@ test "whatever others save, what's offered is the recipe as its form was last ch
     editing.wait_for_lock()
     expect editing.tab.has_text(css("form"), pot_came) == (start is not :worn_and_empty)
     editing.tab.click(offer)
-    expect editing.lines() == typed
+    expect typed_lines(editing.tab) == typed
   })
 }

@@ -48,6 +48,13 @@ pub data Season { kim: TestClient, ann: TestClient, bo: TestClient, ids: Map<Tex
 pub fn Season.id(self, name: Str) -> Text { @ids.get(name) else panic("nothing has that name") }
 
 pub fn Season.new() -> Season {
+  var club = Season.with_no_pots()
+  for (firing, glaze, shape, stars) in ware { club.add_pot(firing, [glaze], shape, stars) }
+  club
+}
+
+// The same people, firings and glazes, for a test that adds its own pots.
+pub fn Season.with_no_pots() -> Season {
   var club = Season { kim: invited("Kim", :leader).0, ann: new_member("Ann"), bo: new_member("Bo") }
   for (name, date) in kiln_log {
     club.ids[name] = club.kim.send(Server.firings.record(firing_on(date, name)))
@@ -57,7 +64,6 @@ pub fn Season.new() -> Season {
     club.ids[name] = club.ann.send(Server.glazes.add(GlazeDetails { name, swatch }))
   }
 
-  for (firing, glaze, shape, stars) in ware { club.add_pot(firing, [glaze], shape, stars) }
   club
 }
 
