@@ -401,31 +401,6 @@ test "nothing is offered for a change that was given up" with scenarios, test_ta
   })
 }
 
-test "what an earlier release kept on the device is still offered, to be checked"
-    with scenarios, test_tabs {
-  set_time_limit(2m)
-  play(() => {
-    editing = Editing()
-    tab = editing.tab
-    tab.type("Parts 2", "33")
-    key = tab.stored_keys(:unsent).first_where(it => it.contains("recipes as last changed"))
-      else panic("not stored")
-    tab.store(:unsent, key, none)
-    if each(false, true) {
-      tab.click("Cancel")
-      lines = `[{"material":"Gerstley borate","parts":"80.00","amount":80},{"material":"Bone ash","parts":"33","amount":33}]`
-      tab.store(:unsent, key.replace("as last changed", "set aside"), "\{\"{editing.id}\":{lines}}")
-    }
-
-    tab.visit("/pots")
-    editing.add_pot()
-    tab.visit("/glazes/{editing.id}/edit")
-    editing.wait_for_lock()
-    expect editing.offered() == ["Gerstley borate 80.00", "Bone ash 33"]
-    expect tab.has_text(css("form"), "some may be someone else's")
-  })
-}
-
 // Adds, removes and retypes lines, and may leave some blank or unfinished.
 fn Editing.scribble(self, seed: Int) {
   var dice = random.new(seed)
@@ -543,5 +518,71 @@ test "whatever others save, what's offered is the recipe as its form was last ch
     expect editing.tab.has_text(css("form"), pot_came) == (start is not :worn_and_empty)
     editing.tab.click(offer)
     expect typed_lines(editing.tab) == typed
+  })
+}
+
+// ## What's already on a device
+
+fn key_of_last_changes(tab: BrowserTab) -> Text {
+  tab.stored_keys(:unsent).first_where(it => it.contains("recipes as last changed"))
+    else panic("not stored")
+}
+
+test "what an earlier release kept on the device is still offered, to be checked"
+    with scenarios, test_tabs {
+  set_time_limit(2m)
+  play(() => {
+    editing = Editing()
+    tab = editing.tab
+    tab.type("Parts 2", "33")
+    key = key_of_last_changes(tab)
+    tab.store(:unsent, key, none)
+    if each(false, true) {
+      tab.click("Cancel")
+      lines = `[{"material":"Gerstley borate","parts":"80.00","amount":80},{"material":"Bone ash","parts":"33","amount":33}]`
+      tab.store(:unsent, key.replace("as last changed", "set aside"), "\{\"{editing.id}\":{lines}}")
+    }
+
+    tab.visit("/pots")
+    editing.add_pot()
+    tab.visit("/glazes/{editing.id}/edit")
+    editing.wait_for_lock()
+    expect editing.offered() == ["Gerstley borate 80.00", "Bone ash 33"]
+    expect tab.has_text(css("form"), "some may be someone else's")
+  })
+}
+
+// Each has the slot, the word that's stored beside the lines, and part of the notice.
+const stored: List<(Text, Text, Text)> = [
+  ("as last changed", "unworn", pot_came),
+  ("as last changed", "worn", "was fixed before your change to it was saved. Your recipe has been"),
+  ("set aside", "unworn", pot_came),
+  ("set aside", "worn", "was fixed before your change to it was saved. Your recipe has been"),
+  ("set aside", "unrecorded", "some may be someone else's"),
+]
+
+test "a stored recipe is offered with the notice that it was stored for" with scenarios, test_tabs {
+  set_time_limit(2m)
+  play(() => {
+    editing = Editing()
+    (tab, (slot, word, notice)) = (editing.tab, each(stored))
+    tab.type("Parts 2", "33")
+    key = key_of_last_changes(tab)
+    tab.visit("/pots")
+
+    // A null says that the draft's change has been dealt with, so the draft isn't offered.
+    tab.store(:unsent, key, "\{\"{editing.id}\":null}")
+    lines = `[{"material":"Frit","parts":"7.5","amount":7.5},{"material":"Tin","parts":"lots"}]`
+    text = "\{\"{editing.id}\":\{\"lines\":{lines},\"glaze_was\":\"{word}\"}}"
+    tab.store(:unsent, key.replace("as last changed", slot), text)
+    editing.add_pot()
+    tab.visit("/glazes/{editing.id}/edit")
+    editing.wait_for_lock()
+    expect editing.offered() == ["Frit 7.5", "Tin lots"] and tab.has_text(css("form"), notice)
+
+    tab.click("Discard this version")
+    tab.reload()
+    editing.wait_for_lock()
+    expect not tab.is_visible(offer)
   })
 }
