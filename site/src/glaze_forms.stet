@@ -7,8 +7,9 @@ import ../../share/names
 import ../../src/glazes { GlazeDetails }
 import ../../src/rows { Swatch }
 import ./drawing { PotDrawing }
+import ./kept_recipe { recipe_keeper, VariationOffer }
 import ./layout { Field, Shell }
-import ./set_aside { TypedLine, VariationOffer }
+import ./set_aside { TypedRecipe }
 
 view NewGlaze() at "/glazes/new" in Shell {
   <title>"Add a glaze"</title>
@@ -29,8 +30,8 @@ view VaryAsTyped(id: Text) at "/glazes/{id}/vary/typed" in Shell {
   <VariationHeading original={@glaze.details.name}/>
   <NewGlazeForm
     original={@glaze.details}
-    typed={set_aside.lines_of(id)}
-    on.finish={set_aside.discard(id)}
+    typed={kept_recipe.for_variation(id)}
+    on.finish={kept_recipe.variation_added_or_canceled(id)}
   />
 }
 
@@ -44,12 +45,12 @@ view VariationHeading(original: Str) {
 
 // `typed` takes the place of the original's recipe. The form is finished once it's saved or
 // canceled.
-view NewGlazeForm(original: GlazeDetails?, typed: List<TypedLine>? = none, on.finish) {
+view NewGlazeForm(original: GlazeDetails?, typed: TypedRecipe? = none, on.finish) {
   var draft = Draft<GlazeDetails>.blank().preset((edit new) => {
     if original is some(details) {
       new.swatch.set(details.swatch)
-      if typed is some(lines) {
-        set_aside.type_in(edit new.recipe, lines)
+      if typed is some(recipe) {
+        recipe.type_into(edit new.recipe)
       } else {
         new.recipe.set(details.recipe)
       }
@@ -89,7 +90,7 @@ view EditGlaze(id: Text) at "/glazes/{id}/edit" in Shell {
   live glaze = await Server.glazes.one(id)
   var draft = Draft.of(@glaze.details)
   var is_respelling = false
-  live last_change = set_aside.last_change(id)
+  live keeper = recipe_keeper(id)
 
   // Someone's rating can fix the name while this is open, or before its draft comes back. A new one
   // can't be saved then, and mustn't stop the rest. What's typed after that is left alone, since a
@@ -105,22 +106,14 @@ view EditGlaze(id: Text) at "/glazes/{id}/edit" in Shell {
     }
   }
 
-  // Someone's new pot, or their filling it in, can fix the recipe while this is open, or before its
-  // draft comes back. What was typed in it can't be saved then, and mustn't stop the rest, so it's
-  // set aside.
+  // The same for a recipe that has been fixed, once the keeper has seen what was typed in it.
   task restore_recipe {
     restart on (@glaze.is_recipe_fixed, @draft.recipe, drafts.exists("glaze"))
 
     await next_draw()  // Until then, the draft may only be behind someone else's correction.
-    is_unchanged = @draft.recipe.value() == @glaze.details.recipe
-
-    // A change is given up once it's been put back, or its draft has gone.
-    is_undone = @last_change.was_in_this_tab and not @glaze.is_recipe_fixed
-    if is_unchanged and (is_undone or not drafts.exists("glaze")) {
-      @last_change.forget()
-    } else if @glaze.is_recipe_fixed {
-      @last_change.set_aside(@draft.recipe, @glaze.details.recipe)
-      if not is_unchanged { @draft.recipe.set(@glaze.details.recipe) }
+    @keeper.form_settled(@draft.recipe, @glaze, has_draft: drafts.exists("glaze"))
+    if @glaze.is_recipe_fixed and @draft.recipe.value() != @glaze.details.recipe {
+      @draft.recipe.set(@glaze.details.recipe)
     }
   }
 
@@ -132,7 +125,7 @@ view EditGlaze(id: Text) at "/glazes/{id}/edit" in Shell {
     key={id}
     on.submit={
       await Server.glazes.correct(id, form)
-      @last_change.forget()
+      @keeper.form_saved()
       router.return_to("/glazes/{id}")
     }
   >
@@ -151,7 +144,7 @@ view EditGlaze(id: Text) at "/glazes/{id}/edit" in Shell {
       glaze={edit @draft}
       is_recipe_fixed={@glaze.is_recipe_fixed}
       is_recipe_fixed_once_written={@glaze.is_recipe_fixed_once_written}
-      on.recipe_change={@last_change.record(@draft.recipe, not @glaze.pots.is_empty())}
+      on.recipe_change={@keeper.person_changed(@draft.recipe, @glaze)}
     />
     <VariationOffer glaze_id={id}/>
     <drafts.Autosave name="glaze"/>
@@ -160,8 +153,7 @@ view EditGlaze(id: Text) at "/glazes/{id}/edit" in Shell {
         type="button"
         on.click={
           form.reset()
-          @last_change.forget()
-          set_aside.discard(id)
+          @keeper.form_canceled()
           router.return_to("/glazes/{id}")
         }
       >

@@ -5,11 +5,11 @@ import extra/data_table { DataTable }
 import ../../src/glazes { GlazeDetails }
 import ../../src/shelf { PotCard }
 import ./drawing { PotDrawing }
+import ./kept_recipe { VariationOffer }
 import ./layout { Shell }
 import ./parts { confirm_removal, Notes }
 import ./pot_parts { ScoreBadge }
 import ./recipe { RecipeCard }
-import ./set_aside { VariationOffer }
 import ./tiles { Average, PotTiles }
 
 view GlazesScreen() at "/glazes" in Shell {

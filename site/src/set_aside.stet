@@ -1,100 +1,47 @@
-// Recipes that were fixed while they were being edited. Each stays on the device, as a form's draft
-// does, so that it can become a variation.
+// How a device stores what was typed in a recipe, and how earlier releases did. kept_recipe.stet
+// says when. Devices already have these, so the slots and each `as` keep the names that they use.
 import editing { Draft }
 import json { Json }
 import storage
 import ../../src/rows { Parts, Recipe }
 
-// A line may be unfinished. `parts` is what was typed, and `amount` is what that read as.
+// ## A recipe as it stood in a form, finished or not
+
+// `parts` is what was typed, and `amount` is what that read as.
 pub data TypedLine { material: Text, parts: Text, amount: Parts? }
 
 pub TypedLine is Json
 
-// The glaze's state at the recipe's last change. Earlier releases didn't record that change, and
-// had only the form's draft to go by.
-type GlazeState = unworn | worn | unrecorded
+// How the lines were come by. The first two were recorded at the person's own change, when no pot
+// wore the glaze or when one did. Lines that are salvaged from a draft may include someone else's.
+pub type Origin = typed_while_unworn | typed_while_worn | salvaged
 
-GlazeState is Json
-
-data TypedRecipe { lines: List<TypedLine>, glaze_was: GlazeState }
-
-TypedRecipe is Json
-
-// Both are by the glaze's id. A last change is none once it's been set aside.
-live last_changes =
-  storage.slot("recipes as last changed", Map<Text, TypedRecipe?>(), area: :unsent)
-
-live recipes = storage.slot(
-  "recipes set aside",
-  Map<Text, TypedRecipe>(),
-  from_text: read_recipes,
-  area: :unsent,
-)
-
-// Earlier releases stored only the lines.
-fn read_recipes(text: Str) -> Map<Text, TypedRecipe>? {
-  older = json.try_decode<Map<Text, List<TypedLine>>>(text)
-    else return json.try_decode<Map<Text, TypedRecipe>>(text)
-  Map.of(older.keys(), id => (id, TypedRecipe { lines: older[id], glaze_was: :unrecorded }))
+pub Origin is Json {
+  typed_while_unworn as "unworn"
+  typed_while_worn as "worn"
+  salvaged as "unrecorded"
 }
 
-fn typed_recipe(draft: Draft<Recipe>, glaze_was: GlazeState) -> TypedRecipe {
+pub data TypedRecipe { lines: List<TypedLine>, origin: Origin }
+
+pub TypedRecipe is Json { origin as "glaze_was" }
+
+pub fn TypedRecipe.of(draft: Draft<Recipe>, origin: Origin) -> TypedRecipe {
   lines = draft.map(line => TypedLine {
     material: line.material.text(),
     parts: line.parts.text(),
     amount: line.parts.value(),
   })
 
-  TypedRecipe { lines, glaze_was }
+  TypedRecipe { lines, origin }
 }
 
-fn TypedRecipe.reads_as(self, saved: Recipe) -> Bool {
+pub fn TypedRecipe.reads_as(self, saved: Recipe) -> Bool {
   @lines.map(it => (it.material, it.amount)) == saved.map(it => (Text(it.material), some(it.parts)))
 }
 
-// A recipe as its form showed it when the person last changed it. The form's draft won't do for
-// that, since it takes in what others save.
-pub helper last_change(glaze_id: Text) {
-  // Another tab on this glaze may replace the one that's stored.
-  var in_this_tab: TypedRecipe? = none
-  pub live was_in_this_tab = @in_this_tab is not none
-
-  pub fn record(draft: Draft<Recipe>, is_worn: Bool) {
-    store(typed_recipe(draft, if is_worn { :worn } else { :unworn }))
-  }
-
-  pub fn forget() {
-    @in_this_tab = none
-    id = glaze_id
-    if @last_changes.value.has(id) { @last_changes.change(it => _ = it.swap_remove(id)) }
-  }
-
-  // Offers it as a variation, once, unless it's what has been saved.
-  pub fn set_aside(draft: Draft<Recipe>, saved: Recipe) {
-    unrecorded = if draft.value() == saved { none } else { some(typed_recipe(draft, :unrecorded)) }
-    stored = @last_changes.value.get(glaze_id) else unrecorded
-    typed = copy (@in_this_tab else stored else return)
-    if not typed.reads_as(saved) { keep(glaze_id, typed) }
-    store(none)
-  }
-
-  fn store(typed: TypedRecipe?) {
-    @in_this_tab = typed
-    id = glaze_id
-    @last_changes.change(it => it[id] = copy typed)
-  }
-}
-
-fn keep(glaze_id: Text, typed: TypedRecipe) { @recipes.change(it => it[glaze_id] = copy typed) }
-
-pub fn discard(glaze_id: Text) {
-  if @recipes.value.has(glaze_id) { @recipes.change(it => _ = it.swap_remove(glaze_id)) }
-}
-
-pub fn lines_of(glaze_id: Str) -> List<TypedLine>? { @recipes.value.get(glaze_id)?.lines }
-
-pub fn type_in(edit recipe: Draft<Recipe>, lines: [TypedLine]) {
-  for i, typed in lines {
+pub fn TypedRecipe.type_into(self, edit recipe: Draft<Recipe>) {
+  for i, typed in @lines {
     edit line = recipe.add()
     line.id.set(i)
     editing.enter(edit line.material, typed.material)
@@ -106,25 +53,55 @@ pub fn type_in(edit recipe: Draft<Recipe>, lines: [TypedLine]) {
   }
 }
 
-table notice(glaze_was: GlazeState) -> Str {
-  :unworn     => "A pot came to wear this glaze before your change to its recipe was saved. Your recipe has been kept as you typed it."
-  :worn       => "This glaze's recipe was fixed before your change to it was saved. Your recipe has been kept as you typed it."
-  :unrecorded => "This glaze's recipe was fixed before your change to it was saved. Check these lines from your form, since some may be someone else's."
+// ## The last change
+
+pub type LastChange =
+  | unknown  // None was recorded, or it has been forgotten.
+  | recorded(TypedRecipe)
+  | dealt_with  // It has had its one chance to be kept.
+
+// By the glaze's id. `unknown` is stored as no entry, and `dealt_with` as an entry that's none.
+live last_changes =
+  storage.slot("recipes as last changed", Map<Text, TypedRecipe?>(), area: :unsent)
+
+pub fn last_change(glaze_id: Str) -> LastChange {
+  entry = @last_changes.value.get(glaze_id) else return :unknown
+  if entry is some(typed) { :recorded(typed) } else { :dealt_with }
 }
 
-pub view VariationOffer(glaze_id: Text) {
-  if @recipes.value.get(glaze_id) is some(typed) {
-    <div class="alert warning stack" role="status">
-      <p>{notice(typed.glaze_was)}</p>
-      <ul>
-        for i, line in typed.lines key i { <li>"{line.material} {line.parts}"</li> }
-      </ul>
-      <div class="row">
-        <a class="button" href="/glazes/{glaze_id}/vary/typed">"Start a variation from it"</a>
-        <button type="button" class="ghost" on.click={discard(glaze_id)}>
-          "Discard this version"
-        </button>
-      </div>
-    </div>
+pub fn set_last_change(glaze_id: Text, change: LastChange) {
+  match change {
+    :unknown => if @last_changes.value.has(glaze_id) {
+      @last_changes.change(it => _ = it.swap_remove(glaze_id))
+    }
+    :recorded(typed) => @last_changes.change(it => it[glaze_id] = copy typed)
+    :dealt_with => @last_changes.change(it => it[glaze_id] = none)
   }
+}
+
+// ## The kept recipe
+
+// By the glaze's id.
+live kept_recipes = storage.slot(
+  "recipes set aside",
+  Map<Text, TypedRecipe>(),
+  from_text: read_kept_recipes,
+  area: :unsent,
+)
+
+// Earlier releases stored only the lines, which they took from the form's draft.
+fn read_kept_recipes(text: Str) -> Map<Text, TypedRecipe>? {
+  older = json.try_decode<Map<Text, List<TypedLine>>>(text)
+    else return json.try_decode<Map<Text, TypedRecipe>>(text)
+  Map.of(older.keys(), id => (id, TypedRecipe { lines: older[id], origin: :salvaged }))
+}
+
+pub fn kept(glaze_id: Str) -> TypedRecipe? { @kept_recipes.value.get(glaze_id) }
+
+pub fn keep(glaze_id: Text, typed: TypedRecipe) {
+  @kept_recipes.change(it => it[glaze_id] = copy typed)
+}
+
+pub fn discard(glaze_id: Text) {
+  if @kept_recipes.value.has(glaze_id) { @kept_recipes.change(it => _ = it.swap_remove(glaze_id)) }
 }
