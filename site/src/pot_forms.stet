@@ -3,8 +3,6 @@ import drafts
 import editing { Draft }
 import locale
 import router
-import text_search
-import widgets/combobox { Option }
 import ../../src/account
 import ../../src/firings { ListedFiring }
 import ../../src/gallery
@@ -13,9 +11,9 @@ import ../../src/pots { PotDetails, PotEntry }
 import ../../src/rows { Shape, Swatch }
 import ../../src/shelf { PotCard }
 import ./drawing { PotDrawing }
+import ./firing_picker { FiringPicker }
 import ./glaze_picker { GlazePicker }
 import ./layout { Field, Shell }
-import ./parts
 import ./pot_parts { glazes_text }
 import ./potter_picker { PotterPicker }
 
@@ -155,8 +153,6 @@ view PotFields(
   is_fixed: Bool = false,
   children: view(),
 ) {
-  live firing_options =
-    log.map(it => Option { value: it.id, label: "{it.name} ({locale.date(it.date)})" })
   live picked = book.filter(it => @pot.glaze_ids.any(id => id.value() == it.id))
   live swatches: List<Swatch> = if @picked.is_empty() {
     [:white]
@@ -174,7 +170,7 @@ view PotFields(
   } else {
     <div class="fields">
       <FiringPicker
-        options={@firing_options}
+        log={log}
         id={edit @pot.firing_id}
         is_saved={saved is not none}
       />
@@ -198,43 +194,4 @@ view PotFields(
   </fieldset>
   <Field label="Clay" placeholder="Grogged white stoneware" value={edit @pot.clay}/>
   <div><label>"Notes" <textarea value={edit @pot.notes}></textarea></label></div>
-}
-
-view FiringPicker(options: List<Option>, edit id: Draft<Text>, is_saved: Bool) {
-  var search = ""
-  live message = parts.watch_for(".firing-picker .field-error")
-
-  <div class="firing-picker">
-    <label>
-      "Firing"
-      <combobox.SelectField
-        id="firing"
-        value={edit @id}
-        options={options.filter(it => text_search.contains(it.label, @search))}
-        saved={options.first_where(it => @id.value() == it.value)}
-        placeholder="Type to search"
-        required
-        aria-invalid={if @message.is_there { "true" }}
-        on.search={@search = value}
-      />
-    </label>
-
-    // Stet quotes someone else's change from a part's last control. A combobox would give the id,
-    // where a select gives the label. This one stays blank, and hands the focus back.
-    if is_saved {
-      <select
-        class="sr-only"
-        aria-hidden="true"
-        aria-label="What's saved"
-        tabindex="-1"
-        form-part={edit @id}
-        on.focus={Window.focus("firing")}
-      >
-        <option value=""></option>
-        for option in options key option.value {
-          <option value={option.value}>{option.label}</option>
-        }
-      </select>
-    }
-  </div>
 }
