@@ -3,10 +3,11 @@ import ../../share/scores { Score, score_text, smallest_group }
 import ../../src/diagnosis { Verdict }
 import ../../src/gallery { Evidence, Group }
 import ../../src/shelf { PotCard }
-import ./group_panels { alone_group, GroupPanels }
+import ./group_panels { GroupPanels }
 import ./next_steps { NextSteps }
 import ./pot_parts { GlazeNames }
 import ./quadrants { Quadrants }
+import ./shortfall { alone_group }
 
 // What the words about a pot's glazing rest on. `named` is for several glazes, with a culprit.
 type Grounds = one_glaze | named | together | alone
@@ -125,7 +126,7 @@ view Figures(pot: PotCard, evidence: Evidence) {
       }
     } else {
       for i, glaze in pot.glazes {
-        group = alone_group(evidence, glaze.id) else continue
+        group = alone_group(evidence, glaze.id)
         if i > 0 {
           if i == pot.glazes.size - 1 { ", and " } else { ", " }
         }

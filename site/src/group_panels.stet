@@ -3,13 +3,10 @@ import icons { Icon }
 import ../../share/scores { smallest_group }
 import ../../src/diagnosis { Basis, Verdict }
 import ../../src/gallery { Evidence, Group }
-import ../../src/shelf { PotCard, WornGlaze }
-import ./pot_parts { GlazeNames, ScoreBadge }
+import ../../src/shelf { PotCard }
+import ./pot_parts { ScoreBadge }
+import ./shortfall { alone_group, GroupOf, PotsOf, Shortfall }
 import ./tiles { InCommon, PotTiles }
-
-pub fn alone_group(evidence: Evidence, glaze_id: Str) -> read Group? {
-  evidence.alone.first_where(it => it.glaze_id == glaze_id)?.group
-}
 
 // A group's part in the verdict. The last two are for when it's too soon to say, and one is `spare`
 // if the glazing can already be judged without it.
@@ -29,10 +26,10 @@ pub view GroupPanels(pot: PotCard, verdict: Verdict, evidence: Evidence) {
   fn part_of(basis: Basis) -> Part { part(verdict, evidence.basis.map(it => it == basis)) }
 
   <div class="columns groups">
-    <GroupPanel group={evidence.same_firing} worn={[]} part={part(verdict, true)}>
+    <GroupPanel group={evidence.same_firing} group_of={:this_firing} part={part(verdict, true)}>
       "Other glazes in this firing"
     </GroupPanel>
-    <GroupPanel group={evidence.together} worn={pot.glazes} part={part_of(:together)}>
+    <GroupPanel group={evidence.together} group_of={:glazes(pot.glazes)} part={part_of(:together)}>
       if @has_one_glaze {
         "This glaze in other firings"
       } else {
@@ -43,8 +40,8 @@ pub view GroupPanels(pot: PotCard, verdict: Verdict, evidence: Evidence) {
   if not @has_one_glaze {
     <div class="columns groups alone">
       for glaze in pot.glazes {
-        group = alone_group(evidence, glaze.id) else continue
-        <GroupPanel group={group} worn={[glaze]} part={part_of(:alone)}>
+        group = alone_group(evidence, glaze.id)
+        <GroupPanel group={group} group_of={:glazes([glaze])} part={part_of(:alone)}>
           <bdi>{glaze.name}</bdi> " alone in other firings"
         </GroupPanel>
       }
@@ -67,10 +64,10 @@ fn caution(pots: [PotCard], shared: InCommon) -> Text? {
   }
 }
 
-// `worn` is the glazes that all of its pots wear, and is empty for the firing's group.
-view GroupPanel(group: Group, worn: List<WornGlaze>, part: Part, children: view()) {
-  live shared: InCommon = if worn.is_empty() { :firing } else { :glaze }
-  live missing = smallest_group - Int(group.pots.size)
+view GroupPanel(group: Group, group_of: GroupOf, part: Part, children: view()) {
+  live shared: InCommon = if group_of is :this_firing { :firing } else { :glaze }
+  live shortfall = Shortfall.of(group)
+  live missing = @shortfall.total()
 
   <div class="stack group same-{@shared.name}">
     <div class="row">
@@ -80,7 +77,7 @@ view GroupPanel(group: Group, worn: List<WornGlaze>, part: Part, children: view(
       </h3>
       if part is :decided { <span class="badge primary">"Decided"</span> }
       <span class="muted end">{group.pots.size.with_noun("rated pot", "rated pots")}</span>
-      if @missing <= 0 { <ScoreBadge score={group.score}/> }
+      if @missing == 0 { <ScoreBadge score={group.score}/> }
     </div>
     <PotTiles pots={group.pots} shared={@shared} first={6} shows_verdicts={false}/>
     if @missing > 0 and part is :passed_over {
@@ -93,7 +90,7 @@ view GroupPanel(group: Group, worn: List<WornGlaze>, part: Part, children: view(
           <PotTiles pots={group.waiting} shared={@shared} first={6}/>
         </div>
       }
-      <WhatToFire count={@missing - group.waiting.size} worn={worn}/>
+      if @shortfall.to_add > 0 { <WhatToAdd count={@shortfall.to_add} group_of={group_of}/> }
       if part is :spare {
         <small class="muted spare">"The glazes can be judged without this group."</small>
       }
@@ -102,17 +99,12 @@ view GroupPanel(group: Group, worn: List<WornGlaze>, part: Part, children: view(
   </div>
 }
 
-// `count` is how many a group would still lack, once all that are waiting had been rated.
-view WhatToFire(count: Int, worn: List<WornGlaze>) {
-  if count > 0 and worn.is_empty() {
+view WhatToAdd(count: Int, group_of: GroupOf) {
+  if group_of is :this_firing {
     <p class="muted">
       "Too few such pots have been added from this firing. Add any that were left out."
     </p>
-  } else if count > 0 {
-    <p class="to-fire">
-      "Fire {count.with_noun("pot", "pots")} of " <GlazeNames glazes={worn}/>
-      if worn.size == 1 { " alone" }
-      " in another load."
-    </p>
+  } else {
+    <p class="to-fire">"Fire " <PotsOf count={count} group_of={group_of}/> " in another load."</p>
   }
 }

@@ -1,22 +1,18 @@
 // What to rate or fire, so that a pot of several glazes can be explained.
-import ../../share/scores { smallest_group }
 import ../../src/gallery { Evidence, Group }
-import ../../src/shelf { PotCard, WornGlaze }
-import ./group_panels { alone_group }
-import ./pot_parts { GlazeNames }
+import ../../src/shelf { PotCard }
+import ./shortfall { alone_group, GroupOf, PotsOf, Shortfall }
 
-// `worn` is the glazes that a group's pots wear, and is empty for the firing's group.
 type Step =
-  | rate(count: Int, among: List<PotCard>, worn: List<WornGlaze>)
-  | make(count: Int, worn: List<WornGlaze>)
+  | rate(count: Int, among: List<PotCard>, group_of: GroupOf)
+  | add(count: Int, group_of: GroupOf)
 
-// What would make a group count. Pots that are already on the shelf come first.
-fn steps_to_fill(group: Group, worn: List<WornGlaze>) -> List<Step> {
-  missing = smallest_group - Int(group.pots.size)
-  to_rate = min(missing, group.waiting.size)
+// What would make a group count.
+fn steps_to_fill(group: Group, group_of: GroupOf) -> List<Step> {
+  Shortfall { to_rate, to_add } = Shortfall.of(group)
   var steps = List<Step>()
-  if to_rate > 0 { steps.push(:rate(to_rate, group.waiting, worn)) }
-  if missing > to_rate { steps.push(:make(missing - to_rate, worn)) }
+  if to_rate > 0 { steps.push(:rate(to_rate, group.waiting, group_of)) }
+  if to_add > 0 { steps.push(:add(to_add, group_of)) }
   steps
 }
 
@@ -26,7 +22,7 @@ fn effort(steps: [Step]) -> (Int, Int) {
   for step in steps {
     match step {
       :rate(count, _, _) => to_rate += count
-      :make(count, _) => to_fire += count
+      :add(count, _) => to_fire += count
     }
   }
 
@@ -36,15 +32,13 @@ fn effort(steps: [Step]) -> (Int, Int) {
 // Either is enough to judge the glazes by, and the easier comes first.
 fn ways_to_judge_glazes(pot: PotCard, evidence: Evidence) -> List<List<Step>> {
   if evidence.basis is not none { return [] }
-  alone = pot.glazes.flat_map(glaze => {
-    steps_to_fill(alone_group(evidence, glaze.id) else panic("each glaze has a group"), [glaze])
-  })
-
-  [steps_to_fill(evidence.together, pot.glazes), alone].sorted_by(way => effort(way))
+  together = steps_to_fill(evidence.together, :glazes(pot.glazes))
+  alone = pot.glazes.flat_map(it => steps_to_fill(alone_group(evidence, it.id), :glazes([it])))
+  [together, alone].sorted_by(way => effort(way))
 }
 
 pub view NextSteps(pot: PotCard, evidence: Evidence) {
-  live for_firing = steps_to_fill(evidence.same_firing, [])
+  live for_firing = steps_to_fill(evidence.same_firing, :this_firing)
   live for_glazes = ways_to_judge_glazes(pot, evidence)
 
   if not @for_firing.is_empty() {
@@ -75,9 +69,9 @@ view Steps(steps: List<Step>, opens_sentence: Bool = true) {
     }
     is_first = opens_sentence and i == 0
     match step {
-      :rate(count, among, worn) => <span>
+      :rate(count, among, group_of) => <span>
         {if is_first { "Rating " } else { "rating " }}
-        <PotsOf count={count} worn={worn}/>
+        <PotsOf count={count} group_of={group_of}/>
         if among.size > count { " (such as " } else { " (" }
         for j, card in among[..count] {
           if j > 0 { " and " }
@@ -85,24 +79,14 @@ view Steps(steps: List<Step>, opens_sentence: Bool = true) {
         }
         ")"
       </span>
-      :make(count, worn) if worn.is_empty() => <span>
+      :add(count, :this_firing) => <span>
         {if is_first { "Adding " } else { "adding " }}
-        <PotsOf count={count} worn={worn}/> " (if any were left out)"
+        <PotsOf count={count} group_of={:this_firing}/> " (if any were left out)"
       </span>
-      :make(count, worn) => <span>
+      :add(count, group_of) => <span>
         {if is_first { "Firing " } else { "firing " }}
-        <PotsOf count={count} worn={worn}/> " in another load"
+        <PotsOf count={count} group_of={group_of}/> " in another load"
       </span>
     }
-  }
-}
-
-view PotsOf(count: Int, worn: List<WornGlaze>) {
-  {count.with_noun("pot", "pots")}
-  if worn.is_empty() {
-    " from this firing with none of these glazes"
-  } else {
-    " of " <GlazeNames glazes={worn}/>
-    if worn.size == 1 { " alone" }
   }
 }
