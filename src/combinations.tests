@@ -68,7 +68,7 @@ test "a pot of two glazes leaves the groups of those that wear one of them as th
     before = page_of(club.bo, id)
     club.add_pot("Frost", ["White", "Rust"], :jar, [2])
     after = page_of(club.bo, id)
-    expect after.evidence is not none and after == before
+    expect after.comparison is not none and after == before
   })
 }
 

@@ -1,4 +1,5 @@
 // Looking at the pots, and at why one of them disappointed.
+import json { Json }
 import server/backend { User }
 import ../share/groups { GroupKind, Making }
 import ../share/scores { Score, smallest_group }
@@ -36,7 +37,8 @@ spec fn Group.shows(self, db: State, kind: GroupKind, pot: Making) -> Bool {
 
 pub data AloneGroup { key glaze_id: Text, group: Group }
 
-pub data Evidence {
+// The groups that a poor pot is compared with, and what they show about its glazes.
+pub data Comparison {
   same_firing: Group,
   together: Group,
   alone: List<AloneGroup>,  // empty for a pot with one glaze, whose alone group is `together`
@@ -44,7 +46,7 @@ pub data Evidence {
   culprit_ids: List<Text>,
 }
 
-spec fn Evidence.is_about(self, db: State, id: Str, details: PotDetails) -> Bool {
+spec fn Comparison.is_about(self, db: State, id: Str, details: PotDetails) -> Bool {
   (pot, rated) = (plain.making(details), plain.rated_pots(db))
   @same_firing.shows(db, :firing, pot)
     and @together.shows(db, :together, pot)
@@ -61,17 +63,20 @@ spec fn Evidence.is_about(self, db: State, id: Str, details: PotDetails) -> Bool
     }
 }
 
-// Only a poorly rated pot has `evidence`.
+// Only a poorly rated pot has a `comparison`.
 pub data PotPage {
   card: PotCard,
   details: PotDetails,
   potter_id: Text?,  // for a kiln leader's form
-  evidence: Evidence?,
+  comparison: Comparison?,
   may_edit: Bool,
   may_remove: Bool,
   may_change_potter: Bool,
   is_evidence_fixed: Bool,  // its firing, its glazes and any photo that it has
 }
+
+// A tab that was opened under an earlier release still asks for the field by this name.
+pub PotPage is Json { comparison as "evidence" }
 
 export query one_pot(user: User, db: State, id: Text) -> PotPage {
   claim if user.role >= 1 and db.has_no_stray_pots() and db.pots.row(id) is not none { succeeds }
@@ -82,11 +87,11 @@ export query one_pot(user: User, db: State, id: Text) -> PotPage {
   }
 
   claim if succeeds {
-    (result.evidence is not none) == (result.card.score is some(score) and score < 30)
+    (result.comparison is not none) == (result.card.score is some(score) and score < 30)
   }
 
-  claim if succeeds and result.evidence is some(evidence) {
-    evidence.is_about(db, id, result.details)
+  claim if succeeds and result.comparison is some(comparison) {
+    comparison.is_about(db, id, result.details)
   }
 
   member = access.member(user)
@@ -95,7 +100,7 @@ export query one_pot(user: User, db: State, id: Text) -> PotPage {
     card: pots.card(id, pot),
     details: pot.details,
     potter_id: member.entry_for(pot).potter_id,
-    evidence: evidence_about(pots, id, pot),
+    comparison: comparison_for(pots, id, pot),
     may_edit: member.may_change(pot.potter_id),
     may_remove: access.may_remove_pot(db, member, id, pot),
     may_change_potter: access.may_change_potter(db, member, id),
@@ -103,7 +108,7 @@ export query one_pot(user: User, db: State, id: Text) -> PotPage {
   }
 }
 
-fn evidence_about(pots: Shelf, id: Str, pot: rows.Pot) -> Evidence? {
+fn comparison_for(pots: Shelf, id: Str, pot: rows.Pot) -> Comparison? {
   proved require pots.db.pots.row(id) is not none
 
   claim if pots.db.has_no_stray_pots() { succeeds }
@@ -111,12 +116,12 @@ fn evidence_about(pots: Shelf, id: Str, pot: rows.Pot) -> Evidence? {
     (result is not none) == (plain.score(pots.db, id) is some(score) and score < 30)
   }
 
-  claim if succeeds and result is some(evidence) { evidence.is_about(pots.db, id, pot.details) }
+  claim if succeeds and result is some(comparison) { comparison.is_about(pots.db, id, pot.details) }
 
   verdict = try pots.verdict(id, pot)
   if verdict is :fine { return none }
   making = pot.details.making()
-  Evidence {
+  Comparison {
     same_firing: group(pots, :firing, making),
     together: group(pots, :together, making),
     alone: alone_groups(pots, making),

@@ -56,7 +56,7 @@ test "a pot that was filed under the wrong firing takes its ratings to the right
 
     // Gale's other glazes now score 2.0, 2.5, 3.0 and 5.0.
     bowl = page_of(club.ann, club.id("Rust bowl"))
-    expect bowl.evidence?.same_firing.score == 31 and bowl.card.verdict == :glaze
+    expect bowl.comparison?.same_firing.score == 31 and bowl.card.verdict == :glaze
   })
 }
 

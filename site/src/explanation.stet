@@ -1,7 +1,7 @@
 // Why a pot disappointed: the verdict in words, and the groups of pots that it rests on.
 import ../../share/scores { Score, score_text, smallest_group }
 import ../../src/diagnosis { Verdict }
-import ../../src/gallery { Evidence, Group }
+import ../../src/gallery { Comparison, Group }
 import ../../src/shelf { PotCard }
 import ./group_panels { GroupPanels }
 import ./next_steps { NextSteps }
@@ -12,10 +12,10 @@ import ./shortfall { alone_group }
 // What the words about a pot's glazing rest on. `named` is for several glazes, with a culprit.
 type Grounds = one_glaze | named | together | alone
 
-fn grounds_of(pot: PotCard, evidence: Evidence) -> Grounds {
+fn grounds_of(pot: PotCard, comparison: Comparison) -> Grounds {
   if pot.glazes.size == 1 { return :one_glaze }
-  if not evidence.culprit_ids.is_empty() { return :named }
-  if evidence.basis is some(:together) { :together } else { :alone }
+  if not comparison.culprit_ids.is_empty() { return :named }
+  if comparison.basis is some(:together) { :together } else { :alone }
 }
 
 table headline(verdict: Verdict, grounds: Grounds) -> Str {
@@ -45,17 +45,17 @@ table advice(verdict: Verdict, grounds: Grounds) -> Str {
   :too_few or :fine | _          => ""
 }
 
-pub view Explanation(pot: PotCard, verdict: Verdict, evidence: Evidence) {
-  live grounds = grounds_of(pot, evidence)
+pub view Explanation(pot: PotCard, verdict: Verdict, comparison: Comparison) {
+  live grounds = grounds_of(pot, comparison)
 
   <div id="why" class="card finding verdict-{verdict.name}">
     <div class="stack">
       <h2>{headline(verdict, @grounds)}</h2>
       if verdict is :too_few {
-        <WhatIsNeeded pot={pot} evidence={evidence}/>
+        <WhatIsNeeded pot={pot} comparison={comparison}/>
       } else {
-        <Figures pot={pot} evidence={evidence}/>
-        <Culprits pot={pot} ids={evidence.culprit_ids}/>
+        <Figures pot={pot} comparison={comparison}/>
+        <Culprits pot={pot} ids={comparison.culprit_ids}/>
         <p class="advice">{advice(verdict, @grounds)}</p>
         <small class="muted">
           "Under 3.0 is poor. This pot is left out of every figure. They're a pointer and not a proof, and can change as more ratings come in."
@@ -63,43 +63,43 @@ pub view Explanation(pot: PotCard, verdict: Verdict, evidence: Evidence) {
       }
     </div>
     if verdict != :too_few
-        and evidence.same_firing.score is some(across)
-        and deciding_score(evidence) is some(up) {
+        and comparison.same_firing.score is some(across)
+        and deciding_score(comparison) is some(up) {
       <Quadrants
         verdict={verdict}
         firing_score={across}
         glaze_score={up}
-        glaze_axis={glaze_axis(pot, evidence)}
+        glaze_axis={glaze_axis(pot, comparison)}
       />
     }
   </div>
-  <GroupPanels pot={pot} verdict={verdict} evidence={evidence}/>
+  <GroupPanels pot={pot} verdict={verdict} comparison={comparison}/>
 }
 
 // One poor alone group is enough for blame, so when those decide, it's by the lowest.
-fn deciding_score(evidence: Evidence) -> Score? {
-  match try evidence.basis {
-    :together => evidence.together.score
-    :alone => evidence.alone.filter_map(it => it.group.score).min()
+fn deciding_score(comparison: Comparison) -> Score? {
+  match try comparison.basis {
+    :together => comparison.together.score
+    :alone => comparison.alone.filter_map(it => it.group.score).min()
   }
 }
 
-fn glaze_axis(pot: PotCard, evidence: Evidence) -> Str {
+fn glaze_axis(pot: PotCard, comparison: Comparison) -> Str {
   if pot.glazes.size == 1 { return "This glaze in other firings" }
-  if evidence.basis is some(:together) {
+  if comparison.basis is some(:together) {
     "Together in other firings"
   } else {
     "Weakest glaze alone in other firings"
   }
 }
 
-view WhatIsNeeded(pot: PotCard, evidence: Evidence) {
+view WhatIsNeeded(pot: PotCard, comparison: Comparison) {
   if pot.glazes.size == 1 {
     <p>
       "An explanation needs at least {smallest_group} rated pots in each of the two groups below. This pot doesn't count in either."
     </p>
   } else {
-    <NextSteps pot={pot} evidence={evidence}/>
+    <NextSteps pot={pot} comparison={comparison}/>
   }
 }
 
@@ -115,18 +115,18 @@ view Culprits(pot: PotCard, ids: List<Text>) {
   }
 }
 
-view Figures(pot: PotCard, evidence: Evidence) {
+view Figures(pot: PotCard, comparison: Comparison) {
   <p class="figures">
-    "Other glazes in this firing scored " <strong>{figure(evidence.same_firing)}</strong>
+    "Other glazes in this firing scored " <strong>{figure(comparison.same_firing)}</strong>
     ". In other firings, "
-    if evidence.basis is some(:together) {
-      <GlazeNames glazes={pot.glazes}/> " scored " <strong>{figure(evidence.together)}</strong>
+    if comparison.basis is some(:together) {
+      <GlazeNames glazes={pot.glazes}/> " scored " <strong>{figure(comparison.together)}</strong>
       if pot.glazes.size > 1 {
         " together. That group counts, so it decides about the glazing"
       }
     } else {
       for i, glaze in pot.glazes {
-        group = alone_group(evidence, glaze.id)
+        group = alone_group(comparison, glaze.id)
         if i > 0 {
           if i == pot.glazes.size - 1 { ", and " } else { ", " }
         }

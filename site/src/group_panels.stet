@@ -2,7 +2,7 @@
 import icons { Icon }
 import ../../share/scores { smallest_group }
 import ../../src/diagnosis { Basis, Verdict }
-import ../../src/gallery { Evidence, Group }
+import ../../src/gallery { Comparison, Group }
 import ../../src/shelf { PotCard }
 import ./pot_parts { ScoreBadge }
 import ./shortfall { alone_group, GroupOf, PotsOf, Shortfall }
@@ -20,16 +20,20 @@ table part(verdict: Verdict, is_chosen: Bool?) -> Part {
   _        | _           => :passed_over
 }
 
-pub view GroupPanels(pot: PotCard, verdict: Verdict, evidence: Evidence) {
+pub view GroupPanels(pot: PotCard, verdict: Verdict, comparison: Comparison) {
   live has_one_glaze = pot.glazes.size == 1
 
-  fn part_of(basis: Basis) -> Part { part(verdict, evidence.basis.map(it => it == basis)) }
+  fn part_of(basis: Basis) -> Part { part(verdict, comparison.basis.map(it => it == basis)) }
 
   <div class="columns groups">
-    <GroupPanel group={evidence.same_firing} group_of={:this_firing} part={part(verdict, true)}>
+    <GroupPanel group={comparison.same_firing} group_of={:this_firing} part={part(verdict, true)}>
       "Other glazes in this firing"
     </GroupPanel>
-    <GroupPanel group={evidence.together} group_of={:glazes(pot.glazes)} part={part_of(:together)}>
+    <GroupPanel
+      group={comparison.together}
+      group_of={:glazes(pot.glazes)}
+      part={part_of(:together)}
+    >
       if @has_one_glaze {
         "This glaze in other firings"
       } else {
@@ -40,7 +44,7 @@ pub view GroupPanels(pot: PotCard, verdict: Verdict, evidence: Evidence) {
   if not @has_one_glaze {
     <div class="columns groups alone">
       for glaze in pot.glazes {
-        group = alone_group(evidence, glaze.id)
+        group = alone_group(comparison, glaze.id)
         <GroupPanel group={group} group_of={:glazes([glaze])} part={part_of(:alone)}>
           <bdi>{glaze.name}</bdi> " alone in other firings"
         </GroupPanel>
@@ -90,7 +94,9 @@ view GroupPanel(group: Group, group_of: GroupOf, part: Part, children: view()) {
           <PotTiles pots={group.waiting} shared={@shared} first={6}/>
         </div>
       }
-      if @shortfall.to_add > 0 { <WhatToAdd count={@shortfall.to_add} group_of={group_of}/> }
+      if @shortfall.to_add > 0 {
+        <WhatToAdd count={@shortfall.to_add} group_of={group_of}/>
+      }
       if part is :spare {
         <small class="muted spare">"The glazes can be judged without this group."</small>
       }

@@ -1,5 +1,5 @@
 // What to rate or fire, so that a pot of several glazes can be explained.
-import ../../src/gallery { Evidence, Group }
+import ../../src/gallery { Comparison, Group }
 import ../../src/shelf { PotCard }
 import ./shortfall { alone_group, GroupOf, PotsOf, Shortfall }
 
@@ -30,16 +30,16 @@ fn effort(steps: [Step]) -> (Int, Int) {
 }
 
 // Either is enough to judge the glazes by, and the easier comes first.
-fn ways_to_judge_glazes(pot: PotCard, evidence: Evidence) -> List<List<Step>> {
-  if evidence.basis is not none { return [] }
-  together = steps_to_fill(evidence.together, :glazes(pot.glazes))
-  alone = pot.glazes.flat_map(it => steps_to_fill(alone_group(evidence, it.id), :glazes([it])))
+fn ways_to_judge_glazes(pot: PotCard, comparison: Comparison) -> List<List<Step>> {
+  if comparison.basis is not none { return [] }
+  together = steps_to_fill(comparison.together, :glazes(pot.glazes))
+  alone = pot.glazes.flat_map(it => steps_to_fill(alone_group(comparison, it.id), :glazes([it])))
   [together, alone].sorted_by(way => effort(way))
 }
 
-pub view NextSteps(pot: PotCard, evidence: Evidence) {
-  live for_firing = steps_to_fill(evidence.same_firing, :this_firing)
-  live for_glazes = ways_to_judge_glazes(pot, evidence)
+pub view NextSteps(pot: PotCard, comparison: Comparison) {
+  live for_firing = steps_to_fill(comparison.same_firing, :this_firing)
+  live for_glazes = ways_to_judge_glazes(pot, comparison)
 
   if not @for_firing.is_empty() {
     <p class="next-step">

@@ -169,11 +169,7 @@ view PotFields(
     </p>
   } else {
     <div class="fields">
-      <FiringPicker
-        log={log}
-        id={edit @pot.firing_id}
-        is_saved={saved is not none}
-      />
+      <FiringPicker log={log} id={edit @pot.firing_id} is_saved={saved is not none}/>
       <div>
         <GlazePicker book={book} ids={edit @pot.glaze_ids} saved={saved?.glazes else []}/>
         <small>"Not in the list? " <a href="/glazes/new">"Add the glaze first"</a></small>

@@ -23,7 +23,9 @@ view PotScreen(id: Text) at "/pots/{id}" in Shell {
       <h1>{@pot.name}</h1>
       <p class="row">
         <span>"Made by {@pot.potter}"</span>
-        if @found.evidence is not none { <a href="#why"><VerdictBadge verdict={@pot.verdict}/></a> }
+        if @found.comparison is not none {
+          <a href="#why"><VerdictBadge verdict={@pot.verdict}/></a>
+        }
       </p>
     </hgroup>
     if @found.may_edit { <a class="button ghost" href="/pots/{id}/edit">"Edit"</a> }
@@ -52,8 +54,8 @@ view PotScreen(id: Text) at "/pots/{id}" in Shell {
       <RatingsCard pot={@pot} opinions={@opinions}/>
     </div>
   </div>
-  if @found.evidence is some(evidence) and @pot.verdict is some(verdict) {
-    <Explanation pot={@pot} verdict={verdict} evidence={evidence}/>
+  if @found.comparison is some(comparison) and @pot.verdict is some(verdict) {
+    <Explanation pot={@pot} verdict={verdict} comparison={comparison}/>
   }
 }
 

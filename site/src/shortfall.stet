@@ -1,6 +1,6 @@
 // What a comparison group lacks before it counts. Its panel and the next steps both go by this.
 import ../../share/scores { smallest_group }
-import ../../src/gallery { Evidence, Group }
+import ../../src/gallery { Comparison, Group }
 import ../../src/shelf { WornGlaze }
 import ./pot_parts { GlazeNames }
 
@@ -8,8 +8,8 @@ import ./pot_parts { GlazeNames }
 pub type GroupOf = this_firing | glazes(List<WornGlaze>)
 
 // Only for a pot of several glazes. The server proves that it sends a group for each of those.
-pub fn alone_group(evidence: Evidence, glaze_id: Str) -> read Group {
-  evidence.alone.first_where(it => it.glaze_id == glaze_id)?.group
+pub fn alone_group(comparison: Comparison, glaze_id: Str) -> read Group {
+  comparison.alone.first_where(it => it.glaze_id == glaze_id)?.group
     else panic("each glaze has a group")
 }
 
