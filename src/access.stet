@@ -15,8 +15,9 @@ pub check Member { pub readonly actor: Actor }
 
 pub fn member(user: User) -> Member { admit(Actor { id: user.id, rank: user.role }) }
 
-// A mutation goes by its Tx, since that's whom `State.rules` holds it to.
-pub fn author(tx: Tx) -> Member { admit(Actor { id: tx.user_id, rank: tx.role }) }
+// Whoever is making a change. A mutation goes by its Tx, since that's whom `State.rules` holds it
+// to.
+pub fn caller(tx: Tx) -> Member { admit(Actor { id: tx.user_id, rank: tx.role }) }
 
 fn admit(take actor: Actor) -> Member {
   if not actor.is_member() { fail calls.forbidden("A kiln leader hasn't let you in yet.") }
@@ -127,7 +128,7 @@ pub fn may_change_potter(db: State, member: Member, pot_id: Str) -> Bool {
 
 // A rated pot is evidence about other people's, so its potter can't quietly withdraw a failure.
 pub fn may_remove_pot(db: State, member: Member, id: Str, saved: Pot) -> Bool {
-  member.actor.is_leader() or (member.made(saved) and not db.is_rated(id))
+  member.actor.is_leader() or (member.is_potter_of(saved) and not db.is_rated(id))
 }
 
 // Whether they may change its firing, its glazes or any photo that it has. Otherwise a potter could
@@ -147,7 +148,8 @@ pub fn pot_to_change_photo(db: State, member: Member, id: Str) -> Pot {
   saved
 }
 
-pub fn Member.made(self, saved: Pot) -> Bool { saved.potter_id == @actor.id }
+// Whether it's in their name today, whoever made it or entered it.
+pub fn Member.is_potter_of(self, saved: Pot) -> Bool { saved.potter_id == @actor.id }
 
 // ## Ratings
 // Members rate their friends' work, and are only frank if nobody is told who gave what.
@@ -156,7 +158,9 @@ pub fn check_may_rate(db: State, member: Member, pot_id: Str) {
   // The rules would hold if every rating were refused, so this claims exactly when one is allowed.
   claim succeeds == (db.pots.row(pot_id) is some(saved) and saved.potter_id != member.actor.id)
 
-  if member.made(pot(db, member, pot_id)) { fail calls.forbidden("You can't rate your own pot.") }
+  if member.is_potter_of(pot(db, member, pot_id)) {
+    fail calls.forbidden("You can't rate your own pot.")
+  }
 }
 
 pub fn own_rating(db: State, member: Member, pot_id: Str) -> Rating? {

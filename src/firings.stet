@@ -82,7 +82,7 @@ export query one(user: User, db: State, id: Text) -> FiringPage {
 }
 
 export mutation record(edit db: State, edit tx: Tx, details: FiringDetails) -> Text {
-  access.check_keeps_log(access.author(tx))
+  access.check_keeps_log(access.caller(tx))
   names.check_can_be_read(details.name)
   check_date(details.date, tx.now)
   check_is_not_logged(db, details)
@@ -97,9 +97,9 @@ export mutation correct(
   id: Text,
   change: Edit<FiringDetails>,
 ) -> FiringDetails {
-  author = access.author(tx)
-  access.check_keeps_log(author)
-  saved = access.firing(db, author, id)
+  caller = access.caller(tx)
+  access.check_keeps_log(caller)
+  saved = access.firing(db, caller, id)
   details = change.over(saved.details)
   if details.name != saved.details.name { names.check_can_be_read(details.name) }
   check_date(details.date, tx.now)
@@ -109,9 +109,9 @@ export mutation correct(
 }
 
 export mutation remove(edit db: State, edit tx: Tx, id: Text, seen: Seen<FiringDetails>) {
-  author = access.author(tx)
-  access.check_keeps_log(author)
-  seen.check_unchanged(access.firing(db, author, id).details)
+  caller = access.caller(tx)
+  access.check_keeps_log(caller)
+  seen.check_unchanged(access.firing(db, caller, id).details)
   if db.firing_has_pots(id) {
     fail calls.invalid("This firing has pots, so it stays in the log.")
   }

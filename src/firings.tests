@@ -124,7 +124,7 @@ test "an earlier firing that's already saved keeps its pots, and any correction 
   _ = pots.add(edit db, edit tx, rows.PotEntry { details: cup, potter_id: "kim" })
   saved_state.run_rules(before, db, edit tx)
   expect tx.broken_rule is none
-  expect Shelf(db, access.author(tx)).all_cards().map(card => card.date) == [early.date]
+  expect Shelf(db, access.caller(tx)).all_cards().map(card => card.date) == [early.date]
 
   noted = FiringDetails { ..early, notes: "Windy." }
   expect correct(edit db, edit tx, "early", Edit.of(early, noted)) fails calls.CallError(e)

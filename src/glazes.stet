@@ -98,11 +98,11 @@ export query one(user: User, db: State, id: Text) -> GlazePage {
 }
 
 export mutation add(edit db: State, edit tx: Tx, details: GlazeDetails) -> Text {
-  author = access.author(tx)
+  caller = access.caller(tx)
   names.check_can_be_read(details.name)
   check_name_is_free(db, details.name)
   id = tx.new_id()
-  db.glazes.insert(id, Glaze { author_id: author.actor.id, details })
+  db.glazes.insert(id, Glaze { author_id: caller.actor.id, details })
   id
 }
 
@@ -112,12 +112,12 @@ export mutation correct(
   id: Text,
   change: Edit<GlazeDetails>,
 ) -> GlazeDetails {
-  author = access.author(tx)
-  saved = access.glaze_to_change(db, author, id)
+  caller = access.caller(tx)
+  saved = access.glaze_to_change(db, caller, id)
   details = change.over(saved.details)
   if details.name != saved.details.name { names.check_can_be_read(details.name) }
   if names.key(details.name) != names.key(saved.details.name) {
-    if not access.may_rename_glaze(db, author, id) {
+    if not access.may_rename_glaze(db, caller, id) {
       fail calls.forbidden("A rated pot wears this glaze, so only a kiln leader can rename it.")
     }
 
@@ -125,7 +125,7 @@ export mutation correct(
   }
 
   if details.recipe != saved.details.recipe
-      and not access.may_change_recipe(db, author, id, saved) {
+      and not access.may_change_recipe(db, caller, id, saved) {
     fail calls.forbidden("Pots already wear this recipe. Make a variation of it instead.")
   }
 
@@ -134,7 +134,7 @@ export mutation correct(
 }
 
 export mutation remove(edit db: State, edit tx: Tx, id: Text, seen: Seen<GlazeDetails>) {
-  seen.check_unchanged(access.glaze_to_change(db, access.author(tx), id).details)
+  seen.check_unchanged(access.glaze_to_change(db, access.caller(tx), id).details)
   if db.glaze_has_pots(id) {
     fail calls.invalid("Pots wear this glaze, so it stays in the book.")
   }

@@ -20,7 +20,7 @@ data NewPhoto { pot_id: Text, photo: Photo }
 
 NewPhoto is backend_uploads.Change {
   fn save(self, _user: User, edit db: State, edit tx: Tx, file: SavedFile) {
-    var pot = access.pot_to_change_photo(db, access.author(tx), @pot_id)
+    var pot = access.pot_to_change_photo(db, access.caller(tx), @pot_id)
     if not file.is_picture() { fail calls.invalid("That file isn't a picture.") }
     pot.photo = copy file
     db.pots.put(@pot_id, pot)
@@ -29,7 +29,7 @@ NewPhoto is backend_uploads.Change {
 
 // `seen` is the version of the photo that they were looking at.
 export mutation remove(edit db: State, edit tx: Tx, pot_id: Text, seen: calls.Seen<Text>) {
-  var pot = access.pot_to_change_photo(db, access.author(tx), pot_id)
+  var pot = access.pot_to_change_photo(db, access.caller(tx), pot_id)
   seen.check_unchanged(pot.photo_version() else return)
   pot.photo = none
   db.pots.put(pot_id, pot)

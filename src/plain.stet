@@ -202,7 +202,11 @@ pub spec fn is_culprit(id: Text, pot: Making, found: Verdict, rated: [RatedPot])
 
 // While every pot wears one glaze, the rule is the spec's own: other glazes in the same firing, and
 // the same glaze in other firings.
-pub proof fn one_glaze_is_judged_as_before(pot: Making, own: Score, rated: [RatedPot]) {
+pub proof fn pots_of_one_glaze_are_judged_as_the_spec_says(
+  pot: Making,
+  own: Score,
+  rated: [RatedPot],
+) {
   require own < 30, pot.glaze_ids.size == 1
   require every it in rated { it.making.glaze_ids.size == 1 }
 

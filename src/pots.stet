@@ -16,8 +16,8 @@ export mutation add(edit db: State, edit tx: Tx, entry: PotEntry) -> Text {
     db.pots.row(result)?.potter_id == (entry.potter_id else old tx.user_id)
   }
 
-  author = access.author(tx)
-  potter_id = access.chosen_potter(tx.members, author, author.actor.id, entry)
+  caller = access.caller(tx)
+  potter_id = access.chosen_potter(tx.members, caller, caller.actor.id, entry)
   names.check_can_be_read(entry.details.name, field: "details.name")
   check_sources(db, entry.details)
   id = tx.new_id()
@@ -31,11 +31,11 @@ export mutation correct(edit db: State, edit tx: Tx, id: Text, change: Edit<PotE
   claim db.pots.differs_only_at(old db.pots, id)
   claim identical(db, State { ..old db, pots: db.pots })
 
-  author = access.author(tx)
-  saved = access.pot_to_change(db, author, id)
-  entry = change.over(author.entry_for(saved))
-  potter_id = access.chosen_potter(tx.members, author, saved.potter_id, entry)
-  if potter_id != saved.potter_id and not access.may_change_potter(db, author, id) {
+  caller = access.caller(tx)
+  saved = access.pot_to_change(db, caller, id)
+  entry = change.over(caller.entry_for(saved))
+  potter_id = access.chosen_potter(tx.members, caller, saved.potter_id, entry)
+  if potter_id != saved.potter_id and not access.may_change_potter(db, caller, id) {
     fail calls.invalid("This pot has been rated, so its potter is fixed.", field: "potter_id")
   }
 
@@ -45,7 +45,7 @@ export mutation correct(edit db: State, edit tx: Tx, id: Text, change: Edit<PotE
   }
 
   check_sources(db, details)
-  if not access.may_change_evidence(db, author, id) {
+  if not access.may_change_evidence(db, caller, id) {
     if not are_same_glazes(details.glaze_ids, saved.details.glaze_ids) {
       fail calls.forbidden("This pot has been rated, so only a kiln leader can change its glazes.")
     }
@@ -57,14 +57,14 @@ export mutation correct(edit db: State, edit tx: Tx, id: Text, change: Edit<PotE
 
   pot = Pot { ..saved, potter_id, details }
   db.pots.put(id, pot)
-  author.entry_for(pot)
+  caller.entry_for(pot)
 }
 
 export mutation remove(edit db: State, edit tx: Tx, id: Text, seen: Seen<PotDetails>) {
-  author = access.author(tx)
-  pot = access.pot_to_change(db, author, id)
+  caller = access.caller(tx)
+  pot = access.pot_to_change(db, caller, id)
   seen.check_unchanged(pot.details)
-  if not access.may_remove_pot(db, author, id, pot) {
+  if not access.may_remove_pot(db, caller, id, pot) {
     fail calls.forbidden("This pot has been rated, so only a kiln leader can remove it.")
   }
 

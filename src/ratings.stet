@@ -32,7 +32,7 @@ const days_to_ask = 90
 export query to_do(user: User, db: State, now: Now) -> List<FiringToRate> {
   member = access.member(user)
   firing_ids = access.pots(db, member).map(((id, pot)) => {
-    is_waiting = not member.made(pot) and access.own_rating(db, member, id) is none
+    is_waiting = not member.is_potter_of(pot) and access.own_rating(db, member, id) is none
     if is_waiting { some(pot.details.firing_id) } else { none }
   })
 
@@ -67,7 +67,8 @@ export query sheet(user: User, db: State, id: Text) -> Sheet {
 
   member = access.member(user)
   firing = access.firing(db, member, id).details.name
-  cards = Shelf(db, member).cards(pot => pot.details.firing_id == id and not member.made(pot))
+  cards =
+    Shelf(db, member).cards(pot => pot.details.firing_id == id and not member.is_potter_of(pot))
   entries =
     cards.reversed().map(pot => Entry { pot, mine: access.own_rating(db, member, pot.id)?.stars })
   Sheet { firing, entries }
@@ -86,7 +87,7 @@ export mutation rate(edit db: State, edit tx: Tx, pot_id: Text, stars: Stars) {
 
   claim db.ratings.differs_only_at(old db.ratings, key)
 
-  rater = access.author(tx)
+  rater = access.caller(tx)
   access.check_may_rate(db, rater, pot_id)
   db.ratings.put((pot_id, rater.actor.id), Private(rater.actor.id, Rating { stars }))
 }
@@ -98,5 +99,5 @@ export mutation take_back(edit db: State, edit tx: Tx, pot_id: Text) {
   claim if succeeds { db.ratings.row(key) is none }
   claim db.ratings.differs_only_at(old db.ratings, key)
 
-  db.ratings.remove((pot_id, access.author(tx).actor.id))
+  db.ratings.remove((pot_id, access.caller(tx).actor.id))
 }

@@ -109,7 +109,7 @@ pub fn Shelf.card(self, id: Str, pot: Pot) -> PotCard {
     shape,
     photo_version: pot.photo_version(),
     potter: account.name_of(@db, pot.potter_id),
-    is_mine: @member.made(pot),
+    is_mine: @member.is_potter_of(pot),
     firing_id,
     firing: firing.name,
     date: firing.date,

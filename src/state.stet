@@ -133,7 +133,7 @@ pub State is saved_state.Stored {
     proved require kept_glazes
 
     kept_recipes = tx.keeps_rule(
-      "once a pot wears a glaze, only a kiln leader can correct its recipe",
+      "while a pot wears a glaze, only a kiln leader can correct its recipe",
       club_rules.fired_recipes_stay(before, after, actor),
     )
     proved require kept_recipes
@@ -163,7 +163,7 @@ pub State is saved_state.Stored {
     proved require kept_rated_potters
 
     kept_rated_glazes = tx.keeps_rule(
-      "once a pot has been rated, only a kiln leader can change its glazes",
+      "while a pot is rated, only a kiln leader can change its glazes",
       club_rules.rated_pots_keep_glazes(before, after, actor),
     )
     proved require kept_rated_glazes
@@ -289,7 +289,7 @@ pub proof fn no_series_of_changes_swaps_a_recipe(
   }
 }
 
-// What members know a pot by, with the name of one of its glazes.
+// What a pot was rated as, with the name of one of its glazes.
 data Evidence { firing_id: Text, glaze_ids: List<Text>, glaze_name: Text, photo: SavedFile? }
 
 spec fn State.evidence(self, pot_id: Str, glaze_id: Text) -> Evidence? {

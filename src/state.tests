@@ -115,7 +115,7 @@ test "a glaze stays in its author's name, and only they or a kiln leader can cha
   expect not is_allowed(leader, db => db.glazes.put("copper", glaze("kim", "Copper")))
 }
 
-test "once a pot wears a glaze, only a kiln leader can correct its recipe" {
+test "while a pot wears a glaze, only a kiln leader can correct its recipe" {
   expect is_allowed(ann, db => db.glazes.put("unused", glaze("ann", "Unused", "Borax")))
   expect not is_allowed(ann, db => db.glazes.put("copper", glaze("ann", "Copper", "Borax")))
   expect is_allowed(leader, db => db.glazes.put("copper", glaze("ann", "Copper", "Borax")))
