@@ -2,9 +2,11 @@
 // a rule.
 import time
 import server/members { Members }
+import server/store
 import ../share/groups { are_same_glazes }
 import ../share/names
 import ./roles { Actor }
+import ./rows { Pot }
 import ./state { State }
 
 pub fn names_are_own(before: State, after: State, actor: Actor) -> Bool {
@@ -14,22 +16,18 @@ pub fn names_are_own(before: State, after: State, actor: Actor) -> Bool {
 // This tests only new and changed names. It's not a `where`, since a club that has already saved an
 // unreadable one has to be able to start.
 pub fn new_names_can_be_read(before: State, after: State) -> Bool {
-  after.names.all_new_values(before.names, it => it, name => not names.is_unreadable(name))
-    and after.firings.all_new_values(
-      before.firings,
-      it => it.details.name,
-      name => not names.is_unreadable(name),
-    )
-    and after.glazes.all_new_values(
-      before.glazes,
-      it => it.details.name,
-      name => not names.is_unreadable(name),
-    )
-    and after.pots.all_new_values(
-      before.pots,
-      it => it.details.name,
-      name => not names.is_unreadable(name),
-    )
+  are_readable(before.names, after.names, it => it)
+    and are_readable(before.firings, after.firings, it => it.details.name)
+    and are_readable(before.glazes, after.glazes, it => it.details.name)
+    and are_readable(before.pots, after.pots, it => it.details.name)
+}
+
+inline fn are_readable<Row: Copy + Equal + Owned, By: store.Indexes<Text, Row>>(
+  before: store.Table<Text, Row, store.InMemory, By>,
+  after: store.Table<Text, Row, store.InMemory, By>,
+  name_of: readonly fn(Row) -> Text,
+) -> Bool {
+  after.all_new_values(before, name_of, name => not names.is_unreadable(name))
 }
 
 // An owner is none before their row is added, and after it's removed.
@@ -133,35 +131,36 @@ pub fn new_potters_are_members(
   )
 }
 
-pub fn rated_pots_keep_potters(before: State, after: State) -> Bool {
+// Whether `is_kept` is true of each rated pot that has been edited, as it was and as it is now.
+inline fn rated_pots_keep(before: State, after: State, is_kept: fn(Pot, Pot) -> Bool) -> Bool {
   after.pots.all_changes(before.pots, (id, old_pot, new_pot) => {
     (some(was), some(now)) = (old_pot, new_pot) else return true
-    now.potter_id == was.potter_id or not before.is_rated(id)
+    is_kept(was, now) or not before.is_rated(id)
   })
+}
+
+pub fn rated_pots_keep_potters(before: State, after: State) -> Bool {
+  rated_pots_keep(before, after, (was, now) => now.potter_id == was.potter_id)
 }
 
 // `fired_recipes_stay` holds a recipe still under its pots, and this holds the pots still over it.
 pub fn rated_pots_keep_glazes(before: State, after: State, actor: Actor) -> Bool {
-  after.pots.all_changes(before.pots, (id, old_pot, new_pot) => {
-    (some(was), some(now)) = (old_pot, new_pot) else return true
-    are_same_glazes(now.details.glaze_ids, was.details.glaze_ids)
-      or not before.is_rated(id)
-      or actor.is_leader()
-  })
+  actor.is_leader()
+    or rated_pots_keep(
+      before,
+      after,
+      (was, now) => are_same_glazes(now.details.glaze_ids, was.details.glaze_ids),
+    )
 }
 
 pub fn rated_pots_keep_firings(before: State, after: State, actor: Actor) -> Bool {
-  after.pots.all_changes(before.pots, (id, old_pot, new_pot) => {
-    (some(was), some(now)) = (old_pot, new_pot) else return true
-    now.details.firing_id == was.details.firing_id or not before.is_rated(id) or actor.is_leader()
-  })
+  actor.is_leader()
+    or rated_pots_keep(before, after, (was, now) => now.details.firing_id == was.details.firing_id)
 }
 
 pub fn rated_pots_keep_photos(before: State, after: State, actor: Actor) -> Bool {
-  after.pots.all_changes(before.pots, (id, old_pot, new_pot) => {
-    (some(was), some(now)) = (old_pot, new_pot) else return true
-    was.photo is none or now.photo == was.photo or not before.is_rated(id) or actor.is_leader()
-  })
+  actor.is_leader()
+    or rated_pots_keep(before, after, (was, now) => was.photo is none or now.photo == was.photo)
 }
 
 // A reference can be broken from either end, so this and the next each test both.
