@@ -1,12 +1,11 @@
 // The kiln log, and one firing from it.
-import calls
 import locale
 import router
 import extra/data_table { DataTable }
 import ../../src/account
-import ../../src/firings { FiringDetails }
+import ../../src/firings
 import ./layout { Shell }
-import ./parts { confirm_removal, Fact, Notes }
+import ./parts { Fact, Notes, RemoveButton }
 import ./pot_parts { ScoreBadge }
 import ./tiles { Average, PotTiles }
 
@@ -54,7 +53,16 @@ view FiringScreen(id: Text) at "/firings/{id}" in Shell {
     <hgroup><h1>{@details.name}</h1><p>"Fired on {locale.date(@details.date, :full)}"</p></hgroup>
     if @me.is_leader {
       <a class="button ghost" href="/firings/{id}/edit">"Edit"</a>
-      if @firing.pots.is_empty() { <RemoveButton id={id} details={@details}/> }
+      if @firing.pots.is_empty() {
+        <RemoveButton
+          name={@details.name}
+          shown={@details}
+          on.remove={
+            await Server.firings.remove(id, value)
+            router.replace("/firings")
+          }
+        />
+      }
     }
     if @firing.pots.any(pot => not pot.is_mine) {
       <a class="button" href="/rate/{id}">"Rate these pots"</a>
@@ -78,20 +86,4 @@ view FiringScreen(id: Text) at "/firings/{id}" in Shell {
     }
     <PotTiles pots={@firing.pots} shared={:firing}/>
   </div>
-}
-
-view RemoveButton(id: Text, details: FiringDetails) {
-  live decision = calls.deciding_on(details)
-
-  <button
-    class="ghost"
-    on.click={
-      if await confirm_removal(details.name) {
-        await Server.firings.remove(id, @decision.seen)
-        router.replace("/firings")
-      }
-    }
-  >
-    "Remove"
-  </button>
 }

@@ -1,13 +1,12 @@
 // The book of glazes, and one glaze from it.
-import calls
 import router
 import extra/data_table { DataTable }
-import ../../src/glazes { GlazeDetails }
+import ../../src/glazes
 import ../../src/shelf { PotCard }
 import ./drawing { PotDrawing }
 import ./kept_recipe { VariationOffer }
 import ./layout { Shell }
-import ./parts { confirm_removal, Notes }
+import ./parts { Notes, RemoveButton }
 import ./pot_parts { ScoreBadge }
 import ./recipe { RecipeCard }
 import ./tiles { Average, PotTiles }
@@ -58,7 +57,16 @@ view GlazeScreen(id: Text) at "/glazes/{id}" in Shell {
     <hgroup><h1>{@details.name}</h1><p>"A glaze added by {@glaze.author}"</p></hgroup>
     if @glaze.may_edit {
       <a class="button ghost" href="/glazes/{id}/edit">"Edit"</a>
-      if @glaze.pots.is_empty() { <RemoveButton id={id} details={@details}/> }
+      if @glaze.pots.is_empty() {
+        <RemoveButton
+          name={@details.name}
+          shown={@details}
+          on.remove={
+            await Server.glazes.remove(id, value)
+            router.replace("/glazes")
+          }
+        />
+      }
     }
     <a class="button" href="/glazes/{id}/vary">"Make a variation"</a>
   </header>
@@ -98,20 +106,4 @@ view GlazePots(pots: List<PotCard>) {
       </div>
     }
   </div>
-}
-
-view RemoveButton(id: Text, details: GlazeDetails) {
-  live decision = calls.deciding_on(details)
-
-  <button
-    class="ghost"
-    on.click={
-      if await confirm_removal(details.name) {
-        await Server.glazes.remove(id, @decision.seen)
-        router.replace("/glazes")
-      }
-    }
-  >
-    "Remove"
-  </button>
 }

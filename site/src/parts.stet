@@ -1,4 +1,5 @@
 // Small pieces that several screens use.
+import calls { Seen }
 import widgets/dialog
 
 // One entry in a `dl.facts`. It's left out if nobody filled it in.
@@ -10,13 +11,29 @@ pub view Notes(text: Str) {
   if not text.is_blank() { <p class="notes">{text}</p> }
 }
 
-pub fn confirm_removal(name: Str, detail: Str = "This can't be undone.") -> Bool {
-  await dialog.confirm(
-    "Remove “{name}”?",
-    detail: detail,
-    accept: "Remove it",
-    is_destructive: true,
-  )
+// Asks first. `on.remove` is given `shown` as they saw it, so that a change since then stops it.
+pub view RemoveButton<T: Copy + Equal + Owned>(
+  name: Str,
+  shown: T,
+  warning: Str = "This can't be undone.",
+  on.remove: Seen<T>,
+) {
+  live decision = calls.deciding_on(shown)
+
+  <button
+    class="ghost"
+    on.click={
+      is_sure = await dialog.confirm(
+        "Remove “{name}”?",
+        detail: warning,
+        accept: "Remove it",
+        is_destructive: true,
+      )
+      if is_sure { await on.remove(@decision.seen) }
+    }
+  >
+    "Remove"
+  </button>
 }
 
 // Whether anything on the page matches. A form has no other way to tell what Stet has added to it.

@@ -57,7 +57,7 @@ pub view PhotoButtons(pot: PotCard, is_evidence_fixed: Bool) {
         if pot.photo_version is none { "Add a photo" } else { "New photo" }
       </uploads.FileButton>
       if pot.photo_version is some(version) {
-        <RemoveButton pot_id={pot.id} version={version} key={version}/>
+        <RemovePhotoButton pot_id={pot.id} version={version} key={version}/>
       }
     </div>
     if is_evidence_fixed {
@@ -71,7 +71,7 @@ pub view PhotoButtons(pot: PotCard, is_evidence_fixed: Bool) {
   <uploads.UploadList group={pot.id}/>
 }
 
-view RemoveButton(pot_id: Text, version: Text) {
+view RemovePhotoButton(pot_id: Text, version: Text) {
   live decision = calls.deciding_on(version)
 
   <button

@@ -1,13 +1,12 @@
 // One pot: what it is, what members think of it, and why it disappointed if it did.
-import calls
 import locale
 import router
 import ../../src/gallery
-import ../../src/pots { PotDetails }
+import ../../src/pots
 import ../../src/ratings
 import ./explanation { Explanation }
 import ./layout { Shell }
-import ./parts { confirm_removal, Fact, Notes }
+import ./parts { Fact, Notes, RemoveButton }
 import ./photo { PhotoButtons, PictureToJudge }
 import ./pot_parts { GlazeNames, VerdictBadge }
 import ./stars { RatingsCard }
@@ -29,7 +28,17 @@ view PotScreen(id: Text) at "/pots/{id}" in Shell {
       </p>
     </hgroup>
     if @found.may_edit { <a class="button ghost" href="/pots/{id}/edit">"Edit"</a> }
-    if @found.may_remove { <RemoveButton id={id} details={@found.details}/> }
+    if @found.may_remove {
+      <RemoveButton
+        name={@found.details.name}
+        shown={@found.details}
+        warning="Any ratings go with it. This can't be undone."
+        on.remove={
+          await Server.pots.remove(id, value)
+          router.replace("/pots")
+        }
+      />
+    }
   </header>
   <div class="pot-summary">
     <div class="stack">
@@ -57,20 +66,4 @@ view PotScreen(id: Text) at "/pots/{id}" in Shell {
   if @found.comparison is some(comparison) and @pot.verdict is some(verdict) {
     <Explanation pot={@pot} verdict={verdict} comparison={comparison}/>
   }
-}
-
-view RemoveButton(id: Text, details: PotDetails) {
-  live decision = calls.deciding_on(details)
-
-  <button
-    class="ghost"
-    on.click={
-      if await confirm_removal(details.name, "Any ratings go with it. This can't be undone.") {
-        await Server.pots.remove(id, @decision.seen)
-        router.replace("/pots")
-      }
-    }
-  >
-    "Remove"
-  </button>
 }
