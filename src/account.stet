@@ -1,7 +1,6 @@
 // Joining, signing in, and a user's own account.
 import calls { Edit }
 import server/backend { Password, Session, Tx, User }
-import ../share/joining { anyone_may_join }
 import ../share/names
 import ./account_mail
 import ./roles { Actor, Role }
@@ -47,7 +46,6 @@ export mutation join(
 ) by anyone {
   safe to repeat
 
-  if not anyone_may_join { fail calls.forbidden("You need an invitation to join.") }
   names.check_can_be_read(name)
   account_mail.check_can_send()
   backend.sign_up_with_code(edit session, email, password, code, database, (draft, user) => {

@@ -1,14 +1,9 @@
 import test_tabs { BrowserTab, open_tab }
 import server/scenarios { anonymous, checkpoint }
-import ./helpers { email_of, invited, joined, mailed_code, post_join, sign_in_by_form, signed_in }
+import ./helpers { email_of, joined, mailed_code, post_join, sign_in_by_form, signed_in }
 import ./main { play }
 
 fn join_by_form(tab: BrowserTab, name: Str) {
-  if not anyone_may_join {
-    _ = invited(name)
-    return sign_in_by_form(tab, name, "a-password")
-  }
-
   tab.click("Create an account")
   tab.type("Email", email_of(name))
   tab.type("Name", name)
@@ -47,9 +42,7 @@ test "nobody joins without the code that was mailed to their address" with scena
   play(() => {
     since = checkpoint()
     _ = post_join("ann", none)
-    code = if anyone_may_join { mailed_code("ann", since) } else { "" }
-    refusal = if anyone_may_join { "That code is wrong" } else { "You need an invitation" }
-    expect post_join("bo", code).contains(refusal)
+    expect post_join("bo", mailed_code("ann", since)).contains("That code is wrong")
     expect anonymous().send(Server.account.sign_in("bo@example.com", "a-password")) fails _
   })
 }

@@ -10,7 +10,6 @@ import time
 import server/scenarios {
   Checkpoint, Reply, TestClient, anonymous, as_user, becomes_true, checkpoint, last_as_reply,
 }
-import ../share/joining { anyone_may_join }
 import ./account
 import ./firings
 import ./gallery { PotPage }
@@ -67,7 +66,6 @@ pub fn post_join(name: Str, code: Text?) -> Reply {
 
 // A newcomer, who has signed up but hasn't been let in.
 pub fn joined(name: Str) -> TestClient {
-  if not anyone_may_join { return invited(name).0 }
   since = checkpoint()
   _ = post_join(name, none)
   as_user(name).with_login(post_join(name, mailed_code(name, since)))
