@@ -88,7 +88,7 @@ const only_for_members =
   "/photos/* /_calls/* except /_calls/account/* /_calls/reset/* /_calls/session /_calls/sign_out"
 
 // This is called for each of two users, on one server. If the test can't make an export work, it
-// prints a line to add here, and a release waits for that.
+// prints a line to add here.
 fn set_up_users(name: Str) -> Customer {
   (potter, newcomer, admin) = (new_member(name), joined("new-{name}"), signed_in("admin"))
   ((leader, _), (leaver, leaver_id)) =

@@ -34,9 +34,8 @@ export mutation rename(edit db: State, edit tx: Tx, change: Edit<UserName>) -> U
 }
 
 // The page calls this twice: the first call mails a code, and the second brings it. Without that, a
-// stranger could take someone's address, and be given their records by staff who go by it. The
-// function that's passed last runs in the transaction that adds the user. It can refuse them or
-// save rows.
+// stranger could take someone's address, and be let in by a kiln leader who goes by it. Their name
+// is saved in the same transaction as their account.
 export mutation join(
   edit session: Session,
   name: UserName,

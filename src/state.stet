@@ -13,7 +13,7 @@ import ./rows {
 }
 
 pub type State {
-  // By user id. Show these to others, and not email addresses.
+  // By user id. Members know each other by these, and not by their email addresses.
   pub names: store.Table<Text, UserName> = store.Table(),
 
   // These three are by id, which is the order that they were added in.
@@ -66,7 +66,7 @@ pub const store_options: saved_state.Options = saved_state.Options {
     token_transport: :cookie,
     names: :confirmed_emails,
     // So that an admin who leaves can be removed by another. Any admin can then demote or disable
-    // the rest, so say that in your README.
+    // the rest.
     top_role: Role.admin.rank(),
   },
 }

@@ -19,7 +19,7 @@ import ./reset_screens
 import ./sign_in { SignInForm }
 import ../../src/account
 
-// The page's settings, which an ordinary app leaves as they are.
+// The page uses Stet's default settings.
 const config = site.Config {}
 
 // This takes a screen's place if there's no such address, or if a query that the screen awaits is
