@@ -74,4 +74,4 @@ Recipes:
 - A kept recipe stays on the device like a draft, even once the glaze's other details are saved, until the variation is added, it's discarded, or either form is canceled. A glaze keeps only the latest.
 
 Size:
-- There's no quota on what a member may add, and a photo can be 3 MB. Listing the pots slows with the square of the poor ones: about half a second for 10,000, or one second if they each wear three glazes. That's fast enough for a club.
+- There's no quota on what a member may add, and a photo can be 3 MB. Listing the pots slows with the square of the poor ones: about half a second for 10,000. If they each wear three glazes, it's from one second to about four, depending on the machine. That's fast enough for a club.
