@@ -3,7 +3,6 @@ import calls { Edit, Seen }
 import random
 import tasks
 import test_tabs { BrowserTab, css }
-import server/scenarios
 import server/scenarios { becomes_true, TestClient }
 import ./glazes { GlazeDetails }
 import ./helpers {

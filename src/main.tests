@@ -3,7 +3,6 @@
 import calls { Seen }
 import tasks
 import test_tabs { css, open_tab }
-import server/scenarios
 import server/scenarios { anonymous, becomes_true, kill, start, wait }
 import ./gallery
 import ./helpers { Club, correction, glazes_field, in_new_glaze, invited, page_of, signed_in }

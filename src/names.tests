@@ -3,7 +3,6 @@
 import calls { Edit }
 import test_tabs { css }
 import unicode
-import server/scenarios
 import server/scenarios { anonymous }
 import ./account
 import ./firings

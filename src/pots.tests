@@ -1,6 +1,5 @@
 import test_tabs { css }
 import server/scenarios
-import server/scenarios
 import ./firings
 import ./gallery
 import ./glazes

@@ -2,7 +2,6 @@
 import calls { Edit, Seen }
 import tasks
 import test_tabs { BrowserTab, css }
-import server/scenarios
 import server/scenarios { becomes_true, kill, start, TestClient, wait }
 import ./account
 import ./firings

@@ -3,7 +3,6 @@
 import calls { Edit, Seen }
 import random
 import test_tabs { BrowserTab, css }
-import server/scenarios
 import server/scenarios { becomes_true }
 import ./glazes { GlazeDetails }
 import ./helpers {
