@@ -23,9 +23,9 @@ def eventually(attempt, wanted):
 
 
 class Browser:
-    """One tab, in a browser of its own that's signed in as `member`."""
+    """One tab, in a browser of its own that's signed in as `member`, or else as nobody."""
 
-    def __init__(self, member):
+    def __init__(self, member=None):
         self.member, self.session, self.last_id, self.unread = member, {}, 0, b""
 
     def __enter__(self):
@@ -52,7 +52,7 @@ class Browser:
         os.close(replies)
         tab = self.call("Target.createTarget", url="about:blank")
         self.session = self.call("Target.attachToTarget", flatten=True, **tab)
-        for cookie in self.member.cookie.split("; "):
+        for cookie in self.member.cookie.split("; ") if self.member else []:
             name, value = cookie.split("=", 1)
             self.call("Network.setCookie", url=URL, name=name, value=value, path="/", secure=True)
         return self
@@ -79,17 +79,21 @@ class Browser:
                 return reply["result"]
 
     def visit(self, path, width=1280, height=800):
+        self.open(URL + path, width, height)
+
+    def open(self, url, width=1280, height=800):
         size = {"width": width, "height": height, "deviceScaleFactor": 1, "mobile": False}
         self.call("Emulation.setDeviceMetricsOverride", **size)
-        self.call("Page.navigate", url=URL + path)
+        self.call("Page.navigate", url=url)
 
     def run(self, script):
         return self.call("Runtime.evaluate", expression=script)["result"]
 
-    def find(self, selector):
-        """Waits for an element, and scrolls to it."""
-        script = f"document.querySelector({json.dumps(selector)})"
-        element = eventually(lambda: self.run(script).get("objectId"), selector)
+    def find(self, selector, text=""):
+        """Waits for an element whose text begins with `text`, and scrolls to it."""
+        matches = f"[...document.querySelectorAll({json.dumps(selector)})]"
+        script = f"{matches}.find(it => it.textContent.trim().startsWith({json.dumps(text)}))"
+        element = eventually(lambda: self.run(script).get("objectId"), f"{selector} {text}")
         self.run(script + ".scrollIntoView({ block: 'center' })")
         return element
 
@@ -97,8 +101,8 @@ class Browser:
         script = f"[...document.querySelectorAll({json.dumps(selector)})].map(it => it.innerText)"
         return json.loads(self.run(f"JSON.stringify({script})")["value"])
 
-    def click(self, selector):
-        corners = self.call("DOM.getContentQuads", objectId=self.find(selector))["quads"][0]
+    def click(self, selector, text=""):
+        corners = self.call("DOM.getContentQuads", objectId=self.find(selector, text))["quads"][0]
         middle = {"x": sum(corners[::2]) / 4, "y": sum(corners[1::2]) / 4}
         for kind in ("mousePressed", "mouseReleased"):
             self.call("Input.dispatchMouseEvent", type=kind, button="left", clickCount=1, **middle)
