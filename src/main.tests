@@ -17,7 +17,7 @@ pub fn play(scene: fn()) {
     "ADMIN_PASSWORD=a-password",
     "SMTP={scenarios.mail_relay_address("smtp")}",
     "MAIL_FROM=app@example.com",
-    "SITE_URL=https://app.example",
+    "SITE_URL=https://raku.example.com",
   ]
 
   scenarios.run(main, settings: settings, scene)
