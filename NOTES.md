@@ -41,6 +41,10 @@ Forms:
 - A pot's form never adds a glaze that nobody picked or named in it.
 - A recipe that's offered to someone as theirs is one that their form showed, line for line.
 
+Getting started:
+- README.md's example runs as shown, from a fresh copy to the explained pot.
+- Whichever way README.md says to start the app, a link that it prints or mails works as it stands, and leads to the address that people use the app at.
+
 ## Other rules that a user would notice
 Scores and explanations:
 - A pot's score is the average of its stars, which are for the whole pot. A group's is the average of its pots' scores, so a much-rated pot counts no more than another. Both are rounded to one decimal, halves up, and are judged as they're shown.

@@ -4,7 +4,9 @@
 //   set it to log. `stet run` does that by itself if none of these is set.
 // - SMTP_LOGIN: user:password@HOST, if the relay needs a login.
 // - MAIL_FROM: the sender's address.
-// - SITE_URL: where a mail's links lead, such as https://app.example.com.
+// - SITE_URL: where a mail's links lead, such as https://app.example.com. Printed mail can do
+//   without it, and then links to this server's port. That's wrong under `stet run --watch`, which
+//   serves the page on another, so README.md's command for that sets it.
 import error
 import settings
 import smtp
